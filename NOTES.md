@@ -1,0 +1,20 @@
+# Notes
+
+## Open questions about the spec
+- **What if the link that the caller chooses for a join would make a cycle?** That happens when it
+  leads to a word that itself depends on one of the joined words. The spec lets the caller choose,
+  and also forbids cycles. The join is refused, since the alternative is to move a link that the
+  annotator didn't ask about.
+- **Does the root depend on an "outside word"?** Its link to 0 is counted as one. So joining the root
+  with a word that depends on some other outside word needs a choice.
+- **Which relation survives when several joined words depend on the same outside word?** The spec
+  doesn't refuse that join, so the leftmost one's does, unless the caller chooses another.
+
+## Rules that must always hold
+1. Every sentence that's accepted has exactly one root and no cycle in its basic links, and it still
+   does after any split or join.
+2. Splitting or joining never changes the text of the sentence.
+3. A join never picks between different outside words for me. It's refused unless I choose the link.
+4. After an edit, every number in the file still points to the word that it pointed to before.
+5. An edit that's refused changes nothing, and no edit changes another sentence.
+6. What's written can be read again, and what I didn't edit comes back as it was.
