@@ -1,0 +1,142 @@
+// The basic links of one sentence. Words are numbered from 1, as in the file, and the root's head
+// is 0.
+
+// Why some links aren't a tree. Each case holds the number of a word that's at fault.
+pub type Flaw = no_root | second_root(Int) | missing_head(Int) | cycle(Int)
+
+// A word's rank only has to be above its head's, so it needn't be its exact depth.
+spec data Rank { value: Int }
+
+// `heads[0]` is the head of word 1. `ranks[0]` belongs to the 0 that the root depends on.
+pub type Tree { pub readonly heads: List<Size>, root: Size, ranks: ProofOnly<List<Rank>> }
+  claim links_stay_inside(@heads)
+  claim is_only_root(@heads, @root)
+  claim ranks_fall(@heads, @ranks)
+
+pub spec fn links_stay_inside(heads: [Size]) -> Bool {
+  every head in heads { head <= heads.size }
+}
+
+spec fn is_only_root(heads: [Size], root: Int) -> Bool {
+  1 <= root <= heads.size and every i in 0..heads.size { (heads[i] == 0) == (i + 1 == root) }
+}
+
+// Every link leads to a lower rank, so no chain of links can come back to where it began.
+spec fn ranks_fall(heads: [Size], ranks: [Rank]) -> Bool {
+  ranks.size == heads.size + 1
+    and links_stay_inside(heads)
+    and (every rank in ranks { rank.value >= 0 })
+    and every i in 0..heads.size { ranks[heads[i]].value < ranks[i + 1].value }
+}
+
+// Where following `steps` links from `word` leads. It stays at 0 once it has passed the root.
+spec fn ancestor(heads: [Size], word: Int, steps: Int) -> Int {
+  decreases steps
+
+  if steps <= 0 or not 1 <= word <= heads.size { return word }
+  ancestor(heads, heads[word - 1], steps - 1)
+}
+
+// **One root.**
+pub proof fn has_one_root(tree: Tree) {
+  claim any i in 0..tree.heads.size { tree.heads[i] == 0 }
+  claim every j in 0..tree.heads.size {
+    every i in 0..j { tree.heads[i] != 0 or tree.heads[j] != 0 }
+  }
+
+  prove tree.heads[tree.root - 1] == 0
+}
+
+// **No cycle.**
+pub proof fn has_no_cycle(tree: Tree, word: Int, steps: Int) {
+  require 1 <= word <= tree.heads.size, steps >= 1
+  claim ancestor(tree.heads, word, steps) != word
+
+  ancestors_rank_lower(tree.heads, tree.ranks, word, steps)
+}
+
+proof fn ancestors_rank_lower(heads: [Size], ranks: [Rank], word: Int, steps: Int) {
+  require ranks_fall(heads, ranks), 1 <= word <= heads.size, steps >= 1
+  claim 0 <= ancestor(heads, word, steps) <= heads.size
+  claim ranks[ancestor(heads, word, steps)].value < ranks[word].value
+  decreases steps
+
+  head = heads[word - 1]
+  if steps > 1 and head != 0 { ancestors_rank_lower(heads, ranks, head, steps - 1) }
+}
+
+pub fn Tree.of(take heads: List<Size>) -> Tree fails Flaw {
+  claim if succeeds { result.heads == old heads }
+
+  if heads.find_where(head => head > heads.size) is some(i) { fail :missing_head(i + 1) }
+  root = find_root(heads)
+  depths = find_depths(heads)
+  Tree { heads, root, ranks: proof_only(depths.map(depth => Rank { value: depth })) }
+}
+
+fn find_root(heads: [Size]) -> Size fails Flaw {
+  claim if succeeds { is_only_root(heads, result) }
+
+  first = heads.find(0) else fail :no_root
+  for i in first + 1..heads.size {
+    if heads[i] == 0 { fail :second_root(i + 1) }
+  }
+
+  first + 1
+}
+
+const unknown = -1
+
+// Returns each word's distance from 0, by the word's number. No word is climbed through twice, so
+// this takes linear time even for one long chain.
+fn find_depths(heads: [Size]) -> List<Int> fails Flaw {
+  proved require links_stay_inside(heads)
+  claim if succeeds {
+    depths_agree(heads, result) and every depth in result { depth >= 0 }
+  }
+
+  var depths = List.filled(heads.size + 1, unknown), path = List<Size>()
+  depths[0] = 0
+  for start in 1..heads.size + 1 {
+    invariant depths_agree(heads, depths) and every word in 0..start { depths[word] >= 0 }
+
+    var at: Size = start
+    path.clear()
+    while depths[at] < 0 {
+      invariant at <= heads.size and is_path(heads, start, path, at)
+
+      // A climb with more steps than there are words is going around a cycle by now.
+      if path.size >= heads.size { fail :cycle(at) }
+      path.push(at)
+      at = heads[at - 1]
+    }
+
+    for i, word in reverse path {
+      invariant depths_agree(heads, depths) and every done in 0..start { depths[done] >= 0 }
+      invariant depths[if i < path.size { path[i] } else { at }] >= 0
+
+      depths[word] = depths[heads[word - 1]] + 1
+    }
+  }
+
+  depths
+}
+
+spec fn depths_agree(heads: [Size], depths: [Int]) -> Bool {
+  depths.size == heads.size + 1
+    and links_stay_inside(heads)
+    and depths[0] == 0
+    and every i in 0..heads.size {
+      if depths[i + 1] >= 0 {
+        depths[heads[i]] >= 0 and depths[i + 1] == depths[heads[i]] + 1
+      }
+    }
+}
+
+// `path` has the words that are passed on the way up from `start` to `end`.
+spec fn is_path(heads: [Size], start: Int, path: [Size], end: Int) -> Bool {
+  start == (if path.size > 0 { path[0] } else { end }) and every i in 0..path.size {
+    1 <= path[i] <= heads.size
+      and heads[path[i] - 1] == if i + 1 < path.size { path[i + 1] } else { end }
+  }
+}
