@@ -1,1 +1,48 @@
-// Reads, checks, edits and writes sentences in CoNLL-U.
+// Reads, checks, edits and writes sentences in CoNLL-U. A sentence is named by its index in the
+// document, from 0, and a word by its ID, from 1.
+
+import ./src/problem { ReadError }
+import ./src/reader
+import ./src/row { Row }
+import ./src/sentence { Sentence }
+import ./src/writer
+
+pub type Document { sentences: List<Sentence> }
+
+// Reads a whole file, or fails at its first bad sentence.
+export fn Document.parse(input: [u8]) -> Document fails ReadError {
+  var sentences = List<Sentence>()
+  reader.each_block(input, (lines, first) => sentences.push(reader.read_sentence(lines, first)))
+  Document { sentences }
+}
+
+// Returns one error for each bad sentence in a file. There are none if `Document.parse` accepts it.
+export fn check(input: [u8]) -> List<ReadError> {
+  var errors = List<ReadError>()
+  reader.each_block(input, (lines, first) => {
+    _ = reader.read_sentence(lines, first) catch error { errors.push(error) }
+  })
+
+  errors
+}
+
+// Returns a message for a person, such as "line 3: no word has HEAD 0".
+export fn error_message(error: ReadError) -> Text { "{error}" }
+
+export fn Document.write(self) -> Text {
+  var out = ""
+  for sentence in @sentences { writer.write_sentence(sentence, edit out) }
+  out
+}
+
+export fn Document.sentence_count(self) -> Size { @sentences.size }
+
+// Returns a sentence's comment lines, each with its `#`, or none if there's no such sentence.
+export fn Document.comments(self, sentence: Int) -> List<Text>? {
+  (try @sentences.get(sentence)).comments
+}
+
+// Returns a sentence's rows as they'd be written, or none if there's no such sentence.
+export fn Document.rows(self, sentence: Int) -> List<Row>? {
+  writer.rows_of(try @sentences.get(sentence))
+}

@@ -1,0 +1,76 @@
+import ../conllu { Document, check, error_message }
+import ../src/problem { Problem, ReadError }
+import ../src/row { Span }
+import ./tables { table_of }
+
+fn error_in(lines: [Str]) -> (Size, Problem)? {
+  _ = Document.parse(table_of(lines)) catch error { return (error.line, error.problem) }
+  none
+}
+
+const beach: [Str] = ["# sent_id = 1", "1 Voy 0 root", "2-3 al", "2 a 4", "3 el 4", "4 mar 1 obl"]
+
+test "a document is written as it was read" {
+  input = table_of(beach) + table_of(["1 # 0 root"])
+  document = Document.parse(input)
+  expect document.sentence_count() == 2 and document.write() == input
+}
+
+test "a sentence's comments and rows can be read, for a screen" {
+  document = Document.parse(table_of(beach))
+  expect document.comments(0) == some(["# sent_id = 1"])
+
+  rows = document.rows(0) else panic("the sentence is there")
+  expect rows.map(row => row.form) == ["Voy", "al", "a", "el", "mar"]
+  expect rows[1].id == :multiword(Span { first: 2, last: 3 }) and rows[1].head is none
+  expect rows[4].id == :word(4) and rows[4].head == 1 and rows[4].relation == "obl"
+
+  missing = each(-1, 1)
+  expect document.rows(missing) is none and document.comments(missing) is none
+}
+
+test "line endings and empty lines are made regular" {
+  plain = table_of(beach)
+  input = each(plain.replace("\n", "\r\n"), "\u{feff}{plain}", "\n\n{plain}\n", plain.trim())
+  expect Document.parse(input).write() == plain
+}
+
+test "an empty file has no sentences" { expect Document.parse(each("", "\n\n")).write() == "" }
+
+test "links that aren't a tree are refused at a word that's at fault" {
+  expect error_in(["# a", "1 a 2", "2 b 1"]) == (2, :no_root)
+  expect error_in(["1 a 0", "2-3 bc", "2 b 1", "3 c 0"]) == (4, :second_root)
+  expect error_in(["1 a 0", "2 b 3"]) == (2, :missing_head)
+  expect error_in(["1 a 0", "2 b 2"]) == (2, :cycle)
+  expect error_in(["1 a 0", "2 b _"]) == (2, :bad_value(:head))
+}
+
+test "IDs have to count up from 1, and ranges have to fit them" {
+  expect error_in(["0 a 0"]) == (1, :unexpected_id)
+  expect error_in(["1 a 0", "3 b 1"]) == (2, :unexpected_id)
+  expect error_in(["1 a 0", "1-2 ab", "2 b 1"]) == (2, :unexpected_id)
+  expect error_in(["1-1 a", "1 a 0"]) == (1, :bad_range)
+  expect error_in(["1-3 ab", "1 a 0", "2 b 1"]) == (1, :bad_range)
+  expect error_in(["1-2 ab", "1 a 0", "2-3 bc", "2 b 1", "3 c 1"]) == (3, :bad_range)
+}
+
+test "a range row can't have what belongs to its words" {
+  expect error_in(["1-2 ab 0", "1 a 0", "2 b 1"]) == (1, :bad_value(:head))
+  expect error_in(["1-2 ab _ root", "1 a 0", "2 b 1"]) == (1, :bad_value(:relation))
+  expect error_in(["1-2 ab _ _ 0:root", "1 a 0", "2 b 1"]) == (1, :bad_value(:deps))
+}
+
+test "lines that are out of place or damaged are refused" {
+  expect error_in(["1 a 0", "# late"]) == (2, :late_comment)
+  expect error_in(["1 a 0", "", "# alone"]) == (3, :no_words)
+  expect error_in(["# a\rb", "1 a 0"]) == (1, :carriage_return)
+  expect Document.parse(['#', '\n', '#', 0xff]) fails ReadError { line: 2, problem: :not_utf8 }
+}
+
+test "check reports every bad sentence" {
+  input = table_of(["1 a 1", "", "1 a 0", "", "1 a 0 _ _ _ extra"])
+  expect check(input).map(error_message)
+    == ["line 1: no word has HEAD 0", "line 5: the row has 11 columns instead of 10"]
+
+  expect check(table_of(beach)).is_empty()
+}
