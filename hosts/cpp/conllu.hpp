@@ -1,0 +1,157 @@
+// A C++17 face for the generated conllu.h. It frees what the library returns, and turns its
+// failures into exceptions. Several threads may read a Document, but not while one edits it.
+#pragma once
+
+#include <memory>
+#include <optional>
+#include <stdexcept>
+#include <string>
+#include <string_view>
+#include <vector>
+
+#include "conllu.h"
+
+// The generated types are hidden from other shared objects, so the ones that hold them are too.
+#pragma GCC visibility push(hidden)
+
+namespace conllu {
+
+// The library ran out of memory, or met a bug of its own.
+struct Stopped : std::runtime_error {
+  using std::runtime_error::runtime_error;
+};
+
+// A file has a bad sentence. `problem.kind` is one of the conllu_Problem_ constants.
+struct ReadError : std::runtime_error {
+  ReadError(const std::string &message, conllu_ReadError error)
+      : std::runtime_error(message), line(error.line), problem(error.problem) {}
+
+  int64_t line;
+  conllu_Problem problem;
+};
+
+struct Tags {
+  std::string lemma = "_", upos = "_", xpos = "_", feats = "_";
+};
+
+// `id.kind` says whether this is a word, a multiword token or an empty node.
+struct Row {
+  conllu_Id id;
+  std::string form;
+  Tags tags;
+  std::optional<int64_t> head;
+  std::string relation, deps, misc;
+};
+
+namespace detail {
+
+inline void expect_returned(conllu_TryStatus status) {
+  if (status != conllu_RETURNED) throw Stopped(conllu_stopped());
+}
+
+// Frees a result when it goes out of scope.
+template <class T>
+std::unique_ptr<T, void (*)(T *)> owning(T &value, void (*drop)(T *)) {
+  return {&value, drop};
+}
+
+inline conllu_Bytes bytes(std::string_view text) {
+  return {reinterpret_cast<const uint8_t *>(text.data()), text.size()};
+}
+
+inline std::string copy(conllu_Text text) { return {text.data, text.size}; }
+
+inline std::string take(conllu_Text text) {
+  auto owner = owning(text, conllu_drop_Text);
+  return copy(text);
+}
+
+inline ReadError copy(const conllu_ReadError &error) {
+  conllu_Text message;
+  expect_returned(conllu_try_error_message(nullptr, &error, &message));
+  return {take(message), error};
+}
+
+inline Row copy(const conllu_Row &row) {
+  Tags tags{copy(row.tags.lemma), copy(row.tags.upos), copy(row.tags.xpos), copy(row.tags.feats)};
+  auto head = row.head.is_some ? std::optional(row.head.value) : std::nullopt;
+  return {row.id, copy(row.form), tags, head, copy(row.relation), copy(row.deps), copy(row.misc)};
+}
+
+template <class List>
+auto copy_all(const List &list) {
+  std::vector<decltype(copy(*list.data))> items;
+  for (size_t i = 0; i < list.size; i++) items.push_back(copy(list.data[i]));
+  return items;
+}
+
+template <class Optional>
+const auto &of_sentence(const Optional &found) {
+  if (!found.is_some) throw std::out_of_range("there's no such sentence");
+  return found.value;
+}
+
+}  // namespace detail
+
+// Returns one error for each bad sentence in a file.
+inline std::vector<ReadError> check(std::string_view file) {
+  conllu_ReadErrorList errors;
+  detail::expect_returned(conllu_try_check(nullptr, detail::bytes(file), &errors));
+  auto owner = detail::owning(errors, conllu_drop_ReadErrorList);
+  return detail::copy_all(errors);
+}
+
+// A sentence is named by its index, from 0, and a word by its ID, from 1.
+class Document {
+ public:
+  // Throws ReadError at the first bad sentence.
+  explicit Document(std::string_view file) {
+    auto slot = std::make_unique<conllu_Document>();
+    conllu_DocumentOrReadError parsed;
+    detail::expect_returned(conllu_try_Document_parse(nullptr, detail::bytes(file), &parsed));
+    if (parsed.kind == conllu_DocumentOrReadError_failed) throw detail::copy(parsed.failed);
+    *slot = parsed.ok;
+    handle_.reset(slot.release());
+  }
+
+  std::string write() const {
+    conllu_Text file;
+    detail::expect_returned(conllu_try_Document_write(nullptr, handle(), &file));
+    return detail::take(file);
+  }
+
+  int64_t sentence_count() const { return conllu_Document_sentence_count(handle()); }
+
+  std::vector<std::string> comments(int64_t sentence) const {
+    conllu_TextListOrNone found;
+    detail::expect_returned(conllu_try_Document_comments(nullptr, handle(), sentence, &found));
+    auto owner = detail::owning(found, conllu_drop_TextListOrNone);
+    return detail::copy_all(detail::of_sentence(found));
+  }
+
+  std::vector<Row> rows(int64_t sentence) const {
+    conllu_RowListOrNone found;
+    detail::expect_returned(conllu_try_Document_rows(nullptr, handle(), sentence, &found));
+    auto owner = detail::owning(found, conllu_drop_RowListOrNone);
+    return detail::copy_all(detail::of_sentence(found));
+  }
+
+ private:
+  struct Drop {
+    void operator()(conllu_Document *document) const {
+      conllu_drop_Document(document);
+      delete document;
+    }
+  };
+
+  conllu_Document *handle() const {
+    if (!handle_) throw std::logic_error("the document was moved or lost");
+    return handle_.get();
+  }
+
+  std::unique_ptr<conllu_Document, Drop> handle_;
+};
+
+}  // namespace conllu
+
+#pragma GCC visibility pop

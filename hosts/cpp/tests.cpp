@@ -1,0 +1,73 @@
+// Tests the library from C++. The rules themselves are tested in tests/, so these are about what
+// crosses between the two languages.
+#include <cstdlib>
+#include <iostream>
+
+#include "conllu.hpp"
+
+#define EXPECT(condition) expect((condition), #condition, __LINE__)
+
+namespace {
+
+void expect(bool is_true, const char *what, int line) {
+  if (is_true) return;
+  std::cerr << "tests.cpp:" << line << ": failed: " << what << "\n";
+  std::exit(1);
+}
+
+template <class Error, class Call>
+std::optional<Error> thrown(Call call) {
+  try {
+    call();
+  } catch (const Error &error) {
+    return error;
+  }
+  return std::nullopt;
+}
+
+const std::string beach =
+    "# text = Voy al mar\n"
+    "1\tVoy\tir\tVERB\t_\tMood=Ind\t0\troot\t_\t_\n"
+    "2-3\tal\t_\t_\t_\t_\t_\t_\t_\t_\n"
+    "2\ta\ta\tADP\t_\t_\t4\tcase\t_\t_\n"
+    "3\tel\tel\tDET\t_\t_\t4\tdet\t_\t_\n"
+    "4\tmar\tmar\tNOUN\t_\t_\t1\tobl\t_\t_\n\n";
+
+void reads_and_writes() {
+  conllu::Document document(beach);
+  EXPECT(document.sentence_count() == 1 && document.write() == beach);
+  EXPECT(document.comments(0) == std::vector<std::string>{"# text = Voy al mar"});
+
+  auto rows = document.rows(0);
+  EXPECT(rows.size() == 5 && rows[0].tags.feats == "Mood=Ind" && rows[0].head == 0);
+  EXPECT(rows[1].id.kind == conllu_Id_multiword && rows[1].id.multiword.last == 3 && !rows[1].head);
+  EXPECT(rows[4].id.word == 4 && rows[4].form == "mar" && rows[4].relation == "obl");
+
+  EXPECT(thrown<std::out_of_range>([&] { document.rows(1); }).has_value());
+  EXPECT(thrown<std::out_of_range>([&] { document.comments(-1); }).has_value());
+  EXPECT(conllu::Document(std::string_view()).write().empty());
+}
+
+void reports_bad_files() {
+  std::string looped = beach + "1\ta\t_\t_\t_\t_\t0\troot\t_\t_\n2\tb\t_\t_\t_\t_\t2\tdep\t_\t_\n\n";
+  auto error = thrown<conllu::ReadError>([&] { conllu::Document{looped}; });
+  EXPECT(error && error->line == 9 && error->problem.kind == conllu_Problem_cycle);
+
+  auto errors = conllu::check(looped + "# \xff\n");
+  EXPECT(errors.size() == 2 && errors[1].what() == std::string("line 11: the line isn't UTF-8"));
+}
+
+void survives_a_move() {
+  conllu::Document first(beach);
+  conllu::Document second = std::move(first);
+  EXPECT(second.write() == beach);
+  EXPECT(thrown<std::logic_error>([&] { first.write(); }).has_value());
+}
+
+}  // namespace
+
+int main() {
+  reads_and_writes();
+  reports_bad_files();
+  survives_a_move();
+}
