@@ -37,6 +37,9 @@ export fn Document.write(self) -> Text {
 
 export fn Document.sentence_count(self) -> Size { @sentences.size }
 
+// Returns the text that a sentence's tokens spell, or none if there's no such sentence.
+export fn Document.text(self, sentence: Int) -> Text? { (try @sentences.get(sentence)).text() }
+
 // Returns a sentence's comment lines, each with its `#`, or none if there's no such sentence.
 export fn Document.comments(self, sentence: Int) -> List<Text>? {
   (try @sentences.get(sentence)).comments

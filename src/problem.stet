@@ -15,6 +15,12 @@ pub type Problem =
   | second_root
   | missing_head
   | cycle
+  | misplaced_spacing
+  | second_text
+  | form_not_in_text
+  | space_not_in_text
+  | space_not_in_rows
+  | text_left_over
 
 // Lines are counted from 1.
 pub data ReadError { line: Size, problem: Problem }
@@ -34,6 +40,12 @@ Problem is Shown {
       :second_root => "an earlier word has HEAD 0 too"
       :missing_head => "HEAD isn't a word of this sentence"
       :cycle => "following HEAD from this word leads back to it"
+      :misplaced_spacing => "only a whole token can have SpaceAfter=No"
+      :second_text => "the sentence already has a text comment"
+      :form_not_in_text => "FORM isn't what comes next in the text comment"
+      :space_not_in_text => "the text has no space after this token, but MISC lacks SpaceAfter=No"
+      :space_not_in_rows => "the text has a space after this token, but MISC has SpaceAfter=No"
+      :text_left_over => "the text comment goes on after the last token"
     }
   }
 }

@@ -1,9 +1,10 @@
 // Turns the lines of a file into sentences that have been checked.
 
+import ./misc
 import ./problem { Problem, ReadError }
 import ./row { Column, Row, Span, blank }
 import ./sentence { Annotation, Sentence }
-import ./surface { Multiword, Role, Word }
+import ./surface { Multiword, Role, Word, cut_gap, text_in }
 import ./tree { Tree }
 
 // Calls `visit` with each run of lines that aren't empty, and the number of the run's first line.
@@ -38,6 +39,7 @@ type Draft {
   heads: List<Size> = [],
   annotations: List<Annotation> = [],
   word_lines: List<Size> = [],
+  token_lines: List<Size> = [],
   range: OpenRange? = none,
 }
 
@@ -47,6 +49,7 @@ fn Draft.add_line(edit self, bytes: [u8], line: Size) fails Problem {
 
   if text.starts_with("#") {
     if line > @first_line + @comments.size { fail :late_comment }
+    if text_in(text) is not none and @find_text() is not none { fail :second_text }
     return @comments.push(text)
   }
 
@@ -56,6 +59,8 @@ fn Draft.add_line(edit self, bytes: [u8], line: Size) fails Problem {
       :bad_value(column) => fail :bad_value(column)
     }
   }
+
+  if misc.has_unclear_spacing(row.misc) { fail :bad_value(:misc) }
 
   match row.id {
     :word(number) => @add_word(number, row, line)
@@ -68,16 +73,23 @@ fn Draft.add_word(edit self, number: Size, take row: Row, line: Size) fails Prob
   if number != @words.size + 1 { fail :unexpected_id }
   head = row.head else fail :bad_value(:head)
 
-  var role = Role.alone
+  var role = Role.alone(gap_after(row))
+  @token_lines.push(@range?.line else line)
   if @range is some(range) {
+    if misc.forbids_space(row.misc) { fail :misplaced_spacing }
     role = if number == range.span.first { :opens(range.token) } else { :continues }
     if number == range.span.last { @range = none }
   }
 
-  Row { form, tags, relation, deps, misc, .. } = take row
-  @words.push(Word { form, role })
+  @words.push(Word { form: row.form, role })
   @heads.push(head)
-  @annotations.push(Annotation { tags, relation, deps, misc })
+  @annotations.push(Annotation {
+    tags: row.tags,
+    relation: row.relation,
+    deps: row.deps,
+    misc: row.misc,
+  })
+
   @word_lines.push(line)
 }
 
@@ -93,8 +105,12 @@ fn Draft.open_range(edit self, span: Span, row: Row, line: Size) fails Problem {
   expect_blank(:relation, row.relation)
   expect_blank(:deps, row.deps)
 
-  token = Multiword { form: row.form, feats: row.tags.feats, misc: row.misc }
+  token = Multiword { form: row.form, gap: gap_after(row), feats: row.tags.feats, misc: row.misc }
   @range = OpenRange { line, span, token }
+}
+
+fn gap_after(row: Row) -> Str {
+  if misc.forbids_space(row.misc) { "" } else { " " }
 }
 
 fn expect_blank(column: Column, value: Str) fails Problem {
@@ -116,5 +132,52 @@ fn Draft.finish(take self) -> Sentence fails ReadError {
     fail ReadError { line: @word_lines[word - 1], problem }
   }
 
+  @match_text()
   Sentence(@comments, @words, tree, @annotations)
+}
+
+// Returns the line of the text comment, and the text that it gives.
+fn Draft.find_text(self) -> (Size, Text)? {
+  for i, comment in @comments {
+    if text_in(comment) is some(text) { return (@first_line + i, text) }
+  }
+
+  none
+}
+
+// Checks the tokens against the text comment, if there is one. The rows only say whether there's a
+// gap, so this also takes each gap's exact whitespace from the comment.
+fn Draft.match_text(edit self) fails ReadError {
+  (text_line, text) = @find_text() else return
+
+  var rest: Str = text
+  for i in 0..@words.size {
+    line = @token_lines[i]
+    is_last = line == @token_lines.last()
+    edit word = @words[i]
+    rest = match edit word.role {
+      :alone(gap) => match_token(rest, word.form, edit gap, is_last)
+      :opens(token) => match_token(rest, token.form, edit token.gap, is_last)
+      :continues => rest
+    } catch problem {
+      fail ReadError { line, problem }
+    }
+  }
+
+  if not rest.is_empty() { fail ReadError { line: text_line, problem: :text_left_over } }
+}
+
+// Returns the text that's left after one token and its gap.
+fn match_token(text: Str, form: Str, edit gap: Text, is_last: Bool) -> Str fails Problem {
+  from text
+
+  after_form = text.strip_prefix(form) else fail :form_not_in_text
+  (spaces, rest) = cut_gap(after_form)
+
+  // The last gap is between sentences, so the text doesn't show it.
+  if is_last or rest.is_empty() { return rest }
+  if spaces.is_empty() and not gap.is_empty() { fail :space_not_in_text }
+  if gap.is_empty() and not spaces.is_empty() { fail :space_not_in_rows }
+  gap = spaces
+  rest
 }

@@ -2,7 +2,7 @@
 // what else is said about it.
 
 import ./row { Tags }
-import ./surface { Word }
+import ./surface { Word, spell }
 import ./tree { Tree }
 
 pub data Annotation { tags: Tags, relation: Text, deps: Text, misc: Text }
@@ -24,3 +24,6 @@ pub fn Sentence.new(
 
   Sentence { comments, words, tree, annotations }
 }
+
+// The last token's gap is between this sentence and the next, so it's left off.
+pub fn Sentence.text(self) -> Text { spell(@words).trim_suffix(" ") }

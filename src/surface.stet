@@ -1,12 +1,45 @@
-// How a sentence's words are written: their forms, and the tokens that they belong to.
+// How a sentence's words are written: their forms, their tokens and the spacing between those.
 
-// A written form that contains several words, as "del" contains "de" and "el".
-pub data Multiword { form: Text, feats: Text, misc: Text }
+import unicode
 
-// A multiword token is kept on its first word, so it has no numbers that an edit could leave stale.
-pub type Role = alone | opens(Multiword) | continues
+// A written form that contains several words, as "del" contains "de" and "el". Its `gap` is the
+// whitespace that follows it.
+pub data Multiword { form: Text, gap: Text, feats: Text, misc: Text }
+
+// A word that's a token by itself holds the gap that follows it. A multiword token is kept on its
+// first word, so it has no numbers that an edit could leave stale.
+pub type Role = alone(Text) | opens(Multiword) | continues
 
 pub data Word { form: Text, role: Role }
+
+// What a word adds to the text.
+spec fn share_of(word: Word) -> List<u8> {
+  match word.role {
+    :alone(gap) => word.form + gap
+    :opens(token) => token.form + token.gap
+    :continues => []
+  }
+}
+
+// Every token's form and gap, in order. That's the text, and the space after it if there is one.
+pub spec fn spelling(words: [Word]) -> [u8] { words.flat_map(share_of) }
+
+pub fn spell(words: [Word]) -> Text {
+  claim result == spelling(words)
+
+  var text = ""
+  for i, word in words {
+    invariant text == spelling(words[..i])
+
+    match word.role {
+      :alone(gap) => text.add(word.form + gap)
+      :opens(token) => text.add(token.form + token.gap)
+      :continues => {}
+    }
+  }
+
+  text
+}
 
 // Returns the index of the last word in the token that has the word at `index`.
 pub fn token_end(words: [Word], index: Size) -> Size {
@@ -16,4 +49,13 @@ pub fn token_end(words: [Word], index: Size) -> Size {
   var end = index
   while end + 1 < words.size and words[end + 1].role is :continues { end += 1 }
   end
+}
+
+// Returns the whitespace that `text` starts with, and then the rest.
+pub fn cut_gap(text: Str) -> (Str, Str) { unicode.split_prefix_where(text, c => c.is_space()) }
+
+// Returns the sentence's text, if this is the comment that gives it.
+pub fn text_in(comment: Str) -> Str? {
+  (name, value) = comment.trim_prefix("#").cut('=')
+  if name.trim() == "text" { unicode.trim(try value) } else { none }
 }

@@ -1,5 +1,6 @@
 // Turns a sentence back into rows. Every ID is worked out here, from the order of the words.
 
+import ./misc
 import ./row { Row, Span, Tags, blank }
 import ./sentence { Sentence }
 import ./surface { Multiword, token_end }
@@ -31,21 +32,26 @@ fn range_row(span: Span, token: Multiword) -> Row {
     head: none,
     relation: blank,
     deps: blank,
-    misc: token.misc,
+    misc: misc.with_spacing(token.misc, token.gap),
   }
 }
 
 fn word_row(sentence: Sentence, index: Size) -> Row {
   require index < sentence.words.size
 
+  word = sentence.words[index]
   annotation = sentence.annotations[index]
   Row {
     id: :word(index + 1),
-    form: sentence.words[index].form,
+    form: word.form,
     tags: annotation.tags,
     head: sentence.tree.heads[index],
     relation: annotation.relation,
     deps: annotation.deps,
-    misc: annotation.misc,
+    misc: if word.role is :alone(gap) {
+      misc.with_spacing(annotation.misc, gap)
+    } else {
+      annotation.misc
+    },
   }
 }

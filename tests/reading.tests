@@ -1,12 +1,7 @@
 import ../conllu { Document, check, error_message }
-import ../src/problem { Problem, ReadError }
+import ../src/problem { ReadError }
 import ../src/row { Span }
-import ./tables { table_of }
-
-fn error_in(lines: [Str]) -> (Size, Problem)? {
-  _ = Document.parse(table_of(lines)) catch error { return (error.line, error.problem) }
-  none
-}
+import ./tables { error_in, table_of }
 
 const beach: [Str] = ["# sent_id = 1", "1 Voy 0 root", "2-3 al", "2 a 4", "3 el 4", "4 mar 1 obl"]
 

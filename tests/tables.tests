@@ -1,5 +1,8 @@
 // Short ways to write a table in a test.
 
+import ../conllu { Document }
+import ../src/problem { Problem }
+
 // Makes a sentence from lines of the form "ID FORM HEAD DEPREL DEPS MISC". The last columns can be
 // left out, and ~ stands for a space. Comments and empty lines stay as they are.
 pub fn table_of(lines: [Str]) -> Text {
@@ -16,4 +19,10 @@ pub fn table_of(lines: [Str]) -> Text {
   }
 
   out + "\n"
+}
+
+// Returns the line and the reason, if the table is refused.
+pub fn error_in(lines: [Str]) -> (Size, Problem)? {
+  _ = Document.parse(table_of(lines)) catch error { return (error.line, error.problem) }
+  none
 }

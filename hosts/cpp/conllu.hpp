@@ -122,6 +122,12 @@ class Document {
 
   int64_t sentence_count() const { return conllu_Document_sentence_count(handle()); }
 
+  std::string text(int64_t sentence) const {
+    conllu_TextOrNone found;
+    detail::expect_returned(conllu_try_Document_text(nullptr, handle(), sentence, &found));
+    return detail::take(detail::of_sentence(found));
+  }
+
   std::vector<std::string> comments(int64_t sentence) const {
     conllu_TextListOrNone found;
     detail::expect_returned(conllu_try_Document_comments(nullptr, handle(), sentence, &found));

@@ -36,6 +36,7 @@ const std::string beach =
 void reads_and_writes() {
   conllu::Document document(beach);
   EXPECT(document.sentence_count() == 1 && document.write() == beach);
+  EXPECT(document.text(0) == "Voy al mar");
   EXPECT(document.comments(0) == std::vector<std::string>{"# text = Voy al mar"});
 
   auto rows = document.rows(0);

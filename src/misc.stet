@@ -1,0 +1,31 @@
+// The MISC column, which is a list of attributes such as `Gloss=sea|SpaceAfter=No`.
+
+import ./row { blank }
+
+const no_space = "SpaceAfter=No"
+
+pub fn attributes(column: Str) -> List<Str> {
+  column.split('|').filter(attribute => not attribute.is_empty() and attribute != blank)
+}
+
+pub fn column_of(attributes: [Str]) -> Text {
+  if attributes.is_empty() { blank } else { attributes.join("|") }
+}
+
+pub fn name_of(attribute: Str) -> Str { attribute.cut('=').0 }
+
+pub fn forbids_space(column: Str) -> Bool { column.split('|').has(no_space) }
+
+// A value such as `SpaceAfter=no` would be read as a space, which is unlikely to be what was meant.
+pub fn has_unclear_spacing(column: Str) -> Bool {
+  column.split('|').any(attribute => name_of(attribute) == "SpaceAfter" and attribute != no_space)
+}
+
+// Makes the column agree with the `gap` after its token. It's left as it is if it already does.
+pub fn with_spacing(column: Str, gap: Str) -> Text {
+  if forbids_space(column) == gap.is_empty() { return column }
+
+  var kept = attributes(column).filter(attribute => attribute != no_space)
+  if gap.is_empty() { kept.push(no_space) }
+  column_of(kept)
+}
