@@ -1,5 +1,6 @@
 // The MISC column, which is a list of attributes such as `Gloss=sea|SpaceAfter=No`.
 
+import ./links { Link, parse_links }
 import ./row { blank }
 
 const no_space = "SpaceAfter=No"
@@ -28,4 +29,15 @@ pub fn with_spacing(column: Str, gap: Str) -> Text {
   var kept = attributes(column).filter(attribute => attribute != no_space)
   if gap.is_empty() { kept.push(no_space) }
   column_of(kept)
+}
+
+// Returns the rows that an attribute refers to. Any other attribute is just text, and so is one
+// such as `CopyOf=-1`.
+fn links_in(attribute: Str) -> List<Link>? {
+  (name, value) = attribute.cut('=')
+  if name is "CopyOf" | "CxnElt" { parse_links(try value, ',') } else { none }
+}
+
+pub fn links_of(column: Str) -> List<Link> {
+  attributes(column).flat_map(attribute => links_in(attribute) else [])
 }

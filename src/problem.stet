@@ -15,6 +15,7 @@ pub type Problem =
   | second_root
   | missing_head
   | cycle
+  | missing_target(Column)
   | misplaced_spacing
   | second_text
   | form_not_in_text
@@ -40,6 +41,7 @@ Problem is Shown {
       :second_root => "an earlier word has HEAD 0 too"
       :missing_head => "HEAD isn't a word of this sentence"
       :cycle => "following HEAD from this word leads back to it"
+      :missing_target(column) => "{column.label} refers to a row that isn't in this sentence"
       :misplaced_spacing => "only a whole token can have SpaceAfter=No"
       :second_text => "the sentence already has a text comment"
       :form_not_in_text => "FORM isn't what comes next in the text comment"

@@ -1,9 +1,10 @@
 // Turns the lines of a file into sentences that have been checked.
 
+import ./links { Link, Node, parse_deps }
 import ./misc
 import ./problem { Problem, ReadError }
-import ./row { Column, Row, Span, blank }
-import ./sentence { Annotation, Sentence }
+import ./row { Column, EmptyId, Row, Span, blank }
+import ./sentence { Annotation, EmptyNode, Sentence }
 import ./surface { Multiword, Role, Word, cut_gap, text_in }
 import ./tree { Tree }
 
@@ -38,8 +39,10 @@ type Draft {
   words: List<Word> = [],
   heads: List<Size> = [],
   annotations: List<Annotation> = [],
+  empty_nodes: List<EmptyNode> = [],
   word_lines: List<Size> = [],
   token_lines: List<Size> = [],
+  empty_lines: List<Size> = [],
   range: OpenRange? = none,
 }
 
@@ -65,11 +68,11 @@ fn Draft.add_line(edit self, bytes: [u8], line: Size) fails Problem {
   match row.id {
     :word(number) => @add_word(number, row, line)
     :multiword(span) => @open_range(span, row, line)
-    :empty(_) => fail :unexpected_id
+    :empty(id) => @add_empty_node(id, row, line)
   }
 }
 
-fn Draft.add_word(edit self, number: Size, take row: Row, line: Size) fails Problem {
+fn Draft.add_word(edit self, number: Size, row: Row, line: Size) fails Problem {
   if number != @words.size + 1 { fail :unexpected_id }
   head = row.head else fail :bad_value(:head)
 
@@ -83,13 +86,7 @@ fn Draft.add_word(edit self, number: Size, take row: Row, line: Size) fails Prob
 
   @words.push(Word { form: row.form, role })
   @heads.push(head)
-  @annotations.push(Annotation {
-    tags: row.tags,
-    relation: row.relation,
-    deps: row.deps,
-    misc: row.misc,
-  })
-
+  @annotations.push(annotation_of(row))
   @word_lines.push(line)
 }
 
@@ -104,9 +101,35 @@ fn Draft.open_range(edit self, span: Span, row: Row, line: Size) fails Problem {
   expect_blank(:xpos, row.tags.xpos)
   expect_blank(:relation, row.relation)
   expect_blank(:deps, row.deps)
+  if not misc.links_of(row.misc).is_empty() { fail :bad_value(:misc) }
 
   token = Multiword { form: row.form, gap: gap_after(row), feats: row.tags.feats, misc: row.misc }
   @range = OpenRange { line, span, token }
+}
+
+fn Draft.add_empty_node(edit self, id: EmptyId, row: Row, line: Size) fails Problem {
+  previous = if @empty_nodes.last() is some(node) and node.id.word == id.after {
+    node.id.empty
+  } else {
+    0
+  }
+
+  if id.after != @words.size or id.number - 1 != previous { fail :unexpected_id }
+
+  // A range's row comes directly before its first word.
+  if @range is some(range) and range.span.first > @words.size { fail :unexpected_id }
+  if row.head is not none { fail :bad_value(:head) }
+  expect_blank(:relation, row.relation)
+  if misc.forbids_space(row.misc) { fail :misplaced_spacing }
+
+  node_id = Node { word: id.after, empty: id.number }
+  @empty_nodes.push(EmptyNode { id: node_id, form: row.form, annotation: annotation_of(row) })
+  @empty_lines.push(line)
+}
+
+fn annotation_of(row: Row) -> Annotation fails Problem {
+  deps = parse_deps(row.deps) else fail :bad_value(:deps)
+  Annotation { tags: row.tags, relation: row.relation, deps, misc: row.misc }
 }
 
 fn gap_after(row: Row) -> Str {
@@ -132,8 +155,27 @@ fn Draft.finish(take self) -> Sentence fails ReadError {
     fail ReadError { line: @word_lines[word - 1], problem }
   }
 
+  for i, annotation in @annotations { @check_targets(annotation, @word_lines[i]) }
+  for i, node in @empty_nodes { @check_targets(node.annotation, @empty_lines[i]) }
   @match_text()
-  Sentence(@comments, @words, tree, @annotations)
+  Sentence(@comments, @words, tree, @annotations, @empty_nodes)
+}
+
+fn Draft.check_targets(self, annotation: Annotation, line: Size) fails ReadError {
+  if not annotation.deps.all(link => @has_target(link)) {
+    fail ReadError { line, problem: :missing_target(:deps) }
+  }
+
+  if not misc.links_of(annotation.misc).all(link => @has_target(link)) {
+    fail ReadError { line, problem: :missing_target(:misc) }
+  }
+}
+
+fn Draft.has_target(self, link: Link) -> Bool {
+  if link.target.empty == 0 { return link.target.word <= @words.size }
+
+  at = @empty_nodes.partition_point(node => node.id < link.target)
+  @empty_nodes.get(at)?.id == link.target
 }
 
 // Returns the line of the text comment, and the text that it gives.

@@ -1,8 +1,9 @@
-// Turns a sentence back into rows. Every ID is worked out here, from the order of the words.
+// Turns a sentence back into rows. The IDs of words and ranges come from the order of the words.
 
+import ./links { deps_column }
 import ./misc
-import ./row { Row, Span, Tags, blank }
-import ./sentence { Sentence }
+import ./row { EmptyId, Id, Row, Span, Tags, blank }
+import ./sentence { Annotation, Sentence }
 import ./surface { Multiword, token_end }
 
 pub fn write_sentence(sentence: Sentence, edit out: Text) {
@@ -12,16 +13,34 @@ pub fn write_sentence(sentence: Sentence, edit out: Text) {
 }
 
 pub fn rows_of(sentence: Sentence) -> List<Row> {
-  var rows = List<Row>()
-  for i, word in sentence.words {
-    if word.role is :opens(token) {
-      rows.push(range_row(Span { first: i + 1, last: token_end(sentence.words, i) + 1 }, token))
-    }
+  var rows = List<Row>(), done: Size = 0
+  for node in sentence.empty_nodes {
+    add_words(sentence, done, node.id.word, edit rows)
+    done = node.id.word
 
-    rows.push(word_row(sentence, i))
+    id = EmptyId { after: node.id.word, number: node.id.empty }
+    rows.push(annotated_row(:empty(id), node.form, none, node.annotation))
   }
 
+  add_words(sentence, done, sentence.words.size, edit rows)
   rows
+}
+
+fn add_words(sentence: Sentence, start: Size, end: Size, edit rows: List<Row>) {
+  for i in start..end {
+    word = sentence.words[i]
+    var row =
+      annotated_row(:word(i + 1), word.form, sentence.tree.heads[i], sentence.annotations[i])
+    match word.role {
+      :alone(gap) => row.misc = misc.with_spacing(row.misc, gap)
+      :opens(token) => {
+        rows.push(range_row(Span { first: i + 1, last: token_end(sentence.words, i) + 1 }, token))
+      }
+      :continues => {}
+    }
+
+    rows.push(row)
+  }
 }
 
 fn range_row(span: Span, token: Multiword) -> Row {
@@ -36,22 +55,14 @@ fn range_row(span: Span, token: Multiword) -> Row {
   }
 }
 
-fn word_row(sentence: Sentence, index: Size) -> Row {
-  require index < sentence.words.size
-
-  word = sentence.words[index]
-  annotation = sentence.annotations[index]
+fn annotated_row(id: Id, form: Str, head: Size?, annotation: Annotation) -> Row {
   Row {
-    id: :word(index + 1),
-    form: word.form,
+    id,
+    form,
     tags: annotation.tags,
-    head: sentence.tree.heads[index],
+    head,
     relation: annotation.relation,
-    deps: annotation.deps,
-    misc: if word.role is :alone(gap) {
-      misc.with_spacing(annotation.misc, gap)
-    } else {
-      annotation.misc
-    },
+    deps: deps_column(annotation.deps),
+    misc: annotation.misc,
   }
 }

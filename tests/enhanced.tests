@@ -1,0 +1,48 @@
+import ../conllu { Document }
+import ./tables { error_in, table_of }
+
+test "empty nodes and enhanced links are written as they were read" {
+  input = table_of([
+    "0.1 pro _ _ 1:nsubj",
+    "1 likes 0 root 0:root",
+    "1.1 _ _ _ 1:conj:and CopyOf=1",
+    "1.2 _ _ _ _ CopyOf=-1",
+    "2-3 du",
+    "2 de 4 case 4:case",
+    "2.1 _",
+    "3 le 4 det 4:det",
+    "4 vin 1 obj 1.1:obj|1:obj CxnElt=1:A.b,1.1:C.d",
+    "4.1 _",
+  ])
+
+  document = Document.parse(input)
+  expect document.write() == input and document.text(0) == "likes du vin"
+}
+
+test "an empty node has to be in its place" {
+  expect error_in(["1 a 0", "2.1 _"]) == (2, :unexpected_id)
+  expect error_in(["1 a 0", "1.0 _"]) == (2, :unexpected_id)
+  expect error_in(["0.1 _", "1 a 0", "1.2 _"]) == (3, :unexpected_id)
+  expect error_in(["1 a 0", "1.1 _", "1.1 _"]) == (3, :unexpected_id)
+  expect error_in(["1-2 ab", "0.1 _", "1 a 0", "2 b 1"]) == (2, :unexpected_id)
+  expect error_in(["0.1 _"]) == (1, :no_words)
+}
+
+test "an empty node has no basic link and no spacing" {
+  expect error_in(["1 a 0", "1.1 _ 1"]) == (2, :bad_value(:head))
+  expect error_in(["1 a 0", "1.1 _ _ conj"]) == (2, :bad_value(:relation))
+  expect error_in(["1 a 0", "1.1 _ _ _ _ SpaceAfter=No"]) == (2, :misplaced_spacing)
+}
+
+test "DEPS has to be a list of links" {
+  deps = each("0", "0:", ":root", "0:root|", "1-2:dep", "1.0:dep")
+  expect error_in(["1 a 0 root {deps}"]) == (1, :bad_value(:deps))
+}
+
+test "a reference to a row that isn't there is refused, since it couldn't be renumbered" {
+  expect error_in(["1 a 0 root 2:dep"]) == (1, :missing_target(:deps))
+  expect error_in(["1 a 0", "1.1 _ _ _ 1.2:dep"]) == (2, :missing_target(:deps))
+  expect error_in(["1 a 0", "1.1 _ _ _ _ CopyOf=2"]) == (2, :missing_target(:misc))
+  expect error_in(["1 a 0 _ _ CxnElt=1:A,3:B"]) == (1, :missing_target(:misc))
+  expect error_in(["1-2 ab _ _ _ CopyOf=1", "1 a 0", "2 b 1"]) == (1, :bad_value(:misc))
+}
