@@ -140,3 +140,46 @@ spec fn is_path(heads: [Size], start: Int, path: [Size], end: Int) -> Bool {
       and heads[path[i] - 1] == if i + 1 < path.size { path[i + 1] } else { end }
   }
 }
+
+// `word` becomes `count` pieces. The one at index `main` stands for it from then on.
+pub data Expansion { word: Size, count: Size, main: Size } where word >= 1 and main < count
+
+pub fn Expansion.renumber(self, number: Size) -> Size {
+  if number < @word { return number }
+  if number == @word { number + @main } else { number + @count - 1 }
+}
+
+// `piece_heads` has each piece's head, by the old numbers. Nothing depends on a piece other than
+// the main one, so it can depend on any word without making a cycle.
+pub fn Tree.split(self, change: Expansion, piece_heads: [Size]) -> Tree {
+  require change.word <= @heads.size, piece_heads.size == change.count
+  require piece_heads[change.main] == @heads[change.word - 1]
+  require every i in 0..piece_heads.size { i == change.main or 1 <= piece_heads[i] <= @heads.size }
+
+  claim result.heads.size == @heads.size + change.count - 1
+
+  // **Links kept.**
+  claim every word in 1..=@heads.size {
+    result.heads[change.renumber(word) - 1] == change.renumber(@heads[word - 1])
+  }
+
+  claim every i, head in piece_heads { result.heads[change.word - 1 + i] == change.renumber(head) }
+
+  spec piece_ranks = range_list(0, change.count).map(i => {
+    if i == change.main {
+      @ranks[change.word]
+    } else {
+      Rank { value: @ranks[piece_heads[i]].value + 1 }
+    }
+  })
+
+  spec ranks = @ranks[..change.word] + piece_ranks + @ranks[change.word + 1..]
+  prove every word in 0..=@heads.size { ranks[change.renumber(word)] == @ranks[word] }
+
+  old_heads = @heads[..change.word - 1] + piece_heads + @heads[change.word..]
+  Tree {
+    heads: old_heads.map(head => change.renumber(head)),
+    root: change.renumber(@root),
+    ranks: proof_only(ranks),
+  }
+}

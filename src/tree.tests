@@ -53,3 +53,9 @@ test "a long chain is accepted in either direction" {
   expect Tree.of(List.filled_by(size, i => Size(i))) succeeds
   expect Tree.of(List.filled_by(size, i => Size((i + 2) % (size + 1)))) succeeds
 }
+
+test "a split leaves the word's link and its dependents with the main piece" {
+  // Word 2 becomes three. The first piece depends on the second, and the third on the old word 3.
+  tree = Tree.of([2, 3, 0, 2]).split(Expansion { word: 2, count: 3, main: 1 }, [2, 3, 3])
+  expect tree.heads == [3, 3, 5, 5, 0, 3]
+}
