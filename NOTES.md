@@ -18,3 +18,18 @@
 4. After an edit, every number in the file still points to the word that it pointed to before.
 5. An edit that's refused changes nothing, and no edit changes another sentence.
 6. What's written can be read again, and what I didn't edit comes back as it was.
+
+## Other rules
+- **Reading.** CR LF, a byte order mark, extra empty lines and a missing last one are accepted, and
+  are written the usual way. Tags and relations aren't checked against any list, and enhanced links
+  only have to point to rows that exist.
+- **Spacing.** A text comment is optional. If there is one, any whitespace in it can stand for a gap,
+  and the sentence's text has that exact whitespace. `SpaceAfter` can only be `No`, and only on a
+  token's own row.
+- **A range row** can only have FORM, FEATS and MISC, and no reference in its MISC.
+- **References** are HEAD, DEPS, the IDs of ranges and empty nodes, and `CopyOf` and `CxnElt` in MISC.
+  A number in any other attribute or in a comment is just text.
+- **A split** leaves the word's DEPS and MISC with the main piece, apart from `SpacesBefore`,
+  `SpaceAfter` and `SpacesAfter`, which stay at the token's edges. If the word has DEPS, each other
+  piece gets its basic link as its DEPS. Empty nodes that followed the word follow its last piece.
+- A split at whitespace other than one space adds a text comment to a sentence that has none.

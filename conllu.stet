@@ -3,8 +3,10 @@
 
 import ./src/problem { ReadError }
 import ./src/reader
+import ./src/refusal { Refusal }
 import ./src/row { Row }
 import ./src/sentence { Sentence }
+import ./src/split { Split }
 import ./src/writer
 
 pub type Document { sentences: List<Sentence> }
@@ -48,4 +50,24 @@ export fn Document.comments(self, sentence: Int) -> List<Text>? {
 // Returns a sentence's rows as they'd be written, or none if there's no such sentence.
 export fn Document.rows(self, sentence: Int) -> List<Row>? {
   writer.rows_of(try @sentences.get(sentence))
+}
+
+// Splits a word into pieces, and renumbers the rest of its sentence.
+export fn Document.split(edit self, sentence: Int, request: Split) fails Refusal {
+  claim if fails { identical(self, old self) }
+  claim only_changes(old @sentences, @sentences, sentence)
+
+  // **Same text.**
+  claim @text(sentence) == (old self).text(sentence)
+
+  edited = split.split(@sentences.get(sentence) else fail :no_such_sentence, request)
+  @sentences[sentence] = edited
+}
+
+// Returns a message for a person, such as "the pieces don't spell the word".
+export fn refusal_message(refusal: Refusal) -> Text { "{refusal}" }
+
+spec fn only_changes(before: [Sentence], after: [Sentence], sentence: Int) -> Bool {
+  after.size == before.size
+    and every i in 0..before.size { i == sentence or identical(after[i], before[i]) }
 }

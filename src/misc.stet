@@ -1,6 +1,6 @@
 // The MISC column, which is a list of attributes such as `Gloss=sea|SpaceAfter=No`.
 
-import ./links { Link, parse_links }
+import ./links { Link, Node, parse_links }
 import ./row { blank }
 
 const no_space = "SpaceAfter=No"
@@ -31,6 +31,24 @@ pub fn with_spacing(column: Str, gap: Str) -> Text {
   column_of(kept)
 }
 
+fn is_spacing_before(attribute: Str) -> Bool { name_of(attribute) == "SpacesBefore" }
+
+fn is_spacing_after(attribute: Str) -> Bool { name_of(attribute) is "SpaceAfter" | "SpacesAfter" }
+
+// Returns only the attributes about the spacing on the given sides of a token.
+pub fn spacing_of(column: Str, before: Bool, after: Bool) -> Text {
+  column_of(attributes(column).filter(attribute => {
+    (before and is_spacing_before(attribute)) or (after and is_spacing_after(attribute))
+  }))
+}
+
+// Returns all the attributes, apart from those about the spacing on a side that isn't given.
+pub fn keeping_spacing(column: Str, before: Bool, after: Bool) -> Text {
+  column_of(attributes(column).filter(attribute => {
+    (before or not is_spacing_before(attribute)) and (after or not is_spacing_after(attribute))
+  }))
+}
+
 // Returns the rows that an attribute refers to. Any other attribute is just text, and so is one
 // such as `CopyOf=-1`.
 fn links_in(attribute: Str) -> List<Link>? {
@@ -40,4 +58,14 @@ fn links_in(attribute: Str) -> List<Link>? {
 
 pub fn links_of(column: Str) -> List<Link> {
   attributes(column).flat_map(attribute => links_in(attribute) else [])
+}
+
+pub fn renumber(column: Str, new_id: fn(Node) -> Node) -> Text {
+  column.split('|')
+    .map(attribute => {
+      links = links_in(attribute) else return copy attribute
+      values = links.map(link => "{Link { ..link, target: new_id(link.target) }}")
+      "{name_of(attribute)}={values.join(",")}"
+    })
+    .join("|")
 }

@@ -2,8 +2,9 @@
 // what else is said about it.
 
 import ./links { Link, Node }
+import ./misc
 import ./row { Tags }
-import ./surface { Word, spell }
+import ./surface { Word, spell, text_in }
 import ./tree { Tree }
 
 pub data Annotation { tags: Tags, relation: Text, deps: List<Link>, misc: Text }
@@ -33,3 +34,27 @@ pub fn Sentence.new(
 
 // The last token's gap is between this sentence and the next, so it's left off.
 pub fn Sentence.text(self) -> Text { spell(@words).trim_suffix(" ") }
+
+// Renumbers everything that isn't in the tree. The empty nodes' own IDs go through the same
+// function as the references to them, so the two can't come to disagree.
+pub fn Sentence.renumber_references(edit self, new_id: fn(Node) -> Node) {
+  for edit annotation in @annotations { annotation.renumber(new_id) }
+  for edit node in @empty_nodes {
+    node.id = new_id(node.id)
+    node.annotation.renumber(new_id)
+  }
+}
+
+fn Annotation.renumber(edit self, new_id: fn(Node) -> Node) {
+  for edit link in @deps { link.target = new_id(link.target) }
+  @misc = misc.renumber(@misc, new_id)
+}
+
+// Rows can only say that there's a space or none. So any other gap would be lost from the file,
+// unless the sentence has a text comment.
+pub fn Sentence.record_unusual_gaps(edit self) {
+  if @comments.any(comment => text_in(comment) is not none) { return }
+  if @words.any(word => word.role is :alone(gap) and gap is not "" | " ") {
+    @comments.push("# text = {@text()}")
+  }
+}

@@ -41,6 +41,16 @@ pub fn spell(words: [Word]) -> Text {
   text
 }
 
+// Puts `new_words` in place of those from `start` up to `end`. They have to spell the same thing.
+pub fn replace_words(words: [Word], start: Size, end: Size, new_words: [Word]) -> List<Word> {
+  require start <= end <= words.size
+  proved require spelling(new_words) == spelling(words[start..end])
+  claim spelling(result) == spelling(words)
+
+  prove words == words[..start] + words[start..end] + words[end..]
+  words[..start] + new_words + words[end..]
+}
+
 // Returns the index of the last word in the token that has the word at `index`.
 pub fn token_end(words: [Word], index: Size) -> Size {
   require index < words.size
@@ -52,7 +62,11 @@ pub fn token_end(words: [Word], index: Size) -> Size {
 }
 
 // Returns the whitespace that `text` starts with, and then the rest.
-pub fn cut_gap(text: Str) -> (Str, Str) { unicode.split_prefix_where(text, c => c.is_space()) }
+pub fn cut_gap(text: Str) -> (Str, Str) {
+  claim result.0 + result.1 == text
+
+  unicode.split_prefix_where(text, c => c.is_space())
+}
 
 // Returns the sentence's text, if this is the comment that gives it.
 pub fn text_in(comment: Str) -> Str? {

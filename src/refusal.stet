@@ -1,0 +1,37 @@
+// Why an edit wasn't made.
+
+import ./row { Column, Tags }
+
+pub type Refusal =
+  | no_such_sentence
+  | no_such_word(Int)
+  | too_few_words
+  | bad_value(Column)
+  | not_one_main_piece
+  | changes_text
+  | inside_multiword
+
+Refusal is Shown {
+  fn text(self) -> Text {
+    match self {
+      :no_such_sentence => "there's no such sentence"
+      :no_such_word(word) => "the sentence has no word {word}"
+      :too_few_words => "it takes at least two words"
+      :bad_value(column) => "that value can't be written in {column.label}"
+      :not_one_main_piece => "exactly one piece has to take over the word's own link"
+      :changes_text => "the pieces don't spell the word"
+      :inside_multiword => "a word inside a multiword token can't be split into tokens"
+    }
+  }
+}
+
+pub fn check_value(column: Column, value: Str) fails Refusal {
+  if not column.accepts(value) { fail :bad_value(column) }
+}
+
+pub fn check_tags(tags: Tags) fails Refusal {
+  check_value(:lemma, tags.lemma)
+  check_value(:upos, tags.upos)
+  check_value(:xpos, tags.xpos)
+  check_value(:feats, tags.feats)
+}

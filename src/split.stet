@@ -1,0 +1,160 @@
+// Splits one word into several.
+
+import ./links { Link, Node }
+import ./misc
+import ./refusal { Refusal, check_tags, check_value }
+import ./row { Tags, blank }
+import ./sentence { Annotation, Sentence }
+import ./surface { Multiword, Role, Word, cut_gap, replace_words, spelling }
+import ./tree { Expansion }
+
+// `head` is a word's ID from before the split. The split word's own ID means its main piece.
+pub data Attachment { head: Int, relation: Text }
+
+// The one piece without an `attachment` is the main piece, which takes over the word's link and its
+// dependents. Without `tags`, the main piece keeps the word's, and any other has none.
+pub data Piece { form: Text, tags: Tags? = none, attachment: Attachment? = none }
+
+// `tokens` makes each piece a token, so together they have to spell the word, as "can" and "not"
+// do. `multiword` keeps the written form in a range row, so the pieces can be "de" and "el" for
+// "del".
+pub type SplitKind = tokens | multiword
+
+pub data Split { word: Int, into: SplitKind, pieces: List<Piece> }
+
+pub fn split(sentence: Sentence, request: Split) -> Sentence fails Refusal {
+  claim if succeeds { spelling(result.words) == spelling(sentence.words) }
+
+  change = check_request(request, sentence.words.size)
+  index = change.word - 1
+  original = sentence.annotations[index]
+
+  pieces = match request.into {
+    :tokens => as_tokens(sentence.words[index], request.pieces)
+    :multiword => as_multiword(sentence.words[index], request.pieces, original.misc)
+  }
+
+  words = replace_words(sentence.words, index, index + 1, pieces)
+
+  own_head = sentence.tree.heads[index]
+  piece_heads = request.pieces.map(piece => Size(piece.attachment?.head else own_head))
+  tree = sentence.tree.split(change, piece_heads)
+
+  var annotations = copy sentence.annotations
+  annotations.replace_range(index, index + 1, annotate(request, original))
+
+  var edited = Sentence(sentence.comments, words, tree, annotations, sentence.empty_nodes)
+  edited.renumber_references(node => renumber(change, node))
+  edited.record_unusual_gaps()
+  edited
+}
+
+fn check_request(request: Split, word_count: Size) -> Expansion fails Refusal {
+  if not 1 <= request.word <= word_count { fail :no_such_word(request.word) }
+  if request.pieces.size < 2 { fail :too_few_words }
+
+  main = request.pieces.find_where(piece => piece.attachment is none) else fail :not_one_main_piece
+  for i, piece in request.pieces {
+    check_value(:form, piece.form)
+    if piece.tags is some(tags) { check_tags(tags) }
+    if i != main {
+      check_attachment(piece.attachment else fail :not_one_main_piece, word_count)
+    }
+  }
+
+  Expansion { word: request.word, count: request.pieces.size, main }
+}
+
+fn check_attachment(attachment: Attachment, word_count: Size) fails Refusal {
+  if not 1 <= attachment.head <= word_count { fail :no_such_word(attachment.head) }
+  check_value(:relation, attachment.relation)
+
+  // The relation may be copied to DEPS, where a bar separates the links.
+  if attachment.relation.has('|') { fail :bad_value(:relation) }
+}
+
+// Whitespace inside the word's form becomes the gap between two pieces.
+fn as_tokens(word: Word, pieces: [Piece]) -> List<Word> fails Refusal {
+  proved require pieces.size > 0
+  claim if succeeds {
+    result.size == pieces.size and spelling(result) == spelling([word])
+  }
+
+  :alone(last_gap) = word.role else fail :inside_multiword
+
+  var words = List<Word>(), rest: Str = word.form
+  for i, piece in pieces[..pieces.size - 1] {
+    invariant words.size == i and spelling(words) + rest == word.form
+
+    (gap, next) = cut_gap(rest.strip_prefix(piece.form) else fail :changes_text)
+    words.push(Word { form: piece.form, role: :alone(gap) })
+    rest = next
+  }
+
+  if rest != pieces[pieces.size - 1].form { fail :changes_text }
+  words.push(Word { form: rest, role: :alone(last_gap) })
+  words
+}
+
+// If the word is already inside a multiword token, that token grows.
+fn as_multiword(word: Word, pieces: [Piece], word_misc: Str) -> List<Word> {
+  proved require pieces.size > 0
+  claim result.size == pieces.size and spelling(result) == spelling([word])
+
+  role: Role = match word.role {
+    :alone(gap) => {
+      spacing = misc.spacing_of(word_misc, before: true, after: true)
+      :opens(Multiword { form: word.form, gap, feats: blank, misc: spacing })
+    }
+    :opens(_) | :continues => word.role
+  }
+
+  var words: List<Word> = [Word { form: pieces[0].form, role }]
+  for i, piece in pieces[1..] {
+    invariant words.size == i + 1 and spelling(words) == spelling([word])
+
+    words.push(Word { form: piece.form, role: :continues })
+  }
+
+  words
+}
+
+// The annotations that this returns still use the old numbers.
+fn annotate(request: Split, original: Annotation) -> List<Annotation> {
+  var annotations = List<Annotation>()
+  for i, piece in request.pieces {
+    // What MISC says about spacing stays at the token's edges, which a range row has for its words.
+    before = request.into is :tokens and i == 0
+    after = request.into is :tokens and i == request.pieces.size - 1
+
+    annotations.push(
+      if piece.attachment is some(attachment) {
+        // Where there's an enhanced graph, a new word has to be in it too.
+        link = Link { target: Node { word: Size(attachment.head) }, label: attachment.relation }
+        Annotation {
+          tags: piece.tags else Tags {},
+          relation: attachment.relation,
+          deps: if original.deps.is_empty() { [] } else { [link] },
+          misc: misc.spacing_of(original.misc, before, after),
+        }
+      } else {
+        Annotation {
+          ..original,
+          tags: piece.tags else original.tags,
+          misc: misc.keeping_spacing(original.misc, before, after),
+        }
+      }
+    )
+  }
+
+  annotations
+}
+
+// The empty nodes that followed the word now follow its last piece.
+fn renumber(change: Expansion, node: Node) -> Node {
+  if node.empty > 0 and node.word == change.word {
+    return Node { ..node, word: node.word + change.count - 1 }
+  }
+
+  Node { ..node, word: change.renumber(node.word) }
+}
