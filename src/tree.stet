@@ -183,3 +183,100 @@ pub fn Tree.split(self, change: Expansion, piece_heads: [Size]) -> Tree {
     ranks: proof_only(ranks),
   }
 }
+
+// The words from `first` to `last` become one, which has the number `first`.
+pub data Contraction { first: Size, last: Size } where 1 <= first < last
+
+pub fn Contraction.has(self, number: Int) -> Bool { @first <= number <= @last }
+
+pub fn Contraction.renumber(self, number: Size) -> Size {
+  if number <= @last { min(number, @first) } else { number - (@last - @first) }
+}
+
+// Whether following links from `word` reaches one of the joined words.
+pub spec fn Tree.hangs_from(self, change: Contraction, word: Int) -> Bool {
+  decreases if 1 <= word <= @heads.size { @ranks[word].value } else { 0 }
+
+  if not 1 <= word <= @heads.size { return false }
+  change.has(word) or @hangs_from(change, @heads[word - 1])
+}
+
+// The joined word gets the link of the word `kept`. Returns none if that would make a cycle.
+pub fn Tree.join(self, change: Contraction, kept: Size) -> Tree? {
+  require change.last <= @heads.size, change.has(kept)
+  claim (result is none) == @hangs_from(change, @heads[kept - 1])
+
+  // **Links kept.**
+  claim if result is some(tree) {
+    tree.heads.size == @heads.size - (change.last - change.first)
+      and every word in 1..=@heads.size {
+        if word == kept or not change.has(word) {
+          tree.heads[change.renumber(word) - 1] == change.renumber(@heads[word - 1])
+        }
+      }
+  }
+
+  head = @heads[kept - 1]
+  var at = head
+  while at != 0 {
+    invariant at <= @heads.size and @hangs_from(change, at) == @hangs_from(change, head)
+    decreases @ranks[at].value
+
+    if change.has(at) { return none }
+    at = @heads[at - 1]
+  }
+
+  // A word that hangs from the joined one may have had a lower rank than `kept`, so it's lifted.
+  spec lifted = range_list(0, @heads.size + 1).map(word => {
+    lift = if @hangs_from(change, word) { @ranks[kept].value + 1 } else { 0 }
+    Rank { value: @ranks[word].value + lift }
+  })
+
+  spec ranks = lifted[..change.first] + [@ranks[kept]] + lifted[change.last + 1..]
+  prove every word in 0..=@heads.size {
+    ranks[change.renumber(word)] == if change.has(word) { @ranks[kept] } else { lifted[word] }
+  }
+
+  prove if change.has(@root) { head == 0 } by { all_hang_from_root(self, change, head) }
+
+  old_heads = @heads[..change.first - 1] + [head] + @heads[change.last..]
+  Tree {
+    heads: old_heads.map(each => change.renumber(each)),
+    root: change.renumber(@root),
+    ranks: proof_only(ranks),
+  }
+}
+
+proof fn all_hang_from_root(tree: Tree, change: Contraction, word: Int) {
+  require change.has(tree.root), 0 <= word <= tree.heads.size
+  claim word == 0 or tree.hangs_from(change, word)
+  decreases tree.ranks[word].value
+
+  if word != 0 { all_hang_from_root(tree, change, tree.heads[word - 1]) }
+}
+
+// If every link out of the joined words goes to `head`, keeping any of them makes no cycle.
+pub proof fn only_head_is_safe(tree: Tree, change: Contraction, head: Int) {
+  require change.last <= tree.heads.size, 0 <= head <= tree.heads.size
+  require every word in change.first..=change.last {
+    change.has(tree.heads[word - 1]) or tree.heads[word - 1] == head
+  }
+
+  claim not tree.hangs_from(change, head)
+
+  hangers_rank_higher(tree, change, head, head)
+}
+
+proof fn hangers_rank_higher(tree: Tree, change: Contraction, head: Int, word: Int) {
+  require change.last <= tree.heads.size, 0 <= head <= tree.heads.size, 0 <= word <= tree.heads.size
+  require every each in change.first..=change.last {
+    change.has(tree.heads[each - 1]) or tree.heads[each - 1] == head
+  }
+
+  claim if tree.hangs_from(change, word) { tree.ranks[word].value > tree.ranks[head].value }
+  decreases tree.ranks[word].value
+
+  if word != 0 {
+    hangers_rank_higher(tree, change, head, tree.heads[word - 1])
+  }
+}

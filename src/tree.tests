@@ -59,3 +59,18 @@ test "a split leaves the word's link and its dependents with the main piece" {
   tree = Tree.of([2, 3, 0, 2]).split(Expansion { word: 2, count: 3, main: 1 }, [2, 3, 3])
   expect tree.heads == [3, 3, 5, 5, 0, 3]
 }
+
+test "a join gathers the dependents, and keeps the link that it's told to" {
+  tree = Tree.of([2, 5, 6, 3, 0, 5])
+  change = Contraction { first: 2, last: 3 }
+  expect tree.join(change, 2)?.heads == some([2, 4, 2, 0, 4])
+  expect tree.join(change, 3)?.heads == some([2, 5, 2, 0, 4])
+}
+
+test "a join can't keep a link that leads back to it" {
+  // Word 1 depends on 3, which depends on 2.
+  tree = Tree.of([3, 4, 2, 0])
+  change = Contraction { first: 1, last: 2 }
+  expect tree.join(change, 1) is none
+  expect tree.join(change, 2)?.heads == some([3, 1, 0])
+}
