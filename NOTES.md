@@ -33,3 +33,12 @@
   `SpaceAfter` and `SpacesAfter`, which stay at the token's edges. If the word has DEPS, each other
   piece gets its basic link as its DEPS. Empty nodes that followed the word follow its last piece.
 - A split at whitespace other than one space adds a text comment to a sentence that has none.
+- **A join** takes whole tokens, whose gaps become part of the form, or words inside one multiword
+  token, whose forms are run together. It's refused if it would cut a multiword token, or put a tab
+  in a form. The caller can only choose a link that leads out of the joined words.
+- The joined word has all its words' enhanced links to outside rows, except those that repeat a
+  discarded basic link. Even those stay if the kept word has none. DEPS that a join affects are sorted,
+  without repeats. Empty nodes among the words follow the joined word.
+- The joined word has the MISC attributes of all the rows that it replaces. Where two have the same
+  name, the kept word's wins, and then the leftmost. Attributes about the inner gaps are dropped, and
+  so is a replaced range row's FEATS.

@@ -1,6 +1,7 @@
 // Reads, checks, edits and writes sentences in CoNLL-U. A sentence is named by its index in the
 // document, from 0, and a word by its ID, from 1.
 
+import ./src/join { Join, has_different_heads }
 import ./src/problem { ReadError }
 import ./src/reader
 import ./src/refusal { Refusal }
@@ -61,6 +62,27 @@ export fn Document.split(edit self, sentence: Int, request: Split) fails Refusal
   claim @text(sentence) == (old self).text(sentence)
 
   edited = split.split(@sentences.get(sentence) else fail :no_such_sentence, request)
+  @sentences[sentence] = edited
+}
+
+// Joins neighboring words into one, and renumbers the rest of their sentence.
+export fn Document.join(edit self, sentence: Int, request: Join) fails Refusal {
+  claim if fails { identical(self, old self) }
+  claim only_changes(old @sentences, @sentences, sentence)
+
+  // **Same text.**
+  claim @text(sentence) == (old self).text(sentence)
+
+  // **No guessing.** A choice is asked for only where there's one to make.
+  spec needs_choice = request.keep is none
+    and (old @sentences).get(sentence) is some(before)
+    and has_different_heads(before.tree.heads, request)
+
+  claim if needs_choice { fails }
+  claim if fails :different_heads(_) { needs_choice }
+  claim if fails :makes_cycle { request.keep is not none }
+
+  edited = join.join(@sentences.get(sentence) else fail :no_such_sentence, request)
   @sentences[sentence] = edited
 }
 

@@ -49,6 +49,18 @@ pub fn keeping_spacing(column: Str, before: Bool, after: Bool) -> Text {
   }))
 }
 
+// Puts several columns' attributes together, leaving out any whose name an earlier column has.
+pub fn merge(columns: [Text]) -> Text {
+  var merged = List<Str>(), names = Set<Text>()
+  for column in columns {
+    added = attributes(column).filter(attribute => not names.has(name_of(attribute)))
+    for attribute in added { names.add(name_of(attribute)) }
+    merged.extend(added)
+  }
+
+  column_of(merged)
+}
+
 // Returns the rows that an attribute refers to. Any other attribute is just text, and so is one
 // such as `CopyOf=-1`.
 fn links_in(attribute: Str) -> List<Link>? {

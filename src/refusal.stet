@@ -10,6 +10,11 @@ pub type Refusal =
   | not_one_main_piece
   | changes_text
   | inside_multiword
+  | cuts_multiword
+  // This has the words that depend on an outside word. The caller can choose any one's link.
+  | different_heads(List<Size>)
+  | not_a_choice(Int)
+  | makes_cycle
 
 Refusal is Shown {
   fn text(self) -> Text {
@@ -21,6 +26,12 @@ Refusal is Shown {
       :not_one_main_piece => "exactly one piece has to take over the word's own link"
       :changes_text => "the pieces don't spell the word"
       :inside_multiword => "a word inside a multiword token can't be split into tokens"
+      :cuts_multiword => "part of a multiword token can't be joined with a word outside it"
+      :different_heads(words) => {
+        "words {words.map(word => "{word}").join(", ")} depend on different outside words, so choose one's link"
+      }
+      :not_a_choice(word) => "word {word} has no link that leads out of the joined words"
+      :makes_cycle => "that link leads back to the joined words"
     }
   }
 }

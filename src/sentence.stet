@@ -50,6 +50,18 @@ fn Annotation.renumber(edit self, new_id: fn(Node) -> Node) {
   @misc = misc.renumber(@misc, new_id)
 }
 
+// After a join, a row's links to `word` and to its empty nodes may be repeated or out of order.
+pub fn Sentence.tidy_links_around(edit self, word: Size) {
+  for edit annotation in @annotations { annotation.tidy_links_around(word) }
+  for edit node in @empty_nodes { node.annotation.tidy_links_around(word) }
+}
+
+fn Annotation.tidy_links_around(edit self, word: Size) {
+  if not @deps.any(link => link.target.word == word) { return }
+  @deps.sort()
+  @deps.dedup()
+}
+
 // Rows can only say that there's a space or none. So any other gap would be lost from the file,
 // unless the sentence has a text comment.
 pub fn Sentence.record_unusual_gaps(edit self) {

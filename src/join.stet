@@ -1,0 +1,202 @@
+// Joins neighboring words into one.
+
+import ./links { Link, Node }
+import ./misc
+import ./refusal { Refusal, check_tags, check_value }
+import ./row { Tags }
+import ./sentence { Annotation, EmptyNode, Sentence }
+import ./surface { Word, replace_words, spelling, token_end }
+import ./tree { Contraction, Tree, only_head_is_safe }
+
+// Joins the words from `first` to `last`. `keep` names the one whose link survives, and is only
+// needed if they depend on different outside words. The joined word has that word's relation, and
+// its tags unless others are given.
+pub data Join { first: Int, last: Int, keep: Int? = none, tags: Tags? = none }
+
+// Whether `word` is one of the joined words, and depends on something outside them.
+pub spec fn leaves(heads: [Size], request: Join, word: Int) -> Bool {
+  request.first <= word <= request.last
+    and 1 <= word <= heads.size
+    and not request.first <= heads[word - 1] <= request.last
+}
+
+pub spec fn has_different_heads(heads: [Size], request: Join) -> Bool {
+  any a in 1..=heads.size {
+    any b in 1..=heads.size {
+      leaves(heads, request, a) and leaves(heads, request, b) and heads[a - 1] != heads[b - 1]
+    }
+  }
+}
+
+pub fn join(sentence: Sentence, request: Join) -> Sentence fails Refusal {
+  claim if succeeds { spelling(result.words) == spelling(sentence.words) }
+
+  change = check_request(request, sentence.words.size)
+  start = change.first - 1
+  joined = join_forms(sentence.words, start, change.last)
+  words = replace_words(sentence.words, start, change.last, [joined])
+
+  kept = choose_link(sentence.tree, change, request)
+  tree = sentence.tree.join(change, kept) else fail :makes_cycle
+
+  annotation = Annotation {
+    tags: request.tags else sentence.annotations[kept - 1].tags,
+    relation: sentence.annotations[kept - 1].relation,
+    deps: join_deps(sentence, change, kept),
+    misc: join_misc(sentence, change, kept),
+  }
+
+  annotations = sentence.annotations[..start] + [annotation] + sentence.annotations[change.last..]
+  var edited = Sentence(sentence.comments, words, tree, annotations, sentence.empty_nodes)
+  edited.renumber_references(node => renumber(change, sentence.empty_nodes, node))
+  edited.tidy_links_around(change.first)
+  edited
+}
+
+fn check_request(request: Join, word_count: Size) -> Contraction fails Refusal {
+  if not 1 <= request.first <= word_count { fail :no_such_word(request.first) }
+  if not 1 <= request.last <= word_count { fail :no_such_word(request.last) }
+  if request.last <= request.first { fail :too_few_words }
+  if request.tags is some(tags) { check_tags(tags) }
+
+  Contraction { first: request.first, last: request.last }
+}
+
+// Returns the word whose link survives.
+fn choose_link(tree: Tree, change: Contraction, request: Join) -> Size fails Refusal {
+  proved require change.first == request.first and change.last == request.last <= tree.heads.size
+  claim if succeeds { leaves(tree.heads, request, result) }
+  claim if succeeds and request.keep is some(chosen) { result == chosen }
+  claim (fails :different_heads(_))
+    == (request.keep is none and has_different_heads(tree.heads, request))
+  claim if succeeds and request.keep is none { not tree.hangs_from(change, tree.heads[result - 1]) }
+
+  var choices = List<Size>()
+  for word in change.first..change.last + 1 {
+    invariant every choice in choices { leaves(tree.heads, request, choice) }
+    invariant every done in change.first..word {
+      leaves(tree.heads, request, done) == choices.has(done)
+    }
+
+    if not change.has(tree.heads[word - 1]) { choices.push(word) }
+  }
+
+  if request.keep is some(chosen) {
+    return choices.first_where(word => word == chosen) else fail :not_a_choice(chosen)
+  }
+
+  leftmost = choices.first() else panic("a tree has a link out of any set of its words")
+  head = tree.heads[leftmost - 1]
+  if choices.any(word => tree.heads[word - 1] != head) { fail :different_heads(choices) }
+
+  proof only_head_is_safe(tree, change, head)
+  leftmost
+}
+
+// Joins the words from index `start` up to `end`.
+fn join_forms(words: [Word], start: Size, end: Size) -> Word fails Refusal {
+  require start < end <= words.size
+  claim if succeeds { spelling([result]) == spelling(words[start..end]) }
+
+  if is_between_tokens(words, start) and is_between_tokens(words, end) {
+    return join_tokens(words[start..end])
+  }
+
+  // Nothing says which letters of a multiword token belong to which word, so it can't be cut.
+  if words[start].role is :alone(_) { fail :cuts_multiword }
+
+  var form = words[start].form
+  for i in start + 1..end {
+    invariant spelling(words[start..i]) == spelling([words[start]])
+
+    if words[i].role is not :continues { fail :cuts_multiword }
+    form.add(words[i].form)
+  }
+
+  Word { form, role: words[start].role }
+}
+
+fn is_between_tokens(words: [Word], index: Size) -> Bool {
+  words.get(index)?.role is not some(:continues)
+}
+
+// The gaps between the tokens become part of the form.
+fn join_tokens(words: [Word]) -> Word fails Refusal {
+  claim if succeeds { spelling([result]) == spelling(words) }
+
+  var form = "", last_gap: Str = ""
+  for i, word in words {
+    invariant form + last_gap == spelling(words[..i])
+
+    match word.role {
+      :alone(gap) => {
+        form.add(last_gap + word.form)
+        last_gap = gap
+      }
+      :opens(token) => {
+        form.add(last_gap + token.form)
+        last_gap = token.gap
+      }
+      :continues => {}
+    }
+  }
+
+  // A gap that came from a text comment may have a tab.
+  check_value(:form, form)
+  Word { form, role: :alone(last_gap) }
+}
+
+// Gathers the enhanced links that lead out of the joined words, by their old numbers. One that
+// repeats a discarded basic link goes with it, as long as the kept word has one to take its place.
+fn join_deps(sentence: Sentence, change: Contraction, kept: Size) -> List<Link> {
+  var links = outside_links(sentence.annotations[kept - 1], change)
+  has_own_link = not links.is_empty()
+
+  for word in change.first..=change.last {
+    if word == kept { continue }
+
+    discarded = Node { word: sentence.tree.heads[word - 1] }
+    for link in outside_links(sentence.annotations[word - 1], change) {
+      if link.target != discarded or not has_own_link { links.push(link) }
+    }
+  }
+
+  links.sort()
+  links.dedup()
+  links
+}
+
+fn outside_links(annotation: Annotation, change: Contraction) -> List<Link> {
+  annotation.deps.filter(link => link.target.empty > 0 or not change.has(link.target.word))
+}
+
+// The kept word's attributes come first, so they win over any others with the same names.
+fn join_misc(sentence: Sentence, change: Contraction, kept: Size) -> Text {
+  is_whole = is_between_tokens(sentence.words, change.first - 1)
+    and is_between_tokens(sentence.words, change.last)
+
+  var columns = List<Text>()
+  for word in change.first..=change.last {
+    before = word == change.first
+    if is_whole and sentence.words[word - 1].role is :opens(token) {
+      after = token_end(sentence.words, word - 1) + 1 == change.last
+      columns.push(misc.keeping_spacing(token.misc, before, after))
+    }
+
+    own = misc.keeping_spacing(sentence.annotations[word - 1].misc, before, word == change.last)
+    columns.insert(if word == kept { 0 } else { columns.size }, own)
+  }
+
+  misc.merge(columns)
+}
+
+// The empty nodes that followed any of the joined words now follow the new one, in the same order.
+fn renumber(change: Contraction, empty_nodes: [EmptyNode], node: Node) -> Node {
+  word = change.renumber(node.word)
+  if node.empty == 0 or not change.has(node.word) { return Node { ..node, word } }
+
+  earlier = empty_nodes.partition_point(each => each.id.word < node.word)
+    - empty_nodes.partition_point(each => each.id.word < change.first)
+
+  Node { word, empty: earlier + node.empty }
+}
