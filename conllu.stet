@@ -1,13 +1,13 @@
 // Reads, checks, edits and writes sentences in CoNLL-U. A sentence is named by its index in the
 // document, from 0, and a word by its ID, from 1.
 
-import ./src/join { Join, has_different_heads }
+import ./src/join { Join, has_different_heads, join_keeps_links }
 import ./src/problem { ReadError }
 import ./src/reader
 import ./src/refusal { Refusal }
 import ./src/row { Row }
 import ./src/sentence { Sentence }
-import ./src/split { Split }
+import ./src/split { Split, split_keeps_links }
 import ./src/writer
 
 pub type Document { sentences: List<Sentence> }
@@ -61,6 +61,11 @@ export fn Document.split(edit self, sentence: Int, request: Split) fails Refusal
   // **Same text.**
   claim @text(sentence) == (old self).text(sentence)
 
+  // **Links kept.**
+  claim if succeeds {
+    split_keeps_links((old @sentences)[sentence], request, @sentences[sentence])
+  }
+
   edited = split.split(@sentences.get(sentence) else fail :no_such_sentence, request)
   @sentences[sentence] = edited
 }
@@ -72,6 +77,11 @@ export fn Document.join(edit self, sentence: Int, request: Join) fails Refusal {
 
   // **Same text.**
   claim @text(sentence) == (old self).text(sentence)
+
+  // **Links kept.**
+  claim if succeeds {
+    join_keeps_links((old @sentences)[sentence], request, @sentences[sentence])
+  }
 
   // **No guessing.** A choice is asked for only where there's one to make.
   spec needs_choice = request.keep is none

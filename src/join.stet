@@ -28,7 +28,34 @@ pub spec fn has_different_heads(heads: [Size], request: Join) -> Bool {
   }
 }
 
+// Where a word is after the join. This repeats `Contraction.renumber` on purpose, to check it.
+spec fn moved(request: Join, word: Int) -> Int {
+  if word < request.first { return word }
+  if word <= request.last { request.first } else { word - request.last + request.first }
+}
+
+// Each other word is still there, and depends on the same word. The joined word depends on the
+// chosen word's head. If there was no choice, every link that led out of it is still there.
+pub spec fn join_keeps_links(before: Sentence, request: Join, after: Sentence) -> Bool {
+  1 <= request.first < request.last <= before.words.size
+    and after.words.size == before.words.size - request.last + request.first
+    and (request.keep is none
+      or request.keep is some(kept) and leaves(before.tree.heads, request, kept))
+    and every word in 1..=before.words.size {
+      at = moved(request, word) - 1
+      has_link = after.tree.heads[at] == moved(request, before.tree.heads[word - 1])
+      if request.first <= word <= request.last {
+        has_link
+          or not leaves(before.tree.heads, request, word)
+          or (request.keep is some(kept) and kept != word)
+      } else {
+        has_link and after.words[at] == before.words[word - 1]
+      }
+    }
+}
+
 pub fn join(sentence: Sentence, request: Join) -> Sentence fails Refusal {
+  claim if succeeds { join_keeps_links(sentence, request, result) }
   claim if succeeds { spelling(result.words) == spelling(sentence.words) }
 
   change = check_request(request, sentence.words.size)

@@ -22,7 +22,35 @@ pub type SplitKind = tokens | multiword
 
 pub data Split { word: Int, into: SplitKind, pieces: List<Piece> }
 
+// Where a word is after the split. This repeats `Expansion.renumber` on purpose, to check it.
+spec fn moved(request: Split, word: Int) -> Int {
+  if word > request.word { return word + request.pieces.size - 1 }
+  main = request.pieces.find_where(piece => piece.attachment is none) else 0
+  if word == request.word { word + main } else { word }
+}
+
+// Each other word is still there, and depends on the same word. The main piece has the split word's
+// head, and each other piece has the one that was asked for.
+pub spec fn split_keeps_links(before: Sentence, request: Split, after: Sentence) -> Bool {
+  1 <= request.word <= before.words.size
+    and request.pieces.size >= 2
+    and after.words.size == before.words.size + request.pieces.size - 1
+    and (every word in 1..=before.words.size {
+      at = moved(request, word) - 1
+      after.tree.heads[at] == moved(request, before.tree.heads[word - 1])
+        and (word == request.word or after.words[at] == before.words[word - 1])
+    })
+    and every i, piece in request.pieces {
+      at = request.word - 1 + i
+      after.words[at].form == piece.form
+        and if piece.attachment is some(asked) {
+          after.tree.heads[at] == moved(request, asked.head)
+        }
+    }
+}
+
 pub fn split(sentence: Sentence, request: Split) -> Sentence fails Refusal {
+  claim if succeeds { split_keeps_links(sentence, request, result) }
   claim if succeeds { spelling(result.words) == spelling(sentence.words) }
 
   change = check_request(request, sentence.words.size)
@@ -80,6 +108,10 @@ fn as_tokens(word: Word, pieces: [Piece]) -> List<Word> fails Refusal {
     result.size == pieces.size and spelling(result) == spelling([word])
   }
 
+  claim if succeeds {
+    every i, piece in pieces { result[i].form == piece.form }
+  }
+
   :alone(last_gap) = word.role else fail :inside_multiword
 
   var words = List<Word>(), rest: Str = word.form
@@ -100,6 +132,7 @@ fn as_tokens(word: Word, pieces: [Piece]) -> List<Word> fails Refusal {
 fn as_multiword(word: Word, pieces: [Piece], word_misc: Str) -> List<Word> {
   proved require pieces.size > 0
   claim result.size == pieces.size and spelling(result) == spelling([word])
+  claim every i, piece in pieces { result[i].form == piece.form }
 
   role: Role = match word.role {
     :alone(gap) => {
