@@ -96,6 +96,9 @@ export fn Document.join(edit self, sentence: Int, request: Join) fails Refusal {
   @sentences[sentence] = edited
 }
 
+// A request whose text isn't UTF-8 stops the call, which loses the document. So check it with this.
+export fn is_utf8(text: [u8]) -> Bool { text.utf8() is not none }
+
 // Returns a message for a person, such as "the pieces don't spell the word".
 export fn refusal_message(refusal: Refusal) -> Text { "{refusal}" }
 

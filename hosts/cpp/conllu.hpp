@@ -16,7 +16,8 @@
 
 namespace conllu {
 
-// The library ran out of memory, or met a bug of its own.
+// The library ran out of memory, or met a bug of its own. If that was during an edit, the document
+// is lost.
 struct Stopped : std::runtime_error {
   using std::runtime_error::runtime_error;
 };
@@ -30,6 +31,20 @@ struct ReadError : std::runtime_error {
   conllu_Problem problem;
 };
 
+// An edit was refused, and nothing changed. `kind` is one of the conllu_Refusal_ constants. If it's
+// different_heads, `choices` has the words whose links the caller can choose among.
+struct Refused : std::runtime_error {
+  Refused(const std::string &message, const conllu_Refusal &refusal)
+      : std::runtime_error(message), kind(refusal.kind) {
+    if (kind != conllu_Refusal_different_heads) return;
+    const conllu_IntList &words = refusal.different_heads;
+    choices.assign(words.data, words.data + words.size);
+  }
+
+  uint8_t kind;
+  std::vector<int64_t> choices;
+};
+
 struct Tags {
   std::string lemma = "_", upos = "_", xpos = "_", feats = "_";
 };
@@ -41,6 +56,26 @@ struct Row {
   Tags tags;
   std::optional<int64_t> head;
   std::string relation, deps, misc;
+};
+
+// `head` is a word's ID from before the split. The split word's own ID means its main piece.
+struct Attachment {
+  int64_t head;
+  std::string relation;
+};
+
+// The one piece without an attachment is the main piece, which takes over the word's link and its
+// dependents. Without tags, the main piece keeps the word's, and any other has none.
+struct Piece {
+  std::string form;
+  std::optional<Attachment> attachment = {};
+  std::optional<Tags> tags = {};
+};
+
+// Tokens have to spell the word. The words of a multiword token needn't.
+enum class Into : uint8_t {
+  tokens = conllu_SplitKind_tokens,
+  multiword = conllu_SplitKind_multiword,
 };
 
 namespace detail {
@@ -57,6 +92,25 @@ std::unique_ptr<T, void (*)(T *)> owning(T &value, void (*drop)(T *)) {
 
 inline conllu_Bytes bytes(std::string_view text) {
   return {reinterpret_cast<const uint8_t *>(text.data()), text.size()};
+}
+
+// The library would stop at text that isn't UTF-8, and the document would be lost with the call.
+inline conllu_Text lend(const std::string &text) {
+  if (!conllu_is_utf8(bytes(text))) throw std::invalid_argument("a value isn't UTF-8");
+  return {text.data(), text.size(), 0};
+}
+
+inline conllu_TagsOrNone lend(const std::optional<Tags> &tags) {
+  if (!tags) return {};
+  return {true, {lend(tags->lemma), lend(tags->upos), lend(tags->xpos), lend(tags->feats)}};
+}
+
+inline conllu_Piece lend(const Piece &piece) {
+  conllu_AttachmentOrNone attachment{};
+  if (piece.attachment) {
+    attachment = {true, {piece.attachment->head, lend(piece.attachment->relation)}};
+  }
+  return {lend(piece.form), lend(piece.tags), attachment};
 }
 
 inline std::string copy(conllu_Text text) { return {text.data, text.size}; }
@@ -142,7 +196,38 @@ class Document {
     return detail::copy_all(detail::of_sentence(found));
   }
 
+  // Throws Refused.
+  void split(int64_t sentence, int64_t word, Into into, const std::vector<Piece> &pieces) {
+    std::vector<conllu_Piece> lent;
+    for (const Piece &piece : pieces) lent.push_back(detail::lend(piece));
+
+    conllu_Split request{word, static_cast<conllu_SplitKind>(into), {lent.data(), lent.size(), 0}};
+    conllu_NothingOrRefusal result;
+    finish_edit(conllu_try_Document_split(nullptr, handle(), sentence, &request, &result), result);
+  }
+
+  // Joins the words from `first` to `last`. `keep` names the one whose link survives, and the joined
+  // word has that one's tags unless others are given. Throws Refused.
+  void join(int64_t sentence, int64_t first, int64_t last, std::optional<int64_t> keep = {},
+            const std::optional<Tags> &tags = {}) {
+    conllu_Join request{first, last, {keep.has_value(), keep.value_or(0)}, detail::lend(tags)};
+    conllu_NothingOrRefusal result;
+    finish_edit(conllu_try_Document_join(nullptr, handle(), sentence, &request, &result), result);
+  }
+
  private:
+  void finish_edit(conllu_TryStatus status, conllu_NothingOrRefusal &result) {
+    // What a stopped call was editing mustn't be used again, even to free its contents.
+    if (status != conllu_RETURNED) delete handle_.release();
+    detail::expect_returned(status);
+    if (result.kind == conllu_NothingOrRefusal_ok) return;
+
+    auto owner = detail::owning(result.failed, conllu_drop_Refusal);
+    conllu_Text message;
+    detail::expect_returned(conllu_try_refusal_message(nullptr, &result.failed, &message));
+    throw Refused(detail::take(message), result.failed);
+  }
+
   struct Drop {
     void operator()(conllu_Document *document) const {
       conllu_drop_Document(document);

@@ -2,6 +2,7 @@
 // crosses between the two languages.
 #include <cstdlib>
 #include <iostream>
+#include <thread>
 
 #include "conllu.hpp"
 
@@ -58,6 +59,58 @@ void reports_bad_files() {
   EXPECT(errors.size() == 2 && errors[1].what() == std::string("line 11: the line isn't UTF-8"));
 }
 
+void splits_and_joins() {
+  conllu::Document document(beach);
+  document.join(0, 2, 3);
+  EXPECT(document.rows(0).size() == 3 && document.rows(0)[1].form == "al");
+  EXPECT(document.rows(0)[1].head == 3 && document.text(0) == "Voy al mar");
+
+  // The document keeps its own copy of these, which are gone by the time that it's written.
+  document.split(0, 2, conllu::Into::multiword,
+                 {{"a"}, {"el", conllu::Attachment{3, "det"}, conllu::Tags{"el", "DET"}}});
+  EXPECT(document.write() == beach);
+
+  document.join(0, 1, 4, 1, conllu::Tags{"ir al mar", "X"});
+  EXPECT(document.write() == "# text = Voy al mar\n1\tVoy al mar\tir al mar\tX\t_\t_\t0\troot\t_\t_\n\n");
+}
+
+void reports_refused_edits() {
+  conllu::Document document(beach);
+  auto refused = thrown<conllu::Refused>([&] { document.join(0, 1, 3); });
+  EXPECT(refused && refused->kind == conllu_Refusal_different_heads);
+  EXPECT((refused->choices == std::vector<int64_t>{1, 2, 3}));
+
+  refused = thrown<conllu::Refused>([&] { document.join(0, 1, 3, 2); });
+  EXPECT(refused && refused->kind == conllu_Refusal_makes_cycle && refused->choices.empty());
+
+  refused = thrown<conllu::Refused>([&] { document.join(-1, INT64_MIN, INT64_MAX); });
+  EXPECT(refused && refused->kind == conllu_Refusal_no_such_sentence);
+
+  refused = thrown<conllu::Refused>([&] { document.split(0, 1, conllu::Into::tokens, {}); });
+  EXPECT(refused && refused->kind == conllu_Refusal_too_few_words);
+
+  auto invalid = thrown<std::invalid_argument>([&] {
+    document.split(0, 1, conllu::Into::multiword, {{"\xff"}, {"b", conllu::Attachment{1, "dep"}}});
+  });
+  EXPECT(invalid && document.write() == beach);
+}
+
+// Each thread reads one shared document, while it edits one of its own.
+void works_on_several_threads() {
+  const conllu::Document shared(beach);
+  std::vector<std::thread> threads;
+  for (int i = 0; i < 4; i++) {
+    threads.emplace_back([&] {
+      for (int round = 0; round < 200; round++) {
+        conllu::Document own(shared.write());
+        own.join(0, 2, 4);
+        EXPECT(own.rows(0).size() == 2 && own.text(0) == shared.text(0));
+      }
+    });
+  }
+  for (auto &thread : threads) thread.join();
+}
+
 void survives_a_move() {
   conllu::Document first(beach);
   conllu::Document second = std::move(first);
@@ -70,5 +123,8 @@ void survives_a_move() {
 int main() {
   reads_and_writes();
   reports_bad_files();
+  splits_and_joins();
+  reports_refused_edits();
+  works_on_several_threads();
   survives_a_move();
 }
