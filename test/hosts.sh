@@ -11,3 +11,6 @@ compile="c++ -std=c++17 -O1 -Wall -Wextra -Werror -iquote dist/c"
 # The sanitizer fails the run if the wrapper leaks a result, or frees one twice.
 $compile -g -fsanitize=address,undefined -fno-sanitize-recover=all hosts/cpp/tests.cpp $library -o dist/tests
 dist/tests
+
+$compile hosts/cpp/annotate.cpp $library -o dist/annotate
+python3 -B hosts/cpp/test_annotate.py dist/annotate

@@ -1,0 +1,75 @@
+"""Runs the built caller, on the sample and on large files. Its path is the first argument."""
+import pathlib
+import subprocess
+import sys
+import unittest
+
+PROGRAM = sys.argv.pop(1)
+SAMPLE = pathlib.Path("examples/sample.conllu").read_text(encoding="utf-8")
+
+
+def run(file, *args):
+    done = subprocess.run([PROGRAM, *map(str, args)], input=file, capture_output=True,
+                          encoding="utf-8", timeout=60)
+    return done.returncode, done.stdout, done.stderr
+
+
+def row(id, form, head="_", deps="_", misc="_"):
+    relation = "_" if head == "_" else "dep"
+    return f"{id}\t{form}\t_\t_\t_\t_\t{head}\t{relation}\t{deps}\t{misc}\n"
+
+
+class Annotate(unittest.TestCase):
+    def expect_output(self, expected, file, *args):
+        status, output, errors = run(file, *args)
+        self.assertEqual((status, errors), (0, ""))
+        # assertEqual would take minutes to show how two large files differ.
+        self.assertTrue(output == expected, output[:2000])
+
+    def test_text_and_check(self):
+        self.expect_output("Voy al mar.\nSue saw New York and Al Rome.\n", SAMPLE, "text")
+        self.expect_output("", SAMPLE, "check")
+        self.assertEqual(run(SAMPLE.replace("SpaceAfter=No", "_", 1), "check"), (
+            1, "line 5: the text has no space after this token, but MISC lacks SpaceAfter=No\n", ""))
+
+    def test_a_join_renumbers_the_rest(self):
+        _, output, _ = run(SAMPLE, "join", 1, 3, 4)
+        self.assertIn("3\tNew York\tYork\tPROPN\tNNP\t_\t2\tobj\t2:obj\t_\n", output)
+        self.assertIn("6\tRome\tRome\tPROPN\tNNP\t_\t5\torphan\t5.1:obj\tSpaceAfter=No\n", output)
+
+    def test_a_join_undoes_a_split(self):
+        _, output, _ = run(SAMPLE, "split", 0, 2, "multiword", "a", "el 3 det")
+        self.assertIn("2-3\tal\t", output)
+        self.expect_output(SAMPLE, output, "join", 0, 2, 3)
+
+    def test_a_refusal_prints_no_file(self):
+        self.assertEqual(run(SAMPLE, "join", 1, 4, 5), (
+            1, "", "annotate: words 4, 5 depend on different outside words, so choose one's link\n"))
+        self.assertEqual(run(SAMPLE, "join", 1, 4, 5, 4)[0], 0)
+        self.assertEqual(run(SAMPLE, "join", 1, 4, "five")[0], 2)
+
+    def test_a_corpus_of_a_million_words(self):
+        copies = 85_000
+        _, edited, _ = run(SAMPLE, "join", 1, 3, 4)
+        self.expect_output(SAMPLE * (copies - 1) + edited, SAMPLE * copies, "join", 2 * copies - 1, 3, 4)
+
+    def test_one_long_chain_with_an_empty_node_after_each_word(self):
+        size = 200_000
+        words = range(1, size + 1)
+        comment = f"# text = {' '.join('w' for _ in words)}\n"
+        file = comment + "".join(
+            row(i, "w", i - 1, f"{i}.1:dep") + row(f"{i}.1", "e", deps=f"{i}:dep") for i in words)
+
+        links = "|".join(f"1.{i}:dep" for i in words)
+        joined = comment + row(1, " ".join("w" for _ in words), 0, links) + "".join(
+            row(f"1.{i}", "e", deps="1:dep") for i in words)
+        self.expect_output(joined + "\n", file, "join", 0, 1, size)
+
+    def test_one_long_multiword_token(self):
+        size = 200_000
+        before = row(f"1-{size}", "long") + "".join(row(i, "w", i - 1) for i in range(1, size + 1))
+        after = row(f"1-{size + 1}", "long") + "".join(row(i, "w", i - 1) for i in range(1, size + 2))
+        self.expect_output(after + "\n", before, "split", 0, size, "multiword", "w", f"w {size} dep")
+
+
+unittest.main()
