@@ -158,6 +158,12 @@ fn Draft.finish(take self) -> Sentence fails ReadError {
   for i, annotation in @annotations { @check_targets(annotation, @word_lines[i]) }
   for i, node in @empty_nodes { @check_targets(node.annotation, @empty_lines[i]) }
   @match_text()
+
+  // A whole corpus stays in memory, so the room that the lists had to grow in is given back.
+  for edit annotation in @annotations { annotation.deps.shrink_to_fit() }
+  @words.shrink_to_fit()
+  @annotations.shrink_to_fit()
+  @empty_nodes.shrink_to_fit()
   Sentence(@comments, @words, tree, @annotations, @empty_nodes)
 }
 
