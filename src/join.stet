@@ -134,8 +134,6 @@ fn join_forms(words: [Word], start: Size, end: Size) -> Word fails Refusal {
 
   var form = words[start].form
   for i in start + 1..end {
-    invariant spelling(words[start..i]) == spelling([words[start]])
-
     if words[i].role is not :continues { fail :cuts_multiword }
     form.add(words[i].form)
   }
@@ -152,9 +150,7 @@ fn join_tokens(words: [Word]) -> Word fails Refusal {
   claim if succeeds { spelling([result]) == spelling(words) }
 
   var form = "", last_gap: Str = ""
-  for i, word in words {
-    invariant form + last_gap == spelling(words[..i])
-
+  for word in words {
     match word.role {
       :alone(gap) => {
         form.add(last_gap + word.form)

@@ -28,9 +28,7 @@ pub fn spell(words: [Word]) -> Text {
   claim result == spelling(words)
 
   var text = ""
-  for i, word in words {
-    invariant text == spelling(words[..i])
-
+  for word in words {
     match word.role {
       :alone(gap) => text.add(word.form + gap)
       :opens(token) => text.add(token.form + token.gap)

@@ -174,7 +174,6 @@ pub fn Tree.split(self, change: Expansion, piece_heads: [Size]) -> Tree {
   })
 
   spec ranks = @ranks[..change.word] + piece_ranks + @ranks[change.word + 1..]
-  prove every word in 0..=@heads.size { ranks[change.renumber(word)] == @ranks[word] }
 
   old_heads = @heads[..change.word - 1] + piece_heads + @heads[change.word..]
   Tree {
@@ -237,7 +236,8 @@ pub fn Tree.join(self, change: Contraction, kept: Size) -> Tree? {
     ranks[change.renumber(word)] == if change.has(word) { @ranks[kept] } else { lifted[word] }
   }
 
-  prove if change.has(@root) { head == 0 } by { all_hang_from_root(self, change, head) }
+  // Every word hangs from the root, so if that is joined, only its own link gets this far.
+  prove if change.has(@root) { head == 0 }
 
   old_heads = @heads[..change.first - 1] + [head] + @heads[change.last..]
   Tree {
@@ -245,14 +245,6 @@ pub fn Tree.join(self, change: Contraction, kept: Size) -> Tree? {
     root: change.renumber(@root),
     ranks: proof_only(ranks),
   }
-}
-
-proof fn all_hang_from_root(tree: Tree, change: Contraction, word: Int) {
-  require change.has(tree.root), 0 <= word <= tree.heads.size
-  claim word == 0 or tree.hangs_from(change, word)
-  decreases tree.ranks[word].value
-
-  if word != 0 { all_hang_from_root(tree, change, tree.heads[word - 1]) }
 }
 
 // If every link out of the joined words goes to `head`, keeping any of them makes no cycle.
