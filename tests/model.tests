@@ -86,7 +86,7 @@ fn Model.spell(self, words: [Entry]) -> Text {
 fn random_model(edit rng: random.Rng) -> Model {
   var model = Model {}
   for _ in 0..1 + rng.below(7) {
-    form = ["cat", "a", "sea dog", "wxyz"][rng.below(4)]
+    form = ["cat", "a", "sea dog", "stuvwxyz", "in so far as"][rng.below(5)]
     token = model.new_token(form, rng.below(3) > 0)
     count = [1, 1, 2, 3][rng.below(4)]
     for _ in 0..count {
@@ -135,14 +135,21 @@ fn Model.split(edit self, request: Split) fails Refusal {
   words = @words()
   word = words[request.word - 1]
   token = @tokens[word.token_index()]
-  [left, right] = request.pieces else panic("the test only splits in two")
 
-  var piece_tokens = [word.token_index(); 2]
+  var piece_tokens = List.filled(request.pieces.size, word.token_index())
   if request.into is :tokens {
     if @words_in(word.token) > 1 { fail :inside_multiword }
-    has_space = word.form == "{left.form} {right.form}"
-    if not has_space and word.form != left.form + right.form { fail :changes_text }
-    piece_tokens = [@new_token(left.form, has_space), @new_token(right.form, token.has_space)]
+
+    var rest: Str = word.form
+    for i, piece in request.pieces {
+      after = rest.strip_prefix(piece.form) else fail :changes_text
+      rest = after.trim_start()
+      is_last = i == request.pieces.size - 1
+      piece_tokens[i] =
+        @new_token(piece.form, if is_last { token.has_space } else { rest != after })
+    }
+
+    if not rest.is_empty() { fail :changes_text }
   }
 
   var entries = List<Entry>()
@@ -214,14 +221,28 @@ fn Model.join(edit self, request: Join) fails Refusal {
   }
 }
 
+// Cuts a form into two to five parts. They spell it, unless there was nothing left for one of them.
+fn random_parts(form: Str, edit rng: random.Rng) -> List<Text> {
+  letters = form.char_list()
+  var cuts = List.filled_by(letters.size - 1, i => i + 1)
+  rng.shuffle(edit cuts)
+  cuts.truncate(1 + rng.below(4))
+  if cuts.is_empty() { cuts.push(rng.below(2)) }
+
+  var parts = List<Text>.filled(cuts.size + 1, "")
+  for i, letter in letters { parts[cuts.count(cut => cut <= i)].push_char(letter) }
+  parts.map(part => if part.is_blank() { "z" } else { part.trim() })
+}
+
 fn random_split(words: [Entry], edit rng: random.Rng) -> Split {
   word = 1 + rng.below(words.size)
-  form = words[word - 1].form
-  cut = rng.below(form.size)
-  var pieces: List<Piece> = [Piece { form: form[..cut].trim() }, Piece { form: form[cut..].trim() }]
-  if cut == 0 { pieces[0].form = "z" }
+  var pieces = random_parts(words[word - 1].form, edit rng).map(form => Piece { form })
+  main = rng.below(pieces.size)
+  for i in 0..pieces.size {
+    if i == main { continue }
+    pieces[i].attachment = Attachment { head: 1 + rng.below(words.size), relation: "new{i}" }
+  }
 
-  pieces[rng.below(2)].attachment = Attachment { head: 1 + rng.below(words.size), relation: "new" }
   Split { word, into: if rng.below(3) == 0 { :multiword } else { :tokens }, pieces }
 }
 

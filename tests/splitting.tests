@@ -76,6 +76,18 @@ test "enhanced links, empty nodes and references in MISC follow their rows" {
   ])
 }
 
+test "empty nodes follow the last of three pieces, whichever is the main one" {
+  before = ["1 abc 0 root 0:root|1.1:x", "1.1 _ _ _ 1:conj"]
+  expect after_split(before, 1, :multiword, [main_piece("a"), piece("b", 1), piece("c", 1)])
+    == table_of([
+      "1-3 abc",
+      "1 a 0 root 0:root|3.1:x",
+      "2 b 1 dep 1:dep",
+      "3 c 1 dep 1:dep",
+      "3.1 _ _ _ 1:conj",
+    ])
+}
+
 test "the main piece keeps the word's tags unless it's given others" {
   given = each(none, some(Tags { lemma: "b" }))
   var document = Document.parse("1\tabc\tabc\tX\tY\tZ=1\t0\troot\t_\t_\n")
