@@ -2,14 +2,15 @@
 // refer to each other by keys that don't change, and it only counts them when it's printed.
 
 import random
+import unicode
 import ../conllu { Document }
 import ../src/join { Join }
 import ../src/refusal { Refusal }
 import ../src/split { Attachment, Piece, Split }
-import ./tables { table_of }
+import ./tables { table_of, whitespace }
 
 data Edge { to: Int, label: Text }
-data Token { form: Text, has_space: Bool }
+data Token { form: Text, gap: Text }
 
 // A word has a `token`, and an empty node doesn't. The key 0 is the root's head.
 data Entry {
@@ -21,7 +22,13 @@ data Entry {
   copy_of: Int? = none,
 }
 
-data Model { entries: List<Entry> = [], tokens: List<Token> = [], last_key: Int = 0 }
+data Model {
+  comments: List<Text> = [],
+  has_text: Bool = false,
+  entries: List<Entry> = [],
+  tokens: List<Token> = [],
+  last_key: Int = 0,
+}
 
 fn Model.words(self) -> List<Entry> { @entries.filter(entry => entry.token is not none) }
 fn Model.words_in(self, token: Int?) -> Int { @entries.count(entry => entry.token == token) }
@@ -34,8 +41,8 @@ fn Model.new_key(edit self) -> Int {
   @last_key
 }
 
-fn Model.new_token(edit self, form: Str, has_space: Bool) -> Int {
-  @tokens.push(Token { form, has_space })
+fn Model.new_token(edit self, form: Str, gap: Str) -> Int {
+  @tokens.push(Token { form, gap })
   @tokens.size - 1
 }
 
@@ -49,13 +56,13 @@ fn Model.id(self, key: Int) -> Text {
 }
 
 fn Model.print(self) -> Text {
-  var lines = List<Text>(), shown = Set<Int>()
+  var lines = copy @comments, shown = Set<Int>()
   for entry in @entries {
     var misc: Text = if entry.copy_of is some(key) { "CopyOf={@id(key)}" } else { "_" }
     if entry.token is some(index) and not shown.has(index) {
       shown.add(index)
       token = @tokens[index]
-      misc = if token.has_space { "_" } else { "SpaceAfter=No" }
+      misc = if token.gap.is_empty() { "SpaceAfter=No" } else { "_" }
       if @words_in(index) > 1 {
         first = @id(entry.key).to_int() else panic("it's a word")
         lines.push(
@@ -80,14 +87,41 @@ fn Model.print(self) -> Text {
 fn Model.spell(self, words: [Entry]) -> Text {
   var indexes = words.map(word => word.token_index())
   indexes.dedup()
-  indexes.map(i => @tokens[i].form + if @tokens[i].has_space { " " } else { "" }).join("").trim()
+  unicode.trim(indexes.map(i => @tokens[i].form + @tokens[i].gap).join(""))
+}
+
+fn Model.add_text_comment(edit self) {
+  @comments.push("# text = {@spell(@words())}")
+  @has_text = true
+}
+
+fn pick<T: Copy>(edit rng: random.Rng, options: [T]) -> T { options[rng.below(options.size)] }
+
+const forms: [Str] = [
+  "cat",
+  "a",
+  "_",
+  "#1=2",
+  "sea dog",
+  "stuvwxyz",
+  "in so far as",
+  "10\u{a0}000",
+  "東京\u{3000} 都",
+]
+
+// Only a text comment can give a gap other than one space.
+fn random_gap(is_in_comment: Bool, edit rng: random.Rng) -> Text {
+  if not is_in_comment or rng.below(2) == 0 { return pick(edit rng, ["", " ", " "]) }
+  List.filled_by(1 + rng.below(3), _ => pick(edit rng, whitespace)).join("")
 }
 
 fn random_model(edit rng: random.Rng) -> Model {
   var model = Model {}
-  for _ in 0..1 + rng.below(7) {
-    form = ["cat", "a", "sea dog", "stuvwxyz", "in so far as"][rng.below(5)]
-    token = model.new_token(form, rng.below(3) > 0)
+  has_text = rng.below(2) == 0
+  token_count = 1 + rng.below(7)
+  for i in 0..token_count {
+    form = pick(edit rng, forms)
+    token = model.new_token(form, random_gap(has_text and i < token_count - 1, edit rng))
     count = [1, 1, 2, 3][rng.below(4)]
     for _ in 0..count {
       model.entries.push(Entry {
@@ -97,6 +131,10 @@ fn random_model(edit rng: random.Rng) -> Model {
       })
     }
   }
+
+  if rng.below(2) == 0 { model.comments.push("# sent_id = 2") }
+  if has_text { model.add_text_comment() }
+  if rng.below(2) == 0 { model.comments.push("# text_en = 1 word") }
 
   var keys = model.entries.map(entry => entry.key)
   rng.shuffle(edit keys)
@@ -143,10 +181,9 @@ fn Model.split(edit self, request: Split) fails Refusal {
     var rest: Str = word.form
     for i, piece in request.pieces {
       after = rest.strip_prefix(piece.form) else fail :changes_text
-      rest = after.trim_start()
-      is_last = i == request.pieces.size - 1
-      piece_tokens[i] =
-        @new_token(piece.form, if is_last { token.has_space } else { rest != after })
+      rest = unicode.trim(after)
+      gap = if i == request.pieces.size - 1 { token.gap } else { after.trim_suffix(rest) }
+      piece_tokens[i] = @new_token(piece.form, gap)
     }
 
     if not rest.is_empty() { fail :changes_text }
@@ -170,6 +207,7 @@ fn Model.split(edit self, request: Split) fails Refusal {
 
   at = @place(word.key)
   @entries.replace_range(at, at + 1, entries)
+  if not @has_text and piece_tokens.any(i => @tokens[i].gap is not "" | " ") { @add_text_comment() }
 }
 
 fn Model.join(edit self, request: Join) fails Refusal {
@@ -180,6 +218,7 @@ fn Model.join(edit self, request: Join) fails Refusal {
   is_whole =
     span.all(word => span.count(other => other.token == word.token) == @words_in(word.token))
   if not is_whole and span.any(word => word.token != span[0].token) { fail :cuts_multiword }
+  if is_whole and @spell(span).has('\t') { fail :bad_value(:form) }
 
   choices = List
     .filled_by(span.size, i => Size(request.first + i))
@@ -200,7 +239,7 @@ fn Model.join(edit self, request: Join) fails Refusal {
   var joined = Entry { ..kept, form: span.map(word => word.form).join("") }
   if is_whole {
     joined.form = @spell(span)
-    joined.token = @new_token(joined.form, @tokens[span[span.size - 1].token_index()].has_space)
+    joined.token = @new_token(joined.form, @tokens[span[span.size - 1].token_index()].gap)
   }
 
   has_own = kept.deps.any(edge => not keys.has(edge.to))
@@ -231,7 +270,7 @@ fn random_parts(form: Str, edit rng: random.Rng) -> List<Text> {
 
   var parts = List<Text>.filled(cuts.size + 1, "")
   for i, letter in letters { parts[cuts.count(cut => cut <= i)].push_char(letter) }
-  parts.map(part => if part.is_blank() { "z" } else { part.trim() })
+  parts.map(part => if unicode.trim(part).is_empty() { "z" } else { unicode.trim(part) })
 }
 
 fn random_split(words: [Entry], edit rng: random.Rng) -> Split {

@@ -1,5 +1,5 @@
 import ../conllu { Document }
-import ./tables { error_in, table_of }
+import ./tables { error_in, table_of, whitespace }
 
 const rows: [Str] = [
   "1 Voy 0",
@@ -28,6 +28,12 @@ test "a text comment that agrees is accepted, and written as it was" {
 
 test "the text comment says what whitespace a gap is made of" {
   expect text_of(["# text = Voy  al\u{a0}mar."] + rows) == "Voy  al\u{a0}mar."
+}
+
+test "any whitespace can be a gap, after a word or after a multiword token" {
+  gap = whitespace[each(0..whitespace.size)].repeat(each(1, 2, 300))
+  text = "Voy{gap}al{gap}mar."
+  expect text_of(["# text = {text}"] + rows) == text
 }
 
 test "a text comment that disagrees is refused at the token where it does" {

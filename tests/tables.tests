@@ -3,6 +3,14 @@
 import ../conllu { Document }
 import ../src/problem { Problem }
 
+// All of Unicode's whitespace, apart from what ends a line of the file.
+pub const whitespace: List<Text> = (en_to_hair + other_spaces).char_list().map(space => "{space}")
+
+const en_to_hair =
+  "\u{2000}\u{2001}\u{2002}\u{2003}\u{2004}\u{2005}\u{2006}\u{2007}\u{2008}\u{2009}\u{200a}"
+
+const other_spaces = " \t\u{b}\u{c}\u{85}\u{a0}\u{1680}\u{2028}\u{2029}\u{202f}\u{205f}\u{3000}"
+
 // Makes a sentence from lines of the form "ID FORM HEAD DEPREL DEPS MISC". The last columns can be
 // left out, and ~ stands for a space. Comments and empty lines stay as they are.
 pub fn table_of(lines: [Str]) -> Text {
