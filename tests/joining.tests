@@ -108,6 +108,11 @@ test "MISC is merged, and only the outer spacing stays" {
   expect after_join(before, 1, 2) == table_of(["1 a~b 0 _ _ B=2|SpacesAfter=y|A=1|SpacesBefore=x"])
 }
 
+test "a name that's repeated goes to the kept word, and then to the leftmost" {
+  before = ["1 a 2 _ _ A=1|B=1", "2 b 0 _ _ B=2", "3 c 2 _ _ A=3|B=3|C=3"]
+  expect after_join(before, 1, 3) == table_of(["1 a~b~c 0 _ _ B=2|A=1|C=3"])
+}
+
 test "the joined word has the kept word's tags unless it's given others" {
   given = each(none, some(Tags { lemma: "a b" }))
   var document = Document.parse("1\ta\ta\tX\t_\t_\t2\tdep\t_\t_\n2\tb\tb\tY\t_\t_\t0\troot\t_\t_\n")

@@ -6,11 +6,17 @@ import unicode
 import ../conllu { Document }
 import ../src/join { Join }
 import ../src/refusal { Refusal }
+import ../src/row { Tags }
 import ../src/split { Attachment, Piece, Split }
 import ./tables { table_of, whitespace }
 
 data Edge { to: Int, label: Text }
-data Token { form: Text, gap: Text }
+
+// An attribute in MISC. It's written as its name, and then either its edges or its `rest`.
+data Attribute { name: Text, rest: Text = "", edges: List<Edge> = [] }
+
+// Only a token of several words has `feats` and `misc`, which are its range row's.
+data Token { form: Text, gap: Text, feats: Text = "_", misc: List<Attribute> = [] }
 
 // A word has a `token`, and an empty node doesn't. The key 0 is the root's head.
 data Entry {
@@ -19,7 +25,8 @@ data Entry {
   token: Int? = none,
   basic: Edge? = none,
   deps: List<Edge> = [],
-  copy_of: Int? = none,
+  tags: Tags = Tags {},
+  misc: List<Attribute> = [],
 }
 
 data Model {
@@ -55,33 +62,49 @@ fn Model.id(self, key: Int) -> Text {
   if empty == 0 { "{word}" } else { "{word}.{empty}" }
 }
 
+fn Model.print_edges(self, edges: [Edge], separator: Str) -> Text {
+  edges
+    .map(edge => @id(edge.to) + if edge.label.is_empty() { "" } else { ":{edge.label}" })
+    .join(separator)
+}
+
+fn Model.print_misc(self, misc: [Attribute], has_no_gap: Bool) -> Text {
+  var parts = misc.map(each => each.name + each.rest + @print_edges(each.edges, ","))
+  if has_no_gap { parts.push_unique("SpaceAfter=No") }
+  parts.join("|")
+}
+
+fn print_row(id: Str, form: Str, tags: Tags, rest: [Text]) -> Text {
+  columns = [tags.lemma, tags.upos, tags.xpos, tags.feats] + rest
+  "{id}\t{form}\t{columns.map(each => if each.is_empty() { "_" } else { each }).join("\t")}\n"
+}
+
 fn Model.print(self) -> Text {
-  var lines = copy @comments, shown = Set<Int>()
+  var out = @comments.map(comment => "{comment}\n").join(""), shown = Set<Int>()
   for entry in @entries {
-    var misc: Text = if entry.copy_of is some(key) { "CopyOf={@id(key)}" } else { "_" }
+    var has_no_gap = false
     if entry.token is some(index) and not shown.has(index) {
       shown.add(index)
       token = @tokens[index]
-      misc = if token.gap.is_empty() { "SpaceAfter=No" } else { "_" }
-      if @words_in(index) > 1 {
+      if @words_in(index) == 1 {
+        has_no_gap = token.gap.is_empty()
+      } else {
         first = @id(entry.key).to_int() else panic("it's a word")
-        lines.push(
-          "{first}-{first + @words_in(index) - 1} {token.form.replace(" ", "~")} _ _ _ {misc}"
-        )
-        misc = "_"
+        id = "{first}-{first + @words_in(index) - 1}"
+        misc = @print_misc(token.misc, token.gap.is_empty())
+        out.add(print_row(id, token.form, Tags { feats: token.feats }, ["", "", "", misc]))
       }
     }
 
-    var deps = entry.deps
-      .sorted_by(edge => (@place(edge.to), edge.label[..]))
-      .map(edge => "{@id(edge.to)}:{edge.label}")
-    deps.dedup()
-    if deps.is_empty() { deps.push("_") }
-    basic = if entry.basic is some(edge) { "{@id(edge.to)} {edge.label}" } else { "_ _" }
-    lines.push("{@id(entry.key)} {entry.form.replace(" ", "~")} {basic} {deps.join("|")} {misc}")
+    out.add(print_row(@id(entry.key), entry.form, entry.tags, [
+      entry.basic.map(edge => @id(edge.to)) else "",
+      entry.basic?.label else "",
+      @print_edges(entry.deps, "|"),
+      @print_misc(entry.misc, has_no_gap),
+    ]))
   }
 
-  table_of(lines.map(line => line[..]))
+  out + "\n"
 }
 
 fn Model.spell(self, words: [Entry]) -> Text {
@@ -146,27 +169,87 @@ fn random_model(edit rng: random.Rng) -> Model {
   }
 
   if rng.below(4) > 0 { add_enhanced_graph(edit model, edit rng) }
+  if rng.below(4) > 0 { add_tags_and_misc(edit model, edit rng) }
   model
 }
 
 fn add_enhanced_graph(edit model: Model, edit rng: random.Rng) {
   for _ in 0..rng.below(5) {
-    node = Entry {
-      key: model.new_key(),
-      form: "e{model.last_key}",
-      copy_of: 1 + rng.below(model.last_key),
-    }
-
+    node = Entry { key: model.new_key(), form: "e{model.last_key}" }
     model.entries.insert(rng.below(model.entries.size + 1), node)
   }
 
   count = model.last_key
   for edit entry in model.entries {
     if entry.basic is some(edge) and rng.below(5) > 0 { entry.deps.push(edge) }
-    if rng.below(2) == 0 {
-      entry.deps.push(Edge { to: 1 + rng.below(count), label: "x" })
+    for _ in 0..rng.below(3) {
+      entry.deps.push(Edge { to: rng.below(count + 1), label: pick(edit rng, ["x", "obl:in"]) })
     }
   }
+}
+
+fn random_tags(edit rng: random.Rng) -> Tags {
+  n = rng.below(100)
+  Tags { lemma: "to be {n}", upos: "U{n}", xpos: "{n}", feats: "Person={n}|Mood=Ind" }
+}
+
+// There are few names, so that joined words often share one. None of these is a reference, though
+// each has a number that could be.
+fn random_attributes(edit rng: random.Rng) -> List<Attribute> {
+  List.filled_by(rng.below(4), _ => Attribute {
+    name: pick(edit rng, ["Gloss", "Note", "CorrectSpaceAfter", "NotCopyOf"]),
+    rest: pick(edit rng, ["", "={rng.below(9)}", "={rng.below(9)}:a b=c"]),
+  })
+}
+
+fn random_spacing(gap: Str, edit rng: random.Rng) -> List<Attribute> {
+  var spacing = List<Attribute>()
+  if gap.is_empty() { spacing.push(Attribute { name: "SpaceAfter", rest: "=No" }) }
+  for name in ["SpacesBefore", "SpacesAfter"] {
+    if rng.below(3) == 0 { spacing.push(Attribute { name, rest: "={rng.below(100)}" }) }
+  }
+
+  spacing
+}
+
+fn random_reference(key_count: Int, edit rng: random.Rng) -> Attribute {
+  edges =
+    List.filled_by(1 + rng.below(3), i => Edge { to: 1 + rng.below(key_count), label: "C.{i}" })
+  pick(edit rng, [
+    Attribute { name: "CxnElt", rest: "=", edges },
+    Attribute { name: "CopyOf", rest: "=", edges: [Edge { to: edges[0].to, label: "" }] },
+    Attribute { name: "CopyOf", rest: "=-1" },
+  ])
+}
+
+fn add_tags_and_misc(edit model: Model, edit rng: random.Rng) {
+  for i in 0..model.entries.size {
+    var misc = random_attributes(edit rng)
+    for _ in 0..rng.below(3) { misc.push(random_reference(model.last_key, edit rng)) }
+    if model.entries[i].token is some(index) and model.words_in(index) == 1 {
+      misc += random_spacing(model.tokens[index].gap, edit rng)
+    }
+
+    rng.shuffle(edit misc)
+    model.entries[i].misc = misc
+    model.entries[i].tags = random_tags(edit rng)
+  }
+
+  for i in 0..model.tokens.size {
+    if model.words_in(i) == 1 { continue }
+    edit token = model.tokens[i]
+    token.feats = pick(edit rng, ["_", "Typo=Yes"])
+    token.misc = random_spacing(token.gap, edit rng) + random_attributes(edit rng)
+  }
+}
+
+// Which edge of its token an attribute is about, if either.
+type Side = left | right | neither
+
+table side_of(name: Str) -> Side {
+  "SpacesBefore"                => :left
+  "SpaceAfter" or "SpacesAfter" => :right
+  else                          => :neither
 }
 
 fn Model.split(edit self, request: Split) fails Refusal {
@@ -189,9 +272,20 @@ fn Model.split(edit self, request: Split) fails Refusal {
     if not rest.is_empty() { fail :changes_text }
   }
 
+  if request.into is :multiword and @words_in(word.token) == 1 {
+    @tokens[word.token_index()].misc = word.misc.filter(each => side_of(each.name) is not :neither)
+  }
+
   var entries = List<Entry>()
   for i, piece in request.pieces {
-    var entry = Entry { ..word, form: piece.form, token: piece_tokens[i] }
+    misc = word.misc.filter(each => match side_of(each.name) {
+      :left => request.into is :tokens and i == 0
+      :right => request.into is :tokens and i == request.pieces.size - 1
+      :neither => piece.attachment is none
+    })
+
+    tags = piece.tags else if piece.attachment is none { word.tags } else { Tags {} }
+    var entry = Entry { ..word, form: piece.form, token: piece_tokens[i], tags, misc }
     if piece.attachment is some(asked) {
       edge = Edge { to: words[asked.head - 1].key, label: asked.relation }
       entry = Entry {
@@ -208,6 +302,32 @@ fn Model.split(edit self, request: Split) fails Refusal {
   at = @place(word.key)
   @entries.replace_range(at, at + 1, entries)
   if not @has_text and piece_tokens.any(i => @tokens[i].gap is not "" | " ") { @add_text_comment() }
+}
+
+// The MISC of each row that a join replaces, without what's about the gaps between them. The kept
+// word's comes first, and the others are in the file's order.
+fn Model.replaced_misc(self, span: [Entry], kept: Int, is_whole: Bool) -> List<List<Attribute>> {
+  (first, last) = (span[0], span[span.size - 1])
+  var own = List<Attribute>(), others = List<List<Attribute>>()
+  for i, word in span {
+    if is_whole and (i == 0 or span[i - 1].token != word.token) {
+      range_misc = @tokens[word.token_index()].misc
+      others.push(outer(range_misc, word.token == first.token, word.token == last.token))
+    }
+
+    misc = outer(word.misc, word.key == first.key, word.key == last.key)
+    if word.key == kept { own = misc } else { others.push(misc) }
+  }
+
+  [own] + others
+}
+
+fn outer(misc: [Attribute], is_first: Bool, is_last: Bool) -> List<Attribute> {
+  misc.filter(each => match side_of(each.name) {
+    :left => is_first
+    :right => is_last
+    :neither => true
+  })
 }
 
 fn Model.join(edit self, request: Join) fails Refusal {
@@ -237,6 +357,12 @@ fn Model.join(edit self, request: Join) fails Refusal {
   }
 
   var joined = Entry { ..kept, form: span.map(word => word.form).join("") }
+  joined.tags = request.tags else kept.tags
+  joined.misc = []
+  for misc in @replaced_misc(span, kept.key, is_whole) {
+    joined.misc += misc.filter(each => not joined.misc.any(earlier => earlier.name == each.name))
+  }
+
   if is_whole {
     joined.form = @spell(span)
     joined.token = @new_token(joined.form, @tokens[span[span.size - 1].token_index()].gap)
@@ -253,9 +379,28 @@ fn Model.join(edit self, request: Join) fails Refusal {
   @entries.insert(at, joined)
   for edit entry in @entries {
     if edit entry.basic is some(edge) and keys.has(edge.to) { edge.to = kept.key }
-    if entry.copy_of is some(key) and keys.has(key) { entry.copy_of = kept.key }
     for edit edge in entry.deps {
       if keys.has(edge.to) { edge.to = kept.key }
+    }
+
+    for edit attribute in entry.misc {
+      for edit edge in attribute.edges {
+        if keys.has(edge.to) { edge.to = kept.key }
+      }
+    }
+  }
+
+  @sort_deps_around(kept.key)
+}
+
+// Only the joined word's DEPS are sorted, and those that lead to it or to an empty node after it.
+fn Model.sort_deps_around(edit self, key: Int) {
+  for i in 0..@entries.size {
+    var deps = copy @entries[i].deps
+    if @entries[i].key == key or deps.any(edge => @id(edge.to).cut('.').0 == @id(key)) {
+      deps.sort_by(edge => (@place(edge.to), edge.label[..]))
+      deps.dedup()
+      @entries[i].deps = deps
     }
   }
 }
@@ -278,6 +423,7 @@ fn random_split(words: [Entry], edit rng: random.Rng) -> Split {
   var pieces = random_parts(words[word - 1].form, edit rng).map(form => Piece { form })
   main = rng.below(pieces.size)
   for i in 0..pieces.size {
+    if rng.below(3) == 0 { pieces[i].tags = random_tags(edit rng) }
     if i == main { continue }
     pieces[i].attachment = Attachment { head: 1 + rng.below(words.size), relation: "new{i}" }
   }
@@ -292,6 +438,7 @@ fn random_join(word_count: Int, edit rng: random.Rng) -> Join {
     first,
     last,
     keep: if rng.below(2) == 0 { none } else { first + rng.below(last - first + 1) },
+    tags: if rng.below(3) == 0 { random_tags(edit rng) } else { none },
   }
 }
 
