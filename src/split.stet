@@ -68,8 +68,9 @@ pub fn split(sentence: Sentence, request: Split) -> Sentence fails Refusal {
   piece_heads = request.pieces.map(piece => Size(piece.attachment?.head else own_head))
   tree = sentence.tree.split(change, piece_heads)
 
+  gets_range = request.into is :multiword and sentence.words[index].role is :alone(_)
   var annotations = copy sentence.annotations
-  annotations.replace_range(index, index + 1, annotate(request, original))
+  annotations.replace_range(index, index + 1, annotate(request, original, gets_range))
 
   var edited = Sentence(sentence.comments, words, tree, annotations, sentence.empty_nodes)
   edited.renumber_references(node => renumber(change, node))
@@ -153,12 +154,12 @@ fn as_multiword(word: Word, pieces: [Piece], word_misc: Str) -> List<Word> {
 }
 
 // The annotations that this returns still use the old numbers.
-fn annotate(request: Split, original: Annotation) -> List<Annotation> {
+fn annotate(request: Split, original: Annotation, gets_range: Bool) -> List<Annotation> {
   var annotations = List<Annotation>()
   for i, piece in request.pieces {
-    // What MISC says about spacing stays at the token's edges, which a range row has for its words.
-    before = request.into is :tokens and i == 0
-    after = request.into is :tokens and i == request.pieces.size - 1
+    // What MISC says about spacing stays at the word's edges, unless a new range row has taken it.
+    before = not gets_range and i == 0
+    after = not gets_range and i == request.pieces.size - 1
 
     annotations.push(
       if piece.attachment is some(attachment) {

@@ -202,9 +202,9 @@ fn random_attributes(edit rng: random.Rng) -> List<Attribute> {
   })
 }
 
-fn random_spacing(gap: Str, edit rng: random.Rng) -> List<Attribute> {
+fn random_spacing(has_no_gap: Bool, edit rng: random.Rng) -> List<Attribute> {
   var spacing = List<Attribute>()
-  if gap.is_empty() { spacing.push(Attribute { name: "SpaceAfter", rest: "=No" }) }
+  if has_no_gap { spacing.push(Attribute { name: "SpaceAfter", rest: "=No" }) }
   for name in ["SpacesBefore", "SpacesAfter"] {
     if rng.below(3) == 0 { spacing.push(Attribute { name, rest: "={rng.below(100)}" }) }
   }
@@ -226,8 +226,9 @@ fn add_tags_and_misc(edit model: Model, edit rng: random.Rng) {
   for i in 0..model.entries.size {
     var misc = random_attributes(edit rng)
     for _ in 0..rng.below(3) { misc.push(random_reference(model.last_key, edit rng)) }
-    if model.entries[i].token is some(index) and model.words_in(index) == 1 {
-      misc += random_spacing(model.tokens[index].gap, edit rng)
+    if model.entries[i].token is some(index) {
+      has_no_gap = model.words_in(index) == 1 and model.tokens[index].gap.is_empty()
+      misc += random_spacing(has_no_gap, edit rng)
     }
 
     rng.shuffle(edit misc)
@@ -239,7 +240,7 @@ fn add_tags_and_misc(edit model: Model, edit rng: random.Rng) {
     if model.words_in(i) == 1 { continue }
     edit token = model.tokens[i]
     token.feats = pick(edit rng, ["_", "Typo=Yes"])
-    token.misc = random_spacing(token.gap, edit rng) + random_attributes(edit rng)
+    token.misc = random_spacing(token.gap.is_empty(), edit rng) + random_attributes(edit rng)
   }
 }
 
@@ -272,15 +273,16 @@ fn Model.split(edit self, request: Split) fails Refusal {
     if not rest.is_empty() { fail :changes_text }
   }
 
-  if request.into is :multiword and @words_in(word.token) == 1 {
+  gets_range = request.into is :multiword and @words_in(word.token) == 1
+  if gets_range {
     @tokens[word.token_index()].misc = word.misc.filter(each => side_of(each.name) is not :neither)
   }
 
   var entries = List<Entry>()
   for i, piece in request.pieces {
     misc = word.misc.filter(each => match side_of(each.name) {
-      :left => request.into is :tokens and i == 0
-      :right => request.into is :tokens and i == request.pieces.size - 1
+      :left => not gets_range and i == 0
+      :right => not gets_range and i == request.pieces.size - 1
       :neither => piece.attachment is none
     })
 

@@ -57,6 +57,12 @@ test "a multiword token grows when one of its words is split" {
   expect after_split(before, 1, :tokens, [main_piece("d"), piece("a", 1)]) fails :inside_multiword
 }
 
+test "a word inside a multiword token doesn't lose what its MISC says about spacing" {
+  before = ["1-2 abc", "1 a 0", "2 bc 1 _ _ SpacesBefore=x|A=1|SpacesAfter=y"]
+  expect after_split(before, 2, :multiword, [main_piece("b"), piece("c", 1)])
+    == table_of(["1-3 abc", "1 a 0", "2 b 1 _ _ SpacesBefore=x|A=1", "3 c 1 dep _ SpacesAfter=y"])
+}
+
 test "enhanced links, empty nodes and references in MISC follow their rows" {
   before = [
     "0.1 _ _ _ 1:nsubj",
