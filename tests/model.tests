@@ -10,16 +10,16 @@ import ../src/row { Tags }
 import ../src/split { Attachment, Piece, Split }
 import ./tables { table_of, whitespace }
 
-data Edge { to: Int, label: Text }
+pub data Edge { to: Int, label: Text }
 
 // An attribute in MISC. It's written as its name, and then either its edges or its `rest`.
-data Attribute { name: Text, rest: Text = "", edges: List<Edge> = [] }
+pub data Attribute { name: Text, rest: Text = "", edges: List<Edge> = [] }
 
 // Only a token of several words has `feats` and `misc`, which are its range row's.
-data Token { form: Text, gap: Text, feats: Text = "_", misc: List<Attribute> = [] }
+pub data Token { form: Text, gap: Text, feats: Text = "_", misc: List<Attribute> = [] }
 
 // A word has a `token`, and an empty node doesn't. The key 0 is the root's head.
-data Entry {
+pub data Entry {
   key: Int,
   form: Text,
   token: Int? = none,
@@ -29,7 +29,7 @@ data Entry {
   misc: List<Attribute> = [],
 }
 
-data Model {
+pub data Model {
   comments: List<Text> = [],
   has_text: Bool = false,
   entries: List<Entry> = [],
@@ -79,7 +79,7 @@ fn print_row(id: Str, form: Str, tags: Tags, rest: [Text]) -> Text {
   "{id}\t{form}\t{columns.map(each => if each.is_empty() { "_" } else { each }).join("\t")}\n"
 }
 
-fn Model.print(self) -> Text {
+pub fn Model.print(self) -> Text {
   var out = @comments.map(comment => "{comment}\n").join(""), shown = Set<Int>()
   for entry in @entries {
     var has_no_gap = false
@@ -118,7 +118,7 @@ fn Model.add_text_comment(edit self) {
   @has_text = true
 }
 
-fn pick<T: Copy>(edit rng: random.Rng, options: [T]) -> T { options[rng.below(options.size)] }
+pub fn pick<T: Copy>(edit rng: random.Rng, options: [T]) -> T { options[rng.below(options.size)] }
 
 const forms: [Str] = [
   "cat",
@@ -138,7 +138,7 @@ fn random_gap(is_in_comment: Bool, edit rng: random.Rng) -> Text {
   List.filled_by(1 + rng.below(3), _ => pick(edit rng, whitespace)).join("")
 }
 
-fn random_model(edit rng: random.Rng) -> Model {
+pub fn random_model(edit rng: random.Rng) -> Model {
   var model = Model {}
   has_text = rng.below(2) == 0
   token_count = 1 + rng.below(7)

@@ -1,0 +1,143 @@
+// Damages good files, and compares what the library makes of them with the plain judge.
+
+import random
+import ../conllu { Document, check }
+import ../src/problem { ReadError }
+import ./model { pick, random_model }
+import ./plain { Block, blocks_of }
+
+const ids: [Str] = [
+  "0", "1", "2", "3", "4", "7", "01", "-1", "1-2", "2-3", "2-2", "0.1", "1.1", "2.2", "1.0",
+]
+
+const values: [Str] = [
+  "_",
+  "",
+  "a b",
+  "a\u{3000}",
+  "SpaceAfter=No",
+  "SpaceAfter=no",
+  "SpaceAfter",
+  "||",
+  "72057594037927936",
+  "72057594037927937",
+  "99999999999999999999",
+]
+
+const snippets: [Str] = [
+  "\t",
+  "\n",
+  "\n\n",
+  "\r",
+  "\r\n",
+  " ",
+  "\u{a0}",
+  "\u{feff}",
+  "\0",
+  "#",
+  "|",
+  ":",
+  ",",
+  "1",
+]
+
+fn random_value(edit rng: random.Rng) -> Text {
+  id = pick(edit rng, ids)
+  value = pick(edit rng, values)
+  pick<Text>(edit rng, [
+    id,
+    value,
+    "{id}:dep",
+    "CopyOf={id}",
+    "CxnElt=1:A,{id}:B",
+    "CopyOf={value}",
+  ])
+}
+
+// Changing a HEAD has a case of its own, since that's how a tree is broken.
+type Damage =
+  | head
+  | cell
+  | remove_line
+  | copy_line
+  | swap_lines
+  | remove_bytes
+  | insert
+  | byte
+  | cut_short
+
+fn damage(file: [u8], edit rng: random.Rng) -> List<u8> {
+  var lines = file.split('\n').map(line => copy line)
+  (line, other) = (rng.below(lines.size), rng.below(lines.size))
+  at = rng.below(file.size + 1)
+
+  match pick(edit rng, Damage.all) {
+    :head => lines[line] = with_cell(lines[line], 6, "{rng.below(9)}")
+    :cell => {
+      column = rng.below(10)
+      lines[line] = with_cell(lines[line], column, random_value(edit rng))
+    }
+    :remove_line => _ = lines.remove(line)
+    :copy_line => lines.insert(other, lines[line])
+    :swap_lines => lines.swap(line, min(line + 1, lines.size - 1))
+    :remove_bytes => return concat([file[..at], file[min(at + 1 + rng.below(3), file.size)..]])
+    :insert => return concat([file[..at], pick(edit rng, snippets), file[at..]])
+    :byte => return concat([file[..at], [u8(rng.below(256))], file[min(at + 1, file.size)..]])
+    :cut_short => return copy file[..at]
+  }
+
+  lines.join("\n")
+}
+
+fn with_cell(line: [u8], column: Int, value: Str) -> List<u8> {
+  var cells = line.split('\t').map(cell => copy cell)
+  if column < cells.size { cells[column] = copy value.bytes }
+  cells.join("\t")
+}
+
+fn Block.has_line(self, line: Int) -> Bool { @first_line <= line < @first_line + @lines.size }
+
+// Returns whether the file was accepted.
+fn expect_judged_alike(file: [u8]) -> Bool {
+  blocks = blocks_of(file)
+  bad = blocks.filter(block => block.text() is none)
+  errors = check(file)
+  expect errors.size == bad.size
+  for i, error in errors { expect bad[i].has_line(error.line) }
+
+  document = Document.parse(file) catch error {
+    expect errors.first() == error
+    return false
+  }
+
+  expect errors.is_empty() and document.sentence_count() == blocks.size
+  for i, block in blocks { expect document.text(i) == block.text() }
+  expect document.write().bytes
+    == blocks.flat_map(block => concat([block.lines.join("\n"), "\n\n"]))
+  true
+}
+
+test "a damaged sentence is refused, or is a tree that's written as it was read" (seed: u32) {
+  var rng = random.new(seed)
+  good = List.filled_by(1 + rng.below(2), _ => random_model(edit rng).print()).join("")
+  expect expect_judged_alike(good)
+
+  for _ in 0..20 {
+    var file = copy good.bytes
+    for _ in 0..1 + rng.below(2) { file = damage(file, edit rng) }
+    _ = expect_judged_alike(file)
+  }
+}
+
+const sample: Str = embed "../examples/sample.conllu"
+
+test "so is the sample, with any one of its cells changed" {
+  lines = sample.bytes.split('\n').map(line => copy line)
+  line = each(0..lines.size)
+  for column in 0..10 {
+    for value in ids + values {
+      changed = lines[..line] + [with_cell(lines[line], column, value)] + lines[line + 1..]
+      _ = expect_judged_alike(changed.join("\n"))
+    }
+  }
+}
