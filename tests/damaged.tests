@@ -2,8 +2,10 @@
 
 import random
 import ../conllu { Document, check }
-import ../src/problem { ReadError }
-import ./model { pick, random_model }
+import ../src/join { Join }
+import ../src/row { Tags }
+import ../src/split { Attachment, Piece, Split, SplitKind }
+import ./model { pick, random_model, random_parts, refusal_of }
 import ./plain { Block, blocks_of }
 
 const ids: [Str] = [
@@ -139,5 +141,76 @@ test "so is the sample, with any one of its cells changed" {
       changed = lines[..line] + [with_cell(lines[line], column, value)] + lines[line + 1..]
       _ = expect_judged_alike(changed.join("\n"))
     }
+  }
+}
+
+// Usually this is `value`, and otherwise it's something that could damage a file.
+fn spoiled(value: Str, edit rng: random.Rng) -> Text {
+  if rng.below(12) > 0 { return value }
+  snippet = pick(edit rng, snippets)
+  pick<Text>(edit rng, [snippet + value, value + snippet, "a{snippet}b", random_value(edit rng)])
+}
+
+fn careless_tags(edit rng: random.Rng) -> Tags? {
+  if rng.below(3) > 0 { return none }
+  Tags {
+    lemma: spoiled("a", edit rng),
+    upos: spoiled("b", edit rng),
+    xpos: spoiled("c", edit rng),
+    feats: spoiled("d", edit rng),
+  }
+}
+
+// A number that may be just outside the sentence.
+fn careless_word(forms: [Text], edit rng: random.Rng) -> Int { rng.below(forms.size + 2) }
+
+fn careless_split(forms: [Text], edit rng: random.Rng) -> Split {
+  word = careless_word(forms, edit rng)
+  var pieces = random_parts(forms.get(word - 1) else "ab", edit rng).map(part => Piece {
+    form: spoiled(part, edit rng),
+    tags: careless_tags(edit rng),
+    attachment: Attachment {
+      head: careless_word(forms, edit rng),
+      relation: spoiled("dep", edit rng),
+    },
+  })
+
+  for _ in 0..pick(edit rng, [0, 1, 1, 1, 1, 2]) {
+    pieces[rng.below(pieces.size)].attachment = none
+  }
+
+  Split { word, into: pick(edit rng, SplitKind.all), pieces }
+}
+
+fn careless_join(forms: [Text], edit rng: random.Rng) -> Join {
+  first = careless_word(forms, edit rng)
+  keep = if rng.below(2) == 0 { none } else { some(first - 1 + rng.below(4)) }
+  Join { first, last: first + rng.below(4), keep, tags: careless_tags(edit rng) }
+}
+
+test "after careless edits of an odd sentence, the file is still good and has the same text" (
+  seed: u32,
+) {
+  var rng = random.new(seed), file = copy random_model(edit rng).print().bytes
+  for _ in 0..20 {
+    damaged = damage(file, edit rng)
+    if blocks_of(damaged) is [block] and block.text() is not none { file = damaged }
+  }
+
+  text = blocks_of(file)[0].text()
+  var document = Document.parse(file)
+  for _ in 0..20 {
+    before = document.write()
+    forms = (document.rows(0) else []).filter(row => row.id is :word(_)).map(row => row.form)
+    refusal = if rng.below(2) == 0 {
+      refusal_of(() => document.split(0, careless_split(forms, edit rng)))
+    } else {
+      refusal_of(() => document.join(0, careless_join(forms, edit rng)))
+    }
+
+    written = document.write()
+    expect (written == before) == (refusal is not none)
+    expect blocks_of(written).map(block => block.text()) == [text]
+    expect expect_judged_alike(written)
   }
 }

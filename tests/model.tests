@@ -408,7 +408,7 @@ fn Model.sort_deps_around(edit self, key: Int) {
 }
 
 // Cuts a form into two to five parts. They spell it, unless there was nothing left for one of them.
-fn random_parts(form: Str, edit rng: random.Rng) -> List<Text> {
+pub fn random_parts(form: Str, edit rng: random.Rng) -> List<Text> {
   letters = form.char_list()
   var cuts = List.filled_by(letters.size - 1, i => i + 1)
   rng.shuffle(edit cuts)
@@ -444,7 +444,7 @@ fn random_join(word_count: Int, edit rng: random.Rng) -> Join {
   }
 }
 
-fn refusal_of(attempt: fn() fails Refusal) -> Refusal? {
+pub fn refusal_of(attempt: fn() fails Refusal) -> Refusal? {
   attempt() catch refusal { return refusal }
   none
 }
