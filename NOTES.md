@@ -4,7 +4,8 @@
 - **What if the link that the caller chooses for a join would make a cycle?** That happens when it
   leads to a word that itself depends on one of the joined words. The spec lets the caller choose,
   and also forbids cycles. The join is refused, since the alternative is to move a link that the
-  annotator didn't ask about.
+  annotator didn't ask about. Such a link isn't among the choices that a refusal lists, so the list
+  may have just one. The caller still has to choose it.
 - **Does the root depend on an "outside word"?** Its link to 0 is counted as one. So joining the root
   with a word that depends on some other outside word needs a choice.
 - **Which relation survives when several joined words depend on the same outside word?** The spec

@@ -1,7 +1,7 @@
 // Reads, checks, edits and writes sentences in CoNLL-U. A sentence is named by its index in the
 // document, from 0, and a word by its ID, from 1.
 
-import ./src/join { Join, has_different_heads, join_keeps_links }
+import ./src/join { Join, are_the_choices, has_different_heads, is_good_join, join_keeps_links }
 import ./src/problem { ReadError }
 import ./src/reader
 import ./src/refusal { Refusal }
@@ -91,6 +91,13 @@ export fn Document.join(edit self, sentence: Int, request: Join) fails Refusal {
   claim if needs_choice { fails }
   claim if fails :different_heads(_) { needs_choice }
   claim if fails :makes_cycle { request.keep is not none }
+
+  // **Real choices.** Every good join is accepted, and so is each choice that's offered.
+  claim succeeds
+    == ((old @sentences).get(sentence) is some(before) and is_good_join(before, request))
+  claim if fails :different_heads(listed) {
+    are_the_choices((old @sentences)[sentence], request, listed)
+  }
 
   edited = join.join(@sentences.get(sentence) else fail :no_such_sentence, request)
   @sentences[sentence] = edited

@@ -54,7 +54,48 @@ pub spec fn join_keeps_links(before: Sentence, request: Join, after: Sentence) -
     }
 }
 
+// Whether the words can be written as one, whichever link it has. They have to be whole tokens that
+// make a valid form, or be inside one multiword token.
+spec fn can_be_joined(words: [Word], request: Join) -> Bool {
+  if not 1 <= request.first < request.last <= words.size { return false }
+  if request.tags is some(tags) and not check_tags(tags) succeeds { return false }
+
+  (start, end) = (request.first - 1, request.last)
+  if words[start].role is not :continues
+      and (end == words.size or words[end].role is not :continues) {
+    return join_tokens(words[start..end]) succeeds
+  }
+
+  words[start].role is not :alone(_) and every i in start + 1..end { words[i].role is :continues }
+}
+
+// Whether the link of `word` leads out of the joined words, and never comes back to them.
+spec fn can_be_kept(tree: Tree, request: Join, word: Int) -> Bool {
+  1 <= request.first < request.last <= tree.heads.size
+    and leaves(tree.heads, request, word)
+    and not tree.hangs_from(
+      Contraction { first: request.first, last: request.last },
+      tree.heads[word - 1],
+    )
+}
+
+pub spec fn is_good_join(sentence: Sentence, request: Join) -> Bool {
+  can_be_joined(sentence.words, request) and match request.keep {
+    some(kept) => can_be_kept(sentence.tree, request, kept)
+    none => not has_different_heads(sentence.tree.heads, request)
+  }
+}
+
+// There's a word to choose, and the join is good with any that's listed, and with no other.
+pub spec fn are_the_choices(sentence: Sentence, request: Join, listed: [Size]) -> Bool {
+  listed.size > 0 and every word: Size {
+    listed.has(word) == is_good_join(sentence, Join { ..request, keep: word })
+  }
+}
+
 pub fn join(sentence: Sentence, request: Join) -> Sentence fails Refusal {
+  claim succeeds == is_good_join(sentence, request)
+  claim if fails :different_heads(listed) { are_the_choices(sentence, request, listed) }
   claim if succeeds { join_keeps_links(sentence, request, result) }
   claim if succeeds { spelling(result.words) == spelling(sentence.words) }
 
@@ -97,6 +138,7 @@ fn choose_link(tree: Tree, change: Contraction, request: Join) -> Size fails Ref
   claim (fails :different_heads(_))
     == (request.keep is none and has_different_heads(tree.heads, request))
   claim if succeeds and request.keep is none { not tree.hangs_from(change, tree.heads[result - 1]) }
+  claim if fails :different_heads(listed) { listed == tree.safe_links(change) }
 
   var choices = List<Size>()
   for word in change.first..change.last + 1 {
@@ -114,7 +156,9 @@ fn choose_link(tree: Tree, change: Contraction, request: Join) -> Size fails Ref
 
   leftmost = choices.first() else panic("a tree has a link out of any set of its words")
   head = tree.heads[leftmost - 1]
-  if choices.any(word => tree.heads[word - 1] != head) { fail :different_heads(choices) }
+  if choices.any(word => tree.heads[word - 1] != head) {
+    fail :different_heads(tree.safe_links(change))
+  }
 
   proof only_head_is_safe(tree, change, head)
   leftmost

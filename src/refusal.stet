@@ -11,7 +11,8 @@ pub type Refusal =
   | changes_text
   | inside_multiword
   | cuts_multiword
-  // This has the words that depend on an outside word. The caller can choose any one's link.
+  // This has the words whose links the caller can choose, and never lacks one. A word isn't listed
+  // if its link would make a cycle.
   | different_heads(List<Size>)
   | not_a_choice(Int)
   | makes_cycle
@@ -28,7 +29,8 @@ Refusal is Shown {
       :inside_multiword => "a word inside a multiword token can't be split into tokens"
       :cuts_multiword => "part of a multiword token can't be joined with a word outside it"
       :different_heads(words) => {
-        "words {words.map(word => "{word}").join(", ")} depend on different outside words, so choose one's link"
+        choices = words.map(word => "{word}").join(" or ")
+        "the words depend on different outside words, so choose the link of word {choices}"
       }
       :not_a_choice(word) => "word {word} has no link that leads out of the joined words"
       :makes_cycle => "that link leads back to the joined words"

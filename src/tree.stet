@@ -200,6 +200,86 @@ pub spec fn Tree.hangs_from(self, change: Contraction, word: Int) -> Bool {
   change.has(word) or @hangs_from(change, @heads[word - 1])
 }
 
+// Returns the joined words whose links can be kept without making a cycle. No word is climbed
+// through more than twice, so this takes linear time even if they all hang from one long chain.
+pub fn Tree.safe_links(self, change: Contraction) -> List<Size> {
+  require change.last <= @heads.size
+  claim result.size > 0
+  claim every word in result { change.has(word) }
+  claim every word in change.first..=change.last {
+    result.has(word) == not @hangs_from(change, @heads[word - 1])
+  }
+
+  var hangs: List<Bool?> = List.filled_by(@heads.size + 1, word => {
+    if word == 0 or change.has(word) { some(word != 0) } else { none }
+  })
+
+  var safe = List<Size>()
+  for word in change.first..change.last + 1 {
+    invariant @agrees_with(change, hangs)
+    invariant every done in safe { change.first <= done < word }
+    invariant every done in change.first..word {
+      safe.has(done) == not @hangs_from(change, @heads[done - 1])
+    }
+
+    if not @climb(change, @heads[word - 1], edit hangs) { safe.push(word) }
+  }
+
+  proof some_link_is_safe(self, change, change.first)
+  safe
+}
+
+// `hangs` says whether each word hangs from the joined ones, where that's known yet.
+spec fn Tree.agrees_with(self, change: Contraction, hangs: [Bool?]) -> Bool {
+  hangs.size == @heads.size + 1 and every word in 0..hangs.size {
+    if hangs[word] is some(known) {
+      known == @hangs_from(change, word)
+    } else {
+      word != 0 and not change.has(word)
+    }
+  }
+}
+
+// Returns whether `start` hangs from the joined words, and records that for each word on the way.
+fn Tree.climb(self, change: Contraction, start: Size, edit hangs: List<Bool?>) -> Bool {
+  proved require start <= @heads.size and @agrees_with(change, hangs)
+  claim result == @hangs_from(change, start) and @agrees_with(change, hangs)
+
+  var at = start
+  while hangs[at] is none {
+    invariant at <= @heads.size and @hangs_from(change, at) == @hangs_from(change, start)
+    decreases @ranks[at].value
+
+    at = @heads[at - 1]
+  }
+
+  answer = hangs[at] == true
+  at = start
+  while hangs[at] is none {
+    invariant at <= @heads.size
+      and @hangs_from(change, at) == answer
+      and @agrees_with(change, hangs)
+    decreases @ranks[at].value
+
+    hangs[at] = answer
+    at = @heads[at - 1]
+  }
+
+  answer
+}
+
+// On the way up from `word`, the last of the joined words has a link that doesn't lead back.
+pub proof fn some_link_is_safe(tree: Tree, change: Contraction, word: Int) {
+  require change.last <= tree.heads.size,
+    1 <= word <= tree.heads.size,
+    tree.hangs_from(change, word)
+  claim any kept in change.first..=change.last { not tree.hangs_from(change, tree.heads[kept - 1]) }
+  decreases tree.ranks[word].value
+
+  head = tree.heads[word - 1]
+  if tree.hangs_from(change, head) { some_link_is_safe(tree, change, head) }
+}
+
 // The joined word gets the link of the word `kept`. Returns none if that would make a cycle.
 pub fn Tree.join(self, change: Contraction, kept: Size) -> Tree? {
   require change.last <= @heads.size, change.has(kept)

@@ -1,4 +1,4 @@
-import ../conllu { Document }
+import ../conllu { Document, refusal_message }
 import ../src/join { Join }
 import ../src/row { Tags }
 import ./tables { table_of }
@@ -47,8 +47,18 @@ test "only a link that leads out of the joined words can be chosen" {
   expect after_join(two_heads, 2, 4, each(3, 1, 0, Int.min_value())) fails :not_a_choice(_)
 }
 
+test "a link that would make a cycle isn't offered as a choice" {
+  saw = ["1 Sue 2 nsubj", "2 saw 0 root", "3 the 4 det", "4 dog 2 obj"]
+  expect after_join(saw, 2, 3) fails :different_heads([2])
+  expect after_join(saw, 2, 3, 2) == table_of(["1 Sue 2 nsubj", "2 saw~the 0 root", "3 dog 2 obj"])
+  expect after_join(saw, 2, 3, 3) fails :makes_cycle
+
+  expect refusal_message(:different_heads([2]))
+    == "the words depend on different outside words, so choose the link of word 2"
+}
+
 test "the root stays the root" {
-  expect after_join(two_heads, 1, 3) fails :different_heads([1, 3])
+  expect after_join(two_heads, 1, 3) fails :different_heads([1])
   expect after_join(two_heads, 1, 3, 3) fails :makes_cycle
   expect after_join(two_heads, 1, 3, 1) == table_of(["1 a~b~c 0 root", "2 d 1 z"])
 }

@@ -332,6 +332,12 @@ fn outer(misc: [Attribute], is_first: Bool, is_last: Bool) -> List<Attribute> {
   })
 }
 
+fn Model.leads_to(self, keys: [Int], word: Entry) -> Bool {
+  var above = word.link().to
+  while above != 0 and not keys.has(above) { above = @entries[@place(above)].link().to }
+  above != 0
+}
+
 fn Model.join(edit self, request: Join) fails Refusal {
   words = @words()
   span = words[request.first - 1..request.last]
@@ -349,14 +355,10 @@ fn Model.join(edit self, request: Join) fails Refusal {
   if not choices.any(choice => choice == number) { fail :not_a_choice(number) }
   kept = words[number - 1]
   if request.keep is none and choices.any(choice => words[choice - 1].link().to != kept.link().to) {
-    fail :different_heads(choices)
+    fail :different_heads(choices.filter(choice => not @leads_to(keys, words[choice - 1])))
   }
 
-  var above = kept.link().to
-  while above != 0 {
-    if keys.has(above) { fail :makes_cycle }
-    above = @entries[@place(above)].link().to
-  }
+  if @leads_to(keys, kept) { fail :makes_cycle }
 
   var joined = Entry { ..kept, form: span.map(word => word.form).join("") }
   joined.tags = request.tags else kept.tags

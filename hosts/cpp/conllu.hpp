@@ -32,7 +32,8 @@ struct ReadError : std::runtime_error {
 };
 
 // An edit was refused, and nothing changed. `kind` is one of the conllu_Refusal_ constants. If it's
-// different_heads, `choices` has the words whose links the caller can choose among.
+// different_heads, `choices` has the words whose links the caller can choose among. There's at least
+// one, and the same join is accepted with any of them.
 struct Refused : std::runtime_error {
   Refused(const std::string &message, const conllu_Refusal &refusal)
       : std::runtime_error(message), kind(refusal.kind) {

@@ -44,7 +44,7 @@ class Annotate(unittest.TestCase):
 
     def test_a_refusal_prints_no_file(self):
         self.assertEqual(run(SAMPLE, "join", 1, 4, 5), (
-            1, "", "annotate: words 4, 5 depend on different outside words, so choose one's link\n"))
+            1, "", "annotate: the words depend on different outside words, so choose the link of word 4 or 5\n"))
         self.assertEqual(run(SAMPLE, "join", 1, 4, 5, 4)[0], 0)
         self.assertEqual(run(SAMPLE, "join", 1, 4, "five")[0], 2)
 
@@ -64,6 +64,14 @@ class Annotate(unittest.TestCase):
         joined = comment + row(1, " ".join("w" for _ in words), 0, links) + "".join(
             row(f"1.{i}", "e", deps="1:dep") for i in words)
         self.expect_output(joined + "\n", file, "join", 0, 1, size)
+
+    def test_many_links_that_lead_back_along_one_long_chain(self):
+        # Words 2 to `size` depend on the end of a chain, which hangs from word 1.
+        size = 200_000
+        heads = [0] + [2 * size] * (size - 1) + [1] + list(range(size + 1, 2 * size))
+        file = "".join(row(i + 1, "w", head) for i, head in enumerate(heads))
+        self.assertEqual(run(file, "join", 0, 1, size), (
+            1, "", "annotate: the words depend on different outside words, so choose the link of word 1\n"))
 
     def test_one_long_multiword_token(self):
         size = 200_000

@@ -78,7 +78,7 @@ void reports_refused_edits() {
   conllu::Document document(beach);
   auto refused = thrown<conllu::Refused>([&] { document.join(0, 1, 3); });
   EXPECT(refused && refused->kind == conllu_Refusal_different_heads);
-  EXPECT((refused->choices == std::vector<int64_t>{1, 2, 3}));
+  EXPECT(refused->choices == std::vector<int64_t>{1});
 
   refused = thrown<conllu::Refused>([&] { document.join(0, 1, 3, 2); });
   EXPECT(refused && refused->kind == conllu_Refusal_makes_cycle && refused->choices.empty());
@@ -93,6 +93,15 @@ void reports_refused_edits() {
     document.split(0, 1, conllu::Into::multiword, {{"\xff"}, {"b", conllu::Attachment{1, "dep"}}});
   });
   EXPECT(invalid && document.write() == beach);
+}
+
+void accepts_each_choice() {
+  const std::string file =
+      "1\ta\t_\t_\t_\t_\t0\troot\t_\t_\n2\tb\t_\t_\t_\t_\t1\tdep\t_\t_\n"
+      "3\tc\t_\t_\t_\t_\t4\tdep\t_\t_\n4\td\t_\t_\t_\t_\t1\tdep\t_\t_\n";
+  auto refused = thrown<conllu::Refused>([&] { conllu::Document(file).join(0, 2, 3); });
+  EXPECT((refused && refused->choices == std::vector<int64_t>{2, 3}));
+  for (int64_t choice : refused->choices) conllu::Document(file).join(0, 2, 3, choice);
 }
 
 // Each thread reads one shared document, while it edits one of its own.
@@ -125,6 +134,7 @@ int main() {
   reports_bad_files();
   splits_and_joins();
   reports_refused_edits();
+  accepts_each_choice();
   works_on_several_threads();
   survives_a_move();
 }
