@@ -17,7 +17,8 @@
 2. Splitting or joining never changes the text of the sentence.
 3. A join never picks between different outside words for me. It's refused unless I choose the link.
 4. After an edit, every number in the file still points to the word that it pointed to before.
-5. An edit that's refused changes nothing, and no edit changes another sentence.
+5. An edit that's refused changes nothing, and no edit changes another sentence. Through the C++
+   wrapper, an edit that runs out of memory changes nothing either.
 6. What's written can be read again, and what I didn't edit comes back as it was.
 
 ## Other rules

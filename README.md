@@ -77,5 +77,4 @@ These are about the sentences that a document holds in memory, for every request
 - The C++ wrapper and the caller, which test/hosts.sh builds and runs.
 
 Some of the library's indexes and sums are checked as it runs. If one of those checks fails, or
-memory runs out, the wrapper throws `conllu::Stopped`, and a document that was being edited is lost.
-No test reaches that.
+memory runs out, the wrapper throws `conllu::Stopped`, and the document is as it was.

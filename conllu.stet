@@ -8,6 +8,7 @@ import ./src/refusal { Refusal }
 import ./src/row { Row }
 import ./src/sentence { Sentence }
 import ./src/split { Split, split_keeps_links }
+import ./src/surface { spelling }
 import ./src/writer
 
 pub type Document { sentences: List<Sentence> }
@@ -53,6 +54,38 @@ export fn Document.rows(self, sentence: Int) -> List<Row>? {
   writer.rows_of(try @sentences.get(sentence))
 }
 
+// An edit that has been worked out, but not made. A call from C that runs out of memory loses what
+// it was editing. So a careful caller makes a plan, which only reads the document, and then applies
+// it, which needs no memory. `split` and `join` make just those two calls.
+pub type Plan { index: Size, before: Sentence, after: Sentence }
+  claim spelling(@after.words) == spelling(@before.words)
+
+export fn Document.plan_split(self, sentence: Int, request: Split) -> Plan fails Refusal {
+  before = @sentences.get(sentence) else fail :no_such_sentence
+  Plan { index: sentence, before, after: split.split(before, request) }
+}
+
+export fn Document.plan_join(self, sentence: Int, request: Join) -> Plan fails Refusal {
+  before = @sentences.get(sentence) else fail :no_such_sentence
+  Plan { index: sentence, before, after: join.join(before, request) }
+}
+
+// Makes a planned edit. Returns false, and changes nothing, if the document doesn't have the
+// sentence that the plan was made for. The plan is left with the old sentence, so that freeing it
+// is a separate call.
+export fn Document.apply(edit self, edit plan: Plan) -> Bool {
+  claim result or identical(self, old self)
+  claim only_changes(old @sentences, @sentences, plan.index)
+  claim @text(plan.index) == (old self).text(plan.index)
+
+  if plan.index >= @sentences.size or not @sentences[plan.index].is_same_as(plan.before) {
+    return false
+  }
+
+  swap(edit @sentences[plan.index], edit plan.after)
+  true
+}
+
 // Splits a word into pieces, and renumbers the rest of its sentence.
 export fn Document.split(edit self, sentence: Int, request: Split) fails Refusal {
   claim if fails { identical(self, old self) }
@@ -66,8 +99,8 @@ export fn Document.split(edit self, sentence: Int, request: Split) fails Refusal
     split_keeps_links((old @sentences)[sentence], request, @sentences[sentence])
   }
 
-  edited = split.split(@sentences.get(sentence) else fail :no_such_sentence, request)
-  @sentences[sentence] = edited
+  var plan = @plan_split(sentence, request)
+  _ = @apply(edit plan)
 }
 
 // Joins neighboring words into one, and renumbers the rest of their sentence.
@@ -99,11 +132,11 @@ export fn Document.join(edit self, sentence: Int, request: Join) fails Refusal {
     are_the_choices((old @sentences)[sentence], request, listed)
   }
 
-  edited = join.join(@sentences.get(sentence) else fail :no_such_sentence, request)
-  @sentences[sentence] = edited
+  var plan = @plan_join(sentence, request)
+  _ = @apply(edit plan)
 }
 
-// A request whose text isn't UTF-8 stops the call, which loses the document. So check it with this.
+// A request whose text isn't UTF-8 stops the call, as a bug would. This tells the two apart.
 export fn is_utf8(text: [u8]) -> Bool { text.utf8() is not none }
 
 // Returns a message for a person, such as "the pieces don't spell the word".

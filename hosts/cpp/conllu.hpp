@@ -11,13 +11,18 @@
 
 #include "conllu.h"
 
+// conllu.h only defines this if the call can't panic or run out of memory.
+#ifndef conllu_stet_finishes_Document_apply
+#error "Document.apply may stop, and an edit that stopped there would lose the document."
+#endif
+
 // The generated types are hidden from other shared objects, so the ones that hold them are too.
 #pragma GCC visibility push(hidden)
 
 namespace conllu {
 
-// The library ran out of memory, or met a bug of its own. If that was during an edit, the document
-// is lost.
+// The library ran out of memory, or was given a value that its type doesn't allow. The document is
+// as it was, though the memory that the call had taken isn't given back.
 struct Stopped : std::runtime_error {
   using std::runtime_error::runtime_error;
 };
@@ -95,7 +100,7 @@ inline conllu_Bytes bytes(std::string_view text) {
   return {reinterpret_cast<const uint8_t *>(text.data()), text.size()};
 }
 
-// The library would stop at text that isn't UTF-8, and the document would be lost with the call.
+// The library would stop at text that isn't UTF-8, which would look like a lack of memory.
 inline conllu_Text lend(const std::string &text) {
   if (!conllu_is_utf8(bytes(text))) throw std::invalid_argument("a value isn't UTF-8");
   return {text.data(), text.size(), 0};
@@ -203,8 +208,9 @@ class Document {
     for (const Piece &piece : pieces) lent.push_back(detail::lend(piece));
 
     conllu_Split request{word, static_cast<conllu_SplitKind>(into), {lent.data(), lent.size(), 0}};
-    conllu_NothingOrRefusal result;
-    finish_edit(conllu_try_Document_split(nullptr, handle(), sentence, &request, &result), result);
+    conllu_PlanOrRefusal plan;
+    detail::expect_returned(conllu_try_Document_plan_split(nullptr, handle(), sentence, &request, &plan));
+    apply(plan);
   }
 
   // Joins the words from `first` to `last`. `keep` names the one whose link survives, and the joined
@@ -212,21 +218,24 @@ class Document {
   void join(int64_t sentence, int64_t first, int64_t last, std::optional<int64_t> keep = {},
             const std::optional<Tags> &tags = {}) {
     conllu_Join request{first, last, {keep.has_value(), keep.value_or(0)}, detail::lend(tags)};
-    conllu_NothingOrRefusal result;
-    finish_edit(conllu_try_Document_join(nullptr, handle(), sentence, &request, &result), result);
+    conllu_PlanOrRefusal plan;
+    detail::expect_returned(conllu_try_Document_plan_join(nullptr, handle(), sentence, &request, &plan));
+    apply(plan);
   }
 
  private:
-  void finish_edit(conllu_TryStatus status, conllu_NothingOrRefusal &result) {
-    // What a stopped call was editing mustn't be used again, even to free its contents.
-    if (status != conllu_RETURNED) delete handle_.release();
-    detail::expect_returned(status);
-    if (result.kind == conllu_NothingOrRefusal_ok) return;
+  // A call that stops loses what it was editing. So all the work of an edit is done by one that only
+  // reads the document, and this is the only call that edits it.
+  void apply(conllu_PlanOrRefusal &plan) {
+    if (plan.kind == conllu_PlanOrRefusal_failed) {
+      auto owner = detail::owning(plan.failed, conllu_drop_Refusal);
+      conllu_Text message;
+      detail::expect_returned(conllu_try_refusal_message(nullptr, &plan.failed, &message));
+      throw Refused(detail::take(message), plan.failed);
+    }
 
-    auto owner = detail::owning(result.failed, conllu_drop_Refusal);
-    conllu_Text message;
-    detail::expect_returned(conllu_try_refusal_message(nullptr, &result.failed, &message));
-    throw Refused(detail::take(message), result.failed);
+    auto owner = detail::owning(plan.ok, conllu_drop_Plan);
+    if (!conllu_Document_apply(handle(), &plan.ok)) throw std::logic_error("two edits overlapped");
   }
 
   struct Drop {
@@ -237,7 +246,7 @@ class Document {
   };
 
   conllu_Document *handle() const {
-    if (!handle_) throw std::logic_error("the document was moved or lost");
+    if (!handle_) throw std::logic_error("the document was moved");
     return handle_.get();
   }
 

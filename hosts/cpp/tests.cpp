@@ -1,5 +1,7 @@
 // Tests the library from C++. The rules themselves are tested in tests/, so these are about what
 // crosses between the two languages.
+#include <sanitizer/lsan_interface.h>
+
 #include <cstdlib>
 #include <iostream>
 #include <thread>
@@ -24,6 +26,28 @@ std::optional<Error> thrown(Call call) {
     return error;
   }
   return std::nullopt;
+}
+
+// The library takes its memory from here. If this isn't negative, it's how many more blocks it gets.
+thread_local int64_t blocks_left = -1;
+
+bool has_room() { return blocks_left < 0 || (blocks_left > 0 && blocks_left--); }
+
+const conllu_Allocator rationed = {
+    [](size_t size) { return has_room() ? std::malloc(size) : nullptr; },
+    [](size_t size) { return has_room() ? std::calloc(size, 1) : nullptr; },
+    [](void *block, size_t size) { return has_room() ? std::realloc(block, size) : nullptr; },
+    std::free,
+};
+
+// Returns whether the call needed more than `blocks` blocks. One that stops leaks those that it got.
+template <class Call>
+bool runs_out(int64_t blocks, Call call) {
+  __lsan::ScopedDisabler leaks_are_expected;
+  blocks_left = blocks;
+  bool has_stopped = thrown<conllu::Stopped>(call).has_value();
+  blocks_left = -1;
+  return has_stopped;
 }
 
 const std::string beach =
@@ -104,6 +128,44 @@ void accepts_each_choice() {
   for (int64_t choice : refused->choices) conllu::Document(file).join(0, 2, 3, choice);
 }
 
+// Memory runs out at each of the call's blocks in turn, and the same document is tried again.
+template <class Call>
+void survives_running_out(Call call) {
+  conllu::Document expected(beach + beach), document(beach + beach);
+  call(expected);
+
+  int64_t blocks = 0;
+  for (; runs_out(blocks, [&] { call(document); }); blocks++) EXPECT(document.write() == beach + beach);
+  EXPECT(blocks > 0 && document.write() == expected.write());
+}
+
+void survives_a_lack_of_memory() {
+  survives_running_out([](auto &document) { document.join(1, 2, 4); });
+  survives_running_out([](auto &document) {
+    document.split(0, 4, conllu::Into::tokens, {{"m"}, {"ar", conllu::Attachment{4, "dep"}}});
+  });
+  survives_running_out([](auto &document) {
+    EXPECT(thrown<conllu::Refused>([&] { document.join(0, 1, 3); }).has_value());
+  });
+  survives_running_out([](auto &document) { EXPECT(document.write() == beach + beach); });
+  survives_running_out([](auto &document) { EXPECT(document.rows(1).size() == 5); });
+  survives_running_out([](auto &document) { EXPECT(document.text(1) == "Voy al mar"); });
+  survives_running_out([](auto &document) { EXPECT(document.comments(1).size() == 1); });
+  survives_running_out([](auto &document) { document = conllu::Document(beach); });
+  survives_running_out([](auto &) { EXPECT(conllu::check(beach + "# alone\n").size() == 1); });
+}
+
+// The library tests what it's passed, and panics at this, as it would at a guard of its own.
+void survives_a_panic() {
+  conllu::Document document(beach);
+  std::vector<conllu::Piece> pieces = {{"m"}, {"ar", conllu::Attachment{4, "dep"}}};
+  EXPECT(thrown<conllu::Stopped>([&] { document.split(0, 4, conllu::Into{7}, pieces); }).has_value());
+  EXPECT(conllu_stopped_status() == conllu_PANICKED && document.write() == beach);
+
+  document.split(0, 4, conllu::Into::tokens, pieces);
+  EXPECT(document.rows(0).size() == 6);
+}
+
 // Each thread reads one shared document, while it edits one of its own.
 void works_on_several_threads() {
   const conllu::Document shared(beach);
@@ -130,11 +192,14 @@ void survives_a_move() {
 }  // namespace
 
 int main() {
+  conllu_use_allocator(&rationed);
   reads_and_writes();
   reports_bad_files();
   splits_and_joins();
   reports_refused_edits();
   accepts_each_choice();
+  survives_a_lack_of_memory();
+  survives_a_panic();
   works_on_several_threads();
   survives_a_move();
 }
