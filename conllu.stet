@@ -15,6 +15,9 @@ pub type Document { sentences: List<Sentence> }
 
 // Reads a whole file, or fails at its first bad sentence.
 export fn Document.parse(input: [u8]) -> Document fails ReadError {
+  claim never panics
+  claim terminates
+
   var sentences = List<Sentence>()
   reader.each_block(input, (lines, first) => sentences.push(reader.read_sentence(lines, first)))
   Document { sentences }
@@ -22,6 +25,9 @@ export fn Document.parse(input: [u8]) -> Document fails ReadError {
 
 // Returns one error for each bad sentence in a file. There are none if `Document.parse` accepts it.
 export fn check(input: [u8]) -> List<ReadError> {
+  claim never panics
+  claim terminates
+
   var errors = List<ReadError>()
   reader.each_block(input, (lines, first) => {
     _ = reader.read_sentence(lines, first) catch error { errors.push(error) }

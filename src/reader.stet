@@ -8,8 +8,11 @@ import ./sentence { Annotation, EmptyNode, Sentence }
 import ./surface { Multiword, Role, Word, cut_gap, text_in }
 import ./tree { Tree }
 
+// No list has more items than this, so adding an index to one can't overflow.
+type FirstLine = Int where 1 <= it <= 1 << 48
+
 // Calls `visit` with each run of lines that aren't empty, and the number of the run's first line.
-pub fn each_block<E>(input: [u8], visit: fn([[u8]], Size) fails E) fails E {
+pub fn each_block<E>(input: [u8], visit: fn([[u8]], FirstLine) fails E) fails E {
   lines = (input.strip_prefix("\u{feff}") else input).lines()
   var start = 0
   for end in 0..=lines.size {
@@ -19,7 +22,7 @@ pub fn each_block<E>(input: [u8], visit: fn([[u8]], Size) fails E) fails E {
   }
 }
 
-pub fn read_sentence(lines: [[u8]], first_line: Size) -> Sentence fails ReadError {
+pub fn read_sentence(lines: [[u8]], first_line: FirstLine) -> Sentence fails ReadError {
   var draft = Draft { first_line }
   for i, bytes in lines {
     line = first_line + i
@@ -34,7 +37,7 @@ data OpenRange { line: Size, span: Span, token: Multiword }
 
 // The part of a sentence that has been read. Its links can't be checked until it's complete.
 type Draft {
-  first_line: Size,
+  first_line: FirstLine,
   comments: List<Text> = [],
   words: List<Word> = [],
   heads: List<Size> = [],
@@ -45,6 +48,9 @@ type Draft {
   empty_lines: List<Size> = [],
   range: OpenRange? = none,
 }
+  claim @heads.size == @words.size and @annotations.size == @words.size
+  claim @word_lines.size == @words.size and @token_lines.size == @words.size
+  claim @empty_lines.size == @empty_nodes.size
 
 fn Draft.add_line(edit self, bytes: [u8], line: Size) fails Problem {
   text = bytes.utf8() else fail :not_utf8
@@ -77,17 +83,19 @@ fn Draft.add_word(edit self, number: Size, row: Row, line: Size) fails Problem {
   head = row.head else fail :bad_value(:head)
 
   var role = Role.alone(gap_after(row))
-  @token_lines.push(@range?.line else line)
+  token_line = @range?.line else line
   if @range is some(range) {
     if misc.forbids_space(row.misc) { fail :misplaced_spacing }
     role = if number == range.span.first { :opens(range.token) } else { :continues }
     if number == range.span.last { @range = none }
   }
 
+  annotation = annotation_of(row)
   @words.push(Word { form: row.form, role })
   @heads.push(head)
-  @annotations.push(annotation_of(row))
+  @annotations.push(annotation)
   @word_lines.push(line)
+  @token_lines.push(token_line)
 }
 
 fn Draft.open_range(edit self, span: Span, row: Row, line: Size) fails Problem {

@@ -67,6 +67,9 @@ proof fn ancestors_rank_lower(heads: [Size], ranks: [Rank], word: Int, steps: In
 
 pub fn Tree.of(take heads: List<Size>) -> Tree fails Flaw {
   claim if succeeds { result.heads == old heads }
+  claim if fails :second_root(word) | :missing_head(word) | :cycle(word) {
+    1 <= word <= (old heads).size
+  }
 
   if heads.find_where(head => head > heads.size) is some(i) { fail :missing_head(i + 1) }
   root = find_root(heads)
@@ -99,11 +102,13 @@ fn find_depths(heads: [Size]) -> List<Int> fails Flaw {
   depths[0] = 0
   for start in 1..heads.size + 1 {
     invariant depths_agree(heads, depths) and every word in 0..start { depths[word] >= 0 }
+    invariant stay_low(depths)
 
     var at: Size = start
     path.clear()
     while depths[at] < 0 {
       invariant at <= heads.size and is_path(heads, start, path, at)
+      decreases heads.size - path.size
 
       // A climb with more steps than there are words is going around a cycle by now.
       if path.size >= heads.size { fail :cycle(at) }
@@ -114,6 +119,7 @@ fn find_depths(heads: [Size]) -> List<Int> fails Flaw {
     for i, word in reverse path {
       invariant depths_agree(heads, depths) and every done in 0..start { depths[done] >= 0 }
       invariant depths[if i < path.size { path[i] } else { at }] >= 0
+      invariant stay_low(depths)
 
       depths[word] = depths[heads[word - 1]] + 1
     }
@@ -131,6 +137,11 @@ spec fn depths_agree(heads: [Size], depths: [Int]) -> Bool {
         depths[heads[i]] >= 0 and depths[i + 1] == depths[heads[i]] + 1
       }
     }
+}
+
+// A word is no deeper than the number of words whose depths are known, so no depth overflows.
+spec fn stay_low(depths: [Int]) -> Bool {
+  every depth in depths { depth < depths.count(each => each >= 0) }
 }
 
 // `path` has the words that are passed on the way up from `start` to `end`.
