@@ -4,7 +4,7 @@ import ./links { Link, Node }
 import ./misc
 import ./refusal { Refusal, check_tags, check_value }
 import ./row { Tags }
-import ./sentence { Annotation, EmptyNode, Sentence }
+import ./sentence { Annotation, EmptyNode, Sentence, are_numbered, renumber_references }
 import ./surface { Word, replace_words, spelling, token_end }
 import ./tree { Contraction, Tree, only_head_is_safe }
 
@@ -114,9 +114,11 @@ pub fn join(sentence: Sentence, request: Join) -> Sentence fails Refusal {
     misc: join_misc(sentence, change, kept),
   }
 
-  annotations = sentence.annotations[..start] + [annotation] + sentence.annotations[change.last..]
-  var edited = Sentence(sentence.comments, words, tree, annotations, sentence.empty_nodes)
-  edited.renumber_references(node => renumber(change, sentence.empty_nodes, node))
+  var annotations =
+    sentence.annotations[..start] + [annotation] + sentence.annotations[change.last..]
+  empty_nodes = renumber_rows(sentence, change, edit annotations)
+
+  var edited = Sentence(sentence.comments, words, tree, annotations, empty_nodes)
   edited.tidy_links_around(change.first)
   edited
 }
@@ -255,6 +257,25 @@ fn join_misc(sentence: Sentence, change: Contraction, kept: Size) -> Text {
   }
 
   misc.merge(columns)
+}
+
+// Renumbers the references in `annotations`, and returns the sentence's empty nodes, renumbered
+// too.
+fn renumber_rows(
+  sentence: Sentence,
+  change: Contraction,
+  edit annotations: [Annotation],
+) -> List<EmptyNode> {
+  proved require change.last <= sentence.words.size
+  claim are_numbered(result, sentence.words.size - (change.last - change.first))
+
+  var empty_nodes = copy sentence.empty_nodes
+  renumber_references(
+    edit annotations,
+    edit empty_nodes,
+    node => renumber(change, sentence.empty_nodes, node),
+  )
+  empty_nodes
 }
 
 // The empty nodes that followed any of the joined words now follow the new one, in the same order.

@@ -4,7 +4,7 @@ import ./links { Link, Node, parse_deps }
 import ./misc
 import ./problem { Problem, ReadError }
 import ./row { Column, EmptyId, Row, Span, blank }
-import ./sentence { Annotation, EmptyNode, Sentence }
+import ./sentence { Annotation, EmptyNode, Sentence, are_numbered }
 import ./surface { Multiword, Role, Word, cut_gap, text_in }
 import ./tree { Tree }
 
@@ -51,6 +51,7 @@ type Draft {
   claim @heads.size == @words.size and @annotations.size == @words.size
   claim @word_lines.size == @words.size and @token_lines.size == @words.size
   claim @empty_lines.size == @empty_nodes.size
+  claim are_numbered(@empty_nodes, @words.size)
 
 fn Draft.add_line(edit self, bytes: [u8], line: Size) fails Problem {
   text = bytes.utf8() else fail :not_utf8

@@ -19,6 +19,20 @@ pub type Sentence {
   pub readonly annotations: List<Annotation>,
   pub readonly empty_nodes: List<EmptyNode>,
 } where words.size == tree.heads.size and annotations.size == tree.heads.size
+  claim are_numbered(@empty_nodes, @words.size)
+
+// The empty nodes are in order, and each follows a word that's there or the sentence's start. Those
+// after each word count up from 1.
+pub spec fn are_numbered(nodes: [EmptyNode], word_count: Int) -> Bool {
+  opaque
+
+  every j, node in nodes {
+    node.id.word <= word_count and 1 <= node.id.empty <= j + 1 and every i in 0..j {
+      nodes[i].id.word <= node.id.word
+        and (nodes[i].id.word == node.id.word) == (j - i < node.id.empty)
+    }
+  }
+}
 
 pub fn Sentence.new(
   take comments: List<Text>,
@@ -28,6 +42,7 @@ pub fn Sentence.new(
   take empty_nodes: List<EmptyNode>,
 ) -> Sentence {
   require words.size == tree.heads.size, annotations.size == tree.heads.size
+  proved require are_numbered(empty_nodes, words.size)
 
   Sentence { comments, words, tree, annotations, empty_nodes }
 }
@@ -45,9 +60,15 @@ pub fn Sentence.text(self) -> Text { spell(@words).trim_suffix(" ") }
 
 // Renumbers everything that isn't in the tree. The empty nodes' own IDs go through the same
 // function as the references to them, so the two can't come to disagree.
-pub fn Sentence.renumber_references(edit self, new_id: fn(Node) -> Node) {
-  for edit annotation in @annotations { annotation.renumber(new_id) }
-  for edit node in @empty_nodes {
+pub fn renumber_references(
+  edit annotations: [Annotation],
+  edit empty_nodes: [EmptyNode],
+  new_id: pure fn(Node) -> Node,
+) {
+  claim every i, node in empty_nodes { node.id == new_id((old empty_nodes)[i].id) }
+
+  for edit annotation in annotations { annotation.renumber(new_id) }
+  for edit node in empty_nodes {
     node.id = new_id(node.id)
     node.annotation.renumber(new_id)
   }

@@ -4,7 +4,7 @@ import ./links { Link, Node }
 import ./misc
 import ./refusal { Refusal, check_tags, check_value }
 import ./row { Tags, blank }
-import ./sentence { Annotation, Sentence }
+import ./sentence { Annotation, EmptyNode, Sentence, are_numbered, renumber_references }
 import ./surface { Multiword, Role, Word, cut_gap, replace_words, spelling }
 import ./tree { Expansion }
 
@@ -72,8 +72,9 @@ pub fn split(sentence: Sentence, request: Split) -> Sentence fails Refusal {
   var annotations = copy sentence.annotations
   annotations.replace_range(index, index + 1, annotate(request, original, gets_range))
 
-  var edited = Sentence(sentence.comments, words, tree, annotations, sentence.empty_nodes)
-  edited.renumber_references(node => renumber(change, node))
+  empty_nodes = renumber_rows(sentence, change, edit annotations)
+
+  var edited = Sentence(sentence.comments, words, tree, annotations, empty_nodes)
   edited.record_unusual_gaps()
   edited
 }
@@ -182,6 +183,20 @@ fn annotate(request: Split, original: Annotation, gets_range: Bool) -> List<Anno
   }
 
   annotations
+}
+
+// Renumbers the references in `annotations`, and returns the sentence's empty nodes, renumbered
+// too.
+fn renumber_rows(
+  sentence: Sentence,
+  change: Expansion,
+  edit annotations: [Annotation],
+) -> List<EmptyNode> {
+  claim are_numbered(result, sentence.words.size + change.count - 1)
+
+  var empty_nodes = copy sentence.empty_nodes
+  renumber_references(edit annotations, edit empty_nodes, node => renumber(change, node))
+  empty_nodes
 }
 
 // The empty nodes that followed the word now follow its last piece.
