@@ -7,7 +7,7 @@ import ./src/reader
 import ./src/refusal { Refusal }
 import ./src/row { Row }
 import ./src/sentence { Sentence }
-import ./src/split { Split, split_keeps_links }
+import ./src/split { Split, split_keeps_graph, split_keeps_links }
 import ./src/surface { spelling }
 import ./src/writer
 
@@ -103,6 +103,10 @@ export fn Document.split(edit self, sentence: Int, request: Split) fails Refusal
   // **Links kept.**
   claim if succeeds {
     split_keeps_links((old @sentences)[sentence], request, @sentences[sentence])
+  }
+
+  claim if succeeds {
+    split_keeps_graph((old @sentences)[sentence], request, @sentences[sentence])
   }
 
   var plan = @plan_split(sentence, request)

@@ -65,7 +65,16 @@ pub fn renumber_references(
   edit empty_nodes: [EmptyNode],
   new_id: pure fn(Node) -> Node,
 ) {
-  claim every i, node in empty_nodes { node.id == new_id((old empty_nodes)[i].id) }
+  claim every i, annotation in annotations {
+    is_renumbered((old annotations)[i], annotation, new_id)
+  }
+
+  claim every i, node in empty_nodes {
+    before = (old empty_nodes)[i]
+    node.id == new_id(before.id)
+      and node.form == before.form
+      and is_renumbered(before.annotation, node.annotation, new_id)
+  }
 
   for edit annotation in annotations { annotation.renumber(new_id) }
   for edit node in empty_nodes {
@@ -74,7 +83,18 @@ pub fn renumber_references(
   }
 }
 
-fn Annotation.renumber(edit self, new_id: fn(Node) -> Node) {
+spec fn is_renumbered(before: Annotation, after: Annotation, new_id: fn(Node) -> Node) -> Bool {
+  after.tags == before.tags
+    and after.relation == before.relation
+    and after.deps.size == before.deps.size
+    and every i, link in before.deps {
+      after.deps[i].label == link.label and after.deps[i].target == new_id(link.target)
+    }
+}
+
+fn Annotation.renumber(edit self, new_id: pure fn(Node) -> Node) {
+  claim is_renumbered(old self, self, new_id)
+
   for edit link in @deps { link.target = new_id(link.target) }
   @misc = misc.renumber(@misc, new_id)
 }

@@ -49,7 +49,55 @@ pub spec fn split_keeps_links(before: Sentence, request: Split, after: Sentence)
     }
 }
 
+// Whether `to` names the row that `from` did, given the empty nodes before and after the split.
+spec fn is_same_row(
+  request: Split,
+  before: [EmptyNode],
+  after: [EmptyNode],
+  from: Node,
+  to: Node,
+) -> Bool {
+  if from.empty == 0 {
+    return to.empty == 0 and to.word == moved(request, from.word)
+  }
+
+  every i, node in before {
+    if node.id == from { i < after.size and after[i].id == to }
+  }
+}
+
+spec fn has_same_links(
+  request: Split,
+  before: [EmptyNode],
+  after: [EmptyNode],
+  from: Annotation,
+  to: Annotation,
+) -> Bool {
+  to.relation == from.relation and to.deps.size == from.deps.size and every i, link in from.deps {
+    to.deps[i].label == link.label
+      and is_same_row(request, before, after, link.target, to.deps[i].target)
+  }
+}
+
+// Each empty node is still there, after the same word or the last piece. Each row has the same
+// relation, and its DEPS lead to the same rows.
+pub spec fn split_keeps_graph(before: Sentence, request: Split, after: Sentence) -> Bool {
+  (from, to) = (before.empty_nodes, after.empty_nodes)
+  to.size == from.size
+    and (every i, node in from {
+      to[i].form == node.form
+        and to[i].id.word
+          == node.id.word + if node.id.word < request.word { 0 } else { request.pieces.size - 1 }
+        and has_same_links(request, from, to, node.annotation, to[i].annotation)
+    })
+    and every i, annotation in before.annotations {
+      after.annotations.get(moved(request, i + 1) - 1) is some(now)
+        and has_same_links(request, from, to, annotation, now)
+    }
+}
+
 pub fn split(sentence: Sentence, request: Split) -> Sentence fails Refusal {
+  claim if succeeds { split_keeps_graph(sentence, request, result) }
   claim if succeeds { split_keeps_links(sentence, request, result) }
   claim if succeeds { spelling(result.words) == spelling(sentence.words) }
 
