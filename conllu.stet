@@ -1,7 +1,10 @@
 // Reads, checks, edits and writes sentences in CoNLL-U. A sentence is named by its index in the
 // document, from 0, and a word by its ID, from 1.
 
-import ./src/join { Join, are_the_choices, has_different_heads, is_good_join, join_keeps_links }
+import ./src/join {
+  Join, are_the_choices, has_different_heads, is_good_join, join_gathers_links, join_keeps_graph,
+  join_keeps_links,
+}
 import ./src/problem { ReadError }
 import ./src/reader
 import ./src/refusal { Refusal }
@@ -124,6 +127,14 @@ export fn Document.join(edit self, sentence: Int, request: Join) fails Refusal {
   // **Links kept.**
   claim if succeeds {
     join_keeps_links((old @sentences)[sentence], request, @sentences[sentence])
+  }
+
+  claim if succeeds {
+    join_keeps_graph((old @sentences)[sentence], request, @sentences[sentence])
+  }
+
+  claim if succeeds {
+    join_gathers_links((old @sentences)[sentence], request, @sentences[sentence])
   }
 
   // **No guessing.** A choice is asked for only where there's one to make.

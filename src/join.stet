@@ -54,6 +54,105 @@ pub spec fn join_keeps_links(before: Sentence, request: Join, after: Sentence) -
     }
 }
 
+// Whether `to` is the link `from`, given the empty nodes before and after the join.
+spec fn is_same_link(
+  request: Join,
+  before: [EmptyNode],
+  after: [EmptyNode],
+  from: Link,
+  to: Link,
+) -> Bool {
+  if to.label != from.label { return false }
+  if from.target.empty == 0 {
+    return to.target.empty == 0 and to.target.word == moved(request, from.target.word)
+  }
+
+  every i, node in before {
+    if node.id == from.target { i < after.size and after[i].id == to.target }
+  }
+}
+
+// No link is lost or made up, though two may have become one.
+spec fn has_same_links(
+  request: Join,
+  before: [EmptyNode],
+  after: [EmptyNode],
+  from: Annotation,
+  to: Annotation,
+) -> Bool {
+  opaque
+
+  to.relation == from.relation
+    and (every link in from.deps {
+      any now in to.deps { is_same_link(request, before, after, link, now) }
+    })
+    and every now in to.deps {
+      any link in from.deps { is_same_link(request, before, after, link, now) }
+    }
+}
+
+// Each empty node is still there, after the same word or the joined one.
+spec fn keeps_empty_nodes(request: Join, before: [EmptyNode], after: [EmptyNode]) -> Bool {
+  opaque
+
+  after.size == before.size and every i, node in before {
+    after[i].form == node.form
+      and after[i].id.word == moved(request, node.id.word)
+      and has_same_links(request, before, after, node.annotation, after[i].annotation)
+  }
+}
+
+// Each row that wasn't joined has the same relation, and its DEPS lead to the same rows.
+pub spec fn join_keeps_graph(before: Sentence, request: Join, after: Sentence) -> Bool {
+  (from, to) = (before.empty_nodes, after.empty_nodes)
+  keeps_empty_nodes(request, from, to) and every i, annotation in before.annotations {
+    request.first <= i + 1 <= request.last
+      or after.annotations.get(moved(request, i + 1) - 1) is some(now)
+        and has_same_links(request, from, to, annotation, now)
+  }
+}
+
+// An enhanced link of `word` may only go if it's to another of the joined words, or if it repeats a
+// basic link that the caller didn't choose.
+spec fn has_to_stay(heads: [Size], request: Join, word: Int, link: Link) -> Bool {
+  link.target.empty > 0
+    or not request.first <= link.target.word <= request.last
+      and (request.keep is some(kept) and kept == word or heads.get(word - 1) != link.target.word)
+}
+
+// The joined word has each of its words' enhanced links that has to stay, and none that they
+// lacked.
+pub spec fn join_gathers_links(before: Sentence, request: Join, after: Sentence) -> Bool {
+  1 <= request.first < request.last <= before.words.size
+    and after.annotations.get(request.first - 1) is some(joined)
+    and gathers_links(before, request, after.empty_nodes, joined)
+}
+
+spec fn gathers_links(
+  before: Sentence,
+  request: Join,
+  to: [EmptyNode],
+  joined: Annotation,
+) -> Bool {
+  opaque
+
+  from = before.empty_nodes
+  (every i, annotation in before.annotations {
+    every link in annotation.deps {
+      if request.first <= i + 1 <= request.last
+          and has_to_stay(before.tree.heads, request, i + 1, link) {
+        any now in joined.deps { is_same_link(request, from, to, link, now) }
+      }
+    }
+  })
+    and every now in joined.deps {
+      any i, annotation in before.annotations {
+        request.first <= i + 1 <= request.last
+          and any link in annotation.deps { is_same_link(request, from, to, link, now) }
+      }
+    }
+}
+
 // Whether the words can be written as one, whichever link it has. They have to be whole tokens that
 // make a valid form, or be inside one multiword token.
 spec fn can_be_joined(words: [Word], request: Join) -> Bool {
@@ -97,6 +196,8 @@ pub fn join(sentence: Sentence, request: Join) -> Sentence fails Refusal {
   claim succeeds == is_good_join(sentence, request)
   claim if fails :different_heads(listed) { are_the_choices(sentence, request, listed) }
   claim if succeeds { join_keeps_links(sentence, request, result) }
+  claim if succeeds { join_keeps_graph(sentence, request, result) }
+  claim if succeeds { join_gathers_links(sentence, request, result) }
   claim if succeeds { spelling(result.words) == spelling(sentence.words) }
 
   change = check_request(request, sentence.words.size)
@@ -116,11 +217,17 @@ pub fn join(sentence: Sentence, request: Join) -> Sentence fails Refusal {
 
   var annotations =
     sentence.annotations[..start] + [annotation] + sentence.annotations[change.last..]
-  empty_nodes = renumber_rows(sentence, change, edit annotations)
-
-  var edited = Sentence(sentence.comments, words, tree, annotations, empty_nodes)
-  edited.tidy_links_around(change.first)
-  edited
+  spec gathered = annotations[start]
+  empty_nodes = renumber_rows(sentence, change, edit annotations, proof_only(request))
+  proof renumbering_keeps_gathered(
+    sentence,
+    request,
+    kept,
+    empty_nodes,
+    gathered,
+    annotations[start],
+  )
+  Sentence(sentence.comments, words, tree, annotations, empty_nodes)
 }
 
 fn check_request(request: Join, word_count: Size) -> Contraction fails Refusal {
@@ -218,21 +325,71 @@ fn join_tokens(words: [Word]) -> Word fails Refusal {
 // Gathers the enhanced links that lead out of the joined words, by their old numbers. One that
 // repeats a discarded basic link goes with it, as long as the kept word has one to take its place.
 fn join_deps(sentence: Sentence, change: Contraction, kept: Size) -> List<Link> {
+  require change.has(kept), change.last <= sentence.words.size
+  claim are_gathered(sentence, change.first, change.last, kept, result)
+
   var links = outside_links(sentence.annotations[kept - 1], change)
   has_own_link = not links.is_empty()
 
-  for word in change.first..=change.last {
+  for word in change.first..change.last + 1 {
+    invariant every link in links { is_from(sentence, change.first, change.last, link) }
+    invariant every done in change.first..change.last + 1 {
+      if done < word or done == kept {
+        has_links_of(sentence, change.first, change.last, kept, done, links)
+      }
+    }
+
     if word == kept { continue }
 
     discarded = Node { word: sentence.tree.heads[word - 1] }
-    for link in outside_links(sentence.annotations[word - 1], change) {
-      if link.target != discarded or not has_own_link { links.push(link) }
-    }
+    others = outside_links(sentence.annotations[word - 1], change)
+    links += others.filter(link => link.target != discarded or not has_own_link)
   }
 
   links.sort()
   links.dedup()
   links
+}
+
+spec fn is_from(sentence: Sentence, first: Int, last: Int, link: Link) -> Bool {
+  any i, annotation in sentence.annotations { first <= i + 1 <= last and annotation.deps.has(link) }
+}
+
+spec fn has_links_of(
+  sentence: Sentence,
+  first: Int,
+  last: Int,
+  kept: Int,
+  word: Int,
+  links: [Link],
+) -> Bool {
+  1 <= word <= sentence.words.size and every link in sentence.annotations[word - 1].deps {
+    links.has(link)
+      or link.target.empty == 0
+        and (first <= link.target.word <= last
+          or word != kept and link.target.word == sentence.tree.heads[word - 1])
+  }
+}
+
+spec fn are_gathered(sentence: Sentence, first: Int, last: Int, kept: Int, links: [Link]) -> Bool {
+  opaque
+
+  (every link in links { is_from(sentence, first, last, link) })
+    and every word in first..=last { has_links_of(sentence, first, last, kept, word, links) }
+}
+
+proof fn renumbering_keeps_gathered(
+  sentence: Sentence,
+  request: Join,
+  kept: Int,
+  to: [EmptyNode],
+  gathered: Annotation,
+  joined: Annotation,
+) {
+  require if request.keep is some(chosen) { kept == chosen }
+  require are_gathered(sentence, request.first, request.last, kept, gathered.deps)
+  require has_same_links(request, sentence.empty_nodes, to, gathered, joined)
+  claim gathers_links(sentence, request, to, joined)
 }
 
 fn outside_links(annotation: Annotation, change: Contraction) -> List<Link> {
@@ -265,9 +422,15 @@ fn renumber_rows(
   sentence: Sentence,
   change: Contraction,
   edit annotations: [Annotation],
+  request: ProofOnly<Join>,
 ) -> List<EmptyNode> {
-  proved require change.last <= sentence.words.size
+  proved require change.first == request.first
+    and change.last == request.last <= sentence.words.size
   claim are_numbered(result, sentence.words.size - (change.last - change.first))
+  claim keeps_empty_nodes(request, sentence.empty_nodes, result)
+  claim every i, annotation in annotations {
+    has_same_links(request, sentence.empty_nodes, result, (old annotations)[i], annotation)
+  }
 
   var empty_nodes = copy sentence.empty_nodes
   renumber_references(
@@ -275,6 +438,9 @@ fn renumber_rows(
     edit empty_nodes,
     node => renumber(change, sentence.empty_nodes, node),
   )
+
+  for edit annotation in annotations { annotation.tidy_links_around(change.first) }
+  for edit node in empty_nodes { node.annotation.tidy_links_around(change.first) }
   empty_nodes
 }
 

@@ -99,13 +99,16 @@ fn Annotation.renumber(edit self, new_id: pure fn(Node) -> Node) {
   @misc = misc.renumber(@misc, new_id)
 }
 
-// After a join, a row's links to `word` and to its empty nodes may be repeated or out of order.
-pub fn Sentence.tidy_links_around(edit self, word: Size) {
-  for edit annotation in @annotations { annotation.tidy_links_around(word) }
-  for edit node in @empty_nodes { node.annotation.tidy_links_around(word) }
+spec fn is_tidied(before: Annotation, after: Annotation) -> Bool {
+  after.relation == before.relation
+    and (every link in before.deps { after.deps.has(link) })
+    and every link in after.deps { before.deps.has(link) }
 }
 
-fn Annotation.tidy_links_around(edit self, word: Size) {
+// After a join, a row's links to `word` and to its empty nodes may be repeated or out of order.
+pub fn Annotation.tidy_links_around(edit self, word: Size) {
+  claim is_tidied(old self, self)
+
   if not @deps.any(link => link.target.word == word) { return }
   @deps.sort()
   @deps.dedup()
