@@ -1,6 +1,8 @@
 // Reads, checks, edits and writes sentences in CoNLL-U. A sentence is named by its index in the
 // document, from 0, and a word by its ID, from 1.
 
+must only panic explicitly
+
 import ./src/join {
   Join, are_the_choices, has_different_heads, is_good_join, join_gathers_links, join_keeps_graph,
   join_keeps_links,
@@ -9,7 +11,7 @@ import ./src/problem { ReadError }
 import ./src/reader
 import ./src/refusal { Refusal }
 import ./src/row { Row }
-import ./src/sentence { Sentence }
+import ./src/sentence { Sentence, dangling_reference }
 import ./src/split { Split, split_keeps_graph, split_keeps_links }
 import ./src/surface { spelling }
 import ./src/writer
@@ -43,6 +45,9 @@ export fn check(input: [u8]) -> List<ReadError> {
 export fn error_message(error: ReadError) -> Text { "{error}" }
 
 export fn Document.write(self) -> Text {
+  claim never panics
+  claim terminates
+
   var out = ""
   for sentence in @sentences { writer.write_sentence(sentence, edit out) }
   out
@@ -97,6 +102,8 @@ export fn Document.apply(edit self, edit plan: Plan) -> Bool {
 
 // Splits a word into pieces, and renumbers the rest of its sentence.
 export fn Document.split(edit self, sentence: Int, request: Split) fails Refusal {
+  claim never panics except [dangling_reference]
+  claim terminates
   claim if fails { identical(self, old self) }
   claim only_changes(old @sentences, @sentences, sentence)
 
@@ -118,6 +125,8 @@ export fn Document.split(edit self, sentence: Int, request: Split) fails Refusal
 
 // Joins neighboring words into one, and renumbers the rest of their sentence.
 export fn Document.join(edit self, sentence: Int, request: Join) fails Refusal {
+  claim never panics except [dangling_reference]
+  claim terminates
   claim if fails { identical(self, old self) }
   claim only_changes(old @sentences, @sentences, sentence)
 

@@ -8,7 +8,7 @@ import ./refusal { Refusal, check_tags, check_value }
 import ./row { Tags }
 import ./sentence { Annotation, EmptyNode, Sentence, are_numbered, renumber_references }
 import ./surface { Word, replace_words, spelling, token_end }
-import ./tree { Contraction, Tree, only_head_is_safe }
+import ./tree { Contraction, Tree, only_head_is_safe, some_link_is_safe }
 
 // Joins the words from `first` to `last`. `keep` names the one whose link survives, and is only
 // needed if they depend on different outside words. The joined word has that word's relation, and
@@ -86,6 +86,7 @@ fn choose_link(tree: Tree, change: Contraction, request: Join) -> Size fails Ref
     return choices.first_where(word => word == chosen) else fail :not_a_choice(chosen)
   }
 
+  proof some_link_is_safe(tree, change, change.first)
   leftmost = choices.first() else panic("a tree has a link out of any set of its words")
   head = tree.heads[leftmost - 1]
   if choices.any(word => tree.heads[word - 1] != head) {
@@ -221,6 +222,8 @@ fn outside_links(annotation: Annotation, change: Contraction) -> List<Link> {
 
 // The kept word's attributes come first, so they win over any others with the same names.
 fn join_misc(sentence: Sentence, change: Contraction, kept: Size) -> Text {
+  require change.last <= sentence.words.size
+
   is_whole = is_between_tokens(sentence.words, change.first - 1)
     and is_between_tokens(sentence.words, change.last)
 
@@ -268,7 +271,7 @@ fn renumber_rows(
 }
 
 // The empty nodes that followed any of the joined words now follow the new one, in the same order.
-fn renumber(change: Contraction, empty_nodes: [EmptyNode], node: Node) -> Node {
+inline fn renumber(change: Contraction, empty_nodes: [EmptyNode], node: Node) -> Node {
   word = change.renumber(node.word)
   if node.empty == 0 or not change.has(node.word) { return Node { ..node, word } }
 

@@ -58,6 +58,16 @@ pub fn Sentence.is_same_as(self, other: Sentence) -> Bool {
 // The last token's gap is between this sentence and the next, so it's left off.
 pub fn Sentence.text(self) -> Text { spell(@words).trim_suffix(" ") }
 
+// Returns a reference once it's known to be small enough to add to. No list has more items than
+// this.
+inline fn in_range(node: Node) -> Node {
+  if node.word > 1 << 48 or node.empty > 1 << 48 { dangling_reference() }
+  node
+}
+
+// The reader refuses a reference to a row that isn't there, but that's only tested.
+pub fn dangling_reference() -> never { panic("a reference is to a row of its own sentence") }
+
 // Renumbers everything that isn't in the tree. The empty nodes' own IDs go through the same
 // function as the references to them, so the two can't come to disagree.
 pub fn renumber_references(
@@ -78,7 +88,7 @@ pub fn renumber_references(
 
   for edit annotation in annotations { annotation.renumber(new_id) }
   for edit node in empty_nodes {
-    node.id = new_id(node.id)
+    node.id = new_id(in_range(node.id))
     node.annotation.renumber(new_id)
   }
 }
@@ -95,8 +105,8 @@ spec fn is_renumbered(before: Annotation, after: Annotation, new_id: fn(Node) ->
 fn Annotation.renumber(edit self, new_id: pure fn(Node) -> Node) {
   claim is_renumbered(old self, self, new_id)
 
-  for edit link in @deps { link.target = new_id(link.target) }
-  @misc = misc.renumber(@misc, new_id)
+  for edit link in @deps { link.target = new_id(in_range(link.target)) }
+  @misc = misc.renumber(@misc, node => new_id(in_range(node)))
 }
 
 spec fn is_tidied(before: Annotation, after: Annotation) -> Bool {

@@ -132,6 +132,8 @@ fn as_multiword(word: Word, pieces: [Piece], word_misc: Str) -> List<Word> {
 
 // The annotations that this returns still use the old numbers.
 fn annotate(request: Split, original: Annotation, gets_range: Bool) -> List<Annotation> {
+  require every piece in request.pieces { Size.of(piece.attachment?.head else 0) is not none }
+
   var annotations = List<Annotation>()
   for i, piece in request.pieces {
     // What MISC says about spacing stays at the word's edges, unless a new range row has taken it.
@@ -176,7 +178,7 @@ fn renumber_rows(
 }
 
 // The empty nodes that followed the word now follow its last piece.
-fn renumber(change: Expansion, node: Node) -> Node {
+inline fn renumber(change: Expansion, node: Node) -> Node {
   if node.empty > 0 and node.word == change.word {
     return Node { ..node, word: node.word + change.count - 1 }
   }

@@ -153,9 +153,10 @@ spec fn is_path(heads: [Size], start: Int, path: [Size], end: Int) -> Bool {
 }
 
 // `word` becomes `count` pieces. The one at index `main` stands for it from then on.
-pub data Expansion { word: Size, count: Size, main: Size } where word >= 1 and main < count
+pub data Expansion { word: Size, count: Size, main: Size }
+  where word >= 1 and main < count <= 1 << 48
 
-pub fn Expansion.renumber(self, number: Size) -> Size {
+pub inline fn Expansion.renumber(self, number: Size) -> Size {
   if number < @word { return number }
   if number == @word { number + @main } else { number + @count - 1 }
 }

@@ -27,6 +27,8 @@ pub fn rows_of(sentence: Sentence) -> List<Row> {
 }
 
 fn add_words(sentence: Sentence, start: Size, end: Size, edit rows: List<Row>) {
+  require end <= sentence.words.size
+
   for i in start..end {
     word = sentence.words[i]
     var row =
