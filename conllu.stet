@@ -12,7 +12,7 @@ import ./src/reader
 import ./src/refusal { Refusal }
 import ./src/row { Row }
 import ./src/sentence { Sentence, dangling_reference }
-import ./src/split { Split, split_keeps_graph, split_keeps_links }
+import ./src/split { Split, is_good_split, split_keeps_graph, split_keeps_links }
 import ./src/surface { spelling }
 import ./src/writer
 
@@ -118,6 +118,10 @@ export fn Document.split(edit self, sentence: Int, request: Split) fails Refusal
   claim if succeeds {
     split_keeps_graph((old @sentences)[sentence], request, @sentences[sentence])
   }
+
+  // Every good split is accepted.
+  claim succeeds
+    == ((old @sentences).get(sentence) is some(before) and is_good_split(before, request))
 
   var plan = @plan_split(sentence, request)
   _ = @apply(edit plan)

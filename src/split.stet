@@ -5,7 +5,7 @@ part split_rules
 import ./links { Link, Node }
 import ./misc
 import ./refusal { Refusal, check_tags, check_value }
-import ./row { Tags, blank }
+import ./row { Column, Tags, blank }
 import ./sentence { Annotation, EmptyNode, Sentence, are_numbered, renumber_references }
 import ./surface { Multiword, Role, Word, cut_gap, replace_words, spelling }
 import ./tree { Expansion }
@@ -25,8 +25,9 @@ pub type SplitKind = tokens | multiword
 pub data Split { word: Int, into: SplitKind, pieces: List<Piece> }
 
 pub fn split(sentence: Sentence, request: Split) -> Sentence fails Refusal {
-  claim if succeeds { split_keeps_graph(sentence, request, result) }
+  claim succeeds == is_good_split(sentence, request)
   claim if succeeds { split_keeps_links(sentence, request, result) }
+  claim if succeeds { split_keeps_graph(sentence, request, result) }
   claim if succeeds { spelling(result.words) == spelling(sentence.words) }
 
   change = check_request(request, sentence.words.size)
@@ -56,11 +57,21 @@ pub fn split(sentence: Sentence, request: Split) -> Sentence fails Refusal {
 }
 
 fn check_request(request: Split, word_count: Size) -> Expansion fails Refusal {
+  claim succeeds
+    == (1 <= request.word <= word_count
+      and request.pieces.size >= 2
+      and are_good_pieces(request.pieces, word_count))
+
   if not 1 <= request.word <= word_count { fail :no_such_word(request.word) }
   if request.pieces.size < 2 { fail :too_few_words }
 
   main = request.pieces.find_where(piece => piece.attachment is none) else fail :not_one_main_piece
   for i, piece in request.pieces {
+    invariant every done in 0..i {
+      is_good_piece(request.pieces[done], word_count)
+        and (request.pieces[done].attachment is none) == (done == main)
+    }
+
     check_value(:form, piece.form)
     if piece.tags is some(tags) { check_tags(tags) }
     if i != main {
@@ -133,6 +144,12 @@ fn as_multiword(word: Word, pieces: [Piece], word_misc: Str) -> List<Word> {
 // The annotations that this returns still use the old numbers.
 fn annotate(request: Split, original: Annotation, gets_range: Bool) -> List<Annotation> {
   require every piece in request.pieces { Size.of(piece.attachment?.head else 0) is not none }
+  claim result.size == request.pieces.size
+  claim every i, piece in request.pieces {
+    if piece.attachment is none {
+      result[i].relation == original.relation and result[i].deps == original.deps
+    }
+  }
 
   var annotations = List<Annotation>()
   for i, piece in request.pieces {

@@ -75,3 +75,32 @@ pub spec fn split_keeps_graph(before: Sentence, request: Split, after: Sentence)
         and has_same_links(request, from, to, annotation, now)
     }
 }
+
+// Tokens have to spell the word, and the words of a multiword token needn't.
+pub spec fn is_good_split(sentence: Sentence, request: Split) -> Bool {
+  1 <= request.word <= sentence.words.size
+    and request.pieces.size >= 2
+    and are_good_pieces(request.pieces, sentence.words.size)
+    and (request.into is :multiword
+      or as_tokens(sentence.words[request.word - 1], request.pieces) succeeds)
+}
+
+// Exactly one of them is the main piece.
+spec fn are_good_pieces(pieces: [Piece], word_count: Int) -> Bool {
+  opaque
+
+  main = pieces.find_where(piece => piece.attachment is none) else return false
+  every i, piece in pieces {
+    is_good_piece(piece, word_count) and (piece.attachment is none) == (i == main)
+  }
+}
+
+spec fn is_good_piece(piece: Piece, word_count: Int) -> Bool {
+  Column.form.accepts(piece.form)
+    and (if piece.tags is some(tags) { check_tags(tags) succeeds })
+    and if piece.attachment is some(asked) {
+      1 <= asked.head <= word_count
+        and Column.relation.accepts(asked.relation)
+        and not asked.relation.has('|')
+    }
+}
