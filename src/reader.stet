@@ -5,7 +5,7 @@ import ./misc
 import ./problem { Problem, ReadError }
 import ./row { Column, EmptyId, Row, Span, blank }
 import ./sentence { Annotation, EmptyNode, Sentence, are_numbered }
-import ./surface { Multiword, Role, Word, cut_gap, text_in }
+import ./surface { Multiword, Role, Word, are_whole_tokens, cut_gap, text_in }
 import ./tree { Tree }
 
 // No list has more items than this, so adding an index to one can't overflow.
@@ -52,6 +52,20 @@ type Draft {
   claim @word_lines.size == @words.size and @token_lines.size == @words.size
   claim @empty_lines.size == @empty_nodes.size
   claim are_numbered(@empty_nodes, @words.size)
+  claim has_whole_tokens(@words, @range)
+
+// Only the token of a range that's still open may lack some of its words.
+spec fn has_whole_tokens(words: [Word], range: OpenRange?) -> Bool {
+  open = range else return are_whole_tokens(words)
+  if not open.span.first < open.span.last
+      or not open.span.first - 1 <= words.size < open.span.last {
+    return false
+  }
+
+  are_whole_tokens(
+    if words.size < open.span.first { words } else { words + [Word { form: "", role: :continues }] }
+  )
+}
 
 fn Draft.add_line(edit self, bytes: [u8], line: Size) fails Problem {
   text = bytes.utf8() else fail :not_utf8
@@ -82,16 +96,16 @@ fn Draft.add_line(edit self, bytes: [u8], line: Size) fails Problem {
 fn Draft.add_word(edit self, number: Size, row: Row, line: Size) fails Problem {
   if number != @words.size + 1 { fail :unexpected_id }
   head = row.head else fail :bad_value(:head)
+  if @range is not none and misc.forbids_space(row.misc) { fail :misplaced_spacing }
+  annotation = annotation_of(row)
 
   var role = Role.alone(gap_after(row))
   token_line = @range?.line else line
   if @range is some(range) {
-    if misc.forbids_space(row.misc) { fail :misplaced_spacing }
     role = if number == range.span.first { :opens(range.token) } else { :continues }
     if number == range.span.last { @range = none }
   }
 
-  annotation = annotation_of(row)
   @words.push(Word { form: row.form, role })
   @heads.push(head)
   @annotations.push(annotation)

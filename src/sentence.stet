@@ -4,7 +4,7 @@
 import ./links { Link, Node }
 import ./misc
 import ./row { Tags }
-import ./surface { Word, spell, text_in }
+import ./surface { Word, are_whole_tokens, spell, text_in }
 import ./tree { Tree }
 
 pub data Annotation { tags: Tags, relation: Text, deps: List<Link>, misc: Text }
@@ -19,6 +19,7 @@ pub type Sentence {
   pub readonly annotations: List<Annotation>,
   pub readonly empty_nodes: List<EmptyNode>,
 } where words.size == tree.heads.size and annotations.size == tree.heads.size
+  claim are_whole_tokens(@words)
   claim are_numbered(@empty_nodes, @words.size)
 
 // The empty nodes are in order, and each follows a word that's there or the sentence's start. Those
@@ -42,7 +43,7 @@ pub fn Sentence.new(
   take empty_nodes: List<EmptyNode>,
 ) -> Sentence {
   require words.size == tree.heads.size, annotations.size == tree.heads.size
-  proved require are_numbered(empty_nodes, words.size)
+  proved require are_whole_tokens(words) and are_numbered(empty_nodes, words.size)
 
   Sentence { comments, words, tree, annotations, empty_nodes }
 }

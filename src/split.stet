@@ -61,6 +61,18 @@ fn check_request(request: Split, word_count: Size) -> Expansion fails Refusal {
     == (1 <= request.word <= word_count
       and request.pieces.size >= 2
       and are_good_pieces(request.pieces, word_count))
+  claim if succeeds {
+    result.word == request.word
+      and result.count == request.pieces.size
+      and request.pieces.find_where(piece => piece.attachment is none) == result.main
+      and every i, piece in request.pieces {
+        if piece.attachment is some(asked) {
+          1 <= asked.head <= word_count
+        } else {
+          i == result.main
+        }
+      }
+  }
 
   if not 1 <= request.word <= word_count { fail :no_such_word(request.word) }
   if request.pieces.size < 2 { fail :too_few_words }
@@ -98,7 +110,8 @@ fn as_tokens(word: Word, pieces: [Piece]) -> List<Word> fails Refusal {
   }
 
   claim if succeeds {
-    every i, piece in pieces { result[i].form == piece.form }
+    word.role is :alone(_)
+      and every i, piece in pieces { result[i].form == piece.form and result[i].role is :alone(_) }
   }
 
   :alone(last_gap) = word.role else fail :inside_multiword
@@ -122,6 +135,9 @@ fn as_multiword(word: Word, pieces: [Piece], word_misc: Str) -> List<Word> {
   proved require pieces.size > 0
   claim result.size == pieces.size and spelling(result) == spelling([word])
   claim every i, piece in pieces { result[i].form == piece.form }
+  claim result[0].role is not :alone(_) and every i, each in result {
+    (each.role is :continues) == (i > 0 or word.role is :continues)
+  }
 
   role: Role = match word.role {
     :alone(gap) => {

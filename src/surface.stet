@@ -12,6 +12,17 @@ pub type Role = alone(Text) | opens(Multiword) | continues
 
 pub data Word { form: Text, role: Role }
 
+// Each multiword token has two or more words, and each word that continues one has a token to
+// continue.
+pub spec fn are_whole_tokens(words: [Word]) -> Bool {
+  opaque
+
+  every i, word in words {
+    (if word.role is :opens(_) { i + 1 < words.size and words[i + 1].role is :continues })
+      and if word.role is :continues { i > 0 and words[i - 1].role is not :alone(_) }
+  }
+}
+
 // What a word adds to the text.
 spec fn share_of(word: Word) -> List<u8> {
   match word.role {
