@@ -65,6 +65,13 @@ export fn Document.comments(self, sentence: Int) -> List<Text>? {
 
 // Returns a sentence's rows as they'd be written, or none if there's no such sentence.
 export fn Document.rows(self, sentence: Int) -> List<Row>? {
+  // **Same tree and text.** The rows say what the sentence in memory does.
+  claim if @sentences.get(sentence) is some(shown) {
+    result is some(rows)
+      and writer.show_words(rows, shown, shown.words.size)
+      and writer.text_of(rows) == writer.plain_spelling(shown.words)
+  }
+
   writer.rows_of(try @sentences.get(sentence))
 }
 

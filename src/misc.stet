@@ -15,7 +15,17 @@ pub fn column_of(attributes: [Str]) -> Text {
 
 pub fn name_of(attribute: Str) -> Str { attribute.cut('=').0 }
 
-pub fn forbids_space(column: Str) -> Bool { column.split('|').has(no_space) }
+pub spec fn says_no_space(column: [u8]) -> Bool {
+  opaque
+
+  any part in column.parts('|') { part == "SpaceAfter=No" }
+}
+
+pub fn forbids_space(column: Str) -> Bool {
+  claim result == says_no_space(column)
+
+  column.split('|').has(no_space)
+}
 
 // A value such as `SpaceAfter=no` would be read as a space, which is unlikely to be what was meant.
 pub fn has_unclear_spacing(column: Str) -> Bool {
@@ -24,6 +34,8 @@ pub fn has_unclear_spacing(column: Str) -> Bool {
 
 // Makes the column agree with the `gap` after its token. It's left as it is if it already does.
 pub fn with_spacing(column: Str, gap: Str) -> Text {
+  claim says_no_space(result) == gap.is_empty()
+
   if forbids_space(column) == gap.is_empty() { return column }
 
   var kept = attributes(column).filter(attribute => attribute != no_space)

@@ -64,6 +64,8 @@ pub fn replace_words(words: [Word], start: Size, end: Size, new_words: [Word]) -
 pub fn token_end(words: [Word], index: Size) -> Size {
   require index < words.size
   claim index <= result < words.size
+  claim every i in index + 1..=result { words[i].role is :continues }
+  claim result + 1 == words.size or words[result + 1].role is not :continues
 
   var end = index
   while end + 1 < words.size and words[end + 1].role is :continues { end += 1 }

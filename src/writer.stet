@@ -1,10 +1,12 @@
 // Turns a sentence back into rows. The IDs of words and ranges come from the order of the words.
 
+part writer_rules
+
 import ./links { deps_column }
 import ./misc
 import ./row { EmptyId, Id, Row, Span, Tags, blank }
 import ./sentence { Annotation, Sentence }
-import ./surface { Multiword, token_end }
+import ./surface { Multiword, Word, spelling, token_end }
 
 pub fn write_sentence(sentence: Sentence, edit out: Text) {
   for comment in sentence.comments { out.add("{comment}\n") }
@@ -13,8 +15,14 @@ pub fn write_sentence(sentence: Sentence, edit out: Text) {
 }
 
 pub fn rows_of(sentence: Sentence) -> List<Row> {
+  claim show_words(result, sentence, sentence.words.size)
+  claim text_of(result) == plain_spelling(sentence.words)
+
   var rows = List<Row>(), done: Size = 0
-  for node in sentence.empty_nodes {
+  for i, node in sentence.empty_nodes {
+    invariant done == if i == 0 { 0 } else { sentence.empty_nodes[i - 1].id.word }
+    invariant show_words(rows, sentence, done) and show_text(rows, sentence.words, done)
+
     add_words(sentence, done, node.id.word, edit rows)
     done = node.id.word
 
@@ -27,9 +35,13 @@ pub fn rows_of(sentence: Sentence) -> List<Row> {
 }
 
 fn add_words(sentence: Sentence, start: Size, end: Size, edit rows: List<Row>) {
-  require end <= sentence.words.size
+  require start <= end <= sentence.words.size
+  proved require show_words(rows, sentence, start) and show_text(rows, sentence.words, start)
+  claim show_words(rows, sentence, end) and show_text(rows, sentence.words, end)
 
   for i in start..end {
+    invariant show_words(rows, sentence, i) and show_text(rows, sentence.words, i)
+
     word = sentence.words[i]
     var row =
       annotated_row(:word(i + 1), word.form, sentence.tree.heads[i], sentence.annotations[i])
