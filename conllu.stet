@@ -48,6 +48,9 @@ export fn Document.write(self) -> Text {
   claim never panics
   claim terminates
 
+  // The file has just each sentence's comments and the rows that `rows` gives.
+  claim result == @sentences.flat_map(each => writer.table_of(each.comments, writer.rows_of(each)))
+
   var out = ""
   for sentence in @sentences { writer.write_sentence(sentence, edit out) }
   out

@@ -93,7 +93,27 @@ fn parse_number(text: Str) -> Size? {
   Size.of(try text.parse_digits(10))
 }
 
+spec fn id_cell(id: Id) -> [u8] {
+  match id {
+    :word(number) => signed_decimal(number)
+    :multiword(span) => signed_decimal(span.first) + "-" + signed_decimal(span.last)
+    :empty(empty) => signed_decimal(empty.after) + "." + signed_decimal(empty.number)
+  }
+}
+
+// A row's line in the file. This repeats `Row.write` on purpose, to check it.
+pub spec fn line_of(row: Row) -> [u8] {
+  opaque
+
+  head: [u8] = if row.head is some(number) { signed_decimal(number) } else { "_" }
+  tags = row.tags.lemma + "\t" + row.tags.upos + "\t" + row.tags.xpos + "\t" + row.tags.feats
+  links = head + "\t" + row.relation + "\t" + row.deps
+  id_cell(row.id) + "\t" + row.form + "\t" + tags + "\t" + links + "\t" + row.misc + "\n"
+}
+
 pub fn Row.write(self, edit out: Text) {
+  claim out == old out + line_of(self)
+
   head = if @head is some(number) { "{number}" } else { blank }
   out.add("{@id}\t{@form}\t{@tags.lemma}\t{@tags.upos}\t{@tags.xpos}\t{@tags.feats}\t")
   out.add("{head}\t{@relation}\t{@deps}\t{@misc}\n")

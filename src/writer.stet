@@ -4,11 +4,13 @@ part writer_rules
 
 import ./links { deps_column }
 import ./misc
-import ./row { EmptyId, Id, Row, Span, Tags, blank }
+import ./row { EmptyId, Id, Row, Span, Tags, blank, line_of }
 import ./sentence { Annotation, Sentence }
 import ./surface { Multiword, Word, spelling, token_end }
 
 pub fn write_sentence(sentence: Sentence, edit out: Text) {
+  claim out == old out + table_of(sentence.comments, rows_of(sentence))
+
   for comment in sentence.comments { out.add("{comment}\n") }
   for row in rows_of(sentence) { row.write(edit out) }
   out.add("\n")

@@ -2,6 +2,11 @@
 
 part of writer
 
+// A sentence in the file: its comments, its rows and an empty line.
+pub spec fn table_of(comments: [Text], rows: [Row]) -> [u8] {
+  comments.flat_map(comment => comment + "\n") + rows.flat_map(line_of) + "\n"
+}
+
 spec fn word_rows(rows: [Row]) -> [Row] { rows.filter(row => row.id is :word(_)) }
 
 // The rows of the first `count` words count up from 1, and each has its word's form and links.
