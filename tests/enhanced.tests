@@ -35,7 +35,7 @@ test "an empty node has no basic link and no spacing" {
 }
 
 test "DEPS has to be a list of links" {
-  deps = each("0", "0:", ":root", "0:root|", "1-2:dep", "1.0:dep")
+  deps = each("0", "0:", ":root", "0:root|", "1-2:dep", "1.0:dep", "0:a~b")
   expect error_in(["1 a 0 root {deps}"]) == (1, :bad_value(:deps))
 }
 
@@ -45,4 +45,9 @@ test "a reference to a row that isn't there is refused, since it couldn't be ren
   expect error_in(["1 a 0", "1.1 _ _ _ _ CopyOf=2"]) == (2, :missing_target(:misc))
   expect error_in(["1 a 0 _ _ CxnElt=1:A,3:B"]) == (1, :missing_target(:misc))
   expect error_in(["1-2 ab _ _ _ CopyOf=1", "1 a 0", "2 b 1"]) == (1, :bad_value(:misc))
+}
+
+test "an attribute that only looks like a reference is just text" {
+  input = table_of(["1 a 0 _ _ {each("CopyOf=2:", "CopyOf=02", "CxnElt=2:A,", "Copy=2")}"])
+  expect Document.parse(input).write() == input
 }

@@ -110,6 +110,11 @@ test "an enhanced link that repeats a discarded basic link goes with it" {
   expect after_join(["1 a 3 x 2:x"] + rest, 1, 2, 1) == table_of(["1 a~b 2 x 2:extra|3:y"] + others)
 }
 
+test "a link that two joined words share is kept once" {
+  expect after_join(["1 a 3 x 0:y|3:x", "2 b 1 x 0:y", "3 c 0 root"], 1, 2)
+    == table_of(["1 a~b 2 x 0:y|2:x", "2 c 0 root"])
+}
+
 test "MISC is merged, and only the outer spacing stays" {
   before = [
     "1 a 2 _ _ A=1|B=1|SpacesBefore=x|SpacesAfter=x",
@@ -137,6 +142,7 @@ test "the joined word has the kept word's tags unless it's given others" {
 
 test "a request that makes no sense, or would damage the file, is refused" {
   expect after_join(two_heads, 2, each(1, 2)) fails :too_few_words
+  expect after_join(two_heads, 4, 4) fails :too_few_words
   expect after_join(two_heads, 0, 2) fails :no_such_word(0)
   expect after_join(two_heads, 2, 5) fails :no_such_word(5)
   expect after_join([], 1, 2) fails :no_such_sentence

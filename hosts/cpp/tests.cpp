@@ -98,6 +98,19 @@ void splits_and_joins() {
   EXPECT(document.write() == "# text = Voy al mar\n1\tVoy al mar\tir al mar\tX\t_\t_\t0\troot\t_\t_\n\n");
 }
 
+// Each value differs from the others, so that two which are swapped on the way in or out would show.
+void carries_every_column() {
+  conllu::Document document("1\tab\t_\t_\t_\t_\t0\troot\t0:root\tA=1\n");
+  document.split(0, 1, conllu::Into::tokens,
+                 {{"a", conllu::Attachment{1, "dep"}, conllu::Tags{"l", "u", "x", "f"}}, {"b"}});
+  EXPECT(document.write() ==
+         "1\ta\tl\tu\tx\tf\t2\tdep\t2:dep\tSpaceAfter=No\n2\tb\t_\t_\t_\t_\t0\troot\t0:root\tA=1\n\n");
+
+  conllu::Row row = document.rows(0)[0];
+  EXPECT(row.tags.lemma == "l" && row.tags.upos == "u" && row.tags.xpos == "x" && row.tags.feats == "f");
+  EXPECT(row.head == 2 && row.relation == "dep" && row.deps == "2:dep" && row.misc == "SpaceAfter=No");
+}
+
 void reports_refused_edits() {
   conllu::Document document(beach);
   auto refused = thrown<conllu::Refused>([&] { document.join(0, 1, 3); });
@@ -125,7 +138,11 @@ void accepts_each_choice() {
       "3\tc\t_\t_\t_\t_\t4\tdep\t_\t_\n4\td\t_\t_\t_\t_\t1\tdep\t_\t_\n";
   auto refused = thrown<conllu::Refused>([&] { conllu::Document(file).join(0, 2, 3); });
   EXPECT((refused && refused->choices == std::vector<int64_t>{2, 3}));
-  for (int64_t choice : refused->choices) conllu::Document(file).join(0, 2, 3, choice);
+  for (int64_t choice : refused->choices) {
+    conllu::Document document(file);
+    document.join(0, 2, 3, choice);
+    EXPECT(document.rows(0)[1].head == (choice == 2 ? 1 : 3));
+  }
 }
 
 // Memory runs out at each of the call's blocks in turn, and the same document is tried again.
@@ -196,6 +213,7 @@ int main() {
   reads_and_writes();
   reports_bad_files();
   splits_and_joins();
+  carries_every_column();
   reports_refused_edits();
   accepts_each_choice();
   survives_a_lack_of_memory();
