@@ -1,5 +1,6 @@
 import ../conllu { Document }
 import ../src/join { Join }
+import ../src/split { Attachment, Piece, Split }
 import ./tables { table_of }
 
 const lines: [Str] = ["# id = 1", "1 a 0", "1.1 _", "2 b 1", "3 c 1"]
@@ -14,19 +15,23 @@ test "a plan changes nothing until it's applied, and is only applied once" {
   expect not document.apply(edit plan) and document.write() == joined
 }
 
-test "a plan isn't applied to a sentence that differs in any way" {
-  (from, to) = each(
-    ("id = 1", "id = 2"),
-    ("1 a 0", "1 z 0"),
-    ("1.1 _", "1.1 z"),
-    ("3 c 1", "3 c 2"),
-    ("3 c 1", "3 c 1 obj"),
-  )
+test "a plan can't undo later edits, even ones that leave the same words" {
+  var document = Document.parse(table_of(lines))
+  var plan = document.plan_join(0, Join { first: 1, last: 2 })
+  document.join(0, Join { first: 2, last: 3 })
+  pieces = [
+    Piece { form: "b" },
+    Piece { form: "c", attachment: Attachment { head: 2, relation: "x" } },
+  ]
+  document.split(0, Split { word: 2, into: :tokens, pieces })
 
+  expect not document.apply(edit plan)
+  expect document.write() == table_of(["# id = 1", "1 a 0", "1.1 _", "2 b 1", "3 c 2 x"])
+}
+
+test "a plan isn't applied to a document that has other words" {
   var plan = Document.parse(table_of(lines)).plan_join(0, Join { first: 2, last: 3 })
-  changed = lines.map(line => line.replace(from, to))
-  for file in [table_of(changed.map(line => line[..])), ""] {
-    var other = Document.parse(file)
-    expect not other.apply(edit plan) and other.write() == file
-  }
+  file = each("", table_of(["1 z 0", "2 b 1", "3 c 1"]))
+  var other = Document.parse(file)
+  expect not other.apply(edit plan) and other.write() == file
 }
