@@ -15,7 +15,8 @@
 1. Every sentence that's accepted has exactly one root and no cycle in its basic links, and it still
    does after any split or join.
 2. Splitting or joining never changes the text of the sentence.
-3. A join never picks between different outside words for me. It's refused unless I choose the link.
+3. A join never picks between different outside words for me. It's refused unless I choose the link,
+   and it's accepted with any choice that I'm offered.
 4. After an edit, every number in the file still points to the word that it pointed to before.
 5. An edit that's refused changes nothing, and no edit changes another sentence. Through the C++
    wrapper, an edit that runs out of memory changes nothing either.
@@ -40,8 +41,9 @@
   token, whose forms are run together. It's refused if it would cut a multiword token, or put a tab
   in a form. The caller can only choose a link that leads out of the joined words.
 - The joined word has all its words' enhanced links to outside rows, except those that repeat a
-  discarded basic link. Even those stay if the kept word has none. DEPS that a join affects are sorted,
-  without repeats. Empty nodes among the words follow the joined word.
+  discarded basic link by leading to the same word, whatever their labels. Even those stay if the kept
+  word has none. DEPS that a join affects are sorted, without repeats. Empty nodes among the words
+  follow the joined word.
 - The joined word has the MISC attributes of all the rows that it replaces. Where two have the same
   name, the kept word's wins, and then the leftmost. Attributes about the inner gaps are dropped, and
   so is a replaced range row's FEATS.

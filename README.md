@@ -54,27 +54,58 @@ hosts/cpp/conllu.hpp has the whole interface, and NOTES.md says what an edit doe
 A document is held in memory. A million words take about 2 seconds to read and write, and 0.8 GB.
 An edit only works on its own sentence.
 
+If memory runs out, the wrapper throws `conllu::Stopped`, and the document is as it was. A program
+that calls conllu.h directly gets the same safety from `plan_split` or `plan_join`, and then `apply`.
+
 ## What's proved
 
-These are about the sentences that a document holds in memory, for every request.
+These hold for every file and every request, as long as there's enough memory.
 
-- Each sentence has exactly one root and no cycle in its basic links, once it's read and after any edit.
+**The sentences in memory**
+
+- Each sentence has exactly one root and no cycle in its basic links, once it's read and after any
+  edit. Its multiword tokens have two or more words, and its empty nodes are numbered in order.
 - A split or a join never changes the sentence's text.
 - After an edit, each other word has the same form, and its HEAD is the same word, or what took that
   word's place. A split's main piece has the word's head, and the other pieces have the ones that
   were asked for. A joined word has the chosen word's head.
+- Each empty node stays after its word, or after the last piece or the joined word. The other rows
+  and a split's main piece keep their relations, and their DEPS lead to the same rows.
+- A joined word's DEPS all come from its words. It only loses those among them, and those that lead
+  to their own word's head, unless the caller chose that word.
 - A join of words that depend on different outside words is refused unless a link is chosen, and a
-  choice is never asked for otherwise. Only a chosen link is ever refused for making a cycle.
+  choice is never asked for otherwise. At least one choice is offered, and the join is accepted with
+  each of those and with no other. Only a chosen link is ever refused for making a cycle.
+- An edit is accepted exactly when it names words that are there, has valid values, and keeps the
+  text, the multiword tokens and the tree. A split also needs two or more pieces, of which one is the
+  main one. Judging the values, including a joined form, and whether pieces spell a word, is only tested.
 - A refused edit changes nothing, and no edit changes another sentence.
+
+**The written file**
+
+- It has just each sentence's comments and rows, with each row's ten columns in order.
+- The words' IDs count up from 1, and their FORM, HEAD and DEPREL are the sentence's, so they're the
+  same tree.
+- The forms, the ranges and `SpaceAfter=No` spell the sentence's text, with one space for each gap.
+- This stops short of reading the file back. That no value has a tab or a line break is only tested,
+  and so is that the text comment gives any gap that isn't one space.
+
+**Crashes**
+
+- Reading, checking and writing never panic, and always end.
+- So do splitting and joining, apart from one check that's made as they run: that no reference is
+  larger than any sentence could be. The reader should already have refused one. If that check
+  failed, the wrapper would throw `conllu::Stopped`, and keep the document.
 
 ## What's only tested
 
-- Reading and writing the file, including the ranges' IDs and the check against the text comment.
-- That good sentences and good edits are accepted, and the other reasons for a refusal.
-- Renumbering DEPS, empty nodes and the references in MISC, and what happens to tags, relations and
-  MISC. Random runs of edits are compared with a plain model, though tags and most of MISC only have
-  examples.
-- The C++ wrapper and the caller, which test/hosts.sh builds and runs.
-
-Some of the library's indexes and sums are checked as it runs. If one of those checks fails, or
-memory runs out, the wrapper throws `conllu::Stopped`, and the document is as it was.
+- Reading: which sentences are accepted, that they come back as they were, the check against the text
+  comment, and that `check` agrees with `Document`'s constructor. Damaged files are compared with a
+  plain judge of the format, which also judges the files that careless edits write. No real treebank
+  or official validator has been tried.
+- Renumbering the references in MISC, writing DEPS and the empty nodes' rows, what happens to tags,
+  comments and the rest of MISC, the relations and DEPS of new pieces, a joined word's relation, and
+  the order of DEPS. Random runs of edits are compared with a plain model that has every column.
+- Which reason a refusal gives, apart from those above.
+- The C++ wrapper and the caller, which test/hosts.sh builds and runs. Its tests make a call panic,
+  and make memory run out at each allocation of sample calls, and the document has to survive.

@@ -4,7 +4,7 @@
 import ./links { Link, Node }
 import ./misc
 import ./row { Tags }
-import ./surface { Word, are_whole_tokens, spell, text_in }
+import ./surface { Word, are_whole_tokens, spell, spelling, text_in }
 import ./tree { Tree }
 
 pub data Annotation { tags: Tags, relation: Text, deps: List<Link>, misc: Text }
@@ -49,7 +49,11 @@ pub fn Sentence.new(
 }
 
 // The last token's gap is between this sentence and the next, so it's left off.
-pub fn Sentence.text(self) -> Text { spell(@words).trim_suffix(" ") }
+pub fn Sentence.text(self) -> Text {
+  claim result == spelling(@words) or result + " " == spelling(@words)
+
+  spell(@words).trim_suffix(" ")
+}
 
 // Returns a reference once it's known to be small enough to add to. No list has more items than
 // this.
