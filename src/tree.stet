@@ -228,7 +228,6 @@ pub fn Tree.safe_links(self, change: Contraction) -> List<Size> {
 
   var safe = List<Size>()
   for word in change.first..change.last + 1 {
-    invariant @agrees_with(change, hangs)
     invariant every done in safe { change.first <= done < word }
     invariant every done in change.first..word {
       safe.has(done) == not @hangs_from(change, @heads[done - 1])

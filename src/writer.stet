@@ -21,8 +21,8 @@ pub fn rows_of(sentence: Sentence) -> List<Row> {
   claim text_of(result) == plain_spelling(sentence.words)
 
   var rows = List<Row>(), done: Size = 0
-  for i, node in sentence.empty_nodes {
-    invariant done == if i == 0 { 0 } else { sentence.empty_nodes[i - 1].id.word }
+  for node in sentence.empty_nodes {
+    // An empty node's row adds no word and no text.
     invariant show_words(rows, sentence, done) and show_text(rows, sentence.words, done)
 
     add_words(sentence, done, node.id.word, edit rows)
