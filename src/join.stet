@@ -18,6 +18,11 @@ pub data Join { first: Int, last: Int, keep: Int? = none, tags: Tags? = none }
 pub fn join(sentence: Sentence, request: Join) -> Sentence fails Refusal {
   claim succeeds == is_good_join(sentence, request)
   claim if fails :different_heads(listed) { are_the_choices(sentence, request, listed) }
+  claim if fails :different_heads(_) {
+    request.keep is none and has_different_heads(sentence.tree.heads, request)
+  }
+
+  claim if fails :makes_cycle { request.keep is not none }
   claim if succeeds { join_keeps_links(sentence, request, result) }
   claim if succeeds { join_keeps_graph(sentence, request, result) }
   claim if succeeds { join_gathers_links(sentence, request, result) }
@@ -70,7 +75,9 @@ fn choose_link(tree: Tree, change: Contraction, request: Join) -> Size fails Ref
   claim (fails :different_heads(_))
     == (request.keep is none and has_different_heads(tree.heads, request))
   claim if succeeds and request.keep is none { not tree.hangs_from(change, tree.heads[result - 1]) }
-  claim if fails :different_heads(listed) { listed == tree.safe_links(change) }
+  claim if fails :different_heads(listed) {
+    listed.size > 0 and every word: Size { listed.has(word) == can_be_kept(tree, request, word) }
+  }
 
   var choices = List<Size>()
   for word in change.first..change.last + 1 {

@@ -144,11 +144,13 @@ spec fn gathers_links(
 
 // Whether the words can be written as one, whichever link it has. They have to be whole tokens that
 // make a valid form, or be inside one multiword token.
-spec fn can_be_joined(words: [Word], request: Join) -> Bool {
-  if not 1 <= request.first < request.last <= words.size { return false }
-  if request.tags is some(tags) and not check_tags(tags) succeeds { return false }
+spec fn can_be_joined(words: [Word], first: Int, last: Int, tags: Tags?) -> Bool {
+  opaque
 
-  (start, end) = (request.first - 1, request.last)
+  if not 1 <= first < last <= words.size { return false }
+  if tags is some(given) and not check_tags(given) succeeds { return false }
+
+  (start, end) = (first - 1, last)
   if words[start].role is not :continues
       and (end == words.size or words[end].role is not :continues) {
     return join_tokens(words[start..end]) succeeds
@@ -168,7 +170,7 @@ spec fn can_be_kept(tree: Tree, request: Join, word: Int) -> Bool {
 }
 
 pub spec fn is_good_join(sentence: Sentence, request: Join) -> Bool {
-  can_be_joined(sentence.words, request) and match request.keep {
+  can_be_joined(sentence.words, request.first, request.last, request.tags) and match request.keep {
     some(kept) => can_be_kept(sentence.tree, request, kept)
     none => not has_different_heads(sentence.tree.heads, request)
   }
