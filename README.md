@@ -54,8 +54,9 @@ hosts/cpp/conllu.hpp has the whole interface, and NOTES.md says what an edit doe
 A document is held in memory. A million words take about 2 seconds to read and write, and 0.8 GB.
 An edit only works on its own sentence.
 
-If memory runs out, the wrapper throws `conllu::Stopped`, and the document is as it was. A program
-that calls conllu.h directly gets the same safety from `plan_split` or `plan_join`, and then `apply`.
+If the library runs out of memory, the wrapper throws `conllu::Stopped`, and the document is as it
+was. A program that calls conllu.h directly gets the same safety from `plan_split` or `plan_join`,
+and then `apply`.
 
 ## What's proved
 
