@@ -35,3 +35,20 @@ test "a plan isn't applied to a document that has other words" {
   var other = Document.parse(file)
   expect not other.apply(edit plan) and other.write() == file
 }
+
+test "a plan isn't applied to a file that has been corrected and read again" {
+  (from, to) =
+    each(("id = 1", "id = 2"), ("1.1 _", "1.1 z"), ("3 c 1", "3 c 2"), ("a 0", "a 0 root"))
+  var plan = Document.parse(table_of(lines)).plan_join(0, Join { first: 2, last: 3 })
+  corrected = lines.map(line => line.replace(from, to))
+  file = table_of(corrected.map(line => line[..]))
+  var other = Document.parse(file)
+  expect not other.apply(edit plan) and other.write() == file
+}
+
+test "a plan that has been applied isn't accepted by another copy of the file" {
+  var document = Document.parse(table_of(lines)), other = Document.parse(table_of(lines))
+  var plan = document.plan_join(0, Join { first: 2, last: 3 })
+  expect document.apply(edit plan)
+  expect not other.apply(edit plan) and other.write() == table_of(lines)
+}
