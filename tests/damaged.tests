@@ -161,6 +161,10 @@ fn careless_tags(edit rng: random.Rng) -> Tags? {
   }
 }
 
+fn forms_in(document: Document) -> List<Text> {
+  (document.rows(0) else []).filter(row => row.id is :word(_)).map(row => row.form)
+}
+
 // A number that may be just outside the sentence.
 fn careless_word(forms: [Text], edit rng: random.Rng) -> Int { rng.below(forms.size + 2) }
 
@@ -201,7 +205,7 @@ test "after careless edits of an odd sentence, the file is still good and has th
   var document = Document.parse(file)
   for _ in 0..20 {
     before = document.write()
-    forms = (document.rows(0) else []).filter(row => row.id is :word(_)).map(row => row.form)
+    forms = forms_in(document)
     refusal = if rng.below(2) == 0 {
       refusal_of(() => document.split(0, careless_split(forms, edit rng)))
     } else {
@@ -212,5 +216,38 @@ test "after careless edits of an odd sentence, the file is still good and has th
     expect (written == before) == (refusal is not none)
     expect blocks_of(written).map(block => block.text()) == [text]
     expect expect_judged_alike(written)
+  }
+}
+
+test "a plan makes the edit that was asked for, once, and only to the sentence that it's for" (
+  seed: u32,
+) {
+  var rng = random.new(seed)
+  file = random_model(edit rng).print()
+  document = Document.parse(file)
+  forms = forms_in(document)
+
+  for _ in 0..30 {
+    (split, join) = (careless_split(forms, edit rng), careless_join(forms, edit rng))
+    is_split = rng.below(2) == 0
+    var plan = {
+      if is_split { document.plan_split(0, split) } else { document.plan_join(0, join) }
+    } catch _ {
+      continue
+    }
+
+    var edited = copy document
+    if is_split { edited.split(0, split) } else { edited.join(0, join) }
+
+    // Each file is tried with the same plan, whether or not an earlier one has used it.
+    var is_used = false
+    for bytes in List.filled_by(20, _ => damage(file, edit rng)) + [copy file.bytes] {
+      var other = Document.parse(bytes) catch _ { continue }
+      before = other.write()
+      fits = not is_used and before.starts_with(file)
+      expect other.apply(edit plan) == fits
+      expect other.write() == if fits { edited.write() + before[file.size..] } else { before }
+      is_used = is_used or fits
+    }
   }
 }
