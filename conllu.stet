@@ -13,11 +13,10 @@ import ./src/refusal { Refusal }
 import ./src/row { Row }
 import ./src/sentence { Sentence, dangling_reference }
 import ./src/split { Split, is_good_split, split_keeps_graph, split_keeps_links }
-import ./src/surface { Word, spelling }
+import ./src/surface { spelling }
 import ./src/writer
 
-// `version` changes at each edit, which shows that an earlier plan is out of date.
-pub type Document { sentences: List<Sentence>, version: u64 = 0 }
+pub type Document { sentences: List<Sentence> }
 
 // Reads a whole file, or fails at its first bad sentence.
 export fn Document.parse(input: [u8]) -> Document fails ReadError {
@@ -82,42 +81,37 @@ export fn Document.rows(self, sentence: Int) -> List<Row>? {
 // An edit that has been worked out, but not made. A call from C that runs out of memory loses what
 // it was editing. So a careful caller makes a plan, which only reads the document, and then applies
 // it, which needs no memory. `split` and `join` make just those two calls.
-pub type Plan { version: u64, index: Size, words: List<Word>, edited: Sentence }
-  claim spelling(@edited.words) == spelling(@words)
+pub type Plan { index: Size, before: Sentence, edited: Sentence, is_used: Bool = false }
+  claim spelling(@edited.words) == spelling(@before.words)
 
 export fn Document.plan_split(self, sentence: Int, request: Split) -> Plan fails Refusal {
   before = @sentences.get(sentence) else fail :no_such_sentence
-  Plan {
-    version: @version,
-    index: sentence,
-    words: before.words,
-    edited: split.split(before, request),
-  }
+  Plan { index: sentence, before, edited: split.split(before, request) }
 }
 
 export fn Document.plan_join(self, sentence: Int, request: Join) -> Plan fails Refusal {
   before = @sentences.get(sentence) else fail :no_such_sentence
-  Plan {
-    version: @version,
-    index: sentence,
-    words: before.words,
-    edited: join.join(before, request),
-  }
+  Plan { index: sentence, before, edited: join.join(before, request) }
 }
 
-// Makes a planned edit. Returns false, and changes nothing, if the document has been edited since,
-// or doesn't have the words that the plan was made for. The plan is left with the old sentence, so
-// that freeing it is a separate call.
+// Makes a planned edit. Returns false, and changes nothing, if the plan has been used, or the
+// document doesn't have the sentence that it was made for. The plan is left with the old sentence,
+// so that freeing it is a separate call.
 export fn Document.apply(edit self, edit plan: Plan) -> Bool {
-  claim result or identical(self, old self)
+  claim if result {
+    identical(@sentences[plan.index], old plan.edited)
+  } else {
+    identical(self, old self)
+  }
+
   claim only_changes(old @sentences, @sentences, plan.index)
   claim @text(plan.index) == (old self).text(plan.index)
 
-  if plan.version != @version or plan.index >= @sentences.size { return false }
-  if @sentences[plan.index].words != plan.words { return false }
+  if plan.is_used or plan.index >= @sentences.size { return false }
+  if not @sentences[plan.index].is_same_as(plan.before) { return false }
 
   swap(edit @sentences[plan.index], edit plan.edited)
-  @version = @version +% 1
+  plan.is_used = true
   true
 }
 

@@ -48,6 +48,14 @@ pub fn Sentence.new(
   Sentence { comments, words, tree, annotations, empty_nodes }
 }
 
+pub fn Sentence.is_same_as(self, other: Sentence) -> Bool {
+  @comments == other.comments
+    and @words == other.words
+    and @tree.heads == other.tree.heads
+    and @annotations == other.annotations
+    and @empty_nodes == other.empty_nodes
+}
+
 // The last token's gap is between this sentence and the next, so it's left off.
 pub fn Sentence.text(self) -> Text {
   claim result == spelling(@words) or result + " " == spelling(@words)

@@ -52,3 +52,11 @@ test "a plan that has been applied isn't accepted by another copy of the file" {
   expect document.apply(edit plan)
   expect not other.apply(edit plan) and other.write() == table_of(lines)
 }
+
+test "plans for different sentences can be applied one after the other" {
+  var document = Document.parse(table_of(lines).repeat(2))
+  var first = document.plan_join(0, Join { first: 2, last: 3 })
+  var second = document.plan_join(1, Join { first: 2, last: 3 })
+  expect document.apply(edit first) and document.apply(edit second)
+  expect document.write() == table_of(["# id = 1", "1 a 0", "1.1 _", "2 b~c 1"]).repeat(2)
+}
