@@ -1,5 +1,6 @@
 // Tests the library from C++. The rules themselves are tested in tests/, so these are about what
 // crosses between the two languages.
+#include <malloc.h>
 #include <sanitizer/lsan_interface.h>
 
 #include <cstdlib>
@@ -31,13 +32,29 @@ std::optional<Error> thrown(Call call) {
 // The library takes its memory from here. If this isn't negative, it's how many more blocks it gets.
 thread_local int64_t blocks_left = -1;
 
-bool has_room() { return blocks_left < 0 || (blocks_left > 0 && blocks_left--); }
+// How many bytes the library has, and the most that it may have.
+thread_local size_t bytes_held = 0, byte_limit = SIZE_MAX;
+
+bool has_room(size_t size) {
+  return bytes_held + size <= byte_limit && (blocks_left < 0 || (blocks_left > 0 && blocks_left--));
+}
+
+void *counted(void *block, size_t size_before = 0) {
+  if (block) bytes_held += malloc_usable_size(block) - size_before;
+  return block;
+}
 
 const conllu_Allocator rationed = {
-    [](size_t size) { return has_room() ? std::malloc(size) : nullptr; },
-    [](size_t size) { return has_room() ? std::calloc(size, 1) : nullptr; },
-    [](void *block, size_t size) { return has_room() ? std::realloc(block, size) : nullptr; },
-    std::free,
+    [](size_t size) { return has_room(size) ? counted(std::malloc(size)) : nullptr; },
+    [](size_t size) { return has_room(size) ? counted(std::calloc(size, 1)) : nullptr; },
+    [](void *block, size_t size) {
+      size_t size_before = malloc_usable_size(block);
+      return has_room(size) ? counted(std::realloc(block, size), size_before) : nullptr;
+    },
+    [](void *block) {
+      bytes_held -= malloc_usable_size(block);
+      std::free(block);
+    },
 };
 
 // Returns whether the call needed more than `blocks` blocks. One that stops leaks those that it got.
@@ -57,6 +74,12 @@ const std::string beach =
     "2\ta\ta\tADP\t_\t_\t4\tcase\t_\t_\n"
     "3\tel\tel\tDET\t_\t_\t4\tdet\t_\t_\n"
     "4\tmar\tmar\tNOUN\t_\t_\t1\tobl\t_\t_\n\n";
+
+std::string beaches(int count) {
+  std::string file;
+  for (int i = 0; i < count; i++) file += beach;
+  return file;
+}
 
 void reads_and_writes() {
   conllu::Document document(beach);
@@ -172,6 +195,15 @@ void survives_a_lack_of_memory() {
   survives_running_out([](auto &) { EXPECT(conllu::check(beach + "# alone\n").size() == 1); });
 }
 
+void saves_after_a_file_was_too_large() {
+  conllu::Document document(beaches(1000));
+  byte_limit = bytes_held + 4'000'000;
+  EXPECT(document.write() == beaches(1000));
+  EXPECT(runs_out(-1, [] { conllu::Document too_large(beaches(10'000)); }));
+  EXPECT(!runs_out(-1, [&] { EXPECT(document.write() == beaches(1000)); }));
+  byte_limit = SIZE_MAX;
+}
+
 // The library tests what it's passed, and panics at this, as it would at a guard of its own.
 void survives_a_panic() {
   conllu::Document document(beach);
@@ -217,6 +249,7 @@ int main() {
   reports_refused_edits();
   accepts_each_choice();
   survives_a_lack_of_memory();
+  saves_after_a_file_was_too_large();
   survives_a_panic();
   works_on_several_threads();
   survives_a_move();
