@@ -168,31 +168,45 @@ void accepts_each_choice() {
   }
 }
 
-// Memory runs out at each of the call's blocks in turn, and the same document is tried again.
+// Memory runs out at each of the call's blocks in turn, and the same document is tried again. Each
+// time, the call has to give back all that it took, apart from at most `most_lost` bytes.
 template <class Call>
-void survives_running_out(Call call) {
-  conllu::Document expected(beach + beach), document(beach + beach);
+void survives_running_out(size_t most_lost, Call call) {
+  const std::string file = beaches(20);
+  conllu::Document expected(file), document(file);
   call(expected);
 
   int64_t blocks = 0;
-  for (; runs_out(blocks, [&] { call(document); }); blocks++) EXPECT(document.write() == beach + beach);
+  for (size_t held = bytes_held; runs_out(blocks, [&] { call(document); }); held = bytes_held, blocks++) {
+    EXPECT(bytes_held <= held + most_lost);
+    EXPECT(document.write() == file);
+  }
   EXPECT(blocks > 0 && document.write() == expected.write());
 }
 
 void survives_a_lack_of_memory() {
-  survives_running_out([](auto &document) { document.join(1, 2, 4); });
-  survives_running_out([](auto &document) {
+  // The work on one sentence takes a few times the room that it's kept in.
+  size_t held = bytes_held;
+  const conllu::Document one(beach);
+  const size_t one_sentence = 3 * (bytes_held - held);
+
+  survives_running_out(one_sentence, [](auto &document) { document.join(1, 2, 4); });
+  survives_running_out(one_sentence, [](auto &document) {
     document.split(0, 4, conllu::Into::tokens, {{"m"}, {"ar", conllu::Attachment{4, "dep"}}});
   });
-  survives_running_out([](auto &document) {
+  survives_running_out(one_sentence, [](auto &document) {
     EXPECT(thrown<conllu::Refused>([&] { document.join(0, 1, 3); }).has_value());
   });
-  survives_running_out([](auto &document) { EXPECT(document.write() == beach + beach); });
-  survives_running_out([](auto &document) { EXPECT(document.rows(1).size() == 5); });
-  survives_running_out([](auto &document) { EXPECT(document.text(1) == "Voy al mar"); });
-  survives_running_out([](auto &document) { EXPECT(document.comments(1).size() == 1); });
-  survives_running_out([](auto &document) { document = conllu::Document(beach); });
-  survives_running_out([](auto &) { EXPECT(conllu::check(beach + "# alone\n").size() == 1); });
+  survives_running_out(one_sentence, [](auto &document) { document = conllu::Document(beaches(21)); });
+  survives_running_out(one_sentence, [](auto &) {
+    EXPECT(thrown<conllu::ReadError>([] { conllu::Document(beaches(20) + "# alone\n"); }).has_value());
+  });
+
+  survives_running_out(0, [](auto &document) { EXPECT(document.write() == beaches(20)); });
+  survives_running_out(0, [](auto &document) { EXPECT(document.rows(1).size() == 5); });
+  survives_running_out(0, [](auto &document) { EXPECT(document.text(1) == "Voy al mar"); });
+  survives_running_out(0, [](auto &document) { EXPECT(document.comments(1).size() == 1); });
+  survives_running_out(0, [](auto &) { EXPECT(conllu::check(beach + "# alone\n").size() == 1); });
 }
 
 void saves_after_a_file_was_too_large() {
