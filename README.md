@@ -55,8 +55,9 @@ A document is held in memory. A million words take about 2 seconds to read and w
 An edit only works on its own sentence.
 
 If the library runs out of memory, the wrapper throws `conllu::Stopped`, and the document is as it
-was. A program that calls conllu.h directly gets the same safety from `plan_split` or `plan_join`,
-and then `apply`.
+was. The call's memory is given back, apart from what it took for the one sentence that it was reading
+or editing. A program that calls conllu.h directly gets the same safety by taking the wrapper's steps:
+it reads a file one block at a time, and edits with `plan_split` or `plan_join`, and then `apply`.
 
 ## What's proved
 
@@ -110,3 +111,4 @@ These hold for every file and every request, as long as there's enough memory.
 - Which reason a refusal gives, apart from those above.
 - The C++ wrapper and the caller, which test/hosts.sh builds and runs. Its tests make a call panic,
   and make memory run out at each allocation of sample calls, and the document has to survive.
+  They also count the memory that each of those calls keeps.

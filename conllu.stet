@@ -8,7 +8,7 @@ import ./src/join {
   join_keeps_links,
 }
 import ./src/problem { ReadError }
-import ./src/reader
+import ./src/reader { Block }
 import ./src/refusal { Refusal }
 import ./src/row { Row }
 import ./src/sentence { Sentence, dangling_reference }
@@ -23,10 +23,32 @@ export fn Document.parse(input: [u8]) -> Document fails ReadError {
   claim never panics
   claim terminates
 
+  blocks = find_blocks(input)
+  var document = Document.with_room(blocks.size)
+  for block in blocks { document.add(read_sentence(block)) }
+  document
+}
+
+// This is the first step of `Document.parse`. A call from C that runs out of memory doesn't give
+// back what it took, so a careful caller takes the steps itself, and then loses one sentence's
+// worth at most.
+export fn find_blocks(input: [u8]) -> List<Block> { reader.find_blocks(input) }
+
+export fn read_sentence(block: Block) -> Sentence fails ReadError {
+  claim never panics
+  claim terminates
+
+  reader.read_sentence(block)
+}
+
+// Returns an empty document, which needs no more memory to add `count` sentences.
+export fn Document.with_room(count: Size) -> Document {
   var sentences = List<Sentence>()
-  reader.each_block(input, (lines, first) => sentences.push(reader.read_sentence(lines, first)))
+  sentences.reserve_exact(count)
   Document { sentences }
 }
+
+export fn Document.add(edit self, take sentence: Sentence) { @sentences.push(sentence) }
 
 // Returns one error for each bad sentence in a file. There are none if `Document.parse` accepts it.
 export fn check(input: [u8]) -> List<ReadError> {
@@ -34,9 +56,9 @@ export fn check(input: [u8]) -> List<ReadError> {
   claim terminates
 
   var errors = List<ReadError>()
-  reader.each_block(input, (lines, first) => {
-    _ = reader.read_sentence(lines, first) catch error { errors.push(error) }
-  })
+  for block in find_blocks(input) {
+    _ = read_sentence(block) catch error { errors.push(error) }
+  }
 
   errors
 }

@@ -9,23 +9,31 @@ import ./surface { Multiword, Role, Word, are_whole_tokens, cut_gap, text_in }
 import ./tree { Tree }
 
 // No list has more items than this, so adding an index to one can't overflow.
-type FirstLine = Int where 1 <= it <= 1 << 48
+pub type FirstLine = Int where 1 <= it <= 1 << 48
 
-// Calls `visit` with each run of lines that aren't empty, and the number of the run's first line.
-pub fn each_block<E>(input: [u8], visit: fn([[u8]], FirstLine) fails E) fails E {
+// A run of lines that aren't empty, which should be a sentence.
+pub data Block { first_line: FirstLine, lines: List<[u8]> }
+  where lines.all(line => not line.has('\n'))
+
+pub fn find_blocks(input: [u8]) -> List<Block> {
   lines = (input.strip_prefix("\u{feff}") else input).lines()
-  var start = 0
+  var blocks = List<Block>(), start = 0
   for end in 0..=lines.size {
     if end < lines.size and not lines[end].is_empty() { continue }
-    if start < end { visit(lines[start..end], start + 1) }
+    if start < end {
+      blocks.push(Block { first_line: start + 1, lines: copy lines[start..end] })
+    }
+
     start = end + 1
   }
+
+  blocks
 }
 
-pub fn read_sentence(lines: [[u8]], first_line: FirstLine) -> Sentence fails ReadError {
-  var draft = Draft { first_line }
-  for i, bytes in lines {
-    line = first_line + i
+pub fn read_sentence(block: Block) -> Sentence fails ReadError {
+  var draft = Draft { first_line: block.first_line }
+  for i, bytes in block.lines {
+    line = block.first_line + i
     draft.add_line(bytes, line) catch problem { fail ReadError { line, problem } }
   }
 

@@ -22,7 +22,8 @@
 namespace conllu {
 
 // The library ran out of memory, or was given a value that its type doesn't allow. The document is
-// as it was, though the memory that the call had taken isn't given back.
+// as it was. The call's memory is given back, apart from what it took for the one sentence that it
+// was reading or editing.
 struct Stopped : std::runtime_error {
   using std::runtime_error::runtime_error;
 };
@@ -90,6 +91,16 @@ inline void expect_returned(conllu_TryStatus status) {
   if (status != conllu_RETURNED) throw Stopped(conllu_stopped());
 }
 
+// The memory for a call that only reads, and for its result. It's all freed, even if the call stops.
+// A document can't be kept in one, since any call that stopped would then free the document too.
+struct Scratch {
+  Scratch() = default;
+  Scratch(Scratch &&) = delete;
+  ~Scratch() { conllu_free_heap(&heap); }
+
+  conllu_Heap heap{};
+};
+
 // Frees a result when it goes out of scope.
 template <class T>
 std::unique_ptr<T, void (*)(T *)> owning(T &value, void (*drop)(T *)) {
@@ -121,15 +132,11 @@ inline conllu_Piece lend(const Piece &piece) {
 
 inline std::string copy(conllu_Text text) { return {text.data, text.size}; }
 
-inline std::string take(conllu_Text text) {
-  auto owner = owning(text, conllu_drop_Text);
-  return copy(text);
-}
-
 inline ReadError copy(const conllu_ReadError &error) {
+  Scratch scratch;
   conllu_Text message;
-  expect_returned(conllu_try_error_message(nullptr, &error, &message));
-  return {take(message), error};
+  expect_returned(conllu_try_error_message(&scratch.heap, &error, &message));
+  return {copy(message), error};
 }
 
 inline Row copy(const conllu_Row &row) {
@@ -155,9 +162,9 @@ const auto &of_sentence(const Optional &found) {
 
 // Returns one error for each bad sentence in a file.
 inline std::vector<ReadError> check(std::string_view file) {
+  detail::Scratch scratch;
   conllu_ReadErrorList errors;
-  detail::expect_returned(conllu_try_check(nullptr, detail::bytes(file), &errors));
-  auto owner = detail::owning(errors, conllu_drop_ReadErrorList);
+  detail::expect_returned(conllu_try_check(&scratch.heap, detail::bytes(file), &errors));
   return detail::copy_all(errors);
 }
 
@@ -166,39 +173,50 @@ class Document {
  public:
   // Throws ReadError at the first bad sentence.
   explicit Document(std::string_view file) {
+    detail::Scratch scratch;
+    conllu_BlockList blocks;
+    detail::expect_returned(conllu_try_find_blocks(&scratch.heap, detail::bytes(file), &blocks));
+
     auto slot = std::make_unique<conllu_Document>();
-    conllu_DocumentOrReadError parsed;
-    detail::expect_returned(conllu_try_Document_parse(nullptr, detail::bytes(file), &parsed));
-    if (parsed.kind == conllu_DocumentOrReadError_failed) throw detail::copy(parsed.failed);
-    *slot = parsed.ok;
+    detail::expect_returned(conllu_try_Document_with_room(nullptr, blocks.size, slot.get()));
     handle_.reset(slot.release());
+
+    // Each sentence has a call of its own, so that the earlier ones are still freed if that stops.
+    for (size_t i = 0; i < blocks.size; i++) {
+      conllu_SentenceOrReadError read;
+      detail::expect_returned(conllu_try_read_sentence(nullptr, &blocks.data[i], &read));
+      if (read.kind == conllu_SentenceOrReadError_failed) throw detail::copy(read.failed);
+      conllu_Document_add(handle(), {&read.ok});
+    }
   }
 
   std::string write() const {
+    detail::Scratch scratch;
     conllu_Text file;
-    detail::expect_returned(conllu_try_Document_write(nullptr, handle(), &file));
-    return detail::take(file);
+    detail::expect_returned(conllu_try_Document_write(&scratch.heap, handle(), &file));
+    return detail::copy(file);
   }
 
   int64_t sentence_count() const { return conllu_Document_sentence_count(handle()); }
 
   std::string text(int64_t sentence) const {
+    detail::Scratch scratch;
     conllu_TextOrNone found;
-    detail::expect_returned(conllu_try_Document_text(nullptr, handle(), sentence, &found));
-    return detail::take(detail::of_sentence(found));
+    detail::expect_returned(conllu_try_Document_text(&scratch.heap, handle(), sentence, &found));
+    return detail::copy(detail::of_sentence(found));
   }
 
   std::vector<std::string> comments(int64_t sentence) const {
+    detail::Scratch scratch;
     conllu_TextListOrNone found;
-    detail::expect_returned(conllu_try_Document_comments(nullptr, handle(), sentence, &found));
-    auto owner = detail::owning(found, conllu_drop_TextListOrNone);
+    detail::expect_returned(conllu_try_Document_comments(&scratch.heap, handle(), sentence, &found));
     return detail::copy_all(detail::of_sentence(found));
   }
 
   std::vector<Row> rows(int64_t sentence) const {
+    detail::Scratch scratch;
     conllu_RowListOrNone found;
-    detail::expect_returned(conllu_try_Document_rows(nullptr, handle(), sentence, &found));
-    auto owner = detail::owning(found, conllu_drop_RowListOrNone);
+    detail::expect_returned(conllu_try_Document_rows(&scratch.heap, handle(), sentence, &found));
     return detail::copy_all(detail::of_sentence(found));
   }
 
@@ -225,13 +243,14 @@ class Document {
 
  private:
   // A call that stops loses what it was editing. So all the work of an edit is done by one that only
-  // reads the document, and this is the only call that edits it.
+  // reads the document, and this is the only call that changes a sentence.
   void apply(conllu_PlanOrRefusal &plan) {
     if (plan.kind == conllu_PlanOrRefusal_failed) {
       auto owner = detail::owning(plan.failed, conllu_drop_Refusal);
+      detail::Scratch scratch;
       conllu_Text message;
-      detail::expect_returned(conllu_try_refusal_message(nullptr, &plan.failed, &message));
-      throw Refused(detail::take(message), plan.failed);
+      detail::expect_returned(conllu_try_refusal_message(&scratch.heap, &plan.failed, &message));
+      throw Refused(detail::copy(message), plan.failed);
     }
 
     auto owner = detail::owning(plan.ok, conllu_drop_Plan);
