@@ -136,3 +136,13 @@ test "a value that would damage the file is refused" {
   expect split_ab([a, piece("b", 1, each("", "a b", "a|b"))]) fails :bad_value(:relation)
   expect split_ab([Piece { ..a, tags: Tags { lemma: "" } }, piece("b", 1)]) fails :bad_value(:lemma)
 }
+
+test "a paragraph that starts at a word still starts at its first token" {
+  before = ["1 I 0 root", "2 cannot 1 aux _ NewPar=Yes"]
+  pieces = [piece("can", 2), main_piece("not")]
+  expect after_split(before, 2, :tokens, pieces)
+    == table_of(["1 I 0 root", "2 can 3 dep _ NewPar=Yes|SpaceAfter=No", "3 not 1 aux"])
+
+  expect after_split(before, 2, :multiword, pieces)
+    == table_of(["1 I 0 root", "2-3 cannot _ _ _ NewPar=Yes", "2 can 3 dep", "3 not 1 aux"])
+}
