@@ -212,6 +212,10 @@ fn random_spacing(has_no_gap: Bool, edit rng: random.Rng) -> List<Attribute> {
   spacing
 }
 
+fn random_paragraph_mark(edit rng: random.Rng) -> List<Attribute> {
+  if rng.below(4) == 0 { [Attribute { name: "NewPar", rest: "=Yes" }] } else { [] }
+}
+
 fn random_reference(key_count: Int, edit rng: random.Rng) -> Attribute {
   edges =
     List.filled_by(1 + rng.below(3), i => Edge { to: 1 + rng.below(key_count), label: "C.{i}" })
@@ -229,6 +233,7 @@ fn add_tags_and_misc(edit model: Model, edit rng: random.Rng) {
     if model.entries[i].token is some(index) {
       has_no_gap = model.words_in(index) == 1 and model.tokens[index].gap.is_empty()
       misc += random_spacing(has_no_gap, edit rng)
+      if model.words_in(index) == 1 { misc += random_paragraph_mark(edit rng) }
     }
 
     rng.shuffle(edit misc)
@@ -241,6 +246,7 @@ fn add_tags_and_misc(edit model: Model, edit rng: random.Rng) {
     edit token = model.tokens[i]
     token.feats = pick(edit rng, ["_", "Typo=Yes"])
     token.misc = random_spacing(token.gap.is_empty(), edit rng) + random_attributes(edit rng)
+    token.misc += random_paragraph_mark(edit rng)
   }
 }
 
@@ -248,7 +254,7 @@ fn add_tags_and_misc(edit model: Model, edit rng: random.Rng) {
 type Side = left | right | neither
 
 table side_of(name: Str) -> Side {
-  "SpacesBefore"                => :left
+  "SpacesBefore" or "NewPar"    => :left
   "SpaceAfter" or "SpacesAfter" => :right
   else                          => :neither
 }
@@ -422,9 +428,9 @@ pub fn random_parts(form: Str, edit rng: random.Rng) -> List<Text> {
   parts.map(part => if unicode.trim(part).is_empty() { "z" } else { unicode.trim(part) })
 }
 
-fn random_split(words: [Entry], edit rng: random.Rng) -> Split {
+fn random_split(words: [Text], edit rng: random.Rng) -> Split {
   word = 1 + rng.below(words.size)
-  var pieces = random_parts(words[word - 1].form, edit rng).map(form => Piece { form })
+  var pieces = random_parts(words[word - 1], edit rng).map(form => Piece { form })
   main = rng.below(pieces.size)
   for i in 0..pieces.size {
     if rng.below(3) == 0 { pieces[i].tags = random_tags(edit rng) }
@@ -460,7 +466,7 @@ test "edits agree with the model, and what's written reads back" (seed: u32) {
   for _ in 0..12 {
     words = model.words()
     if words.size == 1 or rng.below(2) == 0 {
-      request = random_split(words, edit rng)
+      request = random_split(words.map(word => word.form), edit rng)
       expect refusal_of(() => document.split(1, request)) == refusal_of(() => model.split(request))
     } else {
       request = random_join(words.size, edit rng)
@@ -472,5 +478,39 @@ test "edits agree with the model, and what's written reads back" (seed: u32) {
 
     reread = Document.parse(written)
     expect reread.write() == written and reread.text(1) == text and document.text(1) == text
+  }
+}
+
+// `at` is how many letters come before the token, not counting whitespace.
+data TokenStart { at: Int, starts_paragraph: Bool }
+
+// This only reads the rows, so it doesn't depend on what the model does with an attribute.
+fn token_starts(document: Document) -> List<TokenStart> {
+  var starts = List<TokenStart>(), at = 0, covered = 0
+  for row in document.rows(0) else [] {
+    if row.id is :multiword(span) { covered = span.last }
+    if row.id is :empty(_) or (row.id is :word(number) and number <= covered) { continue }
+    starts.push(TokenStart { at, starts_paragraph: row.misc.split('|').has("NewPar=Yes") })
+    at += row.form.char_list().count(c => not c.is_space())
+  }
+
+  starts
+}
+
+test "a token starts a paragraph exactly if one started at that place before the edit" (seed: u32) {
+  var rng = random.new(seed), document = Document.parse(random_model(edit rng).print())
+  for _ in 0..12 {
+    before = token_starts(document)
+    words = (document.rows(0) else []).filter(row => row.id is :word(_)).map(row => row.form)
+
+    if words.size == 1 or rng.below(2) == 0 {
+      _ = refusal_of(() => document.split(0, random_split(words, edit rng)))
+    } else {
+      _ = refusal_of(() => document.join(0, random_join(words.size, edit rng)))
+    }
+
+    for start in token_starts(document) {
+      expect start.starts_paragraph == before.has(TokenStart { ..start, starts_paragraph: true })
+    }
   }
 }
