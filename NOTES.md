@@ -32,10 +32,10 @@
 - **A range row** can only have FORM, FEATS and MISC, and no reference in its MISC.
 - **References** are HEAD, DEPS, the IDs of ranges and empty nodes, and `CopyOf` and `CxnElt` in MISC.
   A number in any other attribute or in a comment is just text.
-- **A split** leaves the word's DEPS and MISC with the main piece, apart from `SpacesBefore`,
-  `SpaceAfter` and `SpacesAfter`. Those go to the range row if the split makes one, and otherwise to
-  the first or the last piece. If the word has DEPS, each other piece gets its basic link as its DEPS.
-  Empty nodes that followed the word follow its last piece.
+- **A split** leaves the word's DEPS and MISC with the main piece, apart from the attributes about
+  the gaps around it: `NewPar`, `SpacesBefore`, `SpaceAfter` and `SpacesAfter`. Those go to the range
+  row if the split makes one, and otherwise to the first or the last piece. If the word has DEPS, each
+  other piece gets its basic link as its DEPS. Empty nodes that followed the word follow its last piece.
 - A split at whitespace other than one space adds a text comment to a sentence that has none.
 - **A join** takes whole tokens, whose gaps become part of the form, or words inside one multiword
   token, whose forms are run together. It's refused if it would cut a multiword token, or put a tab

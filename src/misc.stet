@@ -43,7 +43,8 @@ pub fn with_spacing(column: Str, gap: Str) -> Text {
   column_of(kept)
 }
 
-fn is_spacing_before(attribute: Str) -> Bool { name_of(attribute) == "SpacesBefore" }
+// `NewPar=Yes` says that there's a paragraph break before the token.
+fn is_spacing_before(attribute: Str) -> Bool { name_of(attribute) is "SpacesBefore" | "NewPar" }
 
 fn is_spacing_after(attribute: Str) -> Bool { name_of(attribute) is "SpaceAfter" | "SpacesAfter" }
 
