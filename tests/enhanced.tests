@@ -51,3 +51,9 @@ test "an attribute that only looks like a reference is just text" {
   input = table_of(["1 a 0 _ _ {each("CopyOf=2:", "CopyOf=02", "CxnElt=2:A,", "Copy=2")}"])
   expect Document.parse(input).write() == input
 }
+
+test "a reference in MISC that's miswritten is refused, since it wouldn't be renumbered" {
+  misc =
+    each("CxnElt=2:A,", "CxnElt=1:A,~2:B", "CxnElt=A,2:B", "CopyOf=02", "CopyOf=2:", "CopyOf=1-2")
+  expect error_in(["1 a 0", "2 b 1 _ _ {misc}"]) == (2, :bad_value(:misc))
+}
