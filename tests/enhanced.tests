@@ -1,4 +1,5 @@
 import ../conllu { Document }
+import ../src/split { Attachment, Piece, Split }
 import ./tables { error_in, table_of }
 
 test "empty nodes and enhanced links are written as they were read" {
@@ -56,4 +57,40 @@ test "a reference in MISC that's miswritten is refused, since it wouldn't be ren
   misc =
     each("CxnElt=2:A,", "CxnElt=1:A,~2:B", "CxnElt=A,2:B", "CopyOf=02", "CopyOf=2:", "CopyOf=1-2")
   expect error_in(["1 a 0", "2 b 1 _ _ {misc}"]) == (2, :bad_value(:misc))
+}
+
+// The number that each item of an attribute's value starts with, for those that do.
+fn leading_numbers(attribute: Str) -> List<Int> {
+  (attribute.cut('=').1 else "").split(',').filter_map(item => {
+    text = item.trim()
+    text[..text.skip(0, ascii_set("0123456789"))].to_int()
+  })
+}
+
+test "however a reference in MISC is written, it's refused or it follows its word" {
+  name = each("CopyOf", "CxnElt")
+  var values: List<Text> = [""]
+  for _ in 0..4 {
+    values = values.flat_map(
+      value => ["", "0", "1", "2", "-", ".", ":", ",", "~", "A"].map(part => value + part)
+    )
+  }
+
+  pieces = [
+    Piece { form: "a", attachment: Attachment { head: 1, relation: "x" } },
+    Piece { form: "b" },
+  ]
+  for value in values {
+    attribute = "{name}={value}"
+    var document = Document.parse(table_of(["1 ab 0", "1.1 _", "2 c 1 _ _ {attribute}"])) catch _ {
+      continue
+    }
+
+    // Each word moves along by one.
+    document.split(0, Split { word: 1, into: :tokens, pieces })
+    after = (document.rows(0) else []).last()?.misc else panic("the sentence has rows")
+    expect leading_numbers(after)
+      == leading_numbers(attribute.replace("~", " "))
+        .map(word => if word == 0 { 0 } else { word + 1 })
+  }
 }
