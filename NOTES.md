@@ -31,7 +31,8 @@
   token's own row.
 - **A range row** can only have FORM, FEATS and MISC, and no reference in its MISC.
 - **References** are HEAD, DEPS, the IDs of ranges and empty nodes, and `CopyOf` and `CxnElt` in MISC.
-  A number in any other attribute or in a comment is just text.
+  If an item of those two starts with a digit, the whole value has to be a list of references, or the
+  sentence is refused. `CopyOf=-1` is just text, and so is a number in any other attribute or a comment.
 - **A split** leaves the word's DEPS and MISC with the main piece, apart from the attributes about
   the gaps around it: `NewPar`, `SpacesBefore`, `SpaceAfter` and `SpacesAfter`. Those go to the range
   row if the split makes one, and otherwise to the first or the last piece. If the word has DEPS, each

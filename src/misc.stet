@@ -74,11 +74,23 @@ pub fn merge(columns: [Text]) -> Text {
   column_of(merged)
 }
 
+// Returns an attribute's value, if it's one of those that refer to rows.
+fn references_in(attribute: Str) -> Str? {
+  (name, value) = attribute.cut('=')
+  if name is "CopyOf" | "CxnElt" { value } else { none }
+}
+
 // Returns the rows that an attribute refers to. Any other attribute is just text, and so is one
 // such as `CopyOf=-1`.
-fn links_in(attribute: Str) -> List<Link>? {
-  (name, value) = attribute.cut('=')
-  if name is "CopyOf" | "CxnElt" { parse_links(try value, ',') } else { none }
+fn links_in(attribute: Str) -> List<Link>? { parse_links(try references_in(attribute), ',') }
+
+// A value such as `CxnElt=2:A,` would be read as text, so its number would go stale at an edit.
+pub fn has_unclear_reference(column: Str) -> Bool {
+  column.split('|').any(attribute => {
+    value = references_in(attribute) else return false
+    links_in(attribute) is none
+      and value.split(',').any(item => item.trim().get(0) is some('0'..='9'))
+  })
 }
 
 pub fn links_of(column: Str) -> List<Link> {

@@ -92,7 +92,9 @@ fn Draft.add_line(edit self, bytes: [u8], line: Size) fails Problem {
     }
   }
 
-  if misc.has_unclear_spacing(row.misc) { fail :bad_value(:misc) }
+  if misc.has_unclear_spacing(row.misc) or misc.has_unclear_reference(row.misc) {
+    fail :bad_value(:misc)
+  }
 
   match row.id {
     :word(number) => @add_word(number, row, line)

@@ -49,7 +49,7 @@ test "a reference to a row that isn't there is refused, since it couldn't be ren
 }
 
 test "an attribute that only looks like a reference is just text" {
-  input = table_of(["1 a 0 _ _ {each("CopyOf=2:", "CopyOf=02", "CxnElt=2:A,", "Copy=2")}"])
+  input = table_of(["1 a 0 _ _ {each("CopyOf=-2", "CopyOf=s2:4", "CxnElt=A#2,", "Copy=2")}"])
   expect Document.parse(input).write() == input
 }
 

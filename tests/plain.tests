@@ -115,7 +115,12 @@ fn has_good_links(row: Cells, rows: [Cells]) -> Bool {
 
   for attribute in row.misc {
     value = attribute.strip_prefix("CopyOf=") else attribute.strip_prefix("CxnElt=") else continue
-    if value.split(',').all(is_link) { links += value.split(',').list() }
+    items = value.split(',').list()
+    if items.all(is_link) {
+      links += items
+    } else if items.any(item => is_number(item.trim().first_bytes(1))) {
+      return false
+    }
   }
 
   links.all(link => {
