@@ -79,5 +79,13 @@ class Annotate(unittest.TestCase):
         after = row(f"1-{size + 1}", "long") + "".join(row(i, "w", i - 1) for i in range(1, size + 2))
         self.expect_output(after + "\n", before, "split", 0, size, "multiword", "w", f"w {size} dep")
 
+    def test_many_pieces_of_a_word_with_a_long_misc(self):
+        size = 30_000
+        misc = "|".join(f"A{i}=1" for i in range(400_000))
+        after = row(f"1-{size}", "w") + row(1, "w", 0, misc=misc) + "".join(
+            row(i, "w", 1) for i in range(2, size + 1))
+        self.expect_output(after + "\n", row(1, "w", 0, misc=misc),
+                           "split", 0, 1, "multiword", "w", *["w 1 dep"] * (size - 1))
+
 
 unittest.main()
