@@ -87,5 +87,15 @@ class Annotate(unittest.TestCase):
         self.expect_output(after + "\n", row(1, "w", 0, misc=misc),
                            "split", 0, 1, "multiword", "w", *["w 1 dep"] * (size - 1))
 
+    def test_no_edit_reads_a_long_column_again_for_each_word(self):
+        # Each column of one word is long. It's split into many words, and they're joined again.
+        size = 30_000
+        long = "|".join(f"A{i}=1" for i in range(400_000))
+        deps = "|".join(f"0:a{i:06}" for i in range(400_000))
+        file = "\t".join(["1", "w" * size, long, long, long, long, "0", long, deps, long]) + "\n\n"
+        for into in ["tokens", "multiword"]:
+            _, split, _ = run(file, "split", 0, 1, into, *["w 1 dep"] * (size - 1), "w")
+            self.expect_output(file, split, "join", 0, 1, size)
+
 
 unittest.main()
