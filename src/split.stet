@@ -181,7 +181,7 @@ fn annotate(request: Split, original: Annotation, gets_range: Bool) -> List<Anno
           tags: piece.tags else Tags {},
           relation: attachment.relation,
           deps: if original.deps.is_empty() { [] } else { [link] },
-          misc: misc.spacing_of(original.misc, before, after),
+          misc: if before or after { misc.spacing_of(original.misc, before, after) } else { blank },
         }
       } else {
         Annotation {
