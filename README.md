@@ -73,8 +73,9 @@ These hold for every file and every request, as long as there's enough memory.
   were asked for. A joined word has the chosen word's head.
 - Each empty node stays after its word, or after the last piece or the joined word. The other rows
   and a split's main piece keep their relations, and their DEPS lead to the same rows.
-- A joined word's DEPS all come from its words. It only loses those among them, and those that lead
-  to their own word's head, unless the caller chose that word.
+- A joined word has the relation of the kept word, which is the chosen one, or else the leftmost whose
+  link leads out. Its DEPS all come from its words. It only loses those among them, and those of the
+  other words that lead to their own word's head.
 - A join of words that depend on different outside words is refused unless a link is chosen, and a
   choice is never asked for otherwise. At least one choice is offered, and the join is accepted with
   each of those and with no other. Only a chosen link is ever refused for making a cycle.
@@ -106,8 +107,8 @@ These hold for every file and every request, as long as there's enough memory.
   plain judge of the format, which also judges the files that careless edits write. No real treebank
   or official validator has been tried.
 - Renumbering the references in MISC, writing DEPS and the empty nodes' rows, what happens to tags,
-  comments and the rest of MISC, the relations and DEPS of new pieces, a joined word's relation, and
-  the order of DEPS. Random runs of edits are compared with a plain model that has every column.
+  comments and the rest of MISC, the relations and DEPS of new pieces, and the order of DEPS.
+  Random runs of edits are compared with a plain model that has every column.
 - Which reason a refusal gives, apart from those above.
 - The C++ wrapper and the caller, which test/hosts.sh builds and runs. Its tests make a call panic,
   and make memory run out at each allocation of sample calls, and the document has to survive.

@@ -71,7 +71,7 @@ fn check_request(request: Join, word_count: Size) -> Contraction fails Refusal {
 fn choose_link(tree: Tree, change: Contraction, request: Join) -> Size fails Refusal {
   proved require change.first == request.first and change.last == request.last <= tree.heads.size
   claim if succeeds { leaves(tree.heads, request, result) }
-  claim if succeeds and request.keep is some(chosen) { result == chosen }
+  claim if succeeds { is_kept(tree.heads, request, result) }
   claim (fails :different_heads(_))
     == (request.keep is none and has_different_heads(tree.heads, request))
   claim if succeeds and request.keep is none { not tree.hangs_from(change, tree.heads[result - 1]) }
@@ -81,7 +81,10 @@ fn choose_link(tree: Tree, change: Contraction, request: Join) -> Size fails Ref
 
   var choices = List<Size>()
   for word in change.first..change.last + 1 {
-    invariant every choice in choices { leaves(tree.heads, request, choice) }
+    invariant every choice in choices {
+      leaves(tree.heads, request, choice) and choices[0] <= choice < word
+    }
+
     invariant every done in change.first..word {
       leaves(tree.heads, request, done) == choices.has(done)
     }
@@ -217,7 +220,8 @@ proof fn renumbering_keeps_gathered(
   gathered: Annotation,
   joined: Annotation,
 ) {
-  require if request.keep is some(chosen) { kept == chosen }
+  require leaves(sentence.tree.heads, request, kept), is_kept(sentence.tree.heads, request, kept)
+  require gathered.relation == sentence.annotations[kept - 1].relation
   require are_gathered(sentence, request.first, request.last, kept, gathered.deps)
   require has_same_links(request, sentence.empty_nodes, to, gathered, joined)
   claim gathers_links(sentence, request, to, joined)

@@ -101,16 +101,23 @@ pub spec fn join_keeps_graph(before: Sentence, request: Join, after: Sentence) -
   }
 }
 
+// Whether `word` is the chosen one, or without a choice, the leftmost whose link leads out.
+spec fn is_kept(heads: [Size], request: Join, word: Int) -> Bool {
+  if request.keep is some(chosen) { return word == chosen }
+  leaves(heads, request, word)
+    and every earlier in request.first..word { not leaves(heads, request, earlier) }
+}
+
 // An enhanced link of `word` may only go if it's to another of the joined words, or if it repeats a
-// basic link that the caller didn't choose.
+// basic link that wasn't kept.
 spec fn has_to_stay(heads: [Size], request: Join, word: Int, link: Link) -> Bool {
   link.target.empty > 0
     or not request.first <= link.target.word <= request.last
-      and (request.keep is some(kept) and kept == word or heads.get(word - 1) != link.target.word)
+      and (is_kept(heads, request, word) or heads.get(word - 1) != link.target.word)
 }
 
-// The joined word has each of its words' enhanced links that has to stay, and none that they
-// lacked.
+// The joined word has the kept word's relation. It has each of its words' enhanced links that has
+// to stay, and none that they lacked.
 pub spec fn join_gathers_links(before: Sentence, request: Join, after: Sentence) -> Bool {
   1 <= request.first < request.last <= before.words.size
     and after.annotations.get(request.first - 1) is some(joined)
@@ -127,13 +134,16 @@ spec fn gathers_links(
 
   from = before.empty_nodes
   (every i, annotation in before.annotations {
-    every link in annotation.deps {
-      if request.first <= i + 1 <= request.last
-          and has_to_stay(before.tree.heads, request, i + 1, link) {
-        any now in joined.deps { is_same_link(request, from, to, link, now) }
-      }
-    }
+    if is_kept(before.tree.heads, request, i + 1) { joined.relation == annotation.relation }
   })
+    and (every i, annotation in before.annotations {
+      every link in annotation.deps {
+        if request.first <= i + 1 <= request.last
+            and has_to_stay(before.tree.heads, request, i + 1, link) {
+          any now in joined.deps { is_same_link(request, from, to, link, now) }
+        }
+      }
+    })
     and every now in joined.deps {
       any i, annotation in before.annotations {
         request.first <= i + 1 <= request.last
