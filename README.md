@@ -67,7 +67,8 @@ These hold for every file and every request, as long as there's enough memory.
 
 - Each sentence has exactly one root and no cycle in its basic links, once it's read and after any
   edit. Its multiword tokens have two or more words, and its empty nodes are numbered in order.
-- A split or a join never changes the sentence's text.
+- A split or a join never changes the sentence's text, or any comment that it has. `text` gives what
+  the sentence's tokens and gaps spell.
 - After an edit, each other word has the same form, and its HEAD is the same word, or what took that
   word's place. A split's main piece has the word's head, and the other pieces have the ones that
   were asked for. A joined word has the chosen word's head.
@@ -106,8 +107,8 @@ These hold for every file and every request, as long as there's enough memory.
   comment, and that `check` agrees with `Document`'s constructor. Damaged files are compared with a
   plain judge of the format, which also judges the files that careless edits write. No real treebank
   or official validator has been tried.
-- Renumbering the references in MISC, writing DEPS and the empty nodes' rows, what happens to tags,
-  comments and the rest of MISC, the relations and DEPS of new pieces, and the order of DEPS.
+- Renumbering the references in MISC, writing DEPS and the empty nodes' rows, the comment that a split
+  may add, what happens to tags and the rest of MISC, the relations and DEPS of new pieces, and the order of DEPS.
   Random runs of edits are compared with a plain model that has every column.
 - Which reason a refusal gives, apart from those above.
 - The C++ wrapper and the caller, which test/hosts.sh builds and runs. Its tests make a call panic,

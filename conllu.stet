@@ -81,7 +81,14 @@ export fn Document.write(self) -> Text {
 export fn Document.sentence_count(self) -> Size { @sentences.size }
 
 // Returns the text that a sentence's tokens spell, or none if there's no such sentence.
-export fn Document.text(self, sentence: Int) -> Text? { (try @sentences.get(sentence)).text() }
+export fn Document.text(self, sentence: Int) -> Text? {
+  // It's this sentence's tokens and gaps, less the space that follows the sentence.
+  claim if @sentences.get(sentence) is some(shown) {
+    result is some(text) and (text == spelling(shown.words) or text + " " == spelling(shown.words))
+  }
+
+  (try @sentences.get(sentence)).text()
+}
 
 // Returns a sentence's comment lines, each with its `#`, or none if there's no such sentence.
 export fn Document.comments(self, sentence: Int) -> List<Text>? {
@@ -156,6 +163,11 @@ export fn Document.split(edit self, sentence: Int, request: Split) fails Refusal
     split_keeps_graph((old @sentences)[sentence], request, @sentences[sentence])
   }
 
+  // A split may add a text comment, but changes none.
+  claim if succeeds {
+    @sentences[sentence].comments.starts_with((old @sentences)[sentence].comments)
+  }
+
   // Every good split is accepted.
   claim succeeds
     == ((old @sentences).get(sentence) is some(before) and is_good_split(before, request))
@@ -185,6 +197,10 @@ export fn Document.join(edit self, sentence: Int, request: Join) fails Refusal {
 
   claim if succeeds {
     join_gathers_links((old @sentences)[sentence], request, @sentences[sentence])
+  }
+
+  claim if succeeds {
+    @sentences[sentence].comments == (old @sentences)[sentence].comments
   }
 
   // **No guessing.** A choice is asked for only where there's one to make.
