@@ -10,6 +10,18 @@
   with a word that depends on some other outside word needs a choice.
 - **Which relation survives when several joined words depend on the same outside word?** The spec
   doesn't refuse that join, so the leftmost one's does, unless the caller chooses another.
+- **May a join drop what it has no room for?** It does, without saying so. If two of the words have
+  `Entity` or `CxnElt` in MISC, only one value survives, which can leave a coreference bracket
+  unmatched. A replaced range row's `Typo=Yes` goes too, and so does a `NewPar=Yes` or a `SpacesAfter`
+  between the words. The alternatives are to merge such values, or to refuse until the caller agrees.
+- **Is `SpacesAfter` part of the sentence's text?** It isn't read, so without a text comment a gap is
+  one space or none. Joining across `SpacesAfter=\s\s` then gives a form with one space. The alternative
+  is to decode it, and check it against the text comment.
+- **Do the enhanced links have to reach every word from the root?** The spec only asks that of the basic
+  links, so it isn't checked. A join can break it, if the kept word's only outside links in DEPS lead
+  to rows that hang from the joined words. The alternative is to keep the other words' links then.
+- **May a split's piece depend on another new piece?** It can only depend on the main piece or on a word
+  that was already there, which rules out a cycle. A chain of three pieces takes two splits.
 
 ## Rules that must always hold
 1. Every sentence that's accepted has exactly one root and no cycle in its basic links, and it still
@@ -17,9 +29,10 @@
 2. Splitting or joining never changes the text of the sentence.
 3. A join never picks between different outside words for me. It's refused unless I choose the link,
    and it's accepted with any choice that I'm offered.
-4. After an edit, every number in the file still points to the word that it pointed to before.
+4. After an edit, every reference in the file still points to the word that it pointed to before.
 5. An edit that's refused changes nothing, and no edit changes another sentence. Through the C++
-   wrapper, an edit that runs out of memory changes nothing either.
+   wrapper, an edit that runs out of memory changes nothing either, and a call that runs out keeps no
+   more than one sentence's worth, so I can still save.
 6. What's written can be read again, and what I didn't edit comes back as it was.
 
 ## Other rules
@@ -48,3 +61,6 @@
 - The joined word has the MISC attributes of all the rows that it replaces. Where two have the same
   name, the kept word's wins, and then the leftmost. Attributes about the inner gaps are dropped, and
   so is a replaced range row's FEATS.
+- **A plan** can be applied once, to a document that has exactly its sentence at the same index.
+- **The small caller** takes any piece whose last word but one is a number for "FORM HEAD RELATION". So
+  it can't be given a main piece such as "1 000 000", though the library can.

@@ -111,6 +111,7 @@ These hold for every file and every request, as long as there's enough memory.
   may add, what happens to tags and the rest of MISC, the relations and DEPS of new pieces, and the order of DEPS.
   Random runs of edits are compared with a plain model that has every column.
 - Which reason a refusal gives, apart from those above.
+- That a plan is refused if it has been used, or was made for a sentence that differs in any way.
 - The C++ wrapper and the caller, which test/hosts.sh builds and runs. Its tests make a call panic,
   and make memory run out at each allocation of sample calls, and the document has to survive.
   They also count the memory that each of those calls keeps.

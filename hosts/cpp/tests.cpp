@@ -57,7 +57,7 @@ const conllu_Allocator rationed = {
     },
 };
 
-// Returns whether the call needed more than `blocks` blocks. One that stops leaks those that it got.
+// Returns whether the call needed more than `blocks` blocks. One that stops may leak some.
 template <class Call>
 bool runs_out(int64_t blocks, Call call) {
   __lsan::ScopedDisabler leaks_are_expected;
