@@ -108,8 +108,8 @@ These hold for every file and every request, as long as there's enough memory.
   plain judge of the format, which also judges the files that careless edits write. No real treebank
   or official validator has been tried.
 - Renumbering the references in MISC, writing DEPS and the empty nodes' rows, the comment that a split
-  may add, what happens to tags and the rest of MISC, the relations and DEPS of new pieces, and the order of DEPS.
-  Random runs of edits are compared with a plain model that has every column.
+  may add, what happens to tags and the rest of MISC, the relations and DEPS of new pieces, and the
+  order of DEPS. Random runs of edits are compared with a plain model that has every column.
 - Which reason a refusal gives, apart from those above.
 - That a plan is refused if it has been used, or was made for a sentence that differs in any way.
 - The C++ wrapper and the caller, which test/hosts.sh builds and runs. Its tests make a call panic,
