@@ -110,6 +110,14 @@ test "an enhanced link that repeats a discarded basic link goes with it" {
   expect after_join(["1 a 3 x 2:x"] + rest, 1, 2, 1) == table_of(["1 a~b 2 x 2:extra|3:y"] + others)
 }
 
+test "such a link stays if the joined word would be cut off from the root without it" {
+  (root, rest) = ("1 go 0 root 0:root", ["3 b 1 obl 1:obl", "4 c 3 nmod 3:nmod"])
+  expect after_join([root, "2 a 1 obj 4:obj"] + rest, 2, 3)
+    == table_of([root, "2 a~b 1 obj 1:obl|3:obj", "3 c 2 nmod 2:nmod"])
+  expect after_join([root, "2 a 1 obj 1:obj"] + rest, 2, 3)
+    == table_of([root, "2 a~b 1 obj 1:obj", "3 c 2 nmod 2:nmod"])
+}
+
 test "a link that two joined words share is kept once" {
   expect after_join(["1 a 3 x 0:y|3:x", "2 b 1 x 0:y", "3 c 0 root"], 1, 2)
     == table_of(["1 a~b 2 x 0:y|2:x", "2 c 0 root"])
