@@ -428,7 +428,7 @@ pub fn random_parts(form: Str, edit rng: random.Rng) -> List<Text> {
   parts.map(part => if unicode.trim(part).is_empty() { "z" } else { unicode.trim(part) })
 }
 
-fn random_split(words: [Text], edit rng: random.Rng) -> Split {
+pub fn random_split(words: [Text], edit rng: random.Rng) -> Split {
   word = 1 + rng.below(words.size)
   var pieces = random_parts(words[word - 1], edit rng).map(form => Piece { form })
   main = rng.below(pieces.size)
@@ -441,7 +441,7 @@ fn random_split(words: [Text], edit rng: random.Rng) -> Split {
   Split { word, into: if rng.below(3) == 0 { :multiword } else { :tokens }, pieces }
 }
 
-fn random_join(word_count: Int, edit rng: random.Rng) -> Join {
+pub fn random_join(word_count: Int, edit rng: random.Rng) -> Join {
   first = 1 + rng.below(word_count - 1)
   last = first + 1 + rng.below(min(word_count - first, 4))
   Join {

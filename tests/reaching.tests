@@ -1,0 +1,75 @@
+// Follows DEPS down from 0, before and after edits. This only reads the rows, so it doesn't depend
+// on which links the model keeps.
+
+import random
+import ../conllu { Document }
+import ../src/join { Join }
+import ../src/row { Row }
+import ./model { random_join, random_model, random_split }
+
+// Whether each word is reached, and whether each empty node is, in the file's order.
+data Reached { words: List<Bool>, empty_nodes: List<Bool> }
+
+fn rows_in(document: Document) -> List<Row> { document.rows(0) else panic("it has a sentence") }
+
+fn reached_in(document: Document) -> Reached {
+  rows = rows_in(document)
+  var ids = Set<Text>.of(["0"])
+  for _ in rows {
+    for row in rows {
+      if row.deps.split('|').any(link => ids.has(link.cut(':').0)) { ids.add("{row.id}") }
+    }
+  }
+
+  Reached {
+    words: rows.filter(row => row.id is :word(_)).map(row => ids.has("{row.id}")),
+    empty_nodes: rows.filter(row => row.id is :empty(_)).map(row => ids.has("{row.id}")),
+  }
+}
+
+// `place` gives a word's index after the edit.
+fn expect_still_reached(before: Reached, after: Reached, place: fn(Int) -> Int) {
+  for i, was_reached in before.words { expect after.words[place(i)] or not was_reached }
+  for i, was_reached in before.empty_nodes { expect after.empty_nodes[i] or not was_reached }
+}
+
+fn try_join(edit document: Document, request: Join) {
+  before = reached_in(document)
+  document.join(0, request) catch _ { return }
+  expect_still_reached(before, reached_in(document), i => {
+    if i < request.last { min(i, request.first - 1) } else { i - request.last + request.first }
+  })
+}
+
+test "a row that's reached from the root is still reached after any join" (seed: u32) {
+  var rng = random.new(seed)
+  document = Document.parse(random_model(edit rng).print())
+  for last in 2..=reached_in(document).words.size {
+    for first in max(1, last - 3)..last {
+      for keep in first..=last {
+        var edited = copy document
+        try_join(edit edited, Join { first, last, keep })
+      }
+    }
+  }
+}
+
+test "so it is after each of a run of splits and joins" (seed: u32) {
+  var rng = random.new(seed), document = Document.parse(random_model(edit rng).print())
+  for _ in 0..12 {
+    forms = rows_in(document).filter(row => row.id is :word(_)).map(row => row.form)
+    if forms.size > 1 and rng.below(2) == 0 {
+      try_join(edit document, random_join(forms.size, edit rng))
+      continue
+    }
+
+    before = reached_in(document)
+    request = random_split(forms, edit rng)
+    document.split(0, request) catch _ { continue }
+    main = request.pieces.find_where(piece => piece.attachment is none) else panic("it was split")
+    expect_still_reached(before, reached_in(document), i => {
+      if i < request.word - 1 { return i }
+      i + if i < request.word { main } else { request.pieces.size - 1 }
+    })
+  }
+}
