@@ -17,9 +17,6 @@
 - **Is `SpacesAfter` part of the sentence's text?** It isn't read, so without a text comment a gap is
   one space or none. Joining across `SpacesAfter=\s\s` then gives a form with one space. The alternative
   is to decode it, and check it against the text comment.
-- **Do the enhanced links have to reach every word from the root?** The spec only asks that of the basic
-  links, so it isn't checked. A join can break it, if the kept word's only outside links in DEPS lead
-  to rows that hang from the joined words. The alternative is to keep the other words' links then.
 - **May a split's piece depend on another new piece?** It can only depend on the main piece or on a word
   that was already there, which rules out a cycle. A chain of three pieces takes two splits.
 
@@ -34,11 +31,14 @@
    wrapper, an edit that runs out of memory changes nothing either, and a call that runs out keeps no
    more than one sentence's worth, so I can still save.
 6. What's written can be read again, and what I didn't edit comes back as it was.
+7. A row that the enhanced links reach from the root is still reached after any split or join. A
+   joined word counts as reached before if any of its words was, and a split word goes on as its main
+   piece.
 
 ## Other rules
 - **Reading.** CR LF, a byte order mark, extra empty lines and a missing last one are accepted, and
   are written the usual way. Tags and relations aren't checked against any list, and enhanced links
-  only have to point to rows that exist.
+  only have to point to rows that exist. They needn't reach every row from the root.
 - **Spacing.** A text comment is optional. If there is one, any whitespace in it can stand for a gap,
   and the sentence's text has that exact whitespace. `SpaceAfter` can only be `No`, and only on a
   token's own row.
@@ -55,9 +55,9 @@
   token, whose forms are run together. It's refused if it would cut a multiword token, or put a tab
   in a form. The caller can only choose a link that leads out of the joined words.
 - The joined word has all its words' enhanced links to outside rows, except those that repeat a
-  discarded basic link by leading to the same word, whatever their labels. Even those stay if the kept
-  word has none. DEPS that a join affects are sorted, without repeats. Empty nodes among the words
-  follow the joined word.
+  discarded basic link by leading to the same word, whatever their labels. All of those stay too if the
+  kept word has none, or if a row would otherwise be cut off from the root. DEPS that a join affects
+  are sorted, without repeats. Empty nodes among the words follow the joined word.
 - The joined word has the MISC attributes of all the rows that it replaces. Where two have the same
   name, the kept word's wins, and then the leftmost. Attributes about the inner gaps are dropped, and
   so is a replaced range row's FEATS.

@@ -97,8 +97,8 @@ These hold for every file and every request, as long as there's enough memory.
 **Crashes**
 
 - Reading, checking and writing never panic, and always end.
-- So do splitting and joining, apart from one check that's made as they run: that no reference is
-  larger than any sentence could be. The reader should already have refused one. If that check
+- So do splitting and joining, apart from one check that's made as they run: that a reference is to
+  a row of its own sentence. The reader should already have refused any other. If that check
   failed, the wrapper would throw `conllu::Stopped`, and keep the document.
 
 ## What's only tested

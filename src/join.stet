@@ -2,6 +2,7 @@
 
 part join_rules
 
+import ./enhanced { lead_to_root }
 import ./links { Link, Node }
 import ./misc
 import ./refusal { Refusal, check_tags, check_value }
@@ -156,17 +157,19 @@ fn join_tokens(words: [Word]) -> Word fails Refusal {
   Word { form, role: :alone(last_gap) }
 }
 
-// Gathers the enhanced links that lead out of the joined words, by their old numbers. One that
-// repeats a discarded basic link goes with it, as long as the kept word has one to take its place.
+// Gathers the enhanced links that lead out of the joined words, by their old numbers. Those that
+// repeat a discarded basic link go with it, as long as the kept word has one to take their place,
+// and they aren't the only way to the root.
 fn join_deps(sentence: Sentence, change: Contraction, kept: Size) -> List<Link> {
   require change.has(kept), change.last <= sentence.words.size
   claim are_gathered(sentence, change.first, change.last, kept, result)
 
-  var links = outside_links(sentence.annotations[kept - 1], change)
+  var links = outside_links(sentence.annotations[kept - 1], change), repeats = List<Link>()
   has_own_link = not links.is_empty()
 
   for word in change.first..change.last + 1 {
     invariant every link in links { is_from(sentence, change.first, change.last, link) }
+    invariant every link in repeats { is_from(sentence, change.first, change.last, link) }
     invariant every done in change.first..change.last + 1 {
       if done < word or done == kept {
         has_links_of(sentence, change.first, change.last, kept, done, links)
@@ -178,6 +181,12 @@ fn join_deps(sentence: Sentence, change: Contraction, kept: Size) -> List<Link> 
     discarded = Node { word: sentence.tree.heads[word - 1] }
     others = outside_links(sentence.annotations[word - 1], change)
     links += others.filter(link => link.target != discarded or not has_own_link)
+    repeats += others.filter(link => link.target == discarded and has_own_link)
+  }
+
+  // A row can only be cut off if the joined word is, since no other row loses a link.
+  if lead_to_root(sentence, change, repeats) and not lead_to_root(sentence, change, links) {
+    links += repeats
   }
 
   links.sort()

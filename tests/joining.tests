@@ -118,6 +118,14 @@ test "such a link stays if the joined word would be cut off from the root withou
     == table_of([root, "2 a~b 1 obj 1:obj", "3 c 2 nmod 2:nmod"])
 }
 
+test "all such links stay then, and none does if the words weren't reached to begin with" {
+  rest = ["3 b 1 y 1:y", "4 c 5 z 5:z", "4.1 _ _ _ 4:w", "5 d 1 w"]
+  expect after_join(["1 go 0 root 0:root", "2 a 1 x 4.1:x"] + rest, 2, 4, 2)
+    == table_of(["1 go 0 root 0:root", "2 a~b~c 1 x 1:y|2.1:x|3:z", "2.1 _ _ _ 2:w", "3 d 1 w"])
+  expect after_join(["1 go 0 root", "2 a 1 x 4.1:x"] + rest, 2, 4, 2)
+    == table_of(["1 go 0 root", "2 a~b~c 1 x 2.1:x", "2.1 _ _ _ 2:w", "3 d 1 w"])
+}
+
 test "a link that two joined words share is kept once" {
   expect after_join(["1 a 3 x 0:y|3:x", "2 b 1 x 0:y", "3 c 0 root"], 1, 2)
     == table_of(["1 a~b 2 x 0:y|2:x", "2 c 0 root"])

@@ -384,23 +384,46 @@ fn Model.join(edit self, request: Join) fails Refusal {
     not keys.has(edge.to) and not is_discarded
   }))
 
+  var trial = copy self
+  trial.replace_words(keys, joined)
+  still_reached = trial.reached()
+  if @reached().any(key => not still_reached.has(if keys.has(key) { kept.key } else { key })) {
+    joined.deps = span.flat_map(word => word.deps.filter(edge => not keys.has(edge.to)))
+  }
+
+  @replace_words(keys, joined)
+}
+
+// The keys of the rows that the enhanced links reach from 0.
+fn Model.reached(self) -> List<Int> {
+  var keys: List<Int> = [0]
+  for _ in @entries {
+    for entry in @entries {
+      if entry.deps.any(edge => keys.has(edge.to)) { keys.push_unique(entry.key) }
+    }
+  }
+
+  keys
+}
+
+fn Model.replace_words(edit self, keys: [Int], joined: Entry) {
   at = @place(keys[0])
   @entries.retain(entry => not keys.has(entry.key))
   @entries.insert(at, joined)
   for edit entry in @entries {
-    if edit entry.basic is some(edge) and keys.has(edge.to) { edge.to = kept.key }
+    if edit entry.basic is some(edge) and keys.has(edge.to) { edge.to = joined.key }
     for edit edge in entry.deps {
-      if keys.has(edge.to) { edge.to = kept.key }
+      if keys.has(edge.to) { edge.to = joined.key }
     }
 
     for edit attribute in entry.misc {
       for edit edge in attribute.edges {
-        if keys.has(edge.to) { edge.to = kept.key }
+        if keys.has(edge.to) { edge.to = joined.key }
       }
     }
   }
 
-  @sort_deps_around(kept.key)
+  @sort_deps_around(joined.key)
 }
 
 // Only the joined word's DEPS are sorted, and those that lead to it or to an empty node after it.
