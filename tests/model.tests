@@ -197,7 +197,7 @@ fn random_tags(edit rng: random.Rng) -> Tags {
 // each has a number that could be.
 fn random_attributes(edit rng: random.Rng) -> List<Attribute> {
   List.filled_by(rng.below(4), _ => Attribute {
-    name: pick(edit rng, ["Gloss", "Note", "CorrectSpaceAfter", "NotCopyOf"]),
+    name: pick(edit rng, ["Gloss", "Note", "Entity", "CorrectSpaceAfter", "NotCopyOf"]),
     rest: pick(edit rng, ["", "={rng.below(9)}", "={rng.below(9)}:a b=c"]),
   })
 }
@@ -223,6 +223,7 @@ fn random_reference(key_count: Int, edit rng: random.Rng) -> Attribute {
     Attribute { name: "CxnElt", rest: "=", edges },
     Attribute { name: "CopyOf", rest: "=", edges: [Edge { to: edges[0].to, label: "" }] },
     Attribute { name: "CopyOf", rest: "=-1" },
+    Attribute { name: "CxnElt", rest: "=A#{edges.size}" },
   ])
 }
 
