@@ -10,10 +10,6 @@
   with a word that depends on some other outside word needs a choice.
 - **Which relation survives when several joined words depend on the same outside word?** The spec
   doesn't refuse that join, so the leftmost one's does, unless the caller chooses another.
-- **May a join drop what it has no room for?** It does, without saying so. If two of the words have
-  `Entity` or `CxnElt` in MISC, only one value survives, which can leave a coreference bracket
-  unmatched. A replaced range row's `Typo=Yes` goes too, and so does a `NewPar=Yes` or a `SpacesAfter`
-  between the words. The alternatives are to merge such values, or to refuse until the caller agrees.
 - **Is `SpacesAfter` part of the sentence's text?** It isn't read, so without a text comment a gap is
   one space or none. Joining across `SpacesAfter=\s\s` then gives a form with one space. The alternative
   is to decode it, and check it against the text comment.
@@ -25,7 +21,7 @@
    does after any split or join.
 2. Splitting or joining never changes the text of the sentence.
 3. A join never picks between different outside words for me. It's refused unless I choose the link,
-   and it's accepted with any choice that I'm offered.
+   and it's accepted with any choice that I'm offered, once I've agreed to any loss.
 4. After an edit, every reference in the file still points to the word that it pointed to before.
 5. An edit that's refused changes nothing, and no edit changes another sentence. Through the C++
    wrapper, an edit that runs out of memory changes nothing either, and a call that runs out keeps no
@@ -34,6 +30,8 @@
 7. A row that the enhanced links reach from the root is still reached after any split or join. A
    joined word counts as reached before if any of its words was, and a split word goes on as its main
    piece.
+8. A join never loses a MISC value or a range row's FEATS unless I agree, and its refusal lists
+   exactly what would go. Every other refusal comes first, so the same join is accepted once I agree.
 
 ## Other rules
 - **Reading.** CR LF, a byte order mark, extra empty lines and a missing last one are accepted, and
@@ -59,8 +57,11 @@
   kept word has none, or if a row would otherwise be cut off from the root. DEPS that a join affects
   are sorted, without repeats. Empty nodes among the words follow the joined word.
 - The joined word has the MISC attributes of all the rows that it replaces. Where two have the same
-  name, the kept word's wins, and then the leftmost. Attributes about the inner gaps are dropped, and
-  so is a replaced range row's FEATS.
+  name, the kept word's wins, and then the leftmost. The other rows' values are lost, unless an equal
+  one survives. An `Entity` is lost even then, since each is a bracket. So are a `NewPar`,
+  `SpacesBefore` or `SpacesAfter` between the words, and a replaced range row's FEATS. An inner
+  `SpaceAfter=No`, and the other words' tags and relations, go without asking.
+- **A list of losses** has each attribute and each feature by itself, as it's written before the join.
 - **A plan** can be applied once, to a document that has exactly its sentence at the same index.
 - **The small caller** takes any piece whose last word but one is a number for "FORM HEAD RELATION". So
   it can't be given a main piece such as "1 000 000", though the library can.

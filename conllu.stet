@@ -212,8 +212,10 @@ export fn Document.join(edit self, sentence: Int, request: Join) fails Refusal {
   claim if fails :different_heads(_) { needs_choice }
   claim if fails :makes_cycle { request.keep is not none }
 
-  // **Real choices.** Every good join is accepted, and so is each choice that's offered.
-  claim succeeds
+  // **Real choices.** Every good join is accepted once any loss is agreed, and so is each choice
+  // that's offered.
+  claim if fails :would_lose(listed) { request.agreement is none and listed.size > 0 }
+  claim (succeeds or fails :would_lose(_))
     == ((old @sentences).get(sentence) is some(before) and is_good_join(before, request))
   claim if fails :different_heads(listed) {
     are_the_choices((old @sentences)[sentence], request, listed)

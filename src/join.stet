@@ -4,20 +4,32 @@ part join_rules
 
 import ./enhanced { lead_to_root }
 import ./links { Link, Node }
+import ./merge { merge, replaced_values }
 import ./misc
 import ./refusal { Refusal, check_tags, check_value }
 import ./row { Tags }
 import ./sentence { Annotation, EmptyNode, Sentence, are_numbered, renumber_references }
-import ./surface { Word, replace_words, spelling, token_end }
+import ./surface { Word, replace_words, spelling }
 import ./tree { Contraction, Tree, only_head_is_safe, some_link_is_safe }
 
 // Joins the words from `first` to `last`. `keep` names the one whose link survives, and is only
 // needed if they depend on different outside words. The joined word has that word's relation, and
-// its tags unless others are given.
-pub data Join { first: Int, last: Int, keep: Int? = none, tags: Tags? = none }
+// its tags unless others are given. Without an `agreement`, a join that would lose a value is
+// refused.
+pub data Join {
+  first: Int,
+  last: Int,
+  keep: Int? = none,
+  tags: Tags? = none,
+  agreement: Agreement? = none,
+}
+
+// The caller agrees to lose the values that the joined word has no room for.
+pub data Agreement {}
 
 pub fn join(sentence: Sentence, request: Join) -> Sentence fails Refusal {
-  claim succeeds == is_good_join(sentence, request)
+  claim (succeeds or fails :would_lose(_)) == is_good_join(sentence, request)
+  claim if fails :would_lose(listed) { request.agreement is none and listed.size > 0 }
   claim if fails :different_heads(listed) { are_the_choices(sentence, request, listed) }
   claim if fails :different_heads(_) {
     request.keep is none and has_different_heads(sentence.tree.heads, request)
@@ -37,11 +49,14 @@ pub fn join(sentence: Sentence, request: Join) -> Sentence fails Refusal {
   kept = choose_link(sentence.tree, change, request)
   tree = sentence.tree.join(change, kept) else fail :makes_cycle
 
+  merged = merge(replaced_values(sentence, change), kept)
+  if request.agreement is none and not merged.losses.is_empty() { fail :would_lose(merged.losses) }
+
   annotation = Annotation {
     tags: request.tags else sentence.annotations[kept - 1].tags,
     relation: sentence.annotations[kept - 1].relation,
     deps: join_deps(sentence, change, kept),
-    misc: join_misc(sentence, change, kept),
+    misc: misc.column_of(merged.attributes.map(attribute => attribute[..])),
   }
 
   var annotations =
@@ -238,28 +253,6 @@ proof fn renumbering_keeps_gathered(
 
 fn outside_links(annotation: Annotation, change: Contraction) -> List<Link> {
   annotation.deps.filter(link => link.target.empty > 0 or not change.has(link.target.word))
-}
-
-// The kept word's attributes come first, so they win over any others with the same names.
-fn join_misc(sentence: Sentence, change: Contraction, kept: Size) -> Text {
-  require change.last <= sentence.words.size
-
-  is_whole = is_between_tokens(sentence.words, change.first - 1)
-    and is_between_tokens(sentence.words, change.last)
-
-  var columns = List<Text>()
-  for word in change.first..=change.last {
-    before = word == change.first
-    if is_whole and sentence.words[word - 1].role is :opens(token) {
-      after = token_end(sentence.words, word - 1) + 1 == change.last
-      columns.push(misc.keeping_spacing(token.misc, before, after))
-    }
-
-    own = misc.keeping_spacing(sentence.annotations[word - 1].misc, before, word == change.last)
-    columns.insert(if word == kept { 0 } else { columns.size }, own)
-  }
-
-  misc.merge(columns)
 }
 
 // Renumbers the references in `annotations`, and returns the sentence's empty nodes, renumbered

@@ -55,23 +55,13 @@ pub fn spacing_of(column: Str, before: Bool, after: Bool) -> Text {
   }))
 }
 
-// Returns all the attributes, apart from those about the spacing on a side that isn't given.
-pub fn keeping_spacing(column: Str, before: Bool, after: Bool) -> Text {
-  column_of(attributes(column).filter(attribute => {
-    (before or not is_spacing_before(attribute)) and (after or not is_spacing_after(attribute))
-  }))
+// This is false only of an attribute about the spacing on a side that isn't given.
+pub fn stays_with(attribute: Str, before: Bool, after: Bool) -> Bool {
+  (before or not is_spacing_before(attribute)) and (after or not is_spacing_after(attribute))
 }
 
-// Puts several columns' attributes together, leaving out any whose name an earlier column has.
-pub fn merge(columns: [Text]) -> Text {
-  var merged = List<Str>(), names = Set<Text>()
-  for column in columns {
-    added = attributes(column).filter(attribute => not names.has(name_of(attribute)))
-    for attribute in added { names.add(name_of(attribute)) }
-    merged.extend(added)
-  }
-
-  column_of(merged)
+pub fn keeping_spacing(column: Str, before: Bool, after: Bool) -> Text {
+  column_of(attributes(column).filter(attribute => stays_with(attribute, before, after)))
 }
 
 // Returns an attribute's value, if it's one of those that refer to rows.

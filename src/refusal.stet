@@ -1,6 +1,10 @@
 // Why an edit wasn't made.
 
-import ./row { Column, Tags }
+import ./row { Column, Id, Tags }
+
+// A value that a join would drop, such as `Gloss=sea`, as it's written before the join. Its column
+// is FEATS or MISC.
+pub data Loss { row: Id, column: Column, value: Text }
 
 pub type Refusal =
   | no_such_sentence
@@ -16,6 +20,8 @@ pub type Refusal =
   | different_heads(List<Size>)
   | not_a_choice(Int)
   | makes_cycle
+  // This has each value that would go, in the file's order. No other refusal applies to the join.
+  | would_lose(List<Loss>)
 
 Refusal is Shown {
   fn text(self) -> Text {
@@ -34,6 +40,10 @@ Refusal is Shown {
       }
       :not_a_choice(word) => "word {word} has no link that leads out of the joined words"
       :makes_cycle => "that link leads back to the joined words"
+      :would_lose(losses) => {
+        lines = losses.map(loss => "\n  row {loss.row}, {loss.column.label}: {loss.value}")
+        "the join would lose these values:{lines.join("")}"
+      }
     }
   }
 }

@@ -2,7 +2,7 @@
 
 import random
 import ../conllu { Document, check }
-import ../src/join { Join }
+import ../src/join { Agreement, Join }
 import ../src/row { Tags }
 import ../src/split { Attachment, Piece, Split, SplitKind }
 import ./model { pick, random_model, random_parts, refusal_of }
@@ -189,7 +189,8 @@ fn careless_split(forms: [Text], edit rng: random.Rng) -> Split {
 fn careless_join(forms: [Text], edit rng: random.Rng) -> Join {
   first = careless_word(forms, edit rng)
   keep = if rng.below(2) == 0 { none } else { some(first - 1 + rng.below(4)) }
-  Join { first, last: first + rng.below(4), keep, tags: careless_tags(edit rng) }
+  agreement = if rng.below(4) == 0 { none } else { some(Agreement {}) }
+  Join { first, last: first + rng.below(4), keep, tags: careless_tags(edit rng), agreement }
 }
 
 test "after careless edits of an odd sentence, the file is still good and has the same text" (

@@ -1,11 +1,17 @@
 import ../conllu { Document, refusal_message }
-import ../src/join { Join }
+import ../src/join { Agreement, Join }
 import ../src/row { Tags }
 import ./tables { table_of }
 
 fn after_join(lines: [Str], first: Int, last: Int, keep: Int? = none) -> Text {
   var document = Document.parse(table_of(lines))
   document.join(0, Join { first, last, keep })
+  document.write()
+}
+
+fn after_lossy_join(lines: [Str], first: Int, last: Int) -> Text {
+  var document = Document.parse(table_of(lines))
+  document.join(0, Join { first, last, agreement: Agreement {} })
   document.write()
 }
 
@@ -136,18 +142,19 @@ test "MISC is merged, and only the outer spacing stays" {
     "1 a 2 _ _ A=1|B=1|SpacesBefore=x|SpacesAfter=x",
     "2 b 0 _ _ B=2|SpacesBefore=y|SpacesAfter=y",
   ]
-  expect after_join(before, 1, 2) == table_of(["1 a~b 0 _ _ B=2|SpacesAfter=y|A=1|SpacesBefore=x"])
+  expect after_lossy_join(before, 1, 2)
+    == table_of(["1 a~b 0 _ _ B=2|SpacesAfter=y|A=1|SpacesBefore=x"])
 }
 
 test "a paragraph's start isn't moved to an earlier word" {
   before = ["1 a 0", "2 b 1 _ _ NewPar=Yes", "3 c 2"]
   expect after_join(before, 2, 3) == table_of(["1 a 0", "2 b~c 1 _ _ NewPar=Yes"])
-  expect after_join(before, 1, 2) == table_of(["1 a~b 0", "2 c 1"])
+  expect after_lossy_join(before, 1, 2) == table_of(["1 a~b 0", "2 c 1"])
 }
 
 test "a name that's repeated goes to the kept word, and then to the leftmost" {
   before = ["1 a 2 _ _ A=1|B=1", "2 b 0 _ _ B=2", "3 c 2 _ _ A=3|B=3|C=3"]
-  expect after_join(before, 1, 3) == table_of(["1 a~b~c 0 _ _ B=2|A=1|C=3"])
+  expect after_lossy_join(before, 1, 3) == table_of(["1 a~b~c 0 _ _ B=2|A=1|C=3"])
 }
 
 test "the joined word has the kept word's tags unless it's given others" {

@@ -2,7 +2,8 @@
 
 import random
 import ../conllu { Document }
-import ../src/join { Join }
+import ../src/join { Agreement, Join }
+import ../src/refusal { Loss }
 import ../src/row { Row, Span }
 import ./model { random_model }
 import ./tables { table_of }
@@ -20,22 +21,61 @@ fn after(file: Str, request: Join) -> Text {
 const new_york =
   table_of(["1 New 2 amod _ Entity=(e1-place", "2 York 3 nsubj _ Entity=e1)", "3 sleeps 0 root"])
 
+fn agreed(request: Join) -> Join { Join { ..request, agreement: Agreement {} } }
+
+// Returns what the refusal lists, each as "ID COLUMN VALUE".
+fn losses_of(file: Str, request: Join) -> List<Text> {
+  _ = after(file, request) catch :would_lose(losses) {
+    return losses.map(loss => "{loss.row} {loss.column.label} {loss.value}")
+  }
+
+  []
+}
+
+const first_two = Join { first: 1, last: 2 }
+
 test "a join doesn't drop one of two values that clash without asking" {
-  expect after(new_york, Join { first: 1, last: 2 }) fails _
+  expect losses_of(new_york, first_two) == ["1 MISC Entity=(e1-place"]
+  expect after(new_york, agreed(first_two))
+    == table_of(["1 New~York 2 nsubj _ Entity=e1)", "2 sleeps 0 root"])
 }
 
 const dont = "1-2\tdont\t_\t_\t_\tTypo=Yes\t_\t_\t_\t_\n"
   + table_of(["1 do 3 aux", "2 nt 3 advmod", "3 go 0 root"])
 
-test "nor a range row's FEATS" { expect after(dont, Join { first: 1, last: 2 }) fails _ }
+test "nor a range row's FEATS" {
+  expect losses_of(dont, first_two) == ["1-2 FEATS Typo=Yes"]
+  expect after(dont, agreed(first_two)) == table_of(["1 dont 2 aux", "2 go 0 root"])
+}
 
 test "nor what's said about a gap between the words, unless the form shows it" {
   file =
     table_of(["1 a 0 root _ NewPar=Yes|SpaceAfter=No", `2 b 1 dep _ SpacesAfter=\s\s`, "3 c 1 dep"])
 
-  expect after(file, Join { first: 1, last: 2 })
+  expect after(file, first_two)
     == table_of([`1 ab 0 root _ NewPar=Yes|SpacesAfter=\s\s`, "2 c 1 dep"])
-  expect after(file, Join { first: 1, last: 3 }) fails _
+  expect losses_of(file, Join { first: 1, last: 3 }) == [`2 MISC SpacesAfter=\s\s`]
+}
+
+test "equal values count once, unless they're brackets or about different gaps" {
+  both = "Lang=en|Entity=(e1)|NewPar=Yes"
+  expect losses_of(table_of(["1 a 0 _ _ {both}", "2 b 1 _ _ {both}"]), first_two)
+    == ["2 MISC Entity=(e1)", "2 MISC NewPar=Yes"]
+}
+
+test "the list is in row order, and has a value once for each row that loses it" {
+  file = table_of(["1 a 3 _ _ A=1", "2-3 bc _ _ _ B=1|A=1", "2 b 3", "3 c 0 _ _ A=2|B=2"])
+  expect losses_of(file, Join { first: 1, last: 3 })
+    == ["1 MISC A=1", "2-3 MISC B=1", "2-3 MISC A=1"]
+}
+
+test "every other refusal comes first" {
+  file = table_of(["1 a 3 x _ Gloss=p", "2 b 4 y _ Gloss=q", "3 c 0 root", "4 d 3 z"])
+  expect after(file, each(first_two, agreed(first_two))) fails :different_heads([1, 2])
+
+  chosen = Join { ..first_two, keep: 2 }
+  expect losses_of(file, chosen) == ["1 MISC Gloss=p"]
+  expect after(file, agreed(chosen)) == table_of(["1 a~b 3 y _ Gloss=q", "2 c 0 root", "3 d 2 z"])
 }
 
 // The tests below only read the rows, so they don't depend on what the model does with a value.
@@ -104,10 +144,37 @@ fn expect_nothing_lost(file: Str, request: Join, edited: Str) {
   expect brackets == values_in(joined.misc).count(value => value.cut('=').0 == "Entity")
 }
 
-test "the joined word has every value of the rows that it replaces" (seed: u32) {
+// Takes the values out of the file.
+fn without(file: Str, losses: [Loss]) -> Text {
+  var lines = file.split('\n').map(line => line.split('\t').map(cell => copy cell))
+  for loss in losses {
+    edit cells = lines.first_where(line => line[0] == "{loss.row}") else panic("the row is there")
+    var values = cells[Int(loss.column)].split('|').map(value => copy value)
+    _ = values.remove(values.find(loss.value) else panic("the row has the value"))
+    cells[Int(loss.column)] = if values.is_empty() { "_" } else { values.join("|") }
+  }
+
+  lines.map(cells => cells.join("\t")).join("\n")
+}
+
+test "a join keeps every value of its rows, apart from just those that its refusal lists" (
+  seed: u32,
+) {
   var rng = random.new(seed)
   file = random_model(edit rng).print()
   for request in joins_in(file) {
-    expect_nothing_lost(file, request, after(file, request) catch _ { continue })
+    edited = after(file, agreed(request)) catch _ { continue }
+    var losses = List<Loss>()
+    _ = after(file, request) catch :would_lose(listed) { losses = listed }
+
+    // The result is as if those had never been there, and nothing else is missing from it.
+    rest = without(file, losses)
+    expect after(rest, request) == edited
+    expect_nothing_lost(rest, request, edited)
+
+    // Any one of them is enough for a refusal.
+    if losses.is_empty() { continue }
+    loss = losses.remove(rng.below(losses.size))
+    expect after(without(file, losses), request) fails :would_lose([loss])
   }
 }

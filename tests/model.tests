@@ -4,9 +4,9 @@
 import random
 import unicode
 import ../conllu { Document }
-import ../src/join { Join }
-import ../src/refusal { Refusal }
-import ../src/row { Tags }
+import ../src/join { Agreement, Join }
+import ../src/refusal { Loss, Refusal }
+import ../src/row { Id, Span, Tags }
 import ../src/split { Attachment, Piece, Split }
 import ./tables { table_of, whitespace }
 
@@ -245,7 +245,7 @@ fn add_tags_and_misc(edit model: Model, edit rng: random.Rng) {
   for i in 0..model.tokens.size {
     if model.words_in(i) == 1 { continue }
     edit token = model.tokens[i]
-    token.feats = pick(edit rng, ["_", "Typo=Yes"])
+    token.feats = pick(edit rng, ["_", "_", "Typo=Yes", "Foreign=Yes|Typo=Yes"])
     token.misc = random_spacing(token.gap.is_empty(), edit rng) + random_attributes(edit rng)
     token.misc += random_paragraph_mark(edit rng)
   }
@@ -313,30 +313,65 @@ fn Model.split(edit self, request: Split) fails Refusal {
   if not @has_text and piece_tokens.any(i => @tokens[i].gap is not "" | " ") { @add_text_comment() }
 }
 
-// The MISC of each row that a join replaces, without what's about the gaps between them. The kept
-// word's comes first, and the others are in the file's order.
-fn Model.replaced_misc(self, span: [Entry], kept: Int, is_whole: Bool) -> List<List<Attribute>> {
-  (first, last) = (span[0], span[span.size - 1])
-  var own = List<Attribute>(), others = List<List<Attribute>>()
-  for i, word in span {
-    if is_whole and (i == 0 or span[i - 1].token != word.token) {
-      range_misc = @tokens[word.token_index()].misc
-      others.push(outer(range_misc, word.token == first.token, word.token == last.token))
+// A row that a join replaces. It's at an edge if it starts or ends where the joined word will.
+data Replaced { id: Id, feats: Text, misc: List<Attribute>, is_first: Bool, is_last: Bool }
+
+fn Model.replaced_rows(self, request: Join, is_whole: Bool) -> List<Replaced> {
+  words = @words()
+  var rows = List<Replaced>()
+  for number in request.first..=request.last {
+    word = words[number - 1]
+    (is_first, is_last) = (number == request.first, number == request.last)
+    if is_whole and (is_first or words[number - 2].token != word.token) {
+      token = @tokens[word.token_index()]
+      span = Span { first: Size(number), last: Size(number + @words_in(word.token) - 1) }
+      rows.push(Replaced {
+        id: :multiword(span),
+        feats: token.feats,
+        misc: token.misc,
+        is_first,
+        is_last: span.last == request.last,
+      })
     }
 
-    misc = outer(word.misc, word.key == first.key, word.key == last.key)
-    if word.key == kept { own = misc } else { others.push(misc) }
+    rows.push(Replaced { id: :word(Size(number)), feats: "_", misc: word.misc, is_first, is_last })
   }
 
-  [own] + others
+  rows
 }
 
-fn outer(misc: [Attribute], is_first: Bool, is_last: Bool) -> List<Attribute> {
-  misc.filter(each => match side_of(each.name) {
-    :left => is_first
-    :right => is_last
-    :neither => true
-  })
+fn Replaced.is_inner(self, attribute: Attribute) -> Bool {
+  match side_of(attribute.name) {
+    :left => not @is_first
+    :right => not @is_last
+    :neither => false
+  }
+}
+
+// Returns the joined word's MISC, and what it loses. The kept word's row has the first say, and
+// then the others in the file's order.
+fn Model.merge_misc(self, rows: [Replaced], kept: Id) -> (List<Attribute>, List<Loss>) {
+  var misc = List<Attribute>(), losses = List.filled(rows.size, List<Loss>())
+  for i in List.filled_by(rows.size, i => i).sorted_by(i => rows[i].id != kept) {
+    row = rows[i]
+    if row.feats != "_" {
+      losses[i] = row.feats.split('|').map(value => Loss { row: row.id, column: :feats, value })
+    }
+
+    earlier = copy misc
+    for each in row.misc {
+      loss = Loss { row: row.id, column: :misc, value: @print_misc([each], has_no_gap: false) }
+      if row.is_inner(each) {
+        if each.name != "SpaceAfter" { losses[i].push(loss) }
+      } else if not earlier.any(other => other.name == each.name) {
+        misc.push(each)
+      } else if each.name == "Entity" or not earlier.has(each) {
+        losses[i].push(loss)
+      }
+    }
+  }
+
+  (misc, losses.flat_map(each => each))
 }
 
 fn Model.leads_to(self, keys: [Int], word: Entry) -> Bool {
@@ -367,13 +402,11 @@ fn Model.join(edit self, request: Join) fails Refusal {
 
   if @leads_to(keys, kept) { fail :makes_cycle }
 
-  var joined = Entry { ..kept, form: span.map(word => word.form).join("") }
-  joined.tags = request.tags else kept.tags
-  joined.misc = []
-  for misc in @replaced_misc(span, kept.key, is_whole) {
-    joined.misc += misc.filter(each => not joined.misc.any(earlier => earlier.name == each.name))
-  }
+  (misc, losses) = @merge_misc(@replaced_rows(request, is_whole), :word(Size(number)))
+  if request.agreement is none and not losses.is_empty() { fail :would_lose(losses) }
 
+  var joined = Entry { ..kept, form: span.map(word => word.form).join(""), misc }
+  joined.tags = request.tags else kept.tags
   if is_whole {
     joined.form = @spell(span)
     joined.token = @new_token(joined.form, @tokens[span[span.size - 1].token_index()].gap)
@@ -473,6 +506,7 @@ pub fn random_join(word_count: Int, edit rng: random.Rng) -> Join {
     last,
     keep: if rng.below(2) == 0 { none } else { first + rng.below(last - first + 1) },
     tags: if rng.below(3) == 0 { random_tags(edit rng) } else { none },
+    agreement: if rng.below(3) == 0 { none } else { Agreement {} },
   }
 }
 

@@ -3,7 +3,7 @@
 
 import random
 import ../conllu { Document }
-import ../src/join { Join }
+import ../src/join { Agreement, Join }
 import ../src/row { Row }
 import ./model { random_join, random_model, random_split }
 
@@ -48,7 +48,7 @@ test "a row that's reached from the root is still reached after any join" (seed:
     for first in max(1, last - 3)..last {
       for keep in first..=last {
         var edited = copy document
-        try_join(edit edited, Join { first, last, keep })
+        try_join(edit edited, Join { first, last, keep, agreement: Agreement {} })
       }
     }
   }

@@ -37,19 +37,35 @@ struct ReadError : std::runtime_error {
   conllu_Problem problem;
 };
 
+// A value that a join would drop, such as "Gloss=sea", and the ID of its row. `column` is
+// conllu_Column_feats or conllu_Column_misc.
+struct Loss {
+  conllu_Id row;
+  conllu_Column column;
+  std::string value;
+};
+
 // An edit was refused, and nothing changed. `kind` is one of the conllu_Refusal_ constants. If it's
 // different_heads, `choices` has the words whose links the caller can choose among. There's at least
-// one, and the same join is accepted with any of them.
+// one, and the same join is accepted with any of them, once any loss is agreed. If it's would_lose,
+// `losses` has each value that would go, in row order, and the same join is accepted with an Agreement.
 struct Refused : std::runtime_error {
   Refused(const std::string &message, const conllu_Refusal &refusal)
       : std::runtime_error(message), kind(refusal.kind) {
-    if (kind != conllu_Refusal_different_heads) return;
-    const conllu_IntList &words = refusal.different_heads;
-    choices.assign(words.data, words.data + words.size);
+    if (kind == conllu_Refusal_different_heads) {
+      const conllu_IntList &words = refusal.different_heads;
+      choices.assign(words.data, words.data + words.size);
+    } else if (kind == conllu_Refusal_would_lose) {
+      for (size_t i = 0; i < refusal.would_lose.size; i++) {
+        const conllu_Loss &loss = refusal.would_lose.data[i];
+        losses.push_back({loss.row, loss.column, {loss.value.data, loss.value.size}});
+      }
+    }
   }
 
   uint8_t kind;
   std::vector<int64_t> choices;
+  std::vector<Loss> losses;
 };
 
 struct Tags {
@@ -84,6 +100,9 @@ enum class Into : uint8_t {
   tokens = conllu_SplitKind_tokens,
   multiword = conllu_SplitKind_multiword,
 };
+
+// The caller agrees to lose the values that a joined word has no room for.
+struct Agreement {};
 
 namespace detail {
 
@@ -232,10 +251,12 @@ class Document {
   }
 
   // Joins the words from `first` to `last`. `keep` names the one whose link survives, and the joined
-  // word has that one's tags unless others are given. Throws Refused.
+  // word has that one's tags unless others are given. It only loses a value from MISC, or a range
+  // row's FEATS, with an `agreement`. Throws Refused.
   void join(int64_t sentence, int64_t first, int64_t last, std::optional<int64_t> keep = {},
-            const std::optional<Tags> &tags = {}) {
-    conllu_Join request{first, last, {keep.has_value(), keep.value_or(0)}, detail::lend(tags)};
+            const std::optional<Tags> &tags = {}, const std::optional<Agreement> &agreement = {}) {
+    conllu_Join request{first, last, {keep.has_value(), keep.value_or(0)}, detail::lend(tags),
+                        {agreement.has_value(), {}}};
     conllu_PlanOrRefusal plan;
     detail::expect_returned(conllu_try_Document_plan_join(nullptr, handle(), sentence, &request, &plan));
     apply(plan);

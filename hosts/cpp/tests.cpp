@@ -168,6 +168,27 @@ void accepts_each_choice() {
   }
 }
 
+const std::string new_york =
+    "1-2\tNewYork\t_\t_\t_\tTypo=Yes\t_\t_\t_\t_\n"
+    "1\tNew\t_\t_\t_\t_\t2\tamod\t_\tEntity=(e1-place\n"
+    "2\tYork\t_\t_\t_\t_\t0\troot\t_\tEntity=e1)\n\n";
+
+void asks_before_a_loss() {
+  conllu::Document document(new_york);
+  auto refused = thrown<conllu::Refused>([&] { document.join(0, 1, 2); });
+  EXPECT(refused && refused->kind == conllu_Refusal_would_lose && refused->losses.size() == 2);
+  EXPECT(document.write() == new_york);
+
+  conllu::Loss typo = refused->losses[0], bracket = refused->losses[1];
+  EXPECT(typo.row.kind == conllu_Id_multiword && typo.row.multiword.last == 2);
+  EXPECT(typo.column == conllu_Column_feats && typo.value == "Typo=Yes");
+  EXPECT(bracket.row.kind == conllu_Id_word && bracket.row.word == 1);
+  EXPECT(bracket.column == conllu_Column_misc && bracket.value == "Entity=(e1-place");
+
+  document.join(0, 1, 2, {}, {}, conllu::Agreement{});
+  EXPECT(document.write() == "1\tNewYork\t_\t_\t_\t_\t0\troot\t_\tEntity=e1)\n\n");
+}
+
 // Memory runs out at each of the call's blocks in turn, and the same document is tried again. Each
 // time, the call has to give back all that it took, apart from at most `most_lost` bytes.
 template <class Call>
@@ -196,6 +217,9 @@ void survives_a_lack_of_memory() {
   });
   survives_running_out(one_sentence, [](auto &document) {
     EXPECT(thrown<conllu::Refused>([&] { document.join(0, 1, 3); }).has_value());
+  });
+  survives_running_out(one_sentence, [](auto &) {
+    EXPECT(thrown<conllu::Refused>([] { conllu::Document(new_york).join(0, 1, 2); }).has_value());
   });
   survives_running_out(one_sentence, [](auto &document) { document = conllu::Document(beaches(21)); });
   survives_running_out(one_sentence, [](auto &) {
@@ -262,6 +286,7 @@ int main() {
   carries_every_column();
   reports_refused_edits();
   accepts_each_choice();
+  asks_before_a_loss();
   survives_a_lack_of_memory();
   saves_after_a_file_was_too_large();
   survives_a_panic();

@@ -1,0 +1,85 @@
+// What becomes of the MISC and FEATS of the rows that a join replaces.
+
+import ./misc { name_of }
+import ./refusal { Loss }
+import ./row { Id, Span, blank }
+import ./sentence { Sentence }
+import ./surface { token_end }
+import ./tree { Contraction }
+
+// The joined word only has room for a `candidate`. The others are a range row's feature, and an
+// attribute about a gap between the joined words.
+type Kind = candidate | feature | inner_gap
+
+pub type Value { row: Id, kind: Kind, text: Text }
+
+// Returns the values of the words, and of the range rows that go with them, in the file's order.
+pub fn replaced_values(sentence: Sentence, change: Contraction) -> List<Value> {
+  require change.last <= sentence.words.size
+
+  var values = List<Value>()
+  for word in change.first..change.last + 1 {
+    before = word == change.first
+    if sentence.words[word - 1].role is :opens(token) {
+      span = Span { first: word, last: token_end(sentence.words, word - 1) + 1 }
+      if span.last <= change.last {
+        values += features_of(:multiword(span), token.feats)
+        values += attributes_of(:multiword(span), token.misc, before, span.last == change.last)
+      }
+    }
+
+    own = sentence.annotations[word - 1].misc
+    values += attributes_of(:word(word), own, before, word == change.last)
+  }
+
+  values
+}
+
+fn features_of(row: Id, feats: Str) -> List<Value> {
+  if feats == blank { return [] }
+  feats.split('|').map(text => Value { row, kind: :feature, text })
+}
+
+// `before` and `after` say which of the row's sides are the joined word's. An inner `SpaceAfter=No`
+// is left out, since the form shows it.
+fn attributes_of(row: Id, column: Str, before: Bool, after: Bool) -> List<Value> {
+  misc.attributes(column).filter(text => after or name_of(text) != "SpaceAfter").map(text => {
+    kind: Kind = if misc.stays_with(text, before, after) { :candidate } else { :inner_gap }
+    Value { row, kind, text }
+  })
+}
+
+// The joined word's attributes, and the values that aren't among them.
+pub data Merged { attributes: List<Text>, losses: List<Loss> }
+
+// Each name goes to the word `kept` if it has it, and otherwise to the first row that does.
+pub fn merge(values: [Value], kept: Size) -> Merged {
+  candidates = values.filter(value => value.kind is :candidate)
+  ranked = candidates.filter(value => value.row == :word(kept))
+    + candidates.filter(value => value.row != :word(kept))
+
+  var owners = Map<Text, Id>()
+  for value in ranked { _ = owners.get_or_insert(name_of(value.text), value.row) }
+
+  attributes = ranked.filter(value => survives(value, owners)).map(value => value.text)
+  surviving = Set.of(attributes)
+  lost = values.filter(value => not survives(value, owners) and not repeats(value, surviving))
+  Merged { attributes, losses: lost.map(as_loss) }
+}
+
+fn survives(value: Value, owners: Map<Text, Id>) -> Bool {
+  value.kind is :candidate and owners.get(name_of(value.text)) == value.row
+}
+
+// Each `Entity` is a bracket, so one can't stand for another that's written the same way.
+fn repeats(value: Value, surviving: Set<Text>) -> Bool {
+  value.kind is :candidate and name_of(value.text) != "Entity" and surviving.has(value.text)
+}
+
+fn as_loss(value: Value) -> Loss {
+  Loss {
+    row: value.row,
+    column: if value.kind is :feature { :feats } else { :misc },
+    value: value.text,
+  }
+}
