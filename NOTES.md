@@ -61,6 +61,9 @@
   one survives. An `Entity` is lost even then, since each is a bracket. So are a `NewPar`,
   `SpacesBefore` or `SpacesAfter` between the words, and a replaced range row's FEATS. An inner
   `SpaceAfter=No`, and the other words' tags and relations, go without asking.
+- Lists of references in `CxnElt` don't clash. The joined word has one list with all their items, the
+  kept word's first and then from left to right, without repeats once they're renumbered. A `CxnElt`
+  that's just text does clash with a list, and if it wins, the lists are lost.
 - **A list of losses** has each attribute and each feature by itself, as it's written before the join.
 - **A plan** can be applied once, to a document that has exactly its sentence at the same index.
 - **The small caller** takes any piece whose last word but one is a number for "FORM HEAD RELATION". So

@@ -63,6 +63,9 @@ pub fn join(sentence: Sentence, request: Join) -> Sentence fails Refusal {
     sentence.annotations[..start] + [annotation] + sentence.annotations[change.last..]
   spec gathered = annotations[start]
   empty_nodes = renumber_rows(sentence, change, edit annotations, proof_only(request))
+
+  // Two references may only be the same now that they're renumbered.
+  annotations[start].misc = misc.combine_element_lists(annotations[start].misc)
   proof renumbering_keeps_gathered(
     sentence,
     request,

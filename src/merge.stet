@@ -52,7 +52,8 @@ fn attributes_of(row: Id, column: Str, before: Bool, after: Bool) -> List<Value>
 // The joined word's attributes, and the values that aren't among them.
 pub data Merged { attributes: List<Text>, losses: List<Loss> }
 
-// Each name goes to the word `kept` if it has it, and otherwise to the first row that does.
+// Each name goes to the word `kept` if it has it, and otherwise to the first row that does. If
+// that row has a list in `CxnElt`, the other rows' lists survive too.
 pub fn merge(values: [Value], kept: Size) -> Merged {
   candidates = values.filter(value => value.kind is :candidate)
   ranked = candidates.filter(value => value.row == :word(kept))
@@ -61,14 +62,21 @@ pub fn merge(values: [Value], kept: Size) -> Merged {
   var owners = Map<Text, Id>()
   for value in ranked { _ = owners.get_or_insert(name_of(value.text), value.row) }
 
-  attributes = ranked.filter(value => survives(value, owners)).map(value => value.text)
+  has_list = ranked.any(value => is_owned(value, owners) and misc.is_element_list(value.text))
+  attributes = ranked.filter(value => survives(value, owners, has_list)).map(value => value.text)
   surviving = Set.of(attributes)
-  lost = values.filter(value => not survives(value, owners) and not repeats(value, surviving))
+  lost =
+    values.filter(value => not survives(value, owners, has_list) and not repeats(value, surviving))
   Merged { attributes, losses: lost.map(as_loss) }
 }
 
-fn survives(value: Value, owners: Map<Text, Id>) -> Bool {
-  value.kind is :candidate and owners.get(name_of(value.text)) == value.row
+fn is_owned(value: Value, owners: Map<Text, Id>) -> Bool {
+  owners.get(name_of(value.text)) == value.row
+}
+
+fn survives(value: Value, owners: Map<Text, Id>, has_list: Bool) -> Bool {
+  value.kind is :candidate
+    and (is_owned(value, owners) or has_list and misc.is_element_list(value.text))
 }
 
 // Each `Entity` is a bracket, so one can't stand for another that's written the same way.

@@ -83,6 +83,20 @@ pub fn has_unclear_reference(column: Str) -> Bool {
   })
 }
 
+// Whether this is a list of references in `CxnElt`, which can be combined with another.
+pub fn is_element_list(attribute: Str) -> Bool {
+  name_of(attribute) == "CxnElt" and links_in(attribute) is not none
+}
+
+// Gathers the items of all such lists in the first one, without repeats.
+pub fn combine_element_lists(column: Str) -> Text {
+  all = attributes(column)
+  first = all.find_where(is_element_list) else return column
+  links = Set.of(all.filter(is_element_list).flat_map(links_of))
+  combined = "CxnElt={links.map(link => "{link}").join(",")}"
+  column_of(all[..first] + [combined[..]] + all[first..].filter(each => not is_element_list(each)))
+}
+
 pub fn links_of(column: Str) -> List<Link> {
   attributes(column).flat_map(attribute => links_in(attribute) else [])
 }

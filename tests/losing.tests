@@ -69,6 +69,27 @@ test "the list is in row order, and has a value once for each row that loses it"
     == ["1 MISC A=1", "2-3 MISC B=1", "2-3 MISC A=1"]
 }
 
+test "lists of references in CxnElt are combined, without repeats once they're renumbered" {
+  file = table_of([
+    "1 a 2 x _ CxnElt=3:A.x,3:C.z|Lang=en",
+    "2 b 3 x _ CxnElt=3:B.y,3:A.x|Lang=en",
+    "3 c 0 root",
+  ])
+
+  expect after(file, first_two)
+    == table_of(["1 a~b 2 x _ CxnElt=2:B.y,2:A.x,2:C.z|Lang=en", "2 c 0 root"])
+  expect after(table_of(["1 a 0 _ _ CxnElt=2:A", "2 b 1 _ _ CxnElt=1:A,1:B"]), first_two)
+    == table_of(["1 a~b 0 _ _ CxnElt=1:A,1:B"])
+}
+
+test "a CxnElt that's just text clashes with a list, and so do two references in CopyOf" {
+  (list, text) = ("CxnElt=1:A|CopyOf=1", "CxnElt=A#2|CopyOf=2")
+  expect losses_of(table_of(["1 a 0 _ _ {list}", "2 b 1 _ _ {text}"]), first_two)
+    == ["2 MISC CxnElt=A#2", "2 MISC CopyOf=2"]
+  expect losses_of(table_of(["1 a 0 _ _ {text}", "2 b 1 _ _ {list}"]), first_two)
+    == ["2 MISC CxnElt=1:A", "2 MISC CopyOf=1"]
+}
+
 test "every other refusal comes first" {
   file = table_of(["1 a 3 x _ Gloss=p", "2 b 4 y _ Gloss=q", "3 c 0 root", "4 d 3 z"])
   expect after(file, each(first_two, agreed(first_two))) fails :different_heads([1, 2])

@@ -313,6 +313,26 @@ fn Model.split(edit self, request: Split) fails Refusal {
   if not @has_text and piece_tokens.any(i => @tokens[i].gap is not "" | " ") { @add_text_comment() }
 }
 
+fn Attribute.is_list(self) -> Bool { @name == "CxnElt" and not @edges.is_empty() }
+
+fn with_one_list(misc: [Attribute]) -> List<Attribute> {
+  var combined = List<Attribute>()
+  for each in misc {
+    if not each.is_list() {
+      combined.push(each)
+      continue
+    }
+
+    if not combined.any(other => other.is_list()) { combined.push(each) }
+    edit list = combined.first_where(other => other.is_list()) else panic("it has one by now")
+    var edges = List<Edge>()
+    for edge in list.edges + each.edges { edges.push_unique(edge) }
+    list.edges = edges
+  }
+
+  combined
+}
+
 // A row that a join replaces. It's at an edge if it starts or ends where the joined word will.
 data Replaced { id: Id, feats: Text, misc: List<Attribute>, is_first: Bool, is_last: Bool }
 
@@ -364,6 +384,8 @@ fn Model.merge_misc(self, rows: [Replaced], kept: Id) -> (List<Attribute>, List<
       if row.is_inner(each) {
         if each.name != "SpaceAfter" { losses[i].push(loss) }
       } else if not earlier.any(other => other.name == each.name) {
+        misc.push(each)
+      } else if each.is_list() and earlier.any(other => other.is_list()) {
         misc.push(each)
       } else if each.name == "Entity" or not earlier.has(each) {
         losses[i].push(loss)
@@ -457,6 +479,7 @@ fn Model.replace_words(edit self, keys: [Int], joined: Entry) {
     }
   }
 
+  @entries[at].misc = with_one_list(@entries[at].misc)
   @sort_deps_around(joined.key)
 }
 
