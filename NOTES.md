@@ -64,6 +64,10 @@
 - Lists of references in `CxnElt` don't clash. The joined word has one list with all their items, the
   kept word's first and then from left to right, without repeats once they're renumbered. A `CxnElt`
   that's just text does clash with a list, and if it wins, the lists are lost.
+- **A value that the caller gives** has to be one attribute, and the only one for its name, which can't
+  be `CopyOf` or `CxnElt`. The name has to clash: two of the replaced rows give it different values,
+  or both have an `Entity`. The value takes the place of the one that would have survived. A bad one
+  is refused before any choice of link is offered.
 - **A list of losses** has each attribute and each feature by itself, as it's written before the join.
 - **A plan** can be applied once, to a document that has exactly its sentence at the same index.
 - **The small caller** takes any piece whose last word but one is a number for "FORM HEAD RELATION". So

@@ -4,7 +4,7 @@ part join_rules
 
 import ./enhanced { lead_to_root }
 import ./links { Link, Node }
-import ./merge { merge, replaced_values }
+import ./merge { check_given, merge, with_given }
 import ./misc
 import ./refusal { Refusal, check_tags, check_value }
 import ./row { Tags }
@@ -24,8 +24,9 @@ pub data Join {
   agreement: Agreement? = none,
 }
 
-// The caller agrees to lose the values that the joined word has no room for.
-pub data Agreement {}
+// The caller agrees to lose the values that the joined word has no room for. `values` are the
+// caller's own attributes for names that clash, such as `Entity=(e1)`.
+pub data Agreement { values: List<Text> = [] }
 
 pub fn join(sentence: Sentence, request: Join) -> Sentence fails Refusal {
   claim (succeeds or fails :would_lose(_)) == is_good_join(sentence, request)
@@ -46,17 +47,20 @@ pub fn join(sentence: Sentence, request: Join) -> Sentence fails Refusal {
   joined = join_forms(sentence.words, start, change.last)
   words = replace_words(sentence.words, start, change.last, [joined])
 
+  given = request.agreement?.values else []
+  check_given(sentence, change, given)
+
   kept = choose_link(sentence.tree, change, request)
   tree = sentence.tree.join(change, kept) else fail :makes_cycle
 
-  merged = merge(replaced_values(sentence, change), kept)
+  merged = merge(sentence, change, kept)
   if request.agreement is none and not merged.losses.is_empty() { fail :would_lose(merged.losses) }
 
   annotation = Annotation {
     tags: request.tags else sentence.annotations[kept - 1].tags,
     relation: sentence.annotations[kept - 1].relation,
     deps: join_deps(sentence, change, kept),
-    misc: misc.column_of(merged.attributes.map(attribute => attribute[..])),
+    misc: with_given(merged.attributes, given),
   }
 
   var annotations =

@@ -179,11 +179,23 @@ spec fn can_be_kept(tree: Tree, request: Join, word: Int) -> Bool {
     )
 }
 
+// The caller gives no values, or only ones that can be given.
+spec fn are_good_values(sentence: Sentence, first: Int, last: Int, agreement: Agreement?) -> Bool {
+  opaque
+
+  given = agreement?.values else []
+  given.size == 0
+    or 1 <= first < last <= sentence.words.size
+      and check_given(sentence, Contraction { first, last }, given) succeeds
+}
+
 pub spec fn is_good_join(sentence: Sentence, request: Join) -> Bool {
-  can_be_joined(sentence.words, request.first, request.last, request.tags) and match request.keep {
-    some(kept) => can_be_kept(sentence.tree, request, kept)
-    none => not has_different_heads(sentence.tree.heads, request)
-  }
+  can_be_joined(sentence.words, request.first, request.last, request.tags)
+    and are_good_values(sentence, request.first, request.last, request.agreement)
+    and match request.keep {
+      some(kept) => can_be_kept(sentence.tree, request, kept)
+      none => not has_different_heads(sentence.tree.heads, request)
+    }
 }
 
 // There's a word to choose, and the join is good with any that's listed, and with no other.

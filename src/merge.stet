@@ -1,7 +1,7 @@
 // What becomes of the MISC and FEATS of the rows that a join replaces.
 
 import ./misc { name_of }
-import ./refusal { Loss }
+import ./refusal { Loss, Refusal, check_value }
 import ./row { Id, Span, blank }
 import ./sentence { Sentence }
 import ./surface { token_end }
@@ -11,10 +11,10 @@ import ./tree { Contraction }
 // attribute about a gap between the joined words.
 type Kind = candidate | feature | inner_gap
 
-pub type Value { row: Id, kind: Kind, text: Text }
+data Value { row: Id, kind: Kind, text: Text }
 
 // Returns the values of the words, and of the range rows that go with them, in the file's order.
-pub fn replaced_values(sentence: Sentence, change: Contraction) -> List<Value> {
+fn replaced_values(sentence: Sentence, change: Contraction) -> List<Value> {
   require change.last <= sentence.words.size
 
   var values = List<Value>()
@@ -54,7 +54,10 @@ pub data Merged { attributes: List<Text>, losses: List<Loss> }
 
 // Each name goes to the word `kept` if it has it, and otherwise to the first row that does. If
 // that row has a list in `CxnElt`, the other rows' lists survive too.
-pub fn merge(values: [Value], kept: Size) -> Merged {
+pub fn merge(sentence: Sentence, change: Contraction, kept: Size) -> Merged {
+  require change.last <= sentence.words.size
+
+  values = replaced_values(sentence, change)
   candidates = values.filter(value => value.kind is :candidate)
   ranked = candidates.filter(value => value.row == :word(kept))
     + candidates.filter(value => value.row != :word(kept))
@@ -79,10 +82,12 @@ fn survives(value: Value, owners: Map<Text, Id>, has_list: Bool) -> Bool {
     and (is_owned(value, owners) or has_list and misc.is_element_list(value.text))
 }
 
-// Each `Entity` is a bracket, so one can't stand for another that's written the same way.
 fn repeats(value: Value, surviving: Set<Text>) -> Bool {
-  value.kind is :candidate and name_of(value.text) != "Entity" and surviving.has(value.text)
+  value.kind is :candidate and not is_bracket(value.text) and surviving.has(value.text)
 }
+
+// One bracket can't stand for another, even if they're written the same way.
+fn is_bracket(attribute: Str) -> Bool { name_of(attribute) == "Entity" }
 
 fn as_loss(value: Value) -> Loss {
   Loss {
@@ -90,4 +95,46 @@ fn as_loss(value: Value) -> Loss {
     column: if value.kind is :feature { :feats } else { :misc },
     value: value.text,
   }
+}
+
+// Checks the caller's own attributes for the joined word. This doesn't depend on which word is
+// kept, so it can't spoil a choice of link that has been offered.
+pub fn check_given(sentence: Sentence, change: Contraction, given: [Text]) fails Refusal {
+  require change.last <= sentence.words.size
+
+  if given.is_empty() { return }
+
+  var by_name = replaced_values(sentence, change)
+    .filter(value => value.kind is not :feature)
+    .group_by(value => copy name_of(value.text))
+  for text in given {
+    check_value(:misc, text)
+    if misc.attributes(text) != [text[..]] { fail :bad_value(:misc) }
+
+    name = name_of(text)
+    rivals = by_name.swap_remove(name) else fail :not_replaceable(name)
+    if misc.is_reference_name(name) or not is_clash(rivals) { fail :not_replaceable(name) }
+  }
+}
+
+// `rivals` are the values that have one name.
+fn is_clash(rivals: [Value]) -> Bool {
+  first = rivals.first() else return false
+  rivals.any(value => value.row != first.row)
+    and (is_bracket(first.text) or rivals.any(value => value.text != first.text))
+}
+
+// Each given attribute takes the place of those with its name, or goes last if there are none.
+pub fn with_given(attributes: [Text], given: [Text]) -> Text {
+  by_name = Map.of(given, text => (copy name_of(text), text))
+  all = attributes + given
+  var column = List<Str>(), placed = Set<Text>()
+  for text in all {
+    match by_name.get(name_of(text)) {
+      some(own) => if placed.add(own) { column.push(own) }
+      none => column.push(text)
+    }
+  }
+
+  misc.column_of(column)
 }

@@ -64,10 +64,12 @@ pub fn keeping_spacing(column: Str, before: Bool, after: Bool) -> Text {
   column_of(attributes(column).filter(attribute => stays_with(attribute, before, after)))
 }
 
+pub fn is_reference_name(name: Str) -> Bool { name is "CopyOf" | "CxnElt" }
+
 // Returns an attribute's value, if it's one of those that refer to rows.
 fn references_in(attribute: Str) -> Str? {
   (name, value) = attribute.cut('=')
-  if name is "CopyOf" | "CxnElt" { value } else { none }
+  if is_reference_name(name) { value } else { none }
 }
 
 // Returns the rows that an attribute refers to. Any other attribute is just text, and so is one

@@ -22,6 +22,8 @@ pub type Refusal =
   | makes_cycle
   // This has each value that would go, in the file's order. No other refusal applies to the join.
   | would_lose(List<Loss>)
+  // A value was given for this name, which doesn't clash, refers to rows or already has one.
+  | not_replaceable(Text)
 
 Refusal is Shown {
   fn text(self) -> Text {
@@ -43,6 +45,9 @@ Refusal is Shown {
       :would_lose(losses) => {
         lines = losses.map(loss => "\n  row {loss.row}, {loss.column.label}: {loss.value}")
         "the join would lose these values:{lines.join("")}"
+      }
+      :not_replaceable(name) => {
+        "can't give {name} that value: a name that clashes takes just one, unless it refers to rows"
       }
     }
   }

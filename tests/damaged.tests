@@ -189,7 +189,8 @@ fn careless_split(forms: [Text], edit rng: random.Rng) -> Split {
 fn careless_join(forms: [Text], edit rng: random.Rng) -> Join {
   first = careless_word(forms, edit rng)
   keep = if rng.below(2) == 0 { none } else { some(first - 1 + rng.below(4)) }
-  agreement = if rng.below(4) == 0 { none } else { some(Agreement {}) }
+  given = List.filled_by(rng.below(3) / 2, _ => spoiled("Gloss=a", edit rng))
+  agreement = if rng.below(4) == 0 { none } else { some(Agreement { values: given }) }
   Join { first, last: first + rng.below(4), keep, tags: careless_tags(edit rng), agreement }
 }
 

@@ -21,7 +21,9 @@ fn after(file: Str, request: Join) -> Text {
 const new_york =
   table_of(["1 New 2 amod _ Entity=(e1-place", "2 York 3 nsubj _ Entity=e1)", "3 sleeps 0 root"])
 
-fn agreed(request: Join) -> Join { Join { ..request, agreement: Agreement {} } }
+fn agreed(request: Join, values: List<Text> = []) -> Join {
+  Join { ..request, agreement: Agreement { values } }
+}
 
 // Returns what the refusal lists, each as "ID COLUMN VALUE".
 fn losses_of(file: Str, request: Join) -> List<Text> {
@@ -97,6 +99,42 @@ test "every other refusal comes first" {
   chosen = Join { ..first_two, keep: 2 }
   expect losses_of(file, chosen) == ["1 MISC Gloss=p"]
   expect after(file, agreed(chosen)) == table_of(["1 a~b 3 y _ Gloss=q", "2 c 0 root", "3 d 2 z"])
+}
+
+test "the caller can give a value for a name that clashes" {
+  expect after(new_york, agreed(first_two, ["Entity=(e1-place)"]))
+    == table_of(["1 New~York 2 nsubj _ Entity=(e1-place)", "2 sleeps 0 root"])
+
+  file = table_of(["1 a 0 _ _ A=1|Entity=(e)|B=1|A=2|C=1", "2 b 1 _ _ A=3|B=3|Entity=(e)"])
+  expect after(file, agreed(first_two, ["Entity=(e)(e)", "A=x y=z"]))
+    == table_of(["1 a~b 0 _ _ A=x~y=z|Entity=(e)(e)|B=1|C=1"])
+}
+
+test "a value has to be one attribute" {
+  value = each("Entity=a|b", "Entity=a|", "Entity=a\tb", "Entity=a\n", "Entity=a\r", "_", "")
+  expect after(new_york, agreed(first_two, [value])) fails :bad_value(:misc)
+}
+
+test "a value is refused if its name doesn't clash, refers to rows or already has one" {
+  expect after(new_york, agreed(first_two, ["Gloss=x"])) fails :not_replaceable("Gloss")
+  expect after(new_york, agreed(first_two, ["SpaceAfter=No"])) fails :not_replaceable("SpaceAfter")
+  expect after(new_york, agreed(first_two, ["Entity=a", "Entity=b"])) fails :not_replaceable(
+    "Entity"
+  )
+  expect after(dont, agreed(first_two, ["Typo=Yes"])) fails :not_replaceable("Typo")
+
+  file = table_of([
+    "1 a 0 _ _ A=1|B=1|B=2|CopyOf=1|CxnElt=A#2",
+    "2 b 1 _ _ A=1|NewPar=Yes|CopyOf=2|CxnElt=1:A",
+  ])
+  name = each("A", "B", "NewPar", "CopyOf", "CxnElt")
+  expect after(file, agreed(first_two, ["{name}=1"])) fails :not_replaceable(name)
+}
+
+test "no link is offered to a join whose values would then be refused" {
+  file = table_of(["1 a 3 x _ Gloss=p", "2 b 4 y _ Gloss=q", "3 c 0 root", "4 d 3 z"])
+  expect after(file, agreed(first_two, ["Gloss=r"])) fails :different_heads([1, 2])
+  expect after(file, agreed(first_two, ["Lang=en"])) fails :not_replaceable("Lang")
 }
 
 // The tests below only read the rows, so they don't depend on what the model does with a value.

@@ -396,6 +396,34 @@ fn Model.merge_misc(self, rows: [Replaced], kept: Id) -> (List<Attribute>, List<
   (misc, losses.flat_map(each => each))
 }
 
+fn clashes(rows: [Replaced], name: Str) -> Bool {
+  rows.any(
+    row => rows.any(
+      other => other.id != row.id and row.misc.any(one => {
+        one.name == name
+          and other.misc.any(two => two.name == name and (two != one or name == "Entity"))
+      })
+    )
+  )
+}
+
+fn given_attributes(values: [Text], rows: [Replaced]) -> List<Attribute> fails Refusal {
+  var given = List<Attribute>()
+  for value in values {
+    if value.has('|') { fail :bad_value(:misc) }
+    name = value.cut('=').0
+    if name is "CopyOf" | "CxnElt"
+        or not clashes(rows, name)
+        or given.any(each => each.name == name) {
+      fail :not_replaceable(name)
+    }
+
+    given.push(Attribute { name, rest: value[name.size..] })
+  }
+
+  given
+}
+
 fn Model.leads_to(self, keys: [Int], word: Entry) -> Bool {
   var above = word.link().to
   while above != 0 and not keys.has(above) { above = @entries[@place(above)].link().to }
@@ -412,6 +440,9 @@ fn Model.join(edit self, request: Join) fails Refusal {
   if not is_whole and span.any(word => word.token != span[0].token) { fail :cuts_multiword }
   if is_whole and @spell(span).has('\t') { fail :bad_value(:form) }
 
+  rows = @replaced_rows(request, is_whole)
+  given = given_attributes(request.agreement?.values else [], rows)
+
   choices = List
     .filled_by(span.size, i => Size(request.first + i))
     .filter(number => not keys.has(words[number - 1].link().to))
@@ -424,11 +455,17 @@ fn Model.join(edit self, request: Join) fails Refusal {
 
   if @leads_to(keys, kept) { fail :makes_cycle }
 
-  (misc, losses) = @merge_misc(@replaced_rows(request, is_whole), :word(Size(number)))
+  (misc, losses) = @merge_misc(rows, :word(Size(number)))
   if request.agreement is none and not losses.is_empty() { fail :would_lose(losses) }
 
   var joined = Entry { ..kept, form: span.map(word => word.form).join(""), misc }
   joined.tags = request.tags else kept.tags
+  for own in given {
+    at = joined.misc.find_where(each => each.name == own.name) else joined.misc.size
+    joined.misc.retain(each => each.name != own.name)
+    joined.misc.insert(at, own)
+  }
+
   if is_whole {
     joined.form = @spell(span)
     joined.token = @new_token(joined.form, @tokens[span[span.size - 1].token_index()].gap)
@@ -521,6 +558,15 @@ pub fn random_split(words: [Text], edit rng: random.Rng) -> Split {
   Split { word, into: if rng.below(3) == 0 { :multiword } else { :tokens }, pieces }
 }
 
+fn random_agreement(edit rng: random.Rng) -> Agreement {
+  names = ["Gloss", "Note", "Entity", "Entity", "SpacesAfter", "SpaceAfter", "CopyOf", "CxnElt"]
+  values = List.filled_by([0, 0, 0, 1, 1, 2][rng.below(6)], _ => {
+    pick(edit rng, names) + pick(edit rng, ["", "=own", "=own", "=a b=c", "=a|b"])
+  })
+
+  Agreement { values }
+}
+
 pub fn random_join(word_count: Int, edit rng: random.Rng) -> Join {
   first = 1 + rng.below(word_count - 1)
   last = first + 1 + rng.below(min(word_count - first, 4))
@@ -529,7 +575,7 @@ pub fn random_join(word_count: Int, edit rng: random.Rng) -> Join {
     last,
     keep: if rng.below(2) == 0 { none } else { first + rng.below(last - first + 1) },
     tags: if rng.below(3) == 0 { random_tags(edit rng) } else { none },
-    agreement: if rng.below(3) == 0 { none } else { Agreement {} },
+    agreement: if rng.below(3) == 0 { none } else { random_agreement(edit rng) },
   }
 }
 

@@ -101,8 +101,11 @@ enum class Into : uint8_t {
   multiword = conllu_SplitKind_multiword,
 };
 
-// The caller agrees to lose the values that a joined word has no room for.
-struct Agreement {};
+// The caller agrees to lose the values that a joined word has no room for. `values` are the caller's own
+// attributes for names that clash, such as "Entity=(e1)", with at most one for each name.
+struct Agreement {
+  std::vector<std::string> values = {};
+};
 
 namespace detail {
 
@@ -255,8 +258,13 @@ class Document {
   // row's FEATS, with an `agreement`. Throws Refused.
   void join(int64_t sentence, int64_t first, int64_t last, std::optional<int64_t> keep = {},
             const std::optional<Tags> &tags = {}, const std::optional<Agreement> &agreement = {}) {
+    std::vector<conllu_Text> values;
+    if (agreement) {
+      for (const std::string &value : agreement->values) values.push_back(detail::lend(value));
+    }
+
     conllu_Join request{first, last, {keep.has_value(), keep.value_or(0)}, detail::lend(tags),
-                        {agreement.has_value(), {}}};
+                        {agreement.has_value(), {{values.data(), values.size(), 0}}}};
     conllu_PlanOrRefusal plan;
     detail::expect_returned(conllu_try_Document_plan_join(nullptr, handle(), sentence, &request, &plan));
     apply(plan);

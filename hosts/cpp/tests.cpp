@@ -189,6 +189,17 @@ void asks_before_a_loss() {
   EXPECT(document.write() == "1\tNewYork\t_\t_\t_\t_\t0\troot\t_\tEntity=e1)\n\n");
 }
 
+void takes_the_callers_values() {
+  conllu::Document document(new_york);
+  auto join = [&](const std::string &value) { document.join(0, 1, 2, {}, {}, conllu::Agreement{{value}}); };
+  auto refused = thrown<conllu::Refused>([&] { join("Gloss=x"); });
+  EXPECT(refused && refused->kind == conllu_Refusal_not_replaceable && refused->losses.empty());
+  EXPECT(thrown<std::invalid_argument>([&] { join("Entity=\xff"); }) && document.write() == new_york);
+
+  join("Entity=(e1-place)");
+  EXPECT(document.rows(0)[0].misc == "Entity=(e1-place)");
+}
+
 // Memory runs out at each of the call's blocks in turn, and the same document is tried again. Each
 // time, the call has to give back all that it took, apart from at most `most_lost` bytes.
 template <class Call>
@@ -287,6 +298,7 @@ int main() {
   reports_refused_edits();
   accepts_each_choice();
   asks_before_a_loss();
+  takes_the_callers_values();
   survives_a_lack_of_memory();
   saves_after_a_file_was_too_large();
   survives_a_panic();
