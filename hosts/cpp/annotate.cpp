@@ -1,4 +1,5 @@
 // A small caller. It reads a file from standard input, and does one thing with it.
+#include <algorithm>
 #include <charconv>
 #include <cstdio>
 #include <iostream>
@@ -10,11 +11,15 @@ namespace {
 const char usage[] = R"(usage: annotate COMMAND < FILE
   check                                         list the bad sentences
   text                                          print each sentence's text
-  join SENTENCE FIRST LAST [KEEP]               print the file with some words joined
+  join SENTENCE FIRST LAST [KEEP] [agree VALUE...]
+                                                print the file with some words joined
   split SENTENCE WORD tokens|multiword PIECE... print the file with a word split
 
 Sentences are counted from 0, and words go by their IDs. The piece that keeps the word's link is
 just a FORM, and each other one is "FORM HEAD RELATION".
+
+A join that would lose annotation is refused, and lists it, unless you agree. Each VALUE, of which
+there may be none, is your own NAME=TEXT for a name that clashes.
 )";
 
 struct BadUsage {};
@@ -63,10 +68,14 @@ void print_text() {
 
 void join(const std::vector<std::string> &args) {
   int64_t sentence = number(args[1]), first = number(args[2]), last = number(args[3]);
-  auto keep = args.size() == 5 ? std::optional(number(args[4])) : std::nullopt;
+  auto agree = std::find(args.begin() + 4, args.end(), "agree");
+  if (agree - args.begin() > 5) throw BadUsage{};
+  auto keep = agree - args.begin() == 5 ? std::optional(number(args[4])) : std::nullopt;
+  std::optional<conllu::Agreement> agreement;
+  if (agree != args.end()) agreement = conllu::Agreement{std::vector(agree + 1, args.end())};
 
   conllu::Document document(read_input());
-  document.join(sentence, first, last, keep);
+  document.join(sentence, first, last, keep, {}, agreement);
   std::cout << document.write();
 }
 
@@ -87,7 +96,7 @@ int run(const std::vector<std::string> &args) {
   if (command == "check" && args.size() == 1) return check();
 
   if (command == "text" && args.size() == 1) print_text();
-  else if (command == "join" && (args.size() == 4 || args.size() == 5)) join(args);
+  else if (command == "join" && args.size() >= 4) join(args);
   else if (command == "split" && args.size() >= 4) split(args);
   else throw BadUsage{};
   return 0;

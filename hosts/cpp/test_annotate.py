@@ -48,6 +48,20 @@ class Annotate(unittest.TestCase):
         self.assertEqual(run(SAMPLE, "join", 1, 4, 5, 4)[0], 0)
         self.assertEqual(run(SAMPLE, "join", 1, 4, "five")[0], 2)
 
+    def test_a_loss_is_listed_and_can_be_agreed(self):
+        file = (row("1-2", "ab", misc="A=1") + row(1, "a", 2, misc="Entity=(e1-place")
+                + row(2, "b", 0, misc="A=2|Entity=e1)") + "\n")
+        self.assertEqual(run(file, "join", 0, 1, 2), (1, "", (
+            "annotate: the join would lose these values:\n"
+            "  row 1-2, MISC: A=1\n  row 1, MISC: Entity=(e1-place\n")))
+        self.expect_output(row(1, "ab", 0, misc="A=2|Entity=e1)") + "\n", file, "join", 0, 1, 2, "agree")
+        self.expect_output(row(1, "ab", 0, misc="A=3|Entity=(e1-place)") + "\n",
+                           file, "join", 0, 1, 2, 2, "agree", "Entity=(e1-place)", "A=3")
+        self.assertEqual(run(file, "join", 0, 1, 2, "agree", "Entity=a|b"), (
+            1, "", "annotate: that value can't be written in MISC\n"))
+        for args in [["A=3"], [2, "A=3"], [2, 2, "agree"]]:
+            self.assertEqual(run(file, "join", 0, 1, 2, *args)[0], 2)
+
     def test_a_corpus_of_a_million_words(self):
         copies = 85_000
         _, edited, _ = run(SAMPLE, "join", 1, 3, 4)
@@ -72,6 +86,28 @@ class Annotate(unittest.TestCase):
         file = "".join(row(i + 1, "w", head) for i, head in enumerate(heads))
         self.assertEqual(run(file, "join", 0, 1, size), (
             1, "", "annotate: the words depend on different outside words, so choose the link of word 1\n"))
+
+    def test_one_long_cycle_of_enhanced_links_that_a_join_would_cut_off(self):
+        # Word 2's DEPS lead along a chain to word 3, which is the only way to the root.
+        size = 200_000
+        file = row(1, "w", 0, "0:dep") + row(2, "w", 1, f"{size}:dep") + row(3, "w", 1, "1:dep") + "".join(
+            row(i, "w", 1, f"{i - 1}:dep") for i in range(4, size + 1))
+        after = row(1, "w", 0, "0:dep") + row(2, "w w", 1, f"1:dep|{size - 1}:dep") + "".join(
+            row(i, "w", 1, f"{i - 1}:dep") for i in range(3, size))
+        self.expect_output(after + "\n", file, "join", 0, 2, 3)
+
+    def test_many_words_whose_values_clash(self):
+        size, given = 200_000, 30_000
+        words = range(1, size + 1)
+        file = "".join(row(i, "w", i - 1, misc=f"CxnElt={i}:A,{i}:B{i}|N{i % given}={i}") for i in words)
+        lost = "".join(f"  row {i}, MISC: N{i % given}={i}\n" for i in words[given:])
+        self.assertTrue(run(file, "join", 0, 1, size) == (
+            1, "", "annotate: the join would lose these values:\n" + lost))
+
+        values = [f"N{i % given}=own" for i in words[:given]]
+        misc = "|".join(["CxnElt=1:A," + ",".join(f"1:B{i}" for i in words)] + values)
+        self.expect_output(row(1, " ".join("w" for _ in words), 0, misc=misc) + "\n",
+                           file, "join", 0, 1, size, "agree", *values)
 
     def test_one_long_multiword_token(self):
         size = 200_000
