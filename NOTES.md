@@ -1,20 +1,12 @@
 # Notes
 
 ## Open questions about the spec
-- **What if the link that the caller chooses for a join would make a cycle?** That happens when it
-  leads to a word that itself depends on one of the joined words. The spec lets the caller choose,
-  and also forbids cycles. The join is refused, since the alternative is to move a link that the
-  annotator didn't ask about. Such a link isn't among the choices that a refusal lists, so the list
-  may have just one. The caller still has to choose it.
-- **Does the root depend on an "outside word"?** Its link to 0 is counted as one. So joining the root
-  with a word that depends on some other outside word needs a choice.
-- **Which relation survives when several joined words depend on the same outside word?** The spec
-  doesn't refuse that join, so the leftmost one's does, unless the caller chooses another.
-- **Is `SpacesAfter` part of the sentence's text?** It isn't read, so without a text comment a gap is
-  one space or none. Joining across `SpacesAfter=\s\s` then gives a form with one space. The alternative
-  is to decode it, and check it against the text comment.
-- **May a split's piece depend on another new piece?** It can only depend on the main piece or on a word
-  that was already there, which rules out a cycle. A chain of three pieces takes two splits.
+- **Is a value listed once for each row that loses it?** "Equal values count once" is read as saying
+  what clashes. So if two rows both lose `Gloss=p` to the kept word's `Gloss=q`, the list has both.
+- **Do two references in `CopyOf` clash if the join would make them the same?** They do, since values
+  are compared as they're written before the join. That only happens if both name joined words.
+- **Does a new piece have to be reached by the enhanced links?** Only the main piece counts as the row
+  that was there before. Another gets its basic link as its DEPS, so it's reached only if its head is.
 
 ## Rules that must always hold
 1. Every sentence that's accepted has exactly one root and no cycle in its basic links, and it still
@@ -39,7 +31,8 @@
   only have to point to rows that exist. They needn't reach every row from the root.
 - **Spacing.** A text comment is optional. If there is one, any whitespace in it can stand for a gap,
   and the sentence's text has that exact whitespace. `SpaceAfter` can only be `No`, and only on a
-  token's own row.
+  token's own row. `SpacesAfter` isn't part of the text, so without a text comment a gap is one space
+  or none.
 - **A range row** can only have FORM, FEATS and MISC, and no reference in its MISC.
 - **References** are HEAD, DEPS, the IDs of ranges and empty nodes, and `CopyOf` and `CxnElt` in MISC.
   If an item of those two starts with a digit, the whole value has to be a list of references, or the
@@ -48,15 +41,22 @@
   the gaps around it: `NewPar`, `SpacesBefore`, `SpaceAfter` and `SpacesAfter`. Those go to the range
   row if the split makes one, and otherwise to the first or the last piece. If the word has DEPS, each
   other piece gets its basic link as its DEPS. Empty nodes that followed the word follow its last piece.
+- A split's piece can only depend on the main piece or on a word that was already there. A chain of
+  three pieces takes two splits.
 - A split at whitespace other than one space adds a text comment to a sentence that has none.
 - **A join** takes whole tokens, whose gaps become part of the form, or words inside one multiword
   token, whose forms are run together. It's refused if it would cut a multiword token, or put a tab
-  in a form. The caller can only choose a link that leads out of the joined words.
+  in a form.
+- **The link that a join keeps** has to lead out of the joined words, and the root's 0 counts as an
+  outside word. If several words depend on the same outside word, the leftmost one's relation
+  survives, unless the caller chooses another.
+- A chosen link that would make a cycle is refused, and isn't among the choices that a refusal lists.
+  So the list may have just one, and the caller still has to choose it.
 - The joined word has all its words' enhanced links to outside rows, except those that repeat a
   discarded basic link by leading to the same word, whatever their labels. All of those stay too if the
   kept word has none, or if a row would otherwise be cut off from the root. DEPS that a join affects
   are sorted, without repeats. Empty nodes among the words follow the joined word.
-- The joined word has the MISC attributes of all the rows that it replaces. Where two have the same
+- **The joined word's MISC** has the attributes of all the rows that it replaces. Where two have the same
   name, the kept word's wins, and then the leftmost. The other rows' values are lost, unless an equal
   one survives. An `Entity` is lost even then, since each is a bracket. So are a `NewPar`,
   `SpacesBefore` or `SpacesAfter` between the words, and a replaced range row's FEATS. An inner
