@@ -1,12 +1,15 @@
 // The enhanced links of one sentence, as a graph. Its rows are numbered: 0 is the root's head, a
 // word has its ID, and the empty nodes come after the last word.
 
+part enhanced_rules
+
 import ./links { Link, Node }
 import ./sentence { Sentence, dangling_reference }
 import ./tree { Contraction }
 
 fn row_of(sentence: Sentence, node: Node) -> Size {
-  claim result <= sentence.words.size + sentence.empty_nodes.size
+  claim result <= last_row(sentence)
+  claim every row in 0..=last_row(sentence) { names(sentence, node, row) == (row == result) }
 
   if node.empty == 0 {
     if node.word > sentence.words.size { dangling_reference() }
@@ -18,6 +21,18 @@ fn row_of(sentence: Sentence, node: Node) -> Size {
   sentence.words.size + 1 + at
 }
 
+fn heads_in(sentence: Sentence, links: [Link]) -> List<Size> {
+  claim every head in result {
+    head <= last_row(sentence) and points_to(sentence, links, head)
+  }
+
+  claim every head in 0..=last_row(sentence) {
+    if points_to(sentence, links, head) { result.has(head) }
+  }
+
+  links.map(link => row_of(sentence, link.target))
+}
+
 fn links_of(sentence: Sentence, row: Size) -> [Link] {
   require 1 <= row <= sentence.words.size + sentence.empty_nodes.size
 
@@ -27,16 +42,45 @@ fn links_of(sentence: Sentence, row: Size) -> [Link] {
 
 // Whether following DEPS from any of `links` leads to 0, without passing through the joined words.
 pub fn lead_to_root(sentence: Sentence, change: Contraction, links: [Link]) -> Bool {
+  claim result == have_way_out(sentence, change.first, change.last, links)
+
+  spec first = change.first
+  spec last = change.last
   var is_done = List.filled(1 + sentence.words.size + sentence.empty_nodes.size, false)
-  var waiting = links.map(link => row_of(sentence, link.target))
+  var waiting = heads_in(sentence, links)
   while waiting.pop() is some(row) {
     invariant every each in waiting { each < is_done.size }
+    invariant is_closed(sentence, first, last, is_done, waiting)
+    invariant every head in 0..is_done.size {
+      if points_to(sentence, links, head) { is_covered(first, last, is_done, waiting, head) }
+    }
+
+    invariant have_way_out(sentence, first, last, links)
+      or every each in waiting { not is_reached_around(sentence, first, last, each) }
     decreases (is_done.count(done => not done), waiting.size)
 
+    proof within_is_reached(sentence, first, last, 0, 0)
     if row == 0 { return true }
     if is_done[row] or change.has(row) { continue }
     is_done[row] = true
-    waiting += links_of(sentence, row).map(link => row_of(sentence, link.target))
+    heads = heads_in(sentence, links_of(sentence, row))
+    prove every head in heads {
+      if is_reached_around(sentence, first, last, head) {
+        is_reached_around(sentence, first, last, row)
+      }
+    } by {
+      one_more_link(sentence, first, last, row, head)
+    }
+
+    waiting += heads
+  }
+
+  prove every head in 0..is_done.size {
+    if points_to(sentence, links, head) { not is_reached_around(sentence, first, last, head) }
+  } by {
+    prove every steps: Steps { not is_within(sentence, first, last, head, steps.count) } by {
+      closed_is_cut_off(sentence, first, last, is_done, head, steps.count)
+    }
   }
 
   false

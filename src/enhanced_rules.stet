@@ -1,0 +1,132 @@
+// What it means for the enhanced links to reach a row, in the terms that the claims use. None of
+// this runs.
+
+part of enhanced
+
+pub spec fn last_row(sentence: Sentence) -> Int { sentence.words.size + sentence.empty_nodes.size }
+
+// Whether `node` is the ID of `row`.
+pub spec fn names(sentence: Sentence, node: Node, row: Int) -> Bool {
+  if row <= sentence.words.size { return node.empty == 0 and node.word == row }
+  row <= last_row(sentence) and sentence.empty_nodes[row - sentence.words.size - 1].id == node
+}
+
+// Whether one of `links` leads to `head`.
+pub spec fn points_to(sentence: Sentence, links: [Link], head: Int) -> Bool {
+  any link in links { names(sentence, link.target, head) }
+}
+
+// This repeats `links_of` on purpose, to check it.
+pub spec fn deps_of(sentence: Sentence, row: Int) -> [Link] {
+  if not 1 <= row <= last_row(sentence) { return [] }
+  if row <= sentence.words.size { return sentence.annotations[row - 1].deps }
+  sentence.empty_nodes[row - sentence.words.size - 1].annotation.deps
+}
+
+pub spec fn depends_on(sentence: Sentence, row: Int, head: Int) -> Bool {
+  opaque
+
+  points_to(sentence, deps_of(sentence, row), head)
+}
+
+// Whether at most `steps` links lead from `row` to 0, without touching the words from `first` to
+// `last`.
+pub spec fn is_within(sentence: Sentence, first: Int, last: Int, row: Int, steps: Int) -> Bool {
+  decreases steps
+
+  if row == 0 { return true }
+  if steps <= 0 or first <= row <= last { return false }
+  any head in 0..=last_row(sentence) {
+    depends_on(sentence, row, head) and is_within(sentence, first, last, head, steps - 1)
+  }
+}
+
+pub spec data Steps { count: Int }
+
+pub spec fn is_reached_around(sentence: Sentence, first: Int, last: Int, row: Int) -> Bool {
+  opaque
+
+  any steps: Steps { is_within(sentence, first, last, row, steps.count) }
+}
+
+// No word is left out here.
+pub spec fn is_reached(sentence: Sentence, row: Int) -> Bool {
+  is_reached_around(sentence, 1, 0, row)
+}
+
+// Whether one of `links` leads to a row that's reached without the words from `first` to `last`.
+pub spec fn have_way_out(sentence: Sentence, first: Int, last: Int, links: [Link]) -> Bool {
+  any head in 0..=last_row(sentence) {
+    points_to(sentence, links, head) and is_reached_around(sentence, first, last, head)
+  }
+}
+
+pub proof fn within_is_reached(sentence: Sentence, first: Int, last: Int, row: Int, count: Int) {
+  require is_within(sentence, first, last, row, count)
+  claim is_reached_around(sentence, first, last, row)
+
+  spec steps = Steps { count }
+  prove is_within(sentence, first, last, row, steps.count)
+}
+
+pub proof fn one_more_link(sentence: Sentence, first: Int, last: Int, row: Int, head: Int) {
+  require not first <= row <= last, 0 <= head <= last_row(sentence)
+  require depends_on(sentence, row, head), is_reached_around(sentence, first, last, head)
+  claim is_reached_around(sentence, first, last, row)
+
+  prove every steps: Steps {
+    if is_within(sentence, first, last, head, steps.count) {
+      is_reached_around(sentence, first, last, row)
+    }
+  } by {
+    prove is_within(sentence, first, last, head, max(steps.count, 0))
+    within_is_reached(sentence, first, last, row, max(steps.count, 0) + 1)
+  }
+}
+
+// Whether a search is done with `head`, leaves it out or has it waiting.
+spec fn is_covered(first: Int, last: Int, is_done: [Bool], waiting: [Size], head: Int) -> Bool {
+  0 <= head < is_done.size and is_done[head]
+    or first <= head <= last
+    or any each in waiting { each == head }
+}
+
+// The search hasn't come to 0, and covers each row that a done one depends on.
+spec fn is_closed(
+  sentence: Sentence,
+  first: Int,
+  last: Int,
+  is_done: [Bool],
+  waiting: [Size],
+) -> Bool {
+  is_done.size == last_row(sentence) + 1 and not is_done[0] and every row in 0..is_done.size {
+    every head in 0..is_done.size {
+      if is_done[row] and depends_on(sentence, row, head) {
+        is_covered(first, last, is_done, waiting, head)
+      }
+    }
+  }
+}
+
+proof fn closed_is_cut_off(
+  sentence: Sentence,
+  first: Int,
+  last: Int,
+  is_done: [Bool],
+  row: Int,
+  steps: Int,
+) {
+  require first >= 1,
+    is_closed(sentence, first, last, is_done, []),
+    is_covered(first, last, is_done, [], row)
+  claim not is_within(sentence, first, last, row, steps)
+  decreases steps
+
+  if steps > 0 and not first <= row <= last {
+    prove every head in 0..=last_row(sentence) {
+      if depends_on(sentence, row, head) { not is_within(sentence, first, last, head, steps - 1) }
+    } by {
+      closed_is_cut_off(sentence, first, last, is_done, head, steps - 1)
+    }
+  }
+}
