@@ -12,7 +12,7 @@ import ./src/reader { Block }
 import ./src/refusal { Refusal }
 import ./src/row { Row }
 import ./src/sentence { Sentence, dangling_reference }
-import ./src/split { Split, is_good_split, split_keeps_graph, split_keeps_links }
+import ./src/split { Split, is_good_split, split_keeps_graph, split_keeps_links, split_keeps_reach }
 import ./src/surface { spelling }
 import ./src/writer
 
@@ -161,6 +161,11 @@ export fn Document.split(edit self, sentence: Int, request: Split) fails Refusal
 
   claim if succeeds {
     split_keeps_graph((old @sentences)[sentence], request, @sentences[sentence])
+  }
+
+  // **Still reached.**
+  claim if succeeds {
+    split_keeps_reach((old @sentences)[sentence], request, @sentences[sentence])
   }
 
   // A split may add a text comment, but changes none.

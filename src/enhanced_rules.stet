@@ -130,3 +130,66 @@ proof fn closed_is_cut_off(
     }
   }
 }
+
+// Each link of the rows outside the words from `first` to `last` is still there after an edit,
+// which takes each row to `moved(row)`.
+pub spec fn carries_links(
+  before: Sentence,
+  after: Sentence,
+  first: Int,
+  last: Int,
+  moved: fn(Int) -> Int,
+) -> Bool {
+  moved(0) == 0 and every head in 0..=last_row(before) {
+    0 <= moved(head) <= last_row(after) and every row in 1..=last_row(before) {
+      if not first <= row <= last and depends_on(before, row, head) {
+        depends_on(after, moved(row), moved(head))
+      }
+    }
+  }
+}
+
+pub proof fn path_is_carried(
+  before: Sentence,
+  after: Sentence,
+  first: Int,
+  last: Int,
+  moved: fn(Int) -> Int,
+  row: Int,
+) {
+  require carries_links(before, after, first, last, moved), 0 <= row <= last_row(before)
+  claim if is_reached_around(before, first, last, row) { is_reached(after, moved(row)) }
+
+  prove every steps: Steps {
+    if is_within(before, first, last, row, steps.count) { is_reached(after, moved(row)) }
+  } by {
+    steps_are_carried(before, after, first, last, moved, row, steps.count)
+  }
+}
+
+proof fn steps_are_carried(
+  before: Sentence,
+  after: Sentence,
+  first: Int,
+  last: Int,
+  moved: fn(Int) -> Int,
+  row: Int,
+  steps: Int,
+) {
+  require carries_links(before, after, first, last, moved), 0 <= row <= last_row(before)
+  require is_within(before, first, last, row, steps)
+  claim is_reached(after, moved(row))
+  decreases steps
+
+  within_is_reached(after, 1, 0, 0, 0)
+  if row != 0 {
+    prove every head in 0..=last_row(before) {
+      if depends_on(before, row, head) and is_within(before, first, last, head, steps - 1) {
+        is_reached(after, moved(row))
+      }
+    } by {
+      steps_are_carried(before, after, first, last, moved, head, steps - 1)
+      one_more_link(after, 1, 0, moved(row), moved(head))
+    }
+  }
+}

@@ -2,6 +2,9 @@
 
 part split_rules
 
+import ./enhanced {
+  carries_links, depends_on, deps_of, is_reached, last_row, names, path_is_carried,
+}
 import ./links { Link, Node }
 import ./misc
 import ./refusal { Refusal, check_tags, check_value }
@@ -28,6 +31,7 @@ pub fn split(sentence: Sentence, request: Split) -> Sentence fails Refusal {
   claim succeeds == is_good_split(sentence, request)
   claim if succeeds { split_keeps_links(sentence, request, result) }
   claim if succeeds { split_keeps_graph(sentence, request, result) }
+  claim if succeeds { split_keeps_reach(sentence, request, result) }
   claim if succeeds { spelling(result.words) == spelling(sentence.words) }
 
   change = check_request(request, sentence.words.size)
@@ -53,6 +57,7 @@ pub fn split(sentence: Sentence, request: Split) -> Sentence fails Refusal {
 
   var edited = Sentence(sentence.comments, words, tree, annotations, empty_nodes)
   edited.record_unusual_gaps()
+  proof split_cuts_nothing_off(sentence, request, edited)
   edited
 }
 

@@ -76,6 +76,34 @@ pub spec fn split_keeps_graph(before: Sentence, request: Split, after: Sentence)
     }
 }
 
+// Each row that the enhanced links reached from the root is still reached.
+pub spec fn split_keeps_reach(before: Sentence, request: Split, after: Sentence) -> Bool {
+  opaque
+
+  every row in 0..=last_row(before) {
+    if is_reached(before, row) { is_reached(after, moved(request, row)) }
+  }
+}
+
+proof fn split_cuts_nothing_off(before: Sentence, request: Split, after: Sentence) {
+  require split_keeps_links(before, request, after), split_keeps_graph(before, request, after)
+  claim split_keeps_reach(before, request, after)
+
+  prove every head in 0..=last_row(before) {
+    every row in 1..=last_row(before) {
+      if depends_on(before, row, head) {
+        depends_on(after, moved(request, row), moved(request, head))
+      }
+    }
+  }
+
+  prove every row in 0..=last_row(before) {
+    if is_reached(before, row) { is_reached(after, moved(request, row)) }
+  } by {
+    path_is_carried(before, after, 1, 0, each => moved(request, each), row)
+  }
+}
+
 // Tokens have to spell the word, and the words of a multiword token needn't.
 pub spec fn is_good_split(sentence: Sentence, request: Split) -> Bool {
   1 <= request.word <= sentence.words.size
