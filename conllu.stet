@@ -5,7 +5,7 @@ must only panic explicitly
 
 import ./src/join {
   Join, are_the_choices, has_different_heads, is_good_join, join_gathers_links, join_keeps_graph,
-  join_keeps_links,
+  join_keeps_links, join_keeps_reach,
 }
 import ./src/problem { ReadError }
 import ./src/reader { Block }
@@ -202,6 +202,11 @@ export fn Document.join(edit self, sentence: Int, request: Join) fails Refusal {
 
   claim if succeeds {
     join_gathers_links((old @sentences)[sentence], request, @sentences[sentence])
+  }
+
+  // **Still reached.**
+  claim if succeeds {
+    join_keeps_reach((old @sentences)[sentence], request, @sentences[sentence])
   }
 
   claim if succeeds {

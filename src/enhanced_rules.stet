@@ -193,3 +193,86 @@ proof fn steps_are_carried(
     }
   }
 }
+
+// Whether a link of one of the words from `first` to `last` is a way out of them.
+pub spec fn has_exit(sentence: Sentence, first: Int, last: Int) -> Bool {
+  any word in first..=last { have_way_out(sentence, first, last, deps_of(sentence, word)) }
+}
+
+// A path to 0 either misses the joined words, or leaves them for the last time somewhere.
+proof fn path_misses_or_exits(sentence: Sentence, first: Int, last: Int, row: Int, steps: Int) {
+  require is_within(sentence, 1, 0, row, steps)
+  claim is_reached_around(sentence, first, last, row) or has_exit(sentence, first, last)
+  decreases steps
+
+  within_is_reached(sentence, first, last, 0, 0)
+  if row != 0 {
+    prove every head in 0..=last_row(sentence) {
+      if depends_on(sentence, row, head) and is_within(sentence, 1, 0, head, steps - 1) {
+        is_reached_around(sentence, first, last, row) or has_exit(sentence, first, last)
+      }
+    } by {
+      path_misses_or_exits(sentence, first, last, head, steps - 1)
+      if not first <= row <= last and is_reached_around(sentence, first, last, head) {
+        one_more_link(sentence, first, last, row, head)
+      }
+    }
+  }
+}
+
+// So if the joined words are reached after the edit whenever they had an exit, nothing is cut off.
+pub proof fn nothing_is_cut_off(
+  before: Sentence,
+  after: Sentence,
+  first: Int,
+  last: Int,
+  moved: fn(Int) -> Int,
+  row: Int,
+) {
+  require carries_links(before, after, first, last, moved), 0 <= row <= last_row(before)
+  require every word in first..=last {
+    if has_exit(before, first, last) { is_reached(after, moved(word)) }
+  }
+
+  claim if is_reached(before, row) { is_reached(after, moved(row)) }
+
+  prove every steps: Steps {
+    if is_within(before, 1, 0, row, steps.count) { is_reached(after, moved(row)) }
+  } by {
+    steps_are_not_cut_off(before, after, first, last, moved, row, steps.count)
+  }
+}
+
+proof fn steps_are_not_cut_off(
+  before: Sentence,
+  after: Sentence,
+  first: Int,
+  last: Int,
+  moved: fn(Int) -> Int,
+  row: Int,
+  steps: Int,
+) {
+  require carries_links(before, after, first, last, moved), 0 <= row <= last_row(before)
+  require every word in first..=last {
+    if has_exit(before, first, last) { is_reached(after, moved(word)) }
+  }
+
+  require is_within(before, 1, 0, row, steps)
+  claim is_reached(after, moved(row))
+  decreases steps
+
+  within_is_reached(after, 1, 0, 0, 0)
+  if row != 0 and first <= row <= last {
+    path_misses_or_exits(before, first, last, row, steps)
+    prove not is_reached_around(before, first, last, row)
+  } else if row != 0 {
+    prove every head in 0..=last_row(before) {
+      if depends_on(before, row, head) and is_within(before, 1, 0, head, steps - 1) {
+        is_reached(after, moved(row))
+      }
+    } by {
+      steps_are_not_cut_off(before, after, first, last, moved, head, steps - 1)
+      one_more_link(after, 1, 0, moved(row), moved(head))
+    }
+  }
+}

@@ -2,7 +2,10 @@
 
 part join_rules
 
-import ./enhanced { lead_to_root }
+import ./enhanced {
+  carries_links, depends_on, deps_of, has_exit, have_way_out, is_reached, is_reached_around,
+  last_row, lead_to_root, names, nothing_is_cut_off, one_more_link, path_is_carried, points_to,
+}
 import ./links { Link, Node }
 import ./merge { check_given, merge, with_given }
 import ./misc
@@ -40,6 +43,7 @@ pub fn join(sentence: Sentence, request: Join) -> Sentence fails Refusal {
   claim if succeeds { join_keeps_links(sentence, request, result) }
   claim if succeeds { join_keeps_graph(sentence, request, result) }
   claim if succeeds { join_gathers_links(sentence, request, result) }
+  claim if succeeds { join_keeps_reach(sentence, request, result) }
   claim if succeeds { spelling(result.words) == spelling(sentence.words) }
 
   change = check_request(request, sentence.words.size)
@@ -78,7 +82,9 @@ pub fn join(sentence: Sentence, request: Join) -> Sentence fails Refusal {
     gathered,
     annotations[start],
   )
-  Sentence(sentence.comments, words, tree, annotations, empty_nodes)
+  edited = Sentence(sentence.comments, words, tree, annotations, empty_nodes)
+  proof join_cuts_nothing_off(sentence, request, gathered, edited)
+  edited
 }
 
 fn check_request(request: Join, word_count: Size) -> Contraction fails Refusal {
@@ -185,6 +191,9 @@ fn join_tokens(words: [Word]) -> Word fails Refusal {
 fn join_deps(sentence: Sentence, change: Contraction, kept: Size) -> List<Link> {
   require change.has(kept), change.last <= sentence.words.size
   claim are_gathered(sentence, change.first, change.last, kept, result)
+  claim if has_exit(sentence, change.first, change.last) {
+    have_way_out(sentence, change.first, change.last, result)
+  }
 
   var links = outside_links(sentence.annotations[kept - 1], change), repeats = List<Link>()
   has_own_link = not links.is_empty()
@@ -195,6 +204,11 @@ fn join_deps(sentence: Sentence, change: Contraction, kept: Size) -> List<Link> 
     invariant every done in change.first..change.last + 1 {
       if done < word or done == kept {
         has_links_of(sentence, change.first, change.last, kept, done, links)
+          and every link in sentence.annotations[done - 1].deps {
+            links.has(link)
+              or repeats.has(link)
+              or link.target.empty == 0 and change.has(link.target.word)
+          }
       }
     }
 
@@ -204,6 +218,15 @@ fn join_deps(sentence: Sentence, change: Contraction, kept: Size) -> List<Link> 
     others = outside_links(sentence.annotations[word - 1], change)
     links += others.filter(link => link.target != discarded or not has_own_link)
     repeats += others.filter(link => link.target == discarded and has_own_link)
+  }
+
+  prove every word in change.first..=change.last {
+    not is_reached_around(sentence, change.first, change.last, word)
+  }
+
+  prove if has_exit(sentence, change.first, change.last) {
+    have_way_out(sentence, change.first, change.last, links)
+      or have_way_out(sentence, change.first, change.last, repeats)
   }
 
   // A row can only be cut off if the joined word is, since no other row loses a link.

@@ -152,6 +152,66 @@ spec fn gathers_links(
     }
 }
 
+// Each row that the enhanced links reached from the root is still reached. So is the joined word,
+// if any of its words was.
+pub spec fn join_keeps_reach(before: Sentence, request: Join, after: Sentence) -> Bool {
+  opaque
+
+  every row in 0..=last_row(before) {
+    if is_reached(before, row) { is_reached(after, moved(request, row)) }
+  }
+}
+
+// `gathered` is the joined word, before it was renumbered.
+proof fn join_cuts_nothing_off(
+  before: Sentence,
+  request: Join,
+  gathered: Annotation,
+  after: Sentence,
+) {
+  require join_keeps_links(before, request, after), join_keeps_graph(before, request, after)
+  require has_same_links(
+    request,
+    before.empty_nodes,
+    after.empty_nodes,
+    gathered,
+    after.annotations[request.first - 1],
+  )
+  require if has_exit(before, request.first, request.last) {
+    have_way_out(before, request.first, request.last, gathered.deps)
+  }
+
+  claim join_keeps_reach(before, request, after)
+
+  spec first = request.first
+  spec last = request.last
+  prove every head in 0..=last_row(before) {
+    every row in 1..=last_row(before) {
+      if not first <= row <= last and depends_on(before, row, head) {
+        depends_on(after, moved(request, row), moved(request, head))
+      }
+    }
+  }
+
+  prove carries_links(before, after, first, last, each => moved(request, each))
+
+  prove every head in 0..=last_row(before) {
+    if points_to(before, gathered.deps, head) and is_reached_around(before, first, last, head) {
+      is_reached(after, first)
+    }
+  } by {
+    path_is_carried(before, after, first, last, each => moved(request, each), head)
+    prove depends_on(after, first, moved(request, head))
+    one_more_link(after, 1, 0, first, moved(request, head))
+  }
+
+  prove every row in 0..=last_row(before) {
+    if is_reached(before, row) { is_reached(after, moved(request, row)) }
+  } by {
+    nothing_is_cut_off(before, after, first, last, each => moved(request, each), row)
+  }
+}
+
 // Whether the words can be written as one, whichever link it has. They have to be whole tokens that
 // make a valid form, or be inside one multiword token.
 spec fn can_be_joined(words: [Word], first: Int, last: Int, tags: Tags?) -> Bool {
