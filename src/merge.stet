@@ -1,17 +1,11 @@
 // What becomes of the MISC and FEATS of the rows that a join replaces.
 
 import ./misc { name_of }
-import ./refusal { Loss, Refusal, check_value }
-import ./row { Id, Span, blank }
+import ./refusal { Refusal, check_value }
+import ./row { Id, Span, Value, blank }
 import ./sentence { Sentence }
 import ./surface { token_end }
 import ./tree { Contraction }
-
-// The joined word only has room for a `candidate`. The others are a range row's feature, and an
-// attribute about a gap between the joined words.
-type Kind = candidate | feature | inner_gap
-
-data Value { row: Id, kind: Kind, text: Text }
 
 // Returns the values of the words, and of the range rows that go with them, in the file's order.
 fn replaced_values(sentence: Sentence, change: Contraction) -> List<Value> {
@@ -19,38 +13,40 @@ fn replaced_values(sentence: Sentence, change: Contraction) -> List<Value> {
 
   var values = List<Value>()
   for word in change.first..change.last + 1 {
-    before = word == change.first
     if sentence.words[word - 1].role is :opens(token) {
       span = Span { first: word, last: token_end(sentence.words, word - 1) + 1 }
       if span.last <= change.last {
-        values += features_of(:multiword(span), token.feats)
-        values += attributes_of(:multiword(span), token.misc, before, span.last == change.last)
+        values += values_of(:multiword(span), token.feats, token.misc)
       }
     }
 
-    own = sentence.annotations[word - 1].misc
-    values += attributes_of(:word(word), own, before, word == change.last)
+    // A word's own tags go without asking.
+    values += values_of(:word(word), blank, sentence.annotations[word - 1].misc)
   }
 
   values
 }
 
-fn features_of(row: Id, feats: Str) -> List<Value> {
-  if feats == blank { return [] }
-  feats.split('|').map(text => Value { row, kind: :feature, text })
+fn values_of(row: Id, feats: Str, attributes: Str) -> List<Value> {
+  features: List<Str> = if feats == blank { [] } else { feats.split('|').list() }
+  features.map(text => Value { row, column: :feats, text })
+    + misc.attributes(attributes).map(text => Value { row, column: :misc, text })
 }
 
-// `before` and `after` say which of the row's sides are the joined word's. An inner `SpaceAfter=No`
-// is left out, since the form shows it.
-fn attributes_of(row: Id, column: Str, before: Bool, after: Bool) -> List<Value> {
-  misc.attributes(column).filter(text => after or name_of(text) != "SpaceAfter").map(text => {
-    kind: Kind = if misc.stays_with(text, before, after) { :candidate } else { :inner_gap }
-    Value { row, kind, text }
-  })
+// The joined word has no room for a range row's FEATS, or for an attribute about an inner gap.
+fn has_room(value: Value, change: Contraction) -> Bool {
+  span = match value.row {
+    :word(word) => Span { first: word, last: word }
+    :multiword(words) => words
+    :empty(_) => return false
+  }
+
+  value.column is :misc
+    and misc.stays_with(value.text, span.first == change.first, span.last == change.last)
 }
 
-// The joined word's attributes, and the values that aren't among them.
-pub data Merged { attributes: List<Text>, losses: List<Loss> }
+// The joined word's attributes, and the values that go.
+pub data Merged { attributes: List<Text>, losses: List<Value> }
 
 // Each name goes to the word `kept` if it has it, and otherwise to the first row that does. If
 // that row has a list in `CxnElt`, the other rows' lists survive too.
@@ -58,7 +54,7 @@ pub fn merge(sentence: Sentence, change: Contraction, kept: Size) -> Merged {
   require change.last <= sentence.words.size
 
   values = replaced_values(sentence, change)
-  candidates = values.filter(value => value.kind is :candidate)
+  candidates = values.filter(value => has_room(value, change))
   ranked = candidates.filter(value => value.row == :word(kept))
     + candidates.filter(value => value.row != :word(kept))
 
@@ -66,36 +62,29 @@ pub fn merge(sentence: Sentence, change: Contraction, kept: Size) -> Merged {
   for value in ranked { _ = owners.get_or_insert(name_of(value.text), value.row) }
 
   has_list = ranked.any(value => is_owned(value, owners) and misc.is_element_list(value.text))
-  attributes = ranked.filter(value => survives(value, owners, has_list)).map(value => value.text)
+  attributes = ranked
+    .filter(value => is_owned(value, owners) or has_list and misc.is_element_list(value.text))
+    .map(value => value.text)
+
   surviving = Set.of(attributes)
-  lost =
-    values.filter(value => not survives(value, owners, has_list) and not repeats(value, surviving))
-  Merged { attributes, losses: lost.map(as_loss) }
+  losses = values.filter(value => {
+    // The form shows an inner `SpaceAfter=No`.
+    if not has_room(value, change) {
+      return value.column is :feats or name_of(value.text) != "SpaceAfter"
+    }
+
+    if is_bracket(value.text) { not is_owned(value, owners) } else { not surviving.has(value.text) }
+  })
+
+  Merged { attributes, losses }
 }
 
 fn is_owned(value: Value, owners: Map<Text, Id>) -> Bool {
   owners.get(name_of(value.text)) == value.row
 }
 
-fn survives(value: Value, owners: Map<Text, Id>, has_list: Bool) -> Bool {
-  value.kind is :candidate
-    and (is_owned(value, owners) or has_list and misc.is_element_list(value.text))
-}
-
-fn repeats(value: Value, surviving: Set<Text>) -> Bool {
-  value.kind is :candidate and not is_bracket(value.text) and surviving.has(value.text)
-}
-
 // One bracket can't stand for another, even if they're written the same way.
 fn is_bracket(attribute: Str) -> Bool { name_of(attribute) == "Entity" }
-
-fn as_loss(value: Value) -> Loss {
-  Loss {
-    row: value.row,
-    column: if value.kind is :feature { :feats } else { :misc },
-    value: value.text,
-  }
-}
 
 // Checks the caller's own attributes for the joined word. This doesn't depend on which word is
 // kept, so it can't spoil a choice of link that has been offered.
@@ -105,7 +94,7 @@ pub fn check_given(sentence: Sentence, change: Contraction, given: [Text]) fails
   if given.is_empty() { return }
 
   var by_name = replaced_values(sentence, change)
-    .filter(value => value.kind is not :feature)
+    .filter(value => value.column is :misc)
     .group_by(value => copy name_of(value.text))
   for text in given {
     check_value(:misc, text)

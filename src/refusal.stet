@@ -1,10 +1,6 @@
 // Why an edit wasn't made.
 
-import ./row { Column, Id, Tags }
-
-// A value that a join would drop, such as `Gloss=sea`, as it's written before the join. Its column
-// is FEATS or MISC.
-pub data Loss { row: Id, column: Column, value: Text }
+import ./row { Column, Tags, Value }
 
 pub type Refusal =
   | no_such_sentence
@@ -20,8 +16,9 @@ pub type Refusal =
   | different_heads(List<Size>)
   | not_a_choice(Int)
   | makes_cycle
-  // This has each value that would go, in the file's order. No other refusal applies to the join.
-  | would_lose(List<Loss>)
+  // This has each value that would go, as it's written before the join, in the file's order. No
+  // other refusal applies to the join.
+  | would_lose(List<Value>)
   // A value was given for this name, which doesn't clash, refers to rows or already has one.
   | not_replaceable(Text)
 
@@ -43,7 +40,7 @@ Refusal is Shown {
       :not_a_choice(word) => "word {word} has no link that leads out of the joined words"
       :makes_cycle => "that link leads back to the joined words"
       :would_lose(losses) => {
-        lines = losses.map(loss => "\n  row {loss.row}, {loss.column.label}: {loss.value}")
+        lines = losses.map(loss => "\n  row {loss.row}, {loss.column.label}: {loss.text}")
         "the join would lose these values:{lines.join("")}"
       }
       :not_replaceable(name) => {

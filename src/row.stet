@@ -42,6 +42,9 @@ Id is Shown {
 // A row as it's written in the file. Only a word has a `head`.
 pub data Row { id: Id, form: Text, tags: Tags, head: Size?, relation: Text, deps: Text, misc: Text }
 
+// One feature in a row's FEATS, or one attribute in its MISC, such as `Gloss=sea`.
+pub data Value { row: Id, column: Column, text: Text }
+
 pub type BadRow = column_count(Size) | bad_value(Column)
 
 // Whether `value` can be written in `column`, and be read back as it is.

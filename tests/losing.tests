@@ -3,8 +3,7 @@
 import random
 import ../conllu { Document }
 import ../src/join { Agreement, Join }
-import ../src/refusal { Loss }
-import ../src/row { Row, Span }
+import ../src/row { Row, Span, Value }
 import ./model { random_model }
 import ./tables { table_of }
 
@@ -28,7 +27,7 @@ fn agreed(request: Join, values: List<Text> = []) -> Join {
 // Returns what the refusal lists, each as "ID COLUMN VALUE".
 fn losses_of(file: Str, request: Join) -> List<Text> {
   _ = after(file, request) catch :would_lose(losses) {
-    return losses.map(loss => "{loss.row} {loss.column.label} {loss.value}")
+    return losses.map(loss => "{loss.row} {loss.column.label} {loss.text}")
   }
 
   []
@@ -204,12 +203,12 @@ fn expect_nothing_lost(file: Str, request: Join, edited: Str) {
 }
 
 // Takes the values out of the file.
-fn without(file: Str, losses: [Loss]) -> Text {
+fn without(file: Str, losses: [Value]) -> Text {
   var lines = file.split('\n').map(line => line.split('\t').map(cell => copy cell))
   for loss in losses {
     edit cells = lines.first_where(line => line[0] == "{loss.row}") else panic("the row is there")
     var values = cells[Int(loss.column)].split('|').map(value => copy value)
-    _ = values.remove(values.find(loss.value) else panic("the row has the value"))
+    _ = values.remove(values.find(loss.text) else panic("the row has the value"))
     cells[Int(loss.column)] = if values.is_empty() { "_" } else { values.join("|") }
   }
 
@@ -223,7 +222,7 @@ test "a join keeps every value of its rows, apart from just those that its refus
   file = random_model(edit rng).print()
   for request in joins_in(file) {
     edited = after(file, agreed(request)) catch _ { continue }
-    var losses = List<Loss>()
+    var losses = List<Value>()
     _ = after(file, request) catch :would_lose(listed) { losses = listed }
 
     // The result is as if those had never been there, and nothing else is missing from it.

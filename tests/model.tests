@@ -5,8 +5,8 @@ import random
 import unicode
 import ../conllu { Document }
 import ../src/join { Agreement, Join }
-import ../src/refusal { Loss, Refusal }
-import ../src/row { Id, Span, Tags }
+import ../src/refusal { Refusal }
+import ../src/row { Id, Span, Tags, Value }
 import ../src/split { Attachment, Piece, Split }
 import ./tables { table_of, whitespace }
 
@@ -370,17 +370,17 @@ fn Replaced.is_inner(self, attribute: Attribute) -> Bool {
 
 // Returns the joined word's MISC, and what it loses. The kept word's row has the first say, and
 // then the others in the file's order.
-fn Model.merge_misc(self, rows: [Replaced], kept: Id) -> (List<Attribute>, List<Loss>) {
-  var misc = List<Attribute>(), losses = List.filled(rows.size, List<Loss>())
+fn Model.merge_misc(self, rows: [Replaced], kept: Id) -> (List<Attribute>, List<Value>) {
+  var misc = List<Attribute>(), losses = List.filled(rows.size, List<Value>())
   for i in List.filled_by(rows.size, i => i).sorted_by(i => rows[i].id != kept) {
     row = rows[i]
     if row.feats != "_" {
-      losses[i] = row.feats.split('|').map(value => Loss { row: row.id, column: :feats, value })
+      losses[i] = row.feats.split('|').map(text => Value { row: row.id, column: :feats, text })
     }
 
     earlier = copy misc
     for each in row.misc {
-      loss = Loss { row: row.id, column: :misc, value: @print_misc([each], has_no_gap: false) }
+      loss = Value { row: row.id, column: :misc, text: @print_misc([each], has_no_gap: false) }
       if row.is_inner(each) {
         if each.name != "SpaceAfter" { losses[i].push(loss) }
       } else if not earlier.any(other => other.name == each.name) {

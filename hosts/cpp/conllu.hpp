@@ -42,7 +42,7 @@ struct ReadError : std::runtime_error {
 struct Loss {
   conllu_Id row;
   conllu_Column column;
-  std::string value;
+  std::string text;
 };
 
 // An edit was refused, and nothing changed. `kind` is one of the conllu_Refusal_ constants. If it's
@@ -57,8 +57,8 @@ struct Refused : std::runtime_error {
       choices.assign(words.data, words.data + words.size);
     } else if (kind == conllu_Refusal_would_lose) {
       for (size_t i = 0; i < refusal.would_lose.size; i++) {
-        const conllu_Loss &loss = refusal.would_lose.data[i];
-        losses.push_back({loss.row, loss.column, {loss.value.data, loss.value.size}});
+        const conllu_Value &loss = refusal.would_lose.data[i];
+        losses.push_back({loss.row, loss.column, {loss.text.data, loss.text.size}});
       }
     }
   }

@@ -181,9 +181,9 @@ void asks_before_a_loss() {
 
   conllu::Loss typo = refused->losses[0], bracket = refused->losses[1];
   EXPECT(typo.row.kind == conllu_Id_multiword && typo.row.multiword.last == 2);
-  EXPECT(typo.column == conllu_Column_feats && typo.value == "Typo=Yes");
+  EXPECT(typo.column == conllu_Column_feats && typo.text == "Typo=Yes");
   EXPECT(bracket.row.kind == conllu_Id_word && bracket.row.word == 1);
-  EXPECT(bracket.column == conllu_Column_misc && bracket.value == "Entity=(e1-place");
+  EXPECT(bracket.column == conllu_Column_misc && bracket.text == "Entity=(e1-place");
 
   document.join(0, 1, 2, {}, {}, conllu::Agreement{});
   EXPECT(document.write() == "1\tNewYork\t_\t_\t_\t_\t0\troot\t_\tEntity=e1)\n\n");
