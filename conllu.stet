@@ -7,6 +7,7 @@ import ./src/join {
   Join, are_the_choices, has_different_heads, is_good_join, join_gathers_links, join_keeps_graph,
   join_keeps_links, join_keeps_reach,
 }
+import ./src/merge { are_at_risk }
 import ./src/problem { ReadError }
 import ./src/reader { Block }
 import ./src/refusal { Refusal }
@@ -224,11 +225,17 @@ export fn Document.join(edit self, sentence: Int, request: Join) fails Refusal {
 
   // **Real choices.** Every good join is accepted once any loss is agreed, and so is each choice
   // that's offered.
-  claim if fails :would_lose(listed) { request.agreement is none and listed.size > 0 }
   claim (succeeds or fails :would_lose(_))
     == ((old @sentences).get(sentence) is some(before) and is_good_join(before, request))
   claim if fails :different_heads(listed) {
     are_the_choices((old @sentences)[sentence], request, listed)
+  }
+
+  // **No needless asking.**
+  claim if fails :would_lose(listed) {
+    request.agreement is none
+      and listed.size > 0
+      and are_at_risk((old @sentences)[sentence], request.first, request.last, listed)
   }
 
   var plan = @plan_join(sentence, request)

@@ -7,7 +7,7 @@ import ./enhanced {
   last_row, lead_to_root, names, nothing_is_cut_off, one_more_link, path_is_carried, points_to,
 }
 import ./links { Link, Node }
-import ./merge { check_given, merge, with_given }
+import ./merge { are_at_risk, check_given, merge, with_given }
 import ./misc
 import ./refusal { Refusal, check_tags, check_value }
 import ./row { Tags }
@@ -34,6 +34,7 @@ pub data Agreement { values: List<Text> = [] }
 pub fn join(sentence: Sentence, request: Join) -> Sentence fails Refusal {
   claim (succeeds or fails :would_lose(_)) == is_good_join(sentence, request)
   claim if fails :would_lose(listed) { request.agreement is none and listed.size > 0 }
+  claim if fails :would_lose(listed) { are_at_risk(sentence, request.first, request.last, listed) }
   claim if fails :different_heads(listed) { are_the_choices(sentence, request, listed) }
   claim if fails :different_heads(_) {
     request.keep is none and has_different_heads(sentence.tree.heads, request)

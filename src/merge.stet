@@ -1,6 +1,8 @@
 // What becomes of the MISC and FEATS of the rows that a join replaces.
 
-import ./misc { name_of }
+part merge_rules
+
+import ./misc { has_attribute, name_of }
 import ./refusal { Refusal, check_value }
 import ./row { Id, Span, Value, blank }
 import ./sentence { Sentence }
@@ -10,9 +12,12 @@ import ./tree { Contraction }
 // Returns the values of the words, and of the range rows that go with them, in the file's order.
 fn replaced_values(sentence: Sentence, change: Contraction) -> List<Value> {
   require change.last <= sentence.words.size
+  claim every value in result { is_replaced(sentence, change.first, change.last, value) }
 
   var values = List<Value>()
   for word in change.first..change.last + 1 {
+    invariant every value in values { is_replaced(sentence, change.first, change.last, value) }
+
     if sentence.words[word - 1].role is :opens(token) {
       span = Span { first: word, last: token_end(sentence.words, word - 1) + 1 }
       if span.last <= change.last {
@@ -28,6 +33,8 @@ fn replaced_values(sentence: Sentence, change: Contraction) -> List<Value> {
 }
 
 fn values_of(row: Id, feats: Str, attributes: Str) -> List<Value> {
+  claim every value in result { value.row == row and is_in(feats, attributes, value) }
+
   features: List<Str> = if feats == blank { [] } else { feats.split('|').list() }
   features.map(text => Value { row, column: :feats, text })
     + misc.attributes(attributes).map(text => Value { row, column: :misc, text })
@@ -52,6 +59,7 @@ pub data Merged { attributes: List<Text>, losses: List<Value> }
 // that row has a list in `CxnElt`, the other rows' lists survive too.
 pub fn merge(sentence: Sentence, change: Contraction, kept: Size) -> Merged {
   require change.last <= sentence.words.size
+  claim are_at_risk(sentence, change.first, change.last, result.losses)
 
   values = replaced_values(sentence, change)
   candidates = values.filter(value => has_room(value, change))
@@ -59,7 +67,20 @@ pub fn merge(sentence: Sentence, change: Contraction, kept: Size) -> Merged {
     + candidates.filter(value => value.row != :word(kept))
 
   var owners = Map<Text, Id>()
-  for value in ranked { _ = owners.get_or_insert(name_of(value.text), value.row) }
+  for i, value in ranked {
+    invariant every done in 0..i { owners.has(name_of(ranked[done].text)) }
+    invariant every name, row in owners {
+      any owner in ranked { name_of(owner.text) == name and owner.row == row }
+    }
+
+    _ = owners.get_or_insert(name_of(value.text), value.row)
+  }
+
+  prove every value in ranked {
+    any owner in ranked {
+      name_of(owner.text) == name_of(value.text) and is_owned(owner, owners)
+    }
+  }
 
   has_list = ranked.any(value => is_owned(value, owners) and misc.is_element_list(value.text))
   attributes = ranked
@@ -67,6 +88,26 @@ pub fn merge(sentence: Sentence, change: Contraction, kept: Size) -> Merged {
     .map(value => value.text)
 
   surviving = Set.of(attributes)
+  prove every value in ranked {
+    if is_owned(value, owners) or has_list and misc.is_element_list(value.text) {
+      surviving.has(value.text)
+    }
+  }
+
+  prove every value in values {
+    if has_room(value, change) { ranked.has(value) }
+  }
+
+  prove every value in ranked {
+    is_replaced(sentence, change.first, change.last, value) and value.column is :misc
+  }
+
+  prove every value in ranked {
+    if not is_owned(value, owners) and (is_bracket(value.text) or not surviving.has(value.text)) {
+      any owner in ranked { do_clash(value, owner) }
+    }
+  }
+
   losses = values.filter(value => {
     // The form shows an inner `SpaceAfter=No`.
     if not has_room(value, change) {
@@ -75,6 +116,27 @@ pub fn merge(sentence: Sentence, change: Contraction, kept: Size) -> Merged {
 
     if is_bracket(value.text) { not is_owned(value, owners) } else { not surviving.has(value.text) }
   })
+
+  prove every value in losses { values.has(value) }
+  prove every value in losses {
+    if not has_room(value, change) {
+      value.column is :feats or lies_between(change.first, change.last, value)
+    }
+  }
+
+  prove every value in losses {
+    if has_room(value, change) {
+      ranked.has(value)
+        and not is_owned(value, owners)
+        and (is_bracket(value.text) or not surviving.has(value.text))
+    }
+  }
+
+  prove every value in losses {
+    if has_room(value, change) {
+      any owner in ranked { do_clash(value, owner) }
+    }
+  }
 
   Merged { attributes, losses }
 }

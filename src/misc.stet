@@ -5,6 +5,10 @@ import ./row { blank }
 
 const no_space = "SpaceAfter=No"
 
+pub spec fn has_attribute(column: [u8], text: [u8]) -> Bool {
+  text.size > 0 and text != "_" and column.parts('|').has(text)
+}
+
 pub fn attributes(column: Str) -> List<Str> {
   column.split('|').filter(attribute => not attribute.is_empty() and attribute != blank)
 }

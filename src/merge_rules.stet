@@ -1,0 +1,65 @@
+// Which values a join may lose, in the terms that its claims use. None of this runs.
+
+part of merge
+
+// Whether `value` is in the MISC of a word from `first` to `last`, or in the FEATS or MISC of a
+// range row whose words are all among those.
+pub spec fn is_replaced(sentence: Sentence, first: Int, last: Int, value: Value) -> Bool {
+  opaque
+
+  if first < 1 or last > sentence.words.size { return false }
+  match value.row {
+    :word(word) => first <= word <= last
+      and value.column is :misc
+      and has_attribute(sentence.annotations[word - 1].misc, value.text)
+    :multiword(span) => first <= span.first <= span.last <= last
+      and span.last == token_end(sentence.words, span.first - 1) + 1
+      and sentence.words[span.first - 1].role is :opens(token)
+      and is_in(token.feats, token.misc, value)
+    :empty(_) => false
+  }
+}
+
+spec fn is_in(feats: [u8], attributes: [u8], value: Value) -> Bool {
+  value.column is :feats and feats != "_" and feats.parts('|').has(value.text)
+    or value.column is :misc and has_attribute(attributes, value.text)
+}
+
+// Whether `value` is about a gap between the words. This repeats `has_room` on purpose, to check
+// it.
+pub spec fn lies_between(first: Int, last: Int, value: Value) -> Bool {
+  opaque
+
+  (start, end) = match value.row {
+    :word(word) => (word, word)
+    :multiword(span) => (span.first, span.last)
+    :empty(_) => return false
+  }
+
+  name = name_of(value.text)
+  name is "NewPar" | "SpacesBefore" and start != first or name == "SpacesAfter" and end != last
+}
+
+pub spec fn do_clash(one: Value, other: Value) -> Bool {
+  opaque
+
+  one.column is :misc
+    and other.column is :misc
+    and one.row != other.row
+    and name_of(one.text) == name_of(other.text)
+    and (one.text != other.text or name_of(one.text) == "Entity")
+    and not (misc.is_element_list(one.text) and misc.is_element_list(other.text))
+}
+
+// There's a reason to ask about each listed value. It's on a row that the join replaces, and it's a
+// feature, lies between the words or clashes with another.
+pub spec fn are_at_risk(sentence: Sentence, first: Int, last: Int, listed: [Value]) -> Bool {
+  opaque
+
+  every value in listed {
+    is_replaced(sentence, first, last, value)
+      and (value.column is :feats or lies_between(first, last, value) or any other: Value {
+        is_replaced(sentence, first, last, other) and do_clash(value, other)
+      })
+  }
+}
