@@ -5,7 +5,7 @@ must only panic explicitly
 
 import ./src/join {
   Join, are_the_choices, has_different_heads, is_good_join, join_gathers_links, join_keeps_graph,
-  join_keeps_links, join_keeps_reach,
+  join_keeps_links, join_keeps_reach, join_keeps_values,
 }
 import ./src/merge { are_at_risk }
 import ./src/problem { ReadError }
@@ -229,6 +229,11 @@ export fn Document.join(edit self, sentence: Int, request: Join) fails Refusal {
     == ((old @sentences).get(sentence) is some(before) and is_good_join(before, request))
   claim if fails :different_heads(listed) {
     are_the_choices((old @sentences)[sentence], request, listed)
+  }
+
+  // **No silent loss.**
+  claim if succeeds and request.agreement is none {
+    join_keeps_values((old @sentences)[sentence], request, @sentences[sentence])
   }
 
   // **No needless asking.**

@@ -7,7 +7,7 @@ import ./enhanced {
   last_row, lead_to_root, names, nothing_is_cut_off, one_more_link, path_is_carried, points_to,
 }
 import ./links { Link, Node }
-import ./merge { are_at_risk, check_given, merge, with_given }
+import ./merge { are_at_risk, check_given, has_all_values, is_all_mergeable, merge, with_given }
 import ./misc
 import ./refusal { Refusal, check_tags, check_value }
 import ./row { Tags }
@@ -33,8 +33,12 @@ pub data Agreement { values: List<Text> = [] }
 
 pub fn join(sentence: Sentence, request: Join) -> Sentence fails Refusal {
   claim (succeeds or fails :would_lose(_)) == is_good_join(sentence, request)
-  claim if fails :would_lose(listed) { request.agreement is none and listed.size > 0 }
-  claim if fails :would_lose(listed) { are_at_risk(sentence, request.first, request.last, listed) }
+  claim if fails :would_lose(listed) {
+    request.agreement is none
+      and listed.size > 0
+      and are_at_risk(sentence, request.first, request.last, listed)
+  }
+
   claim if fails :different_heads(listed) { are_the_choices(sentence, request, listed) }
   claim if fails :different_heads(_) {
     request.keep is none and has_different_heads(sentence.tree.heads, request)
@@ -45,6 +49,7 @@ pub fn join(sentence: Sentence, request: Join) -> Sentence fails Refusal {
   claim if succeeds { join_keeps_graph(sentence, request, result) }
   claim if succeeds { join_gathers_links(sentence, request, result) }
   claim if succeeds { join_keeps_reach(sentence, request, result) }
+  claim if succeeds and request.agreement is none { join_keeps_values(sentence, request, result) }
   claim if succeeds { spelling(result.words) == spelling(sentence.words) }
 
   change = check_request(request, sentence.words.size)
@@ -52,26 +57,23 @@ pub fn join(sentence: Sentence, request: Join) -> Sentence fails Refusal {
   joined = join_forms(sentence.words, start, change.last)
   words = replace_words(sentence.words, start, change.last, [joined])
 
-  given = request.agreement?.values else []
-  check_given(sentence, change, given)
+  check_given(sentence, change, request.agreement?.values else [])
 
   kept = choose_link(sentence.tree, change, request)
   tree = sentence.tree.join(change, kept) else fail :makes_cycle
-
-  merged = merge(sentence, change, kept)
-  if request.agreement is none and not merged.losses.is_empty() { fail :would_lose(merged.losses) }
 
   annotation = Annotation {
     tags: request.tags else sentence.annotations[kept - 1].tags,
     relation: sentence.annotations[kept - 1].relation,
     deps: join_deps(sentence, change, kept),
-    misc: with_given(merged.attributes, given),
+    misc: join_misc(sentence, change, kept, request.agreement),
   }
 
   var annotations =
     sentence.annotations[..start] + [annotation] + sentence.annotations[change.last..]
   spec gathered = annotations[start]
   empty_nodes = renumber_rows(sentence, change, edit annotations, proof_only(request))
+  spec renumbered = annotations[start].misc
 
   // Two references may only be the same now that they're renumbered.
   annotations[start].misc = misc.combine_element_lists(annotations[start].misc)
@@ -83,6 +85,8 @@ pub fn join(sentence: Sentence, request: Join) -> Sentence fails Refusal {
     gathered,
     annotations[start],
   )
+  proof keeps_all_values(sentence, change, gathered.misc, renumbered, annotations[start].misc)
+  prove words.size == tree.heads.size and annotations.size == tree.heads.size
   edited = Sentence(sentence.comments, words, tree, annotations, empty_nodes)
   proof join_cuts_nothing_off(sentence, request, gathered, edited)
   edited
@@ -286,6 +290,40 @@ fn outside_links(annotation: Annotation, change: Contraction) -> List<Link> {
   annotation.deps.filter(link => link.target.empty > 0 or not change.has(link.target.word))
 }
 
+// Returns the joined word's MISC, by the old numbers.
+fn join_misc(sentence: Sentence, change: Contraction, kept: Size, agreement: Agreement?) -> Text
+    fails Refusal {
+  require change.last <= sentence.words.size
+  claim if succeeds and agreement is none {
+    is_all_mergeable(sentence, change.first, change.last)
+      and has_all_values(sentence, change.first, change.last, result)
+  }
+
+  claim succeeds or fails :would_lose(_)
+  claim if fails :would_lose(listed) {
+    agreement is none
+      and listed.size > 0
+      and are_at_risk(sentence, change.first, change.last, listed)
+  }
+
+  merged = merge(sentence, change, kept)
+  if agreement is none and not merged.losses.is_empty() { fail :would_lose(merged.losses) }
+  with_given(merged.attributes, agreement?.values else [])
+}
+
+proof fn keeps_all_values(
+  sentence: Sentence,
+  change: Contraction,
+  merged: [u8],
+  renumbered: [u8],
+  combined: [u8],
+) {
+  require misc.keeps_text(merged, renumbered), misc.keeps_text(renumbered, combined)
+  claim if has_all_values(sentence, change.first, change.last, merged) {
+    has_all_values(sentence, change.first, change.last, combined)
+  }
+}
+
 // Renumbers the references in `annotations`, and returns the sentence's empty nodes, renumbered
 // too.
 fn renumber_rows(
@@ -300,6 +338,10 @@ fn renumber_rows(
   claim keeps_empty_nodes(request, sentence.empty_nodes, result)
   claim every i, annotation in annotations {
     has_same_links(request, sentence.empty_nodes, result, (old annotations)[i], annotation)
+  }
+
+  claim every i, annotation in annotations {
+    misc.keeps_text((old annotations)[i].misc, annotation.misc)
   }
 
   var empty_nodes = copy sentence.empty_nodes

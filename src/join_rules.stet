@@ -152,6 +152,13 @@ spec fn gathers_links(
     }
 }
 
+// The replaced rows have nothing that the joined word lacks room for, and it has their values.
+pub spec fn join_keeps_values(before: Sentence, request: Join, after: Sentence) -> Bool {
+  is_all_mergeable(before, request.first, request.last)
+    and after.annotations.get(request.first - 1) is some(joined)
+    and has_all_values(before, request.first, request.last, joined.misc)
+}
+
 // Each row that the enhanced links reached from the root is still reached. So is the joined word,
 // if any of its words was.
 pub spec fn join_keeps_reach(before: Sentence, request: Join, after: Sentence) -> Bool {

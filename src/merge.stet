@@ -2,7 +2,7 @@
 
 part merge_rules
 
-import ./misc { has_attribute, name_of }
+import ./misc { has_attribute, is_attribute, name_of }
 import ./refusal { Refusal, check_value }
 import ./row { Id, Span, Value, blank }
 import ./sentence { Sentence }
@@ -13,10 +13,20 @@ import ./tree { Contraction }
 fn replaced_values(sentence: Sentence, change: Contraction) -> List<Value> {
   require change.last <= sentence.words.size
   claim every value in result { is_replaced(sentence, change.first, change.last, value) }
+  claim every value: Value {
+    if is_replaced(sentence, change.first, change.last, value) { result.has(value) }
+  }
 
   var values = List<Value>()
   for word in change.first..change.last + 1 {
     invariant every value in values { is_replaced(sentence, change.first, change.last, value) }
+    invariant every value: Value {
+      if is_replaced(sentence, change.first, change.last, value)
+          and (value.row is :word(done) and done < word
+            or value.row is :multiword(range) and range.first < word) {
+        values.has(value)
+      }
+    }
 
     if sentence.words[word - 1].role is :opens(token) {
       span = Span { first: word, last: token_end(sentence.words, word - 1) + 1 }
@@ -34,6 +44,9 @@ fn replaced_values(sentence: Sentence, change: Contraction) -> List<Value> {
 
 fn values_of(row: Id, feats: Str, attributes: Str) -> List<Value> {
   claim every value in result { value.row == row and is_in(feats, attributes, value) }
+  claim every value: Value {
+    if value.row == row and is_in(feats, attributes, value) { result.has(value) }
+  }
 
   features: List<Str> = if feats == blank { [] } else { feats.split('|').list() }
   features.map(text => Value { row, column: :feats, text })
@@ -60,6 +73,15 @@ pub data Merged { attributes: List<Text>, losses: List<Value> }
 pub fn merge(sentence: Sentence, change: Contraction, kept: Size) -> Merged {
   require change.last <= sentence.words.size
   claim are_at_risk(sentence, change.first, change.last, result.losses)
+  claim if result.losses.size == 0 { is_all_mergeable(sentence, change.first, change.last) }
+  claim every text in result.attributes { is_attribute(text) }
+  claim if result.losses.size == 0 {
+    every value: Value {
+      if is_replaced(sentence, change.first, change.last, value) {
+        name_of(value.text) == "SpaceAfter" or result.attributes.has(value.text)
+      }
+    }
+  }
 
   values = replaced_values(sentence, change)
   candidates = values.filter(value => has_room(value, change))
@@ -138,6 +160,29 @@ pub fn merge(sentence: Sentence, change: Contraction, kept: Size) -> Merged {
     }
   }
 
+  prove if losses.size == 0 {
+    every value in values {
+      has_room(value, change) or value.column is :misc and name_of(value.text) == "SpaceAfter"
+    }
+  }
+
+  prove if losses.size == 0 {
+    every value in values { not lies_between(change.first, change.last, value) }
+  }
+
+  prove if losses.size == 0 {
+    every value in values {
+      if is_bracket(value.text) { is_owned(value, owners) }
+    }
+  }
+
+  prove if losses.size == 0 {
+    every value in values {
+      if has_room(value, change) { attributes.has(value.text) }
+    }
+  }
+
+  prove every value in ranked { is_attribute(value.text) }
   Merged { attributes, losses }
 }
 
@@ -177,10 +222,20 @@ fn is_clash(rivals: [Value]) -> Bool {
 
 // Each given attribute takes the place of those with its name, or goes last if there are none.
 pub fn with_given(attributes: [Text], given: [Text]) -> Text {
+  claim if given.size == 0 {
+    every text in attributes {
+      if is_attribute(text) { has_attribute(result, text) }
+    }
+  }
+
   by_name = Map.of(given, text => (copy name_of(text), text))
   all = attributes + given
   var column = List<Str>(), placed = Set<Text>()
-  for text in all {
+  for i, text in all {
+    invariant if given.size == 0 {
+      column.size == i and every done in 0..i { column[done] == all[done] }
+    }
+
     match by_name.get(name_of(text)) {
       some(own) => if placed.add(own) { column.push(own) }
       none => column.push(text)

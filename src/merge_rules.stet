@@ -63,3 +63,30 @@ pub spec fn are_at_risk(sentence: Sentence, first: Int, last: Int, listed: [Valu
       })
   }
 }
+
+// No range row has FEATS, no mark lies between the words, and only one row has an `Entity`.
+pub spec fn is_all_mergeable(sentence: Sentence, first: Int, last: Int) -> Bool {
+  opaque
+
+  every value: Value {
+    if is_replaced(sentence, first, last, value) {
+      value.column is :misc and not lies_between(first, last, value) and every other: Value {
+        if is_replaced(sentence, first, last, other) and name_of(value.text) == "Entity" {
+          not do_clash(value, other)
+        }
+      }
+    }
+  }
+}
+
+// `column` has each replaced value. This leaves out `SpaceAfter`, which is part of the text, and
+// the references, which are renumbered.
+pub spec fn has_all_values(sentence: Sentence, first: Int, last: Int, column: [u8]) -> Bool {
+  opaque
+
+  every value: Value {
+    if is_replaced(sentence, first, last, value) {
+      name_of(value.text) is "SpaceAfter" | "CopyOf" | "CxnElt" or has_attribute(column, value.text)
+    }
+  }
+}

@@ -5,16 +5,53 @@ import ./row { blank }
 
 const no_space = "SpaceAfter=No"
 
+pub spec fn is_attribute(text: [u8]) -> Bool { text.size > 0 and text != "_" and not text.has('|') }
+
 pub spec fn has_attribute(column: [u8], text: [u8]) -> Bool {
-  text.size > 0 and text != "_" and column.parts('|').has(text)
+  is_attribute(text) and column.parts('|').has(text)
+}
+
+// `after` has each attribute of `before`, apart from those that may refer to rows.
+pub spec fn keeps_text(before: [u8], after: [u8]) -> Bool {
+  opaque
+
+  every text: Text {
+    if has_attribute(before, text) and name_of(text) is not "CopyOf" | "CxnElt" {
+      has_attribute(after, text)
+    }
+  }
 }
 
 pub fn attributes(column: Str) -> List<Str> {
+  claim every text in result { has_attribute(column, text) }
+  claim every text: Text {
+    if has_attribute(column, text) { result.has(text) }
+  }
+
   column.split('|').filter(attribute => not attribute.is_empty() and attribute != blank)
 }
 
 pub fn column_of(attributes: [Str]) -> Text {
+  claim every text in attributes {
+    if is_attribute(text) { has_attribute(result, text) }
+  }
+
+  proof joining_keeps_parts(attributes)
   if attributes.is_empty() { blank } else { attributes.join("|") }
+}
+
+proof fn joining_keeps_parts(parts: [[u8]]) {
+  claim every part in parts { part.has('|') or parts.join("|").parts('|').has(part) }
+  decreases parts.size
+
+  if parts.size > 1 {
+    rest = parts[..parts.size - 1]
+    joining_keeps_parts(rest)
+    prove parts.join("|") == rest.join("|") + ['|'] + parts[parts.size - 1]
+    parts_join(rest.join("|"), '|', parts[parts.size - 1])
+  } else if parts.size == 1 {
+    parts_join(parts[0], '|', [])
+  }
 }
 
 pub fn name_of(attribute: Str) -> Str { attribute.cut('=').0 }
@@ -96,6 +133,8 @@ pub fn is_element_list(attribute: Str) -> Bool {
 
 // Gathers the items of all such lists in the first one, without repeats.
 pub fn combine_element_lists(column: Str) -> Text {
+  claim keeps_text(column, result)
+
   all = attributes(column)
   first = all.find_where(is_element_list) else return column
   links = Set.of(all.filter(is_element_list).flat_map(links_of))
@@ -108,11 +147,14 @@ pub fn links_of(column: Str) -> List<Link> {
 }
 
 pub fn renumber(column: Str, new_id: fn(Node) -> Node) -> Text {
-  column.split('|')
-    .map(attribute => {
-      links = links_in(attribute) else return copy attribute
-      values = links.map(link => "{Link { ..link, target: new_id(link.target) }}")
-      "{name_of(attribute)}={values.join(",")}"
-    })
-    .join("|")
+  claim keeps_text(column, result)
+
+  parts = column.split('|').map(attribute => {
+    links = links_in(attribute) else return copy attribute
+    values = links.map(link => "{Link { ..link, target: new_id(link.target) }}")
+    "{name_of(attribute)}={values.join(",")}"
+  })
+
+  proof joining_keeps_parts(parts)
+  parts.join("|")
 }

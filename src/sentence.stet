@@ -101,6 +101,7 @@ pub fn renumber_references(
 spec fn is_renumbered(before: Annotation, after: Annotation, new_id: fn(Node) -> Node) -> Bool {
   after.tags == before.tags
     and after.relation == before.relation
+    and misc.keeps_text(before.misc, after.misc)
     and after.deps.size == before.deps.size
     and every i, link in before.deps {
       after.deps[i].label == link.label and after.deps[i].target == new_id(link.target)
@@ -116,6 +117,7 @@ fn Annotation.renumber(edit self, new_id: pure fn(Node) -> Node) {
 
 spec fn is_tidied(before: Annotation, after: Annotation) -> Bool {
   after.relation == before.relation
+    and after.misc == before.misc
     and (every link in before.deps { after.deps.has(link) })
     and every link in after.deps { before.deps.has(link) }
 }

@@ -55,6 +55,7 @@ pub fn replace_words(words: [Word], start: Size, end: Size, new_words: [Word]) -
   require start <= end <= words.size
   proved require spelling(new_words) == spelling(words[start..end])
   claim spelling(result) == spelling(words)
+  claim result.size == words.size - (end - start) + new_words.size
 
   prove words == words[..start] + words[start..end] + words[end..]
   words[..start] + new_words + words[end..]
