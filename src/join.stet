@@ -50,6 +50,7 @@ pub fn join(sentence: Sentence, request: Join) -> Sentence fails Refusal {
   claim if succeeds { join_gathers_links(sentence, request, result) }
   claim if succeeds { join_keeps_reach(sentence, request, result) }
   claim if succeeds and request.agreement is none { join_keeps_values(sentence, request, result) }
+  claim if succeeds { result.comments == sentence.comments }
   claim if succeeds { spelling(result.words) == spelling(sentence.words) }
 
   change = check_request(request, sentence.words.size)
