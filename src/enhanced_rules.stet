@@ -64,9 +64,6 @@ pub spec fn have_way_out(sentence: Sentence, first: Int, last: Int, links: [Link
 pub proof fn within_is_reached(sentence: Sentence, first: Int, last: Int, row: Int, count: Int) {
   require is_within(sentence, first, last, row, count)
   claim is_reached_around(sentence, first, last, row)
-
-  spec steps = Steps { count }
-  prove is_within(sentence, first, last, row, steps.count)
 }
 
 pub proof fn one_more_link(sentence: Sentence, first: Int, last: Int, row: Int, head: Int) {
@@ -79,7 +76,6 @@ pub proof fn one_more_link(sentence: Sentence, first: Int, last: Int, row: Int, 
       is_reached_around(sentence, first, last, row)
     }
   } by {
-    prove is_within(sentence, first, last, head, max(steps.count, 0))
     within_is_reached(sentence, first, last, row, max(steps.count, 0) + 1)
   }
 }
@@ -181,7 +177,6 @@ proof fn steps_are_carried(
   claim is_reached(after, moved(row))
   decreases steps
 
-  within_is_reached(after, 1, 0, 0, 0)
   if row != 0 {
     prove every head in 0..=last_row(before) {
       if depends_on(before, row, head) and is_within(before, first, last, head, steps - 1) {
@@ -205,7 +200,6 @@ proof fn path_misses_or_exits(sentence: Sentence, first: Int, last: Int, row: In
   claim is_reached_around(sentence, first, last, row) or has_exit(sentence, first, last)
   decreases steps
 
-  within_is_reached(sentence, first, last, 0, 0)
   if row != 0 {
     prove every head in 0..=last_row(sentence) {
       if depends_on(sentence, row, head) and is_within(sentence, 1, 0, head, steps - 1) {
@@ -261,10 +255,8 @@ proof fn steps_are_not_cut_off(
   claim is_reached(after, moved(row))
   decreases steps
 
-  within_is_reached(after, 1, 0, 0, 0)
   if row != 0 and first <= row <= last {
     path_misses_or_exits(before, first, last, row, steps)
-    prove not is_reached_around(before, first, last, row)
   } else if row != 0 {
     prove every head in 0..=last_row(before) {
       if depends_on(before, row, head) and is_within(before, 1, 0, head, steps - 1) {

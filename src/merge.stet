@@ -19,7 +19,6 @@ fn replaced_values(sentence: Sentence, change: Contraction) -> List<Value> {
 
   var values = List<Value>()
   for word in change.first..change.last + 1 {
-    invariant every value in values { is_replaced(sentence, change.first, change.last, value) }
     invariant every value: Value {
       if is_replaced(sentence, change.first, change.last, value)
           and (value.row is :word(done) and done < word

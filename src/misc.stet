@@ -44,14 +44,7 @@ proof fn joining_keeps_parts(parts: [[u8]]) {
   claim every part in parts { part.has('|') or parts.join("|").parts('|').has(part) }
   decreases parts.size
 
-  if parts.size > 1 {
-    rest = parts[..parts.size - 1]
-    joining_keeps_parts(rest)
-    prove parts.join("|") == rest.join("|") + ['|'] + parts[parts.size - 1]
-    parts_join(rest.join("|"), '|', parts[parts.size - 1])
-  } else if parts.size == 1 {
-    parts_join(parts[0], '|', [])
-  }
+  if parts.size > 1 { joining_keeps_parts(parts[..parts.size - 1]) }
 }
 
 pub fn name_of(attribute: Str) -> Str { attribute.cut('=').0 }

@@ -2,9 +2,7 @@
 
 part split_rules
 
-import ./enhanced {
-  carries_links, depends_on, deps_of, is_reached, last_row, names, path_is_carried,
-}
+import ./enhanced { is_reached, last_row, path_is_carried }
 import ./links { Link, Node }
 import ./misc
 import ./refusal { Refusal, check_tags, check_value }

@@ -89,14 +89,6 @@ proof fn split_cuts_nothing_off(before: Sentence, request: Split, after: Sentenc
   require split_keeps_links(before, request, after), split_keeps_graph(before, request, after)
   claim split_keeps_reach(before, request, after)
 
-  prove every head in 0..=last_row(before) {
-    every row in 1..=last_row(before) {
-      if depends_on(before, row, head) {
-        depends_on(after, moved(request, row), moved(request, head))
-      }
-    }
-  }
-
   prove every row in 0..=last_row(before) {
     if is_reached(before, row) { is_reached(after, moved(request, row)) }
   } by {
