@@ -73,7 +73,6 @@ pub fn merge(sentence: Sentence, change: Contraction, kept: Size) -> Merged {
   require change.last <= sentence.words.size
   claim are_at_risk(sentence, change.first, change.last, result.losses)
   claim if result.losses.size == 0 { is_all_mergeable(sentence, change.first, change.last) }
-  claim every text in result.attributes { is_attribute(text) }
   claim if result.losses.size == 0 {
     every value: Value {
       if is_replaced(sentence, change.first, change.last, value) {
@@ -87,6 +86,31 @@ pub fn merge(sentence: Sentence, change: Contraction, kept: Size) -> Merged {
   ranked = candidates.filter(value => value.row == :word(kept))
     + candidates.filter(value => value.row != :word(kept))
 
+  owners = owners_of(ranked)
+  has_list = ranked.any(value => is_owned(value, owners) and misc.is_element_list(value.text))
+  attributes = ranked
+    .filter(value => is_owned(value, owners) or has_list and misc.is_element_list(value.text))
+    .map(value => value.text)
+
+  surviving = Set.of(attributes)
+  losses = values.filter(value => is_lost(value, change, owners, surviving))
+
+  prove every value in values { ranked.has(value) == has_room(value, change) }
+  prove every value in ranked { values.has(value) }
+  prove every value in ranked {
+    if is_owned(value, owners) or has_list and misc.is_element_list(value.text) {
+      attributes.has(value.text)
+    }
+  }
+
+  proof losses_are_right(sentence, change, values, ranked, owners, has_list, surviving, losses)
+  Merged { attributes, losses }
+}
+
+// Returns the first row that has each name.
+fn owners_of(ranked: [Value]) -> Map<Text, Id> {
+  claim all_have_owners(ranked, result)
+
   var owners = Map<Text, Id>()
   for i, value in ranked {
     invariant every done in 0..i { owners.has(name_of(ranked[done].text)) }
@@ -97,92 +121,16 @@ pub fn merge(sentence: Sentence, change: Contraction, kept: Size) -> Merged {
     _ = owners.get_or_insert(name_of(value.text), value.row)
   }
 
-  prove every value in ranked {
-    any owner in ranked {
-      name_of(owner.text) == name_of(value.text) and is_owned(owner, owners)
-    }
+  owners
+}
+
+fn is_lost(value: Value, change: Contraction, owners: Map<Text, Id>, surviving: Set<Text>) -> Bool {
+  // The form shows an inner `SpaceAfter=No`.
+  if not has_room(value, change) {
+    return value.column is :feats or name_of(value.text) != "SpaceAfter"
   }
 
-  has_list = ranked.any(value => is_owned(value, owners) and misc.is_element_list(value.text))
-  attributes = ranked
-    .filter(value => is_owned(value, owners) or has_list and misc.is_element_list(value.text))
-    .map(value => value.text)
-
-  surviving = Set.of(attributes)
-  prove every value in ranked {
-    if is_owned(value, owners) or has_list and misc.is_element_list(value.text) {
-      surviving.has(value.text)
-    }
-  }
-
-  prove every value in values {
-    if has_room(value, change) { ranked.has(value) }
-  }
-
-  prove every value in ranked {
-    is_replaced(sentence, change.first, change.last, value) and value.column is :misc
-  }
-
-  prove every value in ranked {
-    if not is_owned(value, owners) and (is_bracket(value.text) or not surviving.has(value.text)) {
-      any owner in ranked { do_clash(value, owner) }
-    }
-  }
-
-  losses = values.filter(value => {
-    // The form shows an inner `SpaceAfter=No`.
-    if not has_room(value, change) {
-      return value.column is :feats or name_of(value.text) != "SpaceAfter"
-    }
-
-    if is_bracket(value.text) { not is_owned(value, owners) } else { not surviving.has(value.text) }
-  })
-
-  prove every value in losses { values.has(value) }
-  prove every value in losses {
-    if not has_room(value, change) {
-      value.column is :feats or lies_between(change.first, change.last, value)
-    }
-  }
-
-  prove every value in losses {
-    if has_room(value, change) {
-      ranked.has(value)
-        and not is_owned(value, owners)
-        and (is_bracket(value.text) or not surviving.has(value.text))
-    }
-  }
-
-  prove every value in losses {
-    if has_room(value, change) {
-      any owner in ranked { do_clash(value, owner) }
-    }
-  }
-
-  prove if losses.size == 0 {
-    every value in values {
-      has_room(value, change) or value.column is :misc and name_of(value.text) == "SpaceAfter"
-    }
-  }
-
-  prove if losses.size == 0 {
-    every value in values { not lies_between(change.first, change.last, value) }
-  }
-
-  prove if losses.size == 0 {
-    every value in values {
-      if is_bracket(value.text) { is_owned(value, owners) }
-    }
-  }
-
-  prove if losses.size == 0 {
-    every value in values {
-      if has_room(value, change) { attributes.has(value.text) }
-    }
-  }
-
-  prove every value in ranked { is_attribute(value.text) }
-  Merged { attributes, losses }
+  if is_bracket(value.text) { not is_owned(value, owners) } else { not surviving.has(value.text) }
 }
 
 fn is_owned(value: Value, owners: Map<Text, Id>) -> Bool {
