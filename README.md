@@ -17,6 +17,9 @@ That last line builds a small caller. Put your own source in its place, with `-i
     dist/annotate split 0 2 multiword a "el 3 det" < examples/sample.conllu
     dist/annotate join 1 3 4 < examples/sample.conllu
 
+If a join would lose annotation, the caller lists it and prints no file. To go ahead, add `agree`,
+and any values of your own, as in `join 0 1 2 agree "Entity=(e1-place)"`.
+
 ## Call it
 
 A sentence is named by its index, from 0, and a word by its ID, from 1.
@@ -51,6 +54,23 @@ int main() {
 `text` give what a screen shows, and `conllu::check` lists all of a file's bad sentences.
 hosts/cpp/conllu.hpp has the whole interface, and NOTES.md says what an edit does with each column.
 
+A join doesn't lose annotation without asking. It's refused if two of its rows give one MISC name
+different values, if a `NewPar`, `SpacesBefore` or `SpacesAfter` lies between its words, or if it
+replaces a range row that has FEATS. The other words' tags and relations go without asking.
+
+```cpp
+try {
+  document.join(0, 1, 2);  // "New" has Entity=(e1-place, and "York" has Entity=e1).
+} catch (const conllu::Refused &refused) {
+  if (refused.kind != conllu_Refusal_would_lose) throw;
+  // An editor would show `refused.losses`, which has each value and its row's ID, and ask.
+  document.join(0, 1, 2, {}, {}, conllu::Agreement{{"Entity=(e1-place)"}});
+}
+```
+
+With an empty `Agreement{}`, the kept word's value wins, and then the leftmost. The library doesn't
+read coreference brackets, so it can't merge two `Entity` values. The caller supplies the merged one.
+
 A document is held in memory. A million words take about 2 seconds to read and write, and 0.8 GB.
 An edit only works on its own sentence.
 
@@ -77,12 +97,23 @@ These hold for every file and every request, as long as there's enough memory.
 - A joined word has the relation of the kept word, which is the chosen one, or else the leftmost whose
   link leads out. Its DEPS all come from its words. It only loses those among them, and those of the
   other words that lead to their own word's head.
+- A row that the enhanced links reach from the root is still reached after any edit. That includes a
+  split's main piece, and a joined word if any of its words was reached.
+- Without an agreement, a join is only accepted if no range row that it replaces has FEATS, no mark of
+  a paragraph or of spaces lies between its words, and at most one of its rows has an `Entity`. The
+  joined word then has every MISC attribute of those rows. That leaves out `SpaceAfter`, which the text
+  covers, and `CopyOf` and `CxnElt`, which are only tested.
+- A join is only refused for a loss if there's no agreement, and nothing else is wrong with it. The
+  list isn't empty, and each value in it is on a replaced row, and is a range row's feature, lies between
+  the words or clashes with another. That the list is exactly what would go is only tested.
 - A join of words that depend on different outside words is refused unless a link is chosen, and a
-  choice is never asked for otherwise. At least one choice is offered, and the join is accepted with
-  each of those and with no other. Only a chosen link is ever refused for making a cycle.
-- An edit is accepted exactly when it names words that are there, has valid values, and keeps the
-  text, the multiword tokens and the tree. A split also needs two or more pieces, of which one is the
-  main one. Judging the values, including a joined form, and whether pieces spell a word, is only tested.
+  choice is never asked for otherwise. At least one choice is offered, and once any loss is agreed, the
+  join is accepted with each of those and with no other. Only a chosen link is ever refused for making
+  a cycle.
+- With any loss agreed, an edit is accepted exactly when it names words that are there, has valid
+  values, and keeps the text, the multiword tokens and the tree. A split also needs two or more pieces,
+  of which one is the main one. Judging the values, including a joined form and the attributes that a
+  caller gives, and whether pieces spell a word, is only tested.
 - A refused edit changes nothing, and no edit changes another sentence.
 
 **The written file**
@@ -110,6 +141,10 @@ These hold for every file and every request, as long as there's enough memory.
 - Renumbering the references in MISC, writing DEPS and the empty nodes' rows, the comment that a split
   may add, what happens to tags and the rest of MISC, the relations and DEPS of new pieces, and the
   order of DEPS. Random runs of edits are compared with a plain model that has every column.
+- That a join's list of losses is exact and in row order, which values survive an agreed loss, the
+  caller's own values, and combining the lists in `CxnElt`. Besides the model, drawn sentences have the
+  listed values taken out, and then have to join in the same way without an agreement.
+- That a join leaves out the enhanced links that repeat a discarded one, wherever it safely can.
 - Which reason a refusal gives, apart from those above.
 - That a plan is refused if it has been used, or was made for a sentence that differs in any way.
 - The C++ wrapper and the caller, which test/hosts.sh builds and runs. Its tests make a call panic,

@@ -3,8 +3,8 @@
 part join_rules
 
 import ./enhanced {
-  carries_links, depends_on, deps_of, has_exit, have_way_out, is_reached, is_reached_around,
-  last_row, lead_to_root, names, nothing_is_cut_off, one_more_link, path_is_carried, points_to,
+  carries_links, depends_on, has_exit, have_way_out, is_reached, is_reached_around, last_row,
+  lead_to_root, nothing_is_cut_off, one_more_link, path_is_carried, points_to,
 }
 import ./links { Link, Node }
 import ./merge { are_at_risk, check_given, has_all_values, is_all_mergeable, merge, with_given }
