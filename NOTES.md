@@ -1,29 +1,34 @@
 # Notes
 
 ## Open questions about the spec
-- **Is a value listed once for each row that loses it?** "Equal values count once" is read as saying
-  what clashes. So if two rows both lose `Gloss=p` to the kept word's `Gloss=q`, the list has both.
-- **Do two references in `CopyOf` clash if the join would make them the same?** They do, since values
-  are compared as they're written before the join. That only happens if both name joined words.
-- **Does a new piece have to be reached by the enhanced links?** Only the main piece counts as the row
-  that was there before. Another gets its basic link as its DEPS, so it's reached only if its head is.
+- **What if a new DEPREL has a `|`, and enhanced links would take it as their label?** Reading accepts
+  that DEPREL, but in DEPS a bar separates the links, so the file would be unreadable or have a link
+  that nobody gave. Rule 6 comes first, so it's a bad change. It's accepted if no link would take it.
+- **Does a feature that's being removed count when a new one is placed?** It doesn't, wherever it is
+  in the list. That only matters if FEATS wasn't in order.
+- **What is one attribute, or one name?** A name isn't empty or `_`, has no `=` or `|`, and can be
+  written in its column. An attribute has no `|`, and is a name with or without `=` and a value.
 
 ## Rules that must always hold
 1. Every sentence that's accepted has exactly one root and no cycle in its basic links, and it still
-   does after any split or join.
-2. Splitting or joining never changes the text of the sentence.
+   does after any edit: a split, a join or a correction.
+2. No edit changes the text of the sentence, and a correction never changes the comments.
 3. A join never picks between different outside words for me. It's refused unless I choose the link,
    and it's accepted with any choice that I'm offered, once I've agreed to any loss.
-4. After an edit, every reference in the file still points to the word that it pointed to before.
+4. After an edit, every reference in the file still points to the word that it pointed to before,
+   apart from those that a correction names and the enhanced links that follow them.
 5. An edit that's refused changes nothing, and no edit changes another sentence. Through the C++
    wrapper, an edit that runs out of memory changes nothing either, and a call that runs out keeps no
    more than one sentence's worth, so I can still save.
 6. What's written can be read again, and what I didn't edit comes back as it was.
-7. A row that the enhanced links reach from the root is still reached after any split or join. A
-   joined word counts as reached before if any of its words was, and a split word goes on as its main
-   piece.
+7. A row that the enhanced links reach from the root is still reached after any edit. A joined word
+   counts as reached before if any of its words was, and a split word goes on as its main piece.
 8. A join never loses a MISC value or a range row's FEATS unless I agree, and its refusal lists
    exactly what would go. Every other refusal comes first, so the same join is accepted once I agree.
+9. A correction gives each cell that I name what I asked for, and changes nothing else but the enhanced
+   links that follow. It makes all of its changes or none.
+10. A correction of a sentence that's there is only refused for a bad change, a cycle, several roots or
+    rows that would be cut off, and for the first of those that applies.
 
 ## Other rules
 - **Reading.** CR LF, a byte order mark, extra empty lines and a missing last one are accepted, and
@@ -41,6 +46,8 @@
   the gaps around it: `NewPar`, `SpacesBefore`, `SpaceAfter` and `SpacesAfter`. Those go to the range
   row if the split makes one, and otherwise to the first or the last piece. If the word has DEPS, each
   other piece gets its basic link as its DEPS. Empty nodes that followed the word follow its last piece.
+- Only a split's main piece counts as the row that was there before. So the enhanced links only reach
+  another piece if they reach its head.
 - A split's piece can only depend on the main piece or on a word that was already there. A chain of
   three pieces takes two splits.
 - A split at whitespace other than one space adds a text comment to a sentence that has none.
@@ -61,6 +68,8 @@
   one survives. An `Entity` is lost even then, since each is a bracket. So are a `NewPar`,
   `SpacesBefore` or `SpacesAfter` between the words, and a replaced range row's FEATS. An inner
   `SpaceAfter=No`, and the other words' tags and relations, go without asking.
+- Values are compared as they're written before the join. So two references in `CopyOf` clash even if
+  the join would make them the same.
 - Lists of references in `CxnElt` don't clash. The joined word has one list with all their items, the
   kept word's first and then from left to right, without repeats once they're renumbered. A `CxnElt`
   that's just text does clash with a list, and if it wins, the lists are lost.
@@ -69,6 +78,25 @@
   or both have an `Entity`. The value takes the place of the one that would have survived. A bad one
   is refused before any choice of link is offered.
 - **A list of losses** has each attribute and each feature by itself, as it's written before the join.
+  A value that two rows both lose is listed for each of them.
+- **A correction** can change a word's LEMMA, UPOS, XPOS, FEATS, HEAD, DEPREL, DEPS and MISC, and its
+  FORM inside a multiword token. It can change an empty node's FORM, LEMMA, UPOS, XPOS, FEATS, DEPS and
+  MISC, and a range row's FEATS and MISC. An empty list, a value that's already there and the removal
+  of an absent name are all accepted.
+- **A change is bad** if its row isn't there, its column can't change, or reading would refuse its
+  value in that row. So is one that sets or removes anything but one attribute or name in FEATS or
+  MISC, or adds or removes `SpaceAfter=No` in MISC, even on the last token. So is one whose cell an
+  earlier change has, unless both are for single attributes with different names.
+- **A refused correction** names the row and column of the earliest bad change. Otherwise it lists
+  every word on a cycle, the roots or the rows that would be cut off, in row order.
+- **An attribute that's set** takes the place of the first with its name, and any others with that name
+  go. A new one goes last in MISC, in the order given. In FEATS it goes before the first whose name
+  sorts after its own, with A to Z read as lower case, or else last. The rest of the cell stays, even
+  an empty item, but removing the only attribute leaves `_`.
+- **When a word gets a different HEAD or DEPREL,** its enhanced links to its old head move to the new
+  one, whatever their labels. They keep those if DEPREL is as before, and otherwise take the new DEPREL.
+  If the correction gives the word's DEPS, even as it was, that's used instead. A DEPS that changes is
+  sorted, without repeats, and one that doesn't stays as it was written.
 - **A plan** can be applied once, to a document that has exactly its sentence at the same index.
 - **The small caller** takes any piece whose last word but one is a number for "FORM HEAD RELATION". So
   it can't be given a main piece such as "1 000 000", though the library can.
