@@ -3,6 +3,8 @@
 
 must only panic explicitly
 
+import ./src/change { Change }
+import ./src/correct
 import ./src/join {
   Join, are_the_choices, has_different_heads, is_good_join, join_gathers_links, join_keeps_graph,
   join_keeps_links, join_keeps_reach, join_keeps_values,
@@ -110,7 +112,7 @@ export fn Document.rows(self, sentence: Int) -> List<Row>? {
 
 // An edit that has been worked out, but not made. A call from C that runs out of memory loses what
 // it was editing. So a careful caller makes a plan, which only reads the document, and then applies
-// it, which needs no memory. `split` and `join` make just those two calls.
+// it, which needs no memory. `split`, `join` and `correct` make just those two calls.
 pub type Plan { index: Size, before: Sentence, edited: Sentence, is_used: Bool = false }
   claim spelling(@edited.words) == spelling(@before.words)
 
@@ -122,6 +124,11 @@ export fn Document.plan_split(self, sentence: Int, request: Split) -> Plan fails
 export fn Document.plan_join(self, sentence: Int, request: Join) -> Plan fails Refusal {
   before = @sentences.get(sentence) else fail :no_such_sentence
   Plan { index: sentence, before, edited: join.join(before, request) }
+}
+
+export fn Document.plan_correction(self, sentence: Int, changes: [Change]) -> Plan fails Refusal {
+  before = @sentences.get(sentence) else fail :no_such_sentence
+  Plan { index: sentence, before, edited: correct.correct(before, changes) }
 }
 
 // Makes a planned edit. Returns false, and changes nothing, if the plan has been used, or the
@@ -244,6 +251,12 @@ export fn Document.join(edit self, sentence: Int, request: Join) fails Refusal {
   }
 
   var plan = @plan_join(sentence, request)
+  _ = @apply(edit plan)
+}
+
+// Makes all of the changes to a sentence, or none of them.
+export fn Document.correct(edit self, sentence: Int, changes: [Change]) fails Refusal {
+  var plan = @plan_correction(sentence, changes)
   _ = @apply(edit plan)
 }
 

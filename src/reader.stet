@@ -4,7 +4,7 @@ import ./links { Link, Node, parse_deps }
 import ./misc
 import ./problem { Problem, ReadError }
 import ./row { Column, EmptyId, Row, Span, blank }
-import ./sentence { Annotation, EmptyNode, Sentence, are_numbered }
+import ./sentence { Annotation, EmptyNode, Sentence, are_numbered, has_node }
 import ./surface { Multiword, Role, Word, are_whole_tokens, cut_gap, text_in }
 import ./tree { Tree }
 
@@ -210,12 +210,7 @@ fn Draft.check_targets(self, annotation: Annotation, line: Size) fails ReadError
   }
 }
 
-fn Draft.has_target(self, link: Link) -> Bool {
-  if link.target.empty == 0 { return link.target.word <= @words.size }
-
-  at = @empty_nodes.partition_point(node => node.id < link.target)
-  @empty_nodes.get(at)?.id == link.target
-}
+fn Draft.has_target(self, link: Link) -> Bool { has_node(@words.size, @empty_nodes, link.target) }
 
 // Returns the line of the text comment, and the text that it gives.
 fn Draft.find_text(self) -> (Size, Text)? {

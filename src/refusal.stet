@@ -2,6 +2,9 @@
 
 import ./row { Column, Tags, Value }
 
+// A change's row and column, as the caller gave them.
+pub data Cell { row: Text, column: Column }
+
 pub type Refusal =
   | no_such_sentence
   | no_such_word(Int)
@@ -21,6 +24,8 @@ pub type Refusal =
   | would_lose(List<Value>)
   // A value was given for this name, which doesn't clash, refers to rows or already has one.
   | not_replaceable(Text)
+  // This names the earliest bad change in a correction's list.
+  | bad_change(Cell)
 
 Refusal is Shown {
   fn text(self) -> Text {
@@ -46,6 +51,7 @@ Refusal is Shown {
       :not_replaceable(name) => {
         "can't give {name} that value: a name that clashes takes just one, unless it refers to rows"
       }
+      :bad_change(cell) => "can't make that change to row {cell.row}'s {cell.column.label}"
     }
   }
 }

@@ -63,6 +63,14 @@ pub fn Sentence.text(self) -> Text {
   spell(@words).trim_suffix(" ")
 }
 
+// Whether a reference is to 0, or to a row that's there.
+pub fn has_node(word_count: Size, empty_nodes: [EmptyNode], node: Node) -> Bool {
+  if node.empty == 0 { return node.word <= word_count }
+
+  at = empty_nodes.partition_point(each => each.id < node)
+  empty_nodes.get(at)?.id == node
+}
+
 // Returns a reference once it's known to be small enough to add to. No list has more items than
 // this.
 inline fn in_range(node: Node) -> Node {

@@ -1,0 +1,92 @@
+// The changes that make up a correction, and which of them are bad.
+
+import ./links { Link, Node }
+import ./misc
+import ./refusal { Cell, Refusal }
+import ./row { Column, Id, Span, parse_id }
+import ./sentence { Sentence, has_node }
+import ./surface { Word, token_end }
+
+// The `row`'s ID and the `value` are as the file would have them.
+pub data Change { row: Text, column: Column, value: Text }
+
+// Fails at the earliest bad change.
+pub fn check_changes(sentence: Sentence, changes: [Change]) fails Refusal {
+  ranges = ranges_of(sentence.words)
+  var named = Set<Cell>()
+  for change in changes {
+    cell = Cell { row: change.row, column: change.column }
+    if not is_allowed(sentence, ranges, change) or not named.add(cell) { fail :bad_change(cell) }
+  }
+}
+
+// These are found once, so that a long token isn't walked again for each change to its row.
+fn ranges_of(words: [Word]) -> Set<Span> {
+  var ranges = Set<Span>()
+  for i, word in words {
+    if word.role is :opens(_) {
+      ranges.add(Span { first: i + 1, last: token_end(words, i) + 1 })
+    }
+  }
+
+  ranges
+}
+
+// A `token` is a word that's a token by itself, and an `inner_word` is in a multiword token.
+type Kind = token | inner_word | range | empty_node
+
+table can_change(kind: Kind, column: Column) -> Bool {
+  _      | :id or :head or :relation or :deps => false
+  _      | :feats or :misc                    => true
+  :range | _                                  => false
+  :token | :form                              => false
+  _      | _                                  => true
+}
+
+// What a change is judged by, of the row that it names.
+data Target { kind: Kind, forbids_space: Bool = false }
+
+fn find_target(sentence: Sentence, ranges: Set<Span>, row: Id) -> Target? {
+  match row {
+    :word(word) => match (try sentence.words.get(word - 1)).role {
+      :alone(gap) => Target { kind: :token, forbids_space: gap.is_empty() }
+      :opens(_) | :continues => Target { kind: :inner_word }
+    }
+    :multiword(span) => {
+      :opens(token) = (try sentence.words.get(span.first - 1)).role else return none
+      if not ranges.has(span) { return none }
+      Target { kind: :range, forbids_space: token.gap.is_empty() }
+    }
+    :empty(id) => {
+      node = Node { word: id.after, empty: id.number }
+      if id.number == 0 or not has_node(sentence.words.size, sentence.empty_nodes, node) {
+        return none
+      }
+
+      Target { kind: :empty_node }
+    }
+  }
+}
+
+// Whether a change is good, leaving aside the others in its list.
+fn is_allowed(sentence: Sentence, ranges: Set<Span>, change: Change) -> Bool {
+  row = parse_id(change.row) else return false
+  target = find_target(sentence, ranges, row) else return false
+  can_change(target.kind, change.column)
+    and is_readable(sentence, target.kind, change.column, change.value)
+    and (change.column is not :misc or misc.forbids_space(change.value) == target.forbids_space)
+}
+
+// Whether reading would accept `value` in that kind of row, apart from what it says of the text.
+fn is_readable(sentence: Sentence, kind: Kind, column: Column, value: Str) -> Bool {
+  if not column.accepts(value) { return false }
+  if column is not :misc { return true }
+  if misc.has_unclear_spacing(value) or misc.has_unclear_reference(value) { return false }
+
+  links = misc.links_of(value)
+  if kind is :range { links.is_empty() } else { has_targets(sentence, links) }
+}
+
+fn has_targets(sentence: Sentence, links: [Link]) -> Bool {
+  links.all(link => has_node(sentence.words.size, sentence.empty_nodes, link.target))
+}

@@ -1,0 +1,141 @@
+import ../conllu { Document }
+import ../src/change { Change }
+import ../src/join { Join }
+import ../src/refusal { Cell, Refusal }
+import ../src/row { Column }
+import ./tables { table_of }
+
+// Reads a change of the form "ID COLUMN VALUE".
+fn change_of(text: Str) -> Change {
+  (row, some(rest)) = text.cut(' ') else panic("it has a column")
+  (label, some(value)) = rest.cut(' ') else panic("it has a value")
+  column = Column.all.first_where(each => each.label == label) else panic("it's a column")
+  Change { row, column, value }
+}
+
+// Returns the corrected file, which has to read back with the same text.
+fn corrected(file: Str, changes: [Str]) -> Text {
+  var document = Document.parse(file)
+  document.correct(0, changes.map(change_of))
+  written = document.write()
+  expect Document.parse(written).text(0) == Document.parse(file).text(0)
+  written
+}
+
+// Returns why a correction is refused, in which case the file has to be as it was.
+fn refusal(file: Str, changes: [Str]) -> Refusal? {
+  var document = Document.parse(file)
+  document.correct(0, changes.map(change_of)) catch reason {
+    expect document.write() == file
+    return reason
+  }
+
+  none
+}
+
+fn bad(row: Str, column: Column) -> Refusal { :bad_change(Cell { row, column }) }
+
+// Expects a change to be refused by itself, for its own cell.
+fn expect_bad(file: Str, text: Str) {
+  change = change_of(text)
+  expect refusal(file, [text]) == bad(change.row, change.column)
+}
+
+const hats = table_of([
+  "1 Sue 2 nsubj 2:nsubj",
+  "2 saw 0 root 0:root",
+  "3 men 2 obj 2:obj",
+  "4 with 5 case 5:case",
+  "5 hats 2 obl 2:obl:with",
+])
+
+const del_mar =
+  table_of(["1-2 del", "1 de 3 case", "2 le 3 det", "3 mar 0 root", "3.1 va _ _ 3:conj"])
+
+test "each tag goes to its own cell" {
+  changes: [Str] = ["3 XPOS x", "3 LEMMA a b", "3 FEATS F=1", "3 UPOS u", "3 MISC M=1 2"]
+  expect corrected(hats, changes) == hats.replace(
+    "men\t_\t_\t_\t_\t2\tobj\t2:obj\t_",
+    "men\ta b\tu\tx\tF=1\t2\tobj\t2:obj\tM=1 2",
+  )
+  expect corrected(del_mar, changes.map(change => "3.1{change[1..]}").map(change => change[..]))
+    == del_mar.replace("va\t_\t_\t_\t_\t_\t_\t3:conj\t_", "va\ta b\tu\tx\tF=1\t_\t_\t3:conj\tM=1 2")
+}
+
+test "a form that isn't part of the text can change, and so can a range row's FEATS" {
+  after = corrected(del_mar, ["2 FORM el", "3.1 FORM fue", "1-2 FEATS Typo=Yes"])
+  expect after == del_mar
+    .replace("\tle\t", "\tel\t")
+    .replace("\tva\t", "\tfue\t")
+    .replace("del\t_\t_\t_\t_", "del\t_\t_\t_\tTypo=Yes")
+  expect Document.parse(after).text(0) == "del mar"
+  expect corrected(del_mar, ["1 FORM d"]) == del_mar.replace("\tde\t", "\td\t")
+}
+
+test "a change is bad if its row isn't there" {
+  row = each("3.2", "1-3", "2-3", "1-1", "0", "4", "3.0", "0.0", "0.1", "-1", "01", "", "x")
+  expect_bad(del_mar, "{row} {each("FEATS", "MISC", "LEMMA")} _")
+}
+
+test "a change is bad if its column can't change, even to what it has" {
+  expect_bad(
+    del_mar,
+    each(
+      "3 FORM sea",
+      "3 FORM mar",
+      "3 ID 3",
+      "1-2 FORM al",
+      "1-2 LEMMA del",
+      "1-2 DEPS _",
+      "3.1 HEAD 3",
+      "3.1 DEPREL _",
+    ),
+  )
+}
+
+test "a change is bad if reading would refuse its value" {
+  expect_bad(
+    del_mar,
+    each(
+      "3 LEMMA ",
+      "3 LEMMA a\tb",
+      "3 UPOS a b",
+      "2 FORM el ",
+      "3 MISC a\n",
+      "3 MISC SpaceAfter=no",
+      "3 MISC CopyOf=4",
+      "3 MISC CxnElt=3.2:A",
+      "3 MISC CxnElt=1:A,",
+      "1-2 MISC CopyOf=3",
+    ),
+  )
+}
+
+test "SpaceAfter=No can't come or go, even on the last token" {
+  expect_bad(del_mar, "{each("1", "2", "3", "3.1", "1-2")} MISC SpaceAfter=No")
+
+  file = table_of(["1-2 ab _ _ _ SpaceAfter=No", "1 a 0", "2 b 1", "3 c 1 _ _ SpaceAfter=No"])
+  expect_bad(file, "{each("1-2", "3")} MISC Gloss=y")
+  expect corrected(file, ["1-2 MISC SpaceAfter=No|A", "3 MISC SpaceAfter=No|A"])
+    == file.replace("=No", "=No|A")
+}
+
+test "a cell can only be given once, and the earliest bad change is named" {
+  expect refusal(hats, ["1 LEMMA Sue", "1 LEMMA Sue"]) == bad("1", :lemma)
+  expect refusal(hats, ["1 LEMMA Sue", "9 UPOS X", "1 LEMMA Sue"]) == bad("9", :upos)
+  expect refusal(hats, ["5 LEMMA a", "5 LEMMA b", "1 FORM x"]) == bad("5", :lemma)
+}
+
+test "an empty list, or a value that's already there, changes nothing" {
+  expect corrected(hats, []) == hats and corrected(hats, ["1 LEMMA _"]) == hats
+
+  var document = Document.parse(hats)
+  expect document.correct(each(-1, 1), []) fails :no_such_sentence
+}
+
+test "a reference that a correction gives is renumbered by later edits" {
+  var document = Document.parse(hats)
+  document.correct(0, [change_of("1 MISC CopyOf=5")])
+  document.join(0, Join { first: 4, last: 5 })
+  expect (document.rows(0) else [])[0].misc == "CopyOf=4"
+}
