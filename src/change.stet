@@ -1,6 +1,6 @@
 // The changes that make up a correction, and which of them are bad.
 
-import ./links { Link, Node }
+import ./links { Link, Node, parse_deps }
 import ./misc
 import ./refusal { Cell, Refusal }
 import ./row { Column, Id, Span, parse_id }
@@ -36,11 +36,11 @@ fn ranges_of(words: [Word]) -> Set<Span> {
 type Kind = token | inner_word | range | empty_node
 
 table can_change(kind: Kind, column: Column) -> Bool {
-  _      | :id or :head or :relation or :deps => false
-  _      | :feats or :misc                    => true
-  :range | _                                  => false
-  :token | :form                              => false
-  _      | _                                  => true
+  _      | :id or :head or :relation => false
+  _      | :feats or :misc           => true
+  :range | _                         => false
+  :token | :form                     => false
+  _      | _                         => true
 }
 
 // What a change is judged by, of the row that it names.
@@ -80,6 +80,10 @@ fn is_allowed(sentence: Sentence, ranges: Set<Span>, change: Change) -> Bool {
 // Whether reading would accept `value` in that kind of row, apart from what it says of the text.
 fn is_readable(sentence: Sentence, kind: Kind, column: Column, value: Str) -> Bool {
   if not column.accepts(value) { return false }
+  if column is :deps {
+    return parse_deps(value) is some(links) and has_targets(sentence, links)
+  }
+
   if column is not :misc { return true }
   if misc.has_unclear_spacing(value) or misc.has_unclear_reference(value) { return false }
 

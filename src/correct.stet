@@ -1,8 +1,10 @@
 // Corrects some of a sentence's cells, all at once.
 
 import ./change { Change, check_changes }
+import ./enhanced { find_cut_off }
+import ./links { Link, parse_deps }
 import ./refusal { Refusal }
-import ./row { Column, EmptyId, Id, Span, Tags, parse_id }
+import ./row { Column, Id, Span, Tags, parse_id }
 import ./sentence { Annotation, EmptyNode, Sentence }
 import ./surface { Multiword, Word, token_end }
 
@@ -12,9 +14,13 @@ pub fn correct(sentence: Sentence, changes: [Change]) -> Sentence fails Refusal 
 
   count = sentence.words.size
   words = List.filled_by(count, i => cells.correct_word(sentence.words, i))
-  annotations = List.filled_by(count, i => cells.correct_annotation(sentence, i))
+  annotations = List.filled_by(count, i => cells.annotation(:word(i + 1), sentence.annotations[i]))
   empty_nodes = sentence.empty_nodes.map(node => cells.correct_empty_node(node))
-  Sentence(sentence.comments, words, sentence.tree, annotations, empty_nodes)
+  edited = Sentence(sentence.comments, words, sentence.tree, annotations, empty_nodes)
+
+  cut_off = find_cut_off(sentence, edited)
+  if not cut_off.is_empty() { fail :cuts_off(cut_off) }
+  edited
 }
 
 // The changes to each cell, once they've been checked.
@@ -35,6 +41,26 @@ fn Cells.tags(self, row: Id, before: Tags) -> Tags {
   }
 }
 
+fn Cells.deps(self, row: Id, before: [Link]) -> List<Link> {
+  changes = @changes.get((row, :deps)) else return copy before
+  var links = parse_deps(changes[0].value) else panic("the change was checked")
+  if links != before {
+    links.sort()
+    links.dedup()
+  }
+
+  links
+}
+
+fn Cells.annotation(self, row: Id, before: Annotation) -> Annotation {
+  Annotation {
+    tags: @tags(row, before.tags),
+    relation: before.relation,
+    deps: @deps(row, before.deps),
+    misc: @text(row, :misc, before.misc),
+  }
+}
+
 // This covers the range row too, if the word at `index` opens one.
 fn Cells.correct_word(self, words: [Word], index: Size) -> Word {
   require index < words.size
@@ -50,22 +76,11 @@ fn Cells.correct_word(self, words: [Word], index: Size) -> Word {
   word
 }
 
-fn Cells.correct_annotation(self, sentence: Sentence, index: Size) -> Annotation {
-  require index < sentence.words.size
-
-  row = Id.word(index + 1)
-  before = sentence.annotations[index]
-  Annotation { ..before, tags: @tags(row, before.tags), misc: @text(row, :misc, before.misc) }
-}
-
 fn Cells.correct_empty_node(self, node: EmptyNode) -> EmptyNode {
-  row = Id.empty(EmptyId { after: node.id.word, number: node.id.empty })
-  before = node.annotation
-  annotation = Annotation {
-    ..before,
-    tags: @tags(row, before.tags),
-    misc: @text(row, :misc, before.misc),
+  row = node.id.row_id()
+  EmptyNode {
+    id: node.id,
+    form: @text(row, :form, node.form),
+    annotation: @annotation(row, node.annotation),
   }
-
-  EmptyNode { id: node.id, form: @text(row, :form, node.form), annotation }
 }

@@ -4,6 +4,7 @@
 part enhanced_rules
 
 import ./links { Link, Node }
+import ./row { Id }
 import ./sentence { Sentence, dangling_reference }
 import ./tree { Contraction }
 
@@ -84,4 +85,49 @@ pub fn lead_to_root(sentence: Sentence, change: Contraction, links: [Link]) -> B
   }
 
   false
+}
+
+// Returns the rows that are reached from the root in `before` but not in `after`, in the file's
+// order. The two sentences have the same rows.
+pub fn find_cut_off(before: Sentence, after: Sentence) -> List<Id> {
+  require before.words.size == after.words.size, before.empty_nodes.size == after.empty_nodes.size
+
+  (was_reached, is_still_reached) = (find_reached(before), find_reached(after))
+  var nodes = List<Node>()
+  for row in 1..was_reached.size {
+    if was_reached[row] and not is_still_reached[row] { nodes.push(node_of(before, row)) }
+  }
+
+  nodes.sort()
+  nodes.map(node => node.row_id())
+}
+
+fn node_of(sentence: Sentence, row: Size) -> Node {
+  require row <= sentence.words.size + sentence.empty_nodes.size
+
+  if row <= sentence.words.size { return Node { word: row } }
+  sentence.empty_nodes[row - sentence.words.size - 1].id
+}
+
+// Returns whether the enhanced links reach each row from the root.
+fn find_reached(sentence: Sentence) -> List<Bool> {
+  dependents = find_dependents(sentence)
+  var is_done = List.filled(dependents.size, false), waiting: List<Size> = [0]
+  while waiting.pop() is some(head) {
+    if is_done[head] { continue }
+    is_done[head] = true
+    waiting += dependents[head]
+  }
+
+  is_done
+}
+
+// Returns the rows whose DEPS lead to each row.
+fn find_dependents(sentence: Sentence) -> List<List<Size>> {
+  var dependents = List.filled(1 + sentence.words.size + sentence.empty_nodes.size, List<Size>())
+  for row in 1..dependents.size {
+    for head in heads_in(sentence, links_of(sentence, row)) { dependents[head].push(row) }
+  }
+
+  dependents
 }

@@ -1,6 +1,6 @@
 // References to rows outside the HEAD column: the enhanced links in DEPS, and those in MISC.
 
-import ./row { blank, parse_id }
+import ./row { EmptyId, Id, blank, parse_id }
 
 // A word, or if `empty` isn't 0, one of the empty nodes after it. Nodes sort in the file's order.
 pub data Node { word: Size, empty: Size = 0 }
@@ -11,6 +11,10 @@ pub Node is Shown {
   fn text(self) -> Text {
     if @empty == 0 { "{@word}" } else { "{@word}.{@empty}" }
   }
+}
+
+pub fn Node.row_id(self) -> Id {
+  if @empty == 0 { :word(@word) } else { :empty(EmptyId { after: @word, number: @empty }) }
 }
 
 // This is written as `4:obj`. Only one in MISC can have an empty label, and is then just `4`.

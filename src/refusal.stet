@@ -1,6 +1,6 @@
 // Why an edit wasn't made.
 
-import ./row { Column, Tags, Value }
+import ./row { Column, Id, Tags, Value }
 
 // A change's row and column, as the caller gave them.
 pub data Cell { row: Text, column: Column }
@@ -26,6 +26,8 @@ pub type Refusal =
   | not_replaceable(Text)
   // This names the earliest bad change in a correction's list.
   | bad_change(Cell)
+  // This has the rows that the enhanced links would no longer reach, in the file's order.
+  | cuts_off(List<Id>)
 
 Refusal is Shown {
   fn text(self) -> Text {
@@ -52,9 +54,12 @@ Refusal is Shown {
         "can't give {name} that value: a name that clashes takes just one, unless it refers to rows"
       }
       :bad_change(cell) => "can't make that change to row {cell.row}'s {cell.column.label}"
+      :cuts_off(rows) => "the enhanced links would no longer reach these rows: {list_of(rows)}"
     }
   }
 }
+
+fn list_of<T: Shown>(ids: [T]) -> Text { ids.map(id => "{id}").join(", ") }
 
 pub fn check_value(column: Column, value: Str) fails Refusal {
   if not column.accepts(value) { fail :bad_value(column) }

@@ -2,7 +2,7 @@ import ../conllu { Document }
 import ../src/change { Change }
 import ../src/join { Join }
 import ../src/refusal { Cell, Refusal }
-import ../src/row { Column }
+import ../src/row { Column, EmptyId }
 import ./tables { table_of }
 
 // Reads a change of the form "ID COLUMN VALUE".
@@ -101,6 +101,10 @@ test "a change is bad if reading would refuse its value" {
       "3 LEMMA a\tb",
       "3 UPOS a b",
       "2 FORM el ",
+      "3 DEPS 0",
+      "3 DEPS 0:root|",
+      "3 DEPS 4:dep",
+      "3.1 DEPS 3.2:dep",
       "3 MISC a\n",
       "3 MISC SpaceAfter=no",
       "3 MISC CopyOf=4",
@@ -138,4 +142,25 @@ test "a reference that a correction gives is renumbered by later edits" {
   document.correct(0, [change_of("1 MISC CopyOf=5")])
   document.join(0, Join { first: 4, last: 5 })
   expect (document.rows(0) else [])[0].misc == "CopyOf=4"
+}
+
+test "DEPS is sorted if it changes, and otherwise stays as it was written" {
+  file = table_of(["1 a 0 _ 1.1:x|0:root|0:root", "1.1 _ _ _ 1:y"])
+  expect corrected(file, ["1 DEPS 1.1:x|0:root|0:root"]) == file
+  expect corrected(file, ["1 DEPS 1.1:x|0:root", "1.1 DEPS 1:z|1:y|1:z"])
+    == table_of(["1 a 0 _ 0:root|1.1:x", "1.1 _ _ _ 1:y|1:z"])
+}
+
+test "rows that would be cut off from the root are listed, in the file's order" {
+  expect refusal(hats, ["5 DEPS 4:dep"]) == :cuts_off([:word(4), :word(5)])
+
+  file = table_of(["1 a 0 _ 0:root", "1.1 _ _ _ 2:x", "2 b 1 _ 1:x", "3 c 1 _ 1.1:x", "4 d 1"])
+  node = EmptyId { after: 1, number: 1 }
+  expect refusal(file, ["2 DEPS 4:x"]) == :cuts_off([:empty(node), :word(2), :word(3)])
+  expect "{Refusal.cuts_off([:empty(node), :word(2)])}"
+    == "the enhanced links would no longer reach these rows: 1.1, 2"
+}
+
+test "a row that wasn't reached needn't be" {
+  expect corrected(del_mar, ["3.1 DEPS _"]) == del_mar.replace("3:conj", "_")
 }
