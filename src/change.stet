@@ -3,7 +3,7 @@
 import ./links { Link, Node, parse_deps }
 import ./misc
 import ./refusal { Cell, Refusal }
-import ./row { Column, Id, Span, parse_id }
+import ./row { Column, Id, Span, parse_id, parse_number }
 import ./sentence { Sentence, has_node }
 import ./surface { Word, token_end }
 
@@ -36,11 +36,12 @@ fn ranges_of(words: [Word]) -> Set<Span> {
 type Kind = token | inner_word | range | empty_node
 
 table can_change(kind: Kind, column: Column) -> Bool {
-  _      | :id or :head or :relation => false
-  _      | :feats or :misc           => true
-  :range | _                         => false
-  :token | :form                     => false
-  _      | _                         => true
+  _           | :id                => false
+  _           | :feats or :misc    => true
+  :range      | _                  => false
+  :token      | :form              => false
+  :empty_node | :head or :relation => false
+  _           | _                  => true
 }
 
 // What a change is judged by, of the row that it names.
@@ -80,15 +81,17 @@ fn is_allowed(sentence: Sentence, ranges: Set<Span>, change: Change) -> Bool {
 // Whether reading would accept `value` in that kind of row, apart from what it says of the text.
 fn is_readable(sentence: Sentence, kind: Kind, column: Column, value: Str) -> Bool {
   if not column.accepts(value) { return false }
-  if column is :deps {
-    return parse_deps(value) is some(links) and has_targets(sentence, links)
+
+  match column {
+    :head => parse_number(value) is some(head) and head <= sentence.words.size
+    :deps => parse_deps(value) is some(links) and has_targets(sentence, links)
+    :misc => {
+      if misc.has_unclear_spacing(value) or misc.has_unclear_reference(value) { return false }
+      links = misc.links_of(value)
+      if kind is :range { links.is_empty() } else { has_targets(sentence, links) }
+    }
+    :id | :form | :lemma | :upos | :xpos | :feats | :relation => true
   }
-
-  if column is not :misc { return true }
-  if misc.has_unclear_spacing(value) or misc.has_unclear_reference(value) { return false }
-
-  links = misc.links_of(value)
-  if kind is :range { links.is_empty() } else { has_targets(sentence, links) }
 }
 
 fn has_targets(sentence: Sentence, links: [Link]) -> Bool {

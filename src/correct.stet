@@ -4,23 +4,36 @@ import ./change { Change, check_changes }
 import ./enhanced { find_cut_off }
 import ./links { Link, parse_deps }
 import ./refusal { Refusal }
-import ./row { Column, Id, Span, Tags, parse_id }
+import ./row { Column, Id, Span, Tags, parse_id, parse_number }
 import ./sentence { Annotation, EmptyNode, Sentence }
 import ./surface { Multiword, Word, token_end }
+import ./tree { Tree, words_on_cycles }
 
 pub fn correct(sentence: Sentence, changes: [Change]) -> Sentence fails Refusal {
   check_changes(sentence, changes)
   cells = Cells { changes: changes.group_by(change => (parse_id(change.row), change.column)) }
 
   count = sentence.words.size
+  tree = tree_of(List.filled_by(count, i => cells.head(:word(i + 1), sentence.tree.heads[i])))
   words = List.filled_by(count, i => cells.correct_word(sentence.words, i))
   annotations = List.filled_by(count, i => cells.annotation(:word(i + 1), sentence.annotations[i]))
   empty_nodes = sentence.empty_nodes.map(node => cells.correct_empty_node(node))
-  edited = Sentence(sentence.comments, words, sentence.tree, annotations, empty_nodes)
+  edited = Sentence(sentence.comments, words, tree, annotations, empty_nodes)
 
   cut_off = find_cut_off(sentence, edited)
   if not cut_off.is_empty() { fail :cuts_off(cut_off) }
   edited
+}
+
+// Links without a root always have a cycle, so that needs no reason of its own.
+fn tree_of(heads: [Size]) -> Tree fails Refusal {
+  Tree.of(copy heads) catch _ {
+    words = words_on_cycles(heads)
+    if not words.is_empty() { fail :cycle(words) }
+    fail :several_roots(
+      List.filled_by(heads.size, i => Size(i + 1)).filter(word => heads[word - 1] == 0)
+    )
+  }
 }
 
 // The changes to each cell, once they've been checked.
@@ -41,6 +54,11 @@ fn Cells.tags(self, row: Id, before: Tags) -> Tags {
   }
 }
 
+fn Cells.head(self, row: Id, before: Size) -> Size {
+  changes = @changes.get((row, :head)) else return before
+  parse_number(changes[0].value) else panic("the change was checked")
+}
+
 fn Cells.deps(self, row: Id, before: [Link]) -> List<Link> {
   changes = @changes.get((row, :deps)) else return copy before
   var links = parse_deps(changes[0].value) else panic("the change was checked")
@@ -55,7 +73,7 @@ fn Cells.deps(self, row: Id, before: [Link]) -> List<Link> {
 fn Cells.annotation(self, row: Id, before: Annotation) -> Annotation {
   Annotation {
     tags: @tags(row, before.tags),
-    relation: before.relation,
+    relation: @text(row, :relation, before.relation),
     deps: @deps(row, before.deps),
     misc: @text(row, :misc, before.misc),
   }

@@ -26,6 +26,10 @@ pub type Refusal =
   | not_replaceable(Text)
   // This names the earliest bad change in a correction's list.
   | bad_change(Cell)
+  // This has every word that would be on a cycle, in order.
+  | cycle(List<Size>)
+  // This has every word whose HEAD would be 0, in order.
+  | several_roots(List<Size>)
   // This has the rows that the enhanced links would no longer reach, in the file's order.
   | cuts_off(List<Id>)
 
@@ -54,6 +58,9 @@ Refusal is Shown {
         "can't give {name} that value: a name that clashes takes just one, unless it refers to rows"
       }
       :bad_change(cell) => "can't make that change to row {cell.row}'s {cell.column.label}"
+      :cycle(words) =>
+        "following HEAD from each of these words would lead back to it: {list_of(words)}"
+      :several_roots(words) => "only one of these words can have HEAD 0: {list_of(words)}"
       :cuts_off(rows) => "the enhanced links would no longer reach these rows: {list_of(rows)}"
     }
   }

@@ -91,7 +91,7 @@ pub fn parse_id(text: Str) -> Id? {
 }
 
 // A leading zero is refused, since `1.01` and `1.1` would otherwise be the same ID.
-fn parse_number(text: Str) -> Size? {
+pub fn parse_number(text: Str) -> Size? {
   if text.size > 1 and text[0] == '0' { return none }
   Size.of(try text.parse_digits(10))
 }

@@ -1,6 +1,8 @@
 // The basic links of one sentence. Words are numbered from 1, as in the file, and the root's head
 // is 0.
 
+part cycles
+
 // Why some links aren't a tree. Each case holds the number of a word that's at fault.
 pub type Flaw = no_root | second_root(Int) | missing_head(Int) | cycle(Int)
 

@@ -48,6 +48,24 @@ test "all trees of up to five words are accepted, and nothing else" {
   expect accepted == size.pow(size - 1)
 }
 
+fn is_plainly_on_a_cycle(heads: [Size], word: Size) -> Bool {
+  var at = word
+  for _ in heads {
+    if at != 0 { at = heads[at - 1] }
+    if at == word { return true }
+  }
+
+  false
+}
+
+test "the words on cycles are listed, and not those that only hang from one" {
+  size = each(1..=5)
+  words = List.filled_by(size, i => Size(i + 1))
+  for heads in all_links(size) {
+    expect words_on_cycles(heads) == words.filter(word => is_plainly_on_a_cycle(heads, word))
+  }
+}
+
 test "a long chain is accepted in either direction" {
   size = 100_000
   expect Tree.of(List.filled_by(size, i => Size(i))) succeeds

@@ -3,6 +3,7 @@ import ../src/change { Change }
 import ../src/join { Join }
 import ../src/refusal { Cell, Refusal }
 import ../src/row { Column, EmptyId }
+import ../src/split { Attachment, Piece, Split }
 import ./tables { table_of }
 
 // Reads a change of the form "ID COLUMN VALUE".
@@ -101,6 +102,11 @@ test "a change is bad if reading would refuse its value" {
       "3 LEMMA a\tb",
       "3 UPOS a b",
       "2 FORM el ",
+      "3 HEAD _",
+      "3 HEAD 4",
+      "3 HEAD 00",
+      "1 HEAD 3.1",
+      "1 DEPREL a b",
       "3 DEPS 0",
       "3 DEPS 0:root|",
       "3 DEPS 4:dep",
@@ -163,4 +169,35 @@ test "rows that would be cut off from the root are listed, in the file's order" 
 
 test "a row that wasn't reached needn't be" {
   expect corrected(del_mar, ["3.1 DEPS _"]) == del_mar.replace("3:conj", "_")
+}
+
+test "a split's pieces can be corrected" {
+  var document = Document.parse(table_of(["1 a 3 det", "2 well-known 3 amod", "3 man 0 root"]))
+  pieces = [
+    Piece { form: "well", attachment: Attachment { head: 2, relation: "advmod" } },
+    Piece { form: "-", attachment: Attachment { head: 2, relation: "punct" } },
+    Piece { form: "known" },
+  ]
+
+  document.split(0, Split { word: 2, into: :tokens, pieces })
+  before = document.write()
+  document.correct(0, ["3 HEAD 2", "4 LEMMA know"].map(change_of))
+  expect document.write()
+    == before.replace("4\tpunct", "2\tpunct").replace("known\t_", "known\tknow")
+  expect document.text(0) == "a well-known man"
+}
+
+test "a second root is refused, and both are listed" {
+  expect refusal(hats, ["3 HEAD 0"]) == :several_roots([2, 3])
+}
+
+test "a cycle is refused with every word that's on one, unless a change is bad" {
+  expect refusal(hats, ["2 HEAD 5"]) == :cycle([2, 5])
+  expect refusal(hats, ["2 HEAD 5", "1 HEAD 1"]) == :cycle([1, 2, 5])
+  expect refusal(hats, ["2 HEAD 5", "1 HEAD 1", "3 HEAD 9"]) == bad("3", :head)
+}
+
+test "a cycle comes before several roots, and those come before rows that are cut off" {
+  expect refusal(hats, ["1 DEPS _", "3 HEAD 0", "5 HEAD 4"]) == :cycle([4, 5])
+  expect refusal(hats, ["1 DEPS _", "3 HEAD 0"]) == :several_roots([2, 3])
 }
