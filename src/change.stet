@@ -13,10 +13,12 @@ pub data Change { row: Text, column: Column, value: Text }
 // Fails at the earliest bad change.
 pub fn check_changes(sentence: Sentence, changes: [Change]) fails Refusal {
   ranges = ranges_of(sentence.words)
+  given_deps = Set.of(changes.filter(change => change.column is :deps).map(change => change.row))
   var named = Set<Cell>()
   for change in changes {
     cell = Cell { row: change.row, column: change.column }
     if not is_allowed(sentence, ranges, change) or not named.add(cell) { fail :bad_change(cell) }
+    if breaks_label(sentence, change) and not given_deps.has(change.row) { fail :bad_change(cell) }
   }
 }
 
@@ -96,4 +98,14 @@ fn is_readable(sentence: Sentence, kind: Kind, column: Column, value: Str) -> Bo
 
 fn has_targets(sentence: Sentence, links: [Link]) -> Bool {
   links.all(link => has_node(sentence.words.size, sentence.empty_nodes, link.target))
+}
+
+// Whether this is a new DEPREL with a bar, which the enhanced links that follow it would take as
+// their label. In DEPS, a bar separates the links.
+fn breaks_label(sentence: Sentence, change: Change) -> Bool {
+  if change.column is not :relation or not change.value.has('|') { return false }
+  some(:word(word)) = parse_id(change.row) else return false
+  before = sentence.annotations.get(word - 1) else return false
+  head = Node { word: sentence.tree.heads[word - 1] }
+  change.value != before.relation and before.deps.any(link => link.target == head)
 }

@@ -2,7 +2,7 @@
 
 import ./change { Change, check_changes }
 import ./enhanced { find_cut_off }
-import ./links { Link, parse_deps }
+import ./links { Link, Node, parse_deps }
 import ./refusal { Refusal }
 import ./row { Column, Id, Span, Tags, parse_id, parse_number }
 import ./sentence { Annotation, EmptyNode, Sentence }
@@ -16,7 +16,7 @@ pub fn correct(sentence: Sentence, changes: [Change]) -> Sentence fails Refusal 
   count = sentence.words.size
   tree = tree_of(List.filled_by(count, i => cells.head(:word(i + 1), sentence.tree.heads[i])))
   words = List.filled_by(count, i => cells.correct_word(sentence.words, i))
-  annotations = List.filled_by(count, i => cells.annotation(:word(i + 1), sentence.annotations[i]))
+  annotations = List.filled_by(count, i => cells.correct_annotation(sentence, i, tree.heads[i]))
   empty_nodes = sentence.empty_nodes.map(node => cells.correct_empty_node(node))
   edited = Sentence(sentence.comments, words, tree, annotations, empty_nodes)
 
@@ -61,13 +61,16 @@ fn Cells.head(self, row: Id, before: Size) -> Size {
 
 fn Cells.deps(self, row: Id, before: [Link]) -> List<Link> {
   changes = @changes.get((row, :deps)) else return copy before
-  var links = parse_deps(changes[0].value) else panic("the change was checked")
-  if links != before {
-    links.sort()
-    links.dedup()
+  sorted_if_changed(before, parse_deps(changes[0].value) else panic("the change was checked"))
+}
+
+fn sorted_if_changed(before: [Link], take after: List<Link>) -> List<Link> {
+  if after != before {
+    after.sort()
+    after.dedup()
   }
 
-  links
+  after
 }
 
 fn Cells.annotation(self, row: Id, before: Annotation) -> Annotation {
@@ -92,6 +95,25 @@ fn Cells.correct_word(self, words: [Word], index: Size) -> Word {
   }
 
   word
+}
+
+// `head` is the word's head after the correction. Its enhanced links to the old one move there,
+// unless its DEPS is given.
+fn Cells.correct_annotation(self, sentence: Sentence, index: Size, head: Size) -> Annotation {
+  require index < sentence.words.size
+
+  row = Id.word(index + 1)
+  before = sentence.annotations[index]
+  after = @annotation(row, before)
+  if @changes.has((row, :deps)) { return after }
+
+  moved = before.deps.map(link => {
+    if link.target != Node { word: sentence.tree.heads[index] } { return link }
+    label = if after.relation == before.relation { link.label } else { after.relation }
+    Link { target: Node { word: head }, label }
+  })
+
+  Annotation { ..after, deps: sorted_if_changed(before.deps, moved) }
 }
 
 fn Cells.correct_empty_node(self, node: EmptyNode) -> EmptyNode {

@@ -201,3 +201,57 @@ test "a cycle comes before several roots, and those come before rows that are cu
   expect refusal(hats, ["1 DEPS _", "3 HEAD 0", "5 HEAD 4"]) == :cycle([4, 5])
   expect refusal(hats, ["1 DEPS _", "3 HEAD 0"]) == :several_roots([2, 3])
 }
+
+fn hats_with(word_5: Str) -> Text {
+  hats.replace("2\tobl\t2:obl:with", word_5.replace(" ", "\t"))
+}
+
+test "enhanced links follow HEAD and DEPREL, unless DEPS is given" {
+  expect corrected(hats, ["5 HEAD 3"]) == hats_with("3 obl 3:obl:with")
+  expect corrected(hats, ["5 HEAD 3", "5 DEPREL nmod"]) == hats_with("3 nmod 3:nmod")
+  expect corrected(hats, ["5 DEPREL nmod"]) == hats_with("2 nmod 2:nmod")
+  expect corrected(hats, ["5 HEAD 3", "5 DEPREL nmod", "5 DEPS 3:nmod:with|2:dep|2:dep"])
+    == hats_with("3 nmod 2:dep|3:nmod:with")
+}
+
+test "a HEAD and a DEPREL that are as before move nothing" {
+  expect corrected(hats, ["5 HEAD 2", "5 DEPREL obl"]) == hats
+  expect corrected(hats, ["5 HEAD 3", "5 DEPREL obl"]) == hats_with("3 obl 3:obl:with")
+}
+
+test "every link to the old head moves, and no other" {
+  lines: [Str] = ["1 a 0 root 0:root", "1.1 _ _ _ 1:e", "2 b 1 x 1:x"]
+  file = table_of(lines + ["3 c 1 x 2:y|1.1:x|1:z|1:y"])
+  expect corrected(file, ["3 HEAD 2"]) == table_of(lines + ["3 c 2 x 1.1:x|2:y|2:z"])
+  expect corrected(file, ["3 DEPREL w"]) == table_of(lines + ["3 c 1 w 1:w|1.1:x|2:y"])
+
+  // No link changes here, so they aren't sorted.
+  expect corrected(table_of(lines + ["3 c 1 x 2:y|1.1:x"]), ["3 HEAD 2"])
+    == table_of(lines + ["3 c 2 x 2:y|1.1:x"])
+  expect corrected(table_of(lines + ["3 c 1 x 2:y|1:w"]), ["3 DEPREL w"])
+    == table_of(lines + ["3 c 1 w 2:y|1:w"])
+}
+
+test "the root can move, with the changes in any order" {
+  var left: List<Str> = ["3 HEAD 0", "3 DEPREL root", "2 HEAD 3", "2 DEPREL acl"]
+  var changes = List<Str>()
+  while not left.is_empty() { changes.push(left.remove(each(0..left.size))) }
+  expect corrected(hats, changes)
+    == hats.replace("0\troot\t0:root", "3\tacl\t3:acl").replace("2\tobj\t2:obj", "0\troot\t0:root")
+}
+
+test "links can't follow a HEAD to a word that isn't reached" {
+  file = hats.replace("2:obj", "_")
+  expect refusal(file, ["5 HEAD 3"]) == :cuts_off([:word(4), :word(5)])
+  expect corrected(file, ["5 HEAD 3", "3 DEPS 2:obj"]) == hats_with("3 obl 3:obl:with")
+  expect corrected(file, ["5 HEAD 3", "5 DEPS 2:obl:with"])
+    == hats_with("3 obl 2:obl:with").replace("2:obj", "_")
+}
+
+test "a DEPREL with a bar is only bad if it would become a label in DEPS" {
+  expect_bad(hats, each("5 DEPREL a|b", "5 DEPREL a|1:b"))
+  expect refusal(hats, ["5 DEPREL a|b", "9 HEAD 1"]) == bad("5", :relation)
+  expect corrected(hats, ["5 DEPREL a|b", "5 DEPS 2:a"]) == hats_with("2 a|b 2:a")
+  expect corrected(hats_with("2 obl 3:a"), ["5 DEPREL a|b"]) == hats_with("2 a|b 3:a")
+  expect corrected(hats_with("2 a|b 2:a"), ["5 DEPREL a|b", "5 HEAD 3"]) == hats_with("3 a|b 3:a")
+}
