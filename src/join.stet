@@ -7,7 +7,7 @@ import ./enhanced {
   lead_to_root, nothing_is_cut_off, one_more_link, path_is_carried, points_to,
 }
 import ./links { Link, Node }
-import ./merge { are_at_risk, check_given, has_all_values, is_all_mergeable, merge, with_given }
+import ./merge { are_at_risk, check_given, has_all_values, is_all_mergeable, merge }
 import ./misc
 import ./refusal { Refusal, check_tags, check_value }
 import ./row { Tags }
@@ -309,7 +309,7 @@ fn join_misc(sentence: Sentence, change: Contraction, kept: Size, agreement: Agr
 
   merged = merge(sentence, change, kept)
   if agreement is none and not merged.losses.is_empty() { fail :would_lose(merged.losses) }
-  with_given(merged.attributes, agreement?.values else [])
+  misc.with_given(merged.attributes, agreement?.values else [])
 }
 
 proof fn keeps_all_values(

@@ -166,28 +166,3 @@ fn is_clash(rivals: [Value]) -> Bool {
   rivals.any(value => value.row != first.row)
     and (is_bracket(first.text) or rivals.any(value => value.text != first.text))
 }
-
-// Each given attribute takes the place of those with its name, or goes last if there are none.
-pub fn with_given(attributes: [Text], given: [Text]) -> Text {
-  claim if given.size == 0 {
-    every text in attributes {
-      if is_attribute(text) { has_attribute(result, text) }
-    }
-  }
-
-  by_name = Map.of(given, text => (copy name_of(text), text))
-  all = attributes + given
-  var column = List<Str>(), placed = Set<Text>()
-  for i, text in all {
-    invariant if given.size == 0 {
-      column.size == i and every done in 0..i { column[done] == all[done] }
-    }
-
-    match by_name.get(name_of(text)) {
-      some(own) => if placed.add(own) { column.push(own) }
-      none => column.push(text)
-    }
-  }
-
-  misc.column_of(column)
-}
