@@ -1,25 +1,53 @@
 // The changes that make up a correction, and which of them are bad.
 
 import ./links { Link, Node, parse_deps }
-import ./misc
+import ./misc { name_of }
 import ./refusal { Cell, Refusal }
-import ./row { Column, Id, Span, parse_id, parse_number }
+import ./row { Column, Id, Span, blank, parse_id, parse_number }
 import ./sentence { Sentence, has_node }
 import ./surface { Word, token_end }
 
+// A change replaces its whole cell, or in FEATS and MISC it can set one attribute or remove one by
+// its name.
+pub type Action = replace | set | remove
+
 // The `row`'s ID and the `value` are as the file would have them.
-pub data Change { row: Text, column: Column, value: Text }
+pub data Change { row: Text, column: Column, value: Text, action: Action = :replace }
 
 // Fails at the earliest bad change.
 pub fn check_changes(sentence: Sentence, changes: [Change]) fails Refusal {
   ranges = ranges_of(sentence.words)
   given_deps = Set.of(changes.filter(change => change.column is :deps).map(change => change.row))
-  var named = Set<Cell>()
+  var taken = Taken {}
   for change in changes {
-    cell = Cell { row: change.row, column: change.column }
-    if not is_allowed(sentence, ranges, change) or not named.add(cell) { fail :bad_change(cell) }
-    if breaks_label(sentence, change) and not given_deps.has(change.row) { fail :bad_change(cell) }
+    if not is_allowed(sentence, ranges, change)
+        or breaks_label(sentence, change) and not given_deps.has(change.row)
+        or taken.has(change) {
+      fail :bad_change(change.cell())
+    }
+
+    taken.add(change)
   }
+}
+
+fn Change.cell(self) -> Cell { Cell { row: @row, column: @column } }
+
+// The cells that earlier changes have named, and the parts of them. A part is an attribute's name,
+// or none for the whole cell.
+data Taken { cells: Set<Cell> = Set(), parts: Set<(Cell, Text?)> = Set() }
+
+fn Change.part(self) -> Text? {
+  if @action is :replace { none } else { copy name_of(@value) }
+}
+
+fn Taken.has(self, change: Change) -> Bool {
+  if change.action is :replace { return @cells.has(change.cell()) }
+  @parts.has((change.cell(), none)) or @parts.has((change.cell(), change.part()))
+}
+
+fn Taken.add(edit self, change: Change) {
+  @cells.add(change.cell())
+  @parts.add((change.cell(), change.part()))
 }
 
 // These are found once, so that a long token isn't walked again for each change to its row.
@@ -76,8 +104,27 @@ fn is_allowed(sentence: Sentence, ranges: Set<Span>, change: Change) -> Bool {
   row = parse_id(change.row) else return false
   target = find_target(sentence, ranges, row) else return false
   can_change(target.kind, change.column)
-    and is_readable(sentence, target.kind, change.column, change.value)
-    and (change.column is not :misc or misc.forbids_space(change.value) == target.forbids_space)
+    and is_good_value(sentence, target.kind, change)
+    and keeps_spacing(target, change)
+}
+
+fn is_good_value(sentence: Sentence, kind: Kind, change: Change) -> Bool {
+  (column, value) = (change.column, change.value[..])
+  match change.action {
+    :replace => is_readable(sentence, kind, column, value)
+    :set => is_one_attribute(column, value) and is_readable(sentence, kind, column, value)
+    :remove => is_one_attribute(column, value) and not value.has('=') and column.accepts(value)
+  }
+}
+
+fn is_one_attribute(column: Column, text: Str) -> Bool {
+  column is :feats | :misc and not text.has('|') and name_of(text) != "" and name_of(text) != blank
+}
+
+fn keeps_spacing(target: Target, change: Change) -> Bool {
+  if change.column is not :misc { return true }
+  if change.action is not :replace and name_of(change.value) != "SpaceAfter" { return true }
+  target.forbids_space == (change.action is not :remove and misc.forbids_space(change.value))
 }
 
 // Whether reading would accept `value` in that kind of row, apart from what it says of the text.

@@ -1,8 +1,10 @@
 // Corrects some of a sentence's cells, all at once.
 
+import ./attributes { change_attributes }
 import ./change { Change, check_changes }
 import ./enhanced { find_cut_off }
 import ./links { Link, Node, parse_deps }
+import ./misc
 import ./refusal { Refusal }
 import ./row { Column, Id, Span, Tags, parse_id, parse_number }
 import ./sentence { Annotation, EmptyNode, Sentence }
@@ -42,7 +44,18 @@ type Cells { changes: Map<(Id?, Column), List<Change>> }
 // Returns what a cell holds after the correction.
 fn Cells.text(self, row: Id, column: Column, before: Str) -> Text {
   changes = @changes.get((row, column)) else return before
-  changes[0].value
+  if changes[0].action is :replace { return changes[0].value }
+  change_attributes(column, before, changes)
+}
+
+// After a split or a join, a token's MISC only agrees with its `gap` once it's written. Changes are
+// to the cell as it's written.
+fn Cells.misc(self, row: Id, before: Str, gap: Str?) -> Text {
+  if gap is some(spaces) and @changes.has((row, :misc)) {
+    return @text(row, :misc, misc.with_spacing(before, spaces))
+  }
+
+  @text(row, :misc, before)
 }
 
 fn Cells.tags(self, row: Id, before: Tags) -> Tags {
@@ -73,12 +86,12 @@ fn sorted_if_changed(before: [Link], take after: List<Link>) -> List<Link> {
   after
 }
 
-fn Cells.annotation(self, row: Id, before: Annotation) -> Annotation {
+fn Cells.annotation(self, row: Id, before: Annotation, gap: Str?) -> Annotation {
   Annotation {
     tags: @tags(row, before.tags),
     relation: @text(row, :relation, before.relation),
     deps: @deps(row, before.deps),
-    misc: @text(row, :misc, before.misc),
+    misc: @misc(row, before.misc, gap),
   }
 }
 
@@ -91,7 +104,7 @@ fn Cells.correct_word(self, words: [Word], index: Size) -> Word {
   if edit word.role is :opens(token) {
     row = Id.multiword(Span { first: index + 1, last: token_end(words, index) + 1 })
     token.feats = @text(row, :feats, token.feats)
-    token.misc = @text(row, :misc, token.misc)
+    token.misc = @misc(row, token.misc, token.gap)
   }
 
   word
@@ -104,7 +117,8 @@ fn Cells.correct_annotation(self, sentence: Sentence, index: Size, head: Size) -
 
   row = Id.word(index + 1)
   before = sentence.annotations[index]
-  after = @annotation(row, before)
+  gap: Str? = if sentence.words[index].role is :alone(spaces) { spaces } else { none }
+  after = @annotation(row, before, gap)
   if @changes.has((row, :deps)) { return after }
 
   moved = before.deps.map(link => {
@@ -121,6 +135,6 @@ fn Cells.correct_empty_node(self, node: EmptyNode) -> EmptyNode {
   EmptyNode {
     id: node.id,
     form: @text(row, :form, node.form),
-    annotation: @annotation(row, node.annotation),
+    annotation: @annotation(row, node.annotation, gap: none),
   }
 }

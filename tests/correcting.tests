@@ -1,17 +1,23 @@
 import ../conllu { Document }
-import ../src/change { Change }
+import ../src/change { Action, Change }
 import ../src/join { Join }
 import ../src/refusal { Cell, Refusal }
 import ../src/row { Column, EmptyId }
 import ../src/split { Attachment, Piece, Split }
 import ./tables { table_of }
 
-// Reads a change of the form "ID COLUMN VALUE".
+// Reads a change of the form "ID COLUMN VALUE". A + after the column sets, and a - removes.
 fn change_of(text: Str) -> Change {
   (row, some(rest)) = text.cut(' ') else panic("it has a column")
   (label, some(value)) = rest.cut(' ') else panic("it has a value")
-  column = Column.all.first_where(each => each.label == label) else panic("it's a column")
-  Change { row, column, value }
+  column = Column.all.first_where(each => label.starts_with(each.label)) else panic("it's a column")
+  action: Action = match label[column.label.size..] {
+    "+" => :set
+    "-" => :remove
+    else => :replace
+  }
+
+  Change { row, column, value, action }
 }
 
 // Returns the corrected file, which has to read back with the same text.
@@ -145,7 +151,7 @@ test "an empty list, or a value that's already there, changes nothing" {
 
 test "a reference that a correction gives is renumbered by later edits" {
   var document = Document.parse(hats)
-  document.correct(0, [change_of("1 MISC CopyOf=5")])
+  document.correct(0, [change_of("1 MISC{each("", "+")} CopyOf=5")])
   document.join(0, Join { first: 4, last: 5 })
   expect (document.rows(0) else [])[0].misc == "CopyOf=4"
 }
@@ -254,4 +260,101 @@ test "a DEPREL with a bar is only bad if it would become a label in DEPS" {
   expect corrected(hats, ["5 DEPREL a|b", "5 DEPS 2:a"]) == hats_with("2 a|b 2:a")
   expect corrected(hats_with("2 obl 3:a"), ["5 DEPREL a|b"]) == hats_with("2 a|b 3:a")
   expect corrected(hats_with("2 a|b 2:a"), ["5 DEPREL a|b", "5 HEAD 3"]) == hats_with("3 a|b 3:a")
+}
+
+fn one_word(feats: Str, misc: Str) -> Text { "1\ta\t_\t_\t_\t{feats}\t0\troot\t_\t{misc}\n\n" }
+
+const counted = one_word("Case=Nom|NumType=Card", "Gloss=x|SpaceAfter=No")
+
+test "one attribute can be set, and the rest stay" {
+  expect corrected(counted, ["1 FEATS+ Number=Sing"])
+    == one_word("Case=Nom|Number=Sing|NumType=Card", "Gloss=x|SpaceAfter=No")
+  expect corrected(counted, ["1 MISC+ Lang=en", "1 MISC+ Gloss=y"])
+    == one_word("Case=Nom|NumType=Card", "Gloss=y|SpaceAfter=No|Lang=en")
+  expect corrected(one_word("_", "_"), ["1 MISC+ B=1", "1 FEATS+ B=1", "1 MISC+ A", "1 FEATS+ A"])
+    == one_word("A|B=1", "B=1|A")
+}
+
+test "a name that's there twice is set once, and removed everywhere" {
+  file = one_word("B=1|A=1|B=2", "B=1|A=1|B=2")
+  expect corrected(file, ["1 FEATS+ B=2", "1 MISC- B"]) == one_word("B=2|A=1", "A=1")
+}
+
+test "a new feature goes before the first that sorts after it, even if they aren't in order" {
+  file = one_word("B=1|Z=1|A=1", "_")
+  expect corrected(file, ["1 FEATS+ zz=1", "1 FEATS+ m=1", "1 FEATS+ M=1", "1 FEATS+ b=1"])
+    == one_word("B=1|b=1|m=1|M=1|Z=1|A=1|zz=1", "_")
+  expect corrected(file, ["1 FEATS+ M=1", "1 FEATS- Z"]) == one_word("B=1|A=1|M=1", "_")
+
+  // Only names are compared, and a bracket sorts before a letter in lower case.
+  expect corrected(one_word("A2=1|AB=1", "_"), ["1 FEATS+ A=1", "1 FEATS+ A[x]=1"])
+    == one_word("A=1|A2=1|A[x]=1|AB=1", "_")
+}
+
+test "removing the only attribute leaves _, and removing an absent one changes nothing" {
+  cell = each("A=1", "A=1|", "_|A||")
+  expect corrected(one_word(cell, cell), ["1 FEATS- A", "1 MISC- A"]) == one_word("_", "_")
+
+  other = each("_", "|", "AB=1||a=1")
+  file = one_word(other, other)
+  expect corrected(file, ["1 FEATS- A", "1 MISC- A", "1 MISC- SpaceAfter"]) == file
+}
+
+test "a value that has a bar of its own survives a change beside it" {
+  expect corrected(one_word("_", "Translit=||A=1"), ["1 MISC+ A=2"])
+    == one_word("_", "Translit=||A=2")
+}
+
+test "a bad change to an attribute is refused" {
+  expect_bad(
+    counted,
+    each(
+      "1 MISC- SpaceAfter",
+      "1 MISC Gloss=y",
+      "1 MISC+ Gloss=a|b",
+      "1 MISC+ CopyOf=9",
+      "1 MISC+ SpaceAfter=Yes",
+      "1 FEATS+ Case=a b",
+      "1 FEATS- a b",
+      "1 MISC- Gloss=x",
+      "1 MISC- A|B",
+      "1 LEMMA+ A=1",
+      "1 DEPS- A",
+    ),
+  )
+}
+
+test "an attribute has to have a name" {
+  expect_bad(counted, "1 {each("FEATS", "MISC")}{each("+", "-")} {each("", "_", "=x")}")
+}
+
+test "SpaceAfter=No can only be set where it is, and a range row can't be given a reference" {
+  expect corrected(counted, ["1 MISC+ SpaceAfter=No"]) == counted
+  expect_bad(del_mar, "{each("1", "3", "3.1", "1-2")} MISC+ SpaceAfter=No")
+  expect_bad(del_mar, "1-2 MISC+ CopyOf=3")
+}
+
+test "two changes can only share a cell if they're for different names" {
+  (one, other) = each(
+    ("1 MISC+ Gloss=y", "1 MISC- Gloss"),
+    ("1 MISC+ Gloss=y", "1 MISC+ Gloss=y"),
+    ("1 MISC- Lang", "1 MISC- Lang"),
+    ("1 MISC+ Lang=en", "1 MISC SpaceAfter=No"),
+  )
+
+  expect refusal(counted, [one, other]) == bad("1", :misc)
+  expect refusal(counted, [other, one]) == bad("1", :misc)
+}
+
+test "a new attribute goes after the SpaceAfter=No that a split wrote" {
+  var document = Document.parse(table_of(["1 ab 0"]))
+  pieces = [
+    Piece { form: "a" },
+    Piece { form: "b", attachment: Attachment { head: 1, relation: "x" } },
+  ]
+  document.split(0, Split { word: 1, into: :tokens, pieces })
+  expect document.correct(0, [change_of("1 MISC- SpaceAfter")]) fails :bad_change(_)
+
+  document.correct(0, [change_of("1 MISC+ Gloss=x")])
+  expect document.write() == table_of(["1 a 0 _ _ SpaceAfter=No|Gloss=x", "2 b 1 x"])
 }
