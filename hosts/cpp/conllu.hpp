@@ -45,10 +45,27 @@ struct Loss {
   std::string text;
 };
 
+// Returns an ID as the file has it, such as "3", "1-2" or "3.1".
+inline std::string to_string(const conllu_Id &id) {
+  using std::to_string;
+  if (id.kind == conllu_Id_word) return to_string(id.word);
+  if (id.kind == conllu_Id_empty) return to_string(id.empty.after) + "." + to_string(id.empty.number);
+  return to_string(id.multiword.first) + "-" + to_string(id.multiword.last);
+}
+
+// A change's row and column, as the caller gave them.
+struct Cell {
+  std::string row;
+  conllu_Column column;
+};
+
 // An edit was refused, and nothing changed. `kind` is one of the conllu_Refusal_ constants. If it's
 // different_heads, `choices` has the words whose links the caller can choose among. There's at least
 // one, and the same join is accepted with any of them, once any loss is agreed. If it's would_lose,
 // `losses` has each value that would go, in row order, and the same join is accepted with an Agreement.
+//
+// For a correction, bad_change has the earliest bad change's `cell`. The kinds cycle, several_roots and
+// cuts_off have the IDs of all the `rows` at fault, in row order and as a Change names them.
 struct Refused : std::runtime_error {
   Refused(const std::string &message, const conllu_Refusal &refusal)
       : std::runtime_error(message), kind(refusal.kind) {
@@ -60,12 +77,22 @@ struct Refused : std::runtime_error {
         const conllu_Value &loss = refusal.would_lose.data[i];
         losses.push_back({loss.row, loss.column, {loss.text.data, loss.text.size}});
       }
+    } else if (kind == conllu_Refusal_bad_change) {
+      const conllu_Cell &bad = refusal.bad_change;
+      cell = Cell{{bad.row.data, bad.row.size}, bad.column};
+    } else if (kind == conllu_Refusal_cycle || kind == conllu_Refusal_several_roots) {
+      const conllu_IntList &words = kind == conllu_Refusal_cycle ? refusal.cycle : refusal.several_roots;
+      for (size_t i = 0; i < words.size; i++) rows.push_back(std::to_string(words.data[i]));
+    } else if (kind == conllu_Refusal_cuts_off) {
+      for (size_t i = 0; i < refusal.cuts_off.size; i++) rows.push_back(to_string(refusal.cuts_off.data[i]));
     }
   }
 
   uint8_t kind;
   std::vector<int64_t> choices;
   std::vector<Loss> losses;
+  std::optional<Cell> cell;
+  std::vector<std::string> rows;
 };
 
 struct Tags {
@@ -105,6 +132,22 @@ enum class Into : uint8_t {
 // attributes for names that clash, such as "Entity=(e1)", with at most one for each name.
 struct Agreement {
   std::vector<std::string> values = {};
+};
+
+// A change replaces its whole cell, or in FEATS and MISC it can set one attribute or remove one by its name.
+enum class Action : uint8_t {
+  replace = conllu_Action_replace,
+  set = conllu_Action_set,
+  remove = conllu_Action_remove,
+};
+
+// The `row`'s ID and the `value` are as the file would have them. `column` is one of the conllu_Column_
+// constants, where DEPREL is conllu_Column_relation.
+struct Change {
+  std::string row;
+  conllu_Column column;
+  std::string value;
+  Action action = Action::replace;
 };
 
 namespace detail {
@@ -150,6 +193,10 @@ inline conllu_Piece lend(const Piece &piece) {
     attachment = {true, {piece.attachment->head, lend(piece.attachment->relation)}};
   }
   return {lend(piece.form), lend(piece.tags), attachment};
+}
+
+inline conllu_Change lend(const Change &change) {
+  return {lend(change.row), change.column, lend(change.value), static_cast<conllu_Action>(change.action)};
 }
 
 inline std::string copy(conllu_Text text) { return {text.data, text.size}; }
@@ -267,6 +314,17 @@ class Document {
                         {agreement.has_value(), {{values.data(), values.size(), 0}}}};
     conllu_PlanOrRefusal plan;
     detail::expect_returned(conllu_try_Document_plan_join(nullptr, handle(), sentence, &request, &plan));
+    apply(plan);
+  }
+
+  // Makes all of the changes, or throws Refused and makes none. The tree is only judged after them all.
+  void correct(int64_t sentence, const std::vector<Change> &changes) {
+    std::vector<conllu_Change> lent;
+    for (const Change &change : changes) lent.push_back(detail::lend(change));
+
+    conllu_PlanOrRefusal plan;
+    detail::expect_returned(
+        conllu_try_Document_plan_correction(nullptr, handle(), sentence, {lent.data(), lent.size()}, &plan));
     apply(plan);
   }
 

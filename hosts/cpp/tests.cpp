@@ -200,6 +200,56 @@ void takes_the_callers_values() {
   EXPECT(document.rows(0)[0].misc == "Entity=(e1-place)");
 }
 
+// This has each action, and moves the root.
+const std::vector<conllu::Change> beach_changes = {
+    {"4", conllu_Column_head, "0"},
+    {"1", conllu_Column_head, "4"},
+    {"1", conllu_Column_relation, "acl"},
+    {"1", conllu_Column_feats, "Mood", conllu::Action::remove},
+    {"2-3", conllu_Column_misc, "A=1", conllu::Action::set},
+};
+
+void corrects() {
+  conllu::Document document(beach);
+  document.correct(0, {});
+  EXPECT(document.write() == beach);
+
+  document.correct(0, beach_changes);
+  auto rows = document.rows(0);
+  EXPECT(rows[0].head == 4 && rows[0].relation == "acl" && rows[0].tags.feats == "_");
+  EXPECT(rows[1].misc == "A=1" && rows[4].head == 0 && document.text(0) == "Voy al mar");
+
+  for (const auto &row : rows) document.correct(0, {{conllu::to_string(row.id), conllu_Column_misc, "B=2"}});
+  for (const auto &row : document.rows(0)) EXPECT(row.misc == "B=2");
+}
+
+void reports_refused_corrections() {
+  const std::string file =
+      "1\ta\t_\t_\t_\t_\t0\troot\t0:root\t_\n1.1\te\t_\t_\t_\t_\t_\t_\t1:x\t_\n"
+      "2\tb\t_\t_\t_\t_\t1\tdep\t1.1:x\t_\n\n";
+  conllu::Document document(file);
+  auto refusal = [&](const conllu::Change &change) {
+    return thrown<conllu::Refused>([&] { document.correct(0, {{"1", conllu_Column_lemma, "l"}, change}); });
+  };
+  using Rows = std::vector<std::string>;
+
+  auto refused = refusal({"-1", conllu_Column_upos, "X"});
+  EXPECT(refused && refused->kind == conllu_Refusal_bad_change && refused->rows.empty());
+  EXPECT(refused->cell && refused->cell->row == "-1" && refused->cell->column == conllu_Column_upos);
+
+  refused = refusal({"2", conllu_Column_head, "2"});
+  EXPECT(refused && refused->kind == conllu_Refusal_cycle && refused->rows == Rows{"2"} && !refused->cell);
+
+  refused = refusal({"2", conllu_Column_head, "0"});
+  EXPECT((refused && refused->kind == conllu_Refusal_several_roots && refused->rows == Rows{"1", "2"}));
+
+  refused = refusal({"1.1", conllu_Column_deps, "_"});
+  EXPECT((refused && refused->kind == conllu_Refusal_cuts_off && refused->rows == Rows{"1.1", "2"}));
+
+  EXPECT(thrown<std::invalid_argument>([&] { refusal({"2", conllu_Column_lemma, "\xff"}); }).has_value());
+  EXPECT(document.write() == file);
+}
+
 // Memory runs out at each of the call's blocks in turn, and the same document is tried again. Each
 // time, the call has to give back all that it took, apart from at most `most_lost` bytes.
 template <class Call>
@@ -231,6 +281,10 @@ void survives_a_lack_of_memory() {
   });
   survives_running_out(one_sentence, [](auto &) {
     EXPECT(thrown<conllu::Refused>([] { conllu::Document(new_york).join(0, 1, 2); }).has_value());
+  });
+  survives_running_out(one_sentence, [](auto &document) { document.correct(1, beach_changes); });
+  survives_running_out(one_sentence, [](auto &document) {
+    EXPECT(thrown<conllu::Refused>([&] { document.correct(1, {{"1", conllu_Column_head, "4"}}); }).has_value());
   });
   survives_running_out(one_sentence, [](auto &document) { document = conllu::Document(beaches(21)); });
   survives_running_out(one_sentence, [](auto &) {
@@ -299,6 +353,8 @@ int main() {
   accepts_each_choice();
   asks_before_a_loss();
   takes_the_callers_values();
+  corrects();
+  reports_refused_corrections();
   survives_a_lack_of_memory();
   saves_after_a_file_was_too_large();
   survives_a_panic();
