@@ -3,6 +3,7 @@
 #include <charconv>
 #include <cstdio>
 #include <iostream>
+#include <map>
 
 #include "conllu.hpp"
 
@@ -14,12 +15,16 @@ const char usage[] = R"(usage: annotate COMMAND < FILE
   join SENTENCE FIRST LAST [KEEP] [agree VALUE...]
                                                 print the file with some words joined
   split SENTENCE WORD tokens|multiword PIECE... print the file with a word split
+  correct SENTENCE [ROW COLUMN VALUE]...        print the file with some cells changed
 
 Sentences are counted from 0, and words go by their IDs. The piece that keeps the word's link is
 just a FORM, and each other one is "FORM HEAD RELATION".
 
 A join that would lose annotation is refused, and lists it, unless you agree. Each VALUE, of which
 there may be none, is your own NAME=TEXT for a name that clashes.
+
+A correction names each ROW by its ID, and each COLUMN as in LEMMA or DEPREL. With FEATS+ or MISC+,
+the VALUE is one attribute to set, and with FEATS- or MISC- it's one name to remove.
 )";
 
 struct BadUsage {};
@@ -45,6 +50,25 @@ conllu::Piece piece(const std::string &text) {
   auto head = to_number(text.substr(first + 1, second - first - 1));
   if (!head) return {text};
   return {text.substr(0, first), conllu::Attachment{*head, text.substr(second + 1)}};
+}
+
+conllu::Change change(const std::string &row, std::string label, const std::string &value) {
+  static const std::map<std::string, conllu_Column> columns = {
+      {"ID", conllu_Column_id},     {"FORM", conllu_Column_form},       {"LEMMA", conllu_Column_lemma},
+      {"UPOS", conllu_Column_upos}, {"XPOS", conllu_Column_xpos},       {"FEATS", conllu_Column_feats},
+      {"HEAD", conllu_Column_head}, {"DEPREL", conllu_Column_relation}, {"DEPS", conllu_Column_deps},
+      {"MISC", conllu_Column_misc},
+  };
+
+  auto action = conllu::Action::replace;
+  if (!label.empty() && (label.back() == '+' || label.back() == '-')) {
+    action = label.back() == '+' ? conllu::Action::set : conllu::Action::remove;
+    label.pop_back();
+  }
+
+  auto column = columns.find(label);
+  if (column == columns.end()) throw BadUsage{};
+  return {row, column->second, value, action};
 }
 
 std::string read_input() {
@@ -91,6 +115,16 @@ void split(const std::vector<std::string> &args) {
   std::cout << document.write();
 }
 
+void correct(const std::vector<std::string> &args) {
+  int64_t sentence = number(args[1]);
+  std::vector<conllu::Change> changes;
+  for (size_t i = 2; i < args.size(); i += 3) changes.push_back(change(args[i], args[i + 1], args[i + 2]));
+
+  conllu::Document document(read_input());
+  document.correct(sentence, changes);
+  std::cout << document.write();
+}
+
 int run(const std::vector<std::string> &args) {
   std::string command = args.empty() ? "" : args[0];
   if (command == "check" && args.size() == 1) return check();
@@ -98,6 +132,7 @@ int run(const std::vector<std::string> &args) {
   if (command == "text" && args.size() == 1) print_text();
   else if (command == "join" && args.size() >= 4) join(args);
   else if (command == "split" && args.size() >= 4) split(args);
+  else if (command == "correct" && args.size() % 3 == 2) correct(args);
   else throw BadUsage{};
   return 0;
 }

@@ -62,6 +62,26 @@ class Annotate(unittest.TestCase):
         for args in [["A=3"], [2, "A=3"], [2, 2, "agree"]]:
             self.assertEqual(run(file, "join", 0, 1, 2, *args)[0], 2)
 
+    def test_a_correction_takes_each_column_and_action(self):
+        file = row("1-2", "ab") + row(1, "a", 0, "0:dep") + row(2, "b", 1, "1:dep", "A=1|B=1") + "\n"
+        self.expect_output(file, file, "correct", 0)
+        self.expect_output(
+            row("1-2", "ab") + "1\tf\tl\tu\tx\tF=1\t2\tr\t2:r\tM=1\n" + row(2, "b", 0, "0:d", "B=1|C=1") + "\n",
+            file, "correct", 0, 1, "FORM", "f", 1, "LEMMA", "l", 1, "UPOS", "u", 1, "XPOS", "x", 1, "FEATS", "F=1",
+            1, "HEAD", 2, 1, "DEPREL", "r", 1, "MISC", "M=1",
+            2, "HEAD", 0, 2, "DEPS", "0:d", 2, "MISC-", "A", 2, "MISC+", "C=1")
+        for args in [[], [0, 1], [0, 1, "LEMMA"], [0, 1, "lemma", "a"], [0, 1, "", "a"], ["x", 1, "LEMMA", "a"]]:
+            self.assertEqual(run(file, "correct", *args)[0], 2)
+
+    def test_a_refused_correction_says_which_rows(self):
+        for args, message in [
+            (["6.1", "HEAD", 2], "can't make that change to row 6.1's HEAD"),
+            ([2, "HEAD", 4], "following HEAD from each of these words would lead back to it: 2, 4"),
+            ([4, "HEAD", 0], "only one of these words can have HEAD 0: 2, 4"),
+            (["6.1", "DEPS", "_"], "the enhanced links would no longer reach these rows: 5, 6, 6.1, 7"),
+        ]:
+            self.assertEqual(run(SAMPLE, "correct", 1, *args), (1, "", f"annotate: {message}\n"))
+
     def test_a_corpus_of_a_million_words(self):
         copies = 85_000
         _, edited, _ = run(SAMPLE, "join", 1, 3, 4)
@@ -132,6 +152,34 @@ class Annotate(unittest.TestCase):
         for into in ["tokens", "multiword"]:
             _, split, _ = run(file, "split", 0, 1, into, *["w 1 dep"] * (size - 1), "w")
             self.expect_output(file, split, "join", 0, 1, size)
+
+    def test_many_corrections_to_one_long_chain(self):
+        size, moved = 200_000, 20_000
+        words = range(1, size + 1)
+        file = "".join(row(i, "w", i - 1, f"{i - 1}:dep") for i in words)
+        after = "".join(row(i, "w", head, f"{head}:dep") for i in words for head in [1 if 1 < i <= moved else i - 1])
+        self.expect_output(after + "\n", file, "correct", 0, *(arg for i in words[1:moved] for arg in (i, "HEAD", 1)))
+
+        listed = ", ".join(map(str, words))
+        self.assertTrue(run(file, "correct", 0, 1, "HEAD", size) == (
+            1, "", f"annotate: following HEAD from each of these words would lead back to it: {listed}\n"))
+        self.assertTrue(run(file, "correct", 0, 1, "DEPS", "_") == (
+            1, "", f"annotate: the enhanced links would no longer reach these rows: {listed}\n"))
+
+    def test_many_attributes_in_the_long_cells_of_a_long_multiword_token(self):
+        size, count = 200_000, 7_000
+        words = "".join(row(i, "w", i - 1) for i in range(1, size + 1))
+
+        def file(feats, misc):
+            cells = ["|".join(f"A{i:06}=1" for i in numbers) for numbers in (feats, misc)]
+            return f"1-{size}\tlong\t_\t_\t_\t{cells[0]}\t_\t_\t_\t{cells[1]}\n{words}\n"
+
+        even = range(0, 2 * size, 2)
+        added, removed = range(2 * size - 1, 0, -2)[:count], even[:count]
+        args = [(f"1-{size}", label, f"A{i:06}=1") for i in added for label in ("FEATS+", "MISC+")]
+        args += [(f"1-{size}", "MISC-", f"A{i:06}") for i in removed]
+        self.expect_output(file(sorted([*even, *added]), [*even[count:], *added]),
+                           file(even, even), "correct", 0, *(arg for change in args for arg in change))
 
 
 unittest.main()
