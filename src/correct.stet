@@ -9,7 +9,9 @@ import ./refusal { Refusal }
 import ./row { Column, Id, Span, Tags, parse_id, parse_number }
 import ./sentence { Annotation, EmptyNode, Sentence }
 import ./surface { Multiword, Word, token_end }
-import ./tree { Tree, words_on_cycles }
+import ./tree {
+  Tree, has_cycle, has_two_roots, links_stay_inside, roots_of, tree_has_no_flaw, words_on_cycles,
+}
 
 pub fn correct(sentence: Sentence, changes: [Change]) -> Sentence fails Refusal {
   check_changes(sentence, changes)
@@ -29,13 +31,19 @@ pub fn correct(sentence: Sentence, changes: [Change]) -> Sentence fails Refusal 
 
 // Links without a root always have a cycle, so that needs no reason of its own.
 fn tree_of(heads: [Size]) -> Tree fails Refusal {
-  Tree.of(copy heads) catch _ {
+  proved require links_stay_inside(heads) and heads.size > 0
+  claim if succeeds { result.heads == heads }
+  claim (fails :cycle(_)) == has_cycle(heads)
+  claim (fails :several_roots(_)) == (has_two_roots(heads) and not has_cycle(heads))
+
+  tree = Tree.of(copy heads) catch _ {
     words = words_on_cycles(heads)
     if not words.is_empty() { fail :cycle(words) }
-    fail :several_roots(
-      List.filled_by(heads.size, i => Size(i + 1)).filter(word => heads[word - 1] == 0)
-    )
+    fail :several_roots(roots_of(heads))
   }
+
+  proof tree_has_no_flaw(tree)
+  tree
 }
 
 // The changes to each cell, once they've been checked.

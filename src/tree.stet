@@ -23,6 +23,12 @@ spec fn is_only_root(heads: [Size], root: Int) -> Bool {
   1 <= root <= heads.size and every i in 0..heads.size { (heads[i] == 0) == (i + 1 == root) }
 }
 
+pub spec fn has_two_roots(heads: [Size]) -> Bool {
+  any j in 0..heads.size {
+    any i in 0..j { heads[i] == 0 and heads[j] == 0 }
+  }
+}
+
 // Every link leads to a lower rank, so no chain of links can come back to where it began.
 spec fn ranks_fall(heads: [Size], ranks: [Rank]) -> Bool {
   ranks.size == heads.size + 1
@@ -73,7 +79,16 @@ pub fn Tree.of(take heads: List<Size>) -> Tree fails Flaw {
     1 <= word <= (old heads).size
   }
 
+  // Links to words that are there are only refused for a cycle or a second root.
+  claim if fails and links_stay_inside(old heads) and (old heads).size > 0 {
+    has_cycle(old heads) or has_two_roots(old heads)
+  }
+
   if heads.find_where(head => head > heads.size) is some(i) { fail :missing_head(i + 1) }
+  prove if heads.size > 0 and not heads.has(0) { has_cycle(heads) } by {
+    no_root_means_cycle(heads)
+  }
+
   root = find_root(heads)
   depths = find_depths(heads)
   Tree { heads, root, ranks: proof_only(depths.map(depth => Rank { value: depth })) }
@@ -81,6 +96,7 @@ pub fn Tree.of(take heads: List<Size>) -> Tree fails Flaw {
 
 fn find_root(heads: [Size]) -> Size fails Flaw {
   claim if succeeds { is_only_root(heads, result) }
+  claim if fails { not heads.has(0) or has_two_roots(heads) }
 
   first = heads.find(0) else fail :no_root
   for i in first + 1..heads.size {
@@ -100,6 +116,8 @@ fn find_depths(heads: [Size]) -> List<Int> fails Flaw {
     depths_agree(heads, result) and every depth in result { depth >= 0 }
   }
 
+  claim if fails { has_cycle(heads) }
+
   var depths = List.filled(heads.size + 1, unknown), path = List<Size>()
   depths[0] = 0
   for start in 1..heads.size + 1 {
@@ -113,7 +131,12 @@ fn find_depths(heads: [Size]) -> List<Int> fails Flaw {
       decreases heads.size - path.size
 
       // A climb with more steps than there are words is going around a cycle by now.
-      if path.size >= heads.size { fail :cycle(at) }
+      if path.size >= heads.size {
+        proof path_is_climb(heads, start, path, at)
+        proof long_climb_ends_on_cycle(heads, start, path.size)
+        fail :cycle(at)
+      }
+
       path.push(at)
       at = heads[at - 1]
     }
