@@ -91,10 +91,24 @@ pub fn lead_to_root(sentence: Sentence, change: Contraction, links: [Link]) -> B
 // order. The two sentences have the same rows.
 pub fn find_cut_off(before: Sentence, after: Sentence) -> List<Id> {
   require before.words.size == after.words.size, before.empty_nodes.size == after.empty_nodes.size
+  claim are_cut_off(before, after, result)
+  claim (result.size == 0) == keeps_reach(before, after)
 
   (was_reached, is_still_reached) = (find_reached(before), find_reached(after))
   var nodes = List<Node>()
   for row in 1..was_reached.size {
+    invariant every node in nodes {
+      any done in 1..row {
+        is_cut_off(before, after, done) and names(before, node, done)
+      }
+    }
+
+    invariant every done in 1..row {
+      if is_cut_off(before, after, done) {
+        any node in nodes { names(before, node, done) }
+      }
+    }
+
     if was_reached[row] and not is_still_reached[row] { nodes.push(node_of(before, row)) }
   }
 
@@ -104,6 +118,7 @@ pub fn find_cut_off(before: Sentence, after: Sentence) -> List<Id> {
 
 fn node_of(sentence: Sentence, row: Size) -> Node {
   require row <= sentence.words.size + sentence.empty_nodes.size
+  claim names(sentence, result, row)
 
   if row <= sentence.words.size { return Node { word: row } }
   sentence.empty_nodes[row - sentence.words.size - 1].id
@@ -111,12 +126,38 @@ fn node_of(sentence: Sentence, row: Size) -> Node {
 
 // Returns whether the enhanced links reach each row from the root.
 fn find_reached(sentence: Sentence) -> List<Bool> {
+  claim result.size == last_row(sentence) + 1
+  claim every row in 0..result.size { result[row] == is_reached(sentence, row) }
+
   dependents = find_dependents(sentence)
   var is_done = List.filled(dependents.size, false), waiting: List<Size> = [0]
+  proof within_is_reached(sentence, 1, 0, 0, 0)
   while waiting.pop() is some(head) {
+    invariant every row in waiting { row < is_done.size and is_reached(sentence, row) }
+    invariant every row in 0..is_done.size {
+      if is_done[row] { is_reached(sentence, row) }
+    }
+
+    invariant covers_dependents(sentence, is_done, waiting)
+    decreases (is_done.count(done => not done), waiting.size)
+
     if is_done[head] { continue }
     is_done[head] = true
+    prove every row in dependents[head] { is_reached(sentence, row) } by {
+      one_more_link(sentence, 1, 0, row, head)
+    }
+
     waiting += dependents[head]
+  }
+
+  prove every row in 0..is_done.size {
+    if is_reached(sentence, row) { is_done[row] }
+  } by {
+    prove every steps: Steps {
+      if is_within(sentence, 1, 0, row, steps.count) { is_done[row] }
+    } by {
+      reached_is_done(sentence, is_done, row, steps.count)
+    }
   }
 
   is_done
@@ -124,10 +165,35 @@ fn find_reached(sentence: Sentence) -> List<Bool> {
 
 // Returns the rows whose DEPS lead to each row.
 fn find_dependents(sentence: Sentence) -> List<List<Size>> {
+  claim are_dependents(sentence, result, last_row(sentence) + 1)
+
   var dependents = List.filled(1 + sentence.words.size + sentence.empty_nodes.size, List<Size>())
   for row in 1..dependents.size {
-    for head in heads_in(sentence, links_of(sentence, row)) { dependents[head].push(row) }
+    invariant are_dependents(sentence, dependents, row)
+
+    add_dependent(edit dependents, row, heads_in(sentence, links_of(sentence, row)))
   }
 
   dependents
+}
+
+fn add_dependent(edit dependents: [List<Size>], row: Size, heads: [Size]) {
+  proved require every head in heads { head < dependents.size }
+  claim every head in 0..dependents.size {
+    every other: Size {
+      dependents[head].has(other)
+        == ((old dependents)[head].has(other) or other == row and heads.has(head))
+    }
+  }
+
+  for i, head in heads {
+    invariant every each in 0..dependents.size {
+      every other: Size {
+        dependents[each].has(other)
+          == ((old dependents)[each].has(other) or other == row and heads[..i].has(each))
+      }
+    }
+
+    dependents[head].push(row)
+  }
 }

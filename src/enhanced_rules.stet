@@ -268,3 +268,76 @@ proof fn steps_are_not_cut_off(
     }
   }
 }
+
+// `dependents` has the rows before `end` that depend on each row.
+spec fn are_dependents(sentence: Sentence, dependents: [List<Size>], end: Int) -> Bool {
+  dependents.size == last_row(sentence) + 1 and every head in 0..dependents.size {
+    (every row in dependents[head] { 1 <= row < end and depends_on(sentence, row, head) })
+      and every row in 1..end {
+        if depends_on(sentence, row, head) { dependents[head].has(row) }
+      }
+  }
+}
+
+// A search down from 0 covers 0, and each row that depends on a done one.
+spec fn covers_dependents(sentence: Sentence, is_done: [Bool], waiting: [Size]) -> Bool {
+  is_done.size == last_row(sentence) + 1
+    and is_covered(1, 0, is_done, waiting, 0)
+    and every row in 1..is_done.size {
+      every head in 0..is_done.size {
+        if is_done[head] and depends_on(sentence, row, head) {
+          is_covered(1, 0, is_done, waiting, row)
+        }
+      }
+    }
+}
+
+proof fn reached_is_done(sentence: Sentence, is_done: [Bool], row: Int, steps: Int) {
+  require covers_dependents(sentence, is_done, []), 0 <= row < is_done.size
+  require is_within(sentence, 1, 0, row, steps)
+  claim is_done[row]
+  decreases steps
+
+  if row != 0 {
+    prove every head in 0..=last_row(sentence) {
+      if depends_on(sentence, row, head) and is_within(sentence, 1, 0, head, steps - 1) {
+        is_done[row]
+      }
+    } by {
+      reached_is_done(sentence, is_done, head, steps - 1)
+    }
+  }
+}
+
+spec fn is_cut_off(before: Sentence, after: Sentence, row: Int) -> Bool {
+  is_reached(before, row) and not is_reached(after, row)
+}
+
+// Each row that was reached still is, after an edit that moves no row.
+pub spec fn keeps_reach(before: Sentence, after: Sentence) -> Bool {
+  opaque
+
+  every row in 1..=last_row(before) { not is_cut_off(before, after, row) }
+}
+
+spec fn is_id_of(sentence: Sentence, id: Id, row: Int) -> Bool {
+  match id {
+    :word(word) => names(sentence, Node { word }, row)
+    :empty(empty) => names(sentence, Node { word: empty.after, empty: empty.number }, row)
+    :multiword(_) => false
+  }
+}
+
+// `listed` has the ID of each row that's cut off, and no other.
+pub spec fn are_cut_off(before: Sentence, after: Sentence, listed: [Id]) -> Bool {
+  opaque
+
+  (every id in listed {
+    any row in 1..=last_row(before) { is_cut_off(before, after, row) and is_id_of(before, id, row) }
+  })
+    and every row in 1..=last_row(before) {
+      if is_cut_off(before, after, row) {
+        any id in listed { is_id_of(before, id, row) }
+      }
+    }
+}
