@@ -1,5 +1,7 @@
 // The changes that make up a correction, and which of them are bad.
 
+part change_rules
+
 import ./links { Link, Node, parse_deps }
 import ./misc { name_of }
 import ./refusal { Cell, Refusal }
@@ -14,46 +16,63 @@ pub type Action = replace | set | remove
 // The `row`'s ID and the `value` are as the file would have them.
 pub data Change { row: Text, column: Column, value: Text, action: Action = :replace }
 
+// The cell that a change is for. It has no row if the change's isn't an ID.
+pub type Place = (Id?, Column)
+
+pub fn Change.place(self) -> Place { (parse_id(@row), @column) }
+
 // Fails at the earliest bad change.
 pub fn check_changes(sentence: Sentence, changes: [Change]) fails Refusal {
+  claim succeeds == are_good(sentence, changes)
+  claim succeeds or fails :bad_change(_)
+  claim if fails :bad_change(cell) { is_earliest_bad(sentence, changes, cell) }
+
   ranges = ranges_of(sentence.words)
-  given_deps = Set.of(changes.filter(change => change.column is :deps).map(change => change.row))
+  named = Set.of(changes.map(change => change.place()))
   var taken = Taken {}
-  for change in changes {
+  for i, change in changes {
+    invariant are_taken(changes, i, taken)
+    invariant every done in 0..i { not is_bad(sentence, changes, done) }
+
     if not is_allowed(sentence, ranges, change)
-        or breaks_label(sentence, change) and not given_deps.has(change.row)
+        or breaks_label(sentence, change) and not named.has((change.place().0, :deps))
         or taken.has(change) {
-      fail :bad_change(change.cell())
+      prove is_bad(sentence, changes, i)
+      fail :bad_change(Cell { row: change.row, column: change.column })
     }
 
     taken.add(change)
   }
 }
 
-fn Change.cell(self) -> Cell { Cell { row: @row, column: @column } }
-
 // The cells that earlier changes have named, and the parts of them. A part is an attribute's name,
 // or none for the whole cell.
-data Taken { cells: Set<Cell> = Set(), parts: Set<(Cell, Text?)> = Set() }
+data Taken { cells: Set<Place> = Set(), parts: Set<(Place, Text?)> = Set() }
 
 fn Change.part(self) -> Text? {
   if @action is :replace { none } else { copy name_of(@value) }
 }
 
 fn Taken.has(self, change: Change) -> Bool {
-  if change.action is :replace { return @cells.has(change.cell()) }
-  @parts.has((change.cell(), none)) or @parts.has((change.cell(), change.part()))
+  if change.action is :replace { return @cells.has(change.place()) }
+  @parts.has((change.place(), none)) or @parts.has((change.place(), change.part()))
 }
 
 fn Taken.add(edit self, change: Change) {
-  @cells.add(change.cell())
-  @parts.add((change.cell(), change.part()))
+  @cells.add(change.place())
+  @parts.add((change.place(), change.part()))
 }
 
 // These are found once, so that a long token isn't walked again for each change to its row.
 fn ranges_of(words: [Word]) -> Set<Span> {
+  claim every span: Span { result.has(span) == is_range(words, span) }
+
   var ranges = Set<Span>()
   for i, word in words {
+    invariant every span: Span {
+      ranges.has(span) == (span.first <= i and is_range(words, span))
+    }
+
     if word.role is :opens(_) {
       ranges.add(Span { first: i + 1, last: token_end(words, i) + 1 })
     }
@@ -101,18 +120,21 @@ fn find_target(sentence: Sentence, ranges: Set<Span>, row: Id) -> Target? {
 
 // Whether a change is good, leaving aside the others in its list.
 fn is_allowed(sentence: Sentence, ranges: Set<Span>, change: Change) -> Bool {
+  proved require every span: Span { ranges.has(span) == is_range(sentence.words, span) }
+  claim result == is_good_alone(sentence, change)
+
   row = parse_id(change.row) else return false
   target = find_target(sentence, ranges, row) else return false
   can_change(target.kind, change.column)
-    and is_good_value(sentence, target.kind, change)
+    and is_good_value(sentence, row, change)
     and keeps_spacing(target, change)
 }
 
-fn is_good_value(sentence: Sentence, kind: Kind, change: Change) -> Bool {
+fn is_good_value(sentence: Sentence, row: Id, change: Change) -> Bool {
   (column, value) = (change.column, change.value[..])
   match change.action {
-    :replace => is_readable(sentence, kind, column, value)
-    :set => is_one_attribute(column, value) and is_readable(sentence, kind, column, value)
+    :replace => is_readable(sentence, row, column, value)
+    :set => is_one_attribute(column, value) and is_readable(sentence, row, column, value)
     :remove => is_one_attribute(column, value) and not value.has('=') and column.accepts(value)
   }
 }
@@ -127,8 +149,8 @@ fn keeps_spacing(target: Target, change: Change) -> Bool {
   target.forbids_space == (change.action is not :remove and misc.forbids_space(change.value))
 }
 
-// Whether reading would accept `value` in that kind of row, apart from what it says of the text.
-fn is_readable(sentence: Sentence, kind: Kind, column: Column, value: Str) -> Bool {
+// Whether reading would accept `value` in that row, apart from what it says of the text.
+fn is_readable(sentence: Sentence, row: Id, column: Column, value: Str) -> Bool {
   if not column.accepts(value) { return false }
 
   match column {
@@ -137,7 +159,7 @@ fn is_readable(sentence: Sentence, kind: Kind, column: Column, value: Str) -> Bo
     :misc => {
       if misc.has_unclear_spacing(value) or misc.has_unclear_reference(value) { return false }
       links = misc.links_of(value)
-      if kind is :range { links.is_empty() } else { has_targets(sentence, links) }
+      if row is :multiword(_) { links.is_empty() } else { has_targets(sentence, links) }
     }
     :id | :form | :lemma | :upos | :xpos | :feats | :relation => true
   }

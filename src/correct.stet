@@ -1,12 +1,12 @@
 // Corrects some of a sentence's cells, all at once.
 
 import ./attributes { change_attributes }
-import ./change { Change, check_changes }
+import ./change { Change, Place, check_changes }
 import ./enhanced { find_cut_off }
 import ./links { Link, Node, parse_deps }
 import ./misc
 import ./refusal { Refusal }
-import ./row { Column, Id, Span, Tags, parse_id, parse_number }
+import ./row { Column, Id, Span, Tags, parse_number }
 import ./sentence { Annotation, EmptyNode, Sentence }
 import ./surface { Multiword, Word, token_end }
 import ./tree {
@@ -15,7 +15,7 @@ import ./tree {
 
 pub fn correct(sentence: Sentence, changes: [Change]) -> Sentence fails Refusal {
   check_changes(sentence, changes)
-  cells = Cells { changes: changes.group_by(change => (parse_id(change.row), change.column)) }
+  cells = Cells { changes: changes.group_by(change => change.place()) }
 
   count = sentence.words.size
   tree = tree_of(List.filled_by(count, i => cells.head(:word(i + 1), sentence.tree.heads[i])))
@@ -47,7 +47,7 @@ fn tree_of(heads: [Size]) -> Tree fails Refusal {
 }
 
 // The changes to each cell, once they've been checked.
-type Cells { changes: Map<(Id?, Column), List<Change>> }
+type Cells { changes: Map<Place, List<Change>> }
 
 // Returns what a cell holds after the correction.
 fn Cells.text(self, row: Id, column: Column, before: Str) -> Text {

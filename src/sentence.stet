@@ -65,6 +65,10 @@ pub fn Sentence.text(self) -> Text {
 
 // Whether a reference is to 0, or to a row that's there.
 pub fn has_node(word_count: Size, empty_nodes: [EmptyNode], node: Node) -> Bool {
+  claim if node.empty > 0 and are_numbered(empty_nodes, word_count) {
+    result == any each in empty_nodes { each.id == node }
+  }
+
   if node.empty == 0 { return node.word <= word_count }
 
   at = empty_nodes.partition_point(each => each.id < node)
