@@ -3,8 +3,9 @@
 
 must only panic explicitly
 
-import ./src/change { Change }
-import ./src/correct
+import ./src/change { Change, are_good }
+import ./src/correct { is_corrected, is_right_refusal }
+import ./src/enhanced { keeps_reach }
 import ./src/join {
   Join, are_the_choices, has_different_heads, is_good_join, join_gathers_links, join_keeps_graph,
   join_keeps_links, join_keeps_reach, join_keeps_values,
@@ -256,6 +257,33 @@ export fn Document.join(edit self, sentence: Int, request: Join) fails Refusal {
 
 // Makes all of the changes to a sentence, or none of them.
 export fn Document.correct(edit self, sentence: Int, changes: [Change]) fails Refusal {
+  claim never panics except [dangling_reference]
+  claim terminates
+  claim if fails { identical(self, old self) }
+  claim only_changes(old @sentences, @sentences, sentence)
+
+  // **Same text.**
+  claim @text(sentence) == (old self).text(sentence)
+
+  // **What was asked, and nothing else.** That covers the comments.
+  claim if succeeds { are_good((old @sentences)[sentence], changes) }
+  claim if succeeds {
+    is_corrected((old @sentences)[sentence], changes, @sentences[sentence])
+  }
+
+  // **Still reached.**
+  claim if succeeds {
+    keeps_reach((old @sentences)[sentence], @sentences[sentence])
+  }
+
+  // **No needless refusal.**
+  claim if fails refusal {
+    match (old @sentences).get(sentence) {
+      some(before) => is_right_refusal(before, changes, refusal)
+      none => refusal is :no_such_sentence
+    }
+  }
+
   var plan = @plan_correction(sentence, changes)
   _ = @apply(edit plan)
 }

@@ -104,3 +104,37 @@ spec fn are_taken(changes: [Change], count: Int, taken: Taken) -> Bool {
       any i in 0..count { changes[i].place() == part.0 and changes[i].part() == part.1 }
     }
 }
+
+// What the code that makes the changes relies on, in a sentence of `word_count` words.
+pub spec fn can_be_made(changes: [Change], word_count: Int) -> Bool {
+  (every change in changes { has_usable_value(change, word_count) }) and every one in changes {
+    every other in changes { one == other or not overlap(one, other) }
+  }
+}
+
+pub spec fn has_usable_value(change: Change, word_count: Int) -> Bool {
+  match change.column {
+    :head =>
+      parse_number(change.value) is some(head) and head <= word_count and change.action is :replace
+    :deps => parse_deps(change.value) is not none and change.action is :replace
+    else => true
+  }
+}
+
+pub proof fn good_can_be_made(sentence: Sentence, changes: [Change]) {
+  require are_good(sentence, changes)
+  claim can_be_made(changes, sentence.words.size)
+  claim every i, word in sentence.words {
+    word.role is not :alone(_) or not is_named(changes, :word(i + 1), :form)
+  }
+
+  prove every i, change in changes { is_good_alone(sentence, change) } by {
+    prove not is_bad(sentence, changes, i)
+  }
+
+  prove every i, change in changes {
+    every earlier in 0..i { not overlap(changes[earlier], change) }
+  } by {
+    prove not is_bad(sentence, changes, i)
+  }
+}

@@ -1,40 +1,72 @@
 // Corrects some of a sentence's cells, all at once.
 
+part correct_rules
+
 import ./attributes { change_attributes }
-import ./change { Change, Place, check_changes }
-import ./enhanced { find_cut_off }
+import ./change {
+  Change, Place, are_good, can_be_made, check_changes, good_can_be_made, is_earliest_bad, is_named,
+  is_range,
+}
+import ./enhanced { are_cut_off, find_cut_off, keeps_reach }
 import ./links { Link, Node, parse_deps }
 import ./misc
 import ./refusal { Refusal }
-import ./row { Column, Id, Span, Tags, parse_number }
+import ./row { Column, EmptyId, Id, Span, Tags, parse_number }
 import ./sentence { Annotation, EmptyNode, Sentence }
-import ./surface { Multiword, Word, token_end }
+import ./surface { Word, are_whole_tokens, same_shares_spell_alike, share_of, spelling, token_end }
 import ./tree {
-  Tree, has_cycle, has_two_roots, links_stay_inside, roots_of, tree_has_no_flaw, words_on_cycles,
+  Tree, are_in_order, has_cycle, has_two_roots, is_on_cycle, links_stay_inside, roots_of,
+  tree_has_no_flaw, words_on_cycles,
 }
 
 pub fn correct(sentence: Sentence, changes: [Change]) -> Sentence fails Refusal {
+  claim if succeeds {
+    are_good(sentence, changes) and is_corrected(sentence, changes, result)
+  }
+
+  claim if succeeds { keeps_reach(sentence, result) }
+  claim if succeeds { result.comments == sentence.comments }
+  claim if succeeds { spelling(result.words) == spelling(sentence.words) }
+  claim if fails refusal { is_right_refusal(sentence, changes, refusal) }
+
   check_changes(sentence, changes)
-  cells = Cells { changes: changes.group_by(change => change.place()) }
+  edited = make_changes(sentence, changes)
+  cut_off = find_cut_off(sentence, edited)
+  if not cut_off.is_empty() {
+    proof cut_off_is_right(sentence, changes, edited, cut_off)
+    fail :cuts_off(cut_off)
+  }
+
+  edited
+}
+
+fn make_changes(sentence: Sentence, changes: [Change]) -> Sentence fails Refusal {
+  proved require are_good(sentence, changes)
+  claim if succeeds { is_corrected(sentence, changes, result) }
+  claim if succeeds { spelling(result.words) == spelling(sentence.words) }
+  claim if fails refusal { is_flaw_of(corrected_heads(sentence, changes), refusal) }
+
+  proof good_can_be_made(sentence, changes)
+  cells = Cells {
+    changes: changes.group_by(change => change.place()),
+    all: proof_only(changes),
+    word_count: proof_only(sentence.words.size),
+  }
 
   count = sentence.words.size
   tree = tree_of(List.filled_by(count, i => cells.head(:word(i + 1), sentence.tree.heads[i])))
   words = List.filled_by(count, i => cells.correct_word(sentence.words, i))
+  proof right_words_keep_tokens(changes, sentence.words, words)
   annotations = List.filled_by(count, i => cells.correct_annotation(sentence, i, tree.heads[i]))
   empty_nodes = sentence.empty_nodes.map(node => cells.correct_empty_node(node))
-  edited = Sentence(sentence.comments, words, tree, annotations, empty_nodes)
-
-  cut_off = find_cut_off(sentence, edited)
-  if not cut_off.is_empty() { fail :cuts_off(cut_off) }
-  edited
+  Sentence(sentence.comments, words, tree, annotations, empty_nodes)
 }
 
 // Links without a root always have a cycle, so that needs no reason of its own.
 fn tree_of(heads: [Size]) -> Tree fails Refusal {
   proved require links_stay_inside(heads) and heads.size > 0
   claim if succeeds { result.heads == heads }
-  claim (fails :cycle(_)) == has_cycle(heads)
-  claim (fails :several_roots(_)) == (has_two_roots(heads) and not has_cycle(heads))
+  claim if fails refusal { is_flaw_of(heads, refusal) }
 
   tree = Tree.of(copy heads) catch _ {
     words = words_on_cycles(heads)
@@ -47,10 +79,17 @@ fn tree_of(heads: [Size]) -> Tree fails Refusal {
 }
 
 // The changes to each cell, once they've been checked.
-type Cells { changes: Map<Place, List<Change>> }
+type Cells {
+  changes: Map<Place, List<Change>>,
+  all: ProofOnly<List<Change>>,
+  word_count: ProofOnly<Size>,
+}
+  claim are_grouped(@all, @changes) and can_be_made(@all, @word_count)
 
 // Returns what a cell holds after the correction.
 fn Cells.text(self, row: Id, column: Column, before: Str) -> Text {
+  claim is_right_text(@all, row, column, before, result)
+
   changes = @changes.get((row, column)) else return before
   if changes[0].action is :replace { return changes[0].value }
   change_attributes(column, before, changes)
@@ -59,6 +98,8 @@ fn Cells.text(self, row: Id, column: Column, before: Str) -> Text {
 // After a split or a join, a token's MISC only agrees with its `gap` once it's written. Changes are
 // to the cell as it's written.
 fn Cells.misc(self, row: Id, before: Str, gap: Str?) -> Text {
+  claim is_right_misc(@all, row, before, gap, result)
+
   if gap is some(spaces) and @changes.has((row, :misc)) {
     return @text(row, :misc, misc.with_spacing(before, spaces))
   }
@@ -76,16 +117,24 @@ fn Cells.tags(self, row: Id, before: Tags) -> Tags {
 }
 
 fn Cells.head(self, row: Id, before: Size) -> Size {
+  claim result == asked_head(@all, row, before)
+  claim result == before or result <= @word_count
+
   changes = @changes.get((row, :head)) else return before
   parse_number(changes[0].value) else panic("the change was checked")
 }
 
 fn Cells.deps(self, row: Id, before: [Link]) -> List<Link> {
+  claim has_given_deps(@all, row, before, result)
+  claim is_named(@all, row, :deps) or result == before
+
   changes = @changes.get((row, :deps)) else return copy before
   sorted_if_changed(before, parse_deps(changes[0].value) else panic("the change was checked"))
 }
 
 fn sorted_if_changed(before: [Link], take after: List<Link>) -> List<Link> {
+  claim are_tidy(before, old after, result)
+
   if after != before {
     after.sort()
     after.dedup()
@@ -95,6 +144,9 @@ fn sorted_if_changed(before: [Link], take after: List<Link>) -> List<Link> {
 }
 
 fn Cells.annotation(self, row: Id, before: Annotation, gap: Str?) -> Annotation {
+  claim has_right_cells(@all, row, before, gap, result)
+  claim is_named(@all, row, :deps) or result.deps == before.deps
+
   Annotation {
     tags: @tags(row, before.tags),
     relation: @text(row, :relation, before.relation),
@@ -106,6 +158,8 @@ fn Cells.annotation(self, row: Id, before: Annotation, gap: Str?) -> Annotation 
 // This covers the range row too, if the word at `index` opens one.
 fn Cells.correct_word(self, words: [Word], index: Size) -> Word {
   require index < words.size
+  proved require words[index].role is not :alone(_) or not is_named(@all, :word(index + 1), :form)
+  claim is_right_word(@all, words, index, result)
 
   var word = copy words[index]
   if word.role is not :alone(_) { word.form = @text(:word(index + 1), :form, word.form) }
@@ -122,6 +176,7 @@ fn Cells.correct_word(self, words: [Word], index: Size) -> Word {
 // unless its DEPS is given.
 fn Cells.correct_annotation(self, sentence: Sentence, index: Size, head: Size) -> Annotation {
   require index < sentence.words.size
+  claim is_right_annotation(@all, sentence, index, head, result)
 
   row = Id.word(index + 1)
   before = sentence.annotations[index]
@@ -139,6 +194,9 @@ fn Cells.correct_annotation(self, sentence: Sentence, index: Size, head: Size) -
 }
 
 fn Cells.correct_empty_node(self, node: EmptyNode) -> EmptyNode {
+  claim result.id == node.id
+  claim if node.id.empty > 0 { is_right_empty_node(@all, node, result) }
+
   row = node.id.row_id()
   EmptyNode {
     id: node.id,

@@ -24,7 +24,7 @@ pub spec fn are_whole_tokens(words: [Word]) -> Bool {
 }
 
 // What a word adds to the text.
-spec fn share_of(word: Word) -> List<u8> {
+pub spec fn share_of(word: Word) -> List<u8> {
   match word.role {
     :alone(gap) => word.form + gap
     :opens(token) => token.form + token.gap
@@ -34,6 +34,16 @@ spec fn share_of(word: Word) -> List<u8> {
 
 // Every token's form and gap, in order. That's the text, and the space after it if there is one.
 pub spec fn spelling(words: [Word]) -> [u8] { words.flat_map(share_of) }
+
+pub proof fn same_shares_spell_alike(one: [Word], other: [Word]) {
+  require one.size == other.size, every i, word in other { share_of(word) == share_of(one[i]) }
+  claim spelling(one) == spelling(other)
+  decreases one.size
+
+  if one.size > 0 {
+    same_shares_spell_alike(one[..one.size - 1], other[..other.size - 1])
+  }
+}
 
 pub fn spell(words: [Word]) -> Text {
   claim result == spelling(words)

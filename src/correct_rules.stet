@@ -1,0 +1,204 @@
+// What a correction has to do, in the terms that its claims use. None of this runs.
+
+part of correct
+
+// Each cell that's named has what was asked for. Each other one is as it was, apart from the
+// enhanced links that follow a HEAD or a DEPREL.
+pub spec fn is_corrected(before: Sentence, changes: [Change], after: Sentence) -> Bool {
+  opaque
+
+  after.comments == before.comments
+    and after.tree.heads == corrected_heads(before, changes)
+    and after.words.size == before.words.size
+    and after.empty_nodes.size == before.empty_nodes.size
+    and (every i, word in after.words { is_right_word(changes, before.words, i, word) })
+    and (every i, annotation in after.annotations {
+      is_right_annotation(changes, before, i, after.tree.heads[i], annotation)
+    })
+    and every i, node in after.empty_nodes {
+      is_right_empty_node(changes, before.empty_nodes[i], node)
+    }
+}
+
+// The basic links that the changes ask for, which may not be a tree.
+pub spec fn corrected_heads(sentence: Sentence, changes: [Change]) -> [Size] {
+  range_list(0, sentence.words.size)
+    .map(i => asked_head(changes, :word(i + 1), sentence.tree.heads[i]))
+}
+
+spec fn asked_head(changes: [Change], row: Id, before: Size) -> Size {
+  change = changes.first_where(each => each.place() == (row, Column.head)) else return before
+  parse_number(change.value) else before
+}
+
+spec fn is_right_text(changes: [Change], row: Id, column: Column, before: Str, after: Str) -> Bool {
+  opaque
+
+  (after == before or is_named(changes, row, column)) and every change in changes {
+    if change.place() == (row, column) and change.action is :replace { after == change.value }
+  }
+}
+
+// A token's MISC is changed from what's written for it.
+spec fn is_right_misc(changes: [Change], row: Id, before: Str, gap: Str?, after: Str) -> Bool {
+  if gap is some(spaces) and is_named(changes, row, :misc) {
+    return is_right_text(changes, row, :misc, misc.with_spacing(before, spaces), after)
+  }
+
+  is_right_text(changes, row, :misc, before, after)
+}
+
+// These are the links that are `wanted`, sorted and without repeats unless they're as before.
+spec fn are_tidy(before: [Link], wanted: [Link], after: [Link]) -> Bool {
+  opaque
+
+  if wanted == before { return after == before }
+  (every link in wanted { after.has(link) })
+    and (every link in after { wanted.has(link) })
+    and every i in 1..after.size { after[i - 1] < after[i] }
+}
+
+spec fn has_given_deps(changes: [Change], row: Id, before: [Link], after: [Link]) -> Bool {
+  opaque
+
+  every change in changes {
+    if change.place() == (row, Column.deps) {
+      parse_deps(change.value) is some(wanted) and are_tidy(before, wanted, after)
+    }
+  }
+}
+
+// This leaves out what becomes of DEPS that isn't given.
+spec fn has_right_cells(
+  changes: [Change],
+  row: Id,
+  before: Annotation,
+  gap: Str?,
+  after: Annotation,
+) -> Bool {
+  opaque
+
+  is_right_text(changes, row, :lemma, before.tags.lemma, after.tags.lemma)
+    and is_right_text(changes, row, :upos, before.tags.upos, after.tags.upos)
+    and is_right_text(changes, row, :xpos, before.tags.xpos, after.tags.xpos)
+    and is_right_text(changes, row, :feats, before.tags.feats, after.tags.feats)
+    and is_right_text(changes, row, :relation, before.relation, after.relation)
+    and is_right_misc(changes, row, before.misc, gap, after.misc)
+    and has_given_deps(changes, row, before.deps, after.deps)
+}
+
+// A word's form, and the range row that it opens, if it does. Its token's form and gap stay.
+spec fn is_right_word(changes: [Change], words: [Word], index: Int, after: Word) -> Bool {
+  opaque
+
+  before = words.get(index) else return false
+  is_right_text(changes, :word(index + 1), :form, before.form, after.form) and match before.role {
+    :alone(_) => after == before
+    :continues => after.role is :continues
+    :opens(token) => {
+      after.role is :opens(now)
+        and now.form == token.form
+        and now.gap == token.gap
+        and every span: Span {
+          if span.first == index + 1 and is_range(words, span) {
+            is_right_text(changes, :multiword(span), :feats, token.feats, now.feats)
+              and is_right_misc(changes, :multiword(span), token.misc, token.gap, now.misc)
+          }
+        }
+    }
+  }
+}
+
+proof fn right_words_keep_tokens(changes: [Change], before: [Word], after: [Word]) {
+  require after.size == before.size, are_whole_tokens(before)
+  require every i, word in after { is_right_word(changes, before, i, word) }
+  claim spelling(after) == spelling(before) and are_whole_tokens(after)
+
+  prove every i, word in after { share_of(word) == share_of(before[i]) }
+
+  same_shares_spell_alike(before, after)
+}
+
+spec fn is_right_annotation(
+  changes: [Change],
+  sentence: Sentence,
+  index: Int,
+  head: Size,
+  after: Annotation,
+) -> Bool {
+  opaque
+
+  before = sentence.annotations.get(index) else return false
+  row = Id.word(index + 1)
+  gap: Str? = if sentence.words[index].role is :alone(spaces) { spaces } else { none }
+  followed = before.deps.map(link => {
+    if link.target.empty > 0 or link.target.word != sentence.tree.heads[index] { return link }
+    Link {
+      target: Node { word: head },
+      label: if after.relation != before.relation { after.relation } else { link.label },
+    }
+  })
+
+  has_right_cells(changes, row, before, gap, after)
+    and (is_named(changes, row, :deps) or are_tidy(before.deps, followed, after.deps))
+}
+
+spec fn is_right_empty_node(changes: [Change], before: EmptyNode, after: EmptyNode) -> Bool {
+  row = Id.empty(EmptyId { after: before.id.word, number: before.id.empty })
+  after.id == before.id
+    and is_right_text(changes, row, :form, before.form, after.form)
+    and has_right_cells(changes, row, before.annotation, none, after.annotation)
+    and (is_named(changes, row, :deps) or after.annotation.deps == before.annotation.deps)
+}
+
+// `groups` has the changes to each cell.
+spec fn are_grouped(changes: [Change], groups: Map<Place, List<Change>>) -> Bool {
+  (every change in changes {
+    groups.get(change.place()) is some(group) and group.has(change)
+  })
+    and every place, group in groups {
+      group.size > 0 and every change in group { changes.has(change) and change.place() == place }
+    }
+}
+
+// Whether the refusal's reason is the first that applies, and it names just what's at fault. Any
+// sentence is a tree, so `after` shows that there would be no cycle and no second root.
+pub spec fn is_right_refusal(before: Sentence, changes: [Change], refusal: Refusal) -> Bool {
+  opaque
+
+  if refusal is :bad_change(cell) { return is_earliest_bad(before, changes, cell) }
+
+  heads = corrected_heads(before, changes)
+  are_good(before, changes) and match refusal {
+    :cuts_off(rows) => {
+      rows.size > 0 and any after: Sentence {
+        is_corrected(before, changes, after) and are_cut_off(before, after, rows)
+      }
+    }
+    else => is_flaw_of(heads, refusal)
+  }
+}
+
+proof fn cut_off_is_right(before: Sentence, changes: [Change], after: Sentence, rows: List<Id>) {
+  require are_good(before, changes), is_corrected(before, changes, after)
+  require rows.size > 0, are_cut_off(before, after, rows)
+  claim is_right_refusal(before, changes, :cuts_off(rows))
+}
+
+spec fn is_flaw_of(heads: [Size], refusal: Refusal) -> Bool {
+  opaque
+
+  match refusal {
+    :cycle(words) => {
+      words.size > 0
+        and are_in_order(words)
+        and every word: Size { words.has(word) == is_on_cycle(heads, word) }
+    }
+    :several_roots(words) => {
+      not has_cycle(heads) and has_two_roots(heads) and are_in_order(words) and every word: Size {
+        words.has(word) == (1 <= word <= heads.size and heads[word - 1] == 0)
+      }
+    }
+    else => false
+  }
+}
