@@ -1,31 +1,66 @@
 // Sets and removes single attributes in FEATS or MISC.
 
 import ./change { Change }
-import ./misc { name_of, with_given }
+import ./misc { has_attribute, have_no_bar, have_own_names, is_attribute, name_of, with_given }
 import ./row { Column, blank }
+
+// `after` has the attributes that are set, and those of `before` whose names no change has.
+pub spec fn has_changed_attributes(before: Str, changes: [Change], after: Str) -> Bool {
+  opaque
+
+  every text: Text {
+    is_set = any change in changes { change.action is :set and change.value == text }
+    is_left = every change in changes { name_of(change.value) != name_of(text) }
+    has_attribute(after, text) == (is_set or is_left and has_attribute(before, text))
+  }
+}
+
+pub spec fn are_single(changes: [Change]) -> Bool {
+  every one in changes {
+    one.action is not :replace
+      and is_attribute(one.value)
+      and every other in changes { one == other or name_of(one.value) != name_of(other.value) }
+  }
+}
 
 // Each of `changes` sets or removes a different name. They're made together, so that a long cell
 // isn't read again for each one.
 pub fn change_attributes(column: Column, cell: Str, changes: [Change]) -> Text {
+  proved require are_single(changes)
+  claim has_changed_attributes(cell, changes, result)
+
   given = changes.filter(change => change.action is :set).map(change => change.value)
-  removed = Set.of(changes.filter(change => change.action is :remove).map(change => change.value))
+  removed = Set.of(
+    changes.filter(change => change.action is :remove).map(change => copy name_of(change.value))
+  )
 
   kept = items_without(cell, removed)
+  prove have_no_bar(given) and have_own_names(given)
   with_given(if column is :feats { with_new_features(kept, given) } else { kept }, given)
 }
 
 // An empty item stays, since it may be the end of a value such as `Translit=|`. But it's not worth
 // keeping once the last attribute has been removed.
 fn items_without(cell: Str, removed: Set<Text>) -> List<Text> {
+  claim have_no_bar(result)
+  claim every text: Text {
+    if is_attribute(text) {
+      result.has(text) == (has_attribute(cell, text) and not removed.has(name_of(text)))
+    }
+  }
+
   if cell == blank { return [] }
 
   items = cell.split('|').map(item => copy item)
   kept = items.filter(item => not removed.has(name_of(item)))
-  if kept.size < items.size and misc.attributes(kept.join("|")).is_empty() { [] } else { kept }
+  if kept.size < items.size and kept.all(item => item is "" | "_") { [] } else { kept }
 }
 
 // Puts each given feature whose name is new before the first that sorts after it, or else last.
 fn with_new_features(features: [Text], given: [Text]) -> List<Text> {
+  claim every item in result { features.has(item) or given.has(item) }
+  claim every item in features { result.has(item) }
+
   names = Set.of(features.map(feature => copy name_of(feature)))
   new = given
     .filter(feature => not names.has(name_of(feature)))
@@ -33,9 +68,15 @@ fn with_new_features(features: [Text], given: [Text]) -> List<Text> {
     .sorted_by(each => each.0[..])
 
   var merged = List<Text>(), next = 0
-  for feature in features {
+  for i, feature in features {
+    invariant every item in merged { features.has(item) or given.has(item) }
+    invariant every done in 0..i { merged.has(features[done]) }
+
     key = sort_key(feature)
     while next < new.size and new[next].0 < key {
+      invariant every item in merged { features.has(item) or given.has(item) }
+      invariant every done in 0..i { merged.has(features[done]) }
+
       merged.push(new[next].1)
       next += 1
     }

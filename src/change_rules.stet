@@ -117,7 +117,7 @@ pub spec fn has_usable_value(change: Change, word_count: Int) -> Bool {
     :head =>
       parse_number(change.value) is some(head) and head <= word_count and change.action is :replace
     :deps => parse_deps(change.value) is not none and change.action is :replace
-    else => true
+    else => change.action is :replace or misc.is_attribute(change.value)
   }
 }
 

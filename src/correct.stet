@@ -2,7 +2,7 @@
 
 part correct_rules
 
-import ./attributes { change_attributes }
+import ./attributes { change_attributes, has_changed_attributes }
 import ./change {
   Change, Place, are_good, can_be_made, check_changes, good_can_be_made, is_earliest_bad, is_named,
   is_range,

@@ -34,8 +34,14 @@ spec fn asked_head(changes: [Change], row: Id, before: Size) -> Size {
 spec fn is_right_text(changes: [Change], row: Id, column: Column, before: Str, after: Str) -> Bool {
   opaque
 
-  (after == before or is_named(changes, row, column)) and every change in changes {
-    if change.place() == (row, column) and change.action is :replace { after == change.value }
+  own = changes.filter(change => change.place() == (row, column))
+  if own.size == 0 { return after == before }
+  every change in own {
+    if change.action is :replace {
+      after == change.value
+    } else {
+      has_changed_attributes(before, own, after)
+    }
   }
 }
 

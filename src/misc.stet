@@ -36,7 +36,14 @@ pub fn column_of(attributes: [Str]) -> Text {
     if is_attribute(text) { has_attribute(result, text) }
   }
 
+  claim if have_no_bar(attributes) {
+    every text: Text {
+      if has_attribute(result, text) { attributes.has(text) }
+    }
+  }
+
   proof joining_keeps_parts(attributes)
+  proof joining_adds_no_part(attributes)
   if attributes.is_empty() { blank } else { attributes.join("|") }
 }
 
@@ -45,6 +52,17 @@ proof fn joining_keeps_parts(parts: [[u8]]) {
   decreases parts.size
 
   if parts.size > 1 { joining_keeps_parts(parts[..parts.size - 1]) }
+}
+
+pub spec fn have_no_bar(items: [[u8]]) -> Bool {
+  every item in items { not item.has('|') }
+}
+
+proof fn joining_adds_no_part(parts: [[u8]]) {
+  claim if parts.size > 0 and have_no_bar(parts) { parts.join("|").parts('|') == parts }
+  decreases parts.size
+
+  if parts.size > 1 { joining_adds_no_part(parts[..parts.size - 1]) }
 }
 
 pub fn name_of(attribute: Str) -> Str { attribute.cut('=').0 }
@@ -152,11 +170,27 @@ pub fn renumber(column: Str, new_id: fn(Node) -> Node) -> Text {
   parts.join("|")
 }
 
+pub spec fn have_own_names(given: [Text]) -> Bool {
+  every one in given {
+    every other in given { one == other or name_of(one) != name_of(other) }
+  }
+}
+
+pub spec fn is_wanted(attributes: [Text], given: [Text], text: Str) -> Bool {
+  given.has(text) or attributes.has(text) and every own in given { name_of(own) != name_of(text) }
+}
+
 // Each given attribute takes the place of those with its name, or goes last if there are none.
 pub fn with_given(attributes: [Text], given: [Text]) -> Text {
   claim if given.size == 0 {
     every text in attributes {
       if is_attribute(text) { has_attribute(result, text) }
+    }
+  }
+
+  claim if have_no_bar(attributes) and have_no_bar(given) and have_own_names(given) {
+    every text: Text {
+      has_attribute(result, text) == (is_attribute(text) and is_wanted(attributes, given, text))
     }
   }
 
@@ -166,6 +200,14 @@ pub fn with_given(attributes: [Text], given: [Text]) -> Text {
   for i, text in all {
     invariant if given.size == 0 {
       column.size == i and every done in 0..i { column[done] == all[done] }
+    }
+
+    invariant every item in column { is_wanted(attributes, given, item) }
+    invariant every item in placed { column.has(item) }
+    invariant if have_own_names(given) {
+      every done in 0..i {
+        if is_wanted(attributes, given, all[done]) { column.has(all[done]) }
+      }
     }
 
     match by_name.get(name_of(text)) {
