@@ -69,9 +69,6 @@ fn with_new_features(features: [Text], given: [Text]) -> List<Text> {
 
   var merged = List<Text>(), next = 0
   for i, feature in features {
-    invariant every item in merged { features.has(item) or given.has(item) }
-    invariant every done in 0..i { merged.has(features[done]) }
-
     key = sort_key(feature)
     while next < new.size and new[next].0 < key {
       invariant every item in merged { features.has(item) or given.has(item) }

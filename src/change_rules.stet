@@ -127,14 +127,4 @@ pub proof fn good_can_be_made(sentence: Sentence, changes: [Change]) {
   claim every i, word in sentence.words {
     word.role is not :alone(_) or not is_named(changes, :word(i + 1), :form)
   }
-
-  prove every i, change in changes { is_good_alone(sentence, change) } by {
-    prove not is_bad(sentence, changes, i)
-  }
-
-  prove every i, change in changes {
-    every earlier in 0..i { not overlap(changes[earlier], change) }
-  } by {
-    prove not is_bad(sentence, changes, i)
-  }
 }

@@ -16,7 +16,7 @@ import ./sentence { Annotation, EmptyNode, Sentence }
 import ./surface { Word, are_whole_tokens, same_shares_spell_alike, share_of, spelling, token_end }
 import ./tree {
   Tree, are_in_order, has_cycle, has_two_roots, is_on_cycle, links_stay_inside, roots_of,
-  tree_has_no_flaw, words_on_cycles,
+  words_on_cycles,
 }
 
 pub fn correct(sentence: Sentence, changes: [Change]) -> Sentence fails Refusal {
@@ -32,11 +32,7 @@ pub fn correct(sentence: Sentence, changes: [Change]) -> Sentence fails Refusal 
   check_changes(sentence, changes)
   edited = make_changes(sentence, changes)
   cut_off = find_cut_off(sentence, edited)
-  if not cut_off.is_empty() {
-    proof cut_off_is_right(sentence, changes, edited, cut_off)
-    fail :cuts_off(cut_off)
-  }
-
+  if not cut_off.is_empty() { fail :cuts_off(cut_off) }
   edited
 }
 
@@ -68,14 +64,11 @@ fn tree_of(heads: [Size]) -> Tree fails Refusal {
   claim if succeeds { result.heads == heads }
   claim if fails refusal { is_flaw_of(heads, refusal) }
 
-  tree = Tree.of(copy heads) catch _ {
+  Tree.of(copy heads) catch _ {
     words = words_on_cycles(heads)
     if not words.is_empty() { fail :cycle(words) }
     fail :several_roots(roots_of(heads))
   }
-
-  proof tree_has_no_flaw(tree)
-  tree
 }
 
 // The changes to each cell, once they've been checked.

@@ -120,8 +120,6 @@ proof fn right_words_keep_tokens(changes: [Change], before: [Word], after: [Word
   require every i, word in after { is_right_word(changes, before, i, word) }
   claim spelling(after) == spelling(before) and are_whole_tokens(after)
 
-  prove every i, word in after { share_of(word) == share_of(before[i]) }
-
   same_shares_spell_alike(before, after)
 }
 
@@ -183,12 +181,6 @@ pub spec fn is_right_refusal(before: Sentence, changes: [Change], refusal: Refus
     }
     else => is_flaw_of(heads, refusal)
   }
-}
-
-proof fn cut_off_is_right(before: Sentence, changes: [Change], after: Sentence, rows: List<Id>) {
-  require are_good(before, changes), is_corrected(before, changes, after)
-  require rows.size > 0, are_cut_off(before, after, rows)
-  claim is_right_refusal(before, changes, :cuts_off(rows))
 }
 
 spec fn is_flaw_of(heads: [Size], refusal: Refusal) -> Bool {

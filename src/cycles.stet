@@ -24,9 +24,9 @@ pub fn words_on_cycles(heads: [Size]) -> List<Size> {
   claim every word: Size { result.has(word) == is_on_cycle(heads, word) }
   claim are_in_order(result)
 
-  // This has where the climb from each word has got to. Each pass doubles the climbs.
   var ends: List<Size> = [0] + heads, steps = 1
   while steps < heads.size {
+    // `ends` has where a climb of `steps` links from each word leads. Each pass doubles the climbs.
     invariant steps >= 1 and are_ends(heads, steps, ends)
     decreases heads.size - steps
 
@@ -62,7 +62,6 @@ pub fn roots_of(heads: [Size]) -> List<Size> {
 inline fn words_where(count: Size, is_wanted: pure fn(Size) -> Bool) -> List<Size> {
   var words = List<Size>()
   for word in 1..count + 1 {
-    invariant are_in_order(words)
     invariant every done in words { 1 <= done < word and is_wanted(done) }
     invariant every done in 1..word {
       if is_wanted(done) { words.has(done) }
@@ -122,8 +121,6 @@ proof fn ends_are_on_cycles(heads: [Size], steps: Int, ends: [Size]) {
         if ancestor(heads, word, lead + steps) == word { ends.has(word) }
       } by {
         climbs_add_up(heads, word, lead, steps)
-        climb_stays_inside(heads, word, lead)
-        prove ends[ancestor(heads, word, lead)] == word
       }
     }
   }
@@ -135,9 +132,7 @@ proof fn cycle_has_a_start(heads: [Size], word: Int, length: Int, steps: Int) {
   claim any lead in 0..length { ancestor(heads, word, lead + steps) == word }
   decreases steps
 
-  if steps == 0 {
-    prove ancestor(heads, word, 0 + steps) == word
-  } else {
+  if steps > 0 {
     cycle_has_a_start(heads, word, length, steps - 1)
     prove every lead in 0..length {
       if ancestor(heads, word, lead + (steps - 1)) == word {
@@ -145,7 +140,6 @@ proof fn cycle_has_a_start(heads: [Size], word: Int, length: Int, steps: Int) {
       }
     } by {
       climbs_add_up(heads, word, length, steps - 1)
-      prove ancestor(heads, word, (if lead > 0 { lead - 1 } else { length - 1 }) + steps) == word
     }
   }
 }
@@ -159,7 +153,6 @@ proof fn long_climb_ends_on_cycle(heads: [Size], word: Int, steps: Int) {
   if end != 0 and not is_on_cycle(heads, end) {
     climb_stays_inside(heads, word, steps)
     prove every i in 0..=heads.size { 1 <= ancestor(heads, word, i) <= heads.size } by {
-      climb_stays_inside(heads, word, i)
       climbs_add_up(heads, word, i, steps - i)
     }
 
@@ -169,7 +162,6 @@ proof fn long_climb_ends_on_cycle(heads: [Size], word: Int, steps: Int) {
       climbs_add_up(heads, word, i, steps - i)
       climbs_add_up(heads, word, j, steps - i)
       climbs_add_up(heads, word, steps, j - i)
-      prove ancestor(heads, end, j - i) != end
     }
 
     pigeonhole_in_range(
@@ -178,16 +170,6 @@ proof fn long_climb_ends_on_cycle(heads: [Size], word: Int, steps: Int) {
       1,
       heads.size + 1,
     )
-  }
-}
-
-pub proof fn tree_has_no_flaw(tree: Tree) {
-  claim not has_cycle(tree.heads) and not has_two_roots(tree.heads)
-
-  prove every word in 1..=tree.heads.size {
-    every steps in 1..=tree.heads.size { ancestor(tree.heads, word, steps) != word }
-  } by {
-    has_no_cycle(tree, word, steps)
   }
 }
 

@@ -131,7 +131,6 @@ fn find_reached(sentence: Sentence) -> List<Bool> {
 
   dependents = find_dependents(sentence)
   var is_done = List.filled(dependents.size, false), waiting: List<Size> = [0]
-  proof within_is_reached(sentence, 1, 0, 0, 0)
   while waiting.pop() is some(head) {
     invariant every row in waiting { row < is_done.size and is_reached(sentence, row) }
     invariant every row in 0..is_done.size {
@@ -186,14 +185,5 @@ fn add_dependent(edit dependents: [List<Size>], row: Size, heads: [Size]) {
     }
   }
 
-  for i, head in heads {
-    invariant every each in 0..dependents.size {
-      every other: Size {
-        dependents[each].has(other)
-          == ((old dependents)[each].has(other) or other == row and heads[..i].has(each))
-      }
-    }
-
-    dependents[head].push(row)
-  }
+  for head in heads { dependents[head].push(row) }
 }

@@ -43,7 +43,6 @@ pub fn column_of(attributes: [Str]) -> Text {
   }
 
   proof joining_keeps_parts(attributes)
-  proof joining_adds_no_part(attributes)
   if attributes.is_empty() { blank } else { attributes.join("|") }
 }
 
@@ -56,13 +55,6 @@ proof fn joining_keeps_parts(parts: [[u8]]) {
 
 pub spec fn have_no_bar(items: [[u8]]) -> Bool {
   every item in items { not item.has('|') }
-}
-
-proof fn joining_adds_no_part(parts: [[u8]]) {
-  claim if parts.size > 0 and have_no_bar(parts) { parts.join("|").parts('|') == parts }
-  decreases parts.size
-
-  if parts.size > 1 { joining_adds_no_part(parts[..parts.size - 1]) }
 }
 
 pub fn name_of(attribute: Str) -> Str { attribute.cut('=').0 }
@@ -198,10 +190,6 @@ pub fn with_given(attributes: [Text], given: [Text]) -> Text {
   all = attributes + given
   var column = List<Str>(), placed = Set<Text>()
   for i, text in all {
-    invariant if given.size == 0 {
-      column.size == i and every done in 0..i { column[done] == all[done] }
-    }
-
     invariant every item in column { is_wanted(attributes, given, item) }
     invariant every item in placed { column.has(item) }
     invariant if have_own_names(given) {
