@@ -326,8 +326,10 @@ void works_on_several_threads() {
     threads.emplace_back([&] {
       for (int round = 0; round < 200; round++) {
         conllu::Document own(shared.write());
+        own.correct(0, {{"4", conllu_Column_lemma, "sea"}});
         own.join(0, 2, 4);
         EXPECT(own.rows(0).size() == 2 && own.text(0) == shared.text(0));
+        EXPECT(own.rows(0)[1].tags.lemma == "sea" && shared.rows(0)[4].tags.lemma == "mar");
       }
     });
   }
