@@ -1,8 +1,9 @@
 # conllu
 
 A library for C++ programs that reads and writes [CoNLL-U](https://universaldependencies.org/format.html).
-It checks each sentence's tree and spacing, splits and joins words, and renumbers every reference.
-It handles multiword tokens, empty nodes and enhanced links. The caller keeps the files and the screen.
+It checks each sentence's tree and spacing, splits and joins words, renumbers every reference, and
+corrects links and labels. It handles multiword tokens, empty nodes and enhanced links. The caller
+keeps the files and the screen.
 
 ## Build it
 
@@ -16,9 +17,13 @@ That last line builds a small caller. Put your own source in its place, with `-i
     dist/annotate text < examples/sample.conllu
     dist/annotate split 0 2 multiword a "el 3 det" < examples/sample.conllu
     dist/annotate join 1 3 4 < examples/sample.conllu
+    dist/annotate correct 1 3 DEPREL compound 3 FEATS+ Degree=Pos < examples/sample.conllu
 
 If a join would lose annotation, the caller lists it and prints no file. To go ahead, add `agree`,
 and any values of your own, as in `join 0 1 2 agree "Entity=(e1-place)"`.
+
+`correct` takes a row's ID, a column and a value for each change. `FEATS+` and `MISC+` set one
+attribute, and `FEATS-` and `MISC-` remove one by name.
 
 ## Call it
 
@@ -71,13 +76,35 @@ try {
 With an empty `Agreement{}`, the kept word's value wins, and then the leftmost. The library doesn't
 read coreference brackets, so it can't merge two `Entity` values. The caller supplies the merged one.
 
+A correction changes cells of one sentence, and makes all of its changes or none. The tree is only
+judged after them all, so the root can move. IDs and values are as the file would have them, and
+`conllu::to_string(row.id)` gives the ID of one of `rows`.
+
+```cpp
+try {
+  document.correct(1, {{"4", conllu_Column_relation, "obl"},
+                       {"4", conllu_Column_deps, "2:obl:in"},
+                       {"6.1", conllu_Column_feats, "Mood=Ind", conllu::Action::set},
+                       {"2", conllu_Column_feats, "Tense", conllu::Action::remove}});
+} catch (const conllu::Refused &refused) {
+  // An editor would mark `refused.cell` if the kind is bad_change, and `refused.rows` if it's
+  // cycle, several_roots or cuts_off.
+  std::cerr << refused.what() << "\n";
+}
+```
+
+When a word gets a different HEAD or DEPREL, its enhanced links to the old head follow, and take any
+new DEPREL as their label. The library doesn't work out labels such as `nmod:with`, so the caller
+supplies them by giving that word's DEPS too.
+
 A document is held in memory. A million words take about 2 seconds to read and write, and 0.8 GB.
 An edit only works on its own sentence.
 
 If the library runs out of memory, the wrapper throws `conllu::Stopped`, and the document is as it
 was. The call's memory is given back, apart from what it took for the one sentence that it was reading
 or editing. A program that calls conllu.h directly gets the same safety by taking the wrapper's steps:
-it reads a file one block at a time, and edits with `plan_split` or `plan_join`, and then `apply`.
+it reads a file one block at a time, and edits with `plan_split`, `plan_join` or `plan_correction`, and
+then `apply`.
 
 ## What's proved
 
@@ -87,13 +114,13 @@ These hold for every file and every request, as long as there's enough memory.
 
 - Each sentence has exactly one root and no cycle in its basic links, once it's read and after any
   edit. Its multiword tokens have two or more words, and its empty nodes are numbered in order.
-- A split or a join never changes the sentence's text, or any comment that it has. `text` gives what
-  the sentence's tokens and gaps spell.
-- After an edit, each other word has the same form, and its HEAD is the same word, or what took that
-  word's place. A split's main piece has the word's head, and the other pieces have the ones that
-  were asked for. A joined word has the chosen word's head.
-- Each empty node stays after its word, or after the last piece or the joined word. The other rows
-  and a split's main piece keep their relations, and their DEPS lead to the same rows.
+- No edit changes the sentence's text, or any comment that it has. `text` gives what the sentence's
+  tokens and gaps spell.
+- After a split or a join, each other word has the same form, and its HEAD is the same word, or what
+  took that word's place. A split's main piece has the word's head, and the other pieces have the ones
+  that were asked for. A joined word has the chosen word's head.
+- After those, each empty node stays after its word, or after the last piece or the joined word. The
+  other rows and a split's main piece keep their relations, and their DEPS lead to the same rows.
 - A joined word has the relation of the kept word, which is the chosen one, or else the leftmost whose
   link leads out. Its DEPS all come from its words. It only loses those among them, and those of the
   other words that lead to their own word's head.
@@ -110,10 +137,19 @@ These hold for every file and every request, as long as there's enough memory.
   choice is never asked for otherwise. At least one choice is offered, and once any loss is agreed, the
   join is accepted with each of those and with no other. Only a chosen link is ever refused for making
   a cycle.
-- With any loss agreed, an edit is accepted exactly when it names words that are there, has valid
-  values, and keeps the text, the multiword tokens and the tree. A split also needs two or more pieces,
-  of which one is the main one. Judging the values, including a joined form and the attributes that a
-  caller gives, and whether pieces spell a word, is only tested.
+- With any loss agreed, a split or a join is accepted exactly when it names words that are there, has
+  valid values, and keeps the text, the multiword tokens and the tree. A split also needs two or more
+  pieces, of which one is the main one. Judging the values, including a joined form and the attributes
+  that a caller gives, and whether pieces spell a word, is only tested.
+- A correction gives each cell that it names the value that was asked for. Where it sets or removes
+  attributes, the cell has the ones that were set, and just the old ones whose names weren't given.
+  Their order is only tested, and so is parsing an ID, a HEAD or a DEPS, and telling an attribute's name.
+- It changes no other cell and no comment, except that a word's enhanced links to its old head follow
+  its HEAD and DEPREL, unless its DEPS is given. A DEPS that changes is sorted, without repeats.
+- A correction of a sentence that's there is refused exactly when a change is bad, or there would be a
+  cycle, several roots or a row that's cut off. It gives the first of those, with the earliest bad
+  change or exactly the rows at fault. That covers which cells can change, `SpaceAfter=No` and two
+  changes to one cell. Judging a value otherwise is only tested, as is the order of the cut-off rows.
 - A refused edit changes nothing, and no edit changes another sentence.
 
 **The written file**
@@ -128,9 +164,9 @@ These hold for every file and every request, as long as there's enough memory.
 **Crashes**
 
 - Reading, checking and writing never panic, and always end.
-- So do splitting and joining, apart from one check that's made as they run: that a reference is to
-  a row of its own sentence. The reader should already have refused any other. If that check
-  failed, the wrapper would throw `conllu::Stopped`, and keep the document.
+- So do splitting, joining and correcting, apart from one check that's made as they run: that a
+  reference is to a row of its own sentence. Any other should already have been refused, in the file or
+  in a change. If that check failed, the wrapper would throw `conllu::Stopped`, and keep the document.
 
 ## What's only tested
 
@@ -140,10 +176,14 @@ These hold for every file and every request, as long as there's enough memory.
   or official validator has been tried.
 - Renumbering the references in MISC, writing DEPS and the empty nodes' rows, the comment that a split
   may add, what happens to tags and the rest of MISC, the relations and DEPS of new pieces, and the
-  order of DEPS. Random runs of edits are compared with a plain model that has every column.
+  order of DEPS after a join. Random splits and joins are compared with a plain model that has every
+  column.
 - That a join's list of losses is exact and in row order, which values survive an agreed loss, the
   caller's own values, and combining the lists in `CxnElt`. Besides the model, drawn sentences have the
   listed values taken out, and then have to join in the same way without an agreement.
+- Which values a correction accepts, where it puts an attribute, and that the corrected file can be read
+  again. Random corrections, between splits and joins, are compared with a plain model that edits the
+  written cells, and asks the plain judge what can be read.
 - That a join leaves out the enhanced links that repeat a discarded one, wherever it safely can.
 - Which reason a refusal gives, apart from those above.
 - That a plan is refused if it has been used, or was made for a sentence that differs in any way.
