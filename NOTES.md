@@ -1,34 +1,38 @@
 # Notes
 
 ## Open questions about the spec
-- **What if a new DEPREL has a `|`, and enhanced links would take it as their label?** Reading accepts
-  that DEPREL, but in DEPS a bar separates the links, so the file would be unreadable or have a link
-  that nobody gave. Rule 6 comes first, so it's a bad change. It's accepted if no link would take it.
-- **Does a feature that's being removed count when a new one is placed?** It doesn't, wherever it is
-  in the list. That only matters if FEATS wasn't in order.
-- **What is one attribute, or one name?** A name isn't empty or `_`, has no `=` or `|`, and can be
-  written in its column. An attribute has no `|`, and is a name with or without `=` and a value.
+- **What if a removal would cut rows off from the root?** The ticket doesn't refuse that, but it happens
+  if another empty node only hangs from the removed one, or a word's remaining links or its basic link
+  don't lead to the root. Rule 7 comes first, so it's refused and lists those rows, as a correction
+  does. The library could add links instead, but it would have to guess an empty node's.
+- **What if a word would get its basic link as its DEPS, and its DEPREL has a `|`?** The file would be
+  unreadable or have a link that nobody gave. Rule 6 comes first, so the removal is refused, and lists
+  those words. It's accepted if they keep another link.
 
 ## Rules that must always hold
 1. Every sentence that's accepted has exactly one root and no cycle in its basic links, and it still
-   does after any edit: a split, a join or a correction.
-2. No edit changes the text of the sentence, and a correction never changes the comments.
+   does after any edit: a split, a join, a correction or a removal.
+2. No edit changes the text of the sentence, and a correction or a removal never changes the comments.
 3. A join never picks between different outside words for me. It's refused unless I choose the link,
    and it's accepted with any choice that I'm offered, once I've agreed to any loss.
-4. After an edit, every reference in the file still points to the word that it pointed to before,
-   apart from those that a correction names and the enhanced links that follow them.
+4. After an edit, every reference in the file still points to the row that it pointed to before,
+   apart from those that a correction names and the enhanced links that follow them. A removal only
+   drops the removed row's own references, and the enhanced links to it.
 5. An edit that's refused changes nothing, and no edit changes another sentence. Through the C++
    wrapper, an edit that runs out of memory changes nothing either, and a call that runs out keeps no
    more than one sentence's worth, so I can still save.
 6. What's written can be read again, and what I didn't edit comes back as it was.
 7. A row that the enhanced links reach from the root is still reached after any edit. A joined word
    counts as reached before if any of its words was, and a split word goes on as its main piece.
+   A removed node is no longer a row.
 8. A join never loses a MISC value or a range row's FEATS unless I agree, and its refusal lists
    exactly what would go. Every other refusal comes first, so the same join is accepted once I agree.
 9. A correction gives each cell that I name what I asked for, and changes nothing else but the enhanced
    links that follow. It makes all of its changes or none.
 10. A correction of a sentence that's there is only refused for a bad change, a cycle, several roots or
     rows that would be cut off, and for the first of those that applies.
+11. A removal takes out just the empty node that I name, and never changes the basic links. It's refused
+    while another row's `CopyOf` or `CxnElt` refers to that node, and lists exactly those rows.
 
 ## Other rules
 - **Reading.** CR LF, a byte order mark, extra empty lines and a missing last one are accepted, and
@@ -87,16 +91,30 @@
   value in that row. So is one that sets or removes anything but one attribute or name in FEATS or
   MISC, or adds or removes `SpaceAfter=No` in MISC, even on the last token. So is one whose cell an
   earlier change has, unless both are for single attributes with different names.
+- A new DEPREL with a `|` is a bad change if an enhanced link would take it as its label, since in DEPS
+  a bar separates the links. It's accepted if no link would take it.
+- **An attribute's name** in a change isn't empty or `_`, has no `=` or `|`, and can be written in its
+  column. One attribute has no `|`, and is a name with or without `=` and a value.
 - **A refused correction** names the row and column of the earliest bad change. Otherwise it lists
   every word on a cycle, the roots or the rows that would be cut off, in row order.
 - **An attribute that's set** takes the place of the first with its name, and any others with that name
   go. A new one goes last in MISC, in the order given. In FEATS it goes before the first whose name
-  sorts after its own, with A to Z read as lower case, or else last. The rest of the cell stays, even
-  an empty item, but removing the only attribute leaves `_`.
+  sorts after its own, with A to Z read as lower case, or else last. A feature that's being removed
+  doesn't count for that, wherever it is in the list. The rest of the cell stays, even an empty item,
+  but removing the only attribute leaves `_`.
 - **When a word gets a different HEAD or DEPREL,** its enhanced links to its old head move to the new
   one, whatever their labels. They keep those if DEPREL is as before, and otherwise take the new DEPREL.
   If the correction gives the word's DEPS, even as it was, that's used instead. A DEPS that changes is
   sorted, without repeats, and one that doesn't stays as it was written.
+- **A removal** takes an empty node's ID as the file has it, so `5.01` isn't `5.1`. The row goes with all
+  its cells. Later empty nodes after the same word are numbered one lower, and references to them follow.
+- The enhanced links to a removed node go too. A DEPS that loses a link is sorted, without repeats, and
+  any other keeps its order. A word that loses its last link gets its basic link as its DEPS, and an
+  empty node is left with `_`.
+- **A refused removal** gives the first of these that applies: the sentence isn't there, the ID isn't
+  one of its empty nodes, other rows refer to the node in MISC, a DEPREL with a `|` would go into DEPS,
+  or rows would be cut off. The last three list each row at fault once, in row order, by the ID that it
+  has now.
 - **A plan** can be applied once, to a document that has exactly its sentence at the same index.
 - **The small caller** takes any piece whose last word but one is a number for "FORM HEAD RELATION". So
   it can't be given a main piece such as "1 000 000", though the library can.
