@@ -14,6 +14,7 @@ import ./src/merge { are_at_risk }
 import ./src/problem { ReadError }
 import ./src/reader { Block }
 import ./src/refusal { Refusal }
+import ./src/remove
 import ./src/row { Row }
 import ./src/sentence { Sentence, dangling_reference }
 import ./src/split { Split, is_good_split, split_keeps_graph, split_keeps_links, split_keeps_reach }
@@ -113,7 +114,7 @@ export fn Document.rows(self, sentence: Int) -> List<Row>? {
 
 // An edit that has been worked out, but not made. A call from C that runs out of memory loses what
 // it was editing. So a careful caller makes a plan, which only reads the document, and then applies
-// it, which needs no memory. `split`, `join` and `correct` make just those two calls.
+// it, which needs no memory. `split`, `join`, `correct` and `remove` make just those two calls.
 pub type Plan { index: Size, before: Sentence, edited: Sentence, is_used: Bool = false }
   claim spelling(@edited.words) == spelling(@before.words)
 
@@ -130,6 +131,11 @@ export fn Document.plan_join(self, sentence: Int, request: Join) -> Plan fails R
 export fn Document.plan_correction(self, sentence: Int, changes: [Change]) -> Plan fails Refusal {
   before = @sentences.get(sentence) else fail :no_such_sentence
   Plan { index: sentence, before, edited: correct.correct(before, changes) }
+}
+
+export fn Document.plan_removal(self, sentence: Int, id: Str) -> Plan fails Refusal {
+  before = @sentences.get(sentence) else fail :no_such_sentence
+  Plan { index: sentence, before, edited: remove.remove(before, id) }
 }
 
 // Makes a planned edit. Returns false, and changes nothing, if the plan has been used, or the
@@ -285,6 +291,12 @@ export fn Document.correct(edit self, sentence: Int, changes: [Change]) fails Re
   }
 
   var plan = @plan_correction(sentence, changes)
+  _ = @apply(edit plan)
+}
+
+// Removes the empty node that has `id` in the file, and renumbers the later ones after its word.
+export fn Document.remove(edit self, sentence: Int, id: Str) fails Refusal {
+  var plan = @plan_removal(sentence, id)
   _ = @apply(edit plan)
 }
 

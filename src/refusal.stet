@@ -32,6 +32,10 @@ pub type Refusal =
   | several_roots(List<Size>)
   // This has the rows that the enhanced links would no longer reach, in the file's order.
   | cuts_off(List<Id>)
+  // This has the ID as the caller gave it.
+  | no_such_empty_node(Text)
+  // This has the other rows whose `CopyOf` or `CxnElt` refers to the node, in the file's order.
+  | referred_to(List<Id>)
 
 Refusal is Shown {
   fn text(self) -> Text {
@@ -62,6 +66,8 @@ Refusal is Shown {
         "following HEAD from each of these words would lead back to it: {list_of(words)}"
       :several_roots(words) => "only one of these words can have HEAD 0: {list_of(words)}"
       :cuts_off(rows) => "the enhanced links would no longer reach these rows: {list_of(rows)}"
+      :no_such_empty_node(id) => "the sentence has no empty node {id}"
+      :referred_to(rows) => "these rows refer to the node in CopyOf or CxnElt: {list_of(rows)}"
     }
   }
 }

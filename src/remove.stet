@@ -1,0 +1,90 @@
+// Removes one empty node, and the enhanced links to it.
+
+import ./links { Link, Node }
+import ./misc
+import ./refusal { Refusal }
+import ./row { Id, parse_id }
+import ./sentence { Annotation, EmptyNode, Sentence, renumber_references }
+
+pub fn remove(sentence: Sentence, id: Str) -> Sentence fails Refusal {
+  index = find_empty_node(sentence, id) else fail :no_such_empty_node(id)
+  gone = sentence.empty_nodes[index].id
+
+  referring = find_referring(sentence, gone)
+  if not referring.is_empty() { fail :referred_to(referring) }
+
+  without_node(unlink(sentence, gone), index)
+}
+
+fn find_empty_node(sentence: Sentence, id: Str) -> Size? {
+  :empty(empty) = try parse_id(id) else return none
+  sentence.empty_nodes.find_where(
+    node => node.id == Node { word: empty.after, empty: empty.number }
+  )
+}
+
+// Returns the other rows whose MISC refers to `gone`, in the file's order.
+fn find_referring(sentence: Sentence, gone: Node) -> List<Id> {
+  var rows = List<Node>()
+  for i, annotation in sentence.annotations {
+    if refers_to(annotation, gone) { rows.push(Node { word: i + 1 }) }
+  }
+
+  for node in sentence.empty_nodes {
+    if node.id != gone and refers_to(node.annotation, gone) { rows.push(node.id) }
+  }
+
+  rows.sort()
+  rows.map(row => row.row_id())
+}
+
+fn refers_to(annotation: Annotation, node: Node) -> Bool {
+  misc.links_of(annotation.misc).any(link => link.target == node)
+}
+
+// Takes out the enhanced links to `gone`, but leaves its row, so each row still has its ID.
+fn unlink(sentence: Sentence, gone: Node) -> Sentence {
+  annotations = List.filled_by(
+    sentence.words.size,
+    i => unlink_word(sentence.annotations[i], sentence.tree.heads[i], gone),
+  )
+
+  empty_nodes = sentence.empty_nodes.map(node => {
+    EmptyNode { ..node, annotation: unlink_row(node.annotation, gone) }
+  })
+
+  Sentence(sentence.comments, sentence.words, sentence.tree, annotations, empty_nodes)
+}
+
+fn unlink_word(before: Annotation, head: Size, gone: Node) -> Annotation {
+  if not only_links_to(before, gone) { return unlink_row(before, gone) }
+  Annotation { ..before, deps: [Link { target: Node { word: head }, label: before.relation }] }
+}
+
+fn only_links_to(annotation: Annotation, node: Node) -> Bool {
+  not annotation.deps.is_empty() and annotation.deps.all(link => link.target == node)
+}
+
+fn unlink_row(before: Annotation, gone: Node) -> Annotation {
+  if not before.deps.any(link => link.target == gone) { return before }
+
+  var deps = before.deps.filter(link => link.target != gone)
+  deps.sort()
+  deps.dedup()
+  Annotation { ..before, deps }
+}
+
+// Takes out the empty node at `index`, which no other row refers to.
+fn without_node(take sentence: Sentence, index: Size) -> Sentence {
+  require index < sentence.empty_nodes.size
+
+  var annotations = sentence.annotations, empty_nodes = sentence.empty_nodes
+  gone = empty_nodes.remove(index).id
+  renumber_references(edit annotations, edit empty_nodes, node => renumber(gone, node))
+  Sentence(sentence.comments, sentence.words, sentence.tree, annotations, empty_nodes)
+}
+
+inline fn renumber(gone: Node, node: Node) -> Node {
+  if node.word != gone.word or node.empty <= gone.empty { return node }
+  Node { ..node, empty: node.empty - 1 }
+}
