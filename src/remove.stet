@@ -1,5 +1,6 @@
 // Removes one empty node, and the enhanced links to it.
 
+import ./enhanced { find_cut_off }
 import ./links { Link, Node }
 import ./misc
 import ./refusal { Refusal }
@@ -13,7 +14,11 @@ pub fn remove(sentence: Sentence, id: Str) -> Sentence fails Refusal {
   referring = find_referring(sentence, gone)
   if not referring.is_empty() { fail :referred_to(referring) }
 
-  without_node(unlink(sentence, gone), index)
+  // The node keeps its own way to the root here, so it's never among those that are cut off.
+  unlinked = unlink(sentence, gone)
+  cut_off = find_cut_off(sentence, unlinked)
+  if not cut_off.is_empty() { fail :cuts_off(cut_off) }
+  without_node(unlinked, index)
 }
 
 fn find_empty_node(sentence: Sentence, id: Str) -> Size? {

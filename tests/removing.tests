@@ -156,3 +156,32 @@ test "the comments and the other sentences stay" {
   document.remove(1, "5.1")
   expect document.write() == other + comments + table_of(closed) + other
 }
+
+test "a removal is refused if a node only hangs from the removed one" {
+  file = table_of([
+    "1 a 0 root 0:root",
+    "1.1 e _ _ 1:x",
+    "1.2 f _ _ 1.1:x",
+    "2 b 1 dep 1.2:x",
+    "3 c 1 dep 1.1:x",
+  ])
+  expect refusal(file, "1.1") == :cuts_off([empty(1, 2), :word(2)])
+}
+
+test "so it is if a word's other links, or its basic one, don't lead to the root" {
+  in_a_cycle = table_with(gapped, ["5 Bill 2 conj 5.1:nsubj|6:dep"])
+  expect refusal(in_a_cycle, "5.1") == :cuts_off([:word(4), :word(5), :word(6)])
+
+  under_no_links = table_with(gapped, ["5 Bill 2 conj _"])
+  expect refusal(under_no_links, "5.1") == :cuts_off([:word(4), :word(6)])
+}
+
+test "a node that wasn't reached can be left with no links" {
+  file = table_of(["1 a 0 root 0:root", "1.1 e", "1.2 f _ _ 1.1:x"])
+  expect removed(file, "1.1") == table_of(["1 a 0 root 0:root", "1.1 f"])
+}
+
+test "the removed node isn't cut off, even if it's on a cycle" {
+  file = table_with(gapped, ["5.1 likes _ _ 2:conj|5:dep|5.1:dep"])
+  expect removed(file, "5.1") == table_of(closed)
+}
