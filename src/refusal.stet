@@ -36,6 +36,8 @@ pub type Refusal =
   | no_such_empty_node(Text)
   // This has the other rows whose `CopyOf` or `CxnElt` refers to the node, in the file's order.
   | referred_to(List<Id>)
+  // This has the words whose DEPREL would become a label in DEPS but has a bar, in order.
+  | bar_in_relation(List<Size>)
 
 Refusal is Shown {
   fn text(self) -> Text {
@@ -68,6 +70,8 @@ Refusal is Shown {
       :cuts_off(rows) => "the enhanced links would no longer reach these rows: {list_of(rows)}"
       :no_such_empty_node(id) => "the sentence has no empty node {id}"
       :referred_to(rows) => "these rows refer to the node in CopyOf or CxnElt: {list_of(rows)}"
+      :bar_in_relation(words) =>
+        "these words' DEPREL has a |, so it can't go in DEPS: {list_of(words)}"
     }
   }
 }

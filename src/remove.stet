@@ -14,6 +14,9 @@ pub fn remove(sentence: Sentence, id: Str) -> Sentence fails Refusal {
   referring = find_referring(sentence, gone)
   if not referring.is_empty() { fail :referred_to(referring) }
 
+  barred = find_barred(sentence, gone)
+  if not barred.is_empty() { fail :bar_in_relation(barred) }
+
   // The node keeps its own way to the root here, so it's never among those that are cut off.
   unlinked = unlink(sentence, gone)
   cut_off = find_cut_off(sentence, unlinked)
@@ -45,6 +48,17 @@ fn find_referring(sentence: Sentence, gone: Node) -> List<Id> {
 
 fn refers_to(annotation: Annotation, node: Node) -> Bool {
   misc.links_of(annotation.misc).any(link => link.target == node)
+}
+
+// Returns the words that would get their basic link as their DEPS, but whose DEPREL has a bar. In
+// DEPS, a bar separates the links.
+fn find_barred(sentence: Sentence, gone: Node) -> List<Size> {
+  var words = List<Size>()
+  for i, annotation in sentence.annotations {
+    if only_links_to(annotation, gone) and annotation.relation.has('|') { words.push(i + 1) }
+  }
+
+  words
 }
 
 // Takes out the enhanced links to `gone`, but leaves its row, so each row still has its ID.

@@ -185,3 +185,21 @@ test "the removed node isn't cut off, even if it's on a cycle" {
   file = table_with(gapped, ["5.1 likes _ _ 2:conj|5:dep|5.1:dep"])
   expect removed(file, "5.1") == table_of(closed)
 }
+
+test "a DEPREL with a bar can't become a label in DEPS" {
+  file = table_with(gapped, ["4 and 5 cc|x 5.1:cc", "6 coffee 5 orphan|0:root 5.1:obj|5.1:dep"])
+  expect refusal(file, "5.1") == :bar_in_relation([4, 6])
+}
+
+test "such a DEPREL doesn't matter if the word keeps a link, or had none" {
+  sue = "1 Sue 2 a|b _"
+  file = table_with(gapped, [sue, "4 and 5 cc|x 5:cc|5.1:cc"])
+  expect removed(file, "5.1") == table_with(closed, [sue, "4 and 5 cc|x 5:cc"])
+}
+
+test "references in MISC come first, then a bar, and then the rows that would be cut off" {
+  (sue, and_word, bill) =
+    ("1 Sue 2 nsubj 2:nsubj CopyOf=5.1", "4 and 5 a|b 5.1:cc", "5 Bill 2 conj")
+  expect refusal(table_with(gapped, [sue, and_word, bill]), "5.1") == :referred_to([:word(1)])
+  expect refusal(table_with(gapped, [and_word, bill]), "5.1") == :bar_in_relation([4])
+}
