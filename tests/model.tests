@@ -6,7 +6,7 @@ import unicode
 import ../conllu { Document }
 import ../src/join { Agreement, Join }
 import ../src/refusal { Refusal }
-import ../src/row { Id, Span, Tags, Value }
+import ../src/row { EmptyId, Id, Span, Tags, Value }
 import ../src/split { Attachment, Piece, Split }
 import ./tables { table_of, whitespace }
 
@@ -532,6 +532,44 @@ fn Model.sort_deps_around(edit self, key: Int) {
   }
 }
 
+fn Model.row_id(self, entry: Entry) -> Id {
+  (word, empty) = @id(entry.key).cut('.')
+  after = Size(word.to_int() else panic("it's a number"))
+  number = empty?.to_int() else return :word(after)
+  :empty(EmptyId { after, number: Size(number) })
+}
+
+fn Model.remove(edit self, id: Str) fails Refusal {
+  at = @entries.find_where(entry => entry.token is none and @id(entry.key) == id)
+    else fail :no_such_empty_node(id)
+  var after = copy self
+  key = after.entries.remove(at).key
+
+  referring =
+    after.entries.filter(entry => entry.misc.any(each => each.edges.any(edge => edge.to == key)))
+  if not referring.is_empty() { fail :referred_to(referring.map(entry => @row_id(entry))) }
+
+  for edit entry in after.entries {
+    if not entry.deps.any(edge => edge.to == key) { continue }
+    entry.deps.retain(edge => edge.to != key)
+    entry.deps.sort_by(edge => (@place(edge.to), edge.label[..]))
+    entry.deps.dedup()
+    if entry.deps.is_empty() and entry.basic is some(edge) { entry.deps.push(edge) }
+  }
+
+  words = after.words()
+  barred = List
+    .filled_by(words.size, i => Size(i + 1))
+    .filter(number => words[number - 1].deps.any(edge => edge.label.has('|')))
+  if not barred.is_empty() { fail :bar_in_relation(barred) }
+
+  (was_reached, is_reached) = (@reached(), after.reached())
+  cut_off =
+    after.entries.filter(entry => was_reached.has(entry.key) and not is_reached.has(entry.key))
+  if not cut_off.is_empty() { fail :cuts_off(cut_off.map(entry => @row_id(entry))) }
+  self = after
+}
+
 // Cuts a form into two to five parts. They spell it, unless there was nothing left for one of them.
 pub fn random_parts(form: Str, edit rng: random.Rng) -> List<Text> {
   letters = form.char_list()
@@ -605,6 +643,47 @@ test "edits agree with the model, and what's written reads back" (seed: u32) {
 
     reread = Document.parse(written)
     expect reread.write() == written and reread.text(1) == text and document.text(1) == text
+  }
+}
+
+// Hangs some rows from one empty node alone, as in a sentence with a gap, and gives some words a
+// DEPREL that can't be a label.
+fn add_gaps(edit model: Model, edit rng: random.Rng) {
+  nodes = model.entries.filter(entry => entry.token is none)
+  if nodes.is_empty() { return }
+
+  for edit entry in model.entries {
+    if rng.below(5) == 0 {
+      entry.deps = [Edge { to: pick(edit rng, nodes).key, label: "gap" }]
+    }
+
+    if edit entry.basic is some(edge) and rng.below(8) == 0 { edge.label = "a|0:b" }
+  }
+}
+
+test "removals agree with the model, between splits and joins" (seed: u32) {
+  var rng = random.new(seed), model = random_model(edit rng)
+  add_gaps(edit model, edit rng)
+  var document = Document.parse(model.print())
+  text = model.spell(model.words())
+
+  for _ in 0..8 {
+    nodes = model.entries.filter(entry => entry.token is none).map(entry => model.id(entry.key))
+    id = pick(edit rng, nodes + nodes + [pick<Text>(edit rng, ["1", "1-2", "0.1", "1.1", "1.2"])])
+    expect refusal_of(() => document.remove(0, id)) == refusal_of(() => model.remove(id))
+
+    written = document.write()
+    expect written == model.print()
+    expect Document.parse(written).text(0) == text and document.text(0) == text
+
+    words = model.words()
+    if words.size == 1 or rng.below(2) == 0 {
+      request = random_split(words.map(word => word.form), edit rng)
+      expect refusal_of(() => document.split(0, request)) == refusal_of(() => model.split(request))
+    } else {
+      request = random_join(words.size, edit rng)
+      expect refusal_of(() => document.join(0, request)) == refusal_of(() => model.join(request))
+    }
   }
 }
 
