@@ -65,7 +65,8 @@ struct Cell {
 // `losses` has each value that would go, in row order, and the same join is accepted with an Agreement.
 //
 // For a correction, bad_change has the earliest bad change's `cell`. The kinds cycle, several_roots and
-// cuts_off have the IDs of all the `rows` at fault, in row order and as a Change names them.
+// cuts_off have the IDs of all the `rows` at fault, in row order and as a Change names them. So do a
+// removal's referred_to, bar_in_relation and cuts_off.
 struct Refused : std::runtime_error {
   Refused(const std::string &message, const conllu_Refusal &refusal)
       : std::runtime_error(message), kind(refusal.kind) {
@@ -81,10 +82,11 @@ struct Refused : std::runtime_error {
       const conllu_Cell &bad = refusal.bad_change;
       cell = Cell{{bad.row.data, bad.row.size}, bad.column};
     } else if (kind == conllu_Refusal_cycle || kind == conllu_Refusal_several_roots) {
-      const conllu_IntList &words = kind == conllu_Refusal_cycle ? refusal.cycle : refusal.several_roots;
-      for (size_t i = 0; i < words.size; i++) rows.push_back(std::to_string(words.data[i]));
-    } else if (kind == conllu_Refusal_cuts_off) {
-      for (size_t i = 0; i < refusal.cuts_off.size; i++) rows.push_back(to_string(refusal.cuts_off.data[i]));
+      add_rows(kind == conllu_Refusal_cycle ? refusal.cycle : refusal.several_roots);
+    } else if (kind == conllu_Refusal_cuts_off || kind == conllu_Refusal_referred_to) {
+      add_rows(kind == conllu_Refusal_cuts_off ? refusal.cuts_off : refusal.referred_to);
+    } else if (kind == conllu_Refusal_bar_in_relation) {
+      add_rows(refusal.bar_in_relation);
     }
   }
 
@@ -93,6 +95,14 @@ struct Refused : std::runtime_error {
   std::vector<Loss> losses;
   std::optional<Cell> cell;
   std::vector<std::string> rows;
+
+ private:
+  // The list has either words' numbers or IDs.
+  template <class List>
+  void add_rows(const List &list) {
+    using std::to_string, conllu::to_string;
+    for (size_t i = 0; i < list.size; i++) rows.push_back(to_string(list.data[i]));
+  }
 };
 
 struct Tags {
@@ -325,6 +335,15 @@ class Document {
     conllu_PlanOrRefusal plan;
     detail::expect_returned(
         conllu_try_Document_plan_correction(nullptr, handle(), sentence, {lent.data(), lent.size()}, &plan));
+    apply(plan);
+  }
+
+  // Removes the empty node that has `id` in the file, such as "5.1". Throws Refused.
+  void remove(int64_t sentence, const std::string &id) {
+    conllu_Text lent = detail::lend(id);
+    conllu_PlanOrRefusal plan;
+    detail::expect_returned(
+        conllu_try_Document_plan_removal(nullptr, handle(), sentence, {lent.data, lent.size}, &plan));
     apply(plan);
   }
 

@@ -75,11 +75,13 @@ const std::string beach =
     "3\tel\tel\tDET\t_\t_\t4\tdet\t_\t_\n"
     "4\tmar\tmar\tNOUN\t_\t_\t1\tobl\t_\t_\n\n";
 
-std::string beaches(int count) {
+std::string repeated(const std::string &sentence, int count) {
   std::string file;
-  for (int i = 0; i < count; i++) file += beach;
+  for (int i = 0; i < count; i++) file += sentence;
   return file;
 }
+
+std::string beaches(int count) { return repeated(beach, count); }
 
 void reads_and_writes() {
   conllu::Document document(beach);
@@ -250,11 +252,42 @@ void reports_refused_corrections() {
   EXPECT(document.write() == file);
 }
 
+// Only 1.1 can be removed, and each other node is refused for a different reason.
+const std::string gaps =
+    "1\ta\t_\t_\t_\t_\t0\troot\t1.1:x\tCopyOf=1.2\n"
+    "1.1\te\t_\t_\t_\t_\t_\t_\t0:root\t_\n"
+    "1.2\tf\t_\t_\t_\t_\t_\t_\t1.4:x\t_\n"
+    "1.3\tg\t_\t_\t_\t_\t_\t_\t1.1:x|1:x\tCopyOf=1.2\n"
+    "1.4\th\t_\t_\t_\t_\t_\t_\t1:x\t_\n"
+    "2\tb\t_\t_\t_\t_\t1\tx|y\t1.3:x\t_\n\n";
+
+void removes() {
+  conllu::Document document(beach + gaps);
+  document.remove(1, conllu::to_string(document.rows(1)[1].id));
+  auto rows = document.rows(1);
+  EXPECT(rows.size() == 5 && rows[0].deps == "0:root" && rows[0].misc == "CopyOf=1.1");
+  EXPECT(rows[1].form == "f" && rows[1].id.empty.number == 1 && rows[4].deps == "1.2:x");
+}
+
+void reports_refused_removals() {
+  conllu::Document document(gaps);
+  auto is_refused = [&](const std::string &id, uint8_t kind, const std::vector<std::string> &rows) {
+    auto refused = thrown<conllu::Refused>([&] { document.remove(0, id); });
+    return refused && refused->kind == kind && refused->rows == rows;
+  };
+
+  EXPECT(is_refused("1", conllu_Refusal_no_such_empty_node, {}));
+  EXPECT(is_refused("1.2", conllu_Refusal_referred_to, {"1", "1.3"}));
+  EXPECT(is_refused("1.3", conllu_Refusal_bar_in_relation, {"2"}));
+  EXPECT(is_refused("1.4", conllu_Refusal_cuts_off, {"1.2"}));
+  EXPECT(thrown<std::invalid_argument>([&] { document.remove(0, "\xff"); }).has_value());
+  EXPECT(document.write() == gaps);
+}
+
 // Memory runs out at each of the call's blocks in turn, and the same document is tried again. Each
 // time, the call has to give back all that it took, apart from at most `most_lost` bytes.
 template <class Call>
-void survives_running_out(size_t most_lost, Call call) {
-  const std::string file = beaches(20);
+void survives_running_out(size_t most_lost, Call call, const std::string &file = beaches(20)) {
   conllu::Document expected(file), document(file);
   call(expected);
 
@@ -298,6 +331,21 @@ void survives_a_lack_of_memory() {
   survives_running_out(0, [](auto &) { EXPECT(conllu::check(beach + "# alone\n").size() == 1); });
 }
 
+void survives_a_lack_of_memory_in_a_removal() {
+  size_t held = bytes_held;
+  const conllu::Document one(gaps);
+  const size_t one_sentence = 3 * (bytes_held - held);
+
+  const std::string file = repeated(gaps, 20);
+  survives_running_out(one_sentence, [](auto &document) { document.remove(1, "1.1"); }, file);
+  for (const char *id : {"1", "1.2", "1.3", "1.4"}) {
+    auto refuse = [&](auto &document) {
+      EXPECT(thrown<conllu::Refused>([&] { document.remove(1, id); }).has_value());
+    };
+    survives_running_out(one_sentence, refuse, file);
+  }
+}
+
 void saves_after_a_file_was_too_large() {
   conllu::Document document(beaches(1000));
   byte_limit = bytes_held + 4'000'000;
@@ -320,7 +368,7 @@ void survives_a_panic() {
 
 // Each thread reads one shared document, while it edits one of its own.
 void works_on_several_threads() {
-  const conllu::Document shared(beach);
+  const conllu::Document shared(beach + gaps);
   std::vector<std::thread> threads;
   for (int i = 0; i < 4; i++) {
     threads.emplace_back([&] {
@@ -330,6 +378,8 @@ void works_on_several_threads() {
         own.join(0, 2, 4);
         EXPECT(own.rows(0).size() == 2 && own.text(0) == shared.text(0));
         EXPECT(own.rows(0)[1].tags.lemma == "sea" && shared.rows(0)[4].tags.lemma == "mar");
+        own.remove(1, "1.1");
+        EXPECT(own.rows(1).size() == 5 && shared.rows(1).size() == 6);
       }
     });
   }
@@ -357,7 +407,10 @@ int main() {
   takes_the_callers_values();
   corrects();
   reports_refused_corrections();
+  removes();
+  reports_refused_removals();
   survives_a_lack_of_memory();
+  survives_a_lack_of_memory_in_a_removal();
   saves_after_a_file_was_too_large();
   survives_a_panic();
   works_on_several_threads();
