@@ -16,6 +16,7 @@ const char usage[] = R"(usage: annotate COMMAND < FILE
                                                 print the file with some words joined
   split SENTENCE WORD tokens|multiword PIECE... print the file with a word split
   correct SENTENCE [ROW COLUMN VALUE]...        print the file with some cells changed
+  remove SENTENCE ID                            print the file without one empty node, such as 5.1
 
 Sentences are counted from 0, and words go by their IDs. The piece that keeps the word's link is
 just a FORM, and each other one is "FORM HEAD RELATION".
@@ -125,6 +126,14 @@ void correct(const std::vector<std::string> &args) {
   std::cout << document.write();
 }
 
+void remove_node(const std::vector<std::string> &args) {
+  int64_t sentence = number(args[1]);
+
+  conllu::Document document(read_input());
+  document.remove(sentence, args[2]);
+  std::cout << document.write();
+}
+
 int run(const std::vector<std::string> &args) {
   std::string command = args.empty() ? "" : args[0];
   if (command == "check" && args.size() == 1) return check();
@@ -133,6 +142,7 @@ int run(const std::vector<std::string> &args) {
   else if (command == "join" && args.size() >= 4) join(args);
   else if (command == "split" && args.size() >= 4) split(args);
   else if (command == "correct" && args.size() % 3 == 2) correct(args);
+  else if (command == "remove" && args.size() == 3) remove_node(args);
   else throw BadUsage{};
   return 0;
 }

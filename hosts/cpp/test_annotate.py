@@ -82,6 +82,24 @@ class Annotate(unittest.TestCase):
         ]:
             self.assertEqual(run(SAMPLE, "correct", 1, *args), (1, "", f"annotate: {message}\n"))
 
+    def test_a_removal_gives_words_their_basic_links(self):
+        after = "".join(line for line in SAMPLE.splitlines(keepends=True) if not line.startswith("6.1\t"))
+        after = after.replace("6.1:cc", "6:cc").replace("6.1:nsubj", "2:conj").replace("6.1:obj", "6:orphan")
+        self.expect_output(after, SAMPLE, "remove", 1, "6.1")
+        for args in [[], [1], ["x", "6.1"], [1, "6.1", "6.2"]]:
+            self.assertEqual(run(SAMPLE, "remove", *args)[0], 2)
+
+    def test_a_refused_removal_says_why(self):
+        for file, args, message in [
+            (SAMPLE, [2, "6.1"], "there's no such sentence"),
+            (SAMPLE, [1, "x"], "the sentence has no empty node x"),
+            (SAMPLE.replace("2:nsubj\t_", "2:nsubj\tCopyOf=6.1"), [1, "6.1"],
+             "these rows refer to the node in CopyOf or CxnElt: 1"),
+            (SAMPLE.replace("orphan", "a|b"), [1, "6.1"], "these words' DEPREL has a |, so it can't go in DEPS: 7"),
+            (SAMPLE.replace("6.1:nsubj", "_"), [1, "6.1"], "the enhanced links would no longer reach these rows: 5, 7"),
+        ]:
+            self.assertEqual(run(file, "remove", *args), (1, "", f"annotate: {message}\n"))
+
     def test_a_corpus_of_a_million_words(self):
         copies = 85_000
         _, edited, _ = run(SAMPLE, "join", 1, 3, 4)
@@ -180,6 +198,28 @@ class Annotate(unittest.TestCase):
         args += [(f"1-{size}", "MISC-", f"A{i:06}") for i in removed]
         self.expect_output(file(sorted([*even, *added]), [*even[count:], *added]),
                            file(even, even), "correct", 0, *(arg for change in args for arg in change))
+
+    def test_a_removal_of_the_first_of_many_nodes_that_many_words_hang_from(self):
+        size = 200_000
+        words = range(2, size + 1)
+
+        def nodes(count, deps, misc):
+            return row(1, "w", 0, "0:dep") + "".join(
+                row(f"1.{i}", "e", deps=deps(i), misc=misc(i)) for i in range(1, count + 1))
+
+        hanging = "".join(row(i, "w", i - 1, "1.1:dep") for i in words)
+        self.expect_output(
+            nodes(size - 1, lambda i: "1:dep", lambda i: f"CopyOf=1.{i}")
+            + "".join(row(i, "w", i - 1, f"{i - 1}:dep") for i in words) + "\n",
+            nodes(size, lambda i: "1.1:dep|1:dep", lambda i: f"CopyOf=1.{i}") + hanging, "remove", 0, "1.1")
+
+        listed = ", ".join(f"1.{i}" for i in words)
+        file = nodes(size, lambda i: "1:dep", lambda i: "CopyOf=1.1") + hanging
+        self.assertTrue(run(file, "remove", 0, "1.1") == (
+            1, "", f"annotate: these rows refer to the node in CopyOf or CxnElt: {listed}\n"))
+        file = nodes(size, lambda i: f"1.{i - 1}:dep" if i > 1 else "1:dep", lambda i: "_") + hanging
+        self.assertTrue(run(file, "remove", 0, "1.1") == (
+            1, "", f"annotate: the enhanced links would no longer reach these rows: {listed}\n"))
 
 
 unittest.main()
