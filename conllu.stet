@@ -14,7 +14,7 @@ import ./src/merge { are_at_risk }
 import ./src/problem { ReadError }
 import ./src/reader { Block }
 import ./src/refusal { Refusal }
-import ./src/remove
+import ./src/remove { index_of, is_removed }
 import ./src/row { Row }
 import ./src/sentence { Sentence, dangling_reference }
 import ./src/split { Split, is_good_split, split_keeps_graph, split_keeps_links, split_keeps_reach }
@@ -296,6 +296,21 @@ export fn Document.correct(edit self, sentence: Int, changes: [Change]) fails Re
 
 // Removes the empty node that has `id` in the file, and renumbers the later ones after its word.
 export fn Document.remove(edit self, sentence: Int, id: Str) fails Refusal {
+  claim never panics except [dangling_reference]
+  claim terminates
+  claim if fails { identical(self, old self) }
+  claim only_changes(old @sentences, @sentences, sentence)
+
+  // **Same text.**
+  claim @text(sentence) == (old self).text(sentence)
+
+  // **That node, and nothing else.** That covers the comments, the basic links and the enhanced
+  // ones.
+  claim if succeeds {
+    before = (old @sentences)[sentence]
+    index_of(before, id) is some(index) and is_removed(before, index, @sentences[sentence])
+  }
+
   var plan = @plan_removal(sentence, id)
   _ = @apply(edit plan)
 }

@@ -1,13 +1,21 @@
 // Removes one empty node, and the enhanced links to it.
 
+part remove_rules
+
 import ./enhanced { find_cut_off }
 import ./links { Link, Node }
 import ./misc
 import ./refusal { Refusal }
-import ./row { Id, parse_id }
+import ./row { EmptyId, Id, parse_id }
 import ./sentence { Annotation, EmptyNode, Sentence, renumber_references }
 
 pub fn remove(sentence: Sentence, id: Str) -> Sentence fails Refusal {
+  claim if succeeds {
+    index_of(sentence, id) is some(at) and is_removed(sentence, at, result)
+  }
+
+  claim if succeeds { result.words == sentence.words }
+
   index = find_empty_node(sentence, id) else fail :no_such_empty_node(id)
   gone = sentence.empty_nodes[index].id
 
@@ -21,10 +29,16 @@ pub fn remove(sentence: Sentence, id: Str) -> Sentence fails Refusal {
   unlinked = unlink(sentence, gone)
   cut_off = find_cut_off(sentence, unlinked)
   if not cut_off.is_empty() { fail :cuts_off(cut_off) }
-  without_node(unlinked, index)
+
+  spec halfway = unlinked
+  edited = without_node(unlinked, index)
+  proof two_steps_remove(sentence, index, halfway, edited)
+  edited
 }
 
 fn find_empty_node(sentence: Sentence, id: Str) -> Size? {
+  claim result == index_of(sentence, id)
+
   :empty(empty) = try parse_id(id) else return none
   sentence.empty_nodes.find_where(
     node => node.id == Node { word: empty.after, empty: empty.number }
@@ -63,6 +77,8 @@ fn find_barred(sentence: Sentence, gone: Node) -> List<Size> {
 
 // Takes out the enhanced links to `gone`, but leaves its row, so each row still has its ID.
 fn unlink(sentence: Sentence, gone: Node) -> Sentence {
+  claim is_unlinked(sentence, gone, result)
+
   annotations = List.filled_by(
     sentence.words.size,
     i => unlink_word(sentence.annotations[i], sentence.tree.heads[i], gone),
@@ -85,6 +101,8 @@ fn only_links_to(annotation: Annotation, node: Node) -> Bool {
 }
 
 fn unlink_row(before: Annotation, gone: Node) -> Annotation {
+  claim has_same_cells(before, result) and is_unlinked_row(before.deps, gone, result.deps)
+
   if not before.deps.any(link => link.target == gone) { return before }
 
   var deps = before.deps.filter(link => link.target != gone)
@@ -96,6 +114,7 @@ fn unlink_row(before: Annotation, gone: Node) -> Annotation {
 // Takes out the empty node at `index`, which no other row refers to.
 fn without_node(take sentence: Sentence, index: Size) -> Sentence {
   require index < sentence.empty_nodes.size
+  claim is_without(old sentence, index, result)
 
   var annotations = sentence.annotations, empty_nodes = sentence.empty_nodes
   gone = empty_nodes.remove(index).id

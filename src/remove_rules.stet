@@ -1,0 +1,192 @@
+// What a removal has to do, in the terms that its claims use. None of this runs.
+
+part of remove
+
+// Which of the empty nodes has `id` in the file, if any does.
+pub spec fn index_of(sentence: Sentence, id: Str) -> Size? {
+  sentence.empty_nodes.find_where(node => {
+    parse_id(id) == Id.empty(EmptyId { after: node.id.word, number: node.id.empty })
+  })
+}
+
+// Where an item is once the one at `gone` has been taken out. That one goes to 0.
+spec fn moved(gone: Int, at: Int) -> Int {
+  if at == gone { 0 } else if at < gone { at } else { at - 1 }
+}
+
+// Whether `to` has the label of `from`, and leads to the same row. This takes the empty nodes
+// before and after the one at `index` was removed, and goes by their order and not by their
+// numbers.
+spec fn is_same_link(
+  before: [EmptyNode],
+  index: Int,
+  after: [EmptyNode],
+  from: Link,
+  to: Link,
+) -> Bool {
+  to.label == from.label
+    and if from.target.empty == 0 {
+      to.target == from.target
+    } else {
+      every i, node in before {
+        if node.id == from.target { i != index and after.get(moved(index, i))?.id == to.target }
+      }
+    }
+}
+
+spec fn has_link_to(links: [Link], node: Node) -> Bool {
+  any link in links { link.target == node }
+}
+
+spec fn loses_last_link(links: [Link], gone: Node) -> Bool {
+  links.size > 0 and every link in links { link.target == gone }
+}
+
+spec fn is_tidy(links: [Link]) -> Bool {
+  every i in 1..links.size { links[i - 1] < links[i] }
+}
+
+// `to` has just the links of `from` that don't lead to the removed node. They're in the same order
+// if that's all of them, and otherwise they're sorted, without repeats.
+spec fn keeps_links(
+  before: [EmptyNode],
+  index: Int,
+  after: [EmptyNode],
+  from: [Link],
+  to: [Link],
+) -> Bool {
+  opaque
+
+  gone = before.get(index)?.id else return false
+  if not has_link_to(from, gone) {
+    return to.size == from.size
+      and every i, link in from { is_same_link(before, index, after, link, to[i]) }
+  }
+
+  is_tidy(to)
+    and (every link in from {
+      link.target == gone or any now in to { is_same_link(before, index, after, link, now) }
+    })
+    and every now in to {
+      any link in from {
+        link.target != gone and is_same_link(before, index, after, link, now)
+      }
+    }
+}
+
+spec fn keeps_cells(from: Annotation, to: Annotation) -> Bool {
+  to.tags == from.tags and to.relation == from.relation and misc.keeps_text(from.misc, to.misc)
+}
+
+spec fn is_basic_link(sentence: Sentence, index: Int, links: [Link]) -> Bool {
+  0 <= index < sentence.words.size
+    and links.size == 1
+    and links[0].target == Node { word: sentence.tree.heads[index] }
+    and links[0].label == sentence.annotations[index].relation
+}
+
+// The empty node at `index` is gone, and so are the enhanced links to it. A word that had no others
+// has its basic link. Everything else is as it was, apart from its number.
+pub spec fn is_removed(before: Sentence, index: Int, after: Sentence) -> Bool {
+  opaque
+
+  (from, to) = (before.empty_nodes, after.empty_nodes)
+  gone = from.get(index)?.id else return false
+  after.comments == before.comments
+    and after.words == before.words
+    and after.tree.heads == before.tree.heads
+    and to.size == from.size - 1
+    and (every i, annotation in before.annotations {
+      now = after.annotations[i]
+      keeps_cells(annotation, now)
+        and if loses_last_link(annotation.deps, gone) {
+          is_basic_link(before, i, now.deps)
+        } else {
+          keeps_links(from, index, to, annotation.deps, now.deps)
+        }
+    })
+    and every i, node in from {
+      if i != index {
+        now = to[moved(index, i)]
+        now.id.word == node.id.word
+          and now.form == node.form
+          and keeps_cells(node.annotation, now.annotation)
+          and keeps_links(from, index, to, node.annotation.deps, now.annotation.deps)
+      }
+    }
+}
+
+// The next few describe the two steps that the code takes.
+spec fn is_unlinked_row(from: [Link], gone: Node, to: [Link]) -> Bool {
+  opaque
+
+  if not has_link_to(from, gone) { return to == from }
+  is_tidy(to)
+    and (every link in from { link.target == gone or to.has(link) })
+    and every link in to { link.target != gone and from.has(link) }
+}
+
+spec fn has_same_cells(from: Annotation, to: Annotation) -> Bool {
+  to.tags == from.tags and to.relation == from.relation and to.misc == from.misc
+}
+
+// `after` has the links that a removal would leave, but still has each row under its old ID.
+spec fn is_unlinked(before: Sentence, gone: Node, after: Sentence) -> Bool {
+  opaque
+
+  after.comments == before.comments
+    and after.words == before.words
+    and after.tree.heads == before.tree.heads
+    and after.empty_nodes.size == before.empty_nodes.size
+    and (every i, annotation in before.annotations {
+      now = after.annotations[i]
+      has_same_cells(annotation, now)
+        and if loses_last_link(annotation.deps, gone) {
+          is_basic_link(before, i, now.deps)
+        } else {
+          is_unlinked_row(annotation.deps, gone, now.deps)
+        }
+    })
+    and every i, node in before.empty_nodes {
+      now = after.empty_nodes[i]
+      now.id == node.id
+        and now.form == node.form
+        and has_same_cells(node.annotation, now.annotation)
+        and is_unlinked_row(node.annotation.deps, gone, now.annotation.deps)
+    }
+}
+
+spec fn is_renumbered_row(from: Annotation, gone: Node, to: Annotation) -> Bool {
+  keeps_cells(from, to) and to.deps.size == from.deps.size and every i, link in from.deps {
+    to.deps[i].label == link.label and to.deps[i].target == renumber(gone, link.target)
+  }
+}
+
+// `after` is `before` without the empty node at `index`, and is renumbered.
+spec fn is_without(before: Sentence, index: Int, after: Sentence) -> Bool {
+  opaque
+
+  gone = before.empty_nodes.get(index)?.id else return false
+  after.comments == before.comments
+    and after.words == before.words
+    and after.tree.heads == before.tree.heads
+    and after.empty_nodes.size == before.empty_nodes.size - 1
+    and (every i, annotation in before.annotations {
+      is_renumbered_row(annotation, gone, after.annotations[i])
+    })
+    and every i, node in before.empty_nodes {
+      if i != index {
+        now = after.empty_nodes[moved(index, i)]
+        now.id == renumber(gone, node.id)
+          and now.form == node.form
+          and is_renumbered_row(node.annotation, gone, now.annotation)
+      }
+    }
+}
+
+proof fn two_steps_remove(before: Sentence, index: Size, unlinked: Sentence, after: Sentence) {
+  require index < before.empty_nodes.size
+  require is_unlinked(before, before.empty_nodes[index].id, unlinked)
+  require is_without(unlinked, index, after)
+  claim is_removed(before, index, after)
+}
