@@ -14,7 +14,7 @@ import ./src/merge { are_at_risk }
 import ./src/problem { ReadError }
 import ./src/reader { Block }
 import ./src/refusal { Refusal }
-import ./src/remove { index_of, is_removed }
+import ./src/remove { index_of, is_removed, removal_keeps_reach }
 import ./src/row { Row }
 import ./src/sentence { Sentence, dangling_reference }
 import ./src/split { Split, is_good_split, split_keeps_graph, split_keeps_links, split_keeps_reach }
@@ -309,6 +309,12 @@ export fn Document.remove(edit self, sentence: Int, id: Str) fails Refusal {
   claim if succeeds {
     before = (old @sentences)[sentence]
     index_of(before, id) is some(index) and is_removed(before, index, @sentences[sentence])
+  }
+
+  // **Still reached.**
+  claim if succeeds {
+    before = (old @sentences)[sentence]
+    index_of(before, id) is some(index) and removal_keeps_reach(before, index, @sentences[sentence])
   }
 
   var plan = @plan_removal(sentence, id)

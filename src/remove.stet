@@ -2,7 +2,10 @@
 
 part remove_rules
 
-import ./enhanced { find_cut_off }
+import ./enhanced {
+  are_cut_off, depends_on, find_cut_off, is_reached, is_within, keeps_reach, last_row,
+  nothing_is_cut_off,
+}
 import ./links { Link, Node }
 import ./misc
 import ./refusal { Refusal }
@@ -12,6 +15,10 @@ import ./sentence { Annotation, EmptyNode, Sentence, renumber_references }
 pub fn remove(sentence: Sentence, id: Str) -> Sentence fails Refusal {
   claim if succeeds {
     index_of(sentence, id) is some(at) and is_removed(sentence, at, result)
+  }
+
+  claim if succeeds {
+    index_of(sentence, id) is some(at) and removal_keeps_reach(sentence, at, result)
   }
 
   claim if succeeds { result.words == sentence.words }
@@ -33,6 +40,7 @@ pub fn remove(sentence: Sentence, id: Str) -> Sentence fails Refusal {
   spec halfway = unlinked
   edited = without_node(unlinked, index)
   proof two_steps_remove(sentence, index, halfway, edited)
+  proof removal_cuts_nothing_off(sentence, index, halfway, edited)
   edited
 }
 

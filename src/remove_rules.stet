@@ -190,3 +190,33 @@ proof fn two_steps_remove(before: Sentence, index: Size, unlinked: Sentence, aft
   require is_without(unlinked, index, after)
   claim is_removed(before, index, after)
 }
+
+// Each other row that the enhanced links reached from the root is still reached.
+pub spec fn removal_keeps_reach(before: Sentence, index: Int, after: Sentence) -> Bool {
+  opaque
+
+  gone = before.words.size + 1 + index
+  every row in 0..=last_row(before) {
+    if is_reached(before, row) { is_reached(after, moved(gone, row)) }
+  }
+}
+
+// No link leads to the node once it's unlinked, so no way to the root goes with it.
+proof fn removal_cuts_nothing_off(
+  before: Sentence,
+  index: Size,
+  unlinked: Sentence,
+  after: Sentence,
+) {
+  require index < before.empty_nodes.size
+  require is_unlinked(before, before.empty_nodes[index].id, unlinked)
+  require keeps_reach(before, unlinked), is_without(unlinked, index, after)
+  claim removal_keeps_reach(before, index, after)
+
+  gone = before.words.size + 1 + index
+  prove every row in 0..=last_row(before) {
+    if is_reached(before, row) { is_reached(after, moved(gone, row)) }
+  } by {
+    nothing_is_cut_off(unlinked, after, gone, gone, each => moved(gone, each), row)
+  }
+}
