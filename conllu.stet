@@ -14,7 +14,9 @@ import ./src/merge { are_at_risk }
 import ./src/problem { ReadError }
 import ./src/reader { Block }
 import ./src/refusal { Refusal }
-import ./src/remove { index_of, is_removed, removal_keeps_reach }
+import ./src/remove {
+  index_of, is_removed, is_right_removal_refusal, is_safe_to_write, removal_keeps_reach,
+}
 import ./src/row { Row }
 import ./src/sentence { Sentence, dangling_reference }
 import ./src/split { Split, is_good_split, split_keeps_graph, split_keeps_links, split_keeps_reach }
@@ -315,6 +317,20 @@ export fn Document.remove(edit self, sentence: Int, id: Str) fails Refusal {
   claim if succeeds {
     before = (old @sentences)[sentence]
     index_of(before, id) is some(index) and removal_keeps_reach(before, index, @sentences[sentence])
+  }
+
+  // **Nothing left dangling or unreadable.**
+  claim if succeeds {
+    before = (old @sentences)[sentence]
+    index_of(before, id) is some(index) and is_safe_to_write(before, index)
+  }
+
+  // **No needless refusal.**
+  claim if fails refusal {
+    match (old @sentences).get(sentence) {
+      some(before) => is_right_removal_refusal(before, id, refusal)
+      none => refusal is :no_such_sentence
+    }
   }
 
   var plan = @plan_removal(sentence, id)

@@ -3,14 +3,15 @@
 part remove_rules
 
 import ./enhanced {
-  are_cut_off, depends_on, find_cut_off, is_reached, is_within, keeps_reach, last_row,
-  nothing_is_cut_off,
+  Steps, are_cut_off, depends_on, find_cut_off, is_reached, is_within, keeps_reach, last_row, names,
+  nothing_is_cut_off, one_more_link,
 }
 import ./links { Link, Node }
 import ./misc
 import ./refusal { Refusal }
 import ./row { EmptyId, Id, parse_id }
-import ./sentence { Annotation, EmptyNode, Sentence, renumber_references }
+import ./sentence { Annotation, EmptyNode, Sentence, are_numbered, renumber_references }
+import ./tree { are_in_order }
 
 pub fn remove(sentence: Sentence, id: Str) -> Sentence fails Refusal {
   claim if succeeds {
@@ -21,7 +22,12 @@ pub fn remove(sentence: Sentence, id: Str) -> Sentence fails Refusal {
     index_of(sentence, id) is some(at) and removal_keeps_reach(sentence, at, result)
   }
 
+  claim if succeeds {
+    index_of(sentence, id) is some(at) and is_safe_to_write(sentence, at)
+  }
+
   claim if succeeds { result.words == sentence.words }
+  claim if fails refusal { is_right_removal_refusal(sentence, id, refusal) }
 
   index = find_empty_node(sentence, id) else fail :no_such_empty_node(id)
   gone = sentence.empty_nodes[index].id
@@ -35,6 +41,7 @@ pub fn remove(sentence: Sentence, id: Str) -> Sentence fails Refusal {
   // The node keeps its own way to the root here, so it's never among those that are cut off.
   unlinked = unlink(sentence, gone)
   cut_off = find_cut_off(sentence, unlinked)
+  proof node_is_not_cut_off(sentence, index, unlinked, cut_off)
   if not cut_off.is_empty() { fail :cuts_off(cut_off) }
 
   spec halfway = unlinked
@@ -55,12 +62,27 @@ fn find_empty_node(sentence: Sentence, id: Str) -> Size? {
 
 // Returns the other rows whose MISC refers to `gone`, in the file's order.
 fn find_referring(sentence: Sentence, gone: Node) -> List<Id> {
+  claim are_referring(sentence, gone, result)
+
   var rows = List<Node>()
   for i, annotation in sentence.annotations {
+    invariant every row: Node {
+      rows.has(row) == (row.empty == 0 and row.word <= i and is_referring(sentence, gone, row))
+    }
+
     if refers_to(annotation, gone) { rows.push(Node { word: i + 1 }) }
   }
 
-  for node in sentence.empty_nodes {
+  for i, node in sentence.empty_nodes {
+    invariant every row in rows { is_referring(sentence, gone, row) }
+    invariant every row: Node {
+      if row.empty == 0 and is_referring(sentence, gone, row) { rows.has(row) }
+    }
+
+    invariant every done in sentence.empty_nodes[..i] {
+      if done.id != gone and refers_to(done.annotation, gone) { rows.has(done.id) }
+    }
+
     if node.id != gone and refers_to(node.annotation, gone) { rows.push(node.id) }
   }
 
@@ -75,6 +97,8 @@ fn refers_to(annotation: Annotation, node: Node) -> Bool {
 // Returns the words that would get their basic link as their DEPS, but whose DEPREL has a bar. In
 // DEPS, a bar separates the links.
 fn find_barred(sentence: Sentence, gone: Node) -> List<Size> {
+  claim are_barred(sentence, gone, result)
+
   var words = List<Size>()
   for i, annotation in sentence.annotations {
     if only_links_to(annotation, gone) and annotation.relation.has('|') { words.push(i + 1) }

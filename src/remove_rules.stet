@@ -220,3 +220,134 @@ proof fn removal_cuts_nothing_off(
     nothing_is_cut_off(unlinked, after, gone, gone, each => moved(gone, each), row)
   }
 }
+
+// Whether `row` is another row than the node `gone`, and its MISC refers to that node.
+spec fn is_referring(sentence: Sentence, gone: Node, row: Node) -> Bool {
+  if row.empty == 0 {
+    return sentence.annotations.get(row.word - 1) is some(word) and refers_to(word, gone)
+  }
+
+  row != gone
+    and any node in sentence.empty_nodes { node.id == row and refers_to(node.annotation, gone) }
+}
+
+spec fn node_named(id: Id) -> Node {
+  match id {
+    :word(word) => Node { word }
+    :empty(empty) => Node { word: empty.after, empty: empty.number }
+    :multiword(_) => Node { word: 0 }
+  }
+}
+
+// `listed` has each row that refers to `gone` and no other, in the file's order.
+spec fn are_referring(sentence: Sentence, gone: Node, listed: [Id]) -> Bool {
+  opaque
+
+  (every id in listed { is_referring(sentence, gone, node_named(id)) })
+    and (every row: Node {
+      if is_referring(sentence, gone, row) { listed.has(row.row_id()) }
+    })
+    and every i in 1..listed.size { node_named(listed[i - 1]) <= node_named(listed[i]) }
+}
+
+// `listed` has just the words that would get a label with a bar, in order.
+spec fn are_barred(sentence: Sentence, gone: Node, listed: [Size]) -> Bool {
+  opaque
+
+  are_in_order(listed) and every word: Size { listed.has(word) == is_barred(sentence, gone, word) }
+}
+
+spec fn is_barred(sentence: Sentence, gone: Node, word: Int) -> Bool {
+  sentence.annotations.get(word - 1) is some(annotation)
+    and loses_last_link(annotation.deps, gone)
+    and annotation.relation.has('|')
+}
+
+// The removal leaves no reference in MISC without its row, and no label that can't be read back.
+pub spec fn is_safe_to_write(sentence: Sentence, index: Int) -> Bool {
+  gone = sentence.empty_nodes.get(index)?.id else return false
+  are_referring(sentence, gone, []) and are_barred(sentence, gone, [])
+}
+
+// Whether the refusal's reason is the first that applies, and it names just what's at fault.
+pub spec fn is_right_removal_refusal(before: Sentence, id: Str, refusal: Refusal) -> Bool {
+  opaque
+
+  index = index_of(before, id) else return refusal is :no_such_empty_node(given) and given == id
+  gone = before.empty_nodes[index].id
+  match refusal {
+    :referred_to(rows) => rows.size > 0 and are_referring(before, gone, rows)
+    :bar_in_relation(words) => {
+      are_referring(before, gone, []) and words.size > 0 and are_barred(before, gone, words)
+    }
+    :cuts_off(rows) => {
+      is_safe_to_write(before, index)
+        and rows.size > 0
+        and not rows.has(gone.row_id())
+        and any after: Sentence {
+          is_unlinked(before, gone, after) and are_cut_off(before, after, rows)
+        }
+    }
+    else => false
+  }
+}
+
+proof fn id_names_one_row(sentence: Sentence, index: Size) {
+  require index < sentence.empty_nodes.size, are_numbered(sentence.empty_nodes, sentence.words.size)
+  claim every row in 0..=last_row(sentence) {
+    names(sentence, sentence.empty_nodes[index].id, row) == (row == sentence.words.size + 1 + index)
+  }
+}
+
+proof fn other_link_stays(before: Sentence, index: Size, after: Sentence, row: Int, head: Int) {
+  require index < before.empty_nodes.size, is_unlinked(before, before.empty_nodes[index].id, after)
+  require 0 <= head <= last_row(before), head != before.words.size + 1 + index
+  require depends_on(before, row, head)
+  claim last_row(after) == last_row(before) and depends_on(after, row, head)
+
+  id_names_one_row(before, index)
+}
+
+// A way to the root either stays, or passes the node, which then has a shorter one.
+proof fn way_stays_or_passes_node(
+  before: Sentence,
+  index: Size,
+  after: Sentence,
+  row: Int,
+  steps: Int,
+) {
+  require index < before.empty_nodes.size, is_unlinked(before, before.empty_nodes[index].id, after)
+  require 0 <= row <= last_row(before), is_within(before, 1, 0, row, steps)
+  claim is_reached(after, row) or is_reached(after, before.words.size + 1 + index)
+  decreases steps
+
+  gone = before.words.size + 1 + index
+  if row != 0 {
+    prove every head in 0..=last_row(before) {
+      if depends_on(before, row, head) and is_within(before, 1, 0, head, steps - 1) {
+        is_reached(after, row) or is_reached(after, gone)
+      }
+    } by {
+      way_stays_or_passes_node(before, index, after, head, steps - 1)
+      if not is_reached(after, gone) {
+        other_link_stays(before, index, after, row, head)
+        one_more_link(after, 1, 0, row, head)
+      }
+    }
+  }
+}
+
+proof fn node_is_not_cut_off(before: Sentence, index: Size, after: Sentence, listed: [Id]) {
+  require index < before.empty_nodes.size, is_unlinked(before, before.empty_nodes[index].id, after)
+  require are_cut_off(before, after, listed)
+  claim not listed.has(before.empty_nodes[index].id.row_id())
+
+  gone = before.words.size + 1 + index
+  prove every steps: Steps {
+    if is_within(before, 1, 0, gone, steps.count) { is_reached(after, gone) }
+  } by {
+    way_stays_or_passes_node(before, index, after, gone, steps.count)
+  }
+
+  id_names_one_row(before, index)
+}
