@@ -348,6 +348,8 @@ pub fn Tree.join(self, change: Contraction, kept: Size) -> Tree? {
   })
 
   spec ranks = lifted[..change.first] + [@ranks[kept]] + lifted[change.last + 1..]
+
+  // The joined word has the kept word's rank, and each other word has its lifted one.
   prove every word in 0..=@heads.size {
     ranks[change.renumber(word)] == if change.has(word) { @ranks[kept] } else { lifted[word] }
   }
