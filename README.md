@@ -1,9 +1,9 @@
 # conllu
 
 A library for C++ programs that reads and writes [CoNLL-U](https://universaldependencies.org/format.html).
-It checks each sentence's tree and spacing, splits and joins words, renumbers every reference, and
-corrects links and labels. It handles multiword tokens, empty nodes and enhanced links. The caller
-keeps the files and the screen.
+It checks each sentence's tree and spacing, splits and joins words, renumbers every reference,
+corrects links and labels, and removes empty nodes. It handles multiword tokens and enhanced links.
+The caller keeps the files and the screen.
 
 ## Build it
 
@@ -18,6 +18,7 @@ That last line builds a small caller. Put your own source in its place, with `-i
     dist/annotate split 0 2 multiword a "el 3 det" < examples/sample.conllu
     dist/annotate join 1 3 4 < examples/sample.conllu
     dist/annotate correct 1 3 DEPREL compound 3 FEATS+ Degree=Pos < examples/sample.conllu
+    dist/annotate remove 1 6.1 < examples/sample.conllu
 
 If a join would lose annotation, the caller lists it and prints no file. To go ahead, add `agree`,
 and any values of your own, as in `join 0 1 2 agree "Entity=(e1-place)"`.
@@ -97,14 +98,30 @@ When a word gets a different HEAD or DEPREL, its enhanced links to the old head 
 new DEPREL as their label. The library doesn't work out labels such as `nmod:with`, so the caller
 supplies them by giving that word's DEPS too.
 
+A removal takes out one empty node, with the enhanced links to it, and renumbers the later nodes after
+the same word. A word that loses its last link gets its basic link as its DEPS.
+
+```cpp
+try {
+  document.remove(1, "6.1");
+} catch (const conllu::Refused &refused) {
+  // An editor would mark `refused.rows` if the kind is referred_to, bar_in_relation or cuts_off.
+  std::cerr << refused.what() << "\n";
+}
+```
+
+It's refused while another row's `CopyOf` or `CxnElt` refers to the node. So it is if a DEPREL with a
+`|` would go into DEPS, or if the enhanced links would no longer reach a row from the root. Correct the
+listed rows first, and then remove the node.
+
 A document is held in memory. A million words take about 2 seconds to read and write, and 0.8 GB.
 An edit only works on its own sentence.
 
 If the library runs out of memory, the wrapper throws `conllu::Stopped`, and the document is as it
 was. The call's memory is given back, apart from what it took for the one sentence that it was reading
 or editing. A program that calls conllu.h directly gets the same safety by taking the wrapper's steps:
-it reads a file one block at a time, and edits with `plan_split`, `plan_join` or `plan_correction`, and
-then `apply`.
+it reads a file one block at a time, and edits with `plan_split`, `plan_join`, `plan_correction` or
+`plan_removal`, and then `apply`.
 
 ## What's proved
 
@@ -125,7 +142,7 @@ These hold for every file and every request, as long as there's enough memory.
   link leads out. Its DEPS all come from its words. It only loses those among them, and those of the
   other words that lead to their own word's head.
 - A row that the enhanced links reach from the root is still reached after any edit. That includes a
-  split's main piece, and a joined word if any of its words was reached.
+  split's main piece, and a joined word if any of its words was reached, but not a removed node.
 - Without an agreement, a join is only accepted if no range row that it replaces has FEATS, no mark of
   a paragraph or of spaces lies between its words, and at most one of its rows has an `Entity`. The
   joined word then has every MISC attribute of those rows. That leaves out `SpaceAfter`, which the text
@@ -150,6 +167,16 @@ These hold for every file and every request, as long as there's enough memory.
   cycle, several roots or a row that's cut off. It gives the first of those, with the earliest bad
   change or exactly the rows at fault. That covers which cells can change, `SpaceAfter=No` and two
   changes to one cell. Judging a value otherwise is only tested, as is the order of the cut-off rows.
+- A removal takes out just the empty node that's named, and the others stay in order after their words.
+  The basic links stay, and so do the other rows' forms, tags and MISC attributes. That leaves out
+  `CopyOf` and `CxnElt`, whose renumbering is only tested, as is that the rest of MISC is exactly as it was.
+- It drops just the enhanced links to that node, and each other one keeps its label and leads to the
+  same row. A DEPS that loses a link is sorted, without repeats, and any other keeps its order. A word
+  that loses its last link has just its basic one.
+- A removal from a sentence that's there is refused exactly when the ID isn't an empty node's, another
+  row's MISC refers to the node, a DEPREL with a `|` would go into DEPS, or another row would be cut off.
+  It gives the first of those, with exactly the rows at fault. Parsing the ID and finding the references
+  in a MISC cell are only tested, as are the order of the cut-off rows and that no row is listed twice.
 - A refused edit changes nothing, and no edit changes another sentence.
 
 **The written file**
@@ -164,8 +191,8 @@ These hold for every file and every request, as long as there's enough memory.
 **Crashes**
 
 - Reading, checking and writing never panic, and always end.
-- So do splitting, joining and correcting, apart from one check that's made as they run: that a
-  reference is to a row of its own sentence. Any other should already have been refused, in the file or
+- So do splitting, joining, correcting and removing, apart from one check that's made as they run: that
+  a reference is to a row of its own sentence. Any other should already have been refused, in the file or
   in a change. If that check failed, the wrapper would throw `conllu::Stopped`, and keep the document.
 
 ## What's only tested
@@ -176,8 +203,8 @@ These hold for every file and every request, as long as there's enough memory.
   or official validator has been tried.
 - Renumbering the references in MISC, writing DEPS and the empty nodes' rows, the comment that a split
   may add, what happens to tags and the rest of MISC, the relations and DEPS of new pieces, and the
-  order of DEPS after a join. Random splits and joins are compared with a plain model that has every
-  column.
+  order of DEPS after a join. Random splits, joins and removals are compared with a plain model that
+  has every column, and what they write is read again.
 - That a join's list of losses is exact and in row order, which values survive an agreed loss, the
   caller's own values, and combining the lists in `CxnElt`. Besides the model, drawn sentences have the
   listed values taken out, and then have to join in the same way without an agreement.
