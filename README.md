@@ -125,75 +125,98 @@ it reads a file one block at a time, and edits with `plan_split`, `plan_join`, `
 
 ## What's proved
 
-These hold for every file and every request, as long as there's enough memory.
+These hold for every file and every request, as long as there's enough memory. Three gaps are shared:
 
-**The sentences in memory**
+- The rules for edits are about the sentences in memory. That reading gives what the file says is only
+  tested, and so is much of writing: see "The written file".
+- Understanding a cell's text is only tested. That means parsing an ID, a HEAD or a DEPS, finding an
+  attribute's name or the references in MISC, and judging whether a value is valid.
+- An attribute is whatever lies between two bars, so a bar in a value isn't protected. A split or a join
+  turns `Translit=|` into `Translit=`, which is a bug that REVIEWS.md describes.
+
+**Every edit**
 
 - Each sentence has exactly one root and no cycle in its basic links, once it's read and after any
   edit. Its multiword tokens have two or more words, and its empty nodes are numbered in order.
 - No edit changes the sentence's text, or any comment that it has. `text` gives what the sentence's
   tokens and gaps spell.
-- After a split or a join, each other word has the same form, and its HEAD is the same word, or what
-  took that word's place. A split's main piece has the word's head, and the other pieces have the ones
-  that were asked for. A joined word has the chosen word's head.
-- After those, each empty node stays after its word, or after the last piece or the joined word. The
-  other rows and a split's main piece keep their relations, and their DEPS lead to the same rows.
-- A joined word has the relation of the kept word, which is the chosen one, or else the leftmost whose
-  link leads out. Its DEPS all come from its words. It only loses those among them, and those of the
-  other words that lead to their own word's head.
-- A row that the enhanced links reach from the root is still reached after any edit. That includes a
-  split's main piece, and a joined word if any of its words was reached, but not a removed node.
-- Without an agreement, a join is only accepted if no range row that it replaces has FEATS, no mark of
-  a paragraph or of spaces lies between its words, and at most one of its rows has an `Entity`. The
-  joined word then has every MISC attribute of those rows. That leaves out `SpaceAfter`, which the text
-  covers, and `CopyOf` and `CxnElt`, which are only tested.
-- A join is only refused for a loss if there's no agreement, and nothing else is wrong with it. The
-  list isn't empty, and each value in it is on a replaced row, and is a range row's feature, lies between
-  the words or clashes with another. That the list is exactly what would go is only tested.
-- A join of words that depend on different outside words is refused unless a link is chosen, and a
-  choice is never asked for otherwise. At least one choice is offered, and once any loss is agreed, the
-  join is accepted with each of those and with no other. Only a chosen link is ever refused for making
-  a cycle.
-- With any loss agreed, a split or a join is accepted exactly when it names words that are there, has
-  valid values, and keeps the text, the multiword tokens and the tree. A split also needs two or more
-  pieces, of which one is the main one. Judging the values, including a joined form and the attributes
-  that a caller gives, and whether pieces spell a word, is only tested.
-- A correction gives each cell that it names the value that was asked for. Where it sets or removes
-  attributes, the cell has the ones that were set, and just the old ones whose names weren't given.
-  Their order is only tested, and so is parsing an ID, a HEAD or a DEPS, and telling an attribute's name.
-- It changes no other cell and no comment, except that a word's enhanced links to its old head follow
-  its HEAD and DEPREL, unless its DEPS is given. A DEPS that changes is sorted, without repeats.
-- A correction of a sentence that's there is refused exactly when a change is bad, or there would be a
-  cycle, several roots or a row that's cut off. It gives the first of those, with the earliest bad
-  change or exactly the rows at fault. That covers which cells can change, `SpaceAfter=No` and two
-  changes to one cell. Judging a value otherwise is only tested, as is the order of the cut-off rows.
-- A removal takes out just the empty node that's named, and the others stay in order after their words.
-  The basic links stay, and so do the other rows' forms, tags and MISC attributes. That leaves out
-  `CopyOf` and `CxnElt`, whose renumbering is only tested, as is that the rest of MISC is exactly as it was.
-- It drops just the enhanced links to that node, and each other one keeps its label and leads to the
-  same row. A DEPS that loses a link is sorted, without repeats, and any other keeps its order. A word
-  that loses its last link has just its basic one.
-- A removal from a sentence that's there is refused exactly when the ID isn't an empty node's, another
-  row's MISC refers to the node, a DEPREL with a `|` would go into DEPS, or another row would be cut off.
-  It gives the first of those, with exactly the rows at fault. Parsing the ID and finding the references
-  in a MISC cell are only tested, as are the order of the cut-off rows and that no row is listed twice.
+- A row that the enhanced links reach from the root is still reached after any edit, unless it's the
+  removed node. A split word goes on as its main piece, and joined words as the new word.
 - A refused edit changes nothing, and no edit changes another sentence.
+
+**Splits and joins**
+
+- Each other word keeps its form and its head. If that head was split or joined, the word now depends
+  on the main piece or the joined word.
+- The other rows keep their relations, and their DEPS lead to the same rows. Each empty node stays after
+  its word, or after the last piece or the joined word.
+- A split's main piece has the word's head, relation and DEPS. The other pieces have the heads that were
+  asked for.
+- A joined word has the head and relation of the kept word. That's the chosen one, or else the leftmost
+  that depends on an outside word.
+- A joined word has its words' enhanced links, and no new ones. Only two kinds can go: a link between
+  the joined words, and a link from a word that isn't kept to that word's own head.
+- A split or a join is accepted exactly when it names words that are there, has valid values, and keeps
+  the text, the multiword tokens and the tree. A split also needs two or more pieces, with one main piece,
+  and a join may need a choice or an agreement, as below. Whether pieces spell a word is only tested.
+
+**When a join asks first**
+
+- If its words depend on different outside words, it's refused unless a link is chosen. It never asks
+  for a choice otherwise, and only a chosen link is ever refused for making a cycle.
+- When it asks, it offers at least one choice. Once any loss is agreed, it's accepted with each of those
+  and with no other.
+- Without an agreement, the joined word has every MISC attribute of the rows that it replaces. That
+  leaves out `SpaceAfter`, which the text covers, and `CopyOf` and `CxnElt`, which are only tested.
+- Without an agreement, it's refused if it replaces a range row that has FEATS, if a `NewPar`,
+  `SpacesBefore` or `SpacesAfter` lies between its words, or if two of its rows have an `Entity`.
+- It only asks about a loss if there's no agreement, and nothing else is wrong with it. It then lists at
+  least one value. Each is from a replaced row, and is a range row's feature, lies between the words or
+  clashes with another. That the list is exactly what would go is only tested.
+
+**Corrections**
+
+- Each cell that's named gets the value that was asked for. A DEPS that changes is sorted, without repeats.
+- No other cell changes, except that a word's enhanced links to its old head follow its new HEAD and
+  DEPREL, unless its DEPS is given.
+- An attribute that's set is there afterwards, and one that's removed is gone. Their order is only tested.
+- The cell's other attributes stay. That's proved for FEATS, and for the MISC of an empty node or of a
+  word inside a multiword token. For the MISC of an ordinary word or a range row, it's only tested.
+- If the sentence is there, a correction is refused exactly for a bad change, a cycle, several roots or a
+  row that would be cut off. It gives the first of those reasons, with the earliest bad change or exactly
+  the rows at fault. The order of the cut-off rows is only tested.
+- A change is refused if its cell can't change, if it adds or removes `SpaceAfter=No`, or if an earlier
+  change has the same cell. Two changes can share a cell if they're for different attributes.
+
+**Removals**
+
+- Just the named empty node goes, and the others stay in order after their words.
+- The basic links stay, and so do the other rows' forms, tags and MISC attributes. Renumbering `CopyOf`
+  and `CxnElt` is only tested, and so is that the rest of MISC is written exactly as it was.
+- Just the enhanced links to that node go. Each other one keeps its label, and leads to the same row.
+- A DEPS that loses a link is sorted, without repeats, and any other keeps its order. A word that loses
+  its last link has just its basic one.
+- If the sentence is there, a removal is refused exactly when the ID isn't an empty node's, another
+  row's MISC refers to the node, a DEPREL with a `|` would go into DEPS, or another row would be cut off.
+  It gives the first of those reasons, with exactly the rows at fault. The order of the cut-off rows is
+  only tested, and so is that no row is listed twice.
 
 **The written file**
 
-- It has just each sentence's comments and rows, with each row's ten columns in order.
+- It has just each sentence's comments and the rows that `rows` gives, each with its ten columns in order.
 - The words' IDs count up from 1, and their FORM, HEAD and DEPREL are the sentence's, so they're the
   same tree.
 - The forms, the ranges and `SpaceAfter=No` spell the sentence's text, with one space for each gap.
-- This stops short of reading the file back. That no value has a tab or a line break is only tested,
-  and so is that the text comment gives any gap that isn't one space.
+- The rest is only tested, in `rows` as well as in the file: that the tags, DEPS, the rest of MISC and the
+  empty nodes are the sentence's. So is that the file can be read back, which needs values with no tab or
+  line break, and a text comment for any gap that isn't one space.
 
 **Crashes**
 
 - Reading, checking and writing never panic, and always end.
-- So do splitting, joining, correcting and removing, apart from one check that's made as they run: that
-  a reference is to a row of its own sentence. Any other should already have been refused, in the file or
-  in a change. If that check failed, the wrapper would throw `conllu::Stopped`, and keep the document.
+- Edits always end too, and can only panic at one check: that a reference is to a row of its own
+  sentence. That reading and corrections refuse any other reference is only tested. If that check failed,
+  the wrapper would throw `conllu::Stopped`, and keep the document.
 
 ## What's only tested
 
@@ -201,10 +224,10 @@ These hold for every file and every request, as long as there's enough memory.
   comment, and that `check` agrees with `Document`'s constructor. Damaged files are compared with a
   plain judge of the format, which also judges the files that careless edits write. No real treebank
   or official validator has been tried.
-- Renumbering the references in MISC, writing DEPS and the empty nodes' rows, the comment that a split
-  may add, what happens to tags and the rest of MISC, the relations and DEPS of new pieces, and the
-  order of DEPS after a join. Random splits, joins and removals are compared with a plain model that
-  has every column, and what they write is read again.
+- Renumbering the references in MISC, the comment that a split may add, what a split or a join does
+  with tags and the rest of MISC, the relations and DEPS of new pieces, the form of words joined inside a
+  multiword token, and the order of DEPS after a join. Random splits, joins and removals are compared
+  with a plain model that has every column, and what they write is read again.
 - That a join's list of losses is exact and in row order, which values survive an agreed loss, the
   caller's own values, and combining the lists in `CxnElt`. Besides the model, drawn sentences have the
   listed values taken out, and then have to join in the same way without an agreement.
