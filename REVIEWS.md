@@ -46,7 +46,7 @@ Each of these is as NOTES.md or README.md says, but gives no warning and could h
 - README's build steps and commands. By hand: relative clauses, moving the root, empty nodes inside a
   multiword token, forms that look like comments or IDs, the same sentence twice, two files with byte order
   marks run together, an empty file, and negative or 64-bit numbers in a split or a join.
-- About 900,000 random edits through the C++ wrapper, of which half were accepted, on sentences with odd
+- About 870,000 random edits through the C++ wrapper, of which 380,000 were accepted, on sentences with odd
   whitespace, ranges, empty nodes and references. Each result was read again and kept its text. After a
   split, a join or a removal, the other rows' references led to the same rows. Saving and reopening between
   edits only ever changed where `SpaceAfter=No` stands in a joined word's MISC.
