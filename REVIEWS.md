@@ -64,3 +64,52 @@ In a scratch copy, each of these slips left all 255 claims proved. README.md now
   when its MISC is corrected.
 - Writing `_` for every word's LEMMA, UPOS, XPOS and FEATS.
 - Giving the wrong form to words that are joined inside a multiword token.
+
+## 2027-01-09, at fae1de3
+
+No new bug. The one above is still open, as the code hasn't changed. This review looked where that one
+didn't, and left README's section on what's proved alone.
+
+### For the owner to decide
+
+None of these breaks a rule in NOTES.md or README.md, but the first four give no warning.
+
+1. **Should a join ask about a value that only describes one of its words?** It only asks if values clash.
+   - Joining "Nwe", with `Typo=Yes` and `CorrectForm=New`, to its head "York" gives "Nwe York" with
+     `CorrectForm=New` and no `Typo`. A tool that applies that correction loses "York".
+   - Joining "ма" and "ма", each with `Translit=ma`, gives "мама" with `Translit=ma`.
+   - A split has the opposite gap: "can" keeps `TokenRange=0:6|Translit=cannot`.
+2. **Should a correction treat a bar as part of a value?** It keeps an empty item, even once the value that
+   the item ended has gone. On `Translit=|`, `correct 0 1 MISC+ Translit=x` gives `Translit=x|`. On
+   `Gloss=x|Translit=|`, `correct 0 1 MISC- Translit` gives `Gloss=x|`. This is worth settling with the open
+   bug. So is an agreed join of `Gloss=he|she` and `Gloss=is|was`, which only lists `Gloss=is` as lost and
+   gives `Gloss=he|she|was`.
+3. **Should the caller be able to name other attributes that hold IDs?** Only `CopyOf` and `CxnElt` are
+   renumbered. In "cannot go home", with `Functor=2:DIR3` on "home", splitting "cannot" leaves that 2
+   pointing to "not" instead of "go".
+4. **Should a correction say when the links it leaves make no sense?** With `1 a 0 root 0:root` and
+   `2 b 1 obj 1:obj`, `correct 0 2 HEAD 0 1 HEAD 2` leaves the root with `0:obj`, and its dependent with
+   `2:root`. `correct 0 2 DEPS "1:obj|2:x"` is accepted too, and links word 2 to itself.
+5. **Should README say how to hold a `Document` in a class?** `class Editor { conllu::Document doc; };` gets
+   GCC's warning "declared with greater visibility than the type of its field" with no warning flags on, since
+   the wrapper's types are hidden. An editor that's built with `-Werror` would stop there.
+
+### What was tried, and held
+
+- Known answers, on 40,000 drawn sentences with ranges, references, odd gaps and runs of 11 empty nodes.
+  Removing a node that had been put in gave back the file. A correction in shuffled order gave another drawn
+  tree, and its opposite gave back the file. Joining a split's pieces did too, apart from the order of MISC.
+- One fault planted in each of those sentences, among good ones, with and without CR LF and a byte order
+  mark. `check` and the constructor both gave its line, or word 1's if it left no root.
+- Every Unicode character, in a form, a gap, a comment, an ID, HEAD, DEPS, FEATS and MISC. Whatever was
+  accepted kept its text, and could be read again.
+- Wide sentences: 200,000 comments, attributes, tied values, links in one cell, empty nodes after one word,
+  ranges or changes. Each took under 3 s, and time grew about linearly.
+- A long session of 1.2 million splits and joins, and 20,000 short-lived threads. Memory leveled off, and an
+  edit took under twice as long with 300,000 sentences as with 10. Reading and writing a million words took
+  about 4 s and up to 1 GB here, where README says 2 s and 0.8 GB.
+- conllu.h by itself, under valgrind: plans that are used, stale, for another document or that outlive their
+  own, and blocks made by hand.
+- The wrapper in C++17, 20 and 23, in two source files, as a global, linked statically, and in a shared
+  library whose refusals the program catches.
+- Again, no real treebank or official validator was available.
