@@ -305,6 +305,36 @@ test "a value that has a bar of its own survives a change beside it" {
     == one_word("_", "Translit=||A=2")
 }
 
+test "a value that ends in bars is replaced, removed and given whole" {
+  (change, after) = each(
+    ("1 MISC+ Translit=y", "Gloss=x|Translit=y"),
+    ("1 MISC- Translit", "Gloss=x"),
+    ("1 MISC+ Gloss=|", "Gloss=||Translit=|"),
+    ("1 MISC+ A=1", "Gloss=x|Translit=||A=1"),
+  )
+
+  file = one_word("_", "Gloss=x|Translit=|")
+  expect corrected(file, [change]) == one_word("_", after)
+  expect_bad(file, "1 MISC+ Gloss=he|she")
+}
+
+test "a bar after a reference doesn't pass to the value before it" {
+  expect corrected(one_word("_", "A=1|CopyOf=1|"), ["1 MISC- CopyOf"]) == one_word("_", "A=1")
+}
+
+test "a name, a feature, SpaceAfter and a reference can't be given with a bar" {
+  expect_bad(
+    counted,
+    each("1 MISC- Gloss|", "1 FEATS+ A=|", "1 MISC+ SpaceAfter=No|", "1 MISC+ CopyOf=1|"),
+  )
+}
+
+test "in FEATS, an empty item isn't part of a value" {
+  file = one_word("A=1|B=|", "_")
+  expect corrected(file, ["1 FEATS+ B=2"]) == one_word("A=1|B=2|", "_")
+  expect corrected(file, ["1 FEATS- B"]) == one_word("A=1|", "_")
+}
+
 test "a bad change to an attribute is refused" {
   expect_bad(
     counted,

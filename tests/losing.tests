@@ -136,6 +136,28 @@ test "no link is offered to a join whose values would then be refused" {
   expect after(file, agreed(first_two, ["Lang=en"])) fails :not_replaceable("Lang")
 }
 
+fn two_words(first: Str, second: Str) -> Text {
+  table_of(["1 {first.replace(" ", " 0 _ _ ")}", "2 {second.replace(" ", " 1 _ _ ")}"])
+}
+
+fn one_word(word: Str) -> Text { table_of(["1 {word.replace(" ", " 0 _ _ ")}"]) }
+
+test "a value that ends in bars is kept, compared, listed and given whole" {
+  expect after(two_words("rāma SpaceAfter=No", "। LTranslit=|"), first_two)
+    == one_word("rāma। LTranslit=|")
+
+  file = two_words("। LTranslit=||SpaceAfter=No", "॥ LTranslit=||")
+  expect losses_of(file, first_two) == ["2 MISC LTranslit=||"]
+  expect after(file, agreed(first_two)) == one_word("।॥ LTranslit=|")
+  expect after(file, agreed(first_two, ["LTranslit=|||"])) == one_word("।॥ LTranslit=|||")
+}
+
+test "a bar after SpaceAfter, CopyOf or CxnElt isn't part of its value" {
+  expect after(two_words("a SpaceAfter=No|", "b _"), first_two) == one_word("ab _")
+  expect after(two_words("a CopyOf=2||CxnElt=1:A|", "b CxnElt=2:B|||CopyOf=2"), first_two)
+    == one_word("a~b CopyOf=1|CxnElt=1:A,1:B")
+}
+
 // The tests below only read the rows, so they don't depend on what the model does with a value.
 
 fn rows_in(file: Str) -> List<Row> { Document.parse(file).rows(0) else panic("it has a sentence") }

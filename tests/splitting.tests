@@ -146,3 +146,11 @@ test "a paragraph that starts at a word still starts at its first token" {
   expect after_split(before, 2, :multiword, pieces)
     == table_of(["1 I 0 root", "2-3 cannot _ _ _ NewPar=Yes", "2 can 3 dep", "3 not 1 aux"])
 }
+
+test "a value that ends in bars is kept whole" {
+  (before, pieces) = ("1 iti॥ 0 root _ Translit=iti||", [main_piece("iti"), piece("॥", 1)])
+  expect after_split([before], 1, :multiword, pieces)
+    == table_of(["1-2 iti॥", "1 iti 0 root _ Translit=iti||", "2 ॥ 1 dep"])
+  expect after_split([before], 1, :tokens, pieces)
+    == table_of(["1 iti 0 root _ Translit=iti|||SpaceAfter=No", "2 ॥ 1 dep"])
+}
