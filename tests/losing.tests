@@ -5,7 +5,7 @@ import ../conllu { Document }
 import ../src/join { Agreement, Join }
 import ../src/row { Row, Span, Value }
 import ./model { random_model }
-import ./tables { table_of }
+import ./tables { name_in, table_of, values_in }
 
 fn after(file: Str, request: Join) -> Text {
   var document = Document.parse(file)
@@ -162,8 +162,6 @@ test "a bar after SpaceAfter, CopyOf or CxnElt isn't part of its value" {
 
 fn rows_in(file: Str) -> List<Row> { Document.parse(file).rows(0) else panic("it has a sentence") }
 
-fn values_in(column: Str) -> List<Str> { column.split('|').filter(value => value != "_") }
-
 // Every join of up to four words, with each of their links.
 fn joins_in(file: Str) -> List<Join> {
   var joins = List<Join>()
@@ -212,7 +210,7 @@ fn expect_nothing_lost(file: Str, request: Join, edited: Str) {
     expect row.id is :word(_) or row.tags.feats == "_"
     for value in values_in(row.misc).filter(value => value != "SpaceAfter=No") {
       expect statements(value, request).all(statement => said.has(statement))
-      match value.cut('=').0 {
+      match name_in(value) {
         "NewPar" | "SpacesBefore" => expect span.first == request.first
         "SpacesAfter" => expect span.last == request.last
         "Entity" => brackets += 1
@@ -221,7 +219,7 @@ fn expect_nothing_lost(file: Str, request: Join, edited: Str) {
     }
   }
 
-  expect brackets == values_in(joined.misc).count(value => value.cut('=').0 == "Entity")
+  expect brackets == values_in(joined.misc).count(value => name_in(value) == "Entity")
 }
 
 // Takes the values out of the file.
@@ -229,7 +227,7 @@ fn without(file: Str, losses: [Value]) -> Text {
   var lines = file.split('\n').map(line => line.split('\t').map(cell => copy cell))
   for loss in losses {
     edit cells = lines.first_where(line => line[0] == "{loss.row}") else panic("the row is there")
-    var values = cells[Int(loss.column)].split('|').map(value => copy value)
+    var values = values_in(cells[Int(loss.column)])
     _ = values.remove(values.find(loss.text) else panic("the row has the value"))
     cells[Int(loss.column)] = if values.is_empty() { "_" } else { values.join("|") }
   }

@@ -8,12 +8,17 @@ import ../src/join { Agreement, Join }
 import ../src/refusal { Refusal }
 import ../src/row { EmptyId, Id, Span, Tags, Value }
 import ../src/split { Attachment, Piece, Split }
-import ./tables { table_of, whitespace }
+import ./tables { name_in, table_of, values_in, whitespace }
 
 pub data Edge { to: Int, label: Text }
 
-// An attribute in MISC. It's written as its name, and then either its edges or its `rest`.
-pub data Attribute { name: Text, rest: Text = "", edges: List<Edge> = [] }
+// An attribute in MISC. It's written as its name, and then either its edges or its `rest`. Any
+// `stray_bars` come after that, and aren't part of it.
+pub data Attribute { name: Text, rest: Text = "", edges: List<Edge> = [], stray_bars: Text = "" }
+
+fn without_stray_bars(misc: [Attribute]) -> List<Attribute> {
+  misc.map(each => Attribute { ..each, stray_bars: "" })
+}
 
 // Only a token of several words has `feats` and `misc`, which are its range row's.
 pub data Token { form: Text, gap: Text, feats: Text = "_", misc: List<Attribute> = [] }
@@ -69,8 +74,9 @@ fn Model.print_edges(self, edges: [Edge], separator: Str) -> Text {
 }
 
 fn Model.print_misc(self, misc: [Attribute], has_no_gap: Bool) -> Text {
-  var parts = misc.map(each => each.name + each.rest + @print_edges(each.edges, ","))
-  if has_no_gap { parts.push_unique("SpaceAfter=No") }
+  var parts =
+    misc.map(each => each.name + each.rest + @print_edges(each.edges, ",") + each.stray_bars)
+  if has_no_gap and not misc.any(each => each.name == "SpaceAfter") { parts.push("SpaceAfter=No") }
   parts.join("|")
 }
 
@@ -193,20 +199,28 @@ fn random_tags(edit rng: random.Rng) -> Tags {
   Tags { lemma: "to be {n}", upos: "U{n}", xpos: "{n}", feats: "Person={n}|Mood=Ind" }
 }
 
+pub fn random_bars(edit rng: random.Rng) -> Text { pick(edit rng, ["", "", "", "", "|", "||"]) }
+
 // There are few names, so that joined words often share one. None of these is a reference, though
 // each has a number that could be.
 fn random_attributes(edit rng: random.Rng) -> List<Attribute> {
   List.filled_by(rng.below(4), _ => Attribute {
     name: pick(edit rng, ["Gloss", "Note", "Entity", "CorrectSpaceAfter", "NotCopyOf"]),
-    rest: pick(edit rng, ["", "={rng.below(9)}", "={rng.below(9)}:a b=c"]),
+    rest: pick(edit rng, ["", "={rng.below(9)}", "={rng.below(9)}:a b=c", "="])
+      + random_bars(edit rng),
   })
 }
 
 fn random_spacing(has_no_gap: Bool, edit rng: random.Rng) -> List<Attribute> {
   var spacing = List<Attribute>()
-  if has_no_gap { spacing.push(Attribute { name: "SpaceAfter", rest: "=No" }) }
+  if has_no_gap {
+    spacing.push(Attribute { name: "SpaceAfter", rest: "=No", stray_bars: random_bars(edit rng) })
+  }
+
   for name in ["SpacesBefore", "SpacesAfter"] {
-    if rng.below(3) == 0 { spacing.push(Attribute { name, rest: "={rng.below(100)}" }) }
+    if rng.below(3) == 0 {
+      spacing.push(Attribute { name, rest: "={rng.below(100)}{random_bars(edit rng)}" })
+    }
   }
 
   spacing
@@ -219,12 +233,14 @@ fn random_paragraph_mark(edit rng: random.Rng) -> List<Attribute> {
 fn random_reference(key_count: Int, edit rng: random.Rng) -> Attribute {
   edges =
     List.filled_by(1 + rng.below(3), i => Edge { to: 1 + rng.below(key_count), label: "C.{i}" })
-  pick(edit rng, [
+  reference = pick(edit rng, [
     Attribute { name: "CxnElt", rest: "=", edges },
     Attribute { name: "CopyOf", rest: "=", edges: [Edge { to: edges[0].to, label: "" }] },
     Attribute { name: "CopyOf", rest: "=-1" },
     Attribute { name: "CxnElt", rest: "=A#{edges.size}" },
   ])
+
+  Attribute { ..reference, stray_bars: random_bars(edit rng) }
 }
 
 fn add_tags_and_misc(edit model: Model, edit rng: random.Rng) {
@@ -262,7 +278,7 @@ table side_of(name: Str) -> Side {
 
 fn Model.split(edit self, request: Split) fails Refusal {
   words = @words()
-  word = words[request.word - 1]
+  word = Entry { ..words[request.word - 1], misc: without_stray_bars(words[request.word - 1].misc) }
   token = @tokens[word.token_index()]
 
   var piece_tokens = List.filled(request.pieces.size, word.token_index())
@@ -357,7 +373,7 @@ fn Model.replaced_rows(self, request: Join, is_whole: Bool) -> List<Replaced> {
     rows.push(Replaced { id: :word(Size(number)), feats: "_", misc: word.misc, is_first, is_last })
   }
 
-  rows
+  rows.map(row => Replaced { ..row, misc: without_stray_bars(row.misc) })
 }
 
 fn Replaced.is_inner(self, attribute: Attribute) -> Bool {
@@ -410,8 +426,8 @@ fn clashes(rows: [Replaced], name: Str) -> Bool {
 fn given_attributes(values: [Text], rows: [Replaced]) -> List<Attribute> fails Refusal {
   var given = List<Attribute>()
   for value in values {
-    if value.has('|') { fail :bad_value(:misc) }
-    name = value.cut('=').0
+    if values_in(value) != [value] { fail :bad_value(:misc) }
+    name = name_in(value)
     if name is "CopyOf" | "CxnElt"
         or not clashes(rows, name)
         or given.any(each => each.name == name) {
@@ -599,7 +615,9 @@ pub fn random_split(words: [Text], edit rng: random.Rng) -> Split {
 fn random_agreement(edit rng: random.Rng) -> Agreement {
   names = ["Gloss", "Note", "Entity", "Entity", "SpacesAfter", "SpaceAfter", "CopyOf", "CxnElt"]
   values = List.filled_by([0, 0, 0, 1, 1, 2][rng.below(6)], _ => {
-    pick(edit rng, names) + pick(edit rng, ["", "=own", "=own", "=a b=c", "=a|b"])
+    pick(edit rng, names)
+      + pick(edit rng, ["", "=own", "=own", "=a b=c", "=a|b"])
+      + random_bars(edit rng)
   })
 
   Agreement { values }

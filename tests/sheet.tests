@@ -6,8 +6,9 @@ import ../conllu { Document }
 import ../src/change { Action, Change }
 import ../src/refusal { Cell, Refusal }
 import ../src/row { Column, EmptyId, Id }
-import ./model { pick, random_join, random_model, random_split, refusal_of }
+import ./model { pick, random_bars, random_join, random_model, random_split, refusal_of }
 import ./plain { Block }
+import ./tables { name_in, values_in, whole_items }
 
 data Line { cells: List<Text> }
 
@@ -17,11 +18,14 @@ fn Line.id(self) -> Text { @get(:id) }
 fn Line.is_word(self) -> Bool { @id().to_int() is not none }
 
 fn Line.items(self, column: Column) -> List<Text> {
-  if @get(column) == "_" { [] } else { @get(column).split('|').map(item => copy item) }
+  if @get(column) == "_" { return [] }
+  if column is :misc { return whole_items(@get(column)) }
+  @get(column).split('|').map(item => copy item)
 }
 
+fn Line.has_gap(self) -> Bool { not values_in(@get(:misc)).has("SpaceAfter=No") }
+
 fn number(text: Str) -> Size { Size(text.to_int() else panic("it's a number")) }
-fn name(item: Str) -> Text { item.cut('=').0 }
 
 data Sheet { comments: List<Text>, lines: List<Line> }
 
@@ -58,16 +62,16 @@ fn Sheet.columns_of(self, line: Line) -> List<Column> {
 fn Line.change(edit self, change: Change) {
   if change.action is :replace { return @put(change.column, change.value) }
 
-  own = name(change.value)
+  own = name_in(change.value)
   var items = copy @items(change.column)
   later = if change.column is :feats {
-    items.find_where(item => name(item).lower_ascii() > own.lower_ascii())
+    items.find_where(item => name_in(item).lower_ascii() > own.lower_ascii())
   } else {
     none
   }
 
-  at = items.find_where(item => name(item) == own) else later else items.size
-  items.retain(item => name(item) != own)
+  at = items.find_where(item => name_in(item) == own) else later else items.size
+  items.retain(item => name_in(item) != own)
   if change.action is :set { items.insert(at, change.value) }
   @put(change.column, if items.is_empty() { "_" } else { items.join("|") })
 }
@@ -76,8 +80,11 @@ fn Sheet.is_bad_alone(self, change: Change) -> Bool {
   at = @lines.find_where(line => line.id() == change.row) else return true
   if not @columns_of(@lines[at]).has(change.column) or change.value.has('\n') { return true }
   if change.action is not :replace {
-    if change.column is not :feats | :misc or change.value.has('|') { return true }
-    if name(change.value) is "" | "_" { return true }
+    if change.column is not :feats | :misc { return true }
+    ends_in_bars =
+      change.column is :misc and change.action is :set and values_in(change.value) == [change.value]
+    if change.value.has('|') and not ends_in_bars { return true }
+    if name_in(change.value) is "" | "_" { return true }
   }
 
   if change.action is :remove {
@@ -92,15 +99,13 @@ fn Sheet.is_bad_alone(self, change: Change) -> Bool {
 
   var trial = copy self
   trial.lines[at].change(change)
-  not trial.is_readable()
-    or trial.lines[at].items(:misc).has("SpaceAfter=No")
-      != @lines[at].items(:misc).has("SpaceAfter=No")
+  not trial.is_readable() or trial.lines[at].has_gap() != @lines[at].has_gap()
 }
 
 fn overlap(one: Change, other: Change) -> Bool {
   are_single = one.action is not :replace and other.action is not :replace
   (one.row, one.column) == (other.row, other.column)
-    and not (are_single and name(one.value) != name(other.value))
+    and not (are_single and name_in(one.value) != name_in(other.value))
 }
 
 fn gives_deps(changes: [Change], row: Str) -> Bool {
@@ -198,10 +203,11 @@ fn Sheet.correct(edit self, changes: [Change]) fails Refusal {
 const odd_values: [Str] = [
   "", "_", "a b", " a", "a\tb", "a\n", "a\r", "a|b", "a|0:b", "=x", "99", "01", "1.1", "1:",
   "1.9:x", "SpaceAfter", "SpaceAfter=No", "SpaceAfter=Yes", "CopyOf=99", "CopyOf=1", "CxnElt=1:A,",
+  "|", "|a", "_|", "Gloss|", "Gloss=a|_", "SpaceAfter=No|", "CopyOf=1|",
 ]
 
 const names: [Str] = [
-  "Gloss", "Note", "Mood", "mood", "Number", "NumType", "Person", "Typo", "SpaceAfter",
+  "Gloss", "Note", "Mood", "mood", "Number", "NumType", "Person", "Typo", "SpaceAfter", "CopyOf",
 ]
 
 fn Sheet.random_target(self, edit rng: random.Rng) -> Text {
@@ -219,7 +225,7 @@ fn Sheet.random_value(self, column: Column, action: Action, edit rng: random.Rng
       if rng.below(6) == 0 {
         "CopyOf={@random_target(edit rng)}"
       } else {
-        "{pick(edit rng, names)}=No"
+        "{pick(edit rng, names)}=No" + if column is :misc { random_bars(edit rng) } else { "" }
       }
     }
     :relation => pick(edit rng, ["x", "x", "obl", "obl", "x|y"])

@@ -29,6 +29,29 @@ pub fn table_of(lines: [Str]) -> Text {
   out + "\n"
 }
 
+// Cuts a MISC cell at its bars, and adds each empty item to the end of the one before it.
+pub fn whole_items(cell: Str) -> List<Text> {
+  var items = List<Text>()
+  for item in cell.split('|') {
+    if item == "" and not items.is_empty() {
+      items[items.size - 1].add("|")
+    } else {
+      items.push(item)
+    }
+  }
+
+  items
+}
+
+pub fn name_in(item: Str) -> Text { item.cut('|').0.cut('=').0 }
+
+// Returns the attributes in a MISC cell. Three names' values never end in a bar.
+pub fn values_in(cell: Str) -> List<Text> {
+  whole_items(cell).filter(item => item.cut('|').0 is not "" | "_").map(item => {
+    if name_in(item) is "SpaceAfter" | "CopyOf" | "CxnElt" { copy item.cut('|').0 } else { item }
+  })
+}
+
 // Returns the line and the reason, if the table is refused.
 pub fn error_in(lines: [Str]) -> (Size, Problem)? {
   _ = Document.parse(table_of(lines)) catch error { return (error.line, error.problem) }
