@@ -33,6 +33,7 @@
     rows that would be cut off, and for the first of those that applies.
 11. A removal takes out just the empty node that I name, and never changes the basic links. It's refused
     while another row's `CopyOf` or `CxnElt` refers to that node, and lists exactly those rows.
+12. No edit changes or drops part of a MISC value that it keeps, apart from renumbering references.
 
 ## Other rules
 - **Reading.** CR LF, a byte order mark, extra empty lines and a missing last one are accepted, and
@@ -42,6 +43,10 @@
   and the sentence's text has that exact whitespace. `SpaceAfter` can only be `No`, and only on a
   token's own row. `SpacesAfter` isn't part of the text, so without a text comment a gap is one space
   or none.
+- **In MISC,** the empty items after an attribute are the end of its value, even if it has no `=`, so `A|`
+  has the name `A`. After `SpaceAfter`, `CopyOf` or `CxnElt` they aren't, and those can't be given with a
+  bar. Such stray bars go if that attribute is set or removed, or its row is split or joined. In FEATS, an
+  empty item is never part of a value.
 - **A range row** can only have FORM, FEATS and MISC, and no reference in its MISC.
 - **References** are HEAD, DEPS, the IDs of ranges and empty nodes, and `CopyOf` and `CxnElt` in MISC.
   If an item of those two starts with a digit, the whole value has to be a list of references, or the
@@ -94,14 +99,15 @@
 - A new DEPREL with a `|` is a bad change if an enhanced link would take it as its label, since in DEPS
   a bar separates the links. It's accepted if no link would take it.
 - **An attribute's name** in a change isn't empty or `_`, has no `=` or `|`, and can be written in its
-  column. One attribute has no `|`, and is a name with or without `=` and a value.
+  column. One attribute is a name with or without `=` and a value. It can only have bars at its end, and
+  only in MISC.
 - **A refused correction** names the row and column of the earliest bad change. Otherwise it lists
   every word on a cycle, the roots or the rows that would be cut off, in row order.
 - **An attribute that's set** takes the place of the first with its name, and any others with that name
   go. A new one goes last in MISC, in the order given. In FEATS it goes before the first whose name
   sorts after its own, with A to Z read as lower case, or else last. A feature that's being removed
-  doesn't count for that, wherever it is in the list. The rest of the cell stays, even an empty item,
-  but removing the only attribute leaves `_`.
+  doesn't count for that, wherever it is in the list. The rest of the cell stays, even an item that's
+  empty or `_`, but removing the only attribute leaves `_`.
 - **When a word gets a different HEAD or DEPREL,** its enhanced links to its old head move to the new
   one, whatever their labels. They keep those if DEPREL is as before, and otherwise take the new DEPREL.
   If the correction gives the word's DEPS, even as it was, that's used instead. A DEPS that changes is

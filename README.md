@@ -114,6 +114,11 @@ It's refused while another row's `CopyOf` or `CxnElt` refers to the node. So it 
 `|` would go into DEPS, or if the enhanced links would no longer reach a row from the root. Correct the
 listed rows first, and then remove the node.
 
+A value in MISC can end in bars, so `Gloss=||A=1` has `Gloss=|` and `A=1`. Every edit treats such a value
+as a whole, and a correction or an agreement can give one. A bar anywhere else separates two attributes, so
+`Gloss=he|she` is `Gloss=he` and `she`, which a join or a correction can part. A bar after `SpaceAfter`,
+`CopyOf` or `CxnElt` isn't part of its value.
+
 A document is held in memory. A million words take about 2 seconds to read and write, and 0.8 GB.
 An edit only works on its own sentence.
 
@@ -125,14 +130,12 @@ it reads a file one block at a time, and edits with `plan_split`, `plan_join`, `
 
 ## What's proved
 
-These hold for every file and every request, as long as there's enough memory. Three gaps are shared:
+These hold for every file and every request, as long as there's enough memory. Two gaps are shared:
 
 - The rules for edits are about the sentences in memory. That reading gives what the file says is only
   tested, and so is much of writing: see "The written file".
 - Understanding a cell's text is only tested. That means parsing an ID, a HEAD or a DEPS, finding an
   attribute's name or the references in MISC, and judging whether a value is valid.
-- An attribute is whatever lies between two bars, so a bar in a value isn't protected. A split or a join
-  turns `Translit=|` into `Translit=`, which is a bug that REVIEWS.md describes.
 
 **Every edit**
 

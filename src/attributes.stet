@@ -1,6 +1,7 @@
 // Sets and removes single attributes in FEATS or MISC.
 
 import ./change { Change }
+import ./items { whole_items }
 import ./misc { has_attribute, have_no_bar, have_own_names, is_attribute, name_of, with_given }
 import ./row { Column, blank }
 
@@ -34,14 +35,14 @@ pub fn change_attributes(column: Column, cell: Str, changes: [Change]) -> Text {
     changes.filter(change => change.action is :remove).map(change => copy name_of(change.value))
   )
 
-  kept = items_without(cell, removed)
+  kept = items_without(column, cell, removed)
   prove have_no_bar(given) and have_own_names(given)
   with_given(if column is :feats { with_new_features(kept, given) } else { kept }, given)
 }
 
-// An empty item stays, since it may be the end of a value such as `Translit=|`. But it's not worth
-// keeping once the last attribute has been removed.
-fn items_without(cell: Str, removed: Set<Text>) -> List<Text> {
+// In MISC, the bars at an item's end go with it, or they'd become part of the value before it. A
+// blank item stays, but isn't worth keeping once the last attribute has been removed.
+fn items_without(column: Column, cell: Str, removed: Set<Text>) -> List<Text> {
   claim have_no_bar(result)
   claim every text: Text {
     if is_attribute(text) {
@@ -51,9 +52,9 @@ fn items_without(cell: Str, removed: Set<Text>) -> List<Text> {
 
   if cell == blank { return [] }
 
-  items = cell.split('|').map(item => copy item)
-  kept = items.filter(item => not removed.has(name_of(item)))
-  if kept.size < items.size and kept.all(item => item is "" | "_") { [] } else { kept }
+  items = if column is :misc { whole_items(cell) } else { cell.split('|').list() }
+  kept = items.filter(item => not removed.has(name_of(item))).map(item => copy item)
+  if kept.size < items.size and kept.all(item => misc.is_blank_item(item)) { [] } else { kept }
 }
 
 // Puts each given feature whose name is new before the first that sorts after it, or else last.

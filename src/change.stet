@@ -135,12 +135,13 @@ fn is_good_value(sentence: Sentence, row: Id, change: Change) -> Bool {
   match change.action {
     :replace => is_readable(sentence, row, column, value)
     :set => is_one_attribute(column, value) and is_readable(sentence, row, column, value)
-    :remove => is_one_attribute(column, value) and not value.has('=') and column.accepts(value)
+    :remove => is_one_attribute(column, value) and name_of(value) == value and column.accepts(value)
   }
 }
 
 fn is_one_attribute(column: Column, text: Str) -> Bool {
-  column is :feats | :misc and not text.has('|') and name_of(text) != "" and name_of(text) != blank
+  if name_of(text) == "" or name_of(text) == blank { return false }
+  if column is :misc { misc.is_one_attribute(text) } else { column is :feats and not text.has('|') }
 }
 
 fn keeps_spacing(target: Target, change: Change) -> Bool {

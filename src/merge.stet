@@ -152,7 +152,7 @@ pub fn check_given(sentence: Sentence, change: Contraction, given: [Text]) fails
     .group_by(value => copy name_of(value.text))
   for text in given {
     check_value(:misc, text)
-    if misc.attributes(text) != [text[..]] { fail :bad_value(:misc) }
+    if not misc.is_one_attribute(text) { fail :bad_value(:misc) }
 
     name = name_of(text)
     rivals = by_name.swap_remove(name) else fail :not_replaceable(name)

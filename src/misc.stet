@@ -1,5 +1,6 @@
 // The MISC column, which is a list of attributes such as `Gloss=sea|SpaceAfter=No`.
 
+import ./items { whole_items }
 import ./links { Link, Node, parse_links }
 import ./row { blank }
 
@@ -28,8 +29,17 @@ pub fn attributes(column: Str) -> List<Str> {
     if has_attribute(column, text) { result.has(text) }
   }
 
-  column.split('|').filter(attribute => not attribute.is_empty() and attribute != blank)
+  whole_items(column).filter(item => not is_blank_item(item)).map(attribute_in)
 }
+
+pub fn is_blank_item(item: Str) -> Bool { item.cut('|').0 is "" | "_" }
+
+// The bars at an item's end are part of its value, unless that's one which the library reads.
+fn attribute_in(item: Str) -> Str {
+  if name_of(item) is "SpaceAfter" | "CopyOf" | "CxnElt" { item.cut('|').0 } else { item }
+}
+
+pub fn is_one_attribute(text: Str) -> Bool { attributes(text) == [text] }
 
 pub fn column_of(attributes: [Str]) -> Text {
   claim every text in attributes {
@@ -57,7 +67,7 @@ pub spec fn have_no_bar(items: [[u8]]) -> Bool {
   every item in items { not item.has('|') }
 }
 
-pub fn name_of(attribute: Str) -> Str { attribute.cut('=').0 }
+pub fn name_of(attribute: Str) -> Str { attribute.cut('=').0.cut('|').0 }
 
 pub spec fn says_no_space(column: [u8]) -> Bool {
   opaque

@@ -110,7 +110,17 @@ test "the caller can give a value for a name that clashes" {
 }
 
 test "a value has to be one attribute" {
-  value = each("Entity=a|b", "Entity=a|", "Entity=a\tb", "Entity=a\n", "Entity=a\r", "_", "")
+  value = each(
+    "Entity=a|b",
+    "Entity=a|_",
+    "|Entity=a",
+    "|",
+    "Entity=a\tb",
+    "Entity=a\n",
+    "Entity=a\r",
+    "_",
+    "",
+  )
   expect after(new_york, agreed(first_two, [value])) fails :bad_value(:misc)
 }
 
