@@ -40,7 +40,7 @@ spec fn is_right_text(changes: [Change], row: Id, column: Column, before: Str, a
     if change.action is :replace {
       after == change.value
     } else {
-      has_changed_attributes(before, own, after)
+      has_changed_attributes(column, before, own, after)
     }
   }
 }

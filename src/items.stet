@@ -38,6 +38,10 @@ pub spec fn are_apart(items: [[u8]]) -> Bool {
   every i in 1..items.size { can_follow(items[i]) }
 }
 
+pub spec fn are_whole(items: [[u8]]) -> Bool {
+  are_apart(items) and every item in items { is_one_item(item) }
+}
+
 // Where the last item that starts before `end` does.
 spec fn last_start(cell: [u8], end: Int) -> Int {
   claim result == 0 or result < end and starts_item(cell, result)
@@ -53,8 +57,7 @@ spec fn last_start(cell: [u8], end: Int) -> Int {
 }
 
 pub spec fn items_in(cell: [u8]) -> [[u8]] {
-  claim result.size > 0 and are_apart(result)
-  claim every item in result { is_one_item(item) }
+  claim result.size > 0 and are_whole(result)
 
   start = last_start(cell, cell.size)
   if start == 0 { [cell] } else { items_in(cell[..start - 1]) + [cell[start..]] }
@@ -78,15 +81,16 @@ proof fn one_bar_separates(left: [u8], right: [u8]) {
 }
 
 pub proof fn joining_keeps_items(items: [[u8]]) {
-  require items.size > 0, are_apart(items)
-  claim every item in items {
-    if is_one_item(item) { items_in(items.join("|")).has(item) }
+  claim if are_apart(items) {
+    every item in items {
+      if is_one_item(item) { items_in(items.join("|")).has(item) }
+    }
   }
 
-  claim if every item in items { is_one_item(item) } { items_in(items.join("|")) == items }
+  claim if items.size > 0 and are_whole(items) { items_in(items.join("|")) == items }
   decreases items.size
 
-  if items.size > 1 {
+  if items.size > 1 and are_apart(items) {
     joining_keeps_items(items[..items.size - 1])
     one_bar_separates(items[..items.size - 1].join("|"), items[items.size - 1])
   }

@@ -71,6 +71,7 @@ pub data Merged { attributes: List<Text>, losses: List<Value> }
 // that row has a list in `CxnElt`, the other rows' lists survive too.
 pub fn merge(sentence: Sentence, change: Contraction, kept: Size) -> Merged {
   require change.last <= sentence.words.size
+  claim misc.are_attributes(result.attributes)
   claim are_at_risk(sentence, change.first, change.last, result.losses)
   claim if result.losses.size == 0 { is_all_mergeable(sentence, change.first, change.last) }
   claim if result.losses.size == 0 {
@@ -97,6 +98,7 @@ pub fn merge(sentence: Sentence, change: Contraction, kept: Size) -> Merged {
 
   prove every value in values { ranked.has(value) == has_room(value, change) }
   prove every value in ranked { values.has(value) }
+  prove every value in ranked { is_attribute(value.text) }
   prove every value in ranked {
     if is_owned(value, owners) or has_list and misc.is_element_list(value.text) {
       attributes.has(value.text)

@@ -1,15 +1,34 @@
 // The MISC column, which is a list of attributes such as `Gloss=sea|SpaceAfter=No`.
 
-import ./items { whole_items }
+import ./items {
+  are_apart, are_whole, can_follow, is_one_item, items_in, joining_keeps_items, whole_items,
+}
 import ./links { Link, Node, parse_links }
 import ./row { blank }
 
 const no_space = "SpaceAfter=No"
 
-pub spec fn is_attribute(text: [u8]) -> Bool { text.size > 0 and text != "_" and not text.has('|') }
+// Whether `text` is just one attribute. Its value may end in bars, unless the library reads it.
+pub spec fn is_attribute(text: [u8]) -> Bool {
+  text.cut('|').0 is not "" | "_" and is_one_item(text) and meaning_of(text) == text
+}
 
-pub spec fn has_attribute(column: [u8], text: [u8]) -> Bool {
-  is_attribute(text) and column.parts('|').has(text)
+spec fn meaning_of(item: [u8]) -> [u8] {
+  bare = item.cut('|').0
+  if bare.cut('=').0 is "SpaceAfter" | "CopyOf" | "CxnElt" { bare } else { item }
+}
+
+pub spec fn has_attribute(column: [u8], text: [u8]) -> Bool { is_among(items_in(column), text) }
+
+pub spec fn is_among(items: [[u8]], text: [u8]) -> Bool {
+  is_attribute(text) and any item in items { meaning_of(item) == text }
+}
+
+// In FEATS, every bar separates two items.
+pub spec fn is_feature(text: [u8]) -> Bool { text.size > 0 and text != "_" and not text.has('|') }
+
+pub spec fn has_feature(column: [u8], text: [u8]) -> Bool {
+  is_feature(text) and column.parts('|').has(text)
 }
 
 // `after` has each attribute of `before`, apart from those that may refer to rows.
@@ -36,23 +55,36 @@ pub fn is_blank_item(item: Str) -> Bool { item.cut('|').0 is "" | "_" }
 
 // The bars at an item's end are part of its value, unless that's one which the library reads.
 fn attribute_in(item: Str) -> Str {
+  claim result == meaning_of(item)
+
   if name_of(item) is "SpaceAfter" | "CopyOf" | "CxnElt" { item.cut('|').0 } else { item }
 }
 
-pub fn is_one_attribute(text: Str) -> Bool { attributes(text) == [text] }
+pub fn is_one_attribute(text: Str) -> Bool {
+  claim result == is_attribute(text)
+
+  attributes(text) == [text]
+}
 
 pub fn column_of(attributes: [Str]) -> Text {
-  claim every text in attributes {
-    if is_attribute(text) { has_attribute(result, text) }
+  claim if are_apart(attributes) {
+    every text in attributes {
+      if is_attribute(text) { has_attribute(result, text) }
+    }
+  }
+
+  claim if are_whole(attributes) {
+    every text: Text { has_attribute(result, text) == is_among(attributes, text) }
   }
 
   claim if have_no_bar(attributes) {
     every text: Text {
-      if has_attribute(result, text) { attributes.has(text) }
+      has_feature(result, text) == (is_feature(text) and attributes.has(text))
     }
   }
 
   proof joining_keeps_parts(attributes)
+  proof joining_keeps_items(attributes)
   if attributes.is_empty() { blank } else { attributes.join("|") }
 }
 
@@ -67,7 +99,7 @@ pub spec fn have_no_bar(items: [[u8]]) -> Bool {
   every item in items { not item.has('|') }
 }
 
-pub fn name_of(attribute: Str) -> Str { attribute.cut('=').0.cut('|').0 }
+pub fn name_of(attribute: Str) -> Str { attribute.cut('|').0.cut('=').0 }
 
 pub spec fn says_no_space(column: [u8]) -> Bool {
   opaque
@@ -92,9 +124,20 @@ pub fn with_spacing(column: Str, gap: Str) -> Text {
 
   if forbids_space(column) == gap.is_empty() { return column }
 
-  var kept = attributes(column).filter(attribute => attribute != no_space)
+  var kept = attributes(column).filter(attribute => not forbids_space(attribute))
   if gap.is_empty() { kept.push(no_space) }
+  proof joining_keeps_spacing(kept)
   column_of(kept)
+}
+
+proof fn joining_keeps_spacing(items: [[u8]]) {
+  claim says_no_space(items.join("|")) == any item in items { says_no_space(item) }
+  decreases items.size
+
+  if items.size > 1 {
+    joining_keeps_spacing(items[..items.size - 1])
+    parts_join(items[..items.size - 1].join("|"), '|', items[items.size - 1])
+  }
 }
 
 // `NewPar=Yes` says that there's a paragraph break before the token.
@@ -152,7 +195,12 @@ pub fn combine_element_lists(column: Str) -> Text {
   first = all.find_where(is_element_list) else return column
   links = Set.of(all.filter(is_element_list).flat_map(links_of))
   combined = "CxnElt={links.map(link => "{link}").join(",")}"
-  column_of(all[..first] + [combined[..]] + all[first..].filter(each => not is_element_list(each)))
+  kept = all[..first] + [combined[..]] + all[first..].filter(each => not is_element_list(each))
+  prove every text in all { can_follow(text) }
+  prove every text in kept { can_follow(text) }
+  prove are_apart(kept)
+  prove every text in all { is_element_list(text) or kept.has(text) }
+  column_of(kept)
 }
 
 pub fn links_of(column: Str) -> List<Link> {
@@ -162,14 +210,27 @@ pub fn links_of(column: Str) -> List<Link> {
 pub fn renumber(column: Str, new_id: fn(Node) -> Node) -> Text {
   claim keeps_text(column, result)
 
-  parts = column.split('|').map(attribute => {
-    links = links_in(attribute) else return copy attribute
-    values = links.map(link => "{Link { ..link, target: new_id(link.target) }}")
-    "{name_of(attribute)}={values.join(",")}"
-  })
+  items = whole_items(column).map(item => renumber_item(item, new_id))
+  proof joining_keeps_items(items)
+  prove are_apart(items)
+  prove every item in items_in(column) {
+    meaning_of(item).cut('=').0 is "CopyOf" | "CxnElt" or items.has(item)
+  }
 
-  proof joining_keeps_parts(parts)
-  parts.join("|")
+  items.join("|")
+}
+
+fn renumber_item(item: Str, new_id: fn(Node) -> Node) -> Text {
+  claim result == item or can_follow(result) and meaning_of(item).cut('=').0 is "CopyOf" | "CxnElt"
+
+  attribute = attribute_in(item)
+  links = links_in(attribute) else return item
+  values = links.map(link => "{Link { ..link, target: new_id(link.target) }}")
+  "{name_of(attribute)}={values.join(",")}{item[attribute.size..]}"
+}
+
+pub spec fn are_attributes(texts: [[u8]]) -> Bool {
+  every text in texts { is_attribute(text) }
 }
 
 pub spec fn have_own_names(given: [Text]) -> Bool {
@@ -184,15 +245,17 @@ pub spec fn is_wanted(attributes: [Text], given: [Text], text: Str) -> Bool {
 
 // Each given attribute takes the place of those with its name, or goes last if there are none.
 pub fn with_given(attributes: [Text], given: [Text]) -> Text {
-  claim if given.size == 0 {
-    every text in attributes {
-      if is_attribute(text) { has_attribute(result, text) }
+  claim if are_whole(attributes) and are_attributes(given) and have_own_names(given) {
+    every text: Text {
+      has_attribute(result, text)
+        == (given.has(text)
+          or is_among(attributes, text) and every own in given { name_of(own) != name_of(text) })
     }
   }
 
   claim if have_no_bar(attributes) and have_no_bar(given) and have_own_names(given) {
     every text: Text {
-      has_attribute(result, text) == (is_attribute(text) and is_wanted(attributes, given, text))
+      has_feature(result, text) == (is_feature(text) and is_wanted(attributes, given, text))
     }
   }
 
@@ -201,6 +264,8 @@ pub fn with_given(attributes: [Text], given: [Text]) -> Text {
   var column = List<Str>(), placed = Set<Text>()
   for i, text in all {
     invariant every item in column { is_wanted(attributes, given, item) }
+    invariant column.size <= i
+      and if are_apart(attributes) and are_attributes(given) { are_apart(column) }
     invariant every item in placed { column.has(item) }
     invariant if have_own_names(given) {
       every done in 0..i {
