@@ -69,3 +69,34 @@ test "check reports every bad sentence" {
 
   expect check(table_of(beach)).is_empty()
 }
+
+const three_words = table_of(["1 a 0", "2 b 1 _ _ Gloss=hello", "3 c 1"])
+
+// Returns `three_words`, up to the end of `last`.
+fn cut_after(last: Str) -> Text { three_words.cut_text(last).0 + last }
+
+fn cut_short_at(line: Int) -> Text {
+  "line {line}: the file is cut short, as no line feed ends this row"
+}
+
+test "a file that ends inside a row is refused as cut short" {
+  input = cut_after(each("Glos", "b\t_\t", "Gloss=hello"))
+  expect check(input).map(error_message) == [cut_short_at(2)]
+  expect Document.parse(input) fails ReadError { line: 2, .. }
+}
+
+test "so it is whatever else is wrong with that sentence, and other bad sentences are listed too" {
+  two_roots = table_of(["1 a 0", "2 b 0"])
+  expect check(two_roots + cut_after("Glos")).map(error_message)
+    == ["line 2: an earlier word has HEAD 0 too", cut_short_at(5)]
+
+  start = each("# a\rb\n", "# a\n", "x\n")
+  end: List<u8> = each([], ['\r'], [0xe0, 0xa5])
+  expect check(concat([start, cut_after("Glos"), end])).map(error_message) == [cut_short_at(3)]
+}
+
+test "the last empty line is optional, and a comment isn't a row" {
+  input = three_words.trim_suffix("\n").replace("\n", each("\n", "\r\n"))
+  expect Document.parse(input).write() == three_words
+  expect Document.parse(three_words + "# a") fails ReadError { line: 5, problem: :no_words }
+}
