@@ -144,6 +144,33 @@ test "so is the sample, with any one of its cells changed" {
   }
 }
 
+// Cuts a good file after `size` bytes.
+fn expect_no_part_of_a_row(file: [u8], size: Int) {
+  input = file[..size]
+  last_line = input.split('\n').last() else panic("it has a part")
+  if last_line.size > 0 and last_line[0] != '#' {
+    errors = check(input)
+    expect errors.map(error => Int(error.line)) == [input.split('\n').count()]
+    expect "{errors[0]}".contains("cut short")
+  }
+
+  // Whatever is saved is the start of the whole file, up to the end of a line.
+  saved = (Document.parse(input) catch _ { return }).write()
+  expect Document.parse(file).write().starts_with(saved.trim_suffix("\n"))
+}
+
+test "wherever a file is cut, no part of a row is taken for a whole one" (seed: u32) {
+  var rng = random.new(seed)
+  sentences = List.filled_by(1 + rng.below(2), _ => random_model(edit rng).print())
+  file = sentences.join("").replace("\n", pick(edit rng, ["\n", "\r\n"]))
+  for _ in 0..40 { expect_no_part_of_a_row(file, rng.below(file.size + 1)) }
+}
+
+test "nor is it in the sample, at any byte" {
+  file = sample.replace("\n", each("\n", "\r\n"))
+  for size in 0..=file.size { expect_no_part_of_a_row(file, size) }
+}
+
 // Usually this is `value`, and otherwise it's something that could damage a file.
 fn spoiled(value: Str, edit rng: random.Rng) -> Text {
   if rng.below(12) > 0 { return value }

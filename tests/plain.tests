@@ -4,7 +4,7 @@
 import unicode
 
 // A run of lines that aren't empty.
-pub data Block { first_line: Int, lines: List<List<u8>> }
+pub data Block { first_line: Int, lines: List<List<u8>>, has_last_line_feed: Bool = true }
 
 pub fn blocks_of(file: [u8]) -> List<Block> {
   var blocks = List<Block>(), is_open = false
@@ -18,6 +18,7 @@ pub fn blocks_of(file: [u8]) -> List<Block> {
     is_open = not line.is_empty()
   }
 
+  if is_open { blocks[blocks.size - 1].has_last_line_feed = false }
   blocks
 }
 
@@ -25,6 +26,9 @@ data Cells { id: Text, form: Text, head: Text, deps: Text, misc: List<Text>, all
 
 // Returns the sentence's text, or none if the block isn't a good sentence.
 pub fn Block.text(self) -> Text? {
+  // A sentence ends with a row, and a row ends with a line feed.
+  if not @has_last_line_feed { return none }
+
   var comments = List<Text>(), rows = List<Cells>()
   for bytes in @lines {
     line = try bytes.utf8()
