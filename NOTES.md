@@ -34,11 +34,14 @@
 11. A removal takes out just the empty node that I name, and never changes the basic links. It's refused
     while another row's `CopyOf` or `CxnElt` refers to that node, and lists exactly those rows.
 12. No edit changes or drops part of a MISC value that it keeps, apart from renumbering references.
+13. A file whose last line is a row with no line feed after it is never accepted. That sentence is
+    refused as cut short, at that line, whatever else is wrong with it.
 
 ## Other rules
 - **Reading.** CR LF, a byte order mark, extra empty lines and a missing last one are accepted, and
   are written the usual way. Tags and relations aren't checked against any list, and enhanced links
   only have to point to rows that exist. They needn't reach every row from the root.
+- For a file that's cut short, any last line that doesn't start with `#` counts as a row, even a lone CR.
 - **Spacing.** A text comment is optional. If there is one, any whitespace in it can stand for a gap,
   and the sentence's text has that exact whitespace. `SpaceAfter` can only be `No`, and only on a
   token's own row. `SpacesAfter` isn't part of the text, so without a text comment a gap is one space

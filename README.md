@@ -60,6 +60,10 @@ int main() {
 `text` give what a screen shows, and `conllu::check` lists all of a file's bad sentences.
 hosts/cpp/conllu.hpp has the whole interface, and NOTES.md says what an edit does with each column.
 
+If a file's last row has no line feed after it, that sentence is refused as cut short. The empty line after
+it is optional, so a cut at a line's end can go unnoticed: between sentences, or if what's left is a tree
+with no text comment.
+
 A join doesn't lose annotation without asking. It's refused if two of its rows give one MISC name
 different values, if a `NewPar`, `SpacesBefore` or `SpacesAfter` lies between its words, or if it
 replaces a range row that has FEATS. The other words' tags and relations go without asking.
@@ -224,9 +228,9 @@ These hold for every file and every request, as long as there's enough memory. T
 ## What's only tested
 
 - Reading: which sentences are accepted, that they come back as they were, the check against the text
-  comment, and that `check` agrees with `Document`'s constructor. Damaged files are compared with a
-  plain judge of the format, which also judges the files that careless edits write. No real treebank
-  or official validator has been tried.
+  comment, that a cut inside a row is noticed, and that `check` agrees with `Document`'s constructor.
+  Damaged files are compared with a plain judge of the format, which also judges the files that careless
+  edits write. No real treebank or official validator has been tried.
 - Renumbering the references in MISC, the comment that a split may add, what a split or a join does
   with tags and the rest of MISC, the relations and DEPS of new pieces, the form of words joined inside a
   multiword token, and the order of DEPS after a join. Random splits, joins and removals are compared

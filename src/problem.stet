@@ -22,6 +22,7 @@ pub type Problem =
   | space_not_in_text
   | space_not_in_rows
   | text_left_over
+  | cut_short
 
 // Lines are counted from 1.
 pub data ReadError { line: Size, problem: Problem }
@@ -48,6 +49,7 @@ Problem is Shown {
       :space_not_in_text => "the text has no space after this token, but MISC lacks SpaceAfter=No"
       :space_not_in_rows => "the text has a space after this token, but MISC has SpaceAfter=No"
       :text_left_over => "the text comment goes on after the last token"
+      :cut_short => "the file is cut short, as no line feed ends this row"
     }
   }
 }

@@ -11,8 +11,9 @@ import ./tree { Tree }
 // No list has more items than this, so adding an index to one can't overflow.
 pub type FirstLine = Int where 1 <= it <= 1 << 48
 
-// A run of lines that aren't empty, which should be a sentence.
-pub data Block { first_line: FirstLine, lines: List<[u8]> }
+// A run of lines that aren't empty, which should be a sentence. Only a file's last line can lack
+// its line feed.
+pub data Block { first_line: FirstLine, lines: List<[u8]>, lacks_line_feed: Bool = false }
   where lines.all(line => not line.has('\n'))
 
 pub fn find_blocks(input: [u8]) -> List<Block> {
@@ -21,7 +22,8 @@ pub fn find_blocks(input: [u8]) -> List<Block> {
   for end in 0..=lines.size {
     if end < lines.size and not lines[end].is_empty() { continue }
     if start < end {
-      blocks.push(Block { first_line: start + 1, lines: copy lines[start..end] })
+      lacks_line_feed = end == lines.size and not input.ends_with("\n")
+      blocks.push(Block { first_line: start + 1, lines: copy lines[start..end], lacks_line_feed })
     }
 
     start = end + 1
@@ -31,6 +33,11 @@ pub fn find_blocks(input: [u8]) -> List<Block> {
 }
 
 pub fn read_sentence(block: Block) -> Sentence fails ReadError {
+  // This comes first, since any other fault may only be there because the rest is missing.
+  if block.lacks_line_feed and block.lines.last() is some(last) and not last.starts_with("#") {
+    fail ReadError { line: block.first_line + block.lines.size - 1, problem: :cut_short }
+  }
+
   var draft = Draft { first_line: block.first_line }
   for i, bytes in block.lines {
     line = block.first_line + i

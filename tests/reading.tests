@@ -26,7 +26,8 @@ test "a sentence's comments and rows can be read, for a screen" {
 
 test "line endings and empty lines are made regular" {
   plain = table_of(beach)
-  input = each(plain.replace("\n", "\r\n"), "\u{feff}{plain}", "\n\n{plain}\n", plain.trim())
+  input =
+    each(plain.replace("\n", "\r\n"), "\u{feff}{plain}", "\n\n{plain}\n", plain.trim_suffix("\n"))
   expect Document.parse(input).write() == plain
 }
 

@@ -106,6 +106,10 @@ void reports_bad_files() {
 
   auto errors = conllu::check(looped + "# \xff\n");
   EXPECT(errors.size() == 2 && errors[1].what() == std::string("line 11: the line isn't UTF-8"));
+
+  std::string cut = beach + beach.substr(0, beach.find("\n2-3"));
+  error = thrown<conllu::ReadError>([&] { conllu::Document{cut}; });
+  EXPECT(error && error->line == 9 && error->problem.kind == conllu_Problem_cut_short);
 }
 
 void splits_and_joins() {
