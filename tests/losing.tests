@@ -4,6 +4,7 @@ import random
 import ../conllu { Document }
 import ../src/join { Agreement, Join }
 import ../src/row { Row, Span, Value }
+import ../src/split { Attachment, Piece, Split }
 import ./model { random_model }
 import ./tables { name_in, table_of, values_in }
 
@@ -166,6 +167,52 @@ test "a bar after SpaceAfter, CopyOf or CxnElt isn't part of its value" {
   expect after(two_words("a SpaceAfter=No|", "b _"), first_two) == one_word("ab _")
   expect after(two_words("a CopyOf=2||CxnElt=1:A|", "b CxnElt=2:B|||CopyOf=2"), first_two)
     == one_word("a~b CopyOf=1|CxnElt=1:A,1:B")
+}
+
+const nwe_york = table_of(["1 Nwe 2 _ _ CorrectForm=New", "2 York 0"])
+
+const mama = two_words("ма Gloss=mum|SpaceAfter=No|Translit=ma", "ма Translit=ma")
+
+test "a joined word doesn't get the spelling of one part" {
+  expect losses_of(nwe_york, first_two) == ["1 MISC CorrectForm=New"]
+  expect after(nwe_york, agreed(first_two)) == one_word("Nwe~York _")
+  expect losses_of(two_words("rāma SpaceAfter=No", "। Translit=|"), first_two)
+    == ["2 MISC Translit=|"]
+}
+
+test "even if it's the kept word's or a range row's, or they're equal" {
+  expect losses_of(mama, first_two) == ["1 MISC Translit=ma", "2 MISC Translit=ma"]
+  expect after(mama, agreed(first_two)) == one_word("мама Gloss=mum")
+
+  file = table_of(["1-3 abc _ _ _ Translit=abc", "1 a 0", "2 b 1", "3 c 1"])
+  expect losses_of(file, Join { first: 1, last: 3 }) == ["1-3 MISC Translit=abc"]
+  expect after(file, first_two) == table_of(["1-2 abc _ _ _ Translit=abc", "1 ab 0", "2 c 1"])
+}
+
+test "the caller can give a spelling if any replaced row has that name, and it goes last" {
+  expect after(nwe_york, agreed(first_two, ["CorrectForm=New York"]))
+    == one_word("Nwe~York CorrectForm=New~York")
+  expect after(nwe_york, agreed(first_two, ["Translit=x"])) fails :not_replaceable("Translit")
+  expect after(mama, agreed(first_two, ["Translit=mama"]))
+    == one_word("мама Gloss=mum|Translit=mama")
+  expect after(mama, agreed(first_two, ["Translit=a", "Translit=b"])) fails :not_replaceable(
+    "Translit"
+  )
+
+  file = two_words("a CorrectForm=x|Translit=x|A=1", "b SpaceAfter=No")
+  expect after(file, agreed(first_two, ["Translit=t", "CorrectForm=c"]))
+    == one_word("a~b A=1|SpaceAfter=No|Translit=t|CorrectForm=c")
+}
+
+test "a split leaves a spelling with its main piece, and a given one goes after its SpaceAfter=No" {
+  var document = Document.parse(one_word("abc Translit=abc"))
+  attachment = Attachment { head: 1, relation: "x" }
+  pieces = [Piece { form: "a" }, Piece { form: "b", attachment }, Piece { form: "c", attachment }]
+  document.split(0, Split { word: 1, into: :tokens, pieces })
+  expect rows_in(document.write())[0].misc == "Translit=abc|SpaceAfter=No"
+
+  document.join(0, agreed(first_two, ["Translit=ab"]))
+  expect document.write() == table_of(["1 ab 0 _ _ SpaceAfter=No|Translit=ab", "2 c 1 x"])
 }
 
 // The tests below only read the rows, so they don't depend on what the model does with a value.
