@@ -40,6 +40,9 @@ pub spec fn lies_between(first: Int, last: Int, value: Value) -> Bool {
   name is "NewPar" | "SpacesBefore" and start != first or name == "SpacesAfter" and end != last
 }
 
+// Whether `value` spells the form of its own row, which the joined word doesn't have.
+spec fn spells_its_row(value: Value) -> Bool { name_of(value.text) is "CorrectForm" | "Translit" }
+
 pub spec fn do_clash(one: Value, other: Value) -> Bool {
   opaque
 
@@ -52,29 +55,36 @@ pub spec fn do_clash(one: Value, other: Value) -> Bool {
 }
 
 // There's a reason to ask about each listed value. It's on a row that the join replaces, and it's a
-// feature, lies between the words or clashes with another.
+// feature or a spelling, lies between the words or clashes with another.
 pub spec fn are_at_risk(sentence: Sentence, first: Int, last: Int, listed: [Value]) -> Bool {
   opaque
 
   every value in listed {
     is_replaced(sentence, first, last, value)
-      and (value.column is :feats or lies_between(first, last, value) or any other: Value {
-        is_replaced(sentence, first, last, other) and do_clash(value, other)
-      })
+      and (value.column is :feats
+        or spells_its_row(value)
+        or lies_between(first, last, value)
+        or any other: Value {
+          is_replaced(sentence, first, last, other) and do_clash(value, other)
+        })
   }
 }
 
-// No range row has FEATS, no mark lies between the words, and only one row has an `Entity`.
+// No range row has FEATS, no row has a spelling, no mark lies between the words, and only one row
+// has an `Entity`.
 pub spec fn is_all_mergeable(sentence: Sentence, first: Int, last: Int) -> Bool {
   opaque
 
   every value: Value {
     if is_replaced(sentence, first, last, value) {
-      value.column is :misc and not lies_between(first, last, value) and every other: Value {
-        if is_replaced(sentence, first, last, other) and name_of(value.text) == "Entity" {
-          not do_clash(value, other)
+      value.column is :misc
+        and not spells_its_row(value)
+        and not lies_between(first, last, value)
+        and every other: Value {
+          if is_replaced(sentence, first, last, other) and name_of(value.text) == "Entity" {
+            not do_clash(value, other)
+          }
         }
-      }
     }
   }
 }
@@ -139,7 +149,9 @@ proof fn losses_are_right(
 
   prove every value in values {
     if not has_room(value, change) and is_lost(value, change, owners, surviving) {
-      value.column is :feats or lies_between(change.first, change.last, value)
+      value.column is :feats
+        or spells_its_row(value)
+        or lies_between(change.first, change.last, value)
     }
   }
 
@@ -155,6 +167,8 @@ proof fn losses_are_right(
 
   prove every value in values {
     is_lost(value, change, owners, surviving)
-      or value.column is :misc and not lies_between(change.first, change.last, value)
+      or value.column is :misc
+        and not spells_its_row(value)
+        and not lies_between(change.first, change.last, value)
   }
 }

@@ -313,3 +313,22 @@ test "a join keeps every value of its rows, apart from just those that its refus
     expect after(without(file, losses), request) fails :would_lose([loss])
   }
 }
+
+// Returns each `CorrectForm` and `Translit`, with the form that it spells.
+fn spellings_in(file: Str) -> List<(Text, Text)> {
+  rows_in(file).flat_map(row => {
+    values_in(row.misc)
+      .filter(value => name_in(value) is "CorrectForm" | "Translit")
+      .map(value => (row.form, value))
+  })
+}
+
+test "no join makes a spelling describe another form than it did" (seed: u32) {
+  var rng = random.new(seed)
+  file = random_model(edit rng).print()
+  before = spellings_in(file)
+  for request in joins_in(file) {
+    edited = after(file, agreed(request)) catch _ { continue }
+    expect spellings_in(edited).all(spelling => before.has(spelling))
+  }
+}

@@ -205,7 +205,10 @@ pub fn random_bars(edit rng: random.Rng) -> Text { pick(edit rng, ["", "", "", "
 // each has a number that could be.
 fn random_attributes(edit rng: random.Rng) -> List<Attribute> {
   List.filled_by(rng.below(4), _ => Attribute {
-    name: pick(edit rng, ["Gloss", "Note", "Entity", "CorrectSpaceAfter", "NotCopyOf"]),
+    name: pick(edit rng, [
+      "Gloss", "Note", "Entity", "CorrectSpaceAfter", "NotCopyOf", "CorrectForm", "Translit",
+      "LTranslit",
+    ]),
     rest: pick(edit rng, ["", "={rng.below(9)}", "={rng.below(9)}:a b=c", "="])
       + random_bars(edit rng),
   })
@@ -397,7 +400,7 @@ fn Model.merge_misc(self, rows: [Replaced], kept: Id) -> (List<Attribute>, List<
     earlier = copy misc
     for each in row.misc {
       loss = Value { row: row.id, column: :misc, text: @print_misc([each], has_no_gap: false) }
-      if row.is_inner(each) {
+      if row.is_inner(each) or each.name is "CorrectForm" | "Translit" {
         if each.name != "SpaceAfter" { losses[i].push(loss) }
       } else if not earlier.any(other => other.name == each.name) {
         misc.push(each)
@@ -428,9 +431,13 @@ fn given_attributes(values: [Text], rows: [Replaced]) -> List<Attribute> fails R
   for value in values {
     if values_in(value) != [value] { fail :bad_value(:misc) }
     name = name_in(value)
-    if name is "CopyOf" | "CxnElt"
-        or not clashes(rows, name)
-        or given.any(each => each.name == name) {
+    is_open = if name is "CorrectForm" | "Translit" {
+      rows.any(row => row.misc.any(each => each.name == name))
+    } else {
+      clashes(rows, name)
+    }
+
+    if name is "CopyOf" | "CxnElt" or not is_open or given.any(each => each.name == name) {
       fail :not_replaceable(name)
     }
 
@@ -476,6 +483,14 @@ fn Model.join(edit self, request: Join) fails Refusal {
 
   var joined = Entry { ..kept, form: span.map(word => word.form).join(""), misc }
   joined.tags = request.tags else kept.tags
+
+  // A spelling goes last in what's written.
+  if given.any(own => own.name is "CorrectForm" | "Translit")
+      and is_whole
+      and @tokens[span[span.size - 1].token_index()].gap.is_empty() {
+    joined.misc.push_unique(Attribute { name: "SpaceAfter", rest: "=No" })
+  }
+
   for own in given {
     at = joined.misc.find_where(each => each.name == own.name) else joined.misc.size
     joined.misc.retain(each => each.name != own.name)
@@ -613,7 +628,10 @@ pub fn random_split(words: [Text], edit rng: random.Rng) -> Split {
 }
 
 fn random_agreement(edit rng: random.Rng) -> Agreement {
-  names = ["Gloss", "Note", "Entity", "Entity", "SpacesAfter", "SpaceAfter", "CopyOf", "CxnElt"]
+  names = [
+    "Gloss", "Note", "Entity", "Entity", "SpacesAfter", "SpaceAfter", "CopyOf", "CxnElt",
+    "CorrectForm", "Translit",
+  ]
   values = List.filled_by([0, 0, 0, 1, 1, 2][rng.below(6)], _ => {
     pick(edit rng, names)
       + pick(edit rng, ["", "=own", "=own", "=a b=c", "=a|b"])
