@@ -27,6 +27,7 @@
    A removed node is no longer a row.
 8. A join never loses a MISC value or a range row's FEATS unless I agree, and its refusal lists
    exactly what would go. Every other refusal comes first, so the same join is accepted once I agree.
+   Every `CorrectForm` and `Translit` on a replaced row goes, so the joined word only has one that I give.
 9. A correction gives each cell that I name what I asked for, and changes nothing else but the enhanced
    links that follow. It makes all of its changes or none.
 10. A correction of a sentence that's there is only refused for a bad change, a cycle, several roots or
@@ -89,6 +90,8 @@
   be `CopyOf` or `CxnElt`. The name has to clash: two of the replaced rows give it different values,
   or both have an `Entity`. The value takes the place of the one that would have survived. A bad one
   is refused before any choice of link is offered.
+- A given `CorrectForm` or `Translit` only needs one replaced row to have its name. It goes last, even
+  after `SpaceAfter=No`, and two of them go in the order given.
 - **A list of losses** has each attribute and each feature by itself, as it's written before the join.
   A value that two rows both lose is listed for each of them.
 - **A correction** can change a word's LEMMA, UPOS, XPOS, FEATS, HEAD, DEPREL, DEPS and MISC, and its

@@ -65,8 +65,9 @@ it is optional, so a cut at a line's end can go unnoticed: between sentences, or
 with no text comment.
 
 A join doesn't lose annotation without asking. It's refused if two of its rows give one MISC name
-different values, if a `NewPar`, `SpacesBefore` or `SpacesAfter` lies between its words, or if it
-replaces a range row that has FEATS. The other words' tags and relations go without asking.
+different values, if a `NewPar`, `SpacesBefore` or `SpacesAfter` lies between its words, if any of
+its rows has a `CorrectForm` or a `Translit`, or if it replaces a range row that has FEATS. The other
+words' tags and relations go without asking.
 
 ```cpp
 try {
@@ -80,6 +81,10 @@ try {
 
 With an empty `Agreement{}`, the kept word's value wins, and then the leftmost. The library doesn't
 read coreference brackets, so it can't merge two `Entity` values. The caller supplies the merged one.
+
+A `CorrectForm` or a `Translit` only spells its own row, so an agreed join drops them all. The caller can
+give a value for either name if a replaced row has it. A split leaves them with the main piece, unchanged,
+so they may need a correction.
 
 A correction changes cells of one sentence, and makes all of its changes or none. The tree is only
 judged after them all, so the root can move. IDs and values are as the file would have them, and
@@ -176,10 +181,12 @@ These hold for every file and every request, as long as there's enough memory. T
 - Without an agreement, the joined word has every MISC attribute of the rows that it replaces. That
   leaves out `SpaceAfter`, which the text covers, and `CopyOf` and `CxnElt`, which are only tested.
 - Without an agreement, it's refused if it replaces a range row that has FEATS, if a `NewPar`,
-  `SpacesBefore` or `SpacesAfter` lies between its words, or if two of its rows have an `Entity`.
+  `SpacesBefore` or `SpacesAfter` lies between its words, if two of its rows have an `Entity`, or if
+  any has a `CorrectForm` or a `Translit`.
 - It only asks about a loss if there's no agreement, and nothing else is wrong with it. It then lists at
-  least one value. Each is from a replaced row, and is a range row's feature, lies between the words or
-  clashes with another. That the list is exactly what would go is only tested.
+  least one value. Each is from a replaced row, and is a range row's feature, a `CorrectForm` or a
+  `Translit`, or else lies between the words or clashes with another. That the list is exactly what would
+  go is only tested.
 
 **Corrections**
 

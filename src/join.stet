@@ -12,7 +12,7 @@ import ./misc
 import ./refusal { Refusal, check_tags, check_value }
 import ./row { Tags }
 import ./sentence { Annotation, EmptyNode, Sentence, are_numbered, renumber_references }
-import ./surface { Word, replace_words, spelling }
+import ./surface { Role, Word, replace_words, spelling }
 import ./tree { Contraction, Tree, only_head_is_safe, some_link_is_safe }
 
 // Joins the words from `first` to `last`. `keep` names the one whose link survives, and is only
@@ -28,7 +28,8 @@ pub data Join {
 }
 
 // The caller agrees to lose the values that the joined word has no room for. `values` are the
-// caller's own attributes for names that clash, such as `Entity=(e1)`.
+// caller's own attributes for names that clash, such as `Entity=(e1)`, or for a `CorrectForm` or a
+// `Translit` that a replaced row has.
 pub data Agreement { values: List<Text> = [] }
 
 pub fn join(sentence: Sentence, request: Join) -> Sentence fails Refusal {
@@ -67,7 +68,7 @@ pub fn join(sentence: Sentence, request: Join) -> Sentence fails Refusal {
     tags: request.tags else sentence.annotations[kept - 1].tags,
     relation: sentence.annotations[kept - 1].relation,
     deps: join_deps(sentence, change, kept),
-    misc: join_misc(sentence, change, kept, request.agreement),
+    misc: join_misc(sentence, change, kept, joined.role, request.agreement),
   }
 
   var annotations =
@@ -292,8 +293,13 @@ fn outside_links(annotation: Annotation, change: Contraction) -> List<Link> {
 }
 
 // Returns the joined word's MISC, by the old numbers.
-fn join_misc(sentence: Sentence, change: Contraction, kept: Size, agreement: Agreement?) -> Text
-    fails Refusal {
+fn join_misc(
+  sentence: Sentence,
+  change: Contraction,
+  kept: Size,
+  role: Role,
+  agreement: Agreement?,
+) -> Text fails Refusal {
   require change.last <= sentence.words.size
   claim if succeeds and agreement is none {
     is_all_mergeable(sentence, change.first, change.last)
@@ -309,7 +315,16 @@ fn join_misc(sentence: Sentence, change: Contraction, kept: Size, agreement: Agr
 
   merged = merge(sentence, change, kept)
   if agreement is none and not merged.losses.is_empty() { fail :would_lose(merged.losses) }
-  misc.with_given(merged.attributes, agreement?.values else [])
+
+  // A given spelling goes last, so it can't wait for the `SpaceAfter=No` that a split leaves to be
+  // added as the row is written.
+  given = agreement?.values else []
+  var attributes = merged.attributes
+  if role is :alone("") and given.any(text => misc.is_spelling(text)) {
+    attributes.push_unique(misc.no_space)
+  }
+
+  misc.with_given(attributes, given)
 }
 
 proof fn keeps_all_values(

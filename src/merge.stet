@@ -52,7 +52,8 @@ fn values_of(row: Id, feats: Str, attributes: Str) -> List<Value> {
     + misc.attributes(attributes).map(text => Value { row, column: :misc, text })
 }
 
-// The joined word has no room for a range row's FEATS, or for an attribute about an inner gap.
+// The joined word has no room for a range row's FEATS, a part's spelling, or an attribute about an
+// inner gap.
 fn has_room(value: Value, change: Contraction) -> Bool {
   span = match value.row {
     :word(word) => Span { first: word, last: word }
@@ -61,6 +62,7 @@ fn has_room(value: Value, change: Contraction) -> Bool {
   }
 
   value.column is :misc
+    and not misc.is_spelling(value.text)
     and misc.stays_with(value.text, span.first == change.first, span.last == change.last)
 }
 
@@ -158,7 +160,9 @@ pub fn check_given(sentence: Sentence, change: Contraction, given: [Text]) fails
 
     name = name_of(text)
     rivals = by_name.swap_remove(name) else fail :not_replaceable(name)
-    if misc.is_reference_name(name) or not is_clash(rivals) { fail :not_replaceable(name) }
+    if misc.is_reference_name(name) or not (misc.is_spelling(text) or is_clash(rivals)) {
+      fail :not_replaceable(name)
+    }
   }
 }
 

@@ -6,7 +6,7 @@ import ./items {
 import ./links { Link, Node, parse_links }
 import ./row { blank }
 
-const no_space = "SpaceAfter=No"
+pub const no_space = "SpaceAfter=No"
 
 // Whether `text` is just one attribute. Its value may end in bars, unless the library reads it.
 pub spec fn is_attribute(text: [u8]) -> Bool {
@@ -160,6 +160,9 @@ pub fn stays_with(attribute: Str, before: Bool, after: Bool) -> Bool {
 pub fn keeping_spacing(column: Str, before: Bool, after: Bool) -> Text {
   column_of(attributes(column).filter(attribute => stays_with(attribute, before, after)))
 }
+
+// These spell their own row's form in another way, so they're wrong for a longer one.
+pub fn is_spelling(attribute: Str) -> Bool { name_of(attribute) is "CorrectForm" | "Translit" }
 
 pub fn is_reference_name(name: Str) -> Bool { name is "CopyOf" | "CxnElt" }
 

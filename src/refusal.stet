@@ -22,7 +22,8 @@ pub type Refusal =
   // This has each value that would go, as it's written before the join, in the file's order. No
   // other refusal applies to the join.
   | would_lose(List<Value>)
-  // A value was given for this name, which doesn't clash, refers to rows or already has one.
+  // A value was given for this name, which doesn't clash, refers to rows or already has one. A
+  // `CorrectForm` or a `Translit` needn't clash, but a replaced row has to have it.
   | not_replaceable(Text)
   // This names the earliest bad change in a correction's list.
   | bad_change(Cell)

@@ -22,7 +22,8 @@ Sentences are counted from 0, and words go by their IDs. The piece that keeps th
 just a FORM, and each other one is "FORM HEAD RELATION".
 
 A join that would lose annotation is refused, and lists it, unless you agree. Each VALUE, of which
-there may be none, is your own NAME=TEXT for a name that clashes.
+there may be none, is your own NAME=TEXT for a name that clashes, or for a CorrectForm or a
+Translit that would be lost.
 
 A correction names each ROW by its ID, and each COLUMN as in LEMMA or DEPREL. With FEATS+ or MISC+,
 the VALUE is one attribute to set, and with FEATS- or MISC- it's one name to remove.

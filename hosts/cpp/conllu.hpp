@@ -139,7 +139,8 @@ enum class Into : uint8_t {
 };
 
 // The caller agrees to lose the values that a joined word has no room for. `values` are the caller's own
-// attributes for names that clash, such as "Entity=(e1)", with at most one for each name.
+// attributes for names that clash, such as "Entity=(e1)", or for a CorrectForm or a Translit that a replaced
+// row has. There's at most one for each name.
 struct Agreement {
   std::vector<std::string> values = {};
 };
