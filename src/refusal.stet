@@ -39,6 +39,8 @@ pub type Refusal =
   | referred_to(List<Id>)
   // This has the words whose DEPREL would become a label in DEPS but has a bar, in order.
   | bar_in_relation(List<Size>)
+  // This has just the node's own row. Its `Entity` may be a bracket that another row's matches.
+  | has_entity(List<Id>)
 
 Refusal is Shown {
   fn text(self) -> Text {
@@ -73,6 +75,7 @@ Refusal is Shown {
       :referred_to(rows) => "these rows refer to the node in CopyOf or CxnElt: {list_of(rows)}"
       :bar_in_relation(words) =>
         "these words' DEPREL has a |, so it can't go in DEPS: {list_of(words)}"
+      :has_entity(rows) => "the node's Entity has to be taken out first: {list_of(rows)}"
     }
   }
 }

@@ -203,3 +203,28 @@ test "references in MISC come first, then a bar, and then the rows that would be
   expect refusal(table_with(gapped, [sue, and_word, bill]), "5.1") == :referred_to([:word(1)])
   expect refusal(table_with(gapped, [and_word, bill]), "5.1") == :bar_in_relation([4])
 }
+
+fn mention(node_misc: Str, word_misc: Str = "Entity=e1)") -> Text {
+  table_of(["1 go 0", "1.1 he _ _ _ {node_misc}", "2 too 1 _ _ {word_misc}"])
+}
+
+test "a node with an Entity can't be removed, whatever its value" {
+  misc = each("Entity=(e1-person-1", "Entity=(e1-person-1)", "A=|||Entity=", "Entity", "Entity|")
+  expect refusal(mention(misc), "1.1") == :has_entity([empty(1, 1)])
+}
+
+test "it can once a correction has taken that out, and other rows keep their own" {
+  var document = Document.parse(mention("Entity=(e1-person-1|EntityType=Entity"))
+  document.correct(0, [Change { row: "1.1", column: :misc, value: "Entity", action: :remove }])
+  document.remove(0, "1.1")
+  expect document.write() == table_of(["1 go 0", "2 too 1 _ _ Entity=e1)"])
+}
+
+test "an Entity comes after references in MISC, and before a bar or rows that would be cut off" {
+  expect refusal(mention("Entity=(e1-person-1", "Entity=e1)|CopyOf=1.1"), "1.1")
+    == :referred_to([:word(2)])
+
+  other = each("4 and 5 a|b 5.1:cc", "5 Bill 2 conj")
+  file = table_with(gapped, [other, "5.1 likes _ _ 2:conj Entity=(e1)"])
+  expect refusal(file, "5.1") == :has_entity([empty(5, 1)])
+}
