@@ -263,10 +263,19 @@ spec fn is_barred(sentence: Sentence, gone: Node, word: Int) -> Bool {
     and annotation.relation.has('|')
 }
 
-// The removal leaves no reference in MISC without its row, and no label that can't be read back.
+spec fn has_entity(node: EmptyNode) -> Bool {
+  any text: Text {
+    misc.has_attribute(node.annotation.misc, text) and misc.name_of(text) == "Entity"
+  }
+}
+
+// The removal leaves no reference in MISC without its row, takes no coreference bracket with it,
+// and leaves no label that can't be read back.
 pub spec fn is_safe_to_write(sentence: Sentence, index: Int) -> Bool {
   gone = sentence.empty_nodes.get(index)?.id else return false
-  are_referring(sentence, gone, []) and are_barred(sentence, gone, [])
+  are_referring(sentence, gone, [])
+    and not has_entity(sentence.empty_nodes[index])
+    and are_barred(sentence, gone, [])
 }
 
 // Whether the refusal's reason is the first that applies, and it names just what's at fault.
@@ -277,8 +286,16 @@ pub spec fn is_right_removal_refusal(before: Sentence, id: Str, refusal: Refusal
   gone = before.empty_nodes[index].id
   match refusal {
     :referred_to(rows) => rows.size > 0 and are_referring(before, gone, rows)
+    :has_entity(rows) => {
+      are_referring(before, gone, [])
+        and has_entity(before.empty_nodes[index])
+        and rows == [gone.row_id()]
+    }
     :bar_in_relation(words) => {
-      are_referring(before, gone, []) and words.size > 0 and are_barred(before, gone, words)
+      are_referring(before, gone, [])
+        and not has_entity(before.empty_nodes[index])
+        and words.size > 0
+        and are_barred(before, gone, words)
     }
     :cuts_off(rows) => {
       is_safe_to_write(before, index)

@@ -579,6 +579,9 @@ fn Model.remove(edit self, id: Str) fails Refusal {
   referring =
     after.entries.filter(entry => entry.misc.any(each => each.edges.any(edge => edge.to == key)))
   if not referring.is_empty() { fail :referred_to(referring.map(entry => @row_id(entry))) }
+  if @entries[at].misc.any(each => each.name == "Entity") {
+    fail :has_entity([@row_id(@entries[at])])
+  }
 
   for edit entry in after.entries {
     if not entry.deps.any(edge => edge.to == key) { continue }
@@ -720,6 +723,33 @@ test "removals agree with the model, between splits and joins" (seed: u32) {
       request = random_join(words.size, edit rng)
       expect refusal_of(() => document.join(0, request)) == refusal_of(() => model.join(request))
     }
+  }
+}
+
+fn brackets_in(document: Document) -> List<Text> {
+  (document.rows(0) else [])
+    .flat_map(row => values_in(row.misc))
+    .filter(value => name_in(value) == "Entity")
+}
+
+test "no edit drops a coreference bracket without being told to" (seed: u32) {
+  var rng = random.new(seed), document = Document.parse(random_model(edit rng).print())
+  brackets = brackets_in(document).sorted()
+  for _ in 0..12 {
+    rows = document.rows(0) else []
+    words = rows.filter(row => row.id is :word(_)).map(row => row.form)
+    nodes = rows.filter(row => row.id is :empty(_)).map(row => "{row.id}")
+
+    if not nodes.is_empty() and rng.below(2) == 0 {
+      _ = refusal_of(() => document.remove(0, pick(edit rng, nodes)))
+    } else if words.size == 1 or rng.below(2) == 0 {
+      _ = refusal_of(() => document.split(0, random_split(words, edit rng)))
+    } else {
+      request = Join { ..random_join(words.size, edit rng), agreement: none }
+      _ = refusal_of(() => document.join(0, request))
+    }
+
+    expect brackets_in(document).sorted() == brackets
   }
 }
 
