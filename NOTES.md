@@ -33,7 +33,8 @@
 10. A correction of a sentence that's there is only refused for a bad change, a cycle, several roots or
     rows that would be cut off, and for the first of those that applies.
 11. A removal takes out just the empty node that I name, and never changes the basic links. It's refused
-    while another row's `CopyOf` or `CxnElt` refers to that node, and lists exactly those rows.
+    while another row's `CopyOf` or `CxnElt` refers to that node, and lists exactly those rows. It's
+    also refused while the node has an `Entity`, whatever its value, and lists the node's own row.
 12. No edit changes or drops part of a MISC value that it keeps, apart from renumbering references.
 13. A file whose last line is a row with no line feed after it is never accepted. That sentence is
     refused as cut short, at that line, whatever else is wrong with it.
@@ -124,9 +125,9 @@
   any other keeps its order. A word that loses its last link gets its basic link as its DEPS, and an
   empty node is left with `_`.
 - **A refused removal** gives the first of these that applies: the sentence isn't there, the ID isn't
-  one of its empty nodes, other rows refer to the node in MISC, a DEPREL with a `|` would go into DEPS,
-  or rows would be cut off. The last three list each row at fault once, in row order, by the ID that it
-  has now.
+  one of its empty nodes, other rows refer to the node in MISC, it has an `Entity`, a DEPREL with a `|`
+  would go into DEPS, or rows would be cut off. The last four list each row at fault once, in row order,
+  by the ID that it has now.
 - **A plan** can be applied once, to a document that has exactly its sentence at the same index.
 - **The small caller** takes any piece whose last word but one is a number for "FORM HEAD RELATION". So
   it can't be given a main piece such as "1 000 000", though the library can.

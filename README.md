@@ -114,14 +114,18 @@ the same word. A word that loses its last link gets its basic link as its DEPS.
 try {
   document.remove(1, "6.1");
 } catch (const conllu::Refused &refused) {
-  // An editor would mark `refused.rows` if the kind is referred_to, bar_in_relation or cuts_off.
+  // An editor would mark `refused.rows` if the kind is referred_to, has_entity, bar_in_relation or
+  // cuts_off.
   std::cerr << refused.what() << "\n";
 }
 ```
 
-It's refused while another row's `CopyOf` or `CxnElt` refers to the node. So it is if a DEPREL with a
-`|` would go into DEPS, or if the enhanced links would no longer reach a row from the root. Correct the
-listed rows first, and then remove the node.
+It's refused while another row's `CopyOf` or `CxnElt` refers to the node, or while the node has an
+`Entity`. So it is if a DEPREL with a `|` would go into DEPS, or if the enhanced links would no longer reach
+a row from the root. Correct the listed rows first, and then remove the node.
+
+Apart from what a join and a removal refuse, coreference brackets are the caller's to mend. A split leaves
+them with the main piece, and no edit renumbers a position inside one, such as the 3 in `(e1-place-3`.
 
 A value in MISC can end in bars, so `Gloss=||A=1` has `Gloss=|` and `A=1`. Every edit treats such a value
 as a whole, and a correction or an agreement can give one. A bar anywhere else separates two attributes, so
@@ -211,9 +215,9 @@ These hold for every file and every request, as long as there's enough memory. T
 - A DEPS that loses a link is sorted, without repeats, and any other keeps its order. A word that loses
   its last link has just its basic one.
 - If the sentence is there, a removal is refused exactly when the ID isn't an empty node's, another
-  row's MISC refers to the node, a DEPREL with a `|` would go into DEPS, or another row would be cut off.
-  It gives the first of those reasons, with exactly the rows at fault. The order of the cut-off rows is
-  only tested, and so is that no row is listed twice.
+  row's MISC refers to the node, the node has an `Entity`, a DEPREL with a `|` would go into DEPS, or
+  another row would be cut off. It gives the first of those reasons, with exactly the rows at fault. The
+  order of the cut-off rows is only tested, and so is that no row is listed twice.
 
 **The written file**
 

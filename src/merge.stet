@@ -2,7 +2,7 @@
 
 part merge_rules
 
-import ./misc { has_attribute, is_attribute, name_of }
+import ./misc { has_attribute, is_attribute, is_bracket, name_of }
 import ./refusal { Refusal, check_value }
 import ./row { Id, Span, Value, blank }
 import ./sentence { Sentence }
@@ -140,9 +140,6 @@ fn is_lost(value: Value, change: Contraction, owners: Map<Text, Id>, surviving: 
 fn is_owned(value: Value, owners: Map<Text, Id>) -> Bool {
   owners.get(name_of(value.text)) == value.row
 }
-
-// One bracket can't stand for another, even if they're written the same way.
-fn is_bracket(attribute: Str) -> Bool { name_of(attribute) == "Entity" }
 
 // Checks the caller's own attributes for the joined word. This doesn't depend on which word is
 // kept, so it can't spoil a choice of link that has been offered.

@@ -164,6 +164,10 @@ pub fn keeping_spacing(column: Str, before: Bool, after: Bool) -> Text {
 // These spell their own row's form in another way, so they're wrong for a longer one.
 pub fn is_spelling(attribute: Str) -> Bool { name_of(attribute) is "CorrectForm" | "Translit" }
 
+// A coreference bracket may match one on another row. So one can't stand for another, even if
+// they're written the same way.
+pub fn is_bracket(attribute: Str) -> Bool { name_of(attribute) == "Entity" }
+
 pub fn is_reference_name(name: Str) -> Bool { name is "CopyOf" | "CxnElt" }
 
 // Returns an attribute's value, if it's one of those that refer to rows.

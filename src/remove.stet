@@ -35,6 +35,9 @@ pub fn remove(sentence: Sentence, id: Str) -> Sentence fails Refusal {
   referring = find_referring(sentence, gone)
   if not referring.is_empty() { fail :referred_to(referring) }
 
+  own = misc.attributes(sentence.empty_nodes[index].annotation.misc)
+  if own.any(misc.is_bracket) { fail :has_entity([gone.row_id()]) }
+
   barred = find_barred(sentence, gone)
   if not barred.is_empty() { fail :bar_in_relation(barred) }
 

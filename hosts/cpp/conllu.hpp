@@ -66,7 +66,7 @@ struct Cell {
 //
 // For a correction, bad_change has the earliest bad change's `cell`. The kinds cycle, several_roots and
 // cuts_off have the IDs of all the `rows` at fault, in row order and as a Change names them. So do a
-// removal's referred_to, bar_in_relation and cuts_off.
+// removal's referred_to, bar_in_relation and cuts_off. Its has_entity has just the node's own row.
 struct Refused : std::runtime_error {
   Refused(const std::string &message, const conllu_Refusal &refusal)
       : std::runtime_error(message), kind(refusal.kind) {
@@ -87,6 +87,8 @@ struct Refused : std::runtime_error {
       add_rows(kind == conllu_Refusal_cuts_off ? refusal.cuts_off : refusal.referred_to);
     } else if (kind == conllu_Refusal_bar_in_relation) {
       add_rows(refusal.bar_in_relation);
+    } else if (kind == conllu_Refusal_has_entity) {
+      add_rows(refusal.has_entity);
     }
   }
 

@@ -95,6 +95,8 @@ class Annotate(unittest.TestCase):
             (SAMPLE, [1, "x"], "the sentence has no empty node x"),
             (SAMPLE.replace("2:nsubj\t_", "2:nsubj\tCopyOf=6.1"), [1, "6.1"],
              "these rows refer to the node in CopyOf or CxnElt: 1"),
+            (row(1, "a", 0) + row("1.1", "e", misc="Entity=(e1"), [0, "1.1"],
+             "the node's Entity has to be taken out first: 1.1"),
             (SAMPLE.replace("orphan", "a|b"), [1, "6.1"], "these words' DEPREL has a |, so it can't go in DEPS: 7"),
             (SAMPLE.replace("6.1:nsubj", "_"), [1, "6.1"], "the enhanced links would no longer reach these rows: 5, 7"),
         ]:

@@ -286,6 +286,9 @@ void reports_refused_removals() {
   EXPECT(is_refused("1.4", conllu_Refusal_cuts_off, {"1.2"}));
   EXPECT(thrown<std::invalid_argument>([&] { document.remove(0, "\xff"); }).has_value());
   EXPECT(document.write() == gaps);
+
+  document.correct(0, {{"1.1", conllu_Column_misc, "Entity=(e1"}});
+  EXPECT(is_refused("1.1", conllu_Refusal_has_entity, {"1.1"}));
 }
 
 // Memory runs out at each of the call's blocks in turn, and the same document is tried again. Each
