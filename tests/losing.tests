@@ -215,6 +215,14 @@ test "a split leaves a spelling with its main piece, and a given one goes after 
   expect document.write() == table_of(["1 ab 0 _ _ SpaceAfter=No|Translit=ab", "2 c 1 x"])
 }
 
+test "CorrectSpaceAfter is lost between the words, and kept after the last" {
+  file = two_words("cannot CorrectSpaceAfter=Yes|SpaceAfter=No", "go _")
+  expect losses_of(file, first_two) == ["1 MISC CorrectSpaceAfter=Yes"]
+  expect after(file, agreed(first_two)) == one_word("cannotgo _")
+  expect after(two_words("a _", "b CorrectSpaceAfter=No"), first_two)
+    == one_word("a~b CorrectSpaceAfter=No")
+}
+
 // The tests below only read the rows, so they don't depend on what the model does with a value.
 
 fn rows_in(file: Str) -> List<Row> { Document.parse(file).rows(0) else panic("it has a sentence") }

@@ -154,3 +154,12 @@ test "a value that ends in bars is kept whole" {
   expect after_split([before], 1, :tokens, pieces)
     == table_of(["1 iti 0 root _ Translit=iti|||SpaceAfter=No", "2 ॥ 1 dep"])
 }
+
+test "CorrectSpaceAfter stays at the word's end" {
+  both = "CorrectSpaceAfter=Yes|SpaceAfter=No"
+  (cannot, pieces) = ("1 cannot 0 root _ {both}", [main_piece("can"), piece("not", 1)])
+  expect after_split([cannot, "2 go 1"], 1, :tokens, pieces)
+    == table_of(["1 can 0 root _ SpaceAfter=No", "2 not 1 dep _ {both}", "3 go 1"])
+  expect after_split([cannot, "2 go 1"], 1, :multiword, pieces)
+    == table_of(["1-2 cannot _ _ _ {both}", "1 can 0 root", "2 not 1 dep", "3 go 1"])
+}
