@@ -37,7 +37,8 @@ pub spec fn lies_between(first: Int, last: Int, value: Value) -> Bool {
   }
 
   name = name_of(value.text)
-  name is "NewPar" | "SpacesBefore" and start != first or name == "SpacesAfter" and end != last
+  name is "NewPar" | "SpacesBefore" and start != first
+    or name is "SpacesAfter" | "CorrectSpaceAfter" and end != last
 }
 
 // Whether `value` spells the form of its own row, which the joined word doesn't have.

@@ -277,7 +277,7 @@ fn expect_nothing_lost(file: Str, request: Join, edited: Str) {
       expect statements(value, request).all(statement => said.has(statement))
       match name_in(value) {
         "NewPar" | "SpacesBefore" => expect span.first == request.first
-        "SpacesAfter" => expect span.last == request.last
+        "SpacesAfter" | "CorrectSpaceAfter" => expect span.last == request.last
         "Entity" => brackets += 1
         else => {}
       }

@@ -274,9 +274,9 @@ fn add_tags_and_misc(edit model: Model, edit rng: random.Rng) {
 type Side = left | right | neither
 
 table side_of(name: Str) -> Side {
-  "SpacesBefore" or "NewPar"    => :left
-  "SpaceAfter" or "SpacesAfter" => :right
-  else                          => :neither
+  "SpacesBefore" or "NewPar" => :left
+  "SpaceAfter" or "SpacesAfter" or "CorrectSpaceAfter" => :right
+  else                       => :neither
 }
 
 fn Model.split(edit self, request: Split) fails Refusal {
@@ -632,8 +632,8 @@ pub fn random_split(words: [Text], edit rng: random.Rng) -> Split {
 
 fn random_agreement(edit rng: random.Rng) -> Agreement {
   names = [
-    "Gloss", "Note", "Entity", "Entity", "SpacesAfter", "SpaceAfter", "CopyOf", "CxnElt",
-    "CorrectForm", "Translit",
+    "Gloss", "Note", "Entity", "Entity", "SpacesAfter", "CorrectSpaceAfter", "SpaceAfter", "CopyOf",
+    "CxnElt", "CorrectForm", "Translit",
   ]
   values = List.filled_by([0, 0, 0, 1, 1, 2][rng.below(6)], _ => {
     pick(edit rng, names)
@@ -783,6 +783,45 @@ test "a token starts a paragraph exactly if one started at that place before the
 
     for start in token_starts(document) {
       expect start.starts_paragraph == before.has(TokenStart { ..start, starts_paragraph: true })
+    }
+  }
+}
+
+// Returns what the rows say of the gap after their token, with how many letters come before that.
+fn marks_on_gaps(document: Document) -> List<(Int, Text)> {
+  var marks = List<(Int, Text)>(), at = 0, covered = 0
+  for row in document.rows(0) else [] {
+    if row.id is :empty(_) { continue }
+    if row.id is :multiword(span) { covered = span.last }
+    if not (row.id is :word(number) and number <= covered) {
+      at += row.form.char_list().count(c => not c.is_space())
+    }
+
+    for value in values_in(row.misc) {
+      if name_in(value) is "SpacesAfter" | "CorrectSpaceAfter" { marks.push((at, value)) }
+    }
+  }
+
+  marks.sorted()
+}
+
+test "no edit moves what's said of a gap to another, and only an agreement drops it" (seed: u32) {
+  var rng = random.new(seed), document = Document.parse(random_model(edit rng).print())
+  for _ in 0..12 {
+    before = marks_on_gaps(document)
+    words = (document.rows(0) else []).filter(row => row.id is :word(_)).map(row => row.form)
+
+    if words.size == 1 or rng.below(2) == 0 {
+      _ = refusal_of(() => document.split(0, random_split(words, edit rng)))
+      expect marks_on_gaps(document) == before
+    } else {
+      var request = random_join(words.size, edit rng)
+      if request.agreement is not none { request.agreement = Agreement {} }
+      _ = refusal_of(() => document.join(0, request))
+
+      after = marks_on_gaps(document)
+      expect after.all(mark => before.has(mark))
+      expect request.agreement is not none or before.all(mark => after.has(mark))
     }
   }
 }
