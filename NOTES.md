@@ -57,9 +57,10 @@
   If an item of those two starts with a digit, the whole value has to be a list of references, or the
   sentence is refused. `CopyOf=-1` is just text, and so is a number in any other attribute or a comment.
 - **A split** leaves the word's DEPS and MISC with the main piece, apart from the attributes about
-  the gaps around it: `NewPar`, `SpacesBefore`, `SpaceAfter` and `SpacesAfter`. Those go to the range
-  row if the split makes one, and otherwise to the first or the last piece. If the word has DEPS, each
-  other piece gets its basic link as its DEPS. Empty nodes that followed the word follow its last piece.
+  the gaps around it: `NewPar`, `SpacesBefore`, `SpaceAfter`, `SpacesAfter` and `CorrectSpaceAfter`. Those
+  go to the range row if the split makes one, and otherwise to the first or the last piece. If the word
+  has DEPS, each other piece gets its basic link as its DEPS. Empty nodes that followed the word follow
+  its last piece.
 - Only a split's main piece counts as the row that was there before. So the enhanced links only reach
   another piece if they reach its head.
 - A split's piece can only depend on the main piece or on a word that was already there. A chain of
@@ -80,8 +81,9 @@
 - **The joined word's MISC** has the attributes of all the rows that it replaces. Where two have the same
   name, the kept word's wins, and then the leftmost. The other rows' values are lost, unless an equal
   one survives. An `Entity` is lost even then, since each is a bracket. So are a `NewPar`,
-  `SpacesBefore` or `SpacesAfter` between the words, and a replaced range row's FEATS. An inner
-  `SpaceAfter=No`, and the other words' tags and relations, go without asking.
+  `SpacesBefore`, `SpacesAfter` or `CorrectSpaceAfter` between the words, every `CorrectForm` and
+  `Translit`, and a replaced range row's FEATS. An inner `SpaceAfter=No`, and the other words' tags and
+  relations, go without asking.
 - Values are compared as they're written before the join. So two references in `CopyOf` clash even if
   the join would make them the same.
 - Lists of references in `CxnElt` don't clash. The joined word has one list with all their items, the

@@ -65,9 +65,9 @@ it is optional, so a cut at a line's end can go unnoticed: between sentences, or
 with no text comment.
 
 A join doesn't lose annotation without asking. It's refused if two of its rows give one MISC name
-different values, if a `NewPar`, `SpacesBefore` or `SpacesAfter` lies between its words, if any of
-its rows has a `CorrectForm` or a `Translit`, or if it replaces a range row that has FEATS. The other
-words' tags and relations go without asking.
+different values, if a `NewPar`, `SpacesBefore`, `SpacesAfter` or `CorrectSpaceAfter` lies between its
+words, if any of its rows has a `CorrectForm` or a `Translit`, or if it replaces a range row that has
+FEATS. The other words' tags and relations go without asking.
 
 ```cpp
 try {
@@ -185,8 +185,8 @@ These hold for every file and every request, as long as there's enough memory. T
 - Without an agreement, the joined word has every MISC attribute of the rows that it replaces. That
   leaves out `SpaceAfter`, which the text covers, and `CopyOf` and `CxnElt`, which are only tested.
 - Without an agreement, it's refused if it replaces a range row that has FEATS, if a `NewPar`,
-  `SpacesBefore` or `SpacesAfter` lies between its words, if two of its rows have an `Entity`, or if
-  any has a `CorrectForm` or a `Translit`.
+  `SpacesBefore`, `SpacesAfter` or `CorrectSpaceAfter` lies between its words, if two of its rows have an
+  `Entity`, or if any has a `CorrectForm` or a `Translit`.
 - It only asks about a loss if there's no agreement, and nothing else is wrong with it. It then lists at
   least one value. Each is from a replaced row, and is a range row's feature, a `CorrectForm` or a
   `Translit`, or else lies between the words or clashes with another. That the list is exactly what would

@@ -143,7 +143,9 @@ proof fn joining_keeps_spacing(items: [[u8]]) {
 // `NewPar=Yes` says that there's a paragraph break before the token.
 fn is_spacing_before(attribute: Str) -> Bool { name_of(attribute) is "SpacesBefore" | "NewPar" }
 
-fn is_spacing_after(attribute: Str) -> Bool { name_of(attribute) is "SpaceAfter" | "SpacesAfter" }
+fn is_spacing_after(attribute: Str) -> Bool {
+  name_of(attribute) is "SpaceAfter" | "SpacesAfter" | "CorrectSpaceAfter"
+}
 
 // Returns only the attributes about the spacing on the given sides of a token.
 pub fn spacing_of(column: Str, before: Bool, after: Bool) -> Text {
