@@ -1,13 +1,7 @@
 # Notes
 
 ## Open questions about the spec
-- **What if a removal would cut rows off from the root?** The ticket doesn't refuse that, but it happens
-  if another empty node only hangs from the removed one, or a word's remaining links or its basic link
-  don't lead to the root. Rule 7 comes first, so it's refused and lists those rows, as a correction
-  does. The library could add links instead, but it would have to guess an empty node's.
-- **What if a word would get its basic link as its DEPS, and its DEPREL has a `|`?** The file would be
-  unreadable or have a link that nobody gave. Rule 6 comes first, so the removal is refused, and lists
-  those words. It's accepted if they keep another link.
+There are none.
 
 ## Rules that must always hold
 1. Every sentence that's accepted has exactly one root and no cycle in its basic links, and it still
@@ -126,6 +120,11 @@
 - The enhanced links to a removed node go too. A DEPS that loses a link is sorted, without repeats, and
   any other keeps its order. A word that loses its last link gets its basic link as its DEPS, and an
   empty node is left with `_`.
+- A removal that would cut rows off from the root is refused, as a correction is. That happens if another
+  empty node only hangs from the removed one, or a word's remaining links or its basic link don't lead to
+  the root. The library never adds links to avoid it.
+- A removal is refused if a word would get its basic link as its DEPS, and its DEPREL has a `|`. It's
+  accepted if that word keeps another link.
 - **A refused removal** gives the first of these that applies: the sentence isn't there, the ID isn't
   one of its empty nodes, other rows refer to the node in MISC, it has an `Entity`, a DEPREL with a `|`
   would go into DEPS, or rows would be cut off. The last four list each row at fault once, in row order,
