@@ -11,13 +11,11 @@ pub fn whole_items(cell: Str) -> List<Str> {
     invariant items == if start == 0 { [] } else { items_in(cell[..start - 1]) }
 
     if cell[i - 1] == '|' and cell[i] != '|' {
-      proof last_item(cell[..i - 1], start)
       items.push(cell[start..i - 1])
       start = i
     }
   }
 
-  proof last_item(cell, start)
   items.push(cell[start..])
   items
 }
@@ -63,20 +61,12 @@ pub spec fn items_in(cell: [u8]) -> [[u8]] {
   if start == 0 { [cell] } else { items_in(cell[..start - 1]) + [cell[start..]] }
 }
 
-proof fn last_item(cell: [u8], start: Int) {
-  require start == 0 or starts_item(cell, start)
-  require every at in start + 1..cell.size { not starts_item(cell, at) }
-  claim items_in(cell)
-    == if start == 0 { [cell] } else { items_in(cell[..start - 1]) + [cell[start..]] }
-}
-
 proof fn one_bar_separates(left: [u8], right: [u8]) {
   require can_follow(right)
   claim items_in(left + "|" + right) == items_in(left) + items_in(right)
   decreases right.size
 
   start = last_start(right, right.size)
-  last_item(left + "|" + right, left.size + 1 + start)
   if start > 0 { one_bar_separates(left, right[..start - 1]) }
 }
 

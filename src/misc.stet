@@ -134,10 +134,7 @@ proof fn joining_keeps_spacing(items: [[u8]]) {
   claim says_no_space(items.join("|")) == any item in items { says_no_space(item) }
   decreases items.size
 
-  if items.size > 1 {
-    joining_keeps_spacing(items[..items.size - 1])
-    parts_join(items[..items.size - 1].join("|"), '|', items[items.size - 1])
-  }
+  if items.size > 1 { joining_keeps_spacing(items[..items.size - 1]) }
 }
 
 // `NewPar=Yes` says that there's a paragraph break before the token.
