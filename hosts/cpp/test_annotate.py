@@ -107,6 +107,11 @@ class Annotate(unittest.TestCase):
         _, edited, _ = run(SAMPLE, "join", 1, 3, 4)
         self.expect_output(SAMPLE * (copies - 1) + edited, SAMPLE * copies, "join", 2 * copies - 1, 3, 4)
 
+        cut = (SAMPLE * copies).rstrip("\n")
+        line = cut.count("\n") + 1
+        self.assertEqual(run(cut, "check"), (
+            1, f"line {line}: the file is cut short, as no line feed ends this row\n", ""))
+
     def test_one_long_chain_with_an_empty_node_after_each_word(self):
         size = 200_000
         words = range(1, size + 1)
@@ -148,6 +153,24 @@ class Annotate(unittest.TestCase):
         misc = "|".join(["CxnElt=1:A," + ",".join(f"1:B{i}" for i in words)] + values)
         self.expect_output(row(1, " ".join("w" for _ in words), 0, misc=misc) + "\n",
                            file, "join", 0, 1, size, "agree", *values)
+
+    def test_many_spellings_that_a_join_loses(self):
+        size = 200_000
+        words = range(1, size + 1)
+        file = "".join(row(i, "w", i - 1, misc="Translit=w||LTranslit=|") for i in words)
+        lost = "".join(f"  row {i}, MISC: Translit=w|\n" for i in words)
+        self.assertTrue(run(file, "join", 0, 1, size) == (
+            1, "", "annotate: the join would lose these values:\n" + lost))
+        self.expect_output(row(1, " ".join("w" for _ in words), 0, misc="LTranslit=||Translit=||") + "\n",
+                           file, "join", 0, 1, size, "agree", "Translit=||")
+
+    def test_one_value_that_ends_in_many_bars(self):
+        value = "A=" + "|" * 1_000_000
+        file = row(1, "ab", 0, misc=value)
+        split = row(1, "a", 0, misc=value + "|SpaceAfter=No") + row(2, "b", 1) + "\n"
+        self.expect_output(split, file, "split", 0, 1, "tokens", "a", "b 1 dep")
+        self.expect_output(file + "\n", split, "join", 0, 1, 2)
+        self.expect_output(row(1, "ab", 0, misc="A=1") + "\n", file, "correct", 0, 1, "MISC+", "A=1")
 
     def test_one_long_multiword_token(self):
         size = 200_000
