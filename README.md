@@ -61,8 +61,7 @@ int main() {
 hosts/cpp/conllu.hpp has the whole interface, and NOTES.md says what an edit does with each column.
 
 If a file's last row has no line feed after it, that sentence is refused as cut short. The empty line after
-it is optional, so a cut at a line's end can go unnoticed: between sentences, or if what's left is a tree
-with no text comment.
+it is optional, so a cut at a line's end can go unnoticed, if what's left is still a good file.
 
 A join doesn't lose annotation without asking. It's refused if two of its rows give one MISC name
 different values, if a `NewPar`, `SpacesBefore`, `SpacesAfter` or `CorrectSpaceAfter` lies between its
@@ -129,7 +128,7 @@ them with the main piece, and no edit renumbers a position inside one, such as t
 
 A value in MISC can end in bars, so `Gloss=||A=1` has `Gloss=|` and `A=1`. Every edit treats such a value
 as a whole, and a correction or an agreement can give one. A bar anywhere else separates two attributes, so
-`Gloss=he|she` is `Gloss=he` and `she`, which a join or a correction can part. A bar after `SpaceAfter`,
+`Gloss=he|she` is `Gloss=he` and `she`, and an edit treats each by itself. A bar after `SpaceAfter`,
 `CopyOf` or `CxnElt` isn't part of its value.
 
 A document is held in memory. A million words take about 2 seconds to read and write, and 0.8 GB.
@@ -149,6 +148,8 @@ These hold for every file and every request, as long as there's enough memory. T
   tested, and so is much of writing: see "The written file".
 - Understanding a cell's text is only tested. That means parsing an ID, a HEAD or a DEPS, finding an
   attribute's name or the references in MISC, and judging whether a value is valid.
+
+Where these rules say that a MISC attribute is kept, set or removed, that covers any bars at its end.
 
 **Every edit**
 
@@ -246,9 +247,12 @@ These hold for every file and every request, as long as there's enough memory. T
   with tags and the rest of MISC, the relations and DEPS of new pieces, the form of words joined inside a
   multiword token, and the order of DEPS after a join. Random splits, joins and removals are compared
   with a plain model that has every column, and what they write is read again.
-- That a join's list of losses is exact and in row order, which values survive an agreed loss, the
-  caller's own values, and combining the lists in `CxnElt`. Besides the model, drawn sentences have the
-  listed values taken out, and then have to join in the same way without an agreement.
+- That a split or an agreed join keeps each value whole, and that a split leaves `CorrectSpaceAfter` and
+  `SpacesAfter` at the same gap. Each kind of edit is also tried on every short MISC, with odd bars.
+- That a join's list of losses is exact and in row order, which values survive an agreed loss, that no
+  `CorrectForm` or `Translit` does, the caller's own values, and combining the lists in `CxnElt`. Besides
+  the model, drawn sentences have the listed values taken out, and then have to join in the same way
+  without an agreement.
 - Which values a correction accepts, where it puts an attribute, and that the corrected file can be read
   again. Random corrections, between splits and joins, are compared with a plain model that edits the
   written cells, and asks the plain judge what can be read.
