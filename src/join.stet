@@ -316,8 +316,8 @@ fn join_misc(
   merged = merge(sentence, change, kept)
   if agreement is none and not merged.losses.is_empty() { fail :would_lose(merged.losses) }
 
-  // A given spelling goes last, so it can't wait for the `SpaceAfter=No` that a split leaves to be
-  // added as the row is written.
+  // After a split, `SpaceAfter=No` is only added as the row is written. A given spelling has to go
+  // after it, so then it's added here.
   given = agreement?.values else []
   var attributes = merged.attributes
   if role is :alone("") and given.any(text => misc.is_spelling(text)) {
