@@ -322,6 +322,18 @@ test "a bar after a reference doesn't pass to the value before it" {
   expect corrected(one_word("_", "A=1|CopyOf=1|"), ["1 MISC- CopyOf"]) == one_word("_", "A=1")
 }
 
+test "a stray bar after a reference only goes if that reference is set" {
+  file = table_of(["1 ab 0", "2 cd 1 _ _ CopyOf=2||A=1"])
+  expect corrected(file, ["2 MISC+ A=2"]) == table_of(["1 ab 0", "2 cd 1 _ _ CopyOf=2||A=2"])
+  expect corrected(file, ["2 MISC+ CopyOf=1"]) == table_of(["1 ab 0", "2 cd 1 _ _ CopyOf=1|A=1"])
+}
+
+test "an empty item stays in FEATS, but goes with the value before it in MISC" {
+  file = one_word("A=1||B=2", "A=1||B=2")
+  expect corrected(file, ["1 FEATS- A", "1 MISC- A"]) == one_word("|B=2", "B=2")
+  expect corrected(file, ["1 FEATS+ A=3", "1 MISC+ A=3"]) == one_word("A=3||B=2", "A=3|B=2")
+}
+
 test "a name, a feature, SpaceAfter and a reference can't be given with a bar" {
   expect_bad(
     counted,

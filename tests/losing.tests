@@ -163,6 +163,12 @@ test "a value that ends in bars is kept, compared, listed and given whole" {
   expect after(file, agreed(first_two, ["LTranslit=|||"])) == one_word("।॥ LTranslit=|||")
 }
 
+test "a bar inside a value starts another attribute, which a join treats by itself" {
+  file = two_words("a Gloss=he|she", "b Gloss=is|was")
+  expect losses_of(file, first_two) == ["2 MISC Gloss=is"]
+  expect after(file, agreed(first_two)) == one_word("a~b Gloss=he|she|was")
+}
+
 test "a bar after SpaceAfter, CopyOf or CxnElt isn't part of its value" {
   expect after(two_words("a SpaceAfter=No|", "b _"), first_two) == one_word("ab _")
   expect after(two_words("a CopyOf=2||CxnElt=1:A|", "b CxnElt=2:B|||CopyOf=2"), first_two)
@@ -204,6 +210,13 @@ test "the caller can give a spelling if any replaced row has that name, and it g
     == one_word("a~b A=1|SpaceAfter=No|Translit=t|CorrectForm=c")
 }
 
+test "a range row's spelling can only be given by a join that replaces that row" {
+  file = table_of(["1-3 abc _ _ _ Translit=abc", "1 a 0", "2 b 1", "3 c 1"])
+  expect after(file, agreed(first_two, ["Translit=x"])) fails :not_replaceable("Translit")
+  expect after(file, agreed(Join { first: 1, last: 3 }, ["Translit=x"]))
+    == one_word("abc Translit=x")
+}
+
 test "a split leaves a spelling with its main piece, and a given one goes after its SpaceAfter=No" {
   var document = Document.parse(one_word("abc Translit=abc"))
   attachment = Attachment { head: 1, relation: "x" }
@@ -213,6 +226,18 @@ test "a split leaves a spelling with its main piece, and a given one goes after 
 
   document.join(0, agreed(first_two, ["Translit=ab"]))
   expect document.write() == table_of(["1 ab 0 _ _ SpaceAfter=No|Translit=ab", "2 c 1 x"])
+}
+
+test "a SpaceAfter=No that a split adds has no place in MISC until the file is written" {
+  var document = Document.parse(one_word("abc NewPar=Yes"))
+  attachment = Attachment { head: 1, relation: "x" }
+  pieces = [Piece { form: "a", attachment }, Piece { form: "b" }, Piece { form: "c", attachment }]
+  document.split(0, Split { word: 1, into: :tokens, pieces })
+  saved = document.write()
+
+  document.join(0, first_two)
+  expect document.write() == table_of(["1 ab 0 _ _ NewPar=Yes|SpaceAfter=No", "2 c 1 x"])
+  expect after(saved, first_two) == table_of(["1 ab 0 _ _ SpaceAfter=No|NewPar=Yes", "2 c 1 x"])
 }
 
 test "CorrectSpaceAfter is lost between the words, and kept after the last" {

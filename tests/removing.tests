@@ -1,5 +1,6 @@
 import ../conllu { Document }
 import ../src/change { Change }
+import ../src/join { Join }
 import ../src/refusal { Refusal }
 import ../src/row { EmptyId, Id }
 import ./tables { table_of }
@@ -97,6 +98,26 @@ test "only the later nodes after the same word are renumbered" {
   expect removed(file, "1.1") == you + go_with("bcdefghij")
   expect removed(file, "1.10") == you + go_with("abcdefghi")
   expect removed(file, "0.1") == go_with("abcdefghij")
+}
+
+// The word `first`, `count` empty nodes after it, and then `rest`.
+fn with_nodes(first: Str, count: Size, rest: [Str]) -> Text {
+  nodes = List.filled_by(count, i => "1.{i + 1} e _ _ 1:dep")
+  table_of(["1 {first} 0 root 0:root"[..]] + nodes.map(node => node[..]) + rest)
+}
+
+test "a tenth empty node that a join makes is sorted, found and renumbered by its number" {
+  var document = Document.parse(with_nodes("a", 9, [
+    "2 b 1 dep 1:dep",
+    "2.1 e _ _ 2:dep",
+    "3 c 1 dep 2.1:x|1.2:y CopyOf=2.1",
+  ]))
+
+  document.join(0, Join { first: 1, last: 2 })
+  file = document.write()
+  expect file == with_nodes("a~b", 10, ["2 c 1 dep 1.2:y|1.10:x CopyOf=1.10"])
+  expect refusal(file, "1.10") == :referred_to([:word(2)])
+  expect removed(file, "1.1") == with_nodes("a~b", 9, ["2 c 1 dep 1.1:y|1.9:x CopyOf=1.9"])
 }
 
 test "the ID has to be an empty node's, as the file has it" {

@@ -1,4 +1,5 @@
 import ../conllu { Document }
+import ../src/join { Join }
 import ../src/row { Tags }
 import ../src/split { Attachment, Piece, Split, SplitKind }
 import ./tables { table_of }
@@ -41,6 +42,18 @@ test "a space inside a form becomes a gap, and the outer spacing stays at the ed
 test "a gap that rows can't express is kept in a text comment" {
   expect after_split(["1 10\u{a0}000 0"], 1, :tokens, [main_piece("10"), piece("000", 1)])
     == table_of(["# text = 10\u{a0}000", "1 10 0", "2 000 1 dep"])
+}
+
+test "the text comment that a split adds comes last, and stays after a join" {
+  comments: [Str] = ["# sent_id = 1", "# text_en = ten km"]
+  word = "1 10\u{a0}km 0"
+  with_text = comments + ["# text = 10\u{a0}km"]
+  var document = Document.parse(table_of(comments + [word]))
+
+  document.split(0, Split { word: 1, into: :tokens, pieces: [main_piece("10"), piece("km", 1)] })
+  expect document.write() == table_of(with_text + ["1 10 0", "2 km 1 dep"])
+  document.join(0, Join { first: 1, last: 2 })
+  expect document.write() == table_of(with_text + [word])
 }
 
 test "a range row keeps the written form and its spacing" {
@@ -162,4 +175,12 @@ test "CorrectSpaceAfter stays at the word's end" {
     == table_of(["1 can 0 root _ SpaceAfter=No", "2 not 1 dep _ {both}", "3 go 1"])
   expect after_split([cannot, "2 go 1"], 1, :multiword, pieces)
     == table_of(["1-2 cannot _ _ _ {both}", "1 can 0 root", "2 not 1 dep", "3 go 1"])
+}
+
+test "a stray bar after a reference only goes if its own word is split" {
+  before = ["1 ab 0", "2 cd 1 _ _ CopyOf=2||A=1"]
+  expect after_split(before, 1, :multiword, [main_piece("a"), piece("b", 1)])
+    == table_of(["1-2 ab", "1 a 0", "2 b 1 dep", "3 cd 1 _ _ CopyOf=3||A=1"])
+  expect after_split(before, 2, :multiword, [main_piece("c"), piece("d", 2)])
+    == table_of(["1 ab 0", "2-3 cd", "2 c 1 _ _ CopyOf=2|A=1", "3 d 2 dep"])
 }
