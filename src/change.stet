@@ -4,9 +4,11 @@ part change_rules
 
 import ./links { Link, Node, parse_deps }
 import ./misc { name_of }
+import ./references
 import ./refusal { Cell, Refusal }
 import ./row { Column, Id, Span, blank, parse_id, parse_number }
 import ./sentence { Sentence, has_node }
+import ./spacing
 import ./surface { Word, token_end }
 
 // A change replaces its whole cell, or in FEATS and MISC it can set one attribute or remove one by
@@ -147,7 +149,7 @@ fn is_one_attribute(column: Column, text: Str) -> Bool {
 fn keeps_spacing(target: Target, change: Change) -> Bool {
   if change.column is not :misc { return true }
   if change.action is not :replace and name_of(change.value) != "SpaceAfter" { return true }
-  target.forbids_space == (change.action is not :remove and misc.forbids_space(change.value))
+  target.forbids_space == (change.action is not :remove and spacing.forbids_space(change.value))
 }
 
 // Whether reading would accept `value` in that row, apart from what it says of the text.
@@ -158,8 +160,11 @@ fn is_readable(sentence: Sentence, row: Id, column: Column, value: Str) -> Bool 
     :head => parse_number(value) is some(head) and head <= sentence.words.size
     :deps => parse_deps(value) is some(links) and has_targets(sentence, links)
     :misc => {
-      if misc.has_unclear_spacing(value) or misc.has_unclear_reference(value) { return false }
-      links = misc.links_of(value)
+      if spacing.has_unclear_spacing(value) or references.has_unclear_reference(value) {
+        return false
+      }
+
+      links = references.links_in_cell(value)
       if row is :multiword(_) { links.is_empty() } else { has_targets(sentence, links) }
     }
     :id | :form | :lemma | :upos | :xpos | :feats | :relation => true

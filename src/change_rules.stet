@@ -44,9 +44,9 @@ spec fn has_no_gap(words: [Word], row: Id) -> Bool {
 
 spec fn changes_spacing(words: [Word], row: Id, change: Change) -> Bool {
   change.column is :misc and match change.action {
-    :replace => misc.says_no_space(change.value) != has_no_gap(words, row)
+    :replace => spacing.says_no_space(change.value) != has_no_gap(words, row)
     :set => name_of(change.value) == "SpaceAfter"
-      and misc.says_no_space(change.value) != has_no_gap(words, row)
+      and spacing.says_no_space(change.value) != has_no_gap(words, row)
     :remove => name_of(change.value) == "SpaceAfter" and has_no_gap(words, row)
   }
 }

@@ -9,10 +9,10 @@ import ./change {
 }
 import ./enhanced { are_cut_off, find_cut_off, keeps_reach }
 import ./links { Link, Node, parse_deps }
-import ./misc
 import ./refusal { Refusal }
 import ./row { Column, EmptyId, Id, Span, Tags, parse_number }
 import ./sentence { Annotation, EmptyNode, Sentence }
+import ./spacing
 import ./surface { Word, are_whole_tokens, same_shares_spell_alike, share_of, spelling, token_end }
 import ./tree {
   Tree, are_in_order, has_cycle, has_two_roots, is_on_cycle, links_stay_inside, roots_of,
@@ -94,7 +94,7 @@ fn Cells.misc(self, row: Id, before: Str, gap: Str?) -> Text {
   claim is_right_misc(@all, row, before, gap, result)
 
   if gap is some(spaces) and @changes.has((row, :misc)) {
-    return @text(row, :misc, misc.with_spacing(before, spaces))
+    return @text(row, :misc, spacing.with_spacing(before, spaces))
   }
 
   @text(row, :misc, before)

@@ -48,7 +48,7 @@ spec fn is_right_text(changes: [Change], row: Id, column: Column, before: Str, a
 // A token's MISC is changed from what's written for it.
 spec fn is_right_misc(changes: [Change], row: Id, before: Str, gap: Str?, after: Str) -> Bool {
   if gap is some(spaces) and is_named(changes, row, :misc) {
-    return is_right_text(changes, row, :misc, misc.with_spacing(before, spaces), after)
+    return is_right_text(changes, row, :misc, spacing.with_spacing(before, spaces), after)
   }
 
   is_right_text(changes, row, :misc, before, after)

@@ -7,11 +7,13 @@ import ./enhanced {
   lead_to_root, nothing_is_cut_off, one_more_link, path_is_carried, points_to,
 }
 import ./links { Link, Node }
-import ./merge { are_at_risk, check_given, has_all_values, is_all_mergeable, merge }
+import ./merge { are_at_risk, check_given, has_all_values, is_all_mergeable, is_spelling, merge }
 import ./misc
+import ./references
 import ./refusal { Refusal, check_tags, check_value }
 import ./row { Tags }
 import ./sentence { Annotation, EmptyNode, Sentence, are_numbered, renumber_references }
+import ./spacing
 import ./surface { Role, Word, replace_words, spelling }
 import ./tree { Contraction, Tree, only_head_is_safe, some_link_is_safe }
 
@@ -78,7 +80,7 @@ pub fn join(sentence: Sentence, request: Join) -> Sentence fails Refusal {
   spec renumbered = annotations[start].misc
 
   // Two references may only be the same now that they're renumbered.
-  annotations[start].misc = misc.combine_element_lists(annotations[start].misc)
+  annotations[start].misc = references.combine_element_lists(annotations[start].misc)
   proof renumbering_keeps_gathered(
     sentence,
     request,
@@ -320,8 +322,8 @@ fn join_misc(
   // after it, so then it's added here.
   given = agreement?.values else []
   var attributes = merged.attributes
-  if role is :alone("") and given.any(text => misc.is_spelling(text)) {
-    attributes.push_unique(misc.no_space)
+  if role is :alone("") and given.any(text => is_spelling(text)) {
+    attributes.push_unique(spacing.no_space)
   }
 
   misc.with_given(attributes, given)
@@ -334,7 +336,7 @@ proof fn keeps_all_values(
   renumbered: [u8],
   combined: [u8],
 ) {
-  require misc.keeps_text(merged, renumbered), misc.keeps_text(renumbered, combined)
+  require references.keeps_text(merged, renumbered), references.keeps_text(renumbered, combined)
   claim if has_all_values(sentence, change.first, change.last, merged) {
     has_all_values(sentence, change.first, change.last, combined)
   }
@@ -357,7 +359,7 @@ fn renumber_rows(
   }
 
   claim every i, annotation in annotations {
-    misc.keeps_text((old annotations)[i].misc, annotation.misc)
+    references.keeps_text((old annotations)[i].misc, annotation.misc)
   }
 
   var empty_nodes = copy sentence.empty_nodes

@@ -2,10 +2,12 @@
 
 part merge_rules
 
-import ./misc { has_attribute, is_attribute, is_bracket, name_of }
+import ./misc { has_attribute, is_attribute, name_of }
+import ./references { is_bracket, is_element_list, is_reference_name }
 import ./refusal { Refusal, check_value }
 import ./row { Id, Span, Value, blank }
 import ./sentence { Sentence }
+import ./spacing
 import ./surface { token_end }
 import ./tree { Contraction }
 
@@ -52,6 +54,9 @@ fn values_of(row: Id, feats: Str, attributes: Str) -> List<Value> {
     + misc.attributes(attributes).map(text => Value { row, column: :misc, text })
 }
 
+// These spell their own row's form in another way, so they're wrong for a longer one.
+pub fn is_spelling(attribute: Str) -> Bool { name_of(attribute) is "CorrectForm" | "Translit" }
+
 // The joined word has no room for a range row's FEATS, a part's spelling, or an attribute about an
 // inner gap.
 fn has_room(value: Value, change: Contraction) -> Bool {
@@ -62,8 +67,8 @@ fn has_room(value: Value, change: Contraction) -> Bool {
   }
 
   value.column is :misc
-    and not misc.is_spelling(value.text)
-    and misc.stays_with(value.text, span.first == change.first, span.last == change.last)
+    and not is_spelling(value.text)
+    and spacing.stays_with(value.text, span.first == change.first, span.last == change.last)
 }
 
 // The joined word's attributes, and the values that go.
@@ -90,9 +95,9 @@ pub fn merge(sentence: Sentence, change: Contraction, kept: Size) -> Merged {
     + candidates.filter(value => value.row != :word(kept))
 
   owners = owners_of(ranked)
-  has_list = ranked.any(value => is_owned(value, owners) and misc.is_element_list(value.text))
+  has_list = ranked.any(value => is_owned(value, owners) and is_element_list(value.text))
   attributes = ranked
-    .filter(value => is_owned(value, owners) or has_list and misc.is_element_list(value.text))
+    .filter(value => is_owned(value, owners) or has_list and is_element_list(value.text))
     .map(value => value.text)
 
   surviving = Set.of(attributes)
@@ -102,7 +107,7 @@ pub fn merge(sentence: Sentence, change: Contraction, kept: Size) -> Merged {
   prove every value in ranked { values.has(value) }
   prove every value in ranked { is_attribute(value.text) }
   prove every value in ranked {
-    if is_owned(value, owners) or has_list and misc.is_element_list(value.text) {
+    if is_owned(value, owners) or has_list and is_element_list(value.text) {
       attributes.has(value.text)
     }
   }
@@ -157,7 +162,7 @@ pub fn check_given(sentence: Sentence, change: Contraction, given: [Text]) fails
 
     name = name_of(text)
     rivals = by_name.swap_remove(name) else fail :not_replaceable(name)
-    if misc.is_reference_name(name) or not (misc.is_spelling(text) or is_clash(rivals)) {
+    if is_reference_name(name) or not (is_spelling(text) or is_clash(rivals)) {
       fail :not_replaceable(name)
     }
   }

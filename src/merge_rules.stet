@@ -52,7 +52,7 @@ pub spec fn do_clash(one: Value, other: Value) -> Bool {
     and one.row != other.row
     and name_of(one.text) == name_of(other.text)
     and (one.text != other.text or name_of(one.text) == "Entity")
-    and not (misc.is_element_list(one.text) and misc.is_element_list(other.text))
+    and not (is_element_list(one.text) and is_element_list(other.text))
 }
 
 // There's a reason to ask about each listed value. It's on a row that the join replaces, and it's a
@@ -131,12 +131,12 @@ proof fn losses_are_right(
   require all_have_owners(ranked, owners)
   require every value in ranked {
     if is_owned(value, owners) {
-      surviving.has(value.text) and (has_list or not misc.is_element_list(value.text))
+      surviving.has(value.text) and (has_list or not is_element_list(value.text))
     }
   }
 
   require every value in ranked {
-    if has_list and misc.is_element_list(value.text) { surviving.has(value.text) }
+    if has_list and is_element_list(value.text) { surviving.has(value.text) }
   }
 
   require losses == values.filter(value => is_lost(value, change, owners, surviving))

@@ -3,17 +3,14 @@
 import ./items {
   are_apart, are_whole, can_follow, is_one_item, items_in, joining_keeps_items, whole_items,
 }
-import ./links { Link, Node, parse_links }
 import ./row { blank }
-
-pub const no_space = "SpaceAfter=No"
 
 // Whether `text` is just one attribute. Its value may end in bars, unless the library reads it.
 pub spec fn is_attribute(text: [u8]) -> Bool {
   text.cut('|').0 is not "" | "_" and is_one_item(text) and meaning_of(text) == text
 }
 
-spec fn meaning_of(item: [u8]) -> [u8] {
+pub spec fn meaning_of(item: [u8]) -> [u8] {
   bare = item.cut('|').0
   if bare.cut('=').0 is "SpaceAfter" | "CopyOf" | "CxnElt" { bare } else { item }
 }
@@ -31,17 +28,6 @@ pub spec fn has_feature(column: [u8], text: [u8]) -> Bool {
   is_feature(text) and column.parts('|').has(text)
 }
 
-// `after` has each attribute of `before`, apart from those that may refer to rows.
-pub spec fn keeps_text(before: [u8], after: [u8]) -> Bool {
-  opaque
-
-  every text: Text {
-    if has_attribute(before, text) and name_of(text) is not "CopyOf" | "CxnElt" {
-      has_attribute(after, text)
-    }
-  }
-}
-
 pub fn attributes(column: Str) -> List<Str> {
   claim every text in result { has_attribute(column, text) }
   claim every text: Text {
@@ -51,10 +37,14 @@ pub fn attributes(column: Str) -> List<Str> {
   whole_items(column).filter(item => not is_blank_item(item)).map(attribute_in)
 }
 
+// Cuts a cell at every bar, which allocates nothing but drops the bars that a value ends in. So
+// it's only for finding `SpaceAfter`, `CopyOf` and `CxnElt`, whose values never do.
+pub inline fn bare_items(column: Str) -> Parts { column.split('|') }
+
 pub fn is_blank_item(item: Str) -> Bool { item.cut('|').0 is "" | "_" }
 
 // The bars at an item's end are part of its value, unless that's one which the library reads.
-fn attribute_in(item: Str) -> Str {
+pub fn attribute_in(item: Str) -> Str {
   claim result == meaning_of(item)
 
   if name_of(item) is "SpaceAfter" | "CopyOf" | "CxnElt" { item.cut('|').0 } else { item }
@@ -100,140 +90,6 @@ pub spec fn have_no_bar(items: [[u8]]) -> Bool {
 }
 
 pub fn name_of(attribute: Str) -> Str { attribute.cut('|').0.cut('=').0 }
-
-pub spec fn says_no_space(column: [u8]) -> Bool {
-  opaque
-
-  any part in column.parts('|') { part == "SpaceAfter=No" }
-}
-
-pub fn forbids_space(column: Str) -> Bool {
-  claim result == says_no_space(column)
-
-  column.split('|').has(no_space)
-}
-
-// A value such as `SpaceAfter=no` would be read as a space, which is unlikely to be what was meant.
-pub fn has_unclear_spacing(column: Str) -> Bool {
-  column.split('|').any(attribute => name_of(attribute) == "SpaceAfter" and attribute != no_space)
-}
-
-// Makes the column agree with the `gap` after its token. It's left as it is if it already does.
-pub fn with_spacing(column: Str, gap: Str) -> Text {
-  claim says_no_space(result) == gap.is_empty()
-
-  if forbids_space(column) == gap.is_empty() { return column }
-
-  var kept = attributes(column).filter(attribute => not forbids_space(attribute))
-  if gap.is_empty() { kept.push(no_space) }
-  proof joining_keeps_spacing(kept)
-  column_of(kept)
-}
-
-proof fn joining_keeps_spacing(items: [[u8]]) {
-  claim says_no_space(items.join("|")) == any item in items { says_no_space(item) }
-  decreases items.size
-
-  if items.size > 1 { joining_keeps_spacing(items[..items.size - 1]) }
-}
-
-// `NewPar=Yes` says that there's a paragraph break before the token.
-fn is_spacing_before(attribute: Str) -> Bool { name_of(attribute) is "SpacesBefore" | "NewPar" }
-
-fn is_spacing_after(attribute: Str) -> Bool {
-  name_of(attribute) is "SpaceAfter" | "SpacesAfter" | "CorrectSpaceAfter"
-}
-
-// Returns only the attributes about the spacing on the given sides of a token.
-pub fn spacing_of(column: Str, before: Bool, after: Bool) -> Text {
-  column_of(attributes(column).filter(attribute => {
-    (before and is_spacing_before(attribute)) or (after and is_spacing_after(attribute))
-  }))
-}
-
-// This is false only of an attribute about the spacing on a side that isn't given.
-pub fn stays_with(attribute: Str, before: Bool, after: Bool) -> Bool {
-  (before or not is_spacing_before(attribute)) and (after or not is_spacing_after(attribute))
-}
-
-pub fn keeping_spacing(column: Str, before: Bool, after: Bool) -> Text {
-  column_of(attributes(column).filter(attribute => stays_with(attribute, before, after)))
-}
-
-// These spell their own row's form in another way, so they're wrong for a longer one.
-pub fn is_spelling(attribute: Str) -> Bool { name_of(attribute) is "CorrectForm" | "Translit" }
-
-// A coreference bracket may match one on another row. So one can't stand for another, even if
-// they're written the same way.
-pub fn is_bracket(attribute: Str) -> Bool { name_of(attribute) == "Entity" }
-
-pub fn is_reference_name(name: Str) -> Bool { name is "CopyOf" | "CxnElt" }
-
-// Returns an attribute's value, if it's one of those that refer to rows.
-fn references_in(attribute: Str) -> Str? {
-  (name, value) = attribute.cut('=')
-  if is_reference_name(name) { value } else { none }
-}
-
-// Returns the rows that an attribute refers to. Any other attribute is just text, and so is one
-// such as `CopyOf=-1`.
-fn links_in(attribute: Str) -> List<Link>? { parse_links(try references_in(attribute), ',') }
-
-// A value such as `CxnElt=2:A,` would be read as text, so its number would go stale at an edit.
-pub fn has_unclear_reference(column: Str) -> Bool {
-  column.split('|').any(attribute => {
-    value = references_in(attribute) else return false
-    links_in(attribute) is none
-      and value.split(',').any(item => item.trim().get(0) is some('0'..='9'))
-  })
-}
-
-// Whether this is a list of references in `CxnElt`, which can be combined with another.
-pub fn is_element_list(attribute: Str) -> Bool {
-  name_of(attribute) == "CxnElt" and links_in(attribute) is not none
-}
-
-// Gathers the items of all such lists in the first one, without repeats.
-pub fn combine_element_lists(column: Str) -> Text {
-  claim keeps_text(column, result)
-
-  all = attributes(column)
-  first = all.find_where(is_element_list) else return column
-  links = Set.of(all.filter(is_element_list).flat_map(links_of))
-  combined = "CxnElt={links.map(link => "{link}").join(",")}"
-  kept = all[..first] + [combined[..]] + all[first..].filter(each => not is_element_list(each))
-  prove every text in all { can_follow(text) }
-  prove every text in kept { can_follow(text) }
-  prove are_apart(kept)
-  prove every text in all { is_element_list(text) or kept.has(text) }
-  column_of(kept)
-}
-
-pub fn links_of(column: Str) -> List<Link> {
-  attributes(column).flat_map(attribute => links_in(attribute) else [])
-}
-
-pub fn renumber(column: Str, new_id: fn(Node) -> Node) -> Text {
-  claim keeps_text(column, result)
-
-  items = whole_items(column).map(item => renumber_item(item, new_id))
-  proof joining_keeps_items(items)
-  prove are_apart(items)
-  prove every item in items_in(column) {
-    meaning_of(item).cut('=').0 is "CopyOf" | "CxnElt" or items.has(item)
-  }
-
-  items.join("|")
-}
-
-fn renumber_item(item: Str, new_id: fn(Node) -> Node) -> Text {
-  claim result == item or can_follow(result) and meaning_of(item).cut('=').0 is "CopyOf" | "CxnElt"
-
-  attribute = attribute_in(item)
-  links = links_in(attribute) else return item
-  values = links.map(link => "{Link { ..link, target: new_id(link.target) }}")
-  "{name_of(attribute)}={values.join(",")}{item[attribute.size..]}"
-}
 
 pub spec fn are_attributes(texts: [[u8]]) -> Bool {
   every text in texts { is_attribute(text) }

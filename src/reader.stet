@@ -1,10 +1,11 @@
 // Turns the lines of a file into sentences that have been checked.
 
 import ./links { Link, Node, parse_deps }
-import ./misc
 import ./problem { Problem, ReadError }
+import ./references
 import ./row { Column, EmptyId, Row, Span, blank }
 import ./sentence { Annotation, EmptyNode, Sentence, are_numbered, has_node }
+import ./spacing
 import ./surface { Multiword, Role, Word, are_whole_tokens, cut_gap, text_in }
 import ./tree { Tree }
 
@@ -99,7 +100,7 @@ fn Draft.add_line(edit self, bytes: [u8], line: Size) fails Problem {
     }
   }
 
-  if misc.has_unclear_spacing(row.misc) or misc.has_unclear_reference(row.misc) {
+  if spacing.has_unclear_spacing(row.misc) or references.has_unclear_reference(row.misc) {
     fail :bad_value(:misc)
   }
 
@@ -113,7 +114,7 @@ fn Draft.add_line(edit self, bytes: [u8], line: Size) fails Problem {
 fn Draft.add_word(edit self, number: Size, row: Row, line: Size) fails Problem {
   if number != @words.size + 1 { fail :unexpected_id }
   head = row.head else fail :bad_value(:head)
-  if @range is not none and misc.forbids_space(row.misc) { fail :misplaced_spacing }
+  if @range is not none and spacing.forbids_space(row.misc) { fail :misplaced_spacing }
   annotation = annotation_of(row)
 
   var role = Role.alone(gap_after(row))
@@ -141,7 +142,7 @@ fn Draft.open_range(edit self, span: Span, row: Row, line: Size) fails Problem {
   expect_blank(:xpos, row.tags.xpos)
   expect_blank(:relation, row.relation)
   expect_blank(:deps, row.deps)
-  if not misc.links_of(row.misc).is_empty() { fail :bad_value(:misc) }
+  if not references.links_in_cell(row.misc).is_empty() { fail :bad_value(:misc) }
 
   token = Multiword { form: row.form, gap: gap_after(row), feats: row.tags.feats, misc: row.misc }
   @range = OpenRange { line, span, token }
@@ -160,7 +161,7 @@ fn Draft.add_empty_node(edit self, id: EmptyId, row: Row, line: Size) fails Prob
   if @range is some(range) and range.span.first > @words.size { fail :unexpected_id }
   if row.head is not none { fail :bad_value(:head) }
   expect_blank(:relation, row.relation)
-  if misc.forbids_space(row.misc) { fail :misplaced_spacing }
+  if spacing.forbids_space(row.misc) { fail :misplaced_spacing }
 
   node_id = Node { word: id.after, empty: id.number }
   @empty_nodes.push(EmptyNode { id: node_id, form: row.form, annotation: annotation_of(row) })
@@ -173,7 +174,7 @@ fn annotation_of(row: Row) -> Annotation fails Problem {
 }
 
 fn gap_after(row: Row) -> Str {
-  if misc.forbids_space(row.misc) { "" } else { " " }
+  if spacing.forbids_space(row.misc) { "" } else { " " }
 }
 
 fn expect_blank(column: Column, value: Str) fails Problem {
@@ -212,7 +213,7 @@ fn Draft.check_targets(self, annotation: Annotation, line: Size) fails ReadError
     fail ReadError { line, problem: :missing_target(:deps) }
   }
 
-  if not misc.links_of(annotation.misc).all(link => @has_target(link)) {
+  if not references.links_in_cell(annotation.misc).all(link => @has_target(link)) {
     fail ReadError { line, problem: :missing_target(:misc) }
   }
 }

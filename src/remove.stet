@@ -8,6 +8,7 @@ import ./enhanced {
 }
 import ./links { Link, Node }
 import ./misc
+import ./references
 import ./refusal { Refusal }
 import ./row { EmptyId, Id, parse_id }
 import ./sentence { Annotation, EmptyNode, Sentence, are_numbered, renumber_references }
@@ -36,7 +37,7 @@ pub fn remove(sentence: Sentence, id: Str) -> Sentence fails Refusal {
   if not referring.is_empty() { fail :referred_to(referring) }
 
   own = misc.attributes(sentence.empty_nodes[index].annotation.misc)
-  if own.any(misc.is_bracket) { fail :has_entity([gone.row_id()]) }
+  if own.any(references.is_bracket) { fail :has_entity([gone.row_id()]) }
 
   barred = find_barred(sentence, gone)
   if not barred.is_empty() { fail :bar_in_relation(barred) }
@@ -94,7 +95,7 @@ fn find_referring(sentence: Sentence, gone: Node) -> List<Id> {
 }
 
 fn refers_to(annotation: Annotation, node: Node) -> Bool {
-  misc.links_of(annotation.misc).any(link => link.target == node)
+  references.links_in_cell(annotation.misc).any(link => link.target == node)
 }
 
 // Returns the words that would get their basic link as their DEPS, but whose DEPREL has a bar. In

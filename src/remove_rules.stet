@@ -75,7 +75,9 @@ spec fn keeps_links(
 }
 
 spec fn keeps_cells(from: Annotation, to: Annotation) -> Bool {
-  to.tags == from.tags and to.relation == from.relation and misc.keeps_text(from.misc, to.misc)
+  to.tags == from.tags
+    and to.relation == from.relation
+    and references.keeps_text(from.misc, to.misc)
 }
 
 spec fn is_basic_link(sentence: Sentence, index: Int, links: [Link]) -> Bool {

@@ -2,7 +2,7 @@
 // what else is said about it.
 
 import ./links { Link, Node }
-import ./misc
+import ./references
 import ./row { Tags }
 import ./surface { Word, are_whole_tokens, spell, spelling, text_in }
 import ./tree { Tree }
@@ -113,7 +113,7 @@ pub fn renumber_references(
 spec fn is_renumbered(before: Annotation, after: Annotation, new_id: fn(Node) -> Node) -> Bool {
   after.tags == before.tags
     and after.relation == before.relation
-    and misc.keeps_text(before.misc, after.misc)
+    and references.keeps_text(before.misc, after.misc)
     and after.deps.size == before.deps.size
     and every i, link in before.deps {
       after.deps[i].label == link.label and after.deps[i].target == new_id(link.target)
@@ -124,7 +124,7 @@ fn Annotation.renumber(edit self, new_id: pure fn(Node) -> Node) {
   claim is_renumbered(old self, self, new_id)
 
   for edit link in @deps { link.target = new_id(in_range(link.target)) }
-  @misc = misc.renumber(@misc, node => new_id(in_range(node)))
+  @misc = references.renumber(@misc, node => new_id(in_range(node)))
 }
 
 spec fn is_tidied(before: Annotation, after: Annotation) -> Bool {

@@ -4,10 +4,10 @@ part split_rules
 
 import ./enhanced { is_reached, last_row, path_is_carried }
 import ./links { Link, Node }
-import ./misc
 import ./refusal { Refusal, check_tags, check_value }
 import ./row { Column, Tags, blank }
 import ./sentence { Annotation, EmptyNode, Sentence, are_numbered, renumber_references }
+import ./spacing
 import ./surface { Multiword, Role, Word, cut_gap, replace_words, spelling }
 import ./tree { Expansion }
 
@@ -144,8 +144,8 @@ fn as_multiword(word: Word, pieces: [Piece], word_misc: Str) -> List<Word> {
 
   role: Role = match word.role {
     :alone(gap) => {
-      spacing = misc.spacing_of(word_misc, before: true, after: true)
-      :opens(Multiword { form: word.form, gap, feats: blank, misc: spacing })
+      misc = spacing.spacing_of(word_misc, before: true, after: true)
+      :opens(Multiword { form: word.form, gap, feats: blank, misc })
     }
     :opens(_) | :continues => word.role
   }
@@ -184,13 +184,17 @@ fn annotate(request: Split, original: Annotation, gets_range: Bool) -> List<Anno
           tags: piece.tags else Tags {},
           relation: attachment.relation,
           deps: if original.deps.is_empty() { [] } else { [link] },
-          misc: if before or after { misc.spacing_of(original.misc, before, after) } else { blank },
+          misc: if before or after {
+            spacing.spacing_of(original.misc, before, after)
+          } else {
+            blank
+          },
         }
       } else {
         Annotation {
           ..original,
           tags: piece.tags else original.tags,
-          misc: misc.keeping_spacing(original.misc, before, after),
+          misc: spacing.keeping_spacing(original.misc, before, after),
         }
       }
     )

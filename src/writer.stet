@@ -3,9 +3,9 @@
 part writer_rules
 
 import ./links { deps_column }
-import ./misc
 import ./row { EmptyId, Id, Row, Span, Tags, blank, line_of }
 import ./sentence { Annotation, Sentence }
+import ./spacing
 import ./surface { Multiword, Word, spelling, token_end }
 
 pub fn write_sentence(sentence: Sentence, edit out: Text) {
@@ -48,7 +48,7 @@ fn add_words(sentence: Sentence, start: Size, end: Size, edit rows: List<Row>) {
     var row =
       annotated_row(:word(i + 1), word.form, sentence.tree.heads[i], sentence.annotations[i])
     match word.role {
-      :alone(gap) => row.misc = misc.with_spacing(row.misc, gap)
+      :alone(gap) => row.misc = spacing.with_spacing(row.misc, gap)
       :opens(token) => {
         rows.push(range_row(Span { first: i + 1, last: token_end(sentence.words, i) + 1 }, token))
       }
@@ -67,7 +67,7 @@ fn range_row(span: Span, token: Multiword) -> Row {
     head: none,
     relation: blank,
     deps: blank,
-    misc: misc.with_spacing(token.misc, token.gap),
+    misc: spacing.with_spacing(token.misc, token.gap),
   }
 }
 

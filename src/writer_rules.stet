@@ -42,7 +42,7 @@ pub spec fn text_of(rows: [Row]) -> [u8] {
   }
 
   if not is_token { return text_of(earlier) }
-  text_of(earlier) + last.form + if misc.says_no_space(last.misc) { [] } else { [' '] }
+  text_of(earlier) + last.form + if spacing.says_no_space(last.misc) { [] } else { [' '] }
 }
 
 // Rows can only say whether there's a gap, so this is the text with one space for each.

@@ -1,0 +1,64 @@
+// What MISC says about the gaps before and after a token.
+
+import ./misc { attributes, bare_items, column_of, name_of }
+
+pub const no_space = "SpaceAfter=No"
+
+pub spec fn says_no_space(column: [u8]) -> Bool {
+  opaque
+
+  any part in column.parts('|') { part == "SpaceAfter=No" }
+}
+
+pub fn forbids_space(column: Str) -> Bool {
+  claim result == says_no_space(column)
+
+  bare_items(column).has(no_space)
+}
+
+// A value such as `SpaceAfter=no` would be read as a space, which is unlikely to be what was meant.
+pub fn has_unclear_spacing(column: Str) -> Bool {
+  bare_items(column).any(attribute => name_of(attribute) == "SpaceAfter" and attribute != no_space)
+}
+
+// Makes the column agree with the `gap` after its token. It's left as it is if it already does.
+pub fn with_spacing(column: Str, gap: Str) -> Text {
+  claim says_no_space(result) == gap.is_empty()
+
+  if forbids_space(column) == gap.is_empty() { return column }
+
+  var kept = attributes(column).filter(attribute => not forbids_space(attribute))
+  if gap.is_empty() { kept.push(no_space) }
+  proof joining_keeps_spacing(kept)
+  column_of(kept)
+}
+
+proof fn joining_keeps_spacing(items: [[u8]]) {
+  claim says_no_space(items.join("|")) == any item in items { says_no_space(item) }
+  decreases items.size
+
+  if items.size > 1 { joining_keeps_spacing(items[..items.size - 1]) }
+}
+
+// `NewPar=Yes` says that there's a paragraph break before the token.
+fn is_spacing_before(attribute: Str) -> Bool { name_of(attribute) is "SpacesBefore" | "NewPar" }
+
+fn is_spacing_after(attribute: Str) -> Bool {
+  name_of(attribute) is "SpaceAfter" | "SpacesAfter" | "CorrectSpaceAfter"
+}
+
+// Returns only the attributes about the spacing on the given sides of a token.
+pub fn spacing_of(column: Str, before: Bool, after: Bool) -> Text {
+  column_of(attributes(column).filter(attribute => {
+    (before and is_spacing_before(attribute)) or (after and is_spacing_after(attribute))
+  }))
+}
+
+// This is false only of an attribute about the spacing on a side that isn't given.
+pub fn stays_with(attribute: Str, before: Bool, after: Bool) -> Bool {
+  (before or not is_spacing_before(attribute)) and (after or not is_spacing_after(attribute))
+}
+
+pub fn keeping_spacing(column: Str, before: Bool, after: Bool) -> Text {
+  column_of(attributes(column).filter(attribute => stays_with(attribute, before, after)))
+}
