@@ -2,8 +2,10 @@
 
 part change_rules
 
+import ./feats
+import ./items { name_of }
 import ./links { Link, Node, parse_deps }
-import ./misc { name_of }
+import ./misc
 import ./references
 import ./refusal { Cell, Refusal }
 import ./row { Column, Id, Span, blank, parse_id, parse_number }
@@ -136,12 +138,13 @@ fn is_good_value(sentence: Sentence, row: Id, change: Change) -> Bool {
   (column, value) = (change.column, change.value[..])
   match change.action {
     :replace => is_readable(sentence, row, column, value)
-    :set => is_one_attribute(column, value) and is_readable(sentence, row, column, value)
-    :remove => is_one_attribute(column, value) and name_of(value) == value and column.accepts(value)
+    :set => is_one_item_of(column, value) and is_readable(sentence, row, column, value)
+    :remove => is_one_item_of(column, value) and name_of(value) == value and column.accepts(value)
   }
 }
 
-fn is_one_attribute(column: Column, text: Str) -> Bool {
+// Whether `text` is one feature or one attribute, with a name.
+fn is_one_item_of(column: Column, text: Str) -> Bool {
   if name_of(text) == "" or name_of(text) == blank { return false }
   if column is :misc { misc.is_one_attribute(text) } else { column is :feats and not text.has('|') }
 }

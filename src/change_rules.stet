@@ -118,7 +118,7 @@ pub spec fn has_usable_value(change: Change, word_count: Int) -> Bool {
       parse_number(change.value) is some(head) and head <= word_count and change.action is :replace
     :deps => parse_deps(change.value) is not none and change.action is :replace
     :misc => change.action is :replace or misc.is_attribute(change.value)
-    else => change.action is :replace or misc.is_feature(change.value)
+    else => change.action is :replace or feats.is_feature(change.value)
   }
 }
 

@@ -2,13 +2,15 @@
 
 part correct_rules
 
-import ./attributes { change_attributes, has_changed_attributes }
 import ./change {
   Change, Place, are_good, can_be_made, check_changes, good_can_be_made, is_earliest_bad, is_named,
   is_range,
 }
 import ./enhanced { are_cut_off, find_cut_off, keeps_reach }
+import ./feats { change_features, has_feature, is_feature }
+import ./items { have_own_names, is_left, name_of }
 import ./links { Link, Node, parse_deps }
+import ./misc { change_attributes, has_attribute, is_attribute }
 import ./refusal { Refusal }
 import ./row { Column, EmptyId, Id, Span, Tags, parse_number }
 import ./sentence { Annotation, EmptyNode, Sentence }
@@ -85,7 +87,35 @@ fn Cells.text(self, row: Id, column: Column, before: Str) -> Text {
 
   changes = @changes.get((row, column)) else return before
   if changes[0].action is :replace { return changes[0].value }
-  change_attributes(column, before, changes)
+  change_items(column, before, changes)
+}
+
+// Each of `changes` sets or removes a different name. They're made together, so that a long cell
+// isn't read again for each one.
+fn change_items(column: Column, cell: Str, changes: [Change]) -> Text {
+  proved require are_single(column, changes)
+  claim has_changed_items(column, cell, changes, result)
+
+  given = changes.filter(change => change.action is :set).map(change => change.value)
+  removed = Set.of(
+    changes.filter(change => change.action is :remove).map(change => copy name_of(change.value))
+  )
+
+  prove have_own_names(given)
+  prove every text: Text {
+    given.has(text) == any change in changes { change.action is :set and change.value == text }
+  }
+
+  prove every text: Text {
+    is_left(text, given, removed)
+      == every change in changes { name_of(change.value) != name_of(text) }
+  }
+
+  if column is :misc {
+    change_attributes(cell, given, removed)
+  } else {
+    change_features(cell, given, removed)
+  }
 }
 
 // After a split or a join, a token's MISC only agrees with its `gap` once it's written. Changes are

@@ -40,8 +40,31 @@ spec fn is_right_text(changes: [Change], row: Id, column: Column, before: Str, a
     if change.action is :replace {
       after == change.value
     } else {
-      has_changed_attributes(column, before, own, after)
+      has_changed_items(column, before, own, after)
     }
+  }
+}
+
+spec fn is_in(column: Column, cell: Str, text: Str) -> Bool {
+  if column is :misc { has_attribute(cell, text) } else { has_feature(cell, text) }
+}
+
+// `after` has the attributes that are set, and those of `before` whose names no change has.
+spec fn has_changed_items(column: Column, before: Str, changes: [Change], after: Str) -> Bool {
+  opaque
+
+  every text: Text {
+    is_set = any change in changes { change.action is :set and change.value == text }
+    is_left = every change in changes { name_of(change.value) != name_of(text) }
+    is_in(column, after, text) == (is_set or is_left and is_in(column, before, text))
+  }
+}
+
+spec fn are_single(column: Column, changes: [Change]) -> Bool {
+  every one in changes {
+    one.action is not :replace
+      and (if column is :misc { is_attribute(one.value) } else { is_feature(one.value) })
+      and every other in changes { one == other or name_of(one.value) != name_of(other.value) }
   }
 }
 

@@ -1,87 +1,75 @@
-// Cuts a MISC cell into items. A bar separates two items, unless it's at the end of one, so
-// `Gloss=||A=1` has `Gloss=|` and `A=1`. Only the first item can be empty or start with a bar.
+// What FEATS and MISC have in common: a cell is a list of named items, with a bar between each two.
+// They differ in how a cell is cut, so feats.stet and misc.stet each do that for themselves.
 
-pub fn whole_items(cell: Str) -> List<Str> {
-  claim result == items_in(cell)
+import ./row { blank }
 
-  var items = List<Str>(), start = 0
-  for i in 1..cell.size {
-    invariant start == 0 or starts_item(cell, start)
-    invariant start <= i and every at in start + 1..i { not starts_item(cell, at) }
-    invariant items == if start == 0 { [] } else { items_in(cell[..start - 1]) }
+pub fn name_of(item: Str) -> Str { item.cut('|').0.cut('=').0 }
 
-    if cell[i - 1] == '|' and cell[i] != '|' {
-      items.push(cell[start..i - 1])
-      start = i
+pub fn is_blank_item(item: Str) -> Bool { item.cut('|').0 is "" | "_" }
+
+pub fn join_items(items: [Str]) -> Text {
+  if items.is_empty() { blank } else { items.join("|") }
+}
+
+// A blank item stays, but isn't worth keeping once the last named one has been removed.
+pub fn without_names(items: [Str], removed: Set<Text>) -> List<Str> {
+  from items
+
+  kept = items.filter(item => not removed.has(name_of(item)))
+  if kept.size < items.size and kept.all(is_blank_item) { [] } else { kept }
+}
+
+// Each given item takes the place of those with its name, or goes last if there are none.
+pub fn with_given(items: [Str], given: [Text]) -> List<Str> {
+  claim every item in result { is_wanted(items, given, item) }
+  claim if have_own_names(given) {
+    every text: Text {
+      if is_wanted(items, given, text) { result.has(text) }
     }
   }
 
-  items.push(cell[start..])
-  items
-}
+  claim keeps_first_item_first(items, given, result)
 
-spec fn starts_item(cell: [u8], at: Int) -> Bool {
-  1 <= at < cell.size and cell[at - 1] == '|' and cell[at] != '|'
-}
+  by_name = Map.of(given, text => (copy name_of(text), text[..]))
+  all = items + given.map(text => text[..])
+  var after = List<Str>(), placed = Set<Text>()
+  for i, text in all {
+    invariant every item in after { is_wanted(items, given, item) }
+    invariant after.size <= i and keeps_first_item_first(items, given, after)
+    invariant every item in placed { after.has(item) }
+    invariant if have_own_names(given) {
+      every done in 0..i {
+        if is_wanted(items, given, all[done]) { after.has(all[done]) }
+      }
+    }
 
-// Any bars in `text` are at its end.
-pub spec fn is_one_item(text: [u8]) -> Bool {
-  every at in 1..text.size { not starts_item(text, at) }
-}
-
-// Whether `text` is still an item of its own when it comes after a bar.
-pub spec fn can_follow(text: [u8]) -> Bool { text.size > 0 and text[0] != '|' }
-
-pub spec fn are_apart(items: [[u8]]) -> Bool {
-  every i in 1..items.size { can_follow(items[i]) }
-}
-
-pub spec fn are_whole(items: [[u8]]) -> Bool {
-  are_apart(items) and every item in items { is_one_item(item) }
-}
-
-// Where the last item that starts before `end` does.
-spec fn last_start(cell: [u8], end: Int) -> Int {
-  claim result == 0 or result < end and starts_item(cell, result)
-  claim every at in result + 1..end { not starts_item(cell, at) }
-
-  if end <= 1 {
-    0
-  } else if starts_item(cell, end - 1) {
-    end - 1
-  } else {
-    last_start(cell, end - 1)
-  }
-}
-
-pub spec fn items_in(cell: [u8]) -> [[u8]] {
-  claim result.size > 0 and are_whole(result)
-
-  start = last_start(cell, cell.size)
-  if start == 0 { [cell] } else { items_in(cell[..start - 1]) + [cell[start..]] }
-}
-
-proof fn one_bar_separates(left: [u8], right: [u8]) {
-  require can_follow(right)
-  claim items_in(left + "|" + right) == items_in(left) + items_in(right)
-  decreases right.size
-
-  start = last_start(right, right.size)
-  if start > 0 { one_bar_separates(left, right[..start - 1]) }
-}
-
-pub proof fn joining_keeps_items(items: [[u8]]) {
-  claim if are_apart(items) {
-    every item in items {
-      if is_one_item(item) { items_in(items.join("|")).has(item) }
+    match by_name.get(name_of(text)) {
+      some(own) => if placed.add(own) { after.push(own) }
+      none => after.push(text)
     }
   }
 
-  claim if items.size > 0 and are_whole(items) { items_in(items.join("|")) == items }
-  decreases items.size
+  after
+}
 
-  if items.size > 1 and are_apart(items) {
-    joining_keeps_items(items[..items.size - 1])
-    one_bar_separates(items[..items.size - 1].join("|"), items[items.size - 1])
+pub spec fn have_own_names(given: [Text]) -> Bool {
+  every one in given {
+    every other in given { one == other or name_of(one) != name_of(other) }
+  }
+}
+
+// Whether `text` has a name that's neither set nor removed.
+pub spec fn is_left(text: Str, given: [Text], removed: Set<Text>) -> Bool {
+  not removed.has(name_of(text)) and every own in given { name_of(own) != name_of(text) }
+}
+
+pub spec fn is_wanted(items: [[u8]], given: [Text], text: Str) -> Bool {
+  given.has(text) or items.has(text) and every own in given { name_of(own) != name_of(text) }
+}
+
+// A cell's first item may be empty, and in MISC that would add a bar to any value before it.
+pub spec fn keeps_first_item_first(items: [[u8]], given: [Text], after: [[u8]]) -> Bool {
+  every i in 1..after.size {
+    given.has(after[i]) or any j in 1..items.size { items[j] == after[i] }
   }
 }

@@ -326,7 +326,7 @@ fn join_misc(
     attributes.push_unique(spacing.no_space)
   }
 
-  misc.with_given(attributes, given)
+  misc.change_attributes(misc.cell_of(attributes), given, removed: Set())
 }
 
 proof fn keeps_all_values(

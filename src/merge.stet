@@ -2,7 +2,9 @@
 
 part merge_rules
 
-import ./misc { has_attribute, is_attribute, name_of }
+import ./feats { feature_items }
+import ./items { name_of }
+import ./misc { has_attribute, is_attribute }
 import ./references { is_bracket, is_element_list, is_reference_name }
 import ./refusal { Refusal, check_value }
 import ./row { Id, Span, Value, blank }
@@ -49,8 +51,7 @@ fn values_of(row: Id, feats: Str, attributes: Str) -> List<Value> {
     if value.row == row and is_in(feats, attributes, value) { result.has(value) }
   }
 
-  features: List<Str> = if feats == blank { [] } else { feats.split('|').list() }
-  features.map(text => Value { row, column: :feats, text })
+  feature_items(feats).map(text => Value { row, column: :feats, text })
     + misc.attributes(attributes).map(text => Value { row, column: :misc, text })
 }
 

@@ -1,10 +1,11 @@
 // The attributes in MISC that tie a row to others. `CopyOf` and `CxnElt` give those rows' IDs, so
 // an edit renumbers them. `Entity` does it with brackets, which the library doesn't read.
 
-import ./items { are_apart, can_follow, items_in, joining_keeps_items, whole_items }
+import ./items { name_of }
 import ./links { Link, Node, parse_links }
 import ./misc {
-  attribute_in, attributes, bare_items, column_of, has_attribute, meaning_of, name_of,
+  are_apart, attribute_in, attributes, bare_items, can_follow, cell_of, has_attribute, items_in,
+  joining_keeps_items, meaning_of, whole_items,
 }
 
 // A coreference bracket may match one on another row. So one can't stand for another, even if
@@ -25,9 +26,9 @@ fn links_in_attribute(attribute: Str) -> List<Link>? {
   parse_links(try references_in(attribute), ',')
 }
 
-pub fn links_in_cell(column: Str) -> List<Link> {
+pub fn links_in_cell(cell: Str) -> List<Link> {
   var links = List<Link>()
-  for attribute in bare_items(column) {
+  for attribute in bare_items(cell) {
     if links_in_attribute(attribute) is some(found) { links += found }
   }
 
@@ -35,8 +36,8 @@ pub fn links_in_cell(column: Str) -> List<Link> {
 }
 
 // A value such as `CxnElt=2:A,` would be read as text, so its number would go stale at an edit.
-pub fn has_unclear_reference(column: Str) -> Bool {
-  bare_items(column).any(attribute => {
+pub fn has_unclear_reference(cell: Str) -> Bool {
+  bare_items(cell).any(attribute => {
     value = references_in(attribute) else return false
     links_in_attribute(attribute) is none
       and value.split(',').any(item => item.trim().get(0) is some('0'..='9'))
@@ -49,11 +50,11 @@ pub fn is_element_list(attribute: Str) -> Bool {
 }
 
 // Gathers the items of all such lists in the first one, without repeats.
-pub fn combine_element_lists(column: Str) -> Text {
-  claim keeps_text(column, result)
+pub fn combine_element_lists(cell: Str) -> Text {
+  claim keeps_text(cell, result)
 
-  all = attributes(column)
-  first = all.find_where(is_element_list) else return column
+  all = attributes(cell)
+  first = all.find_where(is_element_list) else return cell
   links = Set.of(all.filter(is_element_list).flat_map(list => links_in_attribute(list) else []))
   combined = "CxnElt={links.map(link => "{link}").join(",")}"
   kept = all[..first] + [combined[..]] + all[first..].filter(each => not is_element_list(each))
@@ -61,7 +62,7 @@ pub fn combine_element_lists(column: Str) -> Text {
   prove every text in kept { can_follow(text) }
   prove are_apart(kept)
   prove every text in all { is_element_list(text) or kept.has(text) }
-  column_of(kept)
+  cell_of(kept)
 }
 
 // `after` has each attribute of `before`, apart from those that may refer to rows.
@@ -75,13 +76,13 @@ pub spec fn keeps_text(before: [u8], after: [u8]) -> Bool {
   }
 }
 
-pub fn renumber(column: Str, new_id: fn(Node) -> Node) -> Text {
-  claim keeps_text(column, result)
+pub fn renumber(cell: Str, new_id: fn(Node) -> Node) -> Text {
+  claim keeps_text(cell, result)
 
-  items = whole_items(column).map(item => renumber_item(item, new_id))
+  items = whole_items(cell).map(item => renumber_item(item, new_id))
   proof joining_keeps_items(items)
   prove are_apart(items)
-  prove every item in items_in(column) {
+  prove every item in items_in(cell) {
     meaning_of(item).cut('=').0 is "CopyOf" | "CxnElt" or items.has(item)
   }
 

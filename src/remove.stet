@@ -6,6 +6,7 @@ import ./enhanced {
   Steps, are_cut_off, depends_on, find_cut_off, is_reached, is_within, keeps_reach, last_row, names,
   nothing_is_cut_off, one_more_link,
 }
+import ./items { name_of }
 import ./links { Link, Node }
 import ./misc
 import ./references

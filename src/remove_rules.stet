@@ -267,7 +267,7 @@ spec fn is_barred(sentence: Sentence, gone: Node, word: Int) -> Bool {
 
 spec fn has_entity(node: EmptyNode) -> Bool {
   any text: Text {
-    misc.has_attribute(node.annotation.misc, text) and misc.name_of(text) == "Entity"
+    misc.has_attribute(node.annotation.misc, text) and name_of(text) == "Entity"
   }
 }
 

@@ -1,36 +1,37 @@
 // What MISC says about the gaps before and after a token.
 
-import ./misc { attributes, bare_items, column_of, name_of }
+import ./items { name_of }
+import ./misc { attributes, bare_items, cell_of }
 
 pub const no_space = "SpaceAfter=No"
 
-pub spec fn says_no_space(column: [u8]) -> Bool {
+pub spec fn says_no_space(cell: [u8]) -> Bool {
   opaque
 
-  any part in column.parts('|') { part == "SpaceAfter=No" }
+  any part in cell.parts('|') { part == "SpaceAfter=No" }
 }
 
-pub fn forbids_space(column: Str) -> Bool {
-  claim result == says_no_space(column)
+pub fn forbids_space(cell: Str) -> Bool {
+  claim result == says_no_space(cell)
 
-  bare_items(column).has(no_space)
+  bare_items(cell).has(no_space)
 }
 
 // A value such as `SpaceAfter=no` would be read as a space, which is unlikely to be what was meant.
-pub fn has_unclear_spacing(column: Str) -> Bool {
-  bare_items(column).any(attribute => name_of(attribute) == "SpaceAfter" and attribute != no_space)
+pub fn has_unclear_spacing(cell: Str) -> Bool {
+  bare_items(cell).any(attribute => name_of(attribute) == "SpaceAfter" and attribute != no_space)
 }
 
-// Makes the column agree with the `gap` after its token. It's left as it is if it already does.
-pub fn with_spacing(column: Str, gap: Str) -> Text {
+// Makes the cell agree with the `gap` after its token. It's left as it is if it already does.
+pub fn with_spacing(cell: Str, gap: Str) -> Text {
   claim says_no_space(result) == gap.is_empty()
 
-  if forbids_space(column) == gap.is_empty() { return column }
+  if forbids_space(cell) == gap.is_empty() { return cell }
 
-  var kept = attributes(column).filter(attribute => not forbids_space(attribute))
+  var kept = attributes(cell).filter(attribute => not forbids_space(attribute))
   if gap.is_empty() { kept.push(no_space) }
   proof joining_keeps_spacing(kept)
-  column_of(kept)
+  cell_of(kept)
 }
 
 proof fn joining_keeps_spacing(items: [[u8]]) {
@@ -48,8 +49,8 @@ fn is_spacing_after(attribute: Str) -> Bool {
 }
 
 // Returns only the attributes about the spacing on the given sides of a token.
-pub fn spacing_of(column: Str, before: Bool, after: Bool) -> Text {
-  column_of(attributes(column).filter(attribute => {
+pub fn spacing_of(cell: Str, before: Bool, after: Bool) -> Text {
+  cell_of(attributes(cell).filter(attribute => {
     (before and is_spacing_before(attribute)) or (after and is_spacing_after(attribute))
   }))
 }
@@ -59,6 +60,6 @@ pub fn stays_with(attribute: Str, before: Bool, after: Bool) -> Bool {
   (before or not is_spacing_before(attribute)) and (after or not is_spacing_after(attribute))
 }
 
-pub fn keeping_spacing(column: Str, before: Bool, after: Bool) -> Text {
-  column_of(attributes(column).filter(attribute => stays_with(attribute, before, after)))
+pub fn keeping_spacing(cell: Str, before: Bool, after: Bool) -> Text {
+  cell_of(attributes(cell).filter(attribute => stays_with(attribute, before, after)))
 }
