@@ -14,7 +14,7 @@ import ./misc { change_attributes, has_attribute, is_attribute }
 import ./refusal { Refusal }
 import ./row { Column, EmptyId, Id, Span, Tags, parse_number }
 import ./sentence { Annotation, EmptyNode, Sentence }
-import ./spacing
+import ./spacing { StoredMisc }
 import ./surface { Word, are_whole_tokens, same_shares_spell_alike, share_of, spelling, token_end }
 import ./tree {
   Tree, are_in_order, has_cycle, has_two_roots, is_on_cycle, links_stay_inside, roots_of,
@@ -118,16 +118,12 @@ fn change_items(column: Column, cell: Str, changes: [Change]) -> Text {
   }
 }
 
-// After a split or a join, a token's MISC only agrees with its `gap` once it's written. Changes are
-// to the cell as it's written.
-fn Cells.misc(self, row: Id, before: Str, gap: Str?) -> Text {
+// Changes are to the cell as it's written.
+fn Cells.misc(self, row: Id, before: StoredMisc, gap: Str?) -> StoredMisc {
   claim is_right_misc(@all, row, before, gap, result)
 
-  if gap is some(spaces) and @changes.has((row, :misc)) {
-    return @text(row, :misc, spacing.with_spacing(before, spaces))
-  }
-
-  @text(row, :misc, before)
+  if not @changes.has((row, :misc)) { return before }
+  StoredMisc { text: @text(row, :misc, before.written(gap)) }
 }
 
 fn Cells.tags(self, row: Id, before: Tags) -> Tags {
@@ -203,8 +199,7 @@ fn Cells.correct_annotation(self, sentence: Sentence, index: Size, head: Size) -
 
   row = Id.word(index + 1)
   before = sentence.annotations[index]
-  gap: Str? = if sentence.words[index].role is :alone(spaces) { spaces } else { none }
-  after = @annotation(row, before, gap)
+  after = @annotation(row, before, sentence.words[index].role.own_gap())
   if @changes.has((row, :deps)) { return after }
 
   moved = before.deps.map(link => {

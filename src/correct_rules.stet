@@ -69,12 +69,18 @@ spec fn are_single(column: Column, changes: [Change]) -> Bool {
 }
 
 // A token's MISC is changed from what's written for it.
-spec fn is_right_misc(changes: [Change], row: Id, before: Str, gap: Str?, after: Str) -> Bool {
+spec fn is_right_misc(
+  changes: [Change],
+  row: Id,
+  before: StoredMisc,
+  gap: Str?,
+  after: StoredMisc,
+) -> Bool {
   if gap is some(spaces) and is_named(changes, row, :misc) {
-    return is_right_text(changes, row, :misc, spacing.with_spacing(before, spaces), after)
+    return is_right_text(changes, row, :misc, before.written(spaces), after.text)
   }
 
-  is_right_text(changes, row, :misc, before, after)
+  is_right_text(changes, row, :misc, before.text, after.text)
 }
 
 // These are the links that are `wanted`, sorted and without repeats unless they're as before.

@@ -13,8 +13,8 @@ import ./references
 import ./refusal { Refusal, check_tags, check_value }
 import ./row { Tags }
 import ./sentence { Annotation, EmptyNode, Sentence, are_numbered, renumber_references }
-import ./spacing
-import ./surface { Role, Word, replace_words, spelling }
+import ./spacing { StoredMisc }
+import ./surface { Word, replace_words, spelling }
 import ./tree { Contraction, Tree, only_head_is_safe, some_link_is_safe }
 
 // Joins the words from `first` to `last`. `keep` names the one whose link survives, and is only
@@ -70,17 +70,17 @@ pub fn join(sentence: Sentence, request: Join) -> Sentence fails Refusal {
     tags: request.tags else sentence.annotations[kept - 1].tags,
     relation: sentence.annotations[kept - 1].relation,
     deps: join_deps(sentence, change, kept),
-    misc: join_misc(sentence, change, kept, joined.role, request.agreement),
+    misc: join_misc(sentence, change, kept, joined.role.own_gap(), request.agreement),
   }
 
   var annotations =
     sentence.annotations[..start] + [annotation] + sentence.annotations[change.last..]
   spec gathered = annotations[start]
   empty_nodes = renumber_rows(sentence, change, edit annotations, proof_only(request))
-  spec renumbered = annotations[start].misc
+  spec renumbered = annotations[start].misc.text
 
   // Two references may only be the same now that they're renumbered.
-  annotations[start].misc = references.combine_element_lists(annotations[start].misc)
+  annotations[start].misc.text = references.combine_element_lists(annotations[start].misc.text)
   proof renumbering_keeps_gathered(
     sentence,
     request,
@@ -89,7 +89,13 @@ pub fn join(sentence: Sentence, request: Join) -> Sentence fails Refusal {
     gathered,
     annotations[start],
   )
-  proof keeps_all_values(sentence, change, gathered.misc, renumbered, annotations[start].misc)
+  proof keeps_all_values(
+    sentence,
+    change,
+    gathered.misc.text,
+    renumbered,
+    annotations[start].misc.text,
+  )
   prove words.size == tree.heads.size and annotations.size == tree.heads.size
   edited = Sentence(sentence.comments, words, tree, annotations, empty_nodes)
   proof join_cuts_nothing_off(sentence, request, gathered, edited)
@@ -299,13 +305,13 @@ fn join_misc(
   sentence: Sentence,
   change: Contraction,
   kept: Size,
-  role: Role,
+  gap: Str?,
   agreement: Agreement?,
-) -> Text fails Refusal {
+) -> StoredMisc fails Refusal {
   require change.last <= sentence.words.size
   claim if succeeds and agreement is none {
     is_all_mergeable(sentence, change.first, change.last)
-      and has_all_values(sentence, change.first, change.last, result)
+      and has_all_values(sentence, change.first, change.last, result.text)
   }
 
   claim succeeds or fails :would_lose(_)
@@ -318,15 +324,13 @@ fn join_misc(
   merged = merge(sentence, change, kept)
   if agreement is none and not merged.losses.is_empty() { fail :would_lose(merged.losses) }
 
-  // After a split, `SpaceAfter=No` is only added as the row is written. A given spelling has to go
-  // after it, so then it's added here.
+  joined = StoredMisc { text: misc.cell_of(merged.attributes.map(text => text[..])) }
   given = agreement?.values else []
-  var attributes = merged.attributes
-  if role is :alone("") and given.any(text => is_spelling(text)) {
-    attributes.push_unique(spacing.no_space)
-  }
+  if given.is_empty() { return joined }
 
-  misc.change_attributes(misc.cell_of(attributes), given, removed: Set())
+  // A given spelling goes last in the cell as it's written.
+  before = if given.any(text => is_spelling(text)) { joined.written(gap) } else { joined.text }
+  StoredMisc { text: misc.change_attributes(before, given, removed: Set()) }
 }
 
 proof fn keeps_all_values(
@@ -359,7 +363,7 @@ fn renumber_rows(
   }
 
   claim every i, annotation in annotations {
-    references.keeps_text((old annotations)[i].misc, annotation.misc)
+    references.keeps_text((old annotations)[i].misc.text, annotation.misc.text)
   }
 
   var empty_nodes = copy sentence.empty_nodes

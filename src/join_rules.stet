@@ -156,7 +156,7 @@ spec fn gathers_links(
 pub spec fn join_keeps_values(before: Sentence, request: Join, after: Sentence) -> Bool {
   is_all_mergeable(before, request.first, request.last)
     and after.annotations.get(request.first - 1) is some(joined)
-    and has_all_values(before, request.first, request.last, joined.misc)
+    and has_all_values(before, request.first, request.last, joined.misc.text)
 }
 
 // Each row that the enhanced links reached from the root is still reached. So is the joined word,

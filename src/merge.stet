@@ -34,12 +34,12 @@ fn replaced_values(sentence: Sentence, change: Contraction) -> List<Value> {
     if sentence.words[word - 1].role is :opens(token) {
       span = Span { first: word, last: token_end(sentence.words, word - 1) + 1 }
       if span.last <= change.last {
-        values += values_of(:multiword(span), token.feats, token.misc)
+        values += values_of(:multiword(span), token.feats, token.misc.text)
       }
     }
 
     // A word's own tags go without asking.
-    values += values_of(:word(word), blank, sentence.annotations[word - 1].misc)
+    values += values_of(:word(word), blank, sentence.annotations[word - 1].misc.text)
   }
 
   values

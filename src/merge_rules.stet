@@ -11,11 +11,11 @@ pub spec fn is_replaced(sentence: Sentence, first: Int, last: Int, value: Value)
   match value.row {
     :word(word) => first <= word <= last
       and value.column is :misc
-      and has_attribute(sentence.annotations[word - 1].misc, value.text)
+      and has_attribute(sentence.annotations[word - 1].misc.text, value.text)
     :multiword(span) => first <= span.first <= span.last <= last
       and span.last == token_end(sentence.words, span.first - 1) + 1
       and sentence.words[span.first - 1].role is :opens(token)
-      and is_in(token.feats, token.misc, value)
+      and is_in(token.feats, token.misc.text, value)
     :empty(_) => false
   }
 }

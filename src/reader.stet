@@ -5,7 +5,7 @@ import ./problem { Problem, ReadError }
 import ./references
 import ./row { Column, EmptyId, Row, Span, blank }
 import ./sentence { Annotation, EmptyNode, Sentence, are_numbered, has_node }
-import ./spacing
+import ./spacing { StoredMisc, gap_after }
 import ./surface { Multiword, Role, Word, are_whole_tokens, cut_gap, text_in }
 import ./tree { Tree }
 
@@ -117,7 +117,7 @@ fn Draft.add_word(edit self, number: Size, row: Row, line: Size) fails Problem {
   if @range is not none and spacing.forbids_space(row.misc) { fail :misplaced_spacing }
   annotation = annotation_of(row)
 
-  var role = Role.alone(gap_after(row))
+  var role = Role.alone(gap_after(row.misc))
   token_line = @range?.line else line
   if @range is some(range) {
     role = if number == range.span.first { :opens(range.token) } else { :continues }
@@ -144,7 +144,13 @@ fn Draft.open_range(edit self, span: Span, row: Row, line: Size) fails Problem {
   expect_blank(:deps, row.deps)
   if not references.links_in_cell(row.misc).is_empty() { fail :bad_value(:misc) }
 
-  token = Multiword { form: row.form, gap: gap_after(row), feats: row.tags.feats, misc: row.misc }
+  token = Multiword {
+    form: row.form,
+    gap: gap_after(row.misc),
+    feats: row.tags.feats,
+    misc: StoredMisc { text: row.misc },
+  }
+
   @range = OpenRange { line, span, token }
 }
 
@@ -170,11 +176,7 @@ fn Draft.add_empty_node(edit self, id: EmptyId, row: Row, line: Size) fails Prob
 
 fn annotation_of(row: Row) -> Annotation fails Problem {
   deps = parse_deps(row.deps) else fail :bad_value(:deps)
-  Annotation { tags: row.tags, relation: row.relation, deps, misc: row.misc }
-}
-
-fn gap_after(row: Row) -> Str {
-  if spacing.forbids_space(row.misc) { "" } else { " " }
+  Annotation { tags: row.tags, relation: row.relation, deps, misc: StoredMisc { text: row.misc } }
 }
 
 fn expect_blank(column: Column, value: Str) fails Problem {
@@ -213,7 +215,7 @@ fn Draft.check_targets(self, annotation: Annotation, line: Size) fails ReadError
     fail ReadError { line, problem: :missing_target(:deps) }
   }
 
-  if not references.links_in_cell(annotation.misc).all(link => @has_target(link)) {
+  if not references.links_in_cell(annotation.misc.text).all(link => @has_target(link)) {
     fail ReadError { line, problem: :missing_target(:misc) }
   }
 }

@@ -37,7 +37,7 @@ pub fn remove(sentence: Sentence, id: Str) -> Sentence fails Refusal {
   referring = find_referring(sentence, gone)
   if not referring.is_empty() { fail :referred_to(referring) }
 
-  own = misc.attributes(sentence.empty_nodes[index].annotation.misc)
+  own = misc.attributes(sentence.empty_nodes[index].annotation.misc.text)
   if own.any(references.is_bracket) { fail :has_entity([gone.row_id()]) }
 
   barred = find_barred(sentence, gone)
@@ -96,7 +96,7 @@ fn find_referring(sentence: Sentence, gone: Node) -> List<Id> {
 }
 
 fn refers_to(annotation: Annotation, node: Node) -> Bool {
-  references.links_in_cell(annotation.misc).any(link => link.target == node)
+  references.links_in_cell(annotation.misc.text).any(link => link.target == node)
 }
 
 // Returns the words that would get their basic link as their DEPS, but whose DEPREL has a bar. In

@@ -77,7 +77,7 @@ spec fn keeps_links(
 spec fn keeps_cells(from: Annotation, to: Annotation) -> Bool {
   to.tags == from.tags
     and to.relation == from.relation
-    and references.keeps_text(from.misc, to.misc)
+    and references.keeps_text(from.misc.text, to.misc.text)
 }
 
 spec fn is_basic_link(sentence: Sentence, index: Int, links: [Link]) -> Bool {
@@ -267,7 +267,7 @@ spec fn is_barred(sentence: Sentence, gone: Node, word: Int) -> Bool {
 
 spec fn has_entity(node: EmptyNode) -> Bool {
   any text: Text {
-    misc.has_attribute(node.annotation.misc, text) and name_of(text) == "Entity"
+    misc.has_attribute(node.annotation.misc.text, text) and name_of(text) == "Entity"
   }
 }
 

@@ -4,10 +4,11 @@
 import ./links { Link, Node }
 import ./references
 import ./row { Tags }
+import ./spacing { StoredMisc }
 import ./surface { Word, are_whole_tokens, spell, spelling, text_in }
 import ./tree { Tree }
 
-pub data Annotation { tags: Tags, relation: Text, deps: List<Link>, misc: Text }
+pub data Annotation { tags: Tags, relation: Text, deps: List<Link>, misc: StoredMisc }
 
 // A word that's understood but not written. Only enhanced links reach it.
 pub data EmptyNode { id: Node, form: Text, annotation: Annotation }
@@ -113,7 +114,7 @@ pub fn renumber_references(
 spec fn is_renumbered(before: Annotation, after: Annotation, new_id: fn(Node) -> Node) -> Bool {
   after.tags == before.tags
     and after.relation == before.relation
-    and references.keeps_text(before.misc, after.misc)
+    and references.keeps_text(before.misc.text, after.misc.text)
     and after.deps.size == before.deps.size
     and every i, link in before.deps {
       after.deps[i].label == link.label and after.deps[i].target == new_id(link.target)
@@ -124,7 +125,7 @@ fn Annotation.renumber(edit self, new_id: pure fn(Node) -> Node) {
   claim is_renumbered(old self, self, new_id)
 
   for edit link in @deps { link.target = new_id(in_range(link.target)) }
-  @misc = references.renumber(@misc, node => new_id(in_range(node)))
+  @misc.text = references.renumber(@misc.text, node => new_id(in_range(node)))
 }
 
 spec fn is_tidied(before: Annotation, after: Annotation) -> Bool {

@@ -7,7 +7,7 @@ import ./links { Link, Node }
 import ./refusal { Refusal, check_tags, check_value }
 import ./row { Column, Tags, blank }
 import ./sentence { Annotation, EmptyNode, Sentence, are_numbered, renumber_references }
-import ./spacing
+import ./spacing { StoredMisc }
 import ./surface { Multiword, Role, Word, cut_gap, replace_words, spelling }
 import ./tree { Expansion }
 
@@ -134,7 +134,7 @@ fn as_tokens(word: Word, pieces: [Piece]) -> List<Word> fails Refusal {
 }
 
 // If the word is already inside a multiword token, that token grows.
-fn as_multiword(word: Word, pieces: [Piece], word_misc: Str) -> List<Word> {
+fn as_multiword(word: Word, pieces: [Piece], word_misc: StoredMisc) -> List<Word> {
   proved require pieces.size > 0
   claim result.size == pieces.size and spelling(result) == spelling([word])
   claim every i, piece in pieces { result[i].form == piece.form }
@@ -144,7 +144,7 @@ fn as_multiword(word: Word, pieces: [Piece], word_misc: Str) -> List<Word> {
 
   role: Role = match word.role {
     :alone(gap) => {
-      misc = spacing.spacing_of(word_misc, before: true, after: true)
+      misc = word_misc.only_spacing(before: true, after: true)
       :opens(Multiword { form: word.form, gap, feats: blank, misc })
     }
     :opens(_) | :continues => word.role
@@ -185,16 +185,16 @@ fn annotate(request: Split, original: Annotation, gets_range: Bool) -> List<Anno
           relation: attachment.relation,
           deps: if original.deps.is_empty() { [] } else { [link] },
           misc: if before or after {
-            spacing.spacing_of(original.misc, before, after)
+            original.misc.only_spacing(before, after)
           } else {
-            blank
+            StoredMisc { text: blank }
           },
         }
       } else {
         Annotation {
           ..original,
           tags: piece.tags else original.tags,
-          misc: spacing.keeping_spacing(original.misc, before, after),
+          misc: original.misc.keeping_spacing(before, after),
         }
       }
     )

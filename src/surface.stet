@@ -1,14 +1,20 @@
 // How a sentence's words are written: their forms, their tokens and the spacing between those.
 
 import unicode
+import ./spacing { StoredMisc }
 
 // A written form that contains several words, as "del" contains "de" and "el". Its `gap` is the
 // whitespace that follows it.
-pub data Multiword { form: Text, gap: Text, feats: Text, misc: Text }
+pub data Multiword { form: Text, gap: Text, feats: Text, misc: StoredMisc }
 
 // A word that's a token by itself holds the gap that follows it. A multiword token is kept on its
 // first word, so it has no numbers that an edit could leave stale.
 pub type Role = alone(Text) | opens(Multiword) | continues
+
+// The gap that the word's own row tells of. A multiword token's is on its range row.
+pub fn Role.own_gap(self) -> Str? {
+  if self is :alone(gap) { gap } else { none }
+}
 
 pub data Word { form: Text, role: Role }
 

@@ -29,7 +29,7 @@ pub fn rows_of(sentence: Sentence) -> List<Row> {
     done = node.id.word
 
     id = EmptyId { after: node.id.word, number: node.id.empty }
-    rows.push(annotated_row(:empty(id), node.form, none, node.annotation))
+    rows.push(annotated_row(:empty(id), node.form, none, node.annotation, gap: none))
   }
 
   add_words(sentence, done, sentence.words.size, edit rows)
@@ -45,17 +45,13 @@ fn add_words(sentence: Sentence, start: Size, end: Size, edit rows: List<Row>) {
     invariant show_words(rows, sentence, i) and show_text(rows, sentence.words, i)
 
     word = sentence.words[i]
-    var row =
-      annotated_row(:word(i + 1), word.form, sentence.tree.heads[i], sentence.annotations[i])
-    match word.role {
-      :alone(gap) => row.misc = spacing.with_spacing(row.misc, gap)
-      :opens(token) => {
-        rows.push(range_row(Span { first: i + 1, last: token_end(sentence.words, i) + 1 }, token))
-      }
-      :continues => {}
+    if word.role is :opens(token) {
+      rows.push(range_row(Span { first: i + 1, last: token_end(sentence.words, i) + 1 }, token))
     }
 
-    rows.push(row)
+    head = sentence.tree.heads[i]
+    gap = word.role.own_gap()
+    rows.push(annotated_row(:word(i + 1), word.form, head, sentence.annotations[i], gap))
   }
 }
 
@@ -67,11 +63,11 @@ fn range_row(span: Span, token: Multiword) -> Row {
     head: none,
     relation: blank,
     deps: blank,
-    misc: spacing.with_spacing(token.misc, token.gap),
+    misc: token.misc.written(token.gap),
   }
 }
 
-fn annotated_row(id: Id, form: Str, head: Size?, annotation: Annotation) -> Row {
+fn annotated_row(id: Id, form: Str, head: Size?, annotation: Annotation, gap: Str?) -> Row {
   Row {
     id,
     form,
@@ -79,6 +75,6 @@ fn annotated_row(id: Id, form: Str, head: Size?, annotation: Annotation) -> Row 
     head,
     relation: annotation.relation,
     deps: deps_column(annotation.deps),
-    misc: annotation.misc,
+    misc: annotation.misc.written(gap),
   }
 }
