@@ -111,12 +111,8 @@ fn find_target(sentence: Sentence, ranges: Set<Span>, row: Id) -> Target? {
       if not ranges.has(span) { return none }
       Target { kind: :range, forbids_space: token.gap.is_empty() }
     }
-    :empty(id) => {
-      node = Node { word: id.after, empty: id.number }
-      if id.number == 0 or not has_node(sentence.words.size, sentence.empty_nodes, node) {
-        return none
-      }
-
+    :empty(_) => {
+      if not has_node(sentence.words.size, sentence.empty_nodes, try Node.of(row)) { return none }
       Target { kind: :empty_node }
     }
   }

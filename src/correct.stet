@@ -9,7 +9,7 @@ import ./change {
 import ./enhanced { are_cut_off, find_cut_off, keeps_reach }
 import ./feats { change_features, has_feature, is_feature }
 import ./items { have_own_names, is_left, name_of }
-import ./links { Link, Node, parse_deps }
+import ./links { Link, Node, are_sorted_without_repeats, have_same_members, parse_deps, sort_deps }
 import ./misc { change_attributes, has_attribute, is_attribute }
 import ./refusal { Refusal }
 import ./row { Column, EmptyId, Id, Span, Tags, parse_number }
@@ -152,13 +152,9 @@ fn Cells.deps(self, row: Id, before: [Link]) -> List<Link> {
 }
 
 fn sorted_if_changed(before: [Link], take after: List<Link>) -> List<Link> {
-  claim are_tidy(before, old after, result)
+  claim are_sorted_if_changed(before, old after, result)
 
-  if after != before {
-    after.sort()
-    after.dedup()
-  }
-
+  if after != before { sort_deps(edit after) }
   after
 }
 

@@ -84,13 +84,11 @@ spec fn is_right_misc(
 }
 
 // These are the links that are `wanted`, sorted and without repeats unless they're as before.
-spec fn are_tidy(before: [Link], wanted: [Link], after: [Link]) -> Bool {
+spec fn are_sorted_if_changed(before: [Link], wanted: [Link], after: [Link]) -> Bool {
   opaque
 
   if wanted == before { return after == before }
-  (every link in wanted { after.has(link) })
-    and (every link in after { wanted.has(link) })
-    and every i in 1..after.size { after[i - 1] < after[i] }
+  have_same_members(wanted, after) and are_sorted_without_repeats(after)
 }
 
 spec fn has_given_deps(changes: [Change], row: Id, before: [Link], after: [Link]) -> Bool {
@@ -98,7 +96,7 @@ spec fn has_given_deps(changes: [Change], row: Id, before: [Link], after: [Link]
 
   every change in changes {
     if change.place() == (row, Column.deps) {
-      parse_deps(change.value) is some(wanted) and are_tidy(before, wanted, after)
+      parse_deps(change.value) is some(wanted) and are_sorted_if_changed(before, wanted, after)
     }
   }
 }
@@ -173,7 +171,7 @@ spec fn is_right_annotation(
   })
 
   has_right_cells(changes, row, before, gap, after)
-    and (is_named(changes, row, :deps) or are_tidy(before.deps, followed, after.deps))
+    and (is_named(changes, row, :deps) or are_sorted_if_changed(before.deps, followed, after.deps))
 }
 
 spec fn is_right_empty_node(changes: [Change], before: EmptyNode, after: EmptyNode) -> Bool {

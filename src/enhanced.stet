@@ -5,7 +5,7 @@ part enhanced_rules
 
 import ./links { Link, Node }
 import ./row { Id }
-import ./sentence { Sentence, dangling_reference }
+import ./sentence { Sentence, dangling_reference, find_empty_node, numbered_ids_rise }
 import ./tree { Contraction }
 
 fn row_of(sentence: Sentence, node: Node) -> Size {
@@ -17,8 +17,8 @@ fn row_of(sentence: Sentence, node: Node) -> Size {
     return node.word
   }
 
-  at = sentence.empty_nodes.partition_point(each => each.id < node)
-  if sentence.empty_nodes.get(at)?.id != node { dangling_reference() }
+  proof numbered_ids_rise(sentence.empty_nodes, sentence.words.size)
+  at = find_empty_node(sentence.empty_nodes, node) else dangling_reference()
   sentence.words.size + 1 + at
 }
 

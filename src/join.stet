@@ -6,7 +6,7 @@ import ./enhanced {
   carries_links, depends_on, has_exit, have_way_out, is_reached, is_reached_around, last_row,
   lead_to_root, nothing_is_cut_off, one_more_link, path_is_carried, points_to,
 }
-import ./links { Link, Node }
+import ./links { Link, Node, sort_deps }
 import ./merge { are_at_risk, check_given, has_all_values, is_all_mergeable, is_spelling, merge }
 import ./misc
 import ./references
@@ -249,8 +249,7 @@ fn join_deps(sentence: Sentence, change: Contraction, kept: Size) -> List<Link> 
     links += repeats
   }
 
-  links.sort()
-  links.dedup()
+  sort_deps(edit links)
   links
 }
 
@@ -373,8 +372,8 @@ fn renumber_rows(
     node => renumber(change, sentence.empty_nodes, node),
   )
 
-  for edit annotation in annotations { annotation.tidy_links_around(change.first) }
-  for edit node in empty_nodes { node.annotation.tidy_links_around(change.first) }
+  for edit annotation in annotations { annotation.sort_deps_around(change.first) }
+  for edit node in empty_nodes { node.annotation.sort_deps_around(change.first) }
   empty_nodes
 }
 

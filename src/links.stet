@@ -13,6 +13,15 @@ pub Node is Shown {
   }
 }
 
+// Returns none for an ID that no link can lead to: a range's, or one such as `5.0`.
+pub fn Node.of(id: Id) -> Node? {
+  match id {
+    :word(word) => Node { word }
+    :empty(empty) if empty.number > 0 => Node { word: empty.after, empty: empty.number }
+    :empty(_) | :multiword(_) => none
+  }
+}
+
 pub fn Node.row_id(self) -> Id {
   if @empty == 0 { :word(@word) } else { :empty(EmptyId { after: @word, number: @empty }) }
 }
@@ -37,14 +46,7 @@ pub fn parse_links(text: Str, separator: Ascii) -> List<Link>? {
 fn parse_link(text: Str) -> Link? {
   (id, label) = text.cut(':')
   if label == "" { return none }
-
-  target = match try parse_id(id) {
-    :word(word) => Node { word }
-    :empty(empty) if empty.number > 0 => Node { word: empty.after, empty: empty.number }
-    :empty(_) | :multiword(_) => return none
-  }
-
-  Link { target, label: label else "" }
+  Link { target: try Node.of(try parse_id(id)), label: label else "" }
 }
 
 pub fn parse_deps(column: Str) -> List<Link>? {
@@ -52,6 +54,22 @@ pub fn parse_deps(column: Str) -> List<Link>? {
 
   links = try parse_links(column, '|')
   if links.any(link => link.label.is_empty()) { none } else { links }
+}
+
+// Puts a DEPS in order, and drops its repeats.
+pub fn sort_deps(edit links: List<Link>) {
+  claim have_same_members(old links, links) and are_sorted_without_repeats(links)
+
+  links.sort()
+  links.dedup()
+}
+
+pub spec fn have_same_members(one: [Link], other: [Link]) -> Bool {
+  (every link in one { other.has(link) }) and every link in other { one.has(link) }
+}
+
+pub spec fn are_sorted_without_repeats(links: [Link]) -> Bool {
+  every i in 1..links.size { links[i - 1] < links[i] }
 }
 
 pub fn deps_column(links: [Link]) -> Text {

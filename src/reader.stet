@@ -3,7 +3,7 @@
 import ./links { Link, Node, parse_deps }
 import ./problem { Problem, ReadError }
 import ./references
-import ./row { Column, EmptyId, Row, Span, blank }
+import ./row { Column, Row, Span, blank }
 import ./sentence { Annotation, EmptyNode, Sentence, are_numbered, has_node }
 import ./spacing { StoredMisc, gap_after }
 import ./surface { Multiword, Role, Word, are_whole_tokens, cut_gap, text_in }
@@ -107,7 +107,7 @@ fn Draft.add_line(edit self, bytes: [u8], line: Size) fails Problem {
   match row.id {
     :word(number) => @add_word(number, row, line)
     :multiword(span) => @open_range(span, row, line)
-    :empty(id) => @add_empty_node(id, row, line)
+    :empty(_) => @add_empty_node(Node.of(row.id) else fail :unexpected_id, row, line)
   }
 }
 
@@ -154,14 +154,14 @@ fn Draft.open_range(edit self, span: Span, row: Row, line: Size) fails Problem {
   @range = OpenRange { line, span, token }
 }
 
-fn Draft.add_empty_node(edit self, id: EmptyId, row: Row, line: Size) fails Problem {
-  previous = if @empty_nodes.last() is some(node) and node.id.word == id.after {
+fn Draft.add_empty_node(edit self, id: Node, row: Row, line: Size) fails Problem {
+  previous = if @empty_nodes.last() is some(node) and node.id.word == id.word {
     node.id.empty
   } else {
     0
   }
 
-  if id.after != @words.size or id.number - 1 != previous { fail :unexpected_id }
+  if id.word != @words.size or id.empty - 1 != previous { fail :unexpected_id }
 
   // A range's row comes directly before its first word.
   if @range is some(range) and range.span.first > @words.size { fail :unexpected_id }
@@ -169,8 +169,7 @@ fn Draft.add_empty_node(edit self, id: EmptyId, row: Row, line: Size) fails Prob
   expect_blank(:relation, row.relation)
   if spacing.forbids_space(row.misc) { fail :misplaced_spacing }
 
-  node_id = Node { word: id.after, empty: id.number }
-  @empty_nodes.push(EmptyNode { id: node_id, form: row.form, annotation: annotation_of(row) })
+  @empty_nodes.push(EmptyNode { id, form: row.form, annotation: annotation_of(row) })
   @empty_lines.push(line)
 }
 

@@ -7,12 +7,15 @@ import ./enhanced {
   nothing_is_cut_off, one_more_link,
 }
 import ./items { name_of }
-import ./links { Link, Node }
+import ./links { Link, Node, are_sorted_without_repeats, sort_deps }
 import ./misc
 import ./references
 import ./refusal { Refusal }
 import ./row { EmptyId, Id, parse_id }
-import ./sentence { Annotation, EmptyNode, Sentence, are_numbered, renumber_references }
+import ./sentence {
+  Annotation, EmptyNode, Sentence, are_numbered, find_empty_node, numbered_ids_rise,
+  renumber_references,
+}
 import ./tree { are_in_order }
 
 pub fn remove(sentence: Sentence, id: Str) -> Sentence fails Refusal {
@@ -31,7 +34,7 @@ pub fn remove(sentence: Sentence, id: Str) -> Sentence fails Refusal {
   claim if succeeds { result.words == sentence.words }
   claim if fails refusal { is_right_removal_refusal(sentence, id, refusal) }
 
-  index = find_empty_node(sentence, id) else fail :no_such_empty_node(id)
+  index = find_named(sentence, id) else fail :no_such_empty_node(id)
   gone = sentence.empty_nodes[index].id
 
   referring = find_referring(sentence, gone)
@@ -56,13 +59,11 @@ pub fn remove(sentence: Sentence, id: Str) -> Sentence fails Refusal {
   edited
 }
 
-fn find_empty_node(sentence: Sentence, id: Str) -> Size? {
+fn find_named(sentence: Sentence, id: Str) -> Size? {
   claim result == index_of(sentence, id)
 
-  :empty(empty) = try parse_id(id) else return none
-  sentence.empty_nodes.find_where(
-    node => node.id == Node { word: empty.after, empty: empty.number }
-  )
+  proof numbered_ids_rise(sentence.empty_nodes, sentence.words.size)
+  find_empty_node(sentence.empty_nodes, try Node.of(try parse_id(id)))
 }
 
 // Returns the other rows whose MISC refers to `gone`, in the file's order.
@@ -143,8 +144,7 @@ fn unlink_row(before: Annotation, gone: Node) -> Annotation {
   if not before.deps.any(link => link.target == gone) { return before }
 
   var deps = before.deps.filter(link => link.target != gone)
-  deps.sort()
-  deps.dedup()
+  sort_deps(edit deps)
   Annotation { ..before, deps }
 }
 

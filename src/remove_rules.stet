@@ -42,10 +42,6 @@ spec fn loses_last_link(links: [Link], gone: Node) -> Bool {
   links.size > 0 and every link in links { link.target == gone }
 }
 
-spec fn is_tidy(links: [Link]) -> Bool {
-  every i in 1..links.size { links[i - 1] < links[i] }
-}
-
 // `to` has just the links of `from` that don't lead to the removed node. They're in the same order
 // if that's all of them, and otherwise they're sorted, without repeats.
 spec fn keeps_links(
@@ -63,7 +59,7 @@ spec fn keeps_links(
       and every i, link in from { is_same_link(before, index, after, link, to[i]) }
   }
 
-  is_tidy(to)
+  are_sorted_without_repeats(to)
     and (every link in from {
       link.target == gone or any now in to { is_same_link(before, index, after, link, now) }
     })
@@ -123,7 +119,7 @@ spec fn is_unlinked_row(from: [Link], gone: Node, to: [Link]) -> Bool {
   opaque
 
   if not has_link_to(from, gone) { return to == from }
-  is_tidy(to)
+  are_sorted_without_repeats(to)
     and (every link in from { link.target == gone or to.has(link) })
     and every link in to { link.target != gone and from.has(link) }
 }

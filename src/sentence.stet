@@ -1,7 +1,7 @@
 // A sentence, as three lists with an item for each word: how it's written, what it depends on, and
 // what else is said about it.
 
-import ./links { Link, Node }
+import ./links { Link, Node, have_same_members, sort_deps }
 import ./references
 import ./row { Tags }
 import ./spacing { StoredMisc }
@@ -64,6 +64,39 @@ pub fn Sentence.text(self) -> Text {
   spell(@words).trim_suffix(" ")
 }
 
+spec fn have_rising_ids(nodes: [EmptyNode]) -> Bool {
+  every j in 0..nodes.size {
+    every i in 0..j { nodes[i].id < nodes[j].id }
+  }
+}
+
+pub proof fn numbered_ids_rise(nodes: [EmptyNode], word_count: Int) {
+  claim if are_numbered(nodes, word_count) { have_rising_ids(nodes) }
+
+  if are_numbered(nodes, word_count) {
+    // The nodes after one word all count from the same place.
+    prove every j in 0..nodes.size {
+      every i in 0..j { nodes[i].id < nodes[j].id }
+    } by {
+      start = j - nodes[j].id.empty
+      prove start < 0 or nodes[start].id.word != nodes[j].id.word
+    }
+  }
+}
+
+// Returns the index of the empty node that has `id`.
+pub fn find_empty_node(empty_nodes: [EmptyNode], id: Node) -> Size? {
+  claim if result is some(at) { at < empty_nodes.size and empty_nodes[at].id == id }
+  claim if have_rising_ids(empty_nodes) {
+    every i, node in empty_nodes {
+      if node.id == id { result == i }
+    }
+  }
+
+  at = empty_nodes.partition_point(each => each.id < id)
+  if empty_nodes.get(at)?.id == id { at } else { none }
+}
+
 // Whether a reference is to 0, or to a row that's there.
 pub fn has_node(word_count: Size, empty_nodes: [EmptyNode], node: Node) -> Bool {
   claim if node.empty > 0 and are_numbered(empty_nodes, word_count) {
@@ -72,8 +105,8 @@ pub fn has_node(word_count: Size, empty_nodes: [EmptyNode], node: Node) -> Bool 
 
   if node.empty == 0 { return node.word <= word_count }
 
-  at = empty_nodes.partition_point(each => each.id < node)
-  empty_nodes.get(at)?.id == node
+  proof numbered_ids_rise(empty_nodes, word_count)
+  find_empty_node(empty_nodes, node) is not none
 }
 
 // Returns a reference once it's known to be small enough to add to. No list has more items than
@@ -128,20 +161,17 @@ fn Annotation.renumber(edit self, new_id: pure fn(Node) -> Node) {
   @misc.text = references.renumber(@misc.text, node => new_id(in_range(node)))
 }
 
-spec fn is_tidied(before: Annotation, after: Annotation) -> Bool {
+spec fn keeps_its_links(before: Annotation, after: Annotation) -> Bool {
   after.relation == before.relation
     and after.misc == before.misc
-    and (every link in before.deps { after.deps.has(link) })
-    and every link in after.deps { before.deps.has(link) }
+    and have_same_members(before.deps, after.deps)
 }
 
 // After a join, a row's links to `word` and to its empty nodes may be repeated or out of order.
-pub fn Annotation.tidy_links_around(edit self, word: Size) {
-  claim is_tidied(old self, self)
+pub fn Annotation.sort_deps_around(edit self, word: Size) {
+  claim keeps_its_links(old self, self)
 
-  if not @deps.any(link => link.target.word == word) { return }
-  @deps.sort()
-  @deps.dedup()
+  if @deps.any(link => link.target.word == word) { sort_deps(edit @deps) }
 }
 
 // Rows can only say that there's a space or none. So any other gap would be lost from the file,

@@ -3,7 +3,7 @@
 part writer_rules
 
 import ./links { deps_column }
-import ./row { EmptyId, Id, Row, Span, Tags, blank, line_of }
+import ./row { Id, Row, Span, Tags, blank, line_of }
 import ./sentence { Annotation, Sentence }
 import ./spacing
 import ./surface { Multiword, Word, spelling, token_end }
@@ -27,9 +27,7 @@ pub fn rows_of(sentence: Sentence) -> List<Row> {
 
     add_words(sentence, done, node.id.word, edit rows)
     done = node.id.word
-
-    id = EmptyId { after: node.id.word, number: node.id.empty }
-    rows.push(annotated_row(:empty(id), node.form, none, node.annotation, gap: none))
+    rows.push(annotated_row(node.id.row_id(), node.form, none, node.annotation, gap: none))
   }
 
   add_words(sentence, done, sentence.words.size, edit rows)
