@@ -4,12 +4,12 @@ part change_rules
 
 import ./feats
 import ./items { name_of }
-import ./links { Link, Node, parse_deps }
+import ./links { Node, parse_deps }
 import ./misc
-import ./references
+import ./misc_checks
 import ./refusal { Cell, Refusal }
 import ./row { Column, Id, Span, blank, parse_id, parse_number }
-import ./sentence { Sentence, has_node }
+import ./sentence { Sentence, has_node, has_targets }
 import ./spacing
 import ./surface { Word, token_end }
 
@@ -155,23 +155,13 @@ fn keeps_spacing(target: Target, change: Change) -> Bool {
 fn is_readable(sentence: Sentence, row: Id, column: Column, value: Str) -> Bool {
   if not column.accepts(value) { return false }
 
+  count = sentence.words.size
   match column {
-    :head => parse_number(value) is some(head) and head <= sentence.words.size
-    :deps => parse_deps(value) is some(links) and has_targets(sentence, links)
-    :misc => {
-      if spacing.has_unclear_spacing(value) or references.has_unclear_reference(value) {
-        return false
-      }
-
-      links = references.links_in_cell(value)
-      if row is :multiword(_) { links.is_empty() } else { has_targets(sentence, links) }
-    }
+    :head => parse_number(value) is some(head) and head <= count
+    :deps => parse_deps(value) is some(links) and has_targets(count, sentence.empty_nodes, links)
+    :misc => misc_checks.passes_all(count, sentence.empty_nodes, row, value)
     :id | :form | :lemma | :upos | :xpos | :feats | :relation => true
   }
-}
-
-fn has_targets(sentence: Sentence, links: [Link]) -> Bool {
-  links.all(link => has_node(sentence.words.size, sentence.empty_nodes, link.target))
 }
 
 // Whether this is a new DEPREL with a bar, which the enhanced links that follow it would take as

@@ -1,10 +1,10 @@
 // Turns the lines of a file into sentences that have been checked.
 
-import ./links { Link, Node, parse_deps }
+import ./links { Node, parse_deps }
+import ./misc_checks
 import ./problem { Problem, ReadError }
-import ./references
 import ./row { Column, Row, Span, blank }
-import ./sentence { Annotation, EmptyNode, Sentence, are_numbered, has_node }
+import ./sentence { Annotation, EmptyNode, Sentence, are_numbered, has_targets }
 import ./spacing { StoredMisc, gap_after }
 import ./surface { Multiword, Role, Word, are_whole_tokens, cut_gap, text_in }
 import ./tree { Tree }
@@ -100,9 +100,7 @@ fn Draft.add_line(edit self, bytes: [u8], line: Size) fails Problem {
     }
   }
 
-  if spacing.has_unclear_spacing(row.misc) or references.has_unclear_reference(row.misc) {
-    fail :bad_value(:misc)
-  }
+  if not misc_checks.is_clear(row.misc) { fail :bad_value(:misc) }
 
   match row.id {
     :word(number) => @add_word(number, row, line)
@@ -142,7 +140,7 @@ fn Draft.open_range(edit self, span: Span, row: Row, line: Size) fails Problem {
   expect_blank(:xpos, row.tags.xpos)
   expect_blank(:relation, row.relation)
   expect_blank(:deps, row.deps)
-  if not references.links_in_cell(row.misc).is_empty() { fail :bad_value(:misc) }
+  if not misc_checks.suits_row(row.id, row.misc) { fail :bad_value(:misc) }
 
   token = Multiword {
     form: row.form,
@@ -210,16 +208,14 @@ fn Draft.finish(take self) -> Sentence fails ReadError {
 }
 
 fn Draft.check_targets(self, annotation: Annotation, line: Size) fails ReadError {
-  if not annotation.deps.all(link => @has_target(link)) {
+  if not has_targets(@words.size, @empty_nodes, annotation.deps) {
     fail ReadError { line, problem: :missing_target(:deps) }
   }
 
-  if not references.links_in_cell(annotation.misc.text).all(link => @has_target(link)) {
+  if not misc_checks.finds_its_rows(@words.size, @empty_nodes, annotation.misc.text) {
     fail ReadError { line, problem: :missing_target(:misc) }
   }
 }
-
-fn Draft.has_target(self, link: Link) -> Bool { has_node(@words.size, @empty_nodes, link.target) }
 
 // Returns the line of the text comment, and the text that it gives.
 fn Draft.find_text(self) -> (Size, Text)? {

@@ -109,6 +109,10 @@ pub fn has_node(word_count: Size, empty_nodes: [EmptyNode], node: Node) -> Bool 
   find_empty_node(empty_nodes, node) is not none
 }
 
+pub fn has_targets(word_count: Size, empty_nodes: [EmptyNode], links: [Link]) -> Bool {
+  links.all(link => has_node(word_count, empty_nodes, link.target))
+}
+
 // Returns a reference once it's known to be small enough to add to. No list has more items than
 // this.
 inline fn in_range(node: Node) -> Node {
