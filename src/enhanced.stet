@@ -43,44 +43,41 @@ fn links_of(sentence: Sentence, row: Size) -> [Link] {
 
 // Whether following DEPS from any of `links` leads to 0, without passing through the joined words.
 pub fn lead_to_root(sentence: Sentence, change: Contraction, links: [Link]) -> Bool {
-  claim result == have_way_out(sentence, change.first, change.last, links)
+  claim result == have_way_out(sentence, joined_words(change), links)
 
-  spec first = change.first
-  spec last = change.last
+  spec joined = joined_words(change)
   var is_done = List.filled(1 + sentence.words.size + sentence.empty_nodes.size, false)
   var waiting = heads_in(sentence, links)
   while waiting.pop() is some(row) {
     invariant every each in waiting { each < is_done.size }
-    invariant is_closed(sentence, first, last, is_done, waiting)
+    invariant is_closed(sentence, joined, is_done, waiting)
     invariant every head in 0..is_done.size {
-      if points_to(sentence, links, head) { is_covered(first, last, is_done, waiting, head) }
+      if points_to(sentence, links, head) { is_covered(joined, is_done, waiting, head) }
     }
 
-    invariant have_way_out(sentence, first, last, links)
-      or every each in waiting { not is_reached_around(sentence, first, last, each) }
+    invariant have_way_out(sentence, joined, links)
+      or every each in waiting { not is_reached_around(sentence, joined, each) }
     decreases (is_done.count(done => not done), waiting.size)
 
-    proof within_is_reached(sentence, first, last, 0, 0)
+    proof within_is_reached(sentence, joined, 0, 0)
     if row == 0 { return true }
     if is_done[row] or change.has(row) { continue }
     is_done[row] = true
     heads = heads_in(sentence, links_of(sentence, row))
     prove every head in heads {
-      if is_reached_around(sentence, first, last, head) {
-        is_reached_around(sentence, first, last, row)
-      }
+      if is_reached_around(sentence, joined, head) { is_reached_around(sentence, joined, row) }
     } by {
-      one_more_link(sentence, first, last, row, head)
+      one_more_link(sentence, joined, row, head)
     }
 
     waiting += heads
   }
 
   prove every head in 0..is_done.size {
-    if points_to(sentence, links, head) { not is_reached_around(sentence, first, last, head) }
+    if points_to(sentence, links, head) { not is_reached_around(sentence, joined, head) }
   } by {
-    prove every steps: Steps { not is_within(sentence, first, last, head, steps.count) } by {
-      closed_is_cut_off(sentence, first, last, is_done, head, steps.count)
+    prove every steps: Steps { not is_within(sentence, joined, head, steps.count) } by {
+      closed_is_cut_off(sentence, joined, is_done, head, steps.count)
     }
   }
 
@@ -143,7 +140,7 @@ fn find_reached(sentence: Sentence) -> List<Bool> {
     if is_done[head] { continue }
     is_done[head] = true
     prove every row in dependents[head] { is_reached(sentence, row) } by {
-      one_more_link(sentence, 1, 0, row, head)
+      one_more_link(sentence, none_left_out(), row, head)
     }
 
     waiting += dependents[head]
@@ -153,7 +150,7 @@ fn find_reached(sentence: Sentence) -> List<Bool> {
     if is_reached(sentence, row) { is_done[row] }
   } by {
     prove every steps: Steps {
-      if is_within(sentence, 1, 0, row, steps.count) { is_done[row] }
+      if is_within(sentence, none_left_out(), row, steps.count) { is_done[row] }
     } by {
       reached_is_done(sentence, is_done, row, steps.count)
     }

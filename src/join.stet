@@ -3,8 +3,9 @@
 part join_rules
 
 import ./enhanced {
-  carries_links, depends_on, has_exit, have_way_out, is_reached, is_reached_around, last_row,
-  lead_to_root, nothing_is_cut_off, one_more_link, path_is_carried, points_to,
+  LeftOut, carries_links, depends_on, has_exit, have_way_out, is_reached, is_reached_around,
+  joined_words, last_row, lead_to_root, none_left_out, nothing_is_cut_off, one_more_link,
+  path_is_carried, points_to,
 }
 import ./links { Link, Node, sort_deps }
 import ./merge { are_at_risk, check_given, has_all_values, is_all_mergeable, is_spelling, merge }
@@ -206,8 +207,8 @@ fn join_tokens(words: [Word]) -> Word fails Refusal {
 fn join_deps(sentence: Sentence, change: Contraction, kept: Size) -> List<Link> {
   require change.has(kept), change.last <= sentence.words.size
   claim are_gathered(sentence, change.first, change.last, kept, result)
-  claim if has_exit(sentence, change.first, change.last) {
-    have_way_out(sentence, change.first, change.last, result)
+  claim if has_exit(sentence, joined_words(change)) {
+    have_way_out(sentence, joined_words(change), result)
   }
 
   var links = outside_links(sentence.annotations[kept - 1], change), repeats = List<Link>()
@@ -236,12 +237,12 @@ fn join_deps(sentence: Sentence, change: Contraction, kept: Size) -> List<Link> 
   }
 
   prove every word in change.first..=change.last {
-    not is_reached_around(sentence, change.first, change.last, word)
+    not is_reached_around(sentence, joined_words(change), word)
   }
 
-  prove if has_exit(sentence, change.first, change.last) {
-    have_way_out(sentence, change.first, change.last, links)
-      or have_way_out(sentence, change.first, change.last, repeats)
+  prove if has_exit(sentence, joined_words(change)) {
+    have_way_out(sentence, joined_words(change), links)
+      or have_way_out(sentence, joined_words(change), repeats)
   }
 
   // A row can only be cut off if the joined word is, since no other row loses a link.

@@ -169,6 +169,8 @@ pub spec fn join_keeps_reach(before: Sentence, request: Join, after: Sentence) -
   }
 }
 
+spec fn span_of(request: Join) -> LeftOut { LeftOut { first: request.first, last: request.last } }
+
 // `gathered` is the joined word, before it was renumbered.
 proof fn join_cuts_nothing_off(
   before: Sentence,
@@ -184,38 +186,37 @@ proof fn join_cuts_nothing_off(
     gathered,
     after.annotations[request.first - 1],
   )
-  require if has_exit(before, request.first, request.last) {
-    have_way_out(before, request.first, request.last, gathered.deps)
+  require if has_exit(before, span_of(request)) {
+    have_way_out(before, span_of(request), gathered.deps)
   }
 
   claim join_keeps_reach(before, request, after)
 
-  spec first = request.first
-  spec last = request.last
+  spec joined = span_of(request)
   prove every head in 0..=last_row(before) {
     every row in 1..=last_row(before) {
-      if not first <= row <= last and depends_on(before, row, head) {
+      if not joined.has(row) and depends_on(before, row, head) {
         depends_on(after, moved(request, row), moved(request, head))
       }
     }
   }
 
-  prove carries_links(before, after, first, last, each => moved(request, each))
+  prove carries_links(before, after, joined, each => moved(request, each))
 
   prove every head in 0..=last_row(before) {
-    if points_to(before, gathered.deps, head) and is_reached_around(before, first, last, head) {
-      is_reached(after, first)
+    if points_to(before, gathered.deps, head) and is_reached_around(before, joined, head) {
+      is_reached(after, request.first)
     }
   } by {
-    path_is_carried(before, after, first, last, each => moved(request, each), head)
-    prove depends_on(after, first, moved(request, head))
-    one_more_link(after, 1, 0, first, moved(request, head))
+    path_is_carried(before, after, joined, each => moved(request, each), head)
+    prove depends_on(after, request.first, moved(request, head))
+    one_more_link(after, none_left_out(), request.first, moved(request, head))
   }
 
   prove every row in 0..=last_row(before) {
     if is_reached(before, row) { is_reached(after, moved(request, row)) }
   } by {
-    nothing_is_cut_off(before, after, first, last, each => moved(request, each), row)
+    nothing_is_cut_off(before, after, joined, each => moved(request, each), row)
   }
 }
 

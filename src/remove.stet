@@ -3,8 +3,8 @@
 part remove_rules
 
 import ./enhanced {
-  Steps, are_cut_off, depends_on, find_cut_off, is_reached, is_within, keeps_reach, last_row, names,
-  nothing_is_cut_off, one_more_link,
+  LeftOut, Steps, are_cut_off, depends_on, find_cut_off, is_reached, is_within, keeps_reach,
+  last_row, names, none_left_out, nothing_is_cut_off, one_more_link,
 }
 import ./items { name_of }
 import ./links { Link, Node, are_sorted_without_repeats, sort_deps }

@@ -215,7 +215,13 @@ proof fn removal_cuts_nothing_off(
   prove every row in 0..=last_row(before) {
     if is_reached(before, row) { is_reached(after, moved(gone, row)) }
   } by {
-    nothing_is_cut_off(unlinked, after, gone, gone, each => moved(gone, each), row)
+    nothing_is_cut_off(
+      unlinked,
+      after,
+      LeftOut { first: gone, last: gone },
+      each => moved(gone, each),
+      row,
+    )
   }
 }
 
@@ -332,21 +338,21 @@ proof fn way_stays_or_passes_node(
   steps: Int,
 ) {
   require index < before.empty_nodes.size, is_unlinked(before, before.empty_nodes[index].id, after)
-  require 0 <= row <= last_row(before), is_within(before, 1, 0, row, steps)
+  require 0 <= row <= last_row(before), is_within(before, none_left_out(), row, steps)
   claim is_reached(after, row) or is_reached(after, before.words.size + 1 + index)
   decreases steps
 
   gone = before.words.size + 1 + index
   if row != 0 {
     prove every head in 0..=last_row(before) {
-      if depends_on(before, row, head) and is_within(before, 1, 0, head, steps - 1) {
+      if depends_on(before, row, head) and is_within(before, none_left_out(), head, steps - 1) {
         is_reached(after, row) or is_reached(after, gone)
       }
     } by {
       way_stays_or_passes_node(before, index, after, head, steps - 1)
       if not is_reached(after, gone) {
         other_link_stays(before, index, after, row, head)
-        one_more_link(after, 1, 0, row, head)
+        one_more_link(after, none_left_out(), row, head)
       }
     }
   }
@@ -359,7 +365,7 @@ proof fn node_is_not_cut_off(before: Sentence, index: Size, after: Sentence, lis
 
   gone = before.words.size + 1 + index
   prove every steps: Steps {
-    if is_within(before, 1, 0, gone, steps.count) { is_reached(after, gone) }
+    if is_within(before, none_left_out(), gone, steps.count) { is_reached(after, gone) }
   } by {
     way_stays_or_passes_node(before, index, after, gone, steps.count)
   }

@@ -2,7 +2,7 @@
 
 part split_rules
 
-import ./enhanced { is_reached, last_row, path_is_carried }
+import ./enhanced { is_reached, last_row, none_left_out, path_is_carried }
 import ./links { Link, Node }
 import ./refusal { Refusal, check_tags, check_value }
 import ./row { Column, Tags, blank }

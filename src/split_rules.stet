@@ -92,7 +92,7 @@ proof fn split_cuts_nothing_off(before: Sentence, request: Split, after: Sentenc
   prove every row in 0..=last_row(before) {
     if is_reached(before, row) { is_reached(after, moved(request, row)) }
   } by {
-    path_is_carried(before, after, 1, 0, each => moved(request, each), row)
+    path_is_carried(before, after, none_left_out(), each => moved(request, each), row)
   }
 }
 
