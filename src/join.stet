@@ -1,6 +1,6 @@
 // Joins neighboring words into one.
 
-part join_rules
+part join_rules, join_proofs
 
 import ./enhanced {
   LeftOut, carries_links, depends_on, has_exit, have_way_out, is_reached, is_reached_around,
@@ -254,48 +254,6 @@ fn join_deps(sentence: Sentence, change: Contraction, kept: Size) -> List<Link> 
   links
 }
 
-spec fn is_from(sentence: Sentence, first: Int, last: Int, link: Link) -> Bool {
-  any i, annotation in sentence.annotations { first <= i + 1 <= last and annotation.deps.has(link) }
-}
-
-spec fn has_links_of(
-  sentence: Sentence,
-  first: Int,
-  last: Int,
-  kept: Int,
-  word: Int,
-  links: [Link],
-) -> Bool {
-  1 <= word <= sentence.words.size and every link in sentence.annotations[word - 1].deps {
-    links.has(link)
-      or link.target.empty == 0
-        and (first <= link.target.word <= last
-          or word != kept and link.target.word == sentence.tree.heads[word - 1])
-  }
-}
-
-spec fn are_gathered(sentence: Sentence, first: Int, last: Int, kept: Int, links: [Link]) -> Bool {
-  opaque
-
-  (every link in links { is_from(sentence, first, last, link) })
-    and every word in first..=last { has_links_of(sentence, first, last, kept, word, links) }
-}
-
-proof fn renumbering_keeps_gathered(
-  sentence: Sentence,
-  request: Join,
-  kept: Int,
-  to: [EmptyNode],
-  gathered: Annotation,
-  joined: Annotation,
-) {
-  require leaves(sentence.tree.heads, request, kept), is_kept(sentence.tree.heads, request, kept)
-  require gathered.relation == sentence.annotations[kept - 1].relation
-  require are_gathered(sentence, request.first, request.last, kept, gathered.deps)
-  require has_same_links(request, sentence.empty_nodes, to, gathered, joined)
-  claim gathers_links(sentence, request, to, joined)
-}
-
 fn outside_links(annotation: Annotation, change: Contraction) -> List<Link> {
   annotation.deps.filter(link => link.target.empty > 0 or not change.has(link.target.word))
 }
@@ -331,19 +289,6 @@ fn join_misc(
   // A given spelling goes last in the cell as it's written.
   before = if given.any(text => is_spelling(text)) { joined.written(gap) } else { joined.text }
   StoredMisc { text: misc.change_attributes(before, given, removed: Set()) }
-}
-
-proof fn keeps_all_values(
-  sentence: Sentence,
-  change: Contraction,
-  merged: [u8],
-  renumbered: [u8],
-  combined: [u8],
-) {
-  require references.keeps_text(merged, renumbered), references.keeps_text(renumbered, combined)
-  claim if has_all_values(sentence, change.first, change.last, merged) {
-    has_all_values(sentence, change.first, change.last, combined)
-  }
 }
 
 // Renumbers the references in `annotations`, and returns the sentence's empty nodes, renumbered

@@ -169,57 +169,6 @@ pub spec fn join_keeps_reach(before: Sentence, request: Join, after: Sentence) -
   }
 }
 
-spec fn span_of(request: Join) -> LeftOut { LeftOut { first: request.first, last: request.last } }
-
-// `gathered` is the joined word, before it was renumbered.
-proof fn join_cuts_nothing_off(
-  before: Sentence,
-  request: Join,
-  gathered: Annotation,
-  after: Sentence,
-) {
-  require join_keeps_links(before, request, after), join_keeps_graph(before, request, after)
-  require has_same_links(
-    request,
-    before.empty_nodes,
-    after.empty_nodes,
-    gathered,
-    after.annotations[request.first - 1],
-  )
-  require if has_exit(before, span_of(request)) {
-    have_way_out(before, span_of(request), gathered.deps)
-  }
-
-  claim join_keeps_reach(before, request, after)
-
-  spec joined = span_of(request)
-  prove every head in 0..=last_row(before) {
-    every row in 1..=last_row(before) {
-      if not joined.has(row) and depends_on(before, row, head) {
-        depends_on(after, moved(request, row), moved(request, head))
-      }
-    }
-  }
-
-  prove carries_links(before, after, joined, each => moved(request, each))
-
-  prove every head in 0..=last_row(before) {
-    if points_to(before, gathered.deps, head) and is_reached_around(before, joined, head) {
-      is_reached(after, request.first)
-    }
-  } by {
-    path_is_carried(before, after, joined, each => moved(request, each), head)
-    prove depends_on(after, request.first, moved(request, head))
-    one_more_link(after, none_left_out(), request.first, moved(request, head))
-  }
-
-  prove every row in 0..=last_row(before) {
-    if is_reached(before, row) { is_reached(after, moved(request, row)) }
-  } by {
-    nothing_is_cut_off(before, after, joined, each => moved(request, each), row)
-  }
-}
-
 // Whether the words can be written as one, whichever link it has. They have to be whole tokens that
 // make a valid form, or be inside one multiword token.
 spec fn can_be_joined(words: [Word], first: Int, last: Int, tags: Tags?) -> Bool {

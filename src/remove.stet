@@ -1,6 +1,6 @@
 // Removes one empty node, and the enhanced links to it.
 
-part remove_rules
+part remove_rules, remove_proofs
 
 import ./enhanced {
   LeftOut, Steps, are_cut_off, depends_on, find_cut_off, is_reached, is_within, keeps_reach,

@@ -114,81 +114,6 @@ pub spec fn is_removed(before: Sentence, index: Int, after: Sentence) -> Bool {
     }
 }
 
-// The next few describe the two steps that the code takes.
-spec fn is_unlinked_row(from: [Link], gone: Node, to: [Link]) -> Bool {
-  opaque
-
-  if not has_link_to(from, gone) { return to == from }
-  are_sorted_without_repeats(to)
-    and (every link in from { link.target == gone or to.has(link) })
-    and every link in to { link.target != gone and from.has(link) }
-}
-
-spec fn has_same_cells(from: Annotation, to: Annotation) -> Bool {
-  to.tags == from.tags and to.relation == from.relation and to.misc == from.misc
-}
-
-// `after` has the links that a removal would leave, but still has each row under its old ID.
-spec fn is_unlinked(before: Sentence, gone: Node, after: Sentence) -> Bool {
-  opaque
-
-  after.comments == before.comments
-    and after.words == before.words
-    and after.tree.heads == before.tree.heads
-    and after.empty_nodes.size == before.empty_nodes.size
-    and (every i, annotation in before.annotations {
-      now = after.annotations[i]
-      has_same_cells(annotation, now)
-        and if loses_last_link(annotation.deps, gone) {
-          is_basic_link(before, i, now.deps)
-        } else {
-          is_unlinked_row(annotation.deps, gone, now.deps)
-        }
-    })
-    and every i, node in before.empty_nodes {
-      now = after.empty_nodes[i]
-      now.id == node.id
-        and now.form == node.form
-        and has_same_cells(node.annotation, now.annotation)
-        and is_unlinked_row(node.annotation.deps, gone, now.annotation.deps)
-    }
-}
-
-spec fn is_renumbered_row(from: Annotation, gone: Node, to: Annotation) -> Bool {
-  keeps_cells(from, to) and to.deps.size == from.deps.size and every i, link in from.deps {
-    to.deps[i].label == link.label and to.deps[i].target == renumber(gone, link.target)
-  }
-}
-
-// `after` is `before` without the empty node at `index`, and is renumbered.
-spec fn is_without(before: Sentence, index: Int, after: Sentence) -> Bool {
-  opaque
-
-  gone = before.empty_nodes.get(index)?.id else return false
-  after.comments == before.comments
-    and after.words == before.words
-    and after.tree.heads == before.tree.heads
-    and after.empty_nodes.size == before.empty_nodes.size - 1
-    and (every i, annotation in before.annotations {
-      is_renumbered_row(annotation, gone, after.annotations[i])
-    })
-    and every i, node in before.empty_nodes {
-      if i != index {
-        now = after.empty_nodes[moved(index, i)]
-        now.id == renumber(gone, node.id)
-          and now.form == node.form
-          and is_renumbered_row(node.annotation, gone, now.annotation)
-      }
-    }
-}
-
-proof fn two_steps_remove(before: Sentence, index: Size, unlinked: Sentence, after: Sentence) {
-  require index < before.empty_nodes.size
-  require is_unlinked(before, before.empty_nodes[index].id, unlinked)
-  require is_without(unlinked, index, after)
-  claim is_removed(before, index, after)
-}
-
 // Each other row that the enhanced links reached from the root is still reached.
 pub spec fn removal_keeps_reach(before: Sentence, index: Int, after: Sentence) -> Bool {
   opaque
@@ -196,32 +121,6 @@ pub spec fn removal_keeps_reach(before: Sentence, index: Int, after: Sentence) -
   gone = before.words.size + 1 + index
   every row in 0..=last_row(before) {
     if is_reached(before, row) { is_reached(after, moved(gone, row)) }
-  }
-}
-
-// No link leads to the node once it's unlinked, so no way to the root goes with it.
-proof fn removal_cuts_nothing_off(
-  before: Sentence,
-  index: Size,
-  unlinked: Sentence,
-  after: Sentence,
-) {
-  require index < before.empty_nodes.size
-  require is_unlinked(before, before.empty_nodes[index].id, unlinked)
-  require keeps_reach(before, unlinked), is_without(unlinked, index, after)
-  claim removal_keeps_reach(before, index, after)
-
-  gone = before.words.size + 1 + index
-  prove every row in 0..=last_row(before) {
-    if is_reached(before, row) { is_reached(after, moved(gone, row)) }
-  } by {
-    nothing_is_cut_off(
-      unlinked,
-      after,
-      LeftOut { first: gone, last: gone },
-      each => moved(gone, each),
-      row,
-    )
   }
 }
 
@@ -282,6 +181,46 @@ pub spec fn is_safe_to_write(sentence: Sentence, index: Int) -> Bool {
     and are_barred(sentence, gone, [])
 }
 
+spec fn is_unlinked_row(from: [Link], gone: Node, to: [Link]) -> Bool {
+  opaque
+
+  if not has_link_to(from, gone) { return to == from }
+  are_sorted_without_repeats(to)
+    and (every link in from { link.target == gone or to.has(link) })
+    and every link in to { link.target != gone and from.has(link) }
+}
+
+spec fn has_same_cells(from: Annotation, to: Annotation) -> Bool {
+  to.tags == from.tags and to.relation == from.relation and to.misc == from.misc
+}
+
+// `after` has the links that a removal would leave, but still has each row under its old ID. A
+// refusal lists the rows that are cut off there.
+spec fn is_unlinked(before: Sentence, gone: Node, after: Sentence) -> Bool {
+  opaque
+
+  after.comments == before.comments
+    and after.words == before.words
+    and after.tree.heads == before.tree.heads
+    and after.empty_nodes.size == before.empty_nodes.size
+    and (every i, annotation in before.annotations {
+      now = after.annotations[i]
+      has_same_cells(annotation, now)
+        and if loses_last_link(annotation.deps, gone) {
+          is_basic_link(before, i, now.deps)
+        } else {
+          is_unlinked_row(annotation.deps, gone, now.deps)
+        }
+    })
+    and every i, node in before.empty_nodes {
+      now = after.empty_nodes[i]
+      now.id == node.id
+        and now.form == node.form
+        and has_same_cells(node.annotation, now.annotation)
+        and is_unlinked_row(node.annotation.deps, gone, now.annotation.deps)
+    }
+}
+
 // Whether the refusal's reason is the first that applies, and it names just what's at fault.
 pub spec fn is_right_removal_refusal(before: Sentence, id: Str, refusal: Refusal) -> Bool {
   opaque
@@ -311,64 +250,4 @@ pub spec fn is_right_removal_refusal(before: Sentence, id: Str, refusal: Refusal
     }
     else => false
   }
-}
-
-proof fn id_names_one_row(sentence: Sentence, index: Size) {
-  require index < sentence.empty_nodes.size, are_numbered(sentence.empty_nodes, sentence.words.size)
-  claim every row in 0..=last_row(sentence) {
-    names(sentence, sentence.empty_nodes[index].id, row) == (row == sentence.words.size + 1 + index)
-  }
-}
-
-proof fn other_link_stays(before: Sentence, index: Size, after: Sentence, row: Int, head: Int) {
-  require index < before.empty_nodes.size, is_unlinked(before, before.empty_nodes[index].id, after)
-  require 0 <= head <= last_row(before), head != before.words.size + 1 + index
-  require depends_on(before, row, head)
-  claim last_row(after) == last_row(before) and depends_on(after, row, head)
-
-  id_names_one_row(before, index)
-}
-
-// A way to the root either stays, or passes the node, which then has a shorter one.
-proof fn way_stays_or_passes_node(
-  before: Sentence,
-  index: Size,
-  after: Sentence,
-  row: Int,
-  steps: Int,
-) {
-  require index < before.empty_nodes.size, is_unlinked(before, before.empty_nodes[index].id, after)
-  require 0 <= row <= last_row(before), is_within(before, none_left_out(), row, steps)
-  claim is_reached(after, row) or is_reached(after, before.words.size + 1 + index)
-  decreases steps
-
-  gone = before.words.size + 1 + index
-  if row != 0 {
-    prove every head in 0..=last_row(before) {
-      if depends_on(before, row, head) and is_within(before, none_left_out(), head, steps - 1) {
-        is_reached(after, row) or is_reached(after, gone)
-      }
-    } by {
-      way_stays_or_passes_node(before, index, after, head, steps - 1)
-      if not is_reached(after, gone) {
-        other_link_stays(before, index, after, row, head)
-        one_more_link(after, none_left_out(), row, head)
-      }
-    }
-  }
-}
-
-proof fn node_is_not_cut_off(before: Sentence, index: Size, after: Sentence, listed: [Id]) {
-  require index < before.empty_nodes.size, is_unlinked(before, before.empty_nodes[index].id, after)
-  require are_cut_off(before, after, listed)
-  claim not listed.has(before.empty_nodes[index].id.row_id())
-
-  gone = before.words.size + 1 + index
-  prove every steps: Steps {
-    if is_within(before, none_left_out(), gone, steps.count) { is_reached(after, gone) }
-  } by {
-    way_stays_or_passes_node(before, index, after, gone, steps.count)
-  }
-
-  id_names_one_row(before, index)
 }
