@@ -1,6 +1,6 @@
 // The changes that make up a correction, and which of them are bad.
 
-part change_rules
+part change_rules, change_proofs
 
 import ./feats
 import ./items { name_of }

@@ -1,6 +1,6 @@
 // Corrects some of a sentence's cells, all at once.
 
-part correct_rules
+part correct_rules, correct_proofs
 
 import ./change {
   Change, Place, are_good, can_be_made, check_changes, good_can_be_made, is_earliest_bad, is_named,

@@ -60,14 +60,6 @@ spec fn has_changed_items(column: Column, before: Str, changes: [Change], after:
   }
 }
 
-spec fn are_single(column: Column, changes: [Change]) -> Bool {
-  every one in changes {
-    one.action is not :replace
-      and (if column is :misc { is_attribute(one.value) } else { is_feature(one.value) })
-      and every other in changes { one == other or name_of(one.value) != name_of(other.value) }
-  }
-}
-
 // A token's MISC is changed from what's written for it.
 spec fn is_right_misc(
   changes: [Change],
@@ -142,14 +134,6 @@ spec fn is_right_word(changes: [Change], words: [Word], index: Int, after: Word)
   }
 }
 
-proof fn right_words_keep_tokens(changes: [Change], before: [Word], after: [Word]) {
-  require after.size == before.size, are_whole_tokens(before)
-  require every i, word in after { is_right_word(changes, before, i, word) }
-  claim spelling(after) == spelling(before) and are_whole_tokens(after)
-
-  same_shares_spell_alike(before, after)
-}
-
 spec fn is_right_annotation(
   changes: [Change],
   sentence: Sentence,
@@ -180,16 +164,6 @@ spec fn is_right_empty_node(changes: [Change], before: EmptyNode, after: EmptyNo
     and is_right_text(changes, row, :form, before.form, after.form)
     and has_right_cells(changes, row, before.annotation, none, after.annotation)
     and (is_named(changes, row, :deps) or after.annotation.deps == before.annotation.deps)
-}
-
-// `groups` has the changes to each cell.
-spec fn are_grouped(changes: [Change], groups: Map<Place, List<Change>>) -> Bool {
-  (every change in changes {
-    groups.get(change.place()) is some(group) and group.has(change)
-  })
-    and every place, group in groups {
-      group.size > 0 and every change in group { changes.has(change) and change.place() == place }
-    }
 }
 
 // Whether the refusal's reason is the first that applies, and it names just what's at fault. Any

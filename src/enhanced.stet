@@ -1,7 +1,7 @@
 // The enhanced links of one sentence, as a graph. Its rows are numbered: 0 is the root's head, a
 // word has its ID, and the empty nodes come after the last word.
 
-part enhanced_rules
+part enhanced_rules, enhanced_proofs
 
 import ./links { Link, Node }
 import ./row { Id }

@@ -1,6 +1,6 @@
 // What becomes of the MISC and FEATS of the rows that a join replaces.
 
-part merge_rules
+part merge_rules, merge_proofs
 
 import ./feats { feature_items }
 import ./items { name_of }

@@ -2,6 +2,17 @@
 
 part of misc
 
+// Whether `text` is still an item of its own when it comes after a bar.
+pub spec fn can_follow(text: [u8]) -> Bool { text.size > 0 and text[0] != '|' }
+
+pub spec fn are_apart(items: [[u8]]) -> Bool {
+  every i in 1..items.size { can_follow(items[i]) }
+}
+
+pub spec fn are_whole(items: [[u8]]) -> Bool {
+  are_apart(items) and every item in items { is_one_item(item) }
+}
+
 proof fn one_bar_separates(left: [u8], right: [u8]) {
   require can_follow(right)
   claim items_in(left + "|" + right) == items_in(left) + items_in(right)

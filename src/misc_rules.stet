@@ -51,14 +51,3 @@ pub spec fn is_among(items: [[u8]], text: [u8]) -> Bool {
 pub spec fn are_attributes(texts: [[u8]]) -> Bool {
   every text in texts { is_attribute(text) }
 }
-
-// Whether `text` is still an item of its own when it comes after a bar.
-pub spec fn can_follow(text: [u8]) -> Bool { text.size > 0 and text[0] != '|' }
-
-pub spec fn are_apart(items: [[u8]]) -> Bool {
-  every i in 1..items.size { can_follow(items[i]) }
-}
-
-pub spec fn are_whole(items: [[u8]]) -> Bool {
-  are_apart(items) and every item in items { is_one_item(item) }
-}

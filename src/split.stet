@@ -1,6 +1,6 @@
 // Splits one word into several.
 
-part split_rules
+part split_rules, split_proofs
 
 import ./enhanced { is_reached, last_row, none_left_out, path_is_carried }
 import ./links { Link, Node }

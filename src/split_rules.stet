@@ -85,17 +85,6 @@ pub spec fn split_keeps_reach(before: Sentence, request: Split, after: Sentence)
   }
 }
 
-proof fn split_cuts_nothing_off(before: Sentence, request: Split, after: Sentence) {
-  require split_keeps_links(before, request, after), split_keeps_graph(before, request, after)
-  claim split_keeps_reach(before, request, after)
-
-  prove every row in 0..=last_row(before) {
-    if is_reached(before, row) { is_reached(after, moved(request, row)) }
-  } by {
-    path_is_carried(before, after, none_left_out(), each => moved(request, each), row)
-  }
-}
-
 // Tokens have to spell the word, and the words of a multiword token needn't.
 pub spec fn is_good_split(sentence: Sentence, request: Split) -> Bool {
   1 <= request.word <= sentence.words.size

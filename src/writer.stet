@@ -1,6 +1,6 @@
 // Turns a sentence back into rows. The IDs of words and ranges come from the order of the words.
 
-part writer_rules
+part writer_rules, writer_proofs
 
 import ./links { deps_column }
 import ./row { Id, Row, Span, Tags, blank, line_of }
