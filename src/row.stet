@@ -18,7 +18,8 @@ pub table Column | label: Str | allows_spaces: Bool {
 // What a column holds when it has no value.
 pub const blank = "_"
 
-// The columns that describe a word. The library carries them along without reading them.
+// The columns that describe a word. The library gives them no meaning, and only looks inside one
+// when a correction sets or removes a feature in FEATS.
 pub data Tags { lemma: Text = blank, upos: Text = blank, xpos: Text = blank, feats: Text = blank }
 
 // The words from `first` to `last`, including both.

@@ -120,7 +120,8 @@ inline fn in_range(node: Node) -> Node {
   node
 }
 
-// The reader refuses a reference to a row that isn't there, but that's only tested.
+// Reading and corrections both refuse a reference to a row that isn't there, but that's only
+// tested.
 pub fn dangling_reference() -> never { panic("a reference is to a row of its own sentence") }
 
 // Renumbers everything that isn't in the tree. The empty nodes' own IDs go through the same

@@ -70,25 +70,17 @@ struct Cell {
 struct Refused : std::runtime_error {
   Refused(const std::string &message, const conllu_Refusal &refusal)
       : std::runtime_error(message), kind(refusal.kind) {
-    if (kind == conllu_Refusal_different_heads) {
-      const conllu_IntList &words = refusal.different_heads;
-      choices.assign(words.data, words.data + words.size);
-    } else if (kind == conllu_Refusal_would_lose) {
-      for (size_t i = 0; i < refusal.would_lose.size; i++) {
-        const conllu_Value &loss = refusal.would_lose.data[i];
-        losses.push_back({loss.row, loss.column, {loss.text.data, loss.text.size}});
-      }
-    } else if (kind == conllu_Refusal_bad_change) {
-      const conllu_Cell &bad = refusal.bad_change;
-      cell = Cell{{bad.row.data, bad.row.size}, bad.column};
-    } else if (kind == conllu_Refusal_cycle || kind == conllu_Refusal_several_roots) {
-      add_rows(kind == conllu_Refusal_cycle ? refusal.cycle : refusal.several_roots);
-    } else if (kind == conllu_Refusal_cuts_off || kind == conllu_Refusal_referred_to) {
-      add_rows(kind == conllu_Refusal_cuts_off ? refusal.cuts_off : refusal.referred_to);
-    } else if (kind == conllu_Refusal_bar_in_relation) {
-      add_rows(refusal.bar_in_relation);
-    } else if (kind == conllu_Refusal_has_entity) {
-      add_rows(refusal.has_entity);
+    switch (kind) {
+      case conllu_Refusal_different_heads: add_choices(refusal.different_heads); break;
+      case conllu_Refusal_would_lose:      add_losses(refusal.would_lose);       break;
+      case conllu_Refusal_bad_change:      set_cell(refusal.bad_change);         break;
+      case conllu_Refusal_cycle:           add_rows(refusal.cycle);              break;
+      case conllu_Refusal_several_roots:   add_rows(refusal.several_roots);      break;
+      case conllu_Refusal_cuts_off:        add_rows(refusal.cuts_off);           break;
+      case conllu_Refusal_referred_to:     add_rows(refusal.referred_to);        break;
+      case conllu_Refusal_bar_in_relation: add_rows(refusal.bar_in_relation);    break;
+      case conllu_Refusal_has_entity:      add_rows(refusal.has_entity);         break;
+      default: break;  // The message says all there is.
     }
   }
 
@@ -99,6 +91,17 @@ struct Refused : std::runtime_error {
   std::vector<std::string> rows;
 
  private:
+  void add_choices(const conllu_IntList &words) { choices.assign(words.data, words.data + words.size); }
+
+  void add_losses(const conllu_ValueList &values) {
+    for (size_t i = 0; i < values.size; i++) {
+      const conllu_Value &loss = values.data[i];
+      losses.push_back({loss.row, loss.column, {loss.text.data, loss.text.size}});
+    }
+  }
+
+  void set_cell(const conllu_Cell &bad) { cell = Cell{{bad.row.data, bad.row.size}, bad.column}; }
+
   // The list has either words' numbers or IDs.
   template <class List>
   void add_rows(const List &list) {
