@@ -4,7 +4,8 @@ import ../src/join { Join }
 import ../src/refusal { Cell, Refusal }
 import ../src/row { Column, EmptyId }
 import ../src/split { Attachment, Piece, Split }
-import ./tables { table_of }
+import ./support/edits { after, rows_in }
+import ./support/tables { table_of }
 
 // Reads a change of the form "ID COLUMN VALUE". A + after the column sets, and a - removes.
 fn change_of(text: Str) -> Change {
@@ -20,32 +21,14 @@ fn change_of(text: Str) -> Change {
   Change { row, column, value, action }
 }
 
-// Returns the corrected file, which has to read back with the same text.
-fn corrected(file: Str, changes: [Str]) -> Text {
-  var document = Document.parse(file)
-  document.correct(0, changes.map(change_of))
-  written = document.write()
-  expect Document.parse(written).text(0) == Document.parse(file).text(0)
-  written
-}
-
-// Returns why a correction is refused, in which case the file has to be as it was.
-fn refusal(file: Str, changes: [Str]) -> Refusal? {
-  var document = Document.parse(file)
-  document.correct(0, changes.map(change_of)) catch reason {
-    expect document.write() == file
-    return reason
-  }
-
-  none
-}
+fn corrected(file: Str, changes: [Str]) -> Text { after(file, :correct(changes.map(change_of))) }
 
 fn bad(row: Str, column: Column) -> Refusal { :bad_change(Cell { row, column }) }
 
 // Expects a change to be refused by itself, for its own cell.
 fn expect_bad(file: Str, text: Str) {
   change = change_of(text)
-  expect refusal(file, [text]) == bad(change.row, change.column)
+  expect corrected(file, [text]) fails bad(change.row, change.column)
 }
 
 const hats = table_of([
@@ -70,12 +53,12 @@ test "each tag goes to its own cell" {
 }
 
 test "a form that isn't part of the text can change, and so can a range row's FEATS" {
-  after = corrected(del_mar, ["2 FORM el", "3.1 FORM fue", "1-2 FEATS Typo=Yes"])
-  expect after == del_mar
+  edited = corrected(del_mar, ["2 FORM el", "3.1 FORM fue", "1-2 FEATS Typo=Yes"])
+  expect edited == del_mar
     .replace("\tle\t", "\tel\t")
     .replace("\tva\t", "\tfue\t")
     .replace("del\t_\t_\t_\t_", "del\t_\t_\t_\tTypo=Yes")
-  expect Document.parse(after).text(0) == "del mar"
+  expect Document.parse(edited).text(0) == "del mar"
   expect corrected(del_mar, ["1 FORM d"]) == del_mar.replace("\tde\t", "\td\t")
 }
 
@@ -137,9 +120,9 @@ test "SpaceAfter=No can't come or go, even on the last token" {
 }
 
 test "a cell can only be given once, and the earliest bad change is named" {
-  expect refusal(hats, ["1 LEMMA Sue", "1 LEMMA Sue"]) == bad("1", :lemma)
-  expect refusal(hats, ["1 LEMMA Sue", "9 UPOS X", "1 LEMMA Sue"]) == bad("9", :upos)
-  expect refusal(hats, ["5 LEMMA a", "5 LEMMA b", "1 FORM x"]) == bad("5", :lemma)
+  expect corrected(hats, ["1 LEMMA Sue", "1 LEMMA Sue"]) fails bad("1", :lemma)
+  expect corrected(hats, ["1 LEMMA Sue", "9 UPOS X", "1 LEMMA Sue"]) fails bad("9", :upos)
+  expect corrected(hats, ["5 LEMMA a", "5 LEMMA b", "1 FORM x"]) fails bad("5", :lemma)
 }
 
 test "an empty list, or a value that's already there, changes nothing" {
@@ -153,7 +136,7 @@ test "a reference that a correction gives is renumbered by later edits" {
   var document = Document.parse(hats)
   document.correct(0, [change_of("1 MISC{each("", "+")} CopyOf=5")])
   document.join(0, Join { first: 4, last: 5 })
-  expect (document.rows(0) else [])[0].misc == "CopyOf=4"
+  expect rows_in(document)[0].misc == "CopyOf=4"
 }
 
 test "DEPS is sorted if it changes, and otherwise stays as it was written" {
@@ -164,11 +147,11 @@ test "DEPS is sorted if it changes, and otherwise stays as it was written" {
 }
 
 test "rows that would be cut off from the root are listed, in the file's order" {
-  expect refusal(hats, ["5 DEPS 4:dep"]) == :cuts_off([:word(4), :word(5)])
+  expect corrected(hats, ["5 DEPS 4:dep"]) fails :cuts_off([:word(4), :word(5)])
 
   file = table_of(["1 a 0 _ 0:root", "1.1 _ _ _ 2:x", "2 b 1 _ 1:x", "3 c 1 _ 1.1:x", "4 d 1"])
   node = EmptyId { after: 1, number: 1 }
-  expect refusal(file, ["2 DEPS 4:x"]) == :cuts_off([:empty(node), :word(2), :word(3)])
+  expect corrected(file, ["2 DEPS 4:x"]) fails :cuts_off([:empty(node), :word(2), :word(3)])
   expect "{Refusal.cuts_off([:empty(node), :word(2)])}"
     == "the enhanced links would no longer reach these rows: 1.1, 2"
 }
@@ -194,18 +177,18 @@ test "a split's pieces can be corrected" {
 }
 
 test "a second root is refused, and both are listed" {
-  expect refusal(hats, ["3 HEAD 0"]) == :several_roots([2, 3])
+  expect corrected(hats, ["3 HEAD 0"]) fails :several_roots([2, 3])
 }
 
 test "a cycle is refused with every word that's on one, unless a change is bad" {
-  expect refusal(hats, ["2 HEAD 5"]) == :cycle([2, 5])
-  expect refusal(hats, ["2 HEAD 5", "1 HEAD 1"]) == :cycle([1, 2, 5])
-  expect refusal(hats, ["2 HEAD 5", "1 HEAD 1", "3 HEAD 9"]) == bad("3", :head)
+  expect corrected(hats, ["2 HEAD 5"]) fails :cycle([2, 5])
+  expect corrected(hats, ["2 HEAD 5", "1 HEAD 1"]) fails :cycle([1, 2, 5])
+  expect corrected(hats, ["2 HEAD 5", "1 HEAD 1", "3 HEAD 9"]) fails bad("3", :head)
 }
 
 test "a cycle comes before several roots, and those come before rows that are cut off" {
-  expect refusal(hats, ["1 DEPS _", "3 HEAD 0", "5 HEAD 4"]) == :cycle([4, 5])
-  expect refusal(hats, ["1 DEPS _", "3 HEAD 0"]) == :several_roots([2, 3])
+  expect corrected(hats, ["1 DEPS _", "3 HEAD 0", "5 HEAD 4"]) fails :cycle([4, 5])
+  expect corrected(hats, ["1 DEPS _", "3 HEAD 0"]) fails :several_roots([2, 3])
 }
 
 fn hats_with(word_5: Str) -> Text {
@@ -248,7 +231,7 @@ test "the root can move, with the changes in any order" {
 
 test "links can't follow a HEAD to a word that isn't reached" {
   file = hats.replace("2:obj", "_")
-  expect refusal(file, ["5 HEAD 3"]) == :cuts_off([:word(4), :word(5)])
+  expect corrected(file, ["5 HEAD 3"]) fails :cuts_off([:word(4), :word(5)])
   expect corrected(file, ["5 HEAD 3", "3 DEPS 2:obj"]) == hats_with("3 obl 3:obl:with")
   expect corrected(file, ["5 HEAD 3", "5 DEPS 2:obl:with"])
     == hats_with("3 obl 2:obl:with").replace("2:obj", "_")
@@ -256,7 +239,7 @@ test "links can't follow a HEAD to a word that isn't reached" {
 
 test "a DEPREL with a bar is only bad if it would become a label in DEPS" {
   expect_bad(hats, each("5 DEPREL a|b", "5 DEPREL a|1:b"))
-  expect refusal(hats, ["5 DEPREL a|b", "9 HEAD 1"]) == bad("5", :relation)
+  expect corrected(hats, ["5 DEPREL a|b", "9 HEAD 1"]) fails bad("5", :relation)
   expect corrected(hats, ["5 DEPREL a|b", "5 DEPS 2:a"]) == hats_with("2 a|b 2:a")
   expect corrected(hats_with("2 obl 3:a"), ["5 DEPREL a|b"]) == hats_with("2 a|b 3:a")
   expect corrected(hats_with("2 a|b 2:a"), ["5 DEPREL a|b", "5 HEAD 3"]) == hats_with("3 a|b 3:a")
@@ -306,7 +289,7 @@ test "a value that has a bar of its own survives a change beside it" {
 }
 
 test "a value that ends in bars is replaced, removed and given whole" {
-  (change, after) = each(
+  (change, misc) = each(
     ("1 MISC+ Translit=y", "Gloss=x|Translit=y"),
     ("1 MISC- Translit", "Gloss=x"),
     ("1 MISC+ Gloss=|", "Gloss=||Translit=|"),
@@ -314,7 +297,7 @@ test "a value that ends in bars is replaced, removed and given whole" {
   )
 
   file = one_word("_", "Gloss=x|Translit=|")
-  expect corrected(file, [change]) == one_word("_", after)
+  expect corrected(file, [change]) == one_word("_", misc)
   expect_bad(file, "1 MISC+ Gloss=he|she")
 }
 
@@ -384,8 +367,8 @@ test "two changes can only share a cell if they're for different names" {
     ("1 MISC+ Lang=en", "1 MISC SpaceAfter=No"),
   )
 
-  expect refusal(counted, [one, other]) == bad("1", :misc)
-  expect refusal(counted, [other, one]) == bad("1", :misc)
+  expect corrected(counted, [one, other]) fails bad("1", :misc)
+  expect corrected(counted, [other, one]) fails bad("1", :misc)
 }
 
 test "a new attribute goes after the SpaceAfter=No that a split wrote" {

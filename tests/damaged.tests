@@ -5,8 +5,9 @@ import ../conllu { Document, check }
 import ../src/join { Agreement, Join }
 import ../src/row { Tags }
 import ../src/split { Attachment, Piece, Split, SplitKind }
-import ./model { pick, random_model, random_parts, refusal_of }
+import ./model { pick, random_model, random_parts }
 import ./plain { Block, blocks_of }
+import ./support/edits { forms_in, refusal_of }
 
 const ids: [Str] = [
   "0", "1", "2", "3", "4", "7", "01", "-1", "1-2", "2-3", "2-2", "0.1", "1.1", "2.2", "1.0",
@@ -186,10 +187,6 @@ fn careless_tags(edit rng: random.Rng) -> Tags? {
     xpos: spoiled("c", edit rng),
     feats: spoiled("d", edit rng),
   }
-}
-
-fn forms_in(document: Document) -> List<Text> {
-  (document.rows(0) else []).filter(row => row.id is :word(_)).map(row => row.form)
 }
 
 // A number that may be just outside the sentence.

@@ -1,6 +1,7 @@
 import ../conllu { Document }
 import ../src/split { Attachment, Piece, Split }
-import ./tables { error_in, table_of }
+import ./support/edits { rows_in }
+import ./support/tables { error_in, table_of }
 
 test "empty nodes and enhanced links are written as they were read" {
   input = table_of([
@@ -88,7 +89,7 @@ test "however a reference in MISC is written, it's refused or it follows its wor
 
     // Each word moves along by one.
     document.split(0, Split { word: 1, into: :tokens, pieces })
-    after = (document.rows(0) else []).last()?.misc else panic("the sentence has rows")
+    after = rows_in(document).last()?.misc else panic("the sentence has rows")
     expect leading_numbers(after)
       == leading_numbers(attribute.replace("~", " "))
         .map(word => if word == 0 { 0 } else { word + 1 })

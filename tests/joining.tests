@@ -1,7 +1,8 @@
 import ../conllu { Document, refusal_message }
 import ../src/join { Agreement, Join }
 import ../src/row { Tags }
-import ./tables { table_of }
+import ./support/edits { rows_in }
+import ./support/tables { table_of }
 
 fn after_join(lines: [Str], first: Int, last: Int, keep: Int? = none) -> Text {
   var document = Document.parse(table_of(lines))
@@ -165,8 +166,7 @@ test "the joined word has the kept word's tags unless it's given others" {
   )
 
   document.join(0, Join { first: 1, last: 2, tags: given })
-  expect (document.rows(0) else []).map(row => row.tags)
-    == [given else Tags { lemma: "b", upos: "Y" }]
+  expect rows_in(document).map(row => row.tags) == [given else Tags { lemma: "b", upos: "Y" }]
 }
 
 test "a request that makes no sense, or would damage the file, is refused" {

@@ -5,7 +5,8 @@ import ../conllu { Document }
 import ../src/change { Change }
 import ../src/join { Join }
 import ../src/split { Attachment, Piece, Split, SplitKind }
-import ./tables { name_in, table_of, values_in }
+import ./support/edits { rows_in }
+import ./support/tables { name_in, table_of, values_in }
 
 const items: [Str] = ["", "_", "A", "B=", "NewPar=1", "CopyOf=1", "SpaceAfter=No"]
 
@@ -26,7 +27,7 @@ fn document_with(cell: Str) -> Document {
 
 // Returns the values in what's written, apart from `SpaceAfter`, which splits and joins do change.
 fn values_of(document: Document) -> List<Text> {
-  rows = Document.parse(document.write()).rows(0) else panic("it has a sentence")
+  rows = rows_in(Document.parse(document.write()))
   rows.flat_map(row => values_in(row.misc)).filter(value => value != "SpaceAfter=No").sorted()
 }
 

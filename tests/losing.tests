@@ -6,17 +6,10 @@ import ../src/join { Agreement, Join }
 import ../src/row { Row, Span, Value }
 import ../src/split { Attachment, Piece, Split }
 import ./model { random_model }
-import ./tables { name_in, table_of, values_in }
+import ./support/edits { after, forms_in, rows_in }
+import ./support/tables { name_in, table_of, values_in }
 
-fn after(file: Str, request: Join) -> Text {
-  var document = Document.parse(file)
-  document.join(0, request) catch refusal {
-    expect document.write() == file
-    fail refusal
-  }
-
-  document.write()
-}
+fn joined(file: Str, request: Join) -> Text { after(file, :join(request)) }
 
 const new_york =
   table_of(["1 New 2 amod _ Entity=(e1-place", "2 York 3 nsubj _ Entity=e1)", "3 sleeps 0 root"])
@@ -27,7 +20,7 @@ fn agreed(request: Join, values: List<Text> = []) -> Join {
 
 // Returns what the refusal lists, each as "ID COLUMN VALUE".
 fn losses_of(file: Str, request: Join) -> List<Text> {
-  _ = after(file, request) catch :would_lose(losses) {
+  _ = joined(file, request) catch :would_lose(losses) {
     return losses.map(loss => "{loss.row} {loss.column.label} {loss.text}")
   }
 
@@ -38,7 +31,7 @@ const first_two = Join { first: 1, last: 2 }
 
 test "a join doesn't drop one of two values that clash without asking" {
   expect losses_of(new_york, first_two) == ["1 MISC Entity=(e1-place"]
-  expect after(new_york, agreed(first_two))
+  expect joined(new_york, agreed(first_two))
     == table_of(["1 New~York 2 nsubj _ Entity=e1)", "2 sleeps 0 root"])
 }
 
@@ -47,14 +40,14 @@ const dont = "1-2\tdont\t_\t_\t_\tTypo=Yes\t_\t_\t_\t_\n"
 
 test "nor a range row's FEATS" {
   expect losses_of(dont, first_two) == ["1-2 FEATS Typo=Yes"]
-  expect after(dont, agreed(first_two)) == table_of(["1 dont 2 aux", "2 go 0 root"])
+  expect joined(dont, agreed(first_two)) == table_of(["1 dont 2 aux", "2 go 0 root"])
 }
 
 test "nor what's said about a gap between the words, unless the form shows it" {
   file =
     table_of(["1 a 0 root _ NewPar=Yes|SpaceAfter=No", `2 b 1 dep _ SpacesAfter=\s\s`, "3 c 1 dep"])
 
-  expect after(file, first_two)
+  expect joined(file, first_two)
     == table_of([`1 ab 0 root _ NewPar=Yes|SpacesAfter=\s\s`, "2 c 1 dep"])
   expect losses_of(file, Join { first: 1, last: 3 }) == [`2 MISC SpacesAfter=\s\s`]
 }
@@ -78,9 +71,9 @@ test "lists of references in CxnElt are combined, without repeats once they're r
     "3 c 0 root",
   ])
 
-  expect after(file, first_two)
+  expect joined(file, first_two)
     == table_of(["1 a~b 2 x _ CxnElt=2:B.y,2:A.x,2:C.z|Lang=en", "2 c 0 root"])
-  expect after(table_of(["1 a 0 _ _ CxnElt=2:A", "2 b 1 _ _ CxnElt=1:A,1:B"]), first_two)
+  expect joined(table_of(["1 a 0 _ _ CxnElt=2:A", "2 b 1 _ _ CxnElt=1:A,1:B"]), first_two)
     == table_of(["1 a~b 0 _ _ CxnElt=1:A,1:B"])
 }
 
@@ -94,19 +87,19 @@ test "a CxnElt that's just text clashes with a list, and so do two references in
 
 test "every other refusal comes first" {
   file = table_of(["1 a 3 x _ Gloss=p", "2 b 4 y _ Gloss=q", "3 c 0 root", "4 d 3 z"])
-  expect after(file, each(first_two, agreed(first_two))) fails :different_heads([1, 2])
+  expect joined(file, each(first_two, agreed(first_two))) fails :different_heads([1, 2])
 
   chosen = Join { ..first_two, keep: 2 }
   expect losses_of(file, chosen) == ["1 MISC Gloss=p"]
-  expect after(file, agreed(chosen)) == table_of(["1 a~b 3 y _ Gloss=q", "2 c 0 root", "3 d 2 z"])
+  expect joined(file, agreed(chosen)) == table_of(["1 a~b 3 y _ Gloss=q", "2 c 0 root", "3 d 2 z"])
 }
 
 test "the caller can give a value for a name that clashes" {
-  expect after(new_york, agreed(first_two, ["Entity=(e1-place)"]))
+  expect joined(new_york, agreed(first_two, ["Entity=(e1-place)"]))
     == table_of(["1 New~York 2 nsubj _ Entity=(e1-place)", "2 sleeps 0 root"])
 
   file = table_of(["1 a 0 _ _ A=1|Entity=(e)|B=1|A=2|C=1", "2 b 1 _ _ A=3|B=3|Entity=(e)"])
-  expect after(file, agreed(first_two, ["Entity=(e)(e)", "A=x y=z"]))
+  expect joined(file, agreed(first_two, ["Entity=(e)(e)", "A=x y=z"]))
     == table_of(["1 a~b 0 _ _ A=x~y=z|Entity=(e)(e)|B=1|C=1"])
 }
 
@@ -122,29 +115,29 @@ test "a value has to be one attribute" {
     "_",
     "",
   )
-  expect after(new_york, agreed(first_two, [value])) fails :bad_value(:misc)
+  expect joined(new_york, agreed(first_two, [value])) fails :bad_value(:misc)
 }
 
 test "a value is refused if its name doesn't clash, refers to rows or already has one" {
-  expect after(new_york, agreed(first_two, ["Gloss=x"])) fails :not_replaceable("Gloss")
-  expect after(new_york, agreed(first_two, ["SpaceAfter=No"])) fails :not_replaceable("SpaceAfter")
-  expect after(new_york, agreed(first_two, ["Entity=a", "Entity=b"])) fails :not_replaceable(
+  expect joined(new_york, agreed(first_two, ["Gloss=x"])) fails :not_replaceable("Gloss")
+  expect joined(new_york, agreed(first_two, ["SpaceAfter=No"])) fails :not_replaceable("SpaceAfter")
+  expect joined(new_york, agreed(first_two, ["Entity=a", "Entity=b"])) fails :not_replaceable(
     "Entity"
   )
-  expect after(dont, agreed(first_two, ["Typo=Yes"])) fails :not_replaceable("Typo")
+  expect joined(dont, agreed(first_two, ["Typo=Yes"])) fails :not_replaceable("Typo")
 
   file = table_of([
     "1 a 0 _ _ A=1|B=1|B=2|CopyOf=1|CxnElt=A#2",
     "2 b 1 _ _ A=1|NewPar=Yes|CopyOf=2|CxnElt=1:A",
   ])
   name = each("A", "B", "NewPar", "CopyOf", "CxnElt")
-  expect after(file, agreed(first_two, ["{name}=1"])) fails :not_replaceable(name)
+  expect joined(file, agreed(first_two, ["{name}=1"])) fails :not_replaceable(name)
 }
 
 test "no link is offered to a join whose values would then be refused" {
   file = table_of(["1 a 3 x _ Gloss=p", "2 b 4 y _ Gloss=q", "3 c 0 root", "4 d 3 z"])
-  expect after(file, agreed(first_two, ["Gloss=r"])) fails :different_heads([1, 2])
-  expect after(file, agreed(first_two, ["Lang=en"])) fails :not_replaceable("Lang")
+  expect joined(file, agreed(first_two, ["Gloss=r"])) fails :different_heads([1, 2])
+  expect joined(file, agreed(first_two, ["Lang=en"])) fails :not_replaceable("Lang")
 }
 
 fn two_words(first: Str, second: Str) -> Text {
@@ -154,24 +147,24 @@ fn two_words(first: Str, second: Str) -> Text {
 fn one_word(word: Str) -> Text { table_of(["1 {word.replace(" ", " 0 _ _ ")}"]) }
 
 test "a value that ends in bars is kept, compared, listed and given whole" {
-  expect after(two_words("rāma SpaceAfter=No", "। LTranslit=|"), first_two)
+  expect joined(two_words("rāma SpaceAfter=No", "। LTranslit=|"), first_two)
     == one_word("rāma। LTranslit=|")
 
   file = two_words("। LTranslit=||SpaceAfter=No", "॥ LTranslit=||")
   expect losses_of(file, first_two) == ["2 MISC LTranslit=||"]
-  expect after(file, agreed(first_two)) == one_word("।॥ LTranslit=|")
-  expect after(file, agreed(first_two, ["LTranslit=|||"])) == one_word("।॥ LTranslit=|||")
+  expect joined(file, agreed(first_two)) == one_word("।॥ LTranslit=|")
+  expect joined(file, agreed(first_two, ["LTranslit=|||"])) == one_word("।॥ LTranslit=|||")
 }
 
 test "a bar inside a value starts another attribute, which a join treats by itself" {
   file = two_words("a Gloss=he|she", "b Gloss=is|was")
   expect losses_of(file, first_two) == ["2 MISC Gloss=is"]
-  expect after(file, agreed(first_two)) == one_word("a~b Gloss=he|she|was")
+  expect joined(file, agreed(first_two)) == one_word("a~b Gloss=he|she|was")
 }
 
 test "a bar after SpaceAfter, CopyOf or CxnElt isn't part of its value" {
-  expect after(two_words("a SpaceAfter=No|", "b _"), first_two) == one_word("ab _")
-  expect after(two_words("a CopyOf=2||CxnElt=1:A|", "b CxnElt=2:B|||CopyOf=2"), first_two)
+  expect joined(two_words("a SpaceAfter=No|", "b _"), first_two) == one_word("ab _")
+  expect joined(two_words("a CopyOf=2||CxnElt=1:A|", "b CxnElt=2:B|||CopyOf=2"), first_two)
     == one_word("a~b CopyOf=1|CxnElt=1:A,1:B")
 }
 
@@ -181,39 +174,39 @@ const mama = two_words("ма Gloss=mum|SpaceAfter=No|Translit=ma", "ма Transli
 
 test "a joined word doesn't get the spelling of one part" {
   expect losses_of(nwe_york, first_two) == ["1 MISC CorrectForm=New"]
-  expect after(nwe_york, agreed(first_two)) == one_word("Nwe~York _")
+  expect joined(nwe_york, agreed(first_two)) == one_word("Nwe~York _")
   expect losses_of(two_words("rāma SpaceAfter=No", "। Translit=|"), first_two)
     == ["2 MISC Translit=|"]
 }
 
 test "even if it's the kept word's or a range row's, or they're equal" {
   expect losses_of(mama, first_two) == ["1 MISC Translit=ma", "2 MISC Translit=ma"]
-  expect after(mama, agreed(first_two)) == one_word("мама Gloss=mum")
+  expect joined(mama, agreed(first_two)) == one_word("мама Gloss=mum")
 
   file = table_of(["1-3 abc _ _ _ Translit=abc", "1 a 0", "2 b 1", "3 c 1"])
   expect losses_of(file, Join { first: 1, last: 3 }) == ["1-3 MISC Translit=abc"]
-  expect after(file, first_two) == table_of(["1-2 abc _ _ _ Translit=abc", "1 ab 0", "2 c 1"])
+  expect joined(file, first_two) == table_of(["1-2 abc _ _ _ Translit=abc", "1 ab 0", "2 c 1"])
 }
 
 test "the caller can give a spelling if any replaced row has that name, and it goes last" {
-  expect after(nwe_york, agreed(first_two, ["CorrectForm=New York"]))
+  expect joined(nwe_york, agreed(first_two, ["CorrectForm=New York"]))
     == one_word("Nwe~York CorrectForm=New~York")
-  expect after(nwe_york, agreed(first_two, ["Translit=x"])) fails :not_replaceable("Translit")
-  expect after(mama, agreed(first_two, ["Translit=mama"]))
+  expect joined(nwe_york, agreed(first_two, ["Translit=x"])) fails :not_replaceable("Translit")
+  expect joined(mama, agreed(first_two, ["Translit=mama"]))
     == one_word("мама Gloss=mum|Translit=mama")
-  expect after(mama, agreed(first_two, ["Translit=a", "Translit=b"])) fails :not_replaceable(
+  expect joined(mama, agreed(first_two, ["Translit=a", "Translit=b"])) fails :not_replaceable(
     "Translit"
   )
 
   file = two_words("a CorrectForm=x|Translit=x|A=1", "b SpaceAfter=No")
-  expect after(file, agreed(first_two, ["Translit=t", "CorrectForm=c"]))
+  expect joined(file, agreed(first_two, ["Translit=t", "CorrectForm=c"]))
     == one_word("a~b A=1|SpaceAfter=No|Translit=t|CorrectForm=c")
 }
 
 test "a range row's spelling can only be given by a join that replaces that row" {
   file = table_of(["1-3 abc _ _ _ Translit=abc", "1 a 0", "2 b 1", "3 c 1"])
-  expect after(file, agreed(first_two, ["Translit=x"])) fails :not_replaceable("Translit")
-  expect after(file, agreed(Join { first: 1, last: 3 }, ["Translit=x"]))
+  expect joined(file, agreed(first_two, ["Translit=x"])) fails :not_replaceable("Translit")
+  expect joined(file, agreed(Join { first: 1, last: 3 }, ["Translit=x"]))
     == one_word("abc Translit=x")
 }
 
@@ -222,7 +215,7 @@ test "a split leaves a spelling with its main piece, and a given one goes after 
   attachment = Attachment { head: 1, relation: "x" }
   pieces = [Piece { form: "a" }, Piece { form: "b", attachment }, Piece { form: "c", attachment }]
   document.split(0, Split { word: 1, into: :tokens, pieces })
-  expect rows_in(document.write())[0].misc == "Translit=abc|SpaceAfter=No"
+  expect rows_in(Document.parse(document.write()))[0].misc == "Translit=abc|SpaceAfter=No"
 
   document.join(0, agreed(first_two, ["Translit=ab"]))
   expect document.write() == table_of(["1 ab 0 _ _ SpaceAfter=No|Translit=ab", "2 c 1 x"])
@@ -237,25 +230,23 @@ test "a SpaceAfter=No that a split adds has no place in MISC until the file is w
 
   document.join(0, first_two)
   expect document.write() == table_of(["1 ab 0 _ _ NewPar=Yes|SpaceAfter=No", "2 c 1 x"])
-  expect after(saved, first_two) == table_of(["1 ab 0 _ _ SpaceAfter=No|NewPar=Yes", "2 c 1 x"])
+  expect joined(saved, first_two) == table_of(["1 ab 0 _ _ SpaceAfter=No|NewPar=Yes", "2 c 1 x"])
 }
 
 test "CorrectSpaceAfter is lost between the words, and kept after the last" {
   file = two_words("cannot CorrectSpaceAfter=Yes|SpaceAfter=No", "go _")
   expect losses_of(file, first_two) == ["1 MISC CorrectSpaceAfter=Yes"]
-  expect after(file, agreed(first_two)) == one_word("cannotgo _")
-  expect after(two_words("a _", "b CorrectSpaceAfter=No"), first_two)
+  expect joined(file, agreed(first_two)) == one_word("cannotgo _")
+  expect joined(two_words("a _", "b CorrectSpaceAfter=No"), first_two)
     == one_word("a~b CorrectSpaceAfter=No")
 }
 
 // The tests below only read the rows, so they don't depend on what the model does with a value.
 
-fn rows_in(file: Str) -> List<Row> { Document.parse(file).rows(0) else panic("it has a sentence") }
-
 // Every join of up to four words, with each of their links.
 fn joins_in(file: Str) -> List<Join> {
   var joins = List<Join>()
-  for last in 2..=rows_in(file).count(row => row.id is :word(_)) {
+  for last in 2..=forms_in(Document.parse(file)).size {
     for first in max(1, last - 3)..last {
       for keep in first..=last { joins.push(Join { first, last, keep }) }
     }
@@ -290,12 +281,12 @@ fn statements(attribute: Str, request: Join) -> List<Text> {
 }
 
 fn expect_nothing_lost(file: Str, request: Join, edited: Str) {
-  joined = rows_in(edited).first_where(row => row.id == :word(Size(request.first)))
+  word = rows_in(Document.parse(edited)).first_where(row => row.id == :word(Size(request.first)))
     else panic("the joined word has the first one's ID")
-  said = values_in(joined.misc).flat_map(value => statements(value, Join { first: 0, last: 0 }))
+  said = values_in(word.misc).flat_map(value => statements(value, Join { first: 0, last: 0 }))
 
   var brackets = 0
-  for row in rows_in(file) {
+  for row in rows_in(Document.parse(file)) {
     span = replaced_span(row, request) else continue
     expect row.id is :word(_) or row.tags.feats == "_"
     for value in values_in(row.misc).filter(value => value != "SpaceAfter=No") {
@@ -309,7 +300,7 @@ fn expect_nothing_lost(file: Str, request: Join, edited: Str) {
     }
   }
 
-  expect brackets == values_in(joined.misc).count(value => name_in(value) == "Entity")
+  expect brackets == values_in(word.misc).count(value => name_in(value) == "Entity")
 }
 
 // Takes the values out of the file.
@@ -331,25 +322,25 @@ test "a join keeps every value of its rows, apart from just those that its refus
   var rng = random.new(seed)
   file = random_model(edit rng).print()
   for request in joins_in(file) {
-    edited = after(file, agreed(request)) catch _ { continue }
+    edited = joined(file, agreed(request)) catch _ { continue }
     var losses = List<Value>()
-    _ = after(file, request) catch :would_lose(listed) { losses = listed }
+    _ = joined(file, request) catch :would_lose(listed) { losses = listed }
 
     // The result is as if those had never been there, and nothing else is missing from it.
     rest = without(file, losses)
-    expect after(rest, request) == edited
+    expect joined(rest, request) == edited
     expect_nothing_lost(rest, request, edited)
 
     // Any one of them is enough for a refusal.
     if losses.is_empty() { continue }
     loss = losses.remove(rng.below(losses.size))
-    expect after(without(file, losses), request) fails :would_lose([loss])
+    expect joined(without(file, losses), request) fails :would_lose([loss])
   }
 }
 
 // Returns each `CorrectForm` and `Translit`, with the form that it spells.
 fn spellings_in(file: Str) -> List<(Text, Text)> {
-  rows_in(file).flat_map(row => {
+  rows_in(Document.parse(file)).flat_map(row => {
     values_in(row.misc)
       .filter(value => name_in(value) is "CorrectForm" | "Translit")
       .map(value => (row.form, value))
@@ -361,7 +352,7 @@ test "no join makes a spelling describe another form than it did" (seed: u32) {
   file = random_model(edit rng).print()
   before = spellings_in(file)
   for request in joins_in(file) {
-    edited = after(file, agreed(request)) catch _ { continue }
+    edited = joined(file, agreed(request)) catch _ { continue }
     expect spellings_in(edited).all(spelling => before.has(spelling))
   }
 }

@@ -8,7 +8,8 @@ import ../src/join { Agreement, Join }
 import ../src/refusal { Refusal }
 import ../src/row { EmptyId, Id, Span, Tags, Value }
 import ../src/split { Attachment, Piece, Split }
-import ./tables { name_in, table_of, values_in, whitespace }
+import ./support/edits { forms_in, refusal_of, rows_in }
+import ./support/tables { name_in, table_of, values_in, whitespace }
 
 pub data Edge { to: Int, label: Text }
 
@@ -656,11 +657,6 @@ pub fn random_join(word_count: Int, edit rng: random.Rng) -> Join {
   }
 }
 
-pub fn refusal_of(attempt: fn() fails Refusal) -> Refusal? {
-  attempt() catch refusal { return refusal }
-  none
-}
-
 test "edits agree with the model, and what's written reads back" (seed: u32) {
   var rng = random.new(seed), model = random_model(edit rng)
   neighbor = table_of(["# other", "1 a 2 x 2:x", "2 b 0 root 0:root"])
@@ -727,18 +723,15 @@ test "removals agree with the model, between splits and joins" (seed: u32) {
 }
 
 fn brackets_in(document: Document) -> List<Text> {
-  (document.rows(0) else [])
-    .flat_map(row => values_in(row.misc))
-    .filter(value => name_in(value) == "Entity")
+  rows_in(document).flat_map(row => values_in(row.misc)).filter(value => name_in(value) == "Entity")
 }
 
 test "no edit drops a coreference bracket without being told to" (seed: u32) {
   var rng = random.new(seed), document = Document.parse(random_model(edit rng).print())
   brackets = brackets_in(document).sorted()
   for _ in 0..12 {
-    rows = document.rows(0) else []
-    words = rows.filter(row => row.id is :word(_)).map(row => row.form)
-    nodes = rows.filter(row => row.id is :empty(_)).map(row => "{row.id}")
+    words = forms_in(document)
+    nodes = rows_in(document).filter(row => row.id is :empty(_)).map(row => "{row.id}")
 
     if not nodes.is_empty() and rng.below(2) == 0 {
       _ = refusal_of(() => document.remove(0, pick(edit rng, nodes)))
@@ -759,7 +752,7 @@ data TokenStart { at: Int, starts_paragraph: Bool }
 // This only reads the rows, so it doesn't depend on what the model does with an attribute.
 fn token_starts(document: Document) -> List<TokenStart> {
   var starts = List<TokenStart>(), at = 0, covered = 0
-  for row in document.rows(0) else [] {
+  for row in rows_in(document) {
     if row.id is :multiword(span) { covered = span.last }
     if row.id is :empty(_) or (row.id is :word(number) and number <= covered) { continue }
     starts.push(TokenStart { at, starts_paragraph: row.misc.split('|').has("NewPar=Yes") })
@@ -773,7 +766,7 @@ test "a token starts a paragraph exactly if one started at that place before the
   var rng = random.new(seed), document = Document.parse(random_model(edit rng).print())
   for _ in 0..12 {
     before = token_starts(document)
-    words = (document.rows(0) else []).filter(row => row.id is :word(_)).map(row => row.form)
+    words = forms_in(document)
 
     if words.size == 1 or rng.below(2) == 0 {
       _ = refusal_of(() => document.split(0, random_split(words, edit rng)))
@@ -790,7 +783,7 @@ test "a token starts a paragraph exactly if one started at that place before the
 // Returns what the rows say of the gap after their token, with how many letters come before that.
 fn marks_on_gaps(document: Document) -> List<(Int, Text)> {
   var marks = List<(Int, Text)>(), at = 0, covered = 0
-  for row in document.rows(0) else [] {
+  for row in rows_in(document) {
     if row.id is :empty(_) { continue }
     if row.id is :multiword(span) { covered = span.last }
     if not (row.id is :word(number) and number <= covered) {
@@ -809,7 +802,7 @@ test "no edit moves what's said of a gap to another, and only an agreement drops
   var rng = random.new(seed), document = Document.parse(random_model(edit rng).print())
   for _ in 0..12 {
     before = marks_on_gaps(document)
-    words = (document.rows(0) else []).filter(row => row.id is :word(_)).map(row => row.form)
+    words = forms_in(document)
 
     if words.size == 1 or rng.below(2) == 0 {
       _ = refusal_of(() => document.split(0, random_split(words, edit rng)))

@@ -1,7 +1,7 @@
 import ../conllu { Document }
 import ../src/join { Join }
 import ../src/split { Attachment, Piece, Split }
-import ./tables { table_of }
+import ./support/tables { table_of }
 
 const lines: [Str] = ["# id = 1", "1 a 0", "1.1 _", "2 b 1", "3 c 1"]
 

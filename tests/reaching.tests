@@ -4,13 +4,11 @@
 import random
 import ../conllu { Document }
 import ../src/join { Agreement, Join }
-import ../src/row { Row }
 import ./model { random_join, random_model, random_split }
+import ./support/edits { forms_in, rows_in }
 
 // Whether each word is reached, and whether each empty node is, in the file's order.
 data Reached { words: List<Bool>, empty_nodes: List<Bool> }
-
-fn rows_in(document: Document) -> List<Row> { document.rows(0) else panic("it has a sentence") }
 
 fn reached_in(document: Document) -> Reached {
   rows = rows_in(document)
@@ -57,7 +55,7 @@ test "a row that's reached from the root is still reached after any join" (seed:
 test "so it is after each of a run of splits and joins" (seed: u32) {
   var rng = random.new(seed), document = Document.parse(random_model(edit rng).print())
   for _ in 0..12 {
-    forms = rows_in(document).filter(row => row.id is :word(_)).map(row => row.form)
+    forms = forms_in(document)
     if forms.size > 1 and rng.below(2) == 0 {
       try_join(edit document, random_join(forms.size, edit rng))
       continue

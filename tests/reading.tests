@@ -1,7 +1,8 @@
 import ../conllu { Document, check, error_message }
 import ../src/problem { ReadError }
 import ../src/row { Span }
-import ./tables { error_in, table_of }
+import ./support/edits { rows_in }
+import ./support/tables { error_in, table_of }
 
 const beach: [Str] = ["# sent_id = 1", "1 Voy 0 root", "2-3 al", "2 a 4", "3 el 4", "4 mar 1 obl"]
 
@@ -15,7 +16,7 @@ test "a sentence's comments and rows can be read, for a screen" {
   document = Document.parse(table_of(beach))
   expect document.comments(0) == some(["# sent_id = 1"])
 
-  rows = document.rows(0) else panic("the sentence is there")
+  rows = rows_in(document)
   expect rows.map(row => row.form) == ["Voy", "al", "a", "el", "mar"]
   expect rows[1].id == :multiword(Span { first: 2, last: 3 }) and rows[1].head is none
   expect rows[4].id == :word(4) and rows[4].head == 1 and rows[4].relation == "obl"

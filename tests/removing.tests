@@ -1,31 +1,13 @@
 import ../conllu { Document }
 import ../src/change { Change }
 import ../src/join { Join }
-import ../src/refusal { Refusal }
 import ../src/row { EmptyId, Id }
-import ./tables { table_of }
+import ./support/edits { after }
+import ./support/tables { table_of }
 
-// Returns the file after a removal, which has to read back with the same text.
-fn removed(file: Str, id: Str) -> Text {
-  var document = Document.parse(file)
-  document.remove(0, id)
-  written = document.write()
-  expect Document.parse(written).text(0) == Document.parse(file).text(0)
-  written
-}
+fn removed(file: Str, id: Str) -> Text { after(file, :remove(id)) }
 
-// Returns why a removal is refused, in which case the file has to be as it was.
-fn refusal(file: Str, id: Str) -> Refusal? {
-  var document = Document.parse(file)
-  document.remove(0, id) catch reason {
-    expect document.write() == file
-    return reason
-  }
-
-  none
-}
-
-fn empty(after: Size, number: Size) -> Id { :empty(EmptyId { after, number }) }
+fn empty(word: Size, number: Size) -> Id { :empty(EmptyId { after: word, number }) }
 
 // Makes a sentence from `lines`, with each of `changed` in place of the line that has its ID.
 fn table_with(lines: [Str], changed: [Str]) -> Text {
@@ -116,13 +98,13 @@ test "a tenth empty node that a join makes is sorted, found and renumbered by it
   document.join(0, Join { first: 1, last: 2 })
   file = document.write()
   expect file == with_nodes("a~b", 10, ["2 c 1 dep 1.2:y|1.10:x CopyOf=1.10"])
-  expect refusal(file, "1.10") == :referred_to([:word(2)])
+  expect removed(file, "1.10") fails :referred_to([:word(2)])
   expect removed(file, "1.1") == with_nodes("a~b", 9, ["2 c 1 dep 1.1:y|1.9:x CopyOf=1.9"])
 }
 
 test "the ID has to be an empty node's, as the file has it" {
   id = each("5", "0", "5.2", "4.1", "5.0", "5.01", "x", "", "5.1 ", "5.99999999999999999999")
-  expect refusal(table_of(gapped), id) == :no_such_empty_node(id)
+  expect removed(table_of(gapped), id) fails :no_such_empty_node(id)
 }
 
 test "the sentence has to be there" {
@@ -136,7 +118,7 @@ test "other rows' references in MISC have to be taken out first" {
     "1 Sue 2 nsubj 2:nsubj CopyOf=5.1",
     "6 coffee 5 orphan 5.1:obj CxnElt=2:Gap.A,5.1:Gap.B",
   ])
-  expect refusal(file, "5.1") == :referred_to([:word(1), :word(6)])
+  expect removed(file, "5.1") fails :referred_to([:word(1), :word(6)])
 
   var document = Document.parse(file)
   document.correct(0, [
@@ -161,14 +143,14 @@ test "each row that refers to the node is listed once, in row order" {
     "2 b 1 dep _ Note=1.1|CopyOf=1.2",
     "3 c 1 dep _ CopyOf=1.1",
   ])
-  expect refusal(file, "1.1") == :referred_to([empty(0, 1), :word(1), empty(1, 2), :word(3)])
+  expect removed(file, "1.1") fails :referred_to([empty(0, 1), :word(1), empty(1, 2), :word(3)])
 }
 
 test "a node inside a multiword token leaves the other rows as they were" {
   file = table_of(["1-2 del", "1 de 3 case", "1.1 e _ _ 3:dep", "2 el 3 det", "3 mar 0 root"])
   expect removed(file, "1.1") == table_of(["1-2 del", "1 de 3 case", "2 el 3 det", "3 mar 0 root"])
   expect Document.parse(removed(file, "1.1")).text(0) == "del mar"
-  expect refusal(file, "1-2") == :no_such_empty_node("1-2")
+  expect removed(file, "1-2") fails :no_such_empty_node("1-2")
 }
 
 test "the comments and the other sentences stay" {
@@ -186,15 +168,15 @@ test "a removal is refused if a node only hangs from the removed one" {
     "2 b 1 dep 1.2:x",
     "3 c 1 dep 1.1:x",
   ])
-  expect refusal(file, "1.1") == :cuts_off([empty(1, 2), :word(2)])
+  expect removed(file, "1.1") fails :cuts_off([empty(1, 2), :word(2)])
 }
 
 test "so it is if a word's other links, or its basic one, don't lead to the root" {
   in_a_cycle = table_with(gapped, ["5 Bill 2 conj 5.1:nsubj|6:dep"])
-  expect refusal(in_a_cycle, "5.1") == :cuts_off([:word(4), :word(5), :word(6)])
+  expect removed(in_a_cycle, "5.1") fails :cuts_off([:word(4), :word(5), :word(6)])
 
   under_no_links = table_with(gapped, ["5 Bill 2 conj _"])
-  expect refusal(under_no_links, "5.1") == :cuts_off([:word(4), :word(6)])
+  expect removed(under_no_links, "5.1") fails :cuts_off([:word(4), :word(6)])
 }
 
 test "a node that wasn't reached can be left with no links" {
@@ -209,7 +191,7 @@ test "the removed node isn't cut off, even if it's on a cycle" {
 
 test "a DEPREL with a bar can't become a label in DEPS" {
   file = table_with(gapped, ["4 and 5 cc|x 5.1:cc", "6 coffee 5 orphan|0:root 5.1:obj|5.1:dep"])
-  expect refusal(file, "5.1") == :bar_in_relation([4, 6])
+  expect removed(file, "5.1") fails :bar_in_relation([4, 6])
 }
 
 test "such a DEPREL doesn't matter if the word keeps a link, or had none" {
@@ -221,8 +203,8 @@ test "such a DEPREL doesn't matter if the word keeps a link, or had none" {
 test "references in MISC come first, then a bar, and then the rows that would be cut off" {
   (sue, and_word, bill) =
     ("1 Sue 2 nsubj 2:nsubj CopyOf=5.1", "4 and 5 a|b 5.1:cc", "5 Bill 2 conj")
-  expect refusal(table_with(gapped, [sue, and_word, bill]), "5.1") == :referred_to([:word(1)])
-  expect refusal(table_with(gapped, [and_word, bill]), "5.1") == :bar_in_relation([4])
+  expect removed(table_with(gapped, [sue, and_word, bill]), "5.1") fails :referred_to([:word(1)])
+  expect removed(table_with(gapped, [and_word, bill]), "5.1") fails :bar_in_relation([4])
 }
 
 fn mention(node_misc: Str, word_misc: Str = "Entity=e1)") -> Text {
@@ -231,7 +213,7 @@ fn mention(node_misc: Str, word_misc: Str = "Entity=e1)") -> Text {
 
 test "a node with an Entity can't be removed, whatever its value" {
   misc = each("Entity=(e1-person-1", "Entity=(e1-person-1)", "A=|||Entity=", "Entity", "Entity|")
-  expect refusal(mention(misc), "1.1") == :has_entity([empty(1, 1)])
+  expect removed(mention(misc), "1.1") fails :has_entity([empty(1, 1)])
 }
 
 test "it can once a correction has taken that out, and other rows keep their own" {
@@ -242,10 +224,11 @@ test "it can once a correction has taken that out, and other rows keep their own
 }
 
 test "an Entity comes after references in MISC, and before a bar or rows that would be cut off" {
-  expect refusal(mention("Entity=(e1-person-1", "Entity=e1)|CopyOf=1.1"), "1.1")
-    == :referred_to([:word(2)])
+  expect removed(mention("Entity=(e1-person-1", "Entity=e1)|CopyOf=1.1"), "1.1") fails :referred_to(
+    [:word(2)]
+  )
 
   other = each("4 and 5 a|b 5.1:cc", "5 Bill 2 conj")
   file = table_with(gapped, [other, "5.1 likes _ _ 2:conj Entity=(e1)"])
-  expect refusal(file, "5.1") == :has_entity([empty(5, 1)])
+  expect removed(file, "5.1") fails :has_entity([empty(5, 1)])
 }

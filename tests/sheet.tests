@@ -6,9 +6,10 @@ import ../conllu { Document }
 import ../src/change { Action, Change }
 import ../src/refusal { Cell, Refusal }
 import ../src/row { Column, EmptyId, Id }
-import ./model { pick, random_bars, random_join, random_model, random_split, refusal_of }
+import ./model { pick, random_bars, random_join, random_model, random_split }
 import ./plain { Block }
-import ./tables { name_in, values_in, whole_items }
+import ./support/edits { forms_in, refusal_of }
+import ./support/tables { name_in, values_in, whole_items }
 
 data Line { cells: List<Text> }
 
@@ -275,7 +276,7 @@ fn Sheet.random_changes(self, edit rng: random.Rng) -> List<Change> {
 
 fn split_or_join(edit document: Document, seed: u32) -> Refusal? {
   var rng = random.new(seed)
-  forms = sheet_of(document.write()).words().map(word => word.get(:form))
+  forms = forms_in(document)
   if forms.size == 1 or rng.below(2) == 0 {
     return refusal_of(() => document.split(0, random_split(forms, edit rng)))
   }

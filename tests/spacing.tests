@@ -1,5 +1,5 @@
 import ../conllu { Document }
-import ./tables { error_in, table_of, whitespace }
+import ./support/tables { error_in, table_of, whitespace }
 
 const rows: [Str] = [
   "1 Voy 0",

@@ -2,7 +2,8 @@ import ../conllu { Document }
 import ../src/join { Join }
 import ../src/row { Tags }
 import ../src/split { Attachment, Piece, Split, SplitKind }
-import ./tables { table_of }
+import ./support/edits { rows_in }
+import ./support/tables { table_of }
 
 fn main_piece(form: Str) -> Piece { Piece { form } }
 
@@ -118,7 +119,7 @@ test "the main piece keeps the word's tags unless it's given others" {
   document.split(0, Split { word: 1, into: :tokens, pieces })
 
   own = given else Tags { lemma: "abc", upos: "X", xpos: "Y", feats: "Z=1" }
-  expect (document.rows(0) else []).map(row => row.tags) == [Tags {}, own, Tags { upos: "C" }]
+  expect rows_in(document).map(row => row.tags) == [Tags {}, own, Tags { upos: "C" }]
 }
 
 test "tokens that don't spell the word are refused" {

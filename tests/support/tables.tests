@@ -1,7 +1,7 @@
 // Short ways to write a table in a test.
 
-import ../conllu { Document }
-import ../src/problem { Problem }
+import ../../conllu { Document }
+import ../../src/problem { Problem }
 
 // All of Unicode's whitespace, apart from what ends a line of the file.
 pub const whitespace: List<Text> = (en_to_hair + other_spaces).char_list().map(space => "{space}")
