@@ -5,9 +5,10 @@ import ../conllu { Document, check }
 import ../src/join { Agreement, Join }
 import ../src/row { Tags }
 import ../src/split { Attachment, Piece, Split, SplitKind }
-import ./model { pick, random_model, random_parts }
 import ./plain { Block, blocks_of }
 import ./support/edits { forms_in, refusal_of }
+import ./support/random_edits { random_parts }
+import ./support/random_sentences { pick, random_model }
 
 const ids: [Str] = [
   "0", "1", "2", "3", "4", "7", "01", "-1", "1-2", "2-3", "2-2", "0.1", "1.1", "2.2", "1.0",

@@ -5,8 +5,8 @@ import ../conllu { Document }
 import ../src/join { Agreement, Join }
 import ../src/row { Row, Span, Value }
 import ../src/split { Attachment, Piece, Split }
-import ./model { random_model }
 import ./support/edits { after, forms_in, rows_in }
+import ./support/random_sentences { random_model }
 import ./support/tables { name_in, table_of, values_in }
 
 fn joined(file: Str, request: Join) -> Text { after(file, :join(request)) }

@@ -4,8 +4,10 @@
 import random
 import ../conllu { Document }
 import ../src/join { Agreement, Join }
-import ./model { random_join, random_model, random_split }
+import ../src/split { Split }
 import ./support/edits { forms_in, rows_in }
+import ./support/random_edits { random_split_or_join }
+import ./support/random_sentences { random_model }
 
 // Whether each word is reached, and whether each empty node is, in the file's order.
 data Reached { words: List<Bool>, empty_nodes: List<Bool> }
@@ -39,6 +41,16 @@ fn try_join(edit document: Document, request: Join) {
   })
 }
 
+fn try_split(edit document: Document, request: Split) {
+  before = reached_in(document)
+  document.split(0, request) catch _ { return }
+  main = request.pieces.find_where(piece => piece.attachment is none) else panic("it was split")
+  expect_still_reached(before, reached_in(document), i => {
+    if i < request.word - 1 { return i }
+    i + if i < request.word { main } else { request.pieces.size - 1 }
+  })
+}
+
 test "a row that's reached from the root is still reached after any join" (seed: u32) {
   var rng = random.new(seed)
   document = Document.parse(random_model(edit rng).print())
@@ -55,19 +67,10 @@ test "a row that's reached from the root is still reached after any join" (seed:
 test "so it is after each of a run of splits and joins" (seed: u32) {
   var rng = random.new(seed), document = Document.parse(random_model(edit rng).print())
   for _ in 0..12 {
-    forms = forms_in(document)
-    if forms.size > 1 and rng.below(2) == 0 {
-      try_join(edit document, random_join(forms.size, edit rng))
-      continue
+    match random_split_or_join(forms_in(document), edit rng) {
+      :split(request) => try_split(edit document, request)
+      :join(request) => try_join(edit document, request)
+      :correct(_) | :remove(_) => panic("it's a split or a join")
     }
-
-    before = reached_in(document)
-    request = random_split(forms, edit rng)
-    document.split(0, request) catch _ { continue }
-    main = request.pieces.find_where(piece => piece.attachment is none) else panic("it was split")
-    expect_still_reached(before, reached_in(document), i => {
-      if i < request.word - 1 { return i }
-      i + if i < request.word { main } else { request.pieces.size - 1 }
-    })
   }
 }

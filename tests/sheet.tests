@@ -6,9 +6,10 @@ import ../conllu { Document }
 import ../src/change { Action, Change }
 import ../src/refusal { Cell, Refusal }
 import ../src/row { Column, EmptyId, Id }
-import ./model { pick, random_bars, random_join, random_model, random_split }
 import ./plain { Block }
-import ./support/edits { forms_in, refusal_of }
+import ./support/edits { forms_in, make, refusal_of }
+import ./support/random_edits { random_split_or_join }
+import ./support/random_sentences { pick, random_bars, random_model }
 import ./support/tables { name_in, values_in, whole_items }
 
 data Line { cells: List<Text> }
@@ -274,14 +275,11 @@ fn Sheet.random_changes(self, edit rng: random.Rng) -> List<Change> {
   changes
 }
 
+// Two documents that have the same words get the same edit from the same `seed`.
 fn split_or_join(edit document: Document, seed: u32) -> Refusal? {
   var rng = random.new(seed)
-  forms = forms_in(document)
-  if forms.size == 1 or rng.below(2) == 0 {
-    return refusal_of(() => document.split(0, random_split(forms, edit rng)))
-  }
-
-  refusal_of(() => document.join(0, random_join(forms.size, edit rng)))
+  request = random_split_or_join(forms_in(document), edit rng)
+  refusal_of(() => make(edit document, request))
 }
 
 test "corrections agree with the model, between splits and joins" (seed: u32) {

@@ -1,15 +1,14 @@
-// Compares long runs of edits with a plain model. The model never renumbers anything: its rows
-// refer to each other by keys that don't change, and it only counts them when it's printed.
+// A plain model of splits, joins and removals, which shares no code with the library's. It never
+// renumbers anything: its rows refer to each other by keys that don't change, and it only counts
+// them when it's printed.
 
-import random
 import unicode
-import ../conllu { Document }
-import ../src/join { Agreement, Join }
-import ../src/refusal { Refusal }
-import ../src/row { EmptyId, Id, Span, Tags, Value }
-import ../src/split { Attachment, Piece, Split }
-import ./support/edits { forms_in, refusal_of, rows_in }
-import ./support/tables { name_in, table_of, values_in, whitespace }
+import ../../src/join { Join }
+import ../../src/refusal { Refusal }
+import ../../src/row { EmptyId, Id, Span, Tags, Value }
+import ../../src/split { Split }
+import ./edits { Edit }
+import ./tables { name_in, values_in }
 
 pub data Edge { to: Int, label: Text }
 
@@ -43,23 +42,23 @@ pub data Model {
   last_key: Int = 0,
 }
 
-fn Model.words(self) -> List<Entry> { @entries.filter(entry => entry.token is not none) }
-fn Model.words_in(self, token: Int?) -> Int { @entries.count(entry => entry.token == token) }
+pub fn Model.words(self) -> List<Entry> { @entries.filter(entry => entry.token is not none) }
+pub fn Model.words_in(self, token: Int?) -> Int { @entries.count(entry => entry.token == token) }
 fn Model.place(self, key: Int) -> Int { @entries.find_where(entry => entry.key == key) else -1 }
 fn Entry.link(self) -> Edge { @basic else panic("it's a word") }
 fn Entry.token_index(self) -> Int { @token else panic("it's a word") }
 
-fn Model.new_key(edit self) -> Int {
+pub fn Model.new_key(edit self) -> Int {
   @last_key += 1
   @last_key
 }
 
-fn Model.new_token(edit self, form: Str, gap: Str) -> Int {
+pub fn Model.new_token(edit self, form: Str, gap: Str) -> Int {
   @tokens.push(Token { form, gap })
   @tokens.size - 1
 }
 
-fn Model.id(self, key: Int) -> Text {
+pub fn Model.id(self, key: Int) -> Text {
   var word = 0, empty = 0
   for entry in @entries[..@place(key) + 1] {
     (word, empty) = if entry.token is none { (word, empty + 1) } else { (word + 1, 0) }
@@ -114,160 +113,23 @@ pub fn Model.print(self) -> Text {
   out + "\n"
 }
 
-fn Model.spell(self, words: [Entry]) -> Text {
+pub fn Model.spell(self, words: [Entry]) -> Text {
   var indexes = words.map(word => word.token_index())
   indexes.dedup()
   unicode.trim(indexes.map(i => @tokens[i].form + @tokens[i].gap).join(""))
 }
 
-fn Model.add_text_comment(edit self) {
+pub fn Model.add_text_comment(edit self) {
   @comments.push("# text = {@spell(@words())}")
   @has_text = true
 }
 
-pub fn pick<T: Copy>(edit rng: random.Rng, options: [T]) -> T { options[rng.below(options.size)] }
-
-const forms: [Str] = [
-  "cat",
-  "a",
-  "_",
-  "#1=2",
-  "sea dog",
-  "stuvwxyz",
-  "in so far as",
-  "10\u{a0}000",
-  "東京\u{3000} 都",
-]
-
-// Only a text comment can give a gap other than one space.
-fn random_gap(is_in_comment: Bool, edit rng: random.Rng) -> Text {
-  if not is_in_comment or rng.below(2) == 0 { return pick(edit rng, ["", " ", " "]) }
-  List.filled_by(1 + rng.below(3), _ => pick(edit rng, whitespace)).join("")
-}
-
-pub fn random_model(edit rng: random.Rng) -> Model {
-  var model = Model {}
-  has_text = rng.below(2) == 0
-  token_count = 1 + rng.below(7)
-  for i in 0..token_count {
-    form = pick(edit rng, forms)
-    token = model.new_token(form, random_gap(has_text and i < token_count - 1, edit rng))
-    count = [1, 1, 2, 3][rng.below(4)]
-    for _ in 0..count {
-      model.entries.push(Entry {
-        key: model.new_key(),
-        form: if count == 1 { form } else { "pq" },
-        token,
-      })
-    }
-  }
-
-  if rng.below(2) == 0 { model.comments.push("# sent_id = 2") }
-  if has_text { model.add_text_comment() }
-  if rng.below(2) == 0 { model.comments.push("# text_en = 1 word") }
-
-  var keys = model.entries.map(entry => entry.key)
-  rng.shuffle(edit keys)
-  for i, key in keys {
-    model.entries[key - 1].basic = Edge {
-      to: if i == 0 { 0 } else { keys[rng.below(i)] },
-      label: "r{key}",
-    }
-  }
-
-  if rng.below(4) > 0 { add_enhanced_graph(edit model, edit rng) }
-  if rng.below(4) > 0 { add_tags_and_misc(edit model, edit rng) }
-  model
-}
-
-fn add_enhanced_graph(edit model: Model, edit rng: random.Rng) {
-  for _ in 0..rng.below(5) {
-    node = Entry { key: model.new_key(), form: "e{model.last_key}" }
-    model.entries.insert(rng.below(model.entries.size + 1), node)
-  }
-
-  count = model.last_key
-  for edit entry in model.entries {
-    if entry.basic is some(edge) and rng.below(5) > 0 { entry.deps.push(edge) }
-    for _ in 0..rng.below(3) {
-      entry.deps.push(Edge { to: rng.below(count + 1), label: pick(edit rng, ["x", "obl:in"]) })
-    }
-  }
-}
-
-fn random_tags(edit rng: random.Rng) -> Tags {
-  n = rng.below(100)
-  Tags { lemma: "to be {n}", upos: "U{n}", xpos: "{n}", feats: "Person={n}|Mood=Ind" }
-}
-
-pub fn random_bars(edit rng: random.Rng) -> Text { pick(edit rng, ["", "", "", "", "|", "||"]) }
-
-// There are few names, so that joined words often share one. None of these is a reference, though
-// each has a number that could be.
-fn random_attributes(edit rng: random.Rng) -> List<Attribute> {
-  List.filled_by(rng.below(4), _ => Attribute {
-    name: pick(edit rng, [
-      "Gloss", "Note", "Entity", "CorrectSpaceAfter", "NotCopyOf", "CorrectForm", "Translit",
-      "LTranslit",
-    ]),
-    rest: pick(edit rng, ["", "={rng.below(9)}", "={rng.below(9)}:a b=c", "="])
-      + random_bars(edit rng),
-  })
-}
-
-fn random_spacing(has_no_gap: Bool, edit rng: random.Rng) -> List<Attribute> {
-  var spacing = List<Attribute>()
-  if has_no_gap {
-    spacing.push(Attribute { name: "SpaceAfter", rest: "=No", stray_bars: random_bars(edit rng) })
-  }
-
-  for name in ["SpacesBefore", "SpacesAfter"] {
-    if rng.below(3) == 0 {
-      spacing.push(Attribute { name, rest: "={rng.below(100)}{random_bars(edit rng)}" })
-    }
-  }
-
-  spacing
-}
-
-fn random_paragraph_mark(edit rng: random.Rng) -> List<Attribute> {
-  if rng.below(4) == 0 { [Attribute { name: "NewPar", rest: "=Yes" }] } else { [] }
-}
-
-fn random_reference(key_count: Int, edit rng: random.Rng) -> Attribute {
-  edges =
-    List.filled_by(1 + rng.below(3), i => Edge { to: 1 + rng.below(key_count), label: "C.{i}" })
-  reference = pick(edit rng, [
-    Attribute { name: "CxnElt", rest: "=", edges },
-    Attribute { name: "CopyOf", rest: "=", edges: [Edge { to: edges[0].to, label: "" }] },
-    Attribute { name: "CopyOf", rest: "=-1" },
-    Attribute { name: "CxnElt", rest: "=A#{edges.size}" },
-  ])
-
-  Attribute { ..reference, stray_bars: random_bars(edit rng) }
-}
-
-fn add_tags_and_misc(edit model: Model, edit rng: random.Rng) {
-  for i in 0..model.entries.size {
-    var misc = random_attributes(edit rng)
-    for _ in 0..rng.below(3) { misc.push(random_reference(model.last_key, edit rng)) }
-    if model.entries[i].token is some(index) {
-      has_no_gap = model.words_in(index) == 1 and model.tokens[index].gap.is_empty()
-      misc += random_spacing(has_no_gap, edit rng)
-      if model.words_in(index) == 1 { misc += random_paragraph_mark(edit rng) }
-    }
-
-    rng.shuffle(edit misc)
-    model.entries[i].misc = misc
-    model.entries[i].tags = random_tags(edit rng)
-  }
-
-  for i in 0..model.tokens.size {
-    if model.words_in(i) == 1 { continue }
-    edit token = model.tokens[i]
-    token.feats = pick(edit rng, ["_", "_", "Typo=Yes", "Foreign=Yes|Typo=Yes"])
-    token.misc = random_spacing(token.gap.is_empty(), edit rng) + random_attributes(edit rng)
-    token.misc += random_paragraph_mark(edit rng)
+pub fn Model.make(edit self, request: Edit) fails Refusal {
+  match request {
+    :split(asked) => @split(asked)
+    :join(asked) => @join(asked)
+    :remove(id) => @remove(id)
+    :correct(_) => panic("corrections have a model of their own")
   }
 }
 
@@ -603,218 +465,4 @@ fn Model.remove(edit self, id: Str) fails Refusal {
     after.entries.filter(entry => was_reached.has(entry.key) and not is_reached.has(entry.key))
   if not cut_off.is_empty() { fail :cuts_off(cut_off.map(entry => @row_id(entry))) }
   self = after
-}
-
-// Cuts a form into two to five parts. They spell it, unless there was nothing left for one of them.
-pub fn random_parts(form: Str, edit rng: random.Rng) -> List<Text> {
-  letters = form.char_list()
-  var cuts = List.filled_by(letters.size - 1, i => i + 1)
-  rng.shuffle(edit cuts)
-  cuts.truncate(1 + rng.below(4))
-  if cuts.is_empty() { cuts.push(rng.below(2)) }
-
-  var parts = List<Text>.filled(cuts.size + 1, "")
-  for i, letter in letters { parts[cuts.count(cut => cut <= i)].push_char(letter) }
-  parts.map(part => if unicode.trim(part).is_empty() { "z" } else { unicode.trim(part) })
-}
-
-pub fn random_split(words: [Text], edit rng: random.Rng) -> Split {
-  word = 1 + rng.below(words.size)
-  var pieces = random_parts(words[word - 1], edit rng).map(form => Piece { form })
-  main = rng.below(pieces.size)
-  for i in 0..pieces.size {
-    if rng.below(3) == 0 { pieces[i].tags = random_tags(edit rng) }
-    if i == main { continue }
-    pieces[i].attachment = Attachment { head: 1 + rng.below(words.size), relation: "new{i}" }
-  }
-
-  Split { word, into: if rng.below(3) == 0 { :multiword } else { :tokens }, pieces }
-}
-
-fn random_agreement(edit rng: random.Rng) -> Agreement {
-  names = [
-    "Gloss", "Note", "Entity", "Entity", "SpacesAfter", "CorrectSpaceAfter", "SpaceAfter", "CopyOf",
-    "CxnElt", "CorrectForm", "Translit",
-  ]
-  values = List.filled_by([0, 0, 0, 1, 1, 2][rng.below(6)], _ => {
-    pick(edit rng, names)
-      + pick(edit rng, ["", "=own", "=own", "=a b=c", "=a|b"])
-      + random_bars(edit rng)
-  })
-
-  Agreement { values }
-}
-
-pub fn random_join(word_count: Int, edit rng: random.Rng) -> Join {
-  first = 1 + rng.below(word_count - 1)
-  last = first + 1 + rng.below(min(word_count - first, 4))
-  Join {
-    first,
-    last,
-    keep: if rng.below(2) == 0 { none } else { first + rng.below(last - first + 1) },
-    tags: if rng.below(3) == 0 { random_tags(edit rng) } else { none },
-    agreement: if rng.below(3) == 0 { none } else { random_agreement(edit rng) },
-  }
-}
-
-test "edits agree with the model, and what's written reads back" (seed: u32) {
-  var rng = random.new(seed), model = random_model(edit rng)
-  neighbor = table_of(["# other", "1 a 2 x 2:x", "2 b 0 root 0:root"])
-  var document = Document.parse(neighbor + model.print() + neighbor)
-  text = model.spell(model.words())
-
-  for _ in 0..12 {
-    words = model.words()
-    if words.size == 1 or rng.below(2) == 0 {
-      request = random_split(words.map(word => word.form), edit rng)
-      expect refusal_of(() => document.split(1, request)) == refusal_of(() => model.split(request))
-    } else {
-      request = random_join(words.size, edit rng)
-      expect refusal_of(() => document.join(1, request)) == refusal_of(() => model.join(request))
-    }
-
-    written = document.write()
-    expect written == neighbor + model.print() + neighbor
-
-    reread = Document.parse(written)
-    expect reread.write() == written and reread.text(1) == text and document.text(1) == text
-  }
-}
-
-// Hangs some rows from one empty node alone, as in a sentence with a gap, and gives some words a
-// DEPREL that can't be a label.
-fn add_gaps(edit model: Model, edit rng: random.Rng) {
-  nodes = model.entries.filter(entry => entry.token is none)
-  if nodes.is_empty() { return }
-
-  for edit entry in model.entries {
-    if rng.below(5) == 0 {
-      entry.deps = [Edge { to: pick(edit rng, nodes).key, label: "gap" }]
-    }
-
-    if edit entry.basic is some(edge) and rng.below(8) == 0 { edge.label = "a|0:b" }
-  }
-}
-
-test "removals agree with the model, between splits and joins" (seed: u32) {
-  var rng = random.new(seed), model = random_model(edit rng)
-  add_gaps(edit model, edit rng)
-  var document = Document.parse(model.print())
-  text = model.spell(model.words())
-
-  for _ in 0..8 {
-    nodes = model.entries.filter(entry => entry.token is none).map(entry => model.id(entry.key))
-    id = pick(edit rng, nodes + nodes + [pick<Text>(edit rng, ["1", "1-2", "0.1", "1.1", "1.2"])])
-    expect refusal_of(() => document.remove(0, id)) == refusal_of(() => model.remove(id))
-
-    written = document.write()
-    expect written == model.print()
-    expect Document.parse(written).text(0) == text and document.text(0) == text
-
-    words = model.words()
-    if words.size == 1 or rng.below(2) == 0 {
-      request = random_split(words.map(word => word.form), edit rng)
-      expect refusal_of(() => document.split(0, request)) == refusal_of(() => model.split(request))
-    } else {
-      request = random_join(words.size, edit rng)
-      expect refusal_of(() => document.join(0, request)) == refusal_of(() => model.join(request))
-    }
-  }
-}
-
-fn brackets_in(document: Document) -> List<Text> {
-  rows_in(document).flat_map(row => values_in(row.misc)).filter(value => name_in(value) == "Entity")
-}
-
-test "no edit drops a coreference bracket without being told to" (seed: u32) {
-  var rng = random.new(seed), document = Document.parse(random_model(edit rng).print())
-  brackets = brackets_in(document).sorted()
-  for _ in 0..12 {
-    words = forms_in(document)
-    nodes = rows_in(document).filter(row => row.id is :empty(_)).map(row => "{row.id}")
-
-    if not nodes.is_empty() and rng.below(2) == 0 {
-      _ = refusal_of(() => document.remove(0, pick(edit rng, nodes)))
-    } else if words.size == 1 or rng.below(2) == 0 {
-      _ = refusal_of(() => document.split(0, random_split(words, edit rng)))
-    } else {
-      request = Join { ..random_join(words.size, edit rng), agreement: none }
-      _ = refusal_of(() => document.join(0, request))
-    }
-
-    expect brackets_in(document).sorted() == brackets
-  }
-}
-
-// `at` is how many letters come before the token, not counting whitespace.
-data TokenStart { at: Int, starts_paragraph: Bool }
-
-// This only reads the rows, so it doesn't depend on what the model does with an attribute.
-fn token_starts(document: Document) -> List<TokenStart> {
-  var starts = List<TokenStart>(), at = 0, covered = 0
-  for row in rows_in(document) {
-    if row.id is :multiword(span) { covered = span.last }
-    if row.id is :empty(_) or (row.id is :word(number) and number <= covered) { continue }
-    starts.push(TokenStart { at, starts_paragraph: row.misc.split('|').has("NewPar=Yes") })
-    at += row.form.char_list().count(c => not c.is_space())
-  }
-
-  starts
-}
-
-test "a token starts a paragraph exactly if one started at that place before the edit" (seed: u32) {
-  var rng = random.new(seed), document = Document.parse(random_model(edit rng).print())
-  for _ in 0..12 {
-    before = token_starts(document)
-    words = forms_in(document)
-
-    if words.size == 1 or rng.below(2) == 0 {
-      _ = refusal_of(() => document.split(0, random_split(words, edit rng)))
-    } else {
-      _ = refusal_of(() => document.join(0, random_join(words.size, edit rng)))
-    }
-
-    for start in token_starts(document) {
-      expect start.starts_paragraph == before.has(TokenStart { ..start, starts_paragraph: true })
-    }
-  }
-}
-
-// Returns what the rows say of the gap after their token, with how many letters come before that.
-fn marks_on_gaps(document: Document) -> List<(Int, Text)> {
-  var marks = List<(Int, Text)>(), at = 0, covered = 0
-  for row in rows_in(document) {
-    if row.id is :empty(_) { continue }
-    if row.id is :multiword(span) { covered = span.last }
-    if not (row.id is :word(number) and number <= covered) {
-      at += row.form.char_list().count(c => not c.is_space())
-    }
-
-    for value in values_in(row.misc) {
-      if name_in(value) is "SpacesAfter" | "CorrectSpaceAfter" { marks.push((at, value)) }
-    }
-  }
-
-  marks.sorted()
-}
-
-test "no edit moves what's said of a gap to another, and only an agreement drops it" (seed: u32) {
-  var rng = random.new(seed), document = Document.parse(random_model(edit rng).print())
-  for _ in 0..12 {
-    before = marks_on_gaps(document)
-    words = forms_in(document)
-
-    if words.size == 1 or rng.below(2) == 0 {
-      _ = refusal_of(() => document.split(0, random_split(words, edit rng)))
-      expect marks_on_gaps(document) == before
-    } else {
-      var request = random_join(words.size, edit rng)
-      if request.agreement is not none { request.agreement = Agreement {} }
-      _ = refusal_of(() => document.join(0, request))
-
-      after = marks_on_gaps(document)
-      expect after.all(mark => before.has(mark))
-      expect request.agreement is not none or before.all(mark => after.has(mark))
-    }
-  }
 }
