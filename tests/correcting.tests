@@ -156,7 +156,7 @@ test "rows that would be cut off from the root are listed, in the file's order" 
     == "the enhanced links would no longer reach these rows: 1.1, 2"
 }
 
-test "a row that wasn't reached needn't be" {
+test "a row that wasn't reached from the root needn't be after a correction" {
   expect corrected(del_mar, ["3.1 DEPS _"]) == del_mar.replace("3:conj", "_")
 }
 

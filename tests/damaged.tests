@@ -1,12 +1,12 @@
-// Damages good files, and compares what the library makes of them with the plain judge.
+// Damages good files, and compares what the library makes of them with the format judge.
 
 import random
 import ../conllu { Document, check }
 import ../src/join { Agreement, Join }
 import ../src/row { Tags }
 import ../src/split { Attachment, Piece, Split, SplitKind }
-import ./plain { Block, blocks_of }
 import ./support/edits { forms_in, refusal_of }
+import ./support/format_judge { Block, blocks_of }
 import ./support/random_edits { random_parts }
 import ./support/random_sentences { pick, random_model }
 
@@ -135,7 +135,7 @@ test "a damaged sentence is refused, or is a tree that's written as it was read"
 
 const sample: Str = embed "../examples/sample.conllu"
 
-test "so is the sample, with any one of its cells changed" {
+test "the sample with any one cell changed is refused, or is written as it was read" {
   lines = sample.bytes.split('\n').map(line => copy line)
   line = each(0..lines.size)
   for column in 0..10 {
@@ -168,7 +168,7 @@ test "wherever a file is cut, no part of a row is taken for a whole one" (seed: 
   for _ in 0..40 { expect_no_part_of_a_row(file, rng.below(file.size + 1)) }
 }
 
-test "nor is it in the sample, at any byte" {
+test "at whichever byte the sample is cut, no part of a row is taken for a whole one" {
   file = sample.replace("\n", each("\n", "\r\n"))
   for size in 0..=file.size { expect_no_part_of_a_row(file, size) }
 }

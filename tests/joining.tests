@@ -64,7 +64,7 @@ test "a link that would make a cycle isn't offered as a choice" {
     == "the words depend on different outside words, so choose the link of word 2"
 }
 
-test "the root stays the root" {
+test "a join that takes in the root keeps the root's link" {
   expect after_join(two_heads, 1, 3) fails :different_heads([1])
   expect after_join(two_heads, 1, 3, 3) fails :makes_cycle
   expect after_join(two_heads, 1, 3, 1) == table_of(["1 a~b~c 0 root", "2 d 1 z"])
@@ -117,7 +117,7 @@ test "an enhanced link that repeats a discarded basic link goes with it" {
   expect after_join(["1 a 3 x 2:x"] + rest, 1, 2, 1) == table_of(["1 a~b 2 x 2:extra|3:y"] + others)
 }
 
-test "such a link stays if the joined word would be cut off from the root without it" {
+test "a link that repeats a discarded one stays if the joined word would be cut off without it" {
   (root, rest) = ("1 go 0 root 0:root", ["3 b 1 obl 1:obl", "4 c 3 nmod 3:nmod"])
   expect after_join([root, "2 a 1 obj 4:obj"] + rest, 2, 3)
     == table_of([root, "2 a~b 1 obj 1:obl|3:obj", "3 c 2 nmod 2:nmod"])
@@ -125,7 +125,7 @@ test "such a link stays if the joined word would be cut off from the root withou
     == table_of([root, "2 a~b 1 obj 1:obj", "3 c 2 nmod 2:nmod"])
 }
 
-test "all such links stay then, and none does if the words weren't reached to begin with" {
+test "links that repeat discarded ones all stay to avoid a cut, but not for unreached words" {
   rest = ["3 b 1 y 1:y", "4 c 5 z 5:z", "4.1 _ _ _ 4:w", "5 d 1 w"]
   expect after_join(["1 go 0 root 0:root", "2 a 1 x 4.1:x"] + rest, 2, 4, 2)
     == table_of(["1 go 0 root 0:root", "2 a~b~c 1 x 1:y|2.1:x|3:z", "2.1 _ _ _ 2:w", "3 d 1 w"])
@@ -169,7 +169,7 @@ test "the joined word has the kept word's tags unless it's given others" {
   expect rows_in(document).map(row => row.tags) == [given else Tags { lemma: "b", upos: "Y" }]
 }
 
-test "a request that makes no sense, or would damage the file, is refused" {
+test "a join that makes no sense, or would damage the file, is refused" {
   expect after_join(two_heads, 2, each(1, 2)) fails :too_few_words
   expect after_join(two_heads, 4, 4) fails :too_few_words
   expect after_join(two_heads, 0, 2) fails :no_such_word(0)

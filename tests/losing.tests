@@ -38,12 +38,12 @@ test "a join doesn't drop one of two values that clash without asking" {
 const dont = "1-2\tdont\t_\t_\t_\tTypo=Yes\t_\t_\t_\t_\n"
   + table_of(["1 do 3 aux", "2 nt 3 advmod", "3 go 0 root"])
 
-test "nor a range row's FEATS" {
+test "a join doesn't drop a range row's FEATS without asking" {
   expect losses_of(dont, first_two) == ["1-2 FEATS Typo=Yes"]
   expect joined(dont, agreed(first_two)) == table_of(["1 dont 2 aux", "2 go 0 root"])
 }
 
-test "nor what's said about a gap between the words, unless the form shows it" {
+test "a join asks before it drops what's said of an inner gap, unless the form shows it" {
   file =
     table_of(["1 a 0 root _ NewPar=Yes|SpaceAfter=No", `2 b 1 dep _ SpacesAfter=\s\s`, "3 c 1 dep"])
 
@@ -52,13 +52,13 @@ test "nor what's said about a gap between the words, unless the form shows it" {
   expect losses_of(file, Join { first: 1, last: 3 }) == [`2 MISC SpacesAfter=\s\s`]
 }
 
-test "equal values count once, unless they're brackets or about different gaps" {
+test "equal values count once in a join, unless they're brackets or about different gaps" {
   both = "Lang=en|Entity=(e1)|NewPar=Yes"
   expect losses_of(table_of(["1 a 0 _ _ {both}", "2 b 1 _ _ {both}"]), first_two)
     == ["2 MISC Entity=(e1)", "2 MISC NewPar=Yes"]
 }
 
-test "the list is in row order, and has a value once for each row that loses it" {
+test "a join's losses are listed in row order, with a value once for each row that loses it" {
   file = table_of(["1 a 3 _ _ A=1", "2-3 bc _ _ _ B=1|A=1", "2 b 3", "3 c 0 _ _ A=2|B=2"])
   expect losses_of(file, Join { first: 1, last: 3 })
     == ["1 MISC A=1", "2-3 MISC B=1", "2-3 MISC A=1"]
@@ -85,7 +85,7 @@ test "a CxnElt that's just text clashes with a list, and so do two references in
     == ["2 MISC CxnElt=1:A", "2 MISC CopyOf=1"]
 }
 
-test "every other refusal comes first" {
+test "a join only asks about a loss if nothing else is wrong with it" {
   file = table_of(["1 a 3 x _ Gloss=p", "2 b 4 y _ Gloss=q", "3 c 0 root", "4 d 3 z"])
   expect joined(file, each(first_two, agreed(first_two))) fails :different_heads([1, 2])
 
@@ -103,7 +103,7 @@ test "the caller can give a value for a name that clashes" {
     == table_of(["1 a~b 0 _ _ A=x~y=z|Entity=(e)(e)|B=1|C=1"])
 }
 
-test "a value has to be one attribute" {
+test "a value that's given for a join has to be one attribute" {
   value = each(
     "Entity=a|b",
     "Entity=a|_",
@@ -118,7 +118,7 @@ test "a value has to be one attribute" {
   expect joined(new_york, agreed(first_two, [value])) fails :bad_value(:misc)
 }
 
-test "a value is refused if its name doesn't clash, refers to rows or already has one" {
+test "a given value is refused if its name doesn't clash, refers to rows or already has one" {
   expect joined(new_york, agreed(first_two, ["Gloss=x"])) fails :not_replaceable("Gloss")
   expect joined(new_york, agreed(first_two, ["SpaceAfter=No"])) fails :not_replaceable("SpaceAfter")
   expect joined(new_york, agreed(first_two, ["Entity=a", "Entity=b"])) fails :not_replaceable(
@@ -179,7 +179,7 @@ test "a joined word doesn't get the spelling of one part" {
     == ["2 MISC Translit=|"]
 }
 
-test "even if it's the kept word's or a range row's, or they're equal" {
+test "a join loses a spelling even if it's the kept word's or a range row's, or two are equal" {
   expect losses_of(mama, first_two) == ["1 MISC Translit=ma", "2 MISC Translit=ma"]
   expect joined(mama, agreed(first_two)) == one_word("мама Gloss=mum")
 

@@ -64,7 +64,9 @@ test "a row that's reached from the root is still reached after any join" (seed:
   }
 }
 
-test "so it is after each of a run of splits and joins" (seed: u32) {
+test "a row that's reached from the root stays reached through a run of splits and joins" (
+  seed: u32,
+) {
   var rng = random.new(seed), document = Document.parse(random_model(edit rng).print())
   for _ in 0..12 {
     match random_split_or_join(forms_in(document), edit rng) {

@@ -87,7 +87,7 @@ test "a file that ends inside a row is refused as cut short" {
   expect Document.parse(input) fails ReadError { line: 2, .. }
 }
 
-test "so it is whatever else is wrong with that sentence, and other bad sentences are listed too" {
+test "a cut is reported whatever else is wrong with its sentence, and so are other bad sentences" {
   two_roots = table_of(["1 a 0", "2 b 0"])
   expect check(two_roots + cut_after("Glos")).map(error_message)
     == ["line 2: an earlier word has HEAD 0 too", cut_short_at(5)]

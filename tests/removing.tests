@@ -102,12 +102,12 @@ test "a tenth empty node that a join makes is sorted, found and renumbered by it
   expect removed(file, "1.1") == with_nodes("a~b", 9, ["2 c 1 dep 1.1:y|1.9:x CopyOf=1.9"])
 }
 
-test "the ID has to be an empty node's, as the file has it" {
+test "a removal's ID has to be an empty node's, as the file has it" {
   id = each("5", "0", "5.2", "4.1", "5.0", "5.01", "x", "", "5.1 ", "5.99999999999999999999")
   expect removed(table_of(gapped), id) fails :no_such_empty_node(id)
 }
 
-test "the sentence has to be there" {
+test "a removal's sentence has to be there" {
   var document = Document.parse(table_of(gapped))
   expect document.remove(each(-1, 1), "5.1") fails :no_such_sentence
   expect document.write() == table_of(gapped)
@@ -153,7 +153,7 @@ test "a node inside a multiword token leaves the other rows as they were" {
   expect removed(file, "1-2") fails :no_such_empty_node("1-2")
 }
 
-test "the comments and the other sentences stay" {
+test "a removal leaves the comments and the other sentences alone" {
   (comments, other) = ("# text = Sue  likes tea and Bill coffee\n# gap = 5.1\n", table_of(gapped))
   var document = Document.parse(other + comments + table_of(gapped) + other)
   document.remove(1, "5.1")
@@ -171,7 +171,7 @@ test "a removal is refused if a node only hangs from the removed one" {
   expect removed(file, "1.1") fails :cuts_off([empty(1, 2), :word(2)])
 }
 
-test "so it is if a word's other links, or its basic one, don't lead to the root" {
+test "a removal is refused if a word's other links, or its basic one, don't lead to the root" {
   in_a_cycle = table_with(gapped, ["5 Bill 2 conj 5.1:nsubj|6:dep"])
   expect removed(in_a_cycle, "5.1") fails :cuts_off([:word(4), :word(5), :word(6)])
 
@@ -194,13 +194,13 @@ test "a DEPREL with a bar can't become a label in DEPS" {
   expect removed(file, "5.1") fails :bar_in_relation([4, 6])
 }
 
-test "such a DEPREL doesn't matter if the word keeps a link, or had none" {
+test "a DEPREL with a bar doesn't stop a removal if the word keeps a link, or had none" {
   sue = "1 Sue 2 a|b _"
   file = table_with(gapped, [sue, "4 and 5 cc|x 5:cc|5.1:cc"])
   expect removed(file, "5.1") == table_with(closed, [sue, "4 and 5 cc|x 5:cc"])
 }
 
-test "references in MISC come first, then a bar, and then the rows that would be cut off" {
+test "a removal is refused for references in MISC, then for a bar, and then for cut-off rows" {
   (sue, and_word, bill) =
     ("1 Sue 2 nsubj 2:nsubj CopyOf=5.1", "4 and 5 a|b 5.1:cc", "5 Bill 2 conj")
   expect removed(table_with(gapped, [sue, and_word, bill]), "5.1") fails :referred_to([:word(1)])
@@ -216,14 +216,14 @@ test "a node with an Entity can't be removed, whatever its value" {
   expect removed(mention(misc), "1.1") fails :has_entity([empty(1, 1)])
 }
 
-test "it can once a correction has taken that out, and other rows keep their own" {
+test "a node can be removed once its Entity is taken out, and other rows keep their own" {
   var document = Document.parse(mention("Entity=(e1-person-1|EntityType=Entity"))
   document.correct(0, [Change { row: "1.1", column: :misc, value: "Entity", action: :remove }])
   document.remove(0, "1.1")
   expect document.write() == table_of(["1 go 0", "2 too 1 _ _ Entity=e1)"])
 }
 
-test "an Entity comes after references in MISC, and before a bar or rows that would be cut off" {
+test "a removal is refused for an Entity after references, and before a bar or cut-off rows" {
   expect removed(mention("Entity=(e1-person-1", "Entity=e1)|CopyOf=1.1"), "1.1") fails :referred_to(
     [:word(2)]
   )

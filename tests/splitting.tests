@@ -132,7 +132,7 @@ test "tokens that don't spell the word are refused" {
 
 fn split_ab(pieces: [Piece]) -> Text { after_split(["1 ab 0"], 1, :multiword, pieces) }
 
-test "a request that makes no sense is refused" {
+test "a split that makes no sense is refused" {
   a = main_piece("a")
   expect split_ab([a]) fails :too_few_words
   expect split_ab([a, a]) fails :not_one_main_piece

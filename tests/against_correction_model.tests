@@ -1,13 +1,13 @@
 // Compares corrections with a plain model, which edits the written file's cells one at a time, as
-// an annotator would by hand. It asks the plain judge which values can be read.
+// an annotator would by hand. It asks the format judge which values can be read.
 
 import random
 import ../conllu { Document }
 import ../src/change { Action, Change }
 import ../src/refusal { Cell, Refusal }
 import ../src/row { Column, EmptyId, Id }
-import ./plain { Block }
 import ./support/edits { forms_in, make, refusal_of }
+import ./support/format_judge { Block }
 import ./support/random_edits { random_split_or_join }
 import ./support/random_sentences { pick, random_bars, random_model }
 import ./support/tables { name_in, values_in, whole_items }
