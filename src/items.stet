@@ -30,9 +30,9 @@ pub fn with_given(items: [Str], given: [Text]) -> List<Str> {
 
   claim keeps_first_item_first(items, given, result)
 
-  by_name = Map.of(given, text => (copy name_of(text), text[..]))
+  by_name = Map.of(given, text => (name_of(text), text[..]))
   all = items + given.map(text => text[..])
-  var after = List<Str>(), placed = Set<Text>()
+  var after = List<Str>(), placed = Set<Str>()
   for i, text in all {
     invariant every item in after { is_wanted(items, given, item) }
     invariant after.size <= i and keeps_first_item_first(items, given, after)

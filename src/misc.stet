@@ -106,5 +106,7 @@ fn items_without(cell: Str, removed: Set<Text>) -> List<Str> {
     is_among(result, text) == (has_attribute(cell, text) and not removed.has(name_of(text)))
   }
 
-  if cell == blank { [] } else { without_names(whole_items(cell), removed) }
+  if cell == blank { return [] }
+  items = whole_items(cell)
+  if removed.is_empty() { items } else { without_names(items, removed) }
 }
