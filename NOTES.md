@@ -86,8 +86,6 @@ There are none.
   `SpacesBefore`, `SpaceAfter`, `SpacesAfter` and `CorrectSpaceAfter`. Those go to the range row if the
   split makes one, and otherwise to the first or the last piece.
 - If the word has DEPS, each piece but the main one gets its basic link as its DEPS.
-- A piece can only depend on the main piece or on a word that was already there, so a chain of three pieces
-  takes two splits.
 - A split at whitespace other than one space adds a text comment, after the others, to a sentence that has
   none.
 
@@ -131,7 +129,3 @@ There are none.
 
 ### Plans
 - A plan can be applied once, to a document that has exactly its sentence at the same index.
-
-### The small caller
-- It takes any piece whose last word but one is a number for "FORM HEAD RELATION". So it can't be given a
-  main piece such as "1 000 000", though the library can.

@@ -1,5 +1,5 @@
 #!/bin/sh
-# Builds the library for C++, and runs the C++ tests. It runs in the package's folder.
+# Builds the library for C++, and runs the C++ tests and README.md's examples. It runs in the package's folder.
 set -eu
 
 stet build --lib c conllu.stet -o dist/c
@@ -14,3 +14,4 @@ dist/tests
 
 $compile hosts/cpp/annotate.cpp $library -o dist/annotate
 python3 -B hosts/cpp/test_annotate.py dist/annotate
+python3 -B hosts/cpp/test_readme.py
