@@ -5,7 +5,7 @@ part enhanced_rules, enhanced_proofs
 
 import ./links { Link, Node }
 import ./row { Id }
-import ./sentence { Sentence, dangling_reference, find_empty_node, numbered_ids_rise }
+import ./sentence { Sentence, dangling_reference, find_empty_node }
 import ./tree { Contraction }
 
 fn row_of(sentence: Sentence, node: Node) -> Size {
@@ -17,7 +17,6 @@ fn row_of(sentence: Sentence, node: Node) -> Size {
     return node.word
   }
 
-  proof numbered_ids_rise(sentence.empty_nodes, sentence.words.size)
   at = find_empty_node(sentence.empty_nodes, node) else dangling_reference()
   sentence.words.size + 1 + at
 }

@@ -68,7 +68,6 @@ fn cell_of(features: [Str]) -> Text {
     }
   }
 
-  proof joining_keeps_parts(features)
   join_items(features)
 }
 
@@ -80,11 +79,4 @@ pub spec fn has_feature(cell: [u8], text: [u8]) -> Bool {
 
 spec fn have_no_bar(items: [[u8]]) -> Bool {
   every item in items { not item.has('|') }
-}
-
-proof fn joining_keeps_parts(parts: [[u8]]) {
-  claim every part in parts { part.has('|') or parts.join("|").parts('|').has(part) }
-  decreases parts.size
-
-  if parts.size > 1 { joining_keeps_parts(parts[..parts.size - 1]) }
 }

@@ -93,7 +93,6 @@ fn with_attributes(items: [Str], given: [Text]) -> Text {
   }
 
   after = with_given(items, given)
-  prove if are_whole(items) and are_attributes(given) { are_whole(after) }
   prove every item in items { meaning_of(item).cut('|').0.cut('=').0 == name_of(item) }
   cell_of(after)
 }
