@@ -15,7 +15,7 @@ import ./refusal { Refusal, check_tags, check_value }
 import ./row { Tags }
 import ./sentence { Annotation, EmptyNode, Sentence, are_numbered, renumber_references }
 import ./spacing { StoredMisc }
-import ./surface { Word, replace_words, spelling }
+import ./surface { Word, are_whole_tokens, replace_words, spelling }
 import ./tree { Contraction, Tree, only_head_is_safe, some_link_is_safe }
 
 // Joins the words from `first` to `last`. `keep` names the one whose link survives, and is only
@@ -156,6 +156,9 @@ fn choose_link(tree: Tree, change: Contraction, request: Join) -> Size fails Ref
 fn join_forms(words: [Word], start: Size, end: Size) -> Word fails Refusal {
   require start < end <= words.size
   claim if succeeds { spelling([result]) == spelling(words[start..end]) }
+  claim if succeeds and are_whole_tokens(words) {
+    are_whole_tokens(words[..start] + [result] + words[end..])
+  }
 
   if is_between_tokens(words, start) and is_between_tokens(words, end) {
     return join_tokens(words[start..end])
